@@ -1,0 +1,1 @@
+// Chooses platforms for late trains, and tells station staff what to announce.
