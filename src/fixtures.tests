@@ -1,0 +1,42 @@
+// The station that the tests share.
+//
+//   main_in ---+---------- 1 (250 m) ---+--- main_out
+//              +-- 20 -+-- 2 (250 m) ---+
+//                      |                |       1 and 2 share an island.
+//   branch_in -+-- 20 -+                |
+//              +---------- 3 (130 m) ---+       3 is over the bridge.
+//
+// The main line reaches 3 by crossing 20 too, and the branch can't reach 1.
+
+import ./station { Platform, Route, Station, Track, Walk }
+
+pub const main_in: Track = 10
+pub const branch_in: Track = 11
+pub const main_out: Track = 12
+pub const crossing: Track = 20
+
+pub fn junction() -> Station {
+  Station {
+    platforms: [
+      Platform { number: 1, metres: 250 },
+      Platform { number: 2, metres: 250 },
+      Platform { number: 3, metres: 130 },
+    ],
+    routes: [
+      Route { line: main_in, platform: 1, via: [], seconds: 30 },
+      Route { line: main_in, platform: 2, via: [crossing], seconds: 30 },
+      Route { line: main_in, platform: 3, via: [crossing], seconds: 30 },
+      Route { line: branch_in, platform: 2, via: [crossing], seconds: 30 },
+      Route { line: branch_in, platform: 3, via: [], seconds: 30 },
+      Route { line: main_out, platform: 1, via: [], seconds: 20 },
+      Route { line: main_out, platform: 2, via: [], seconds: 20 },
+      Route { line: main_out, platform: 3, via: [], seconds: 20 },
+    ],
+    walks: [
+      Walk { from: 1, to: 2, step_free_seconds: 20, crosses_bridge: false },
+      Walk { from: 1, to: 3, step_free_seconds: 240, crosses_bridge: true },
+      Walk { from: 3, to: 2, step_free_seconds: 240, crosses_bridge: true },
+    ],
+    margin_seconds: 10,
+  }
+}
