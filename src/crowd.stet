@@ -1,0 +1,29 @@
+// Where a service's passengers have been told to wait, and when they can all be there.
+
+import ./station { Station, Track }
+
+// A platform change that has been announced.
+pub data Change { from: Track, to: Track, announced_at: Int, walk_seconds: u16 }
+
+// The fields can only be changed here, so that nothing else can forget an announcement.
+pub type Crowd {
+  pub readonly platform: Track,
+  pub readonly changes: List<Change> = [],
+  // When the slowest passenger reaches `platform`.
+  pub readonly gathered_at: Int = 0,
+}
+
+pub fn Crowd.new(platform: Track) -> Crowd { Crowd { platform } }
+
+// Returns when everyone would be at the end of a further walk that's announced at `announced_at`.
+// Someone who's still in the lift from the last change has to finish that walk first.
+pub fn Crowd.gathers_at(self, announced_at: Int, walk_seconds: u16) -> Int {
+  max(@gathered_at, announced_at) + walk_seconds
+}
+
+pub fn Crowd.send(edit self, station: Station, to: Track, now: Int) {
+  walk_seconds = station.walk(@platform, to).step_free_seconds
+  @gathered_at = @gathers_at(now, walk_seconds)
+  @changes.push(Change { from: @platform, to, announced_at: now, walk_seconds })
+  @platform = to
+}
