@@ -9,6 +9,7 @@
 // The main line reaches 3 by crossing 20 too, and the branch can't reach 1.
 
 import ./station { Platform, Route, Station, Track, Walk }
+import ./visit { Service, Time, Train, TrainId }
 
 pub const main_in: Track = 10
 pub const branch_in: Track = 11
@@ -39,4 +40,12 @@ pub fn junction() -> Station {
     ],
     margin_seconds: 10,
   }
+}
+
+pub fn train(id: TrainId, from_line: Track, arrival: Time, metres: u16 = 120) -> Train {
+  Train { id, name: "Train {id}", metres, from_line, arrival, riders: 100, boarders: 100 }
+}
+
+pub fn service(take trains: List<Train>, platform: Track, departure: Time) -> Service {
+  Service { trains, platform, to_line: main_out, departure, dwell_seconds: 60 }
 }

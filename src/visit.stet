@@ -1,0 +1,100 @@
+// A service as the timetable has it, and what has become of it since.
+
+import ./crowd { Crowd }
+import ./station { Station, Track }
+
+// Seconds on the caller's clock. Times that the library works out are Ints, on the same clock.
+pub type Time = u32
+
+pub type TrainId = u32
+
+pub data Train {
+  id: TrainId,
+  // What announcements call it.
+  name: Text,
+  metres: u16,
+  from_line: Track,
+  // When it reaches the home signal, where it can be held outside the station.
+  arrival: Time,
+  // The people on board as it comes in.
+  riders: u16,
+  // The people who wait for it at the station.
+  boarders: u16,
+}
+
+// One train, or several that come in one after another, couple and leave as one.
+pub data Service {
+  // In the order that they have to come in.
+  trains: List<Train>,
+  // The platform in the timetable, where passengers wait until they're told otherwise.
+  platform: Track,
+  to_line: Track,
+  departure: Time,
+  // The shortest stop after the last train is in, including the time to couple.
+  dwell_seconds: u16,
+}
+
+// The first `train_count` trains of a service have been signalled into a platform.
+pub data Stand { platform: Track, train_count: Size, last_stops_at: Int }
+
+pub data Visit {
+  service: Service,
+  // The departure as the simulator last revised it.
+  revised_departure: Time,
+  stand: Stand?,
+  crowd: Crowd,
+}
+
+pub fn Visit.new(take service: Service) -> Visit {
+  crowd = Crowd.new(service.platform)
+  Visit { revised_departure: service.departure, service, stand: none, crowd }
+}
+
+// A service goes by the id of its first train.
+pub fn Visit.id(self) -> TrainId { @service.trains[0].id }
+
+pub fn Visit.entered_count(self) -> Size { @stand?.train_count else 0 }
+
+// Returns the trains that are still outside the station.
+pub fn Visit.awaited(self) -> [Train] { @service.trains[@entered_count()..] }
+
+pub fn Visit.earliest_departure(self) -> Time { max(@service.departure, @revised_departure) }
+
+// A platform that a service can use, with the routes that it would take.
+pub data Berth {
+  platform: Track,
+  // A position in the station's routes for each train that's still outside.
+  ways_in: List<Size>,
+  way_out: Size,
+  // The step-free walk from where the passengers are waiting.
+  walk_seconds: u16,
+  crosses_bridge: Bool,
+}
+
+// Returns the platforms that are long enough for the whole service, and that have routes in and
+// out for it. Once a train is in, its platform is the only candidate.
+pub fn Visit.berths(self, station: Station) -> List<Berth> {
+  metres = @service.trains.sum(train => Int(train.metres))
+  station.platforms.filter_map(platform => {
+    if platform.metres < metres { return none }
+    if @stand is some(stand) and stand.platform != platform.number { return none }
+    @berth_at(station, platform.number)
+  })
+}
+
+fn Visit.berth_at(self, station: Station, platform: Track) -> Berth? {
+  var ways_in = List<Size>()
+  for train in @awaited() {
+    ways_in.push(try station.find_route(train.from_line, platform))
+  }
+
+  way_out = try station.find_route(@service.to_line, platform)
+  walk = station.walk(@crowd.platform, platform)
+  Berth {
+    platform,
+    ways_in,
+    way_out,
+    walk_seconds: walk.step_free_seconds,
+    crosses_bridge: walk.crosses_bridge,
+  }
+}
