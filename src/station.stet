@@ -81,6 +81,19 @@ pub fn Station.has_platform(self, number: Track) -> Bool {
   @platforms.any(platform => platform.number == number)
 }
 
+// Returns one more than the highest track number.
+pub fn Station.track_count(self) -> Size {
+  var highest: Track = 0
+  for platform in @platforms { highest = max(highest, platform.number) }
+  for route in @routes {
+    for track in route.tracks() { highest = max(highest, track) }
+  }
+
+  Int(highest) + 1
+}
+
+pub fn Route.tracks(self) -> List<Track> { [@line, @platform] + @via }
+
 pub fn Station.find_route(self, line: Track, platform: Track) -> Size? {
   @routes.find_where(route => route.line == line and route.platform == platform)
 }

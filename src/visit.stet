@@ -98,3 +98,10 @@ fn Visit.berth_at(self, station: Station, platform: Track) -> Berth? {
     crosses_bridge: walk.crosses_bridge,
   }
 }
+
+// Returns when the service could leave a berth, if its last train stops there at `stops_at` and
+// any change of platform is announced at `announced_at`.
+pub fn Visit.ready_to_leave(self, berth: Berth, stops_at: Int, announced_at: Int) -> Int {
+  gathers_at = @crowd.gathers_at(announced_at, berth.walk_seconds)
+  max(max(Int(@earliest_departure()), stops_at + @service.dwell_seconds), gathers_at)
+}

@@ -1,0 +1,148 @@
+// Builds a plan one movement at a time, each at the earliest moment that's safe. A movement only
+// ever goes after those already on its tracks, so one time for each track is enough to keep them
+// apart. Which movement comes next is for the dispatcher to say.
+
+import ./station { Route, Station, Track }
+import ./visit { Berth, TrainId, Visit }
+
+// A train's run over one of the station's routes, which is given by its position.
+pub data Movement { train: TrainId, route: Size, starts: Int, ends: Int }
+
+// The plan for one service. It occupies its platform from its first entry until its exit ends.
+pub data Assignment {
+  // The service's first train.
+  train: TrainId,
+  // None if it has to wait outside until further notice.
+  platform: Track?,
+  // Whether a train of the service has already been signalled in.
+  is_standing: Bool,
+  // When to signal in each train that's still outside. One that has no way in is left out.
+  entries: List<Movement>,
+  // Its start is the departure. None if the service can't leave until further notice.
+  exit: Movement?,
+}
+
+// A track that can't be used before `until`, or at all if that's none.
+pub data Closure { track: Track, until: Int? }
+
+pub type Schedule {
+  pub readonly now: Int,
+  // One for each visit, in the same order.
+  pub readonly assignments: List<Assignment>,
+  // For each track, when the next movement may start on it. None if it's closed for good.
+  free_at: List<Int?>,
+  // For each platform's track, the visit that's there and has no exit yet.
+  holders: List<Size?>,
+}
+
+pub fn Schedule.new(station: Station, visits: [Visit], closures: [Closure], now: Int) -> Schedule {
+  track_count = station.track_count()
+  var free_at = List<Int?>.filled(track_count, now)
+  for closure in closures {
+    free_at[closure.track] = later(free_at[closure.track], closure.until)
+  }
+
+  var holders = List<Size?>.filled(track_count, none), assignments = List<Assignment>()
+  for at, visit in visits {
+    platform = visit.stand?.platform
+    if platform is some(track) { holders[track] = at }
+    is_standing = platform is not none
+    assignments.push(Assignment {
+      train: visit.id(),
+      platform,
+      is_standing,
+      entries: [],
+      exit: none,
+    })
+  }
+
+  Schedule { now, assignments, free_at, holders }
+}
+
+fn later(a: Int?, b: Int?) -> Int? { max(try a, try b) }
+
+pub fn Schedule.holder(self, platform: Track) -> Size? { @holders[platform] }
+
+// Returns when every track of a route is free of movements and closures.
+pub fn Schedule.clear_at(self, route: Route) -> Int? {
+  var time = try later(@free_at[route.line], @free_at[route.platform])
+  for track in route.via { time = max(time, try @free_at[track]) }
+  time
+}
+
+// Returns how many of a visit's trains are in, or are planned to come in.
+pub fn Schedule.trains_in(self, at: Size, visit: Visit) -> Size {
+  visit.entered_count() + @assignments[at].entries.size
+}
+
+// Returns the earliest entry for the visit's next train, or none if it can't be planned yet.
+pub fn Schedule.next_entry(
+  self,
+  station: Station,
+  at: Size,
+  visit: Visit,
+  berth: Berth,
+) -> Movement? {
+  is_welcome = match @assignments[at].platform {
+    some(platform) => platform == berth.platform
+    none => @holders[berth.platform] is none
+  }
+
+  position = @assignments[at].entries.size
+  if not is_welcome or position >= berth.ways_in.size { return none }
+  train = visit.awaited()[position]
+  @movement(station, train.id, berth.ways_in[position], not_before: train.arrival)
+}
+
+// Returns the visit's earliest exit, or none if it can't be planned yet.
+pub fn Schedule.next_exit(
+  self,
+  station: Station,
+  at: Size,
+  visit: Visit,
+  berth: Berth,
+) -> Movement? {
+  assignment = @assignments[at]
+  if assignment.platform != berth.platform or assignment.exit is not none { return none }
+  if assignment.entries.size < berth.ways_in.size { return none }
+
+  var stops_at = visit.stand?.last_stops_at else 0
+  for entry in assignment.entries { stops_at = max(stops_at, entry.ends) }
+  @movement(station, visit.id(), berth.way_out, visit.ready_to_leave(berth, stops_at, @now))
+}
+
+fn Schedule.movement(
+  self,
+  station: Station,
+  train: TrainId,
+  route: Size,
+  not_before: Int,
+) -> Movement? {
+  starts = max(not_before, try @clear_at(station.routes[route]))
+  Movement { train, route, starts, ends: starts + station.routes[route].seconds }
+}
+
+// Plans the visit's next entry, and returns false if there's none to plan.
+pub fn Schedule.enter(edit self, station: Station, at: Size, visit: Visit, berth: Berth) -> Bool {
+  entry = @next_entry(station, at, visit, berth) else return false
+  reserve(edit @free_at, station.routes[entry.route], entry.ends + station.margin_seconds)
+  @holders[berth.platform] = at
+  @assignments[at].platform = berth.platform
+  @assignments[at].entries.push(entry)
+  true
+}
+
+// Plans the visit's exit, and returns false if there's none to plan.
+pub fn Schedule.leave(edit self, station: Station, at: Size, visit: Visit, berth: Berth) -> Bool {
+  exit = @next_exit(station, at, visit, berth) else return false
+  reserve(edit @free_at, station.routes[exit.route], exit.ends + station.margin_seconds)
+  @holders[berth.platform] = none
+  @assignments[at].exit = exit
+  true
+}
+
+fn reserve(edit free_at: List<Int?>, route: Route, until: Int) {
+  free_at[route.line] = until
+  free_at[route.platform] = until
+  for track in route.via { free_at[track] = until }
+}
