@@ -58,6 +58,8 @@ pub fn Visit.entered_count(self) -> Size { @stand?.train_count else 0 }
 // Returns the trains that are still outside the station.
 pub fn Visit.awaited(self) -> [Train] { @service.trains[@entered_count()..] }
 
+pub fn Visit.boarders(self) -> Int { @service.trains.sum(train => Int(train.boarders)) }
+
 pub fn Visit.earliest_departure(self) -> Time { max(@service.departure, @revised_departure) }
 
 // A platform that a service can use, with the routes that it would take.

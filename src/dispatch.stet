@@ -1,0 +1,167 @@
+// Plays the traffic forward as a signaller would: whichever train can move soonest goes next, and
+// each one that arrives takes the platform that's best for its own passengers.
+
+import ./policy { Cost, Policy, holding_cost, lateness_cost }
+import ./schedule { Closure, Schedule }
+import ./station { Station, Track }
+import ./visit { Berth, Visit }
+
+// All that's worked out once for a moment, however many times it's then played forward.
+pub type Traffic {
+  station: read Station,
+  policy: Policy,
+  visits: [Visit],
+  // For each visit, the platforms that it can use.
+  berths: List<List<Berth>>,
+  // For each line, the trains that are still outside, nearest first. They can't pass each other.
+  queues: List<List<Waiting>>,
+  start: Schedule,
+}
+
+// A train, by its visit and its place in that service.
+type Waiting { visit: Size, position: Size, arrival: Int }
+
+type Direction = entry | exit
+
+// A movement that could be planned next. `berth` is a position in the visit's berths.
+type Step { direction: Direction, visit: Size, berth: Size, starts: Int }
+
+pub fn Traffic.new(
+  station: Station,
+  policy: Policy,
+  visits: [Visit],
+  closures: [Closure],
+  now: Int,
+) -> Traffic {
+  Traffic {
+    station,
+    policy,
+    visits,
+    berths: visits.map(visit => visit.berths(station)),
+    queues: queues_of(visits),
+    start: Schedule.new(station, visits, closures, now),
+  }
+}
+
+fn queues_of(visits: [Visit]) -> List<List<Waiting>> {
+  var queues = Map<Track, List<Waiting>>()
+  for at, visit in visits {
+    trains = visit.service.trains
+    for position in visit.entered_count()..trains.size {
+      // A train can't be ahead of a partner that it has to follow in from the same line.
+      line = trains[position].from_line
+      var arrival = trains[position].arrival
+      for partner in trains[visit.entered_count()..position] {
+        if partner.from_line == line { arrival = max(arrival, partner.arrival) }
+      }
+
+      queues.get_or_insert(line, []).push(Waiting { visit: at, position, arrival })
+    }
+  }
+
+  queues.values().map(queue => queue.sorted_by(waiting => waiting.arrival))
+}
+
+// Plans movements until no train can make another.
+pub fn Traffic.dispatch(self) -> Schedule {
+  var schedule = copy @start, heads = List.filled(@queues.size, Size(0))
+  while @next_step(schedule, heads) is some(step) {
+    visit = @visits[step.visit]
+    berth = @berths[step.visit][step.berth]
+    is_planned = match step.direction {
+      :entry => schedule.enter(@station, step.visit, visit, berth)
+      :exit => schedule.leave(@station, step.visit, visit, berth)
+    }
+
+    if not is_planned {
+      panic("a step is only offered if the schedule has a time for it")
+    }
+
+    for line, queue in @queues {
+      if queue.get(heads[line]) is some(head) and head.visit == step.visit {
+        if schedule.trains_in(step.visit, visit) > head.position { heads[line] += 1 }
+      }
+    }
+  }
+
+  schedule
+}
+
+// Returns the movement that can start soonest. `heads` says how far each queue has got.
+fn Traffic.next_step(self, schedule: Schedule, heads: [Size]) -> Step? {
+  var best: Step? = none
+  for platform in @station.platforms {
+    holder = schedule.holder(platform.number) else continue
+    best = sooner(best, @exit_step(schedule, holder))
+  }
+
+  for line, queue in @queues {
+    head = queue.get(heads[line]) else continue
+    if best is some(step) and step.starts <= head.arrival { continue }
+    if schedule.trains_in(head.visit, @visits[head.visit]) < head.position { continue }
+    best = sooner(best, @entry_step(schedule, head.visit))
+  }
+
+  best
+}
+
+fn sooner(a: Step?, b: Step?) -> Step? {
+  first = a else return b
+  if b is some(second) and second.starts < first.starts { b } else { a }
+}
+
+fn Traffic.assigned_berth(self, schedule: Schedule, at: Size) -> Size? {
+  platform = try schedule.assignments[at].platform
+  @berths[at].find_where(berth => berth.platform == platform)
+}
+
+fn Traffic.exit_step(self, schedule: Schedule, at: Size) -> Step? {
+  berth = try @assigned_berth(schedule, at)
+  exit = try schedule.next_exit(@station, at, @visits[at], @berths[at][berth])
+  Step { direction: :exit, visit: at, berth, starts: exit.starts }
+}
+
+// Returns none while the train is waiting for a platform to empty.
+fn Traffic.entry_step(self, schedule: Schedule, at: Size) -> Step? {
+  berth = try (@assigned_berth(schedule, at) else @best_berth(schedule, at))
+  entry = try schedule.next_entry(@station, at, @visits[at], @berths[at][berth])
+  Step { direction: :entry, visit: at, berth, starts: entry.starts }
+}
+
+// If the service can't get through any platform, it may still let its riders off at the one where
+// it's expected. No crowd is moved for a train that can't leave.
+fn Traffic.best_berth(self, schedule: Schedule, at: Size) -> Size? {
+  var best: (Size, Cost)? = none
+  for index, berth in @berths[at] {
+    cost = @estimate(schedule, @visits[at], berth) else continue
+    if best is some((_, lowest)) and lowest <= cost { continue }
+    best = (index, cost)
+  }
+
+  if best is some((index, _)) { return index }
+  @berths[at].find_where(berth => berth.platform == @visits[at].crowd.platform)
+}
+
+// Returns what a berth would cost this service if no other train arrived, or none if it can't be
+// seen to get in and out again.
+fn Traffic.estimate(self, schedule: Schedule, visit: Visit, berth: Berth) -> Cost? {
+  var free_at = try @vacated_at(schedule, berth.platform)
+  var cost = @policy.change_cost(visit, berth), stops_at = free_at
+  for position, train in visit.awaited() {
+    route = @station.routes[berth.ways_in[position]]
+    starts = max(max(free_at, train.arrival), try schedule.clear_at(route))
+    cost += holding_cost(train, starts)
+    stops_at = starts + route.seconds
+    free_at = stops_at + @station.margin_seconds
+  }
+
+  ready_at = visit.ready_to_leave(berth, stops_at, schedule.now)
+  cost + lateness_cost(visit, max(ready_at, try schedule.clear_at(@station.routes[berth.way_out])))
+}
+
+fn Traffic.vacated_at(self, schedule: Schedule, platform: Track) -> Int? {
+  holder = schedule.holder(platform) else return schedule.now
+  exit = try @exit_step(schedule, holder)
+  route = @station.routes[@berths[holder][exit.berth].way_out]
+  exit.starts + route.seconds + @station.margin_seconds
+}
