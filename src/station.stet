@@ -81,6 +81,10 @@ pub fn Station.has_platform(self, number: Track) -> Bool {
   @platforms.any(platform => platform.number == number)
 }
 
+pub fn Station.has_track(self, track: Track) -> Bool {
+  @has_platform(track) or @routes.any(route => route.tracks().has(track))
+}
+
 // Returns one more than the highest track number.
 pub fn Station.track_count(self) -> Size {
   var highest: Track = 0
