@@ -7,7 +7,7 @@ import ./src/dispatch { Traffic }
 import ./src/policy { Policy }
 import ./src/schedule { Assignment, Closure }
 import ./src/station { BadStation, Station, Track }
-import ./src/visit { Service, Time, TrainId, Visit }
+import ./src/visit { Service, Stand, Time, TrainId, Visit }
 
 pub type Desk {
   station: Station,
@@ -15,6 +15,8 @@ pub type Desk {
   // The services that have been added and haven't left, in the order that they were added.
   visits: List<Visit> = [],
   blocks: List<Closure> = [],
+  // The tracks of the movements that have been reported, until each is clear again.
+  in_use: List<Closure> = [],
   // The time of the last advice.
   now: Time = 0,
 }
@@ -27,6 +29,12 @@ pub type Refusal =
   | unknown_track
   | no_platform_suits
   | clock_went_back
+  | no_route
+  | already_in
+  | platform_taken
+  | partner_elsewhere
+  | still_outside
+  | no_partner
 
 pub data Advice {
   // One for each service that hasn't left, in the order that they were added.
@@ -66,6 +74,63 @@ export fn Desk.revise_departure(edit self, train: TrainId, departure: Time) fail
   @visits[at].revised_departure = departure
 }
 
+// Says that a train passed the home signal at `time`, on its way to a platform. That needn't be the
+// one that was advised, but no other service can be standing there.
+export fn Desk.report_entry(edit self, train: TrainId, platform: Track, time: Time) fails Refusal {
+  (at, position) = @find(train) else fail :unknown_train
+  visit = @visits[at]
+  next = visit.entered_count()
+  if position < next { fail :already_in }
+  line = visit.service.trains[position].from_line
+  route = @station.find_route(line, platform) else fail :no_route
+  if visit.stand is some(stand) {
+    if stand.platform != platform { fail :partner_elsewhere }
+  } else if @visits.any(other => other.stand?.platform == platform) {
+    fail :platform_taken
+  }
+
+  // A train that's let in out of turn takes the next place in the formation.
+  edit trains = @visits[at].service.trains
+  entering = trains.remove(position)
+  trains.insert(next, entering)
+  last_stops_at = Int(time) + @station.routes[route].seconds
+  @visits[at].stand = Stand { platform, train_count: next + 1, last_stops_at }
+  @in_use.append(closures_behind(@station, route, time))
+}
+
+// Says that a train's whole service left its platform at `time`. The desk then forgets it.
+export fn Desk.report_departure(edit self, train: TrainId, time: Time) fails Refusal {
+  (at, _) = @find(train) else fail :unknown_train
+  visit = @visits[at]
+  stand = visit.stand else fail :still_outside
+  if not visit.awaited().is_empty() { fail :still_outside }
+  route = @station.find_route(visit.service.to_line, stand.platform) else fail :no_route
+  @in_use.append(closures_behind(@station, route, time))
+  _ = @visits.remove(at)
+}
+
+fn closures_behind(station: Station, route: Size, starts: Time) -> List<Closure> {
+  until = Int(starts) + station.routes[route].seconds + station.margin_seconds
+  station.routes[route].tracks().map(track => Closure { track, until })
+}
+
+// Calls off the coupling of a train that's still outside. It goes on as a service of its own, with
+// the same departure, and its passengers are wherever they were last told to be.
+export fn Desk.uncouple(edit self, train: TrainId) fails Refusal {
+  (at, position) = @find(train) else fail :unknown_train
+  if position < @visits[at].entered_count() { fail :already_in }
+  if @visits[at].service.trains.size == 1 { fail :no_partner }
+  var alone = Visit { ..@visits[at], stand: none }
+  alone.service.trains = [@visits[at].service.trains.remove(position)]
+  @visits.push(alone)
+}
+
+// Forgets a train's whole service, which frees its platform if it's standing at one.
+export fn Desk.cancel(edit self, train: TrainId) fails Refusal {
+  (at, _) = @find(train) else fail :unknown_train
+  _ = @visits.remove(at)
+}
+
 // Blocks a track until a time, or until further notice. This replaces any earlier block of it.
 export fn Desk.block(edit self, track: Track, until: Time?) fails Refusal {
   @unblock(track)
@@ -81,7 +146,9 @@ export fn Desk.unblock(edit self, track: Track) fails Refusal {
 export fn Desk.advise(edit self, now: Time) -> Advice fails Refusal {
   if now < @now { fail :clock_went_back }
   @now = now
-  assignments = Traffic.new(@station, @policy, @visits, @blocks, now).dispatch().assignments
+  @in_use.retain(closure => closure.until is some(until) and until > now)
+  closures = @blocks + @in_use
+  assignments = Traffic.new(@station, @policy, @visits, closures, now).dispatch().assignments
   Advice { assignments }
 }
 

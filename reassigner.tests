@@ -61,3 +61,79 @@ test "a block can be shortened and lifted" {
   desk.unblock(1)
   expect desk.advise(0).assignments[0].entries[0].starts == 100
 }
+
+test "a train that's in stays there, and its tracks are busy until it has cleared them" {
+  var desk = desk_with([
+    service([train(1, main_in, 100)], 1, 300),
+    service([train(2, branch_in, 110, 200)], 2, 400),
+  ])
+
+  desk.report_entry(1, 2, 100)
+  [first, second] = desk.advise(105).assignments else panic("two")
+  expect first.platform == 2 and first.is_standing and first.entries.is_empty()
+  expect second.entries[0].starts == 330
+  desk.report_departure(1, 320)
+  expect desk.advise(325).assignments.map(each => each.entries[0].starts) == [350]
+}
+
+test "a movement that can't have happened is refused" {
+  var desk = desk_with([
+    service([train(1, main_in, 100), train(2, main_in, 200)], 1, 400),
+    service([train(3, branch_in, 100)], 2, 400),
+  ])
+
+  expect desk.report_entry(9, 1, 100) fails :unknown_train
+  expect desk.report_entry(3, 1, 100) fails :no_route
+  expect desk.report_departure(3, 100) fails :still_outside
+  desk.report_entry(1, 2, 100)
+  expect desk.report_entry(1, 2, 100) fails :already_in
+  expect desk.report_entry(3, 2, 200) fails :platform_taken
+  expect desk.report_entry(2, 1, 200) fails :partner_elsewhere
+  expect desk.report_departure(1, 200) fails :still_outside
+  desk.report_entry(2, 2, 200)
+  desk.report_departure(2, 400)
+  expect desk.advise(400).assignments.map(each => each.train) == [3]
+}
+
+test "a partner that's let in out of turn goes to the front" {
+  var desk = desk_with([service([train(1, main_in, 200), train(2, branch_in, 100)], 2, 400)])
+  desk.report_entry(2, 2, 100)
+  [pair] = desk.advise(100).assignments else panic("one")
+  expect pair.train == 2 and pair.entries.map(entry => entry.train) == [1]
+}
+
+test "no partner is sent after a train that was put on too short a platform" {
+  var desk = desk_with([
+    service([train(1, main_in, 100), train(2, main_in, 200)], 1, 400),
+    service([train(3, branch_in, 300)], 3, 500),
+  ])
+
+  desk.report_entry(1, 3, 100)
+  [pair, other] = desk.advise(100).assignments else panic("two")
+  expect pair.platform == 3 and pair.entries.is_empty() and pair.exit is none
+  expect other.platform == 2
+
+  // Once they're uncoupled, each can go on alone.
+  desk.uncouple(2)
+  expect desk.advise(100).assignments.all(each => each.exit is not none)
+}
+
+test "uncoupling frees a train from a very late partner" {
+  var desk = desk_with([service([train(1, main_in, 100), train(2, branch_in, 2000)], 2, 400)])
+  desk.report_entry(1, 2, 100)
+  expect desk.advise(100).assignments[0].exit?.starts == 2090
+  expect desk.uncouple(1) fails :already_in
+  desk.uncouple(2)
+  expect desk.uncouple(2) fails :no_partner
+  expect desk.advise(100).assignments.map(each => each.exit?.starts) == [400, 2090]
+}
+
+test "cancelling a standing service frees its platform" {
+  var desk =
+    desk_with([service([train(1, main_in, 0)], 1, 900), service([train(2, main_in, 100)], 1, 300)])
+
+  desk.report_entry(1, 1, 0)
+  desk.cancel(1)
+  expect desk.cancel(1) fails :unknown_train
+  expect desk.advise(50).assignments.map(each => each.platform) == [1]
+}
