@@ -3,9 +3,10 @@
 // The simulator reports what happens to a Desk, and asks it for advice every few seconds. A report
 // that's refused changes nothing.
 
-import ./src/dispatch { Traffic }
+import ./src/dispatch { Tactics, Traffic }
 import ./src/policy { Policy }
 import ./src/schedule { Assignment, Closure }
+import ./src/search
 import ./src/station { BadStation, Station, Track }
 import ./src/visit { Service, Stand, Time, TrainId, Visit }
 
@@ -17,6 +18,8 @@ pub type Desk {
   blocks: List<Closure> = [],
   // The tracks of the movements that have been reported, until each is clear again.
   in_use: List<Closure> = [],
+  // What the last search found, for the next to start from.
+  tactics: Tactics = Map(),
   // The time of the last advice.
   now: Time = 0,
 }
@@ -148,7 +151,9 @@ export fn Desk.advise(edit self, now: Time) -> Advice fails Refusal {
   @now = now
   @in_use.retain(closure => closure.until is some(until) and until > now)
   closures = @blocks + @in_use
-  assignments = Traffic.new(@station, @policy, @visits, closures, now).dispatch().assignments
+  @tactics = search.best_tactics(@station, @policy, @visits, closures, now, @tactics)
+  assignments =
+    Traffic.new(@station, @policy, @visits, closures, now).dispatch(@tactics).assignments
   Advice { assignments }
 }
 

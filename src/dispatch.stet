@@ -1,22 +1,30 @@
 // Plays the traffic forward as a signaller would: whichever train can move soonest goes next, and
-// each one that arrives takes the platform that's best for its own passengers.
+// each one that arrives takes the platform that's best for its own passengers, unless a tactic
+// says otherwise.
 
 import ./policy { Cost, Policy, holding_cost, lateness_cost }
 import ./schedule { Closure, Schedule }
 import ./station { Station, Track }
-import ./visit { Berth, Visit }
+import ./visit { Berth, TrainId, Visit }
 
 // All that's worked out once for a moment, however many times it's then played forward.
 pub type Traffic {
   station: read Station,
-  policy: Policy,
-  visits: [Visit],
+  pub readonly policy: Policy,
+  pub readonly visits: [Visit],
   // For each visit, the platforms that it can use.
-  berths: List<List<Berth>>,
+  pub readonly berths: List<List<Berth>>,
   // For each line, the trains that are still outside, nearest first. They can't pass each other.
   queues: List<List<Waiting>>,
   start: Schedule,
 }
+
+// What a service does for the sake of others: it takes a certain platform, or stays outside until
+// another service has come in.
+pub data Tactic { platform: Track? = none, gives_way_to: TrainId? = none }
+
+// By the id of each service that has one.
+pub type Tactics = Map<TrainId, Tactic>
 
 // A train, by its visit and its place in that service.
 type Waiting { visit: Size, position: Size, arrival: Int }
@@ -62,10 +70,12 @@ fn queues_of(visits: [Visit]) -> List<List<Waiting>> {
   queues.values().map(queue => queue.sorted_by(waiting => waiting.arrival))
 }
 
-// Plans movements until no train can make another.
-pub fn Traffic.dispatch(self) -> Schedule {
+// Plans movements until no train can make another. Tactics are ignored when they'd stop them all.
+pub fn Traffic.dispatch(self, tactics: Tactics) -> Schedule {
   var schedule = copy @start, heads = List.filled(@queues.size, Size(0))
-  while @next_step(schedule, heads) is some(step) {
+  loop {
+    next = @next_step(schedule, heads, tactics) else @next_step(schedule, heads, Map())
+    step = next else break
     visit = @visits[step.visit]
     berth = @berths[step.visit][step.berth]
     is_planned = match step.direction {
@@ -88,7 +98,7 @@ pub fn Traffic.dispatch(self) -> Schedule {
 }
 
 // Returns the movement that can start soonest. `heads` says how far each queue has got.
-fn Traffic.next_step(self, schedule: Schedule, heads: [Size]) -> Step? {
+fn Traffic.next_step(self, schedule: Schedule, heads: [Size], tactics: Tactics) -> Step? {
   var best: Step? = none
   for platform in @station.platforms {
     holder = schedule.holder(platform.number) else continue
@@ -99,7 +109,7 @@ fn Traffic.next_step(self, schedule: Schedule, heads: [Size]) -> Step? {
     head = queue.get(heads[line]) else continue
     if best is some(step) and step.starts <= head.arrival { continue }
     if schedule.trains_in(head.visit, @visits[head.visit]) < head.position { continue }
-    best = sooner(best, @entry_step(schedule, head.visit))
+    best = sooner(best, @entry_step(schedule, head.visit, tactics))
   }
 
   best
@@ -121,15 +131,26 @@ fn Traffic.exit_step(self, schedule: Schedule, at: Size) -> Step? {
   Step { direction: :exit, visit: at, berth, starts: exit.starts }
 }
 
-// Returns none while the train is waiting for a platform to empty.
-fn Traffic.entry_step(self, schedule: Schedule, at: Size) -> Step? {
-  berth = try (@assigned_berth(schedule, at) else @best_berth(schedule, at))
+// Returns none while the train is waiting for a platform to empty, or for another to come in.
+fn Traffic.entry_step(self, schedule: Schedule, at: Size, tactics: Tactics) -> Step? {
+  berth = try (@assigned_berth(schedule, at) else @choose_berth(schedule, at, tactics))
   entry = try schedule.next_entry(@station, at, @visits[at], @berths[at][berth])
   Step { direction: :entry, visit: at, berth, starts: entry.starts }
 }
 
+fn Traffic.choose_berth(self, schedule: Schedule, at: Size, tactics: Tactics) -> Size? {
+  tactic = tactics.get(@visits[at].id()) else return @best_berth(schedule, at)
+  if tactic.gives_way_to is some(id) {
+    if schedule.assignments.any(other => other.train == id and other.platform is none) {
+      return none
+    }
+  }
+
+  @berths[at].find_where(berth => berth.platform == tactic.platform) else @best_berth(schedule, at)
+}
+
 // If the service can't get through any platform, it may still let its riders off at the one where
-// it's expected. No crowd is moved for a train that can't leave.
+// it's expected.
 fn Traffic.best_berth(self, schedule: Schedule, at: Size) -> Size? {
   var best: (Size, Cost)? = none
   for index, berth in @berths[at] {

@@ -5,7 +5,7 @@ import ./visit { Service }
 fn plan(services: [Service], closures: [Closure] = []) -> List<Assignment> {
   station = junction()
   visits = services.map(each => Visit.new(each))
-  Traffic.new(station, Policy {}, visits, closures, 0).dispatch().assignments
+  Traffic.new(station, Policy {}, visits, closures, 0).dispatch(Map()).assignments
 }
 
 test "trains that run to time keep their platforms and their times" {
@@ -50,7 +50,7 @@ test "a partner that comes early waits for the train that has to go in first" {
   expect pair.entries.map(entry => (entry.train, entry.starts)) == [(1, 400), (2, 440)]
 }
 
-test "a train that can't leave only comes in at its own platform" {
+test "a train that can't leave comes in at its own platform if that's free" {
   assignments = plan(
     [service([train(1, main_in, 100)], 1, 300), service([train(2, main_in, 200)], 1, 400)],
     [Closure { track: main_out, until: none }],

@@ -8,6 +8,9 @@ pub data Policy {
   change_seconds: u16 = 60,
   // What crossing the bridge costs each of them, on top of that.
   bridge_seconds: u16 = 180,
+  // Services that arrive within this time are weighed against each other. Later ones are planned
+  // first come, first served.
+  lookahead_seconds: u16 = 1800,
 }
 
 // Seconds lost, added up over everyone who loses them.

@@ -58,6 +58,10 @@ pub fn Visit.entered_count(self) -> Size { @stand?.train_count else 0 }
 // Returns the trains that are still outside the station.
 pub fn Visit.awaited(self) -> [Train] { @service.trains[@entered_count()..] }
 
+pub fn Visit.arrives_by(self, time: Int) -> Bool {
+  @stand is not none or @service.trains[0].arrival <= time
+}
+
 pub fn Visit.boarders(self) -> Int { @service.trains.sum(train => Int(train.boarders)) }
 
 pub fn Visit.earliest_departure(self) -> Time { max(@service.departure, @revised_departure) }
