@@ -3,6 +3,7 @@
 // The simulator reports what happens to a Desk, and asks it for advice every few seconds. A report
 // that's refused changes nothing.
 
+import ./src/announce { Announcement, announce }
 import ./src/dispatch { Tactics, Traffic }
 import ./src/policy { Policy }
 import ./src/schedule { Assignment, Closure }
@@ -42,6 +43,7 @@ pub type Refusal =
 pub data Advice {
   // One for each service that hasn't left, in the order that they were added.
   assignments: List<Assignment>,
+  announcements: List<Announcement>,
 }
 
 export fn default_policy() -> Policy { Policy {} }
@@ -145,7 +147,7 @@ export fn Desk.unblock(edit self, track: Track) fails Refusal {
   @blocks.retain(block => block.track != track)
 }
 
-// Plans every service from `now` on.
+// Plans every service from `now` on. The announcements that it returns are taken to be made now.
 export fn Desk.advise(edit self, now: Time) -> Advice fails Refusal {
   if now < @now { fail :clock_went_back }
   @now = now
@@ -154,7 +156,8 @@ export fn Desk.advise(edit self, now: Time) -> Advice fails Refusal {
   @tactics = search.best_tactics(@station, @policy, @visits, closures, now, @tactics)
   assignments =
     Traffic.new(@station, @policy, @visits, closures, now).dispatch(@tactics).assignments
-  Advice { assignments }
+  announcements = announce(edit @visits, assignments, @station, @policy, now)
+  Advice { assignments, announcements }
 }
 
 // Returns the position of a train's visit, and its position in that service.

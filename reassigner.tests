@@ -137,3 +137,68 @@ test "cancelling a standing service frees its platform" {
   expect desk.cancel(1) fails :unknown_train
   expect desk.advise(50).assignments.map(each => each.platform) == [1]
 }
+
+fn Desk.changes_at(edit self, now: Time) -> List<(Track, Track)> {
+  @advise(now).announcements.filter_map(announcement => {
+    :platform_change(change) = announcement.news else return none
+    (change.from, change.to)
+  })
+}
+
+test "a change is announced once, when it has settled" {
+  var desk = desk_with([service([train(1, branch_in, 400)], 2, 500)])
+  desk.block(2, none)
+  expect desk.changes_at(0).is_empty() and desk.changes_at(89).is_empty()
+  [announcement] = desk.advise(90).announcements else panic("one")
+  expect announcement.japanese
+    == "1号は、発車番線を2番線から3番線に変更いたします。跨線橋をお渡りください。段差のない経路では約4分かかります。"
+  expect announcement.english
+    == "Train 1 will now leave from platform 3, not platform 2. Please cross the bridge. "
+      + "The step-free route takes about 4 minutes."
+  expect desk.changes_at(100).is_empty()
+}
+
+test "a change that's dropped before it settles is never heard of, and starts again" {
+  var desk = desk_with([service([train(1, main_in, 300)], 1, 500)])
+  desk.block(1, none)
+  expect desk.changes_at(0).is_empty()
+  desk.unblock(1)
+  expect desk.changes_at(80).is_empty()
+  desk.block(1, none)
+  expect desk.changes_at(100).is_empty() and desk.changes_at(189).is_empty()
+  expect desk.changes_at(190) == [(1, 2)]
+}
+
+test "a change to a distant train is kept back until passengers need it" {
+  var desk = desk_with([service([train(1, branch_in, 5000)], 2, 5100)])
+  desk.block(2, none)
+  expect desk.changes_at(0).is_empty() and desk.changes_at(4459).is_empty()
+  expect desk.changes_at(4460) == [(2, 3)]
+}
+
+test "a change is announced at once when the train is signalled in, and the train waits" {
+  var desk = desk_with([service([train(1, main_in, 100)], 1, 200)])
+  desk.report_entry(1, 3, 100)
+  expect desk.changes_at(105) == [(1, 3)]
+  desk.revise_departure(1, 0)
+  expect desk.advise(200).assignments[0].exit?.starts == 345
+}
+
+test "the departure allows for the time that a change takes to settle" {
+  var desk = desk_with([service([train(1, branch_in, 120)], 2, 210)])
+  desk.block(2, none)
+  expect desk.advise(0).assignments[0].exit?.starts == 330
+  expect desk.advise(90).assignments[0].exit?.starts == 330
+}
+
+test "a train that's moved twice waits for both walks, even once it's uncoupled" {
+  var desk = desk_with([service([train(1, main_in, 100, 60), train(2, main_in, 150, 60)], 1, 200)])
+  desk.block(1, none)
+  desk.block(2, none)
+  expect desk.changes_at(0).is_empty() and desk.changes_at(90) == [(1, 3)]
+  desk.unblock(2)
+  desk.report_entry(1, 2, 100)
+  expect desk.changes_at(100) == [(3, 2)]
+  desk.uncouple(2)
+  expect desk.advise(110).assignments.all(each => (each.exit?.starts else 0) >= 570)
+}

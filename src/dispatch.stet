@@ -47,7 +47,7 @@ pub fn Traffic.new(
     visits,
     berths: visits.map(visit => visit.berths(station)),
     queues: queues_of(visits),
-    start: Schedule.new(station, visits, closures, now),
+    start: Schedule.new(station, policy, visits, closures, now),
   }
 }
 
@@ -167,16 +167,20 @@ fn Traffic.best_berth(self, schedule: Schedule, at: Size) -> Size? {
 // seen to get in and out again.
 fn Traffic.estimate(self, schedule: Schedule, visit: Visit, berth: Berth) -> Cost? {
   var free_at = try @vacated_at(schedule, berth.platform)
-  var cost = @policy.change_cost(visit, berth), stops_at = free_at
+  var cost = @policy.change_cost(visit, berth), stops_at = free_at, announced_at = schedule.now
   for position, train in visit.awaited() {
     route = @station.routes[berth.ways_in[position]]
     starts = max(max(free_at, train.arrival), try schedule.clear_at(route))
+    if position == 0 {
+      announced_at = @policy.announces_at(visit, berth, starts, schedule.now)
+    }
+
     cost += holding_cost(train, starts)
     stops_at = starts + route.seconds
     free_at = stops_at + @station.margin_seconds
   }
 
-  ready_at = visit.ready_to_leave(berth, stops_at, schedule.now)
+  ready_at = visit.ready_to_leave(berth, stops_at, announced_at)
   cost + lateness_cost(visit, max(ready_at, try schedule.clear_at(@station.routes[berth.way_out])))
 }
 

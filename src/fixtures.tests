@@ -43,7 +43,16 @@ pub fn junction() -> Station {
 }
 
 pub fn train(id: TrainId, from_line: Track, arrival: Time, metres: u16 = 120) -> Train {
-  Train { id, name: "Train {id}", metres, from_line, arrival, riders: 100, boarders: 100 }
+  Train {
+    id,
+    japanese_name: "{id}号",
+    english_name: "Train {id}",
+    metres,
+    from_line,
+    arrival,
+    riders: 100,
+    boarders: 100,
+  }
 }
 
 pub fn service(take trains: List<Train>, platform: Track, departure: Time) -> Service {

@@ -1,4 +1,5 @@
-// How a wait outside the station is weighed against moving a crowd.
+// How a wait outside the station is weighed against moving a crowd, and how long a change takes
+// to settle.
 
 import ./visit { Berth, Train, Visit }
 
@@ -11,6 +12,10 @@ pub data Policy {
   // Services that arrive within this time are weighed against each other. Later ones are planned
   // first come, first served.
   lookahead_seconds: u16 = 1800,
+  // A change isn't announced until the plan has kept to it for this long.
+  settle_seconds: u16 = 90,
+  // Nor is it announced before passengers need to set off, to be there this long before the train.
+  notice_seconds: u16 = 300,
 }
 
 // Seconds lost, added up over everyone who loses them.
@@ -28,7 +33,23 @@ pub fn lateness_cost(visit: Visit, leaves_at: Int) -> Cost {
 
 pub fn Policy.change_cost(self, visit: Visit, berth: Berth) -> Cost {
   if berth.platform == visit.crowd.platform { return 0 }
-  upset = Int(@change_seconds) * (visit.crowd.changes.size + 1)
+  var upset = Int(@change_seconds) * (visit.crowd.changes.size + 1)
+
+  // Favoring the change that's already proposed lets it settle, where a near tie would flicker.
+  if berth.platform == visit.proposal.platform { upset /= 2 }
   bridge = if berth.crosses_bridge { Int(@bridge_seconds) } else { 0 }
   i128(visit.boarders() + 1) * (upset + bridge + berth.walk_seconds)
+}
+
+// Returns when a change that has been in the plan from `since` may be announced.
+pub fn Policy.settles_at(self, since: Int, enters_at: Int, walk_seconds: u16) -> Int {
+  max(since + @settle_seconds, enters_at - @notice_seconds - walk_seconds)
+}
+
+// Returns when the passengers would hear of a berth, if the plan kept to it from now on and the
+// service's next train were signalled in at `enters_at`.
+pub fn Policy.announces_at(self, visit: Visit, berth: Berth, enters_at: Int, now: Int) -> Int {
+  if visit.stand is not none { return now }
+  since = if berth.platform == visit.proposal.platform { visit.proposal.since } else { now }
+  max(now, min(enters_at, @settles_at(since, enters_at, berth.walk_seconds)))
 }

@@ -2,6 +2,7 @@
 // ever goes after those already on its tracks, so one time for each track is enough to keep them
 // apart. Which movement comes next is for the dispatcher to say.
 
+import ./policy { Policy }
 import ./station { Route, Station, Track }
 import ./visit { Berth, TrainId, Visit }
 
@@ -27,6 +28,7 @@ pub data Closure { track: Track, until: Int? }
 
 pub type Schedule {
   pub readonly now: Int,
+  policy: Policy,
   // One for each visit, in the same order.
   pub readonly assignments: List<Assignment>,
   // For each track, when the next movement may start on it. None if it's closed for good.
@@ -35,7 +37,13 @@ pub type Schedule {
   holders: List<Size?>,
 }
 
-pub fn Schedule.new(station: Station, visits: [Visit], closures: [Closure], now: Int) -> Schedule {
+pub fn Schedule.new(
+  station: Station,
+  policy: Policy,
+  visits: [Visit],
+  closures: [Closure],
+  now: Int,
+) -> Schedule {
   track_count = station.track_count()
   var free_at = List<Int?>.filled(track_count, now)
   for closure in closures {
@@ -56,7 +64,7 @@ pub fn Schedule.new(station: Station, visits: [Visit], closures: [Closure], now:
     })
   }
 
-  Schedule { now, assignments, free_at, holders }
+  Schedule { now, policy, assignments, free_at, holders }
 }
 
 fn later(a: Int?, b: Int?) -> Int? { max(try a, try b) }
@@ -108,7 +116,9 @@ pub fn Schedule.next_exit(
 
   var stops_at = visit.stand?.last_stops_at else 0
   for entry in assignment.entries { stops_at = max(stops_at, entry.ends) }
-  @movement(station, visit.id(), berth.way_out, visit.ready_to_leave(berth, stops_at, @now))
+  announced_at =
+    @policy.announces_at(visit, berth, assignment.entries.first()?.starts else @now, @now)
+  @movement(station, visit.id(), berth.way_out, visit.ready_to_leave(berth, stops_at, announced_at))
 }
 
 fn Schedule.movement(

@@ -6,7 +6,7 @@ type Draft { visits: List<Visit>, schedule: Schedule }
 
 fn draft_of(services: [Service], closures: [Closure] = []) -> Draft {
   visits = services.map(each => Visit.new(each))
-  Draft { schedule: Schedule.new(junction(), visits, closures, 0), visits }
+  Draft { schedule: Schedule.new(junction(), Policy {}, visits, closures, 0), visits }
 }
 
 fn Draft.berth(self, at: Size, platform: Track) -> Berth {

@@ -11,7 +11,8 @@ pub type TrainId = u32
 pub data Train {
   id: TrainId,
   // What announcements call it.
-  name: Text,
+  japanese_name: Text,
+  english_name: Text,
   metres: u16,
   from_line: Track,
   // When it reaches the home signal, where it can be held outside the station.
@@ -37,17 +38,22 @@ pub data Service {
 // The first `train_count` trains of a service have been signalled into a platform.
 pub data Stand { platform: Track, train_count: Size, last_stops_at: Int }
 
+// The platform that the plan has given a service ever since a certain time.
+pub data Proposal { platform: Track, since: Int }
+
 pub data Visit {
   service: Service,
   // The departure as the simulator last revised it.
   revised_departure: Time,
   stand: Stand?,
   crowd: Crowd,
+  proposal: Proposal,
 }
 
 pub fn Visit.new(take service: Service) -> Visit {
   crowd = Crowd.new(service.platform)
-  Visit { revised_departure: service.departure, service, stand: none, crowd }
+  proposal = Proposal { platform: service.platform, since: 0 }
+  Visit { revised_departure: service.departure, service, stand: none, crowd, proposal }
 }
 
 // A service goes by the id of its first train.

@@ -1,0 +1,34 @@
+// What staff say, in Japanese and in English.
+
+import ./announce { Announcement, News }
+import ./station { Station }
+import ./visit { Visit }
+
+pub fn announcement(station: Station, visit: Visit, news: News) -> Announcement {
+  trains = visit.service.trains
+  (japanese, english) = predicates(station, news)
+  Announcement {
+    train: visit.id(),
+    news,
+    japanese: trains.map(train => train.japanese_name).join("・") + japanese,
+    english: trains.map(train => train.english_name).join(" and ") + english,
+  }
+}
+
+// Returns what follows the names of the trains.
+fn predicates(station: Station, news: News) -> (Text, Text) {
+  match news {
+    :platform_change(change) => {
+      var japanese = "は、発車番線を{change.from}番線から{change.to}番線に変更いたします。"
+      var english = " will now leave from platform {change.to}, not platform {change.from}."
+      if station.walk(change.from, change.to).crosses_bridge {
+        minutes = Int(change.walk_seconds).ceil_div(60)
+        japanese += "跨線橋をお渡りください。段差のない経路では約{minutes}分かかります。"
+        english += " Please cross the bridge."
+        english += " The step-free route takes about {minutes.with_noun("minute", "minutes")}."
+      }
+
+      (japanese, english)
+    }
+  }
+}
