@@ -1,4 +1,4 @@
-import ./src/fixtures { branch_in, junction, main_in, service, train }
+import ./src/fixtures { branch_in, junction, main_in, main_out, service, train }
 
 fn desk_with(services: [Service]) -> Desk {
   var desk = Desk.new(junction(), default_policy())
@@ -149,7 +149,8 @@ test "a change is announced once, when it has settled" {
   var desk = desk_with([service([train(1, branch_in, 400)], 2, 500)])
   desk.block(2, none)
   expect desk.changes_at(0).is_empty() and desk.changes_at(89).is_empty()
-  [announcement] = desk.advise(90).announcements else panic("one")
+  [announcement] =
+    desk.advise(90).announcements.filter(each => each.news is :platform_change(_)) else panic("one")
   expect announcement.japanese
     == "1号は、発車番線を2番線から3番線に変更いたします。跨線橋をお渡りください。段差のない経路では約4分かかります。"
   expect announcement.english
@@ -201,4 +202,30 @@ test "a train that's moved twice waits for both walks, even once it's uncoupled"
   expect desk.changes_at(100) == [(3, 2)]
   desk.uncouple(2)
   expect desk.advise(110).assignments.all(each => (each.exit?.starts else 0) >= 570)
+}
+
+fn Desk.said_at(edit self, now: Time) -> List<Text> {
+  @advise(now).announcements.map(announcement => announcement.english)
+}
+
+test "a delay is announced when it has settled, and again only if it changes by two minutes" {
+  var desk = desk_with([service([train(1, main_in, 1000)], 1, 1090)])
+  desk.revise_arrival(1, 1300)
+  expect desk.said_at(0).is_empty() and desk.said_at(89).is_empty()
+  expect desk.said_at(90) == ["Train 1 will leave about 5 minutes late."]
+  desk.revise_arrival(1, 1360)
+  expect desk.said_at(100).is_empty() and desk.said_at(200).is_empty()
+  desk.revise_arrival(1, 1420)
+  expect desk.said_at(210).is_empty()
+  desk.revise_arrival(1, 1000)
+  expect desk.said_at(220).is_empty() and desk.said_at(300).is_empty()
+  expect desk.said_at(310) == ["Train 1 will now leave on time."]
+}
+
+test "a service with no way out is announced as suspended, once it's near" {
+  var desk = desk_with([service([train(1, main_in, 3000), train(2, main_in, 3100)], 1, 3300)])
+  desk.block(main_out, none)
+  expect desk.said_at(0).is_empty() and desk.said_at(1499).is_empty()
+  expect desk.said_at(1500) == ["Train 1 and Train 2 will not leave until further notice."]
+  expect desk.said_at(1600).is_empty()
 }

@@ -4,10 +4,15 @@ import ./crowd { Change }
 import ./policy { Policy }
 import ./schedule { Assignment }
 import ./station { Station }
-import ./visit { Proposal, TrainId, Visit }
+import ./visit { Delay, Proposal, Time, TrainId, Visit }
 import ./wording
 
-pub type News = platform_change(Change)
+// A delay is in whole minutes, and is 0 when a late service is back on time. One that's suspended
+// can't leave until further notice.
+pub type News = platform_change(Change) | delay(Int) | suspended
+
+// Passengers aren't troubled with a smaller difference than this.
+const notable_minutes = 2
 
 // Something for staff to say now. Each is given once.
 pub data Announcement {
@@ -30,6 +35,11 @@ pub fn announce(
   for at, assignment in assignments {
     if settle_platform(edit visits[at], assignment, station, policy, now) is some(change) {
       announcements.push(wording.announcement(station, visits[at], :platform_change(change)))
+    }
+
+    if settle_delay(edit visits[at].delay, visits[at].service.departure, assignment, policy, now)
+        is some(news) {
+      announcements.push(wording.announcement(station, visits[at], news))
     }
   }
 
@@ -59,4 +69,33 @@ fn settle_platform(
 
   visit.crowd.send(station, platform, now)
   visit.crowd.changes.last()
+}
+
+fn settle_delay(
+  edit delay: Delay,
+  departure: Time,
+  assignment: Assignment,
+  policy: Policy,
+  now: Int,
+) -> News? {
+  minutes = assignment.exit.map(exit => (exit.starts - departure) / 60)
+  if differs(minutes, delay.planned) or not differs(minutes, delay.announced) {
+    delay.planned = minutes
+    delay.planned_since = now
+  }
+
+  is_settled = now >= delay.planned_since + policy.settle_seconds
+  is_near = departure <= now + policy.lookahead_seconds
+  if not (differs(minutes, delay.announced) and is_settled and is_near) { return none }
+  delay.announced = minutes
+  delay.planned = minutes
+  if minutes is some(late) { :delay(late) } else { :suspended }
+}
+
+fn differs(a: Int?, b: Int?) -> Bool {
+  if a is some(first) and b is some(second) {
+    (first - second).abs() >= notable_minutes
+  } else {
+    a != b
+  }
 }

@@ -41,6 +41,9 @@ pub data Stand { platform: Track, train_count: Size, last_stops_at: Int }
 // The platform that the plan has given a service ever since a certain time.
 pub data Proposal { platform: Track, since: Int }
 
+// How late a service is expected to leave, in whole minutes. None means until further notice.
+pub data Delay { announced: Int? = 0, planned: Int? = 0, planned_since: Int = 0 }
+
 pub data Visit {
   service: Service,
   // The departure as the simulator last revised it.
@@ -48,6 +51,7 @@ pub data Visit {
   stand: Stand?,
   crowd: Crowd,
   proposal: Proposal,
+  delay: Delay = Delay {},
 }
 
 pub fn Visit.new(take service: Service) -> Visit {

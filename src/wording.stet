@@ -30,5 +30,11 @@ fn predicates(station: Station, news: News) -> (Text, Text) {
 
       (japanese, english)
     }
+    :delay(0) => ("は、定刻どおり発車する見込みです。", " will now leave on time.")
+    :delay(minutes) => (
+      "は、約{minutes}分遅れて発車する見込みです。",
+      " will leave about {minutes.with_noun("minute", "minutes")} late.",
+    )
+    :suspended => ("は、発車の見込みが立っておりません。", " will not leave until further notice.")
   }
 }
