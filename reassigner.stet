@@ -8,6 +8,7 @@ import ./src/dispatch { Tactics, Traffic }
 import ./src/policy { Policy }
 import ./src/schedule { Assignment, Closure }
 import ./src/search
+import ./src/staff { Attendant, AttendantId, Job, StaffMove }
 import ./src/station { BadStation, Station, Track }
 import ./src/visit { Service, Stand, Time, TrainId, Visit }
 
@@ -16,6 +17,7 @@ pub type Desk {
   policy: Policy,
   // The services that have been added and haven't left, in the order that they were added.
   visits: List<Visit> = [],
+  attendants: List<Attendant> = [],
   blocks: List<Closure> = [],
   // The tracks of the movements that have been reported, until each is clear again.
   in_use: List<Closure> = [],
@@ -44,6 +46,10 @@ pub data Advice {
   // One for each service that hasn't left, in the order that they were added.
   assignments: List<Assignment>,
   announcements: List<Announcement>,
+  // Each is given once.
+  staff_moves: List<StaffMove>,
+  // The jobs that need someone now, and that nobody is free for.
+  unstaffed: List<Job>,
 }
 
 export fn default_policy() -> Policy { Policy {} }
@@ -147,7 +153,21 @@ export fn Desk.unblock(edit self, track: Track) fails Refusal {
   @blocks.retain(block => block.track != track)
 }
 
-// Plans every service from `now` on. The announcements that it returns are taken to be made now.
+// Puts a roving attendant on duty at a platform, free for a job. If they're on duty already, this
+// corrects where they are.
+export fn Desk.place_attendant(edit self, id: AttendantId, platform: Track) fails Refusal {
+  if not @station.has_platform(platform) { fail :unknown_platform }
+  @dismiss_attendant(id)
+  @attendants.push(Attendant { id, platform })
+}
+
+// Takes an attendant off duty, if they're on it. Their job goes to someone else.
+export fn Desk.dismiss_attendant(edit self, id: AttendantId) {
+  @attendants.retain(attendant => attendant.id != id)
+}
+
+// Plans every service from `now` on. The announcements and staff moves that it returns are taken
+// to be made now.
 export fn Desk.advise(edit self, now: Time) -> Advice fails Refusal {
   if now < @now { fail :clock_went_back }
   @now = now
@@ -157,7 +177,9 @@ export fn Desk.advise(edit self, now: Time) -> Advice fails Refusal {
   assignments =
     Traffic.new(@station, @policy, @visits, closures, now).dispatch(@tactics).assignments
   announcements = announce(edit @visits, assignments, @station, @policy, now)
-  Advice { assignments, announcements }
+  jobs = staff.jobs(@visits, assignments, @policy, now)
+  (staff_moves, unstaffed) = staff.deploy(edit @attendants, jobs, @station, now)
+  Advice { assignments, announcements, staff_moves, unstaffed }
 }
 
 // Returns the position of a train's visit, and its position in that service.

@@ -229,3 +229,43 @@ test "a service with no way out is announced as suspended, once it's near" {
   expect desk.said_at(1500) == ["Train 1 and Train 2 will not leave until further notice."]
   expect desk.said_at(1600).is_empty()
 }
+
+test "the nearest attendants guide a moved crowd and help it board, once it has been told" {
+  var desk = desk_with([service([train(1, branch_in, 400)], 2, 500)])
+  desk.place_attendant(7, 3)
+  desk.place_attendant(8, 1)
+  expect desk.place_attendant(9, main_in) fails :unknown_platform
+  desk.block(2, none)
+  expect desk.advise(0).staff_moves.is_empty()
+  expect desk.advise(90).staff_moves == [
+    StaffMove {
+      attendant: 8,
+      from: 1,
+      job: Job { duty: :guide, train: 1, platform: 2 },
+      arrives: 110,
+    },
+    StaffMove {
+      attendant: 7,
+      from: 3,
+      job: Job { duty: :board, train: 1, platform: 3 },
+      arrives: 90,
+    },
+  ]
+
+  expect desk.advise(100).staff_moves.is_empty()
+  desk.dismiss_attendant(7)
+  expect desk.advise(110).unstaffed == [Job { duty: :board, train: 1, platform: 3 }]
+
+  // The guide is free once the crowd has crossed.
+  expect desk.advise(330).staff_moves.map(move => (move.attendant, move.arrives)) == [(8, 570)]
+}
+
+test "an attendant is sent to a coupling shortly before it, and ahead of other jobs" {
+  var desk = desk_with([service([train(1, main_in, 900), train(2, main_in, 1000)], 1, 1200)])
+  desk.place_attendant(7, 3)
+  expect desk.advise(699).staff_moves.is_empty()
+  desk.report_entry(1, 2, 700)
+  advice = desk.advise(700)
+  expect advice.staff_moves.map(move => move.job) == [Job { duty: :couple, train: 1, platform: 2 }]
+  expect advice.unstaffed.map(job => job.duty) == [:guide, :board]
+}
