@@ -1,0 +1,332 @@
+// Plays random days at random stations, and holds each piece of advice to the rules in NOTES.md.
+// The Watcher keeps its own record of what was reported and announced, and calls none of the
+// library's logic.
+
+import random
+import ../reassigner { Advice, Desk, default_policy }
+import ../src/schedule { Assignment, Movement }
+import ../src/station { Platform, Route, Station, Track, Walk }
+import ../src/visit { Service, Train }
+
+// The first `entered` trains of the service stand at `stands_at`.
+type Watched {
+  service: Service,
+  not_before: Int,
+  told: Track,
+  entered: Int = 0,
+  stands_at: Track? = none,
+  stops_at: Int = 0,
+  // When a passenger who follows each announcement in turn reaches `told`.
+  walker_arrives: Int = 0,
+  planned: Track,
+  planned_since: Int = 0,
+}
+
+type Watcher {
+  rng: random.Rng,
+  station: Station,
+  desk: Desk,
+  services: List<Watched> = [],
+  blocks: Map<Track, Int?> = Map(),
+  // The movements that have been reported.
+  past: List<Movement> = [],
+  now: Int = 0,
+  next_id: u32 = 0,
+}
+
+// Platforms are 1 to 4, lines 10 to 13 and crossings 20 to 22.
+fn random_station(edit rng: random.Rng) -> Station {
+  var station = Station {
+    platforms: [],
+    routes: [],
+    walks: [],
+    margin_seconds: u16(rng.below(3) * 10),
+  }
+
+  for number in 1..=4 {
+    platform = Track(number)
+    station.platforms.push(Platform { number: platform, metres: u16(100 + rng.below(4) * 50) })
+    for line in 10..=13 {
+      if rng.below(4) == 0 { continue }
+      var via = List<Track>()
+      for _ in 0..rng.below(3) { via.push(Track(20 + rng.below(3))) }
+      station.routes.push(Route { line: Track(line), platform, via, seconds: u16(rng.below(60)) })
+    }
+
+    for other in 1..number {
+      step_free_seconds = u16(rng.below(400))
+      crosses_bridge = step_free_seconds > 150
+      station.walks.push(Walk {
+        from: Track(other),
+        to: platform,
+        step_free_seconds,
+        crosses_bridge,
+      })
+    }
+  }
+
+  station
+}
+
+fn Watcher.add_service(edit self, may_couple: Bool) {
+  var trains = List<Train>()
+  for _ in 0..(if may_couple { max(1, @rng.below(4)) } else { 1 }) {
+    @next_id += 1
+    trains.push(Train {
+      id: @next_id,
+      japanese_name: "",
+      english_name: "",
+      metres: u16(50 + @rng.below(3) * 50),
+      from_line: Track(10 + @rng.below(3)),
+      arrival: u32(@now + @rng.below(20) * 30),
+      riders: u16(@rng.below(300)),
+      boarders: u16(@rng.below(300)),
+    })
+  }
+
+  platform = Track(1 + @rng.below(4))
+  departure = u32(@now + @rng.below(900))
+  to_line = Track(12 + @rng.below(2))
+  service = Service { trains, platform, to_line, departure, dwell_seconds: u16(@rng.below(120)) }
+  @desk.add(service) catch :no_platform_suits { return }
+  @services.push(Watched { service, not_before: departure, told: platform, planned: platform })
+}
+
+fn Watcher.disturb(edit self) {
+  track = @rng.choice([Track(1), 2, 3, 4, 10, 11, 12, 13, 20, 21, 22]) else return
+  until: u32? = if @rng.below(3) == 0 { none } else { u32(@now + @rng.below(600)) }
+  match @rng.below(6) {
+    0 => {
+      @desk.block(track, until) catch :unknown_track { return }
+      @blocks[track] = until.map(time => Int(time))
+    }
+    1 | 2 => {
+      @desk.unblock(track) catch :unknown_track { return }
+      _ = @blocks.swap_remove(track)
+    }
+    else => if not @services.is_empty() { @disturb_service(@rng.below(@services.size)) }
+  }
+}
+
+fn Watcher.disturb_service(edit self, at: Int) {
+  watched = copy @services[at]
+  position = @rng.below(watched.service.trains.size)
+  train = watched.service.trains[position]
+  time = u32(@now + @rng.below(600))
+  match @rng.below(8) {
+    0 => {
+      @desk.revise_departure(train.id, time)
+      @services[at].not_before = max(time, watched.service.departure)
+    }
+    1 => {
+      @desk.uncouple(train.id) catch :already_in | :no_partner { return }
+      _ = @services[at].service.trains.remove(position)
+      service = Service { ..watched.service, trains: [train] }
+      @services.push(Watched { ..watched, service, entered: 0, stands_at: none, stops_at: 0 })
+    }
+    2 => {
+      @desk.cancel(train.id)
+      _ = @services.remove(at)
+    }
+    3 => @enter(at, position, Track(1 + @rng.below(4)), @now) catch _ {}  // A trainee's whim.
+    else => {
+      @desk.revise_arrival(train.id, time)
+      @services[at].service.trains[position].arrival = time
+    }
+  }
+}
+
+fn Watcher.enter(edit self, at: Int, position: Int, platform: Track, time: Int) {
+  train = copy @services[at].service.trains[position]
+  @desk.report_entry(train.id, platform, u32(time))
+  route = @station.routes.find_where(
+    each => each.line == train.from_line and each.platform == platform
+  ) else panic("an entry with no route was accepted")
+
+  ends = time + @station.routes[route].seconds
+  @past.push(Movement { train: train.id, route, starts: time, ends })
+  edit watched = @services[at]
+  _ = watched.service.trains.remove(position)
+  watched.service.trains.insert(watched.entered, train)
+  watched.entered += 1
+  watched.stands_at = platform
+  watched.stops_at = ends
+}
+
+// Asks for advice, checks it, and follows it for a while.
+fn Watcher.tick(edit self) -> Advice {
+  advice = @desk.advise(u32(@now))
+  expect advice.assignments.size == @services.size
+  for at, assignment in advice.assignments { @listen(at, assignment, advice) }
+  @check_services(advice.assignments)
+  @check_movements(advice.assignments)
+  @check_queues(advice.assignments)
+
+  @now += 1 + @rng.below(60)
+  due = advice.assignments.flat_map(each => movements(each)).filter(each => each.starts < @now)
+  @follow(due.sorted_by(each => (each.starts, each.ends)))
+  advice
+}
+
+// Movements that take no time can tie, so one that's refused is left for the next advice.
+fn Watcher.follow(edit self, due: [Movement]) {
+  for movement in due {
+    at = @services.find_where(each => each.service.trains.any(train => train.id == movement.train))
+      else panic("the train is watched")
+
+    watched = copy @services[at]
+    if watched.service.trains.get(watched.entered) is some(next) {
+      if next.id != movement.train { return }
+      platform = @station.routes[movement.route].platform
+      @enter(at, watched.entered, platform, movement.starts) catch :platform_taken { return }
+    } else {
+      @desk.report_departure(movement.train, u32(movement.starts))
+      @past.push(movement)
+      _ = @services.remove(at)
+    }
+  }
+}
+
+fn movements(assignment: Assignment) -> List<Movement> {
+  if assignment.exit is some(exit) { assignment.entries + [exit] } else { assignment.entries }
+}
+
+fn step_free_seconds(station: Station, a: Track, b: Track) -> Int {
+  station.walks
+    .filter(walk => [walk.from, walk.to].sorted() == [a, b].sorted())
+    .sum(walk => Int(walk.step_free_seconds))
+}
+
+// Rule 6.
+fn Watcher.listen(edit self, at: Int, assignment: Assignment, advice: Advice) {
+  edit watched = @services[at]
+  planned = assignment.platform else watched.told
+  if planned != watched.planned { (watched.planned, watched.planned_since) = (planned, @now) }
+  for announcement in advice.announcements {
+    :platform_change(change) = announcement.news else continue
+    if announcement.train != watched.service.trains[0].id { continue }
+    expect change.from == watched.told and change.to == planned and change.to != change.from
+    expect watched.entered > 0 or @now >= watched.planned_since + 90
+    walk = step_free_seconds(@station, change.from, change.to)
+    watched.walker_arrives = max(watched.walker_arrives, @now) + walk
+    watched.told = change.to
+  }
+
+  expect watched.stands_at is none or watched.stands_at == watched.told
+}
+
+// Rules 1, 2, 3 and 5.
+fn Watcher.check_services(self, assignments: [Assignment]) {
+  for at, assignment in assignments {
+    watched = @services[at]
+    trains = watched.service.trains
+    expect watched.stands_at is none or assignment.platform == watched.stands_at
+    for movement in movements(assignment) {
+      platform = @station.routes[movement.route].platform
+      expect assignment.platform == platform
+      expect trains.sum(train => Int(train.metres)) <= @station.platforms[platform - 1].metres
+      expect @station.routes.any(
+        each => each.platform == platform and each.line == watched.service.to_line
+      )
+    }
+
+    for index, entry in assignment.entries {
+      train = trains[watched.entered + index]
+      expect entry.train == train.id and entry.starts >= train.arrival
+      expect @station.routes[entry.route].line == train.from_line
+    }
+
+    if assignment.exit is some(exit) {
+      route = @station.routes[exit.route]
+      expect route.line == watched.service.to_line
+      expect watched.entered + assignment.entries.size == trains.size
+      expect exit.starts >= watched.not_before
+      stops_at = assignment.entries.last()?.ends else watched.stops_at
+      expect exit.starts >= stops_at + watched.service.dwell_seconds
+      walk = step_free_seconds(@station, watched.told, route.platform)
+      expect exit.starts >= max(watched.walker_arrives, @now) + walk
+    }
+
+    for other in assignments[..at] {
+      if assignment.platform is none or assignment.platform != other.platform { continue }
+      expect is_gone_before(assignment, other) or is_gone_before(other, assignment)
+    }
+  }
+}
+
+fn is_gone_before(first: Assignment, second: Assignment) -> Bool {
+  exit = first.exit else return false
+  not second.is_standing and exit.ends <= second.entries[0].starts
+}
+
+// Rule 4.
+fn Watcher.check_movements(self, assignments: [Assignment]) {
+  planned = assignments.flat_map(each => movements(each))
+  margin = @station.margin_seconds
+  for at, movement in planned {
+    route = @station.routes[movement.route]
+    expect movement.starts >= @now and movement.ends == movement.starts + route.seconds
+    for track, until in @blocks {
+      if touches(route, track) { expect until is some(time) and time <= movement.starts }
+    }
+
+    for other in @past.last_items(20) + planned[..at] {
+      crossed = @station.routes[other.route]
+      if ([route.line, route.platform] + route.via).any(track => touches(crossed, track)) {
+        expect other.ends + margin <= movement.starts or movement.ends + margin <= other.starts
+      }
+    }
+  }
+}
+
+fn touches(route: Route, track: Track) -> Bool {
+  route.line == track or route.platform == track or route.via.has(track)
+}
+
+// Rule 7. A train that has to follow a partner in from its own line counts as behind it.
+fn Watcher.check_queues(self, assignments: [Assignment]) {
+  var queue = List<(Track, Int, Int?)>()
+  for at, watched in @services {
+    outside = watched.service.trains[watched.entered..]
+    for index, train in outside {
+      ahead = outside[..=index].filter(each => each.from_line == train.from_line)
+      arrival = ahead.map(each => Int(each.arrival)).max() else 0
+      queue.push((train.from_line, arrival, assignments[at].entries.get(index)?.starts))
+    }
+  }
+
+  for (line, arrival, enters) in queue {
+    time = enters else continue
+    for (other_line, other_arrival, other_enters) in queue {
+      if other_line == line and other_arrival < arrival {
+        expect other_enters is some(earlier) and earlier <= time
+      }
+    }
+  }
+}
+
+fn watcher_for(seed: u32) -> Watcher {
+  var rng = random.new(seed)
+  station = random_station(edit rng)
+  Watcher { rng, desk: Desk.new(station, default_policy()), station }
+}
+
+test "the rules hold through a day of delays, blocks, couplings and mistakes" (seed: u32) {
+  set_time_limit(120s)
+  var watcher = watcher_for(seed)
+  for _ in 0..40 {
+    if watcher.services.size < 7 { watcher.add_service(may_couple: true) }
+    watcher.disturb()
+    _ = watcher.tick()
+  }
+}
+
+test "with nothing blocked and nothing to couple, every train gets through" (seed: u32) {
+  set_time_limit(120s)
+  var watcher = watcher_for(seed)
+  for _ in 0..7 { watcher.add_service(may_couple: false) }
+  while not watcher.services.is_empty() {
+    expect watcher.now < 7200
+    expect watcher.tick().assignments.all(assignment => assignment.exit is not none)
+  }
+}
