@@ -1,0 +1,110 @@
+// Makes each call from C++, and checks that values cross the boundary intact.
+#include "expect.hpp"
+#include "reassigner.hpp"
+
+using namespace reassigner;
+
+namespace {
+
+enum : Track { in = 10, out = 11, points = 20 };
+
+Station halt() {
+  return {{{1, 200}, {2, 200}},
+          {{in, 1, {}, 30}, {in, 2, {points}, 40}, {out, 1, {}, 20}, {out, 2, {}, 20}},
+          {{1, 2, 240, true}},
+          10};
+}
+
+Train train(TrainId id, Time arrival) { return {id, "はやて", "Hayate", 100, in, arrival, 50, 80}; }
+
+template <class Call>
+bool is_refused(reassigner_Refusal reason, Call call) {
+  try {
+    call();
+  } catch (const Refused &refused) {
+    return refused.reason == reason;
+  }
+  return false;
+}
+
+void a_bad_station_says_what_is_wrong() {
+  Station station = halt();
+  station.walks.clear();
+  try {
+    Desk desk(station);
+    EXPECT(false);
+  } catch (const BadStation &bad) {
+    EXPECT(bad.fault.kind == reassigner_BadStation_missing_walk);
+    EXPECT(bad.fault.missing_walk.item0 == 1 && bad.fault.missing_walk.item1 == 2);
+  }
+}
+
+void a_desk_outlives_its_refusals() {
+  Desk desk(halt());
+  desk.add({{train(1, 100)}, 1, out, 300, 60});
+  EXPECT(is_refused(reassigner_Refusal_no_trains, [&] { desk.add({{}, 1, out, 300, 60}); }));
+  EXPECT(is_refused(reassigner_Refusal_unknown_train, [&] { desk.cancel(2); }));
+  EXPECT(is_refused(reassigner_Refusal_unknown_track, [&] { desk.block(999); }));
+  Advice advice = desk.advise(50);
+  EXPECT(is_refused(reassigner_Refusal_clock_went_back, [&] { desk.advise(49); }));
+  EXPECT(advice.assignments().size == 1 && advice.assignments().data[0].exit.value.starts == 300);
+}
+
+void a_blocked_platform_moves_the_train_and_its_crowd() {
+  Desk desk(halt());
+  desk.add({{train(1, 100)}, 1, out, 200, 60});
+  desk.place_attendant(7, 2);
+  desk.block(1);
+  Advice first = desk.advise(0);
+  EXPECT(first.announcements().size == 0 && first.assignments().data[0].platform.value == 2);
+
+  Advice settled = desk.advise(90);
+  const auto &said = settled.announcements().data[0];
+  EXPECT(said.news.kind == reassigner_News_platform_change && said.news.platform_change.to == 2);
+  EXPECT(view(said.japanese).find("はやては、発車番線を1番線から2番線に") == 0);
+  EXPECT(view(said.english).find("Hayate will now leave from platform 2") == 0);
+  EXPECT(settled.assignments().data[0].exit.value.starts == 90 + 240);
+  EXPECT(settled.staff_moves().size == 1 && settled.staff_moves().data[0].job.duty == reassigner_Duty_guide);
+  EXPECT(settled.unstaffed().size == 1 && settled.unstaffed().data[0].duty == reassigner_Duty_board);
+
+  desk.dismiss_attendant(7);
+  desk.unblock(1);
+  desk.report_entry(1, 2, 100);
+  desk.report_departure(1, 330);
+  Advice last = desk.advise(330);
+  EXPECT(last.assignments().size == 0);
+}
+
+void a_late_partner_can_be_left_behind() {
+  Desk desk(halt());
+  desk.add({{train(1, 100), train(2, 200)}, 1, out, 400, 60});
+  desk.revise_arrival(2, 900);
+  Advice coupled = desk.advise(0);
+  EXPECT(coupled.assignments().data[0].entries.size == 2 && coupled.assignments().data[0].exit.value.starts == 990);
+
+  desk.uncouple(2);
+  desk.revise_departure(1, 450);
+  desk.block(out, 460);
+  Advice apart = desk.advise(0);
+  EXPECT(apart.assignments().size == 2 && apart.assignments().data[0].exit.value.starts == 460);
+}
+
+void the_largest_numbers_do_not_overflow() {
+  const std::uint16_t most = UINT16_MAX;
+  Desk desk({{{most, most}, {0, most}}, {{1, most, {}, most}, {1, 0, {}, most}}, {{0, most, most, true}}, most},
+            {most, most, most, most, most});
+  for (TrainId id = 0; id < 10; id++) desk.add({{{id, "", "", most, 1, id % 2 * UINT32_MAX, most, most}}, 0, 1, 0, most});
+  desk.block(0, UINT32_MAX);
+  Advice advice = desk.advise(UINT32_MAX);
+  for (const auto &each : advice.assignments()) EXPECT(each.exit.is_some && each.exit.value.starts > UINT32_MAX);
+}
+
+}  // namespace
+
+int main() {
+  a_bad_station_says_what_is_wrong();
+  a_desk_outlives_its_refusals();
+  a_blocked_platform_moves_the_train_and_its_crowd();
+  a_late_partner_can_be_left_behind();
+  the_largest_numbers_do_not_overflow();
+}
