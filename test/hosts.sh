@@ -13,3 +13,6 @@ compile() {
 
 compile test_calls -O1
 dist/test_calls
+
+compile demo -O1
+dist/demo > dist/demo.txt
