@@ -16,3 +16,6 @@ dist/test_calls
 
 compile demo -O1
 dist/demo > dist/demo.txt
+
+compile test_day -O2
+dist/test_day 18 1
