@@ -4,10 +4,10 @@
 // that's refused changes nothing.
 
 import ./src/announce { Announcement, announce }
-import ./src/dispatch { Tactics, Traffic }
+import ./src/dispatch { Traffic }
 import ./src/policy { Policy }
 import ./src/schedule { Assignment, Closure }
-import ./src/search
+import ./src/search { Progress, continue_search }
 import ./src/staff { Attendant, AttendantId, Job, StaffMove }
 import ./src/station { BadStation, Station, Track }
 import ./src/visit { Service, Stand, Time, TrainId, Visit }
@@ -21,8 +21,7 @@ pub type Desk {
   blocks: List<Closure> = [],
   // The tracks of the movements that have been reported, until each is clear again.
   in_use: List<Closure> = [],
-  // What the last search found, for the next to start from.
-  tactics: Tactics = Map(),
+  progress: Progress = Progress {},
   // The time of the last advice.
   now: Time = 0,
 }
@@ -173,9 +172,9 @@ export fn Desk.advise(edit self, now: Time) -> Advice fails Refusal {
   @now = now
   @in_use.retain(closure => closure.until is some(until) and until > now)
   closures = @blocks + @in_use
-  @tactics = search.best_tactics(@station, @policy, @visits, closures, now, @tactics)
+  @progress = continue_search(@station, @policy, @visits, closures, now, @progress)
   assignments =
-    Traffic.new(@station, @policy, @visits, closures, now).dispatch(@tactics).assignments
+    Traffic.new(@station, @policy, @visits, closures, now).dispatch(@progress.tactics).assignments
   announcements = announce(edit @visits, assignments, @station, @policy, now)
   jobs = staff.jobs(@visits, assignments, @policy, now)
   (staff_moves, unstaffed) = staff.deploy(edit @attendants, jobs, @station, now)

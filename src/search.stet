@@ -6,10 +6,21 @@ import ./dispatch { Tactic, Tactics, Traffic }
 import ./policy { Cost, Policy, holding_cost, lateness_cost }
 import ./schedule { Assignment, Closure }
 import ./station { Station }
-import ./visit { Visit }
+import ./visit { Time, TrainId, Visit }
 
-// This bounds the time of one call. The next call carries on from where it stopped.
-const max_passes = 3
+// One call stops improving once its trials have planned this many services between them, which
+// takes about a tenth of a second. It's a count and not a clock, so that a run can be repeated.
+const effort_limit = 20_000
+
+// A service only considers giving way to this many others, since in a long queue it's ahead of all.
+const rival_limit = 4
+
+// What one search leaves for the next. Starting from its tactics keeps the advice steady.
+pub data Progress {
+  tactics: Tactics = Map(),
+  // The service whose turn it was, if the search ran out of effort.
+  resume_at: TrainId? = none,
+}
 
 // Lower is better, and each field matters more than any amount of the next.
 type Score { services_stuck: Int = 0, trains_outside: Int = 0, cost: Cost = 0 }
@@ -18,34 +29,45 @@ Score is Ordered
 
 type Trial { tactics: Tactics, assignments: List<Assignment>, score: Score }
 
-// Starting from the `previous` tactics keeps the advice steady from one call to the next.
-pub fn best_tactics(
+pub fn continue_search(
   station: Station,
   policy: Policy,
   visits: [Visit],
   closures: [Closure],
   now: Int,
-  previous: Tactics,
-) -> Tactics {
+  previous: Progress,
+) -> Progress {
   near = visits_in_view(visits, now + policy.lookahead_seconds)
   traffic = Traffic.new(station, policy, near, closures, now)
-  var kept = copy previous
+  var kept = copy previous.tactics
   kept.retain((id, _) => near.any(visit => visit.id() == id and visit.stand is none))
 
   var best = try_out(traffic, kept)
   plain = try_out(traffic, Map())
   if plain.score <= best.score { best = plain }
 
-  for _ in 0..max_passes {
-    before = best.score
-    for at, visit in near {
-      if visit.stand is none { improve(traffic, at, edit best) }
-    }
-
-    if best.score == before { break }
+  // The services take turns, the soonest first, until a whole round has brought nothing.
+  var turns = List<Size>()
+  for at, visit in near {
+    if visit.stand is none { turns.push(at) }
   }
 
-  best.tactics
+  turns.sort_by(at => near[at].service.trains[0].arrival)
+  var turn = turns.find_where(at => near[at].id() == previous.resume_at) else 0
+  var fruitless_turns = 0, effort = 0
+  while fruitless_turns < turns.size {
+    at = turns[turn]
+    if effort >= effort_limit {
+      return Progress { tactics: best.tactics, resume_at: near[at].id() }
+    }
+
+    before = best.score
+    effort += near.size * improve(traffic, at, edit best)
+    fruitless_turns = if best.score < before { 0 } else { fruitless_turns + 1 }
+    turn = (turn + 1) % turns.size
+  }
+
+  Progress { tactics: best.tactics }
 }
 
 // The view is stretched to the last partner of each service in it, since a train that comes before
@@ -60,12 +82,15 @@ fn visits_in_view(visits: [Visit], horizon: Int) -> List<Visit> {
   visits.filter(visit => visit.arrives_by(stretched))
 }
 
-fn improve(traffic: Traffic, at: Size, edit best: Trial) {
+// Tries other tactics for one service, and returns how many trials that took.
+fn improve(traffic: Traffic, at: Size, edit best: Trial) -> Int {
   id = traffic.visits[at].id()
+  var trial_count = 0
   if best.tactics.has(id) {
     var without = copy best.tactics
     _ = without.swap_remove(id)
     trial = try_out(traffic, without)
+    trial_count += 1
     if trial.score <= best.score { best = trial }
   }
 
@@ -73,13 +98,15 @@ fn improve(traffic: Traffic, at: Size, edit best: Trial) {
     var tactics = copy best.tactics
     tactics[id] = tactic
     trial = try_out(traffic, tactics)
+    trial_count += 1
     if trial.score < best.score { best = trial }
   }
+
+  trial_count
 }
 
 // A service may take another platform, or give way to one that it might be hindering.
 fn tactics_to_try(traffic: Traffic, at: Size, best: Trial) -> List<Tactic> {
-  visit = traffic.visits[at]
   assignment = best.assignments[at]
   var tactics = List<Tactic>()
   for berth in traffic.berths[at] {
@@ -87,13 +114,19 @@ fn tactics_to_try(traffic: Traffic, at: Size, best: Trial) -> List<Tactic> {
   }
 
   entry = assignment.entries.first() else return tactics
+  var rivals = List<(Time, TrainId)>()
   for index, other in traffic.visits {
     if index == at or other.stand is not none { continue }
     is_in_time = assignment.exit.map(exit => other.arrives_by(exit.ends)) else true
     if is_in_time and is_hindered_after(other, best.assignments[index], entry.starts) {
-      tactics.push(Tactic { gives_way_to: other.id() })
-      tactics.push(Tactic { gives_way_to: other.id(), platform: visit.crowd.platform })
+      rivals.push((other.service.trains[0].arrival, other.id()))
     }
+  }
+
+  rivals.sort()
+  for (_, id) in rivals.first_items(rival_limit) {
+    tactics.push(Tactic { gives_way_to: id })
+    tactics.push(Tactic { gives_way_to: id, platform: traffic.visits[at].crowd.platform })
   }
 
   tactics

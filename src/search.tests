@@ -8,7 +8,7 @@ fn plan(
 ) -> List<Assignment> {
   station = junction()
   visits = services.map(each => Visit.new(each))
-  tactics = best_tactics(station, policy, visits, closures, 0, Map())
+  tactics = continue_search(station, policy, visits, closures, 0, Progress {}).tactics
   Traffic.new(station, policy, visits, closures, 0).dispatch(tactics).assignments
 }
 
@@ -61,4 +61,15 @@ test "a train that can't leave gives way to one that can" {
     plan([service([train(1, main_in, 100, 200)], 2, 300), through], blocked) else panic("two")
 
   expect b.exit?.starts == 400 and a.platform == 2 and a.exit is none
+}
+
+test "a search that runs out of effort is carried on by the next" {
+  var visits = List<Visit>()
+  for id in 0..150 {
+    visits.push(Visit.new(service([train(u32(id), main_in, u32(id))], 1, 100)))
+  }
+
+  first = continue_search(junction(), Policy {}, visits, [], 0, Progress {})
+  second = continue_search(junction(), Policy {}, visits, [], 0, first)
+  expect first.resume_at is some(earlier) and second.resume_at is some(later) and earlier < later
 }

@@ -19,3 +19,6 @@ dist/demo > dist/demo.txt
 
 compile test_day -O2
 dist/test_day 18 1
+
+compile test_size -O2
+dist/test_size

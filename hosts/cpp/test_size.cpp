@@ -1,0 +1,62 @@
+// Times advice at a station as large as any in Japan: 20 platforms, 16 lines and 3,000 services in
+// a day, with every train late and more and more of the platforms blocked.
+#include <chrono>
+#include <random>
+
+#include "expect.hpp"
+#include "reassigner.hpp"
+
+using namespace reassigner;
+
+namespace {
+
+const Track platform_count = 20, first_line_in = 100, first_line_out = 110, first_crossing = 120;
+
+// Every line reaches every platform, across the points of each group of platforms in between.
+Station terminus() {
+  Station station{{}, {}, {}, 10};
+  for (Track p = 0; p < platform_count; p++) {
+    station.platforms.push_back({p, 300});
+    for (Track line = 0; line < 8; line++) {
+      std::vector<Track> in, out;
+      for (int at = std::min<int>(line, p * 2 / 5); at <= std::max<int>(line, p * 2 / 5); at++) {
+        in.push_back(first_crossing + at);
+        out.push_back(first_crossing + 8 + at);
+      }
+      station.routes.push_back({Track(first_line_in + line), p, in, 30});
+      station.routes.push_back({Track(first_line_out + line), p, out, 30});
+    }
+    for (Track other = 0; other < p; other++) {
+      bool is_far = p / 2 != other / 2;
+      station.walks.push_back({other, p, std::uint16_t(is_far ? 150 + 10 * (p - other) : 20), is_far});
+    }
+  }
+  return station;
+}
+
+void time_advice(Track blocked, Time now) {
+  Desk desk(terminus());
+  std::mt19937 random(1);
+  for (TrainId id = 0; id < 3000; id++) {
+    Track platform = id * 7 % platform_count, line = platform * 2 / 5;
+    Time due = id * 22, late = random() % 600;
+    Train train{id, "列車", "Train", 200, Track(first_line_in + line), due + late, 500, 300};
+    desk.add({{train}, platform, Track(first_line_out + line), due + 150, 60});
+  }
+  for (Track p = 0; p < blocked; p++) desk.block(p * 3 % platform_count);
+
+  auto began = std::chrono::steady_clock::now();
+  Advice advice = desk.advise(now);
+  std::chrono::duration<double> taken = std::chrono::steady_clock::now() - began;
+  std::printf("%2d platforms blocked, %3u minutes of trains waiting: %.2f s\n", blocked, now / 60, taken.count());
+  EXPECT(advice.assignments().size == 3000);
+  for (const auto &assignment : advice.assignments()) EXPECT(assignment.exit.is_some);
+}
+
+}  // namespace
+
+int main() {
+  time_advice(0, 0);
+  time_advice(10, 0);
+  time_advice(15, 3600);
+}
