@@ -1,5 +1,6 @@
 // Where a service's passengers have been told to wait, and when they can all be there.
 
+import ./rules
 import ./station { Station, Track }
 
 // A platform change that has been announced.
@@ -12,6 +13,8 @@ pub type Crowd {
   // When the slowest passenger reaches `platform`.
   pub readonly gathered_at: Int = 0,
 }
+  // No announcement is ever left out of that time.
+  claim every change in @changes { change.announced_at + change.walk_seconds <= @gathered_at }
 
 pub fn Crowd.new(platform: Track) -> Crowd { Crowd { platform } }
 
@@ -22,6 +25,12 @@ pub fn Crowd.gathers_at(self, announced_at: Int, walk_seconds: u16) -> Int {
 }
 
 pub fn Crowd.send(edit self, station: Station, to: Track, now: Int) {
+  spec from = old @platform
+  spec walk = rules.walk_seconds(station, from, to)
+
+  claim @platform == to and @gathered_at == max(old @gathered_at, now) + walk
+  claim @changes == old @changes + [Change { from, to, announced_at: now, walk_seconds: walk }]
+
   walk_seconds = station.walk(@platform, to).step_free_seconds
   @gathered_at = @gathers_at(now, walk_seconds)
   @changes.push(Change { from: @platform, to, announced_at: now, walk_seconds })

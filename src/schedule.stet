@@ -3,6 +3,7 @@
 // apart. Which movement comes next is for the dispatcher to say.
 
 import ./policy { Policy }
+import ./rules
 import ./station { Route, Station, Track }
 import ./visit { Berth, TrainId, Visit }
 
@@ -28,6 +29,7 @@ pub data Closure { track: Track, until: Int? }
 
 pub type Schedule {
   pub readonly now: Int,
+  pub readonly closures: List<Closure>,
   policy: Policy,
   // One for each visit, in the same order.
   pub readonly assignments: List<Assignment>,
@@ -37,6 +39,44 @@ pub type Schedule {
   holders: List<Size?>,
 }
 
+// Whether a track can't be given to another movement before `time`.
+spec fn Schedule.is_busy_until(self, track: Track, time: Int) -> Bool {
+  track < @free_at.size and if @free_at[track] is some(free) { time <= free }
+}
+
+// Each service has its platform held for it until it has an exit, and then reserved until that
+// ends.
+pub spec fn Schedule.keeps_platforms(self, station: Station) -> Bool {
+  rules.share_no_platform(station, @assignments) and every assignment in @assignments {
+    if assignment.platform is some(platform) {
+      match assignment.exit {
+        some(exit) => @is_busy_until(platform, exit.ends + station.margin_seconds)
+        none => platform < @holders.size and @holders[platform] is not none
+      }
+    }
+  }
+}
+
+pub spec fn Schedule.keeps_routes(self, station: Station) -> Bool {
+  rules.never_cross(station, @assignments) and every assignment in @assignments {
+    every movement: Movement, track: Track {
+      if rules.has_movement(assignment, movement) and rules.touches(station, movement, track) {
+        @is_busy_until(track, movement.ends + station.margin_seconds)
+      }
+    }
+  }
+}
+
+pub spec fn Schedule.keeps_closures(self, station: Station) -> Bool {
+  rules.avoid(station, @assignments, @closures) and every closure in @closures {
+    closure.track < @free_at.size and is_closed(@free_at[closure.track], closure)
+  }
+}
+
+spec fn is_closed(free_at: Int?, closure: Closure) -> Bool {
+  if free_at is some(free) { closure.until is some(until) and until <= free }
+}
+
 pub fn Schedule.new(
   station: Station,
   policy: Policy,
@@ -44,6 +84,11 @@ pub fn Schedule.new(
   closures: [Closure],
   now: Int,
 ) -> Schedule {
+  claim result.now == now and result.closures == closures and result.assignments.size == visits.size
+  claim every at, visit in visits { rules.serves(station, visit, result.assignments[at], now) }
+  claim if rules.stand_apart(visits) { result.keeps_platforms(station) }
+  claim result.keeps_routes(station) and result.keeps_closures(station)
+
   track_count = station.track_count()
   var free_at = List<Int?>.filled(track_count, now)
   for closure in closures {
@@ -64,7 +109,7 @@ pub fn Schedule.new(
     })
   }
 
-  Schedule { now, policy, assignments, free_at, holders }
+  Schedule { now, closures, policy, assignments, free_at, holders }
 }
 
 fn later(a: Int?, b: Int?) -> Int? { max(try a, try b) }
@@ -73,6 +118,14 @@ pub fn Schedule.holder(self, platform: Track) -> Size? { @holders[platform] }
 
 // Returns when every track of a route is free of movements and closures.
 pub fn Schedule.clear_at(self, route: Route) -> Int? {
+  claim if result is some(time) {
+    every track: Track {
+      if rules.is_on(route, track) {
+        track < @free_at.size and @free_at[track] is some(free) and free <= time
+      }
+    }
+  }
+
   var time = try later(@free_at[route.line], @free_at[route.platform])
   for track in route.via { time = max(time, try @free_at[track]) }
   time
@@ -134,6 +187,31 @@ fn Schedule.movement(
 
 // Plans the visit's next entry, and returns false if there's none to plan.
 pub fn Schedule.enter(edit self, station: Station, at: Size, visit: Visit, berth: Berth) -> Bool {
+  spec is_usable = visit.can_use(station, berth)
+
+  claim @now == old @now
+    and @closures == old @closures
+    and @assignments.size == (old @assignments).size
+  claim every other in 0..@assignments.size {
+    other == at or @assignments[other] == (old @assignments)[other]
+  }
+
+  claim if is_usable
+      and at < @assignments.size
+      and rules.serves(station, visit, (old @assignments)[at], @now) {
+    rules.serves(station, visit, @assignments[at], @now)
+  }
+
+  claim if is_usable
+      and at < @assignments.size
+      and rules.serves(station, visit, (old @assignments)[at], @now)
+      and (old self).keeps_platforms(station) {
+    @keeps_platforms(station)
+  }
+
+  claim if (old self).keeps_routes(station) { @keeps_routes(station) }
+  claim if (old self).keeps_closures(station) { @keeps_closures(station) }
+
   entry = @next_entry(station, at, visit, berth) else return false
   reserve(edit @free_at, station.routes[entry.route], entry.ends + station.margin_seconds)
   @holders[berth.platform] = at
@@ -144,6 +222,31 @@ pub fn Schedule.enter(edit self, station: Station, at: Size, visit: Visit, berth
 
 // Plans the visit's exit, and returns false if there's none to plan.
 pub fn Schedule.leave(edit self, station: Station, at: Size, visit: Visit, berth: Berth) -> Bool {
+  spec is_usable = visit.can_use(station, berth)
+
+  claim @now == old @now
+    and @closures == old @closures
+    and @assignments.size == (old @assignments).size
+  claim every other in 0..@assignments.size {
+    other == at or @assignments[other] == (old @assignments)[other]
+  }
+
+  claim if is_usable
+      and at < @assignments.size
+      and rules.serves(station, visit, (old @assignments)[at], @now) {
+    rules.serves(station, visit, @assignments[at], @now)
+  }
+
+  claim if is_usable
+      and at < @assignments.size
+      and rules.serves(station, visit, (old @assignments)[at], @now)
+      and (old self).keeps_platforms(station) {
+    @keeps_platforms(station)
+  }
+
+  claim if (old self).keeps_routes(station) { @keeps_routes(station) }
+  claim if (old self).keeps_closures(station) { @keeps_closures(station) }
+
   exit = @next_exit(station, at, visit, berth) else return false
   reserve(edit @free_at, station.routes[exit.route], exit.ends + station.margin_seconds)
   @holders[berth.platform] = none
@@ -152,6 +255,13 @@ pub fn Schedule.leave(edit self, station: Station, at: Size, visit: Visit, berth
 }
 
 fn reserve(edit free_at: List<Int?>, route: Route, until: Int) {
+  claim free_at.size == (old free_at).size
+  claim every track: Track {
+    if track < free_at.size {
+      free_at[track] == if rules.is_on(route, track) { some(until) } else { (old free_at)[track] }
+    }
+  }
+
   free_at[route.line] = until
   free_at[route.platform] = until
   for track in route.via { free_at[track] = until }

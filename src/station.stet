@@ -1,5 +1,7 @@
 // The fixed layout of a station: its platforms, the routes to them and the walks between them.
 
+import ./rules
+
 // A piece of track, by a number that the caller chooses. Platforms, the lines outside the station
 // and the crossings between them share one set of numbers.
 pub type Track = u16
@@ -104,6 +106,8 @@ pub fn Station.find_route(self, line: Track, platform: Track) -> Size? {
 
 // Both have to be platforms of a station that has passed its check.
 pub fn Station.walk(self, from: Track, to: Track) -> Walk {
+  claim result.step_free_seconds == rules.walk_seconds(self, from, to)
+
   if from == to {
     return Walk { from, to, step_free_seconds: 0, crosses_bridge: false }
   }

@@ -1,6 +1,7 @@
 // A service as the timetable has it, and what has become of it since.
 
 import ./crowd { Crowd }
+import ./rules
 import ./station { Station, Track }
 
 // Seconds on the caller's clock. Times that the library works out are Ints, on the same clock.
@@ -87,9 +88,26 @@ pub data Berth {
   crosses_bridge: Bool,
 }
 
+pub spec fn Visit.can_use(self, station: Station, berth: Berth) -> Bool {
+  rules.suits(station, self, berth.platform)
+    and rules.joins(station, berth.way_out, @service.to_line, berth.platform)
+    and rules.trains_in(self) + berth.ways_in.size == @service.trains.size
+    and berth.walk_seconds == rules.walk_seconds(station, @crowd.platform, berth.platform)
+    and every at, route in berth.ways_in {
+      rules.joins(
+        station,
+        route,
+        @service.trains[rules.trains_in(self) + at].from_line,
+        berth.platform,
+      )
+    }
+}
+
 // Returns the platforms that are long enough for the whole service, and that have routes in and
 // out for it. Once a train is in, its platform is the only candidate.
 pub fn Visit.berths(self, station: Station) -> List<Berth> {
+  claim every berth in result { @can_use(station, berth) }
+
   metres = @service.trains.sum(train => Int(train.metres))
   station.platforms.filter_map(platform => {
     if platform.metres < metres { return none }

@@ -1,0 +1,176 @@
+// What a plan has to be, in the words of the spec and of NOTES.md. Only claims use these.
+
+import ./schedule { Assignment, Closure, Movement }
+import ./station { Route, Station, Track }
+import ./visit { Visit }
+
+// Rules 1, 3 and 5, which are about one service.
+pub spec fn serves(station: Station, visit: Visit, assignment: Assignment, now: Int) -> Bool {
+  is_placed(station, visit, assignment)
+    and enters_in_order(station, visit, assignment)
+    and if assignment.exit is some(exit) { may_leave(station, visit, assignment, exit, now) }
+}
+
+// A train that's in stays where it is, and any movement is to or from a platform that suits.
+pub spec fn is_placed(station: Station, visit: Visit, assignment: Assignment) -> Bool {
+  moves = assignment.entries.size > 0 or assignment.exit is not none
+  is_where_it_is = match visit.stand {
+    some(stand) => assignment.is_standing and assignment.platform == stand.platform
+    none => not assignment.is_standing
+      and (assignment.platform is not none) == (assignment.entries.size > 0)
+  }
+
+  is_where_it_is
+    and if moves {
+      assignment.platform is some(platform) and suits(station, visit, platform)
+    }
+}
+
+// The platform holds all of the service's trains end to end, and has routes in and out for them.
+pub spec fn suits(station: Station, visit: Visit, number: Track) -> Bool {
+  trains = visit.service.trains
+  is_long_enough = any platform in station.platforms {
+    platform.number == number and trains.sum(train => Int(train.metres)) <= platform.metres
+  }
+
+  is_long_enough
+    and has_route(station, visit.service.to_line, number)
+    and every at in trains_in(visit)..trains.size {
+      has_route(station, trains[at].from_line, number)
+    }
+}
+
+pub spec fn has_route(station: Station, line: Track, platform: Track) -> Bool {
+  any route in station.routes { route.line == line and route.platform == platform }
+}
+
+pub spec fn trains_in(visit: Visit) -> Int {
+  if visit.stand is some(stand) { stand.train_count } else { 0 }
+}
+
+pub spec fn enters_in_order(station: Station, visit: Visit, assignment: Assignment) -> Bool {
+  every at, entry in assignment.entries {
+    visit.service.trains.get(trains_in(visit) + at) is some(train)
+      and entry.train == train.id
+      and entry.starts >= train.arrival
+      and assignment.platform is some(platform)
+      and runs_between(station, entry, train.from_line, platform)
+  }
+}
+
+pub spec fn joins(station: Station, route: Int, line: Track, platform: Track) -> Bool {
+  0 <= route < station.routes.size
+    and station.routes[route].line == line
+    and station.routes[route].platform == platform
+}
+
+pub spec fn runs_between(
+  station: Station,
+  movement: Movement,
+  line: Track,
+  platform: Track,
+) -> Bool {
+  joins(station, movement.route, line, platform)
+    and movement.ends == movement.starts + station.routes[movement.route].seconds
+}
+
+// All of its trains are in and have stood their time, it isn't early, and its passengers have had
+// time to finish every walk that's been announced, and then the one that has yet to be.
+pub spec fn may_leave(
+  station: Station,
+  visit: Visit,
+  assignment: Assignment,
+  exit: Movement,
+  now: Int,
+) -> Bool {
+  platform = assignment.platform else return false
+  dwell = visit.service.dwell_seconds
+  crowd = visit.crowd
+  runs_between(station, exit, visit.service.to_line, platform)
+    and trains_in(visit) + assignment.entries.size == visit.service.trains.size
+    and exit.starts >= visit.service.departure
+    and exit.starts >= visit.revised_departure
+    and exit.starts >= max(crowd.gathered_at, now) + walk_seconds(station, crowd.platform, platform)
+    and (if visit.stand is some(stand) { exit.starts >= stand.last_stops_at + dwell })
+    and every entry in assignment.entries { exit.starts >= entry.ends + dwell }
+}
+
+// A station that has passed its check has exactly one walk between two platforms.
+pub spec fn walk_seconds(station: Station, a: Track, b: Track) -> u16 {
+  if a == b { return 0 }
+  at = station.walks.find_where(
+    walk => (walk.from == a and walk.to == b) or (walk.from == b and walk.to == a)
+  ) else return 0
+
+  station.walks[at].step_free_seconds
+}
+
+// Rule 2. The trains that are planned to couple are those of one assignment.
+pub spec fn share_no_platform(station: Station, assignments: [Assignment]) -> Bool {
+  every i, a in assignments {
+    every j, b in assignments {
+      if i != j and a.platform is not none and a.platform == b.platform {
+        is_gone_before(station, a, b) or is_gone_before(station, b, a)
+      }
+    }
+  }
+}
+
+pub spec fn is_gone_before(station: Station, first: Assignment, second: Assignment) -> Bool {
+  first.exit is some(exit)
+    and not second.is_standing
+    and every entry in second.entries { exit.ends + station.margin_seconds <= entry.starts }
+}
+
+pub spec fn stand_apart(visits: [Visit]) -> Bool {
+  every i, a in visits {
+    every j, b in visits {
+      if i != j and a.stand is some(first) and b.stand is some(second) {
+        first.platform != second.platform
+      }
+    }
+  }
+}
+
+// Rule 4.
+
+pub spec fn has_movement(assignment: Assignment, movement: Movement) -> Bool {
+  assignment.entries.has(movement) or assignment.exit == movement
+}
+
+pub spec fn touches(station: Station, movement: Movement, track: Track) -> Bool {
+  station.routes.get(movement.route) is some(route) and is_on(route, track)
+}
+
+pub spec fn is_on(route: Route, track: Track) -> Bool {
+  route.line == track or route.platform == track or route.via.has(track)
+}
+
+pub spec fn avoid(station: Station, assignments: [Assignment], closures: [Closure]) -> Bool {
+  every assignment in assignments {
+    every movement: Movement {
+      every closure in closures {
+        if has_movement(assignment, movement) and touches(station, movement, closure.track) {
+          closure.until is some(until) and until <= movement.starts
+        }
+      }
+    }
+  }
+}
+
+pub spec fn never_cross(station: Station, assignments: [Assignment]) -> Bool {
+  every i, a in assignments {
+    every j, b in assignments {
+      every first: Movement, second: Movement, track: Track {
+        if i != j
+            and has_movement(a, first)
+            and has_movement(b, second)
+            and touches(station, first, track)
+            and touches(station, second, track) {
+          first.ends + station.margin_seconds <= second.starts
+            or second.ends + station.margin_seconds <= first.starts
+        }
+      }
+    }
+  }
+}
