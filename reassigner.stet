@@ -6,6 +6,7 @@
 import ./src/announce { Announcement, announce }
 import ./src/dispatch { Traffic }
 import ./src/policy { Policy }
+import ./src/rules
 import ./src/schedule { Assignment, Closure }
 import ./src/search { Progress, continue_search }
 import ./src/staff { Attendant, AttendantId, Job, StaffMove }
@@ -25,6 +26,7 @@ pub type Desk {
   // The time of the last advice.
   now: Time = 0,
 }
+  claim rules.stand_apart(@visits)
 
 pub type Refusal =
   | no_trains
@@ -168,6 +170,22 @@ export fn Desk.dismiss_attendant(edit self, id: AttendantId) {
 // Plans every service from `now` on. The announcements and staff moves that it returns are taken
 // to be made now.
 export fn Desk.advise(edit self, now: Time) -> Advice fails Refusal {
+  claim fails == (now < old @now)
+  claim if succeeds { result.assignments.size == (old @visits).size }
+
+  // Rules 1, 3 and 5.
+  claim if succeeds {
+    every at, visit in old @visits { rules.serves(@station, visit, result.assignments[at], now) }
+  }
+
+  // Rule 2.
+  claim if succeeds { rules.share_no_platform(@station, result.assignments) }
+
+  // Rule 4.
+  claim if succeeds { rules.never_cross(@station, result.assignments) }
+  claim if succeeds { rules.avoid(@station, result.assignments, old @blocks) }
+  claim if succeeds { rules.avoid(@station, result.assignments, @in_use) }
+
   if now < @now { fail :clock_went_back }
   @now = now
   @in_use.retain(closure => closure.until is some(until) and until > now)

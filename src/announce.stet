@@ -31,6 +31,9 @@ pub fn announce(
   policy: Policy,
   now: Int,
 ) -> List<Announcement> {
+  claim visits.size == (old visits).size
+  claim every at, visit in visits { visit.stand == (old visits)[at].stand }
+
   var announcements = List<Announcement>()
   for at, assignment in assignments {
     if settle_platform(edit visits[at], assignment, station, policy, now) is some(change) {

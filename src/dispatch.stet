@@ -3,20 +3,36 @@
 // says otherwise.
 
 import ./policy { Cost, Policy, holding_cost, lateness_cost }
+import ./rules
 import ./schedule { Closure, Schedule }
 import ./station { Station, Track }
 import ./visit { Berth, TrainId, Visit }
 
 // All that's worked out once for a moment, however many times it's then played forward.
 pub type Traffic {
-  station: read Station,
+  pub readonly station: read Station,
   pub readonly policy: Policy,
   pub readonly visits: [Visit],
   // For each visit, the platforms that it can use.
   pub readonly berths: List<List<Berth>>,
   // For each line, the trains that are still outside, nearest first. They can't pass each other.
   queues: List<List<Waiting>>,
-  start: Schedule,
+  pub readonly start: Schedule,
+}
+  claim @berths.size == @visits.size
+  claim every at, berths in @berths {
+    every berth in berths { @visits[at].can_use(@station, berth) }
+  }
+  claim is_sound(@station, @visits, @start)
+
+spec fn is_sound(station: Station, visits: [Visit], schedule: Schedule) -> Bool {
+  schedule.assignments.size == visits.size
+    and schedule.keeps_routes(station)
+    and schedule.keeps_closures(station)
+    and (if rules.stand_apart(visits) { schedule.keeps_platforms(station) })
+    and every at, visit in visits {
+      rules.serves(station, visit, schedule.assignments[at], schedule.now)
+    }
 }
 
 // What a service does for the sake of others: it takes a certain platform, or stays outside until
@@ -41,6 +57,9 @@ pub fn Traffic.new(
   closures: [Closure],
   now: Int,
 ) -> Traffic {
+  claim identical(result.station, station) and identical(result.visits, visits)
+  claim result.start.closures == closures and result.start.now == now
+
   Traffic {
     station,
     policy,
@@ -72,8 +91,14 @@ fn queues_of(visits: [Visit]) -> List<List<Waiting>> {
 
 // Plans movements until no train can make another. Tactics are ignored when they'd stop them all.
 pub fn Traffic.dispatch(self, tactics: Tactics) -> Schedule {
+  claim is_sound(@station, @visits, result)
+  claim result.closures == @start.closures and result.now == @start.now
+
   var schedule = copy @start, heads = List.filled(@queues.size, Size(0))
   loop {
+    invariant is_sound(@station, @visits, schedule)
+    invariant schedule.closures == @start.closures and schedule.now == @start.now
+
     next = @next_step(schedule, heads, tactics) else @next_step(schedule, heads, Map())
     step = next else break
     visit = @visits[step.visit]
