@@ -27,6 +27,19 @@ pub type Desk {
   now: Time = 0,
 }
   claim rules.stand_apart(@visits)
+  claim every visit in @visits {
+    every change in visit.crowd.changes {
+      change.walk_seconds == rules.walk_seconds(@station, change.from, change.to)
+    }
+  }
+  // A call that's refused changes nothing.
+  claim every pub method {
+    if fails { identical(self, old self) }
+  }
+  // No report makes the desk forget what a train's passengers were told, or a block that stands.
+  claim every pub method except [add, advise] { rules.keep_crowds(old @visits, @visits) }
+  claim every pub method except [block, unblock] { @blocks == old @blocks }
+  claim every pub method { @station == old @station and @policy == old @policy }
 
 pub type Refusal =
   | no_trains
@@ -62,6 +75,8 @@ export fn Desk.new(station: Station, policy: Policy) -> Desk fails BadStation {
 
 // Adds a service from the timetable. If its own platform doesn't suit it, it will be moved.
 export fn Desk.add(edit self, service: Service) fails Refusal {
+  claim if succeeds { @visits == old @visits + [Visit.new(service)] }
+
   if service.trains.is_empty() { fail :no_trains }
   for at, train in service.trains {
     is_repeated = service.trains[..at].any(other => other.id == train.id)
@@ -89,6 +104,12 @@ export fn Desk.revise_departure(edit self, train: TrainId, departure: Time) fail
 // Says that a train passed the home signal at `time`, on its way to a platform. That needn't be the
 // one that was advised, but no other service can be standing there.
 export fn Desk.report_entry(edit self, train: TrainId, platform: Track, time: Time) fails Refusal {
+  claim if succeeds {
+    any visit in @visits {
+      rules.carries(visit, train) and visit.stand?.platform == platform
+    }
+  }
+
   (at, position) = @find(train) else fail :unknown_train
   visit = @visits[at]
   next = visit.entered_count()
@@ -145,11 +166,23 @@ export fn Desk.cancel(edit self, train: TrainId) fails Refusal {
 
 // Blocks a track until a time, or until further notice. This replaces any earlier block of it.
 export fn Desk.block(edit self, track: Track, until: Time?) fails Refusal {
+  claim if succeeds {
+    any block in @blocks {
+      block.track == track and block.until == until.map(time => Int(time))
+    }
+  }
+
+  claim every block in old @blocks { block.track == track or @blocks.has(block) }
+
   @unblock(track)
   @blocks.push(Closure { track, until: until.map(time => Int(time)) })
 }
 
 export fn Desk.unblock(edit self, track: Track) fails Refusal {
+  claim if succeeds {
+    @blocks == (old @blocks).filter(block => block.track != track)
+  }
+
   if not @station.has_track(track) { fail :unknown_track }
   @blocks.retain(block => block.track != track)
 }
@@ -181,10 +214,41 @@ export fn Desk.advise(edit self, now: Time) -> Advice fails Refusal {
   // Rule 2.
   claim if succeeds { rules.share_no_platform(@station, result.assignments) }
 
+  // Rule 3 from the passenger's side: whatever has been announced, now or earlier, there's time to
+  // walk it.
+  claim if succeeds {
+    every at, visit in @visits {
+      every change in visit.crowd.changes {
+        if result.assignments[at].exit is some(exit) {
+          exit.starts >= change.announced_at + rules.walk_seconds(@station, change.from, change.to)
+        }
+      }
+    }
+  }
+
   // Rule 4.
   claim if succeeds { rules.never_cross(@station, result.assignments) }
   claim if succeeds { rules.avoid(@station, result.assignments, old @blocks) }
   claim if succeeds { rules.avoid(@station, result.assignments, @in_use) }
+
+  // Rule 6.
+  claim if succeeds {
+    rules.match_crowds(result.announcements, old @visits, @visits)
+  }
+
+  claim if succeeds {
+    every at, visit in @visits {
+      visit.service == (old @visits)[at].service
+        and rules.waits_to_settle(
+          @station,
+          @policy,
+          (old @visits)[at],
+          visit,
+          result.assignments[at],
+          now,
+        )
+    }
+  }
 
   if now < @now { fail :clock_went_back }
   @now = now

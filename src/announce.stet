@@ -2,6 +2,7 @@
 
 import ./crowd { Change }
 import ./policy { Policy }
+import ./rules
 import ./schedule { Assignment }
 import ./station { Station }
 import ./visit { Delay, Proposal, Time, TrainId, Visit }
@@ -31,8 +32,13 @@ pub fn announce(
   policy: Policy,
   now: Int,
 ) -> List<Announcement> {
-  claim visits.size == (old visits).size
-  claim every at, visit in visits { visit.stand == (old visits)[at].stand }
+  require assignments.size == visits.size
+  claim rules.match_crowds(result, old visits, visits)
+  claim every at, visit in visits {
+    visit.stand == (old visits)[at].stand
+      and visit.service == (old visits)[at].service
+      and rules.waits_to_settle(station, policy, (old visits)[at], visit, assignments[at], now)
+  }
 
   var announcements = List<Announcement>()
   for at, assignment in assignments {
@@ -57,6 +63,14 @@ fn settle_platform(
   policy: Policy,
   now: Int,
 ) -> Change? {
+  claim rules.waits_to_settle(station, policy, old visit, visit, assignment, now)
+  claim result
+    == if visit.crowd.platform == old visit.crowd.platform {
+      none
+    } else {
+      visit.crowd.changes.last()
+    }
+
   platform = assignment.platform else visit.crowd.platform
   if platform != visit.proposal.platform { visit.proposal = Proposal { platform, since: now } }
   if platform == visit.crowd.platform { return none }

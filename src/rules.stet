@@ -1,8 +1,11 @@
 // What a plan has to be, in the words of the spec and of NOTES.md. Only claims use these.
 
+import ./announce { Announcement }
+import ./crowd { Change }
+import ./policy { Policy }
 import ./schedule { Assignment, Closure, Movement }
 import ./station { Route, Station, Track }
-import ./visit { Visit }
+import ./visit { TrainId, Visit }
 
 // Rules 1, 3 and 5, which are about one service.
 pub spec fn serves(station: Station, visit: Visit, assignment: Assignment, now: Int) -> Bool {
@@ -173,4 +176,65 @@ pub spec fn never_cross(station: Station, assignments: [Assignment]) -> Bool {
       }
     }
   }
+}
+
+// Rule 6. A service's passengers are sent to its planned platform only if a train of it is in, or
+// the plan has kept to that platform for the settling time. If a train is in, they always are.
+pub spec fn waits_to_settle(
+  station: Station,
+  policy: Policy,
+  before: Visit,
+  after: Visit,
+  assignment: Assignment,
+  now: Int,
+) -> Bool {
+  from = before.crowd.platform
+  to = assignment.platform else from
+  since = if before.proposal.platform == to { before.proposal.since } else { now }
+  change = Change { from, to, announced_at: now, walk_seconds: walk_seconds(station, from, to) }
+  is_told_fairly = if after.crowd.platform == from {
+    after.crowd == before.crowd and (to == from or not assignment.is_standing)
+  } else {
+    after.crowd.platform == to
+      and after.crowd.changes == before.crowd.changes + [change]
+      and after.crowd.gathered_at == max(before.crowd.gathered_at, now) + change.walk_seconds
+      and (assignment.is_standing or since + policy.settle_seconds <= now)
+  }
+
+  is_told_fairly and after.proposal.platform == to and after.proposal.since == since
+}
+
+pub spec fn tells_of(announcement: Announcement, before: Visit, after: Visit) -> Bool {
+  announcement.news is :platform_change(change)
+    and after.crowd.platform != before.crowd.platform
+    and after.crowd.changes.last() == change
+    and after.service.trains.first()?.id == announcement.train
+}
+
+// The changes of platform that are announced are just those that the desk remembers.
+pub spec fn match_crowds(announcements: [Announcement], before: [Visit], after: [Visit]) -> Bool {
+  before.size == after.size
+    and (every announcement in announcements {
+      if announcement.news is :platform_change(_) {
+        any at, visit in after { tells_of(announcement, before[at], visit) }
+      }
+    })
+    and every at, visit in after {
+      if visit.crowd.platform != before[at].crowd.platform {
+        any announcement in announcements { tells_of(announcement, before[at], visit) }
+      }
+    }
+}
+
+// Each train that's left has the same crowd, with all that it has been told.
+pub spec fn keep_crowds(before: [Visit], after: [Visit]) -> Bool {
+  every visit in after {
+    every train in visit.service.trains {
+      any earlier in before { earlier.crowd == visit.crowd and carries(earlier, train.id) }
+    }
+  }
+}
+
+pub spec fn carries(visit: Visit, id: TrainId) -> Bool {
+  any train in visit.service.trains { train.id == id }
 }
