@@ -140,6 +140,10 @@ fn is_hindered_after(visit: Visit, assignment: Assignment, time: Int) -> Bool {
 
 fn try_out(traffic: Traffic, take tactics: Tactics) -> Trial {
   assignments = traffic.dispatch(tactics).assignments
+  Trial { score: score_of(traffic, assignments), tactics, assignments }
+}
+
+fn score_of(traffic: Traffic, assignments: [Assignment]) -> Score {
   var score = Score {}
   for at, assignment in assignments {
     visit = traffic.visits[at]
@@ -160,5 +164,5 @@ fn try_out(traffic: Traffic, take tactics: Tactics) -> Trial {
     }
   }
 
-  Trial { tactics, assignments, score }
+  score
 }

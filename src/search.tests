@@ -1,4 +1,6 @@
+import random
 import ./fixtures { branch_in, junction, main_in, main_out, service, train }
+import ./schedule { Schedule }
 import ./visit { Service, Train }
 
 fn plan(
@@ -72,4 +74,56 @@ test "a search that runs out of effort is carried on by the next" {
   first = continue_search(junction(), Policy {}, visits, [], 0, Progress {})
   second = continue_search(junction(), Policy {}, visits, [], 0, first)
   expect first.resume_at is some(earlier) and second.resume_at is some(later) and earlier < later
+}
+
+// Tries every platform and every order of movements, for single trains in order of arrival.
+fn best_possible(traffic: Traffic, schedule: Schedule) -> Score {
+  var best = score_of(traffic, schedule.assignments)
+  for at, visit in traffic.visits {
+    line = visit.service.trains[0].from_line
+    is_next = every ahead in 0..at {
+      traffic.visits[ahead].service.trains[0].from_line != line
+        or schedule.assignments[ahead].platform is not none
+    }
+
+    for berth in traffic.berths[at] {
+      var next = copy schedule
+      has_moved = next.leave(traffic.station, at, visit, berth)
+        or (is_next and next.enter(traffic.station, at, visit, berth))
+      if has_moved { best = min(best, best_possible(traffic, next)) }
+    }
+  }
+
+  best
+}
+
+test "the search nearly always finds the best plan for three trains" {
+  var rng = random.new(1), best_count = 0, found_total: Cost = 0, best_total: Cost = 0
+  station = junction()
+  for _ in 0..200 {
+    var visits = List<Visit>(), arrival = 300
+    for id in 0..3 {
+      arrival += 1 + rng.below(150)
+      line = if rng.below(2) == 0 { main_in } else { branch_in }
+      plain = train(u32(id), line, u32(arrival), u16(100 + rng.below(60)))
+      crowded = Train { ..plain, riders: u16(rng.below(500)), boarders: u16(rng.below(500)) }
+      visits.push(
+        Visit.new(service([crowded], u16(2 + rng.below(2)), u32(arrival - 100 + rng.below(500))))
+      )
+    }
+
+    traffic = Traffic.new(station, Policy {}, visits, [], 0)
+    found = try_out(
+      traffic,
+      continue_search(station, Policy {}, visits, [], 0, Progress {}).tactics,
+    ).score
+    best = best_possible(traffic, traffic.start)
+    expect found.services_stuck == 0 and best <= found
+    if found == best { best_count += 1 }
+    found_total += found.cost
+    best_total += best.cost
+  }
+
+  expect best_count >= 180
+  expect found_total * 100 <= best_total * 101
 }
