@@ -13,3 +13,17 @@
 5. My train never leaves early, or before it has stood long enough for me to board.
 6. I'm not told of a platform change until it has settled, and I'm always told once the train is on its way in.
 7. No train is planned to pass one that's waiting ahead of it on the same line.
+
+## Other rules
+- A block starts when it's reported, and one with an end time lifts itself. Future works can't be booked. A train can't leave a blocked platform.
+- Trains on a line come in by expected arrival. A waiting train doesn't stop departures onto its line, so a single-track line is taken to have a loop at the home signal.
+- A train that's overdue and hasn't been reported in is taken to be waiting at the signal.
+- Trains that couple come in in the order that they were listed. One that's let in out of turn takes the next place in the formation. Trains that divide aren't modelled.
+- The library never calls off a coupling. If waiting for a partner jams the station, the services get no exit until the caller uncouples them.
+- Getting every service out, and then every train in, comes before any saving of time. A train whose way out is blocked is still brought in if that strands nobody else.
+- A service whose timetabled platform is too short or out of reach is moved. One that no platform suits is refused.
+- An entry is refused if there's no such route, another service is standing there, or the train's partner is at another platform. So report a departure before the entry that follows it.
+- A service that's cancelled and added again is a new one, with its passengers at its timetabled platform.
+- A delay is announced once it differs by two minutes from the last one announced, has held for the settling time, and the timetabled departure is within the lookahead. It's an estimate, and the train may leave sooner.
+- Attendants are sent to couple trains, then to guide a moved crowd, then to help it board. Each job gets the free one who can be there soonest, and nobody is taken off a job. No train waits for an attendant.
+- The clock may not go back, so a run past midnight keeps counting.

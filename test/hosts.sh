@@ -14,8 +14,16 @@ compile() {
 compile test_calls -O1
 dist/test_calls
 
+compile example -O1
+dist/example > dist/example.txt
+diff - dist/example.txt <<END
+90: Shinano 7 will now leave from platform 2, not platform 1. Please cross the bridge. The step-free route takes about 4 minutes.
+It leaves at 330.
+END
+
 compile demo -O1
 dist/demo > dist/demo.txt
+grep -q 'Local 10 will now leave from platform 3, not platform 4' dist/demo.txt
 
 compile test_day -O2
 dist/test_day 18 1
