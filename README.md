@@ -79,8 +79,9 @@ A plan that moved no train would keep those rules, so these matter too:
 - That trains get through, and that the plan is a good one. The search isn't exhaustive. For three
   trains it finds the best plan at least 9 times in 10, and is within 1% of the best on the whole.
 - That no train passes another on its line, and that a settled change is announced in good time.
-- That reported times are stored rightly, that a movement under way keeps its tracks, and that
-  trains which couple come in a margin apart.
+- That a report alters nothing else in the desk's record of the trains, that arrival and stopping
+  times are stored rightly, that a movement under way keeps its tracks, and that trains which couple
+  come in a margin apart. The proofs take that record as given.
 - Delay announcements, all wording, staff moves, the checks on a station and the C++ wrapper.
 - That the library never panics. Indexes, arithmetic and the UTF-8 of names are checked at run time,
   and a failed check ends the process.

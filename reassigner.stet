@@ -97,6 +97,12 @@ export fn Desk.revise_arrival(edit self, train: TrainId, arrival: Time) fails Re
 
 // Says when a train's service will be ready to leave. It never leaves before its timetabled time.
 export fn Desk.revise_departure(edit self, train: TrainId, departure: Time) fails Refusal {
+  claim if succeeds {
+    any visit in @visits {
+      rules.carries(visit, train) and visit.revised_departure == departure
+    }
+  }
+
   (at, _) = @find(train) else fail :unknown_train
   @visits[at].revised_departure = departure
 }

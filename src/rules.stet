@@ -226,11 +226,16 @@ pub spec fn match_crowds(announcements: [Announcement], before: [Visit], after: 
     }
 }
 
-// Each train that's left has the same crowd, with all that it has been told.
+// Each train that's left has the same crowd, with all that it has been told, and the same change
+// waiting to settle.
 pub spec fn keep_crowds(before: [Visit], after: [Visit]) -> Bool {
   every visit in after {
     every train in visit.service.trains {
-      any earlier in before { earlier.crowd == visit.crowd and carries(earlier, train.id) }
+      any earlier in before {
+        earlier.crowd == visit.crowd
+          and earlier.proposal == visit.proposal
+          and carries(earlier, train.id)
+      }
     }
   }
 }

@@ -56,6 +56,10 @@ pub data Visit {
 }
 
 pub fn Visit.new(take service: Service) -> Visit {
+  claim result.service == old service and result.stand is none
+  claim result.crowd.platform == result.service.platform and result.crowd.changes.is_empty()
+  claim result.proposal.platform == result.service.platform
+
   crowd = Crowd.new(service.platform)
   proposal = Proposal { platform: service.platform, since: 0 }
   Visit { revised_departure: service.departure, service, stand: none, crowd, proposal }
