@@ -27,3 +27,4 @@
 - A delay is announced once it differs by two minutes from the last one announced, has held for the settling time, and the timetabled departure is within the lookahead. It's an estimate, and the train may leave sooner.
 - Attendants are sent to couple trains, then to guide a moved crowd, then to help it board. Each job gets the free one who can be there soonest, and nobody is taken off a job. No train waits for an attendant.
 - The clock may not go back, so a run past midnight keeps counting.
+- Two movements over one track never start in the same second, even if the route and the margin take no time.

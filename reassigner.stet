@@ -149,7 +149,7 @@ export fn Desk.report_departure(edit self, train: TrainId, time: Time) fails Ref
 }
 
 fn closures_behind(station: Station, route: Size, starts: Time) -> List<Closure> {
-  until = Int(starts) + station.routes[route].seconds + station.margin_seconds
+  until = station.cleared_at(route, starts)
   station.routes[route].tracks().map(track => Closure { track, until })
 }
 

@@ -202,7 +202,7 @@ fn Traffic.estimate(self, schedule: Schedule, visit: Visit, berth: Berth) -> Cos
 
     cost += holding_cost(train, starts)
     stops_at = starts + route.seconds
-    free_at = stops_at + @station.margin_seconds
+    free_at = @station.cleared_at(berth.ways_in[position], starts)
   }
 
   ready_at = visit.ready_to_leave(berth, stops_at, announced_at)
@@ -212,6 +212,5 @@ fn Traffic.estimate(self, schedule: Schedule, visit: Visit, berth: Berth) -> Cos
 fn Traffic.vacated_at(self, schedule: Schedule, platform: Track) -> Int? {
   holder = schedule.holder(platform) else return schedule.now
   exit = try @exit_step(schedule, holder)
-  route = @station.routes[@berths[holder][exit.berth].way_out]
-  exit.starts + route.seconds + @station.margin_seconds
+  @station.cleared_at(@berths[holder][exit.berth].way_out, exit.starts)
 }

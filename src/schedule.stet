@@ -213,7 +213,7 @@ pub fn Schedule.enter(edit self, station: Station, at: Size, visit: Visit, berth
   claim if (old self).keeps_closures(station) { @keeps_closures(station) }
 
   entry = @next_entry(station, at, visit, berth) else return false
-  reserve(edit @free_at, station.routes[entry.route], entry.ends + station.margin_seconds)
+  reserve(edit @free_at, station.routes[entry.route], station.cleared_at(entry.route, entry.starts))
   @holders[berth.platform] = at
   @assignments[at].platform = berth.platform
   @assignments[at].entries.push(entry)
@@ -248,7 +248,7 @@ pub fn Schedule.leave(edit self, station: Station, at: Size, visit: Visit, berth
   claim if (old self).keeps_closures(station) { @keeps_closures(station) }
 
   exit = @next_exit(station, at, visit, berth) else return false
-  reserve(edit @free_at, station.routes[exit.route], exit.ends + station.margin_seconds)
+  reserve(edit @free_at, station.routes[exit.route], station.cleared_at(exit.route, exit.starts))
   @holders[berth.platform] = none
   @assignments[at].exit = exit
   true

@@ -100,6 +100,12 @@ pub fn Station.track_count(self) -> Size {
 
 pub fn Route.tracks(self) -> List<Track> { [@line, @platform] + @via }
 
+// Returns when a route's tracks are free again after a movement. That's always at least a second
+// later, since a caller couldn't tell which of two movements at the same moment goes first.
+pub fn Station.cleared_at(self, route: Size, starts: Int) -> Int {
+  starts + max(1, Int(@routes[route].seconds) + @margin_seconds)
+}
+
 pub fn Station.find_route(self, line: Track, platform: Track) -> Size? {
   @routes.find_where(route => route.line == line and route.platform == platform)
 }

@@ -164,11 +164,10 @@ fn Watcher.tick(edit self) -> Advice {
 
   @now += 1 + @rng.below(60)
   due = advice.assignments.flat_map(each => movements(each)).filter(each => each.starts < @now)
-  @follow(due.sorted_by(each => (each.starts, each.ends)))
+  @follow(due.sorted_by(each => each.starts))
   advice
 }
 
-// Movements that take no time can tie, so one that's refused is left for the next advice.
 fn Watcher.follow(edit self, due: [Movement]) {
   for movement in due {
     at = @services.find_where(each => each.service.trains.any(train => train.id == movement.train))
@@ -176,9 +175,9 @@ fn Watcher.follow(edit self, due: [Movement]) {
 
     watched = copy @services[at]
     if watched.service.trains.get(watched.entered) is some(next) {
-      if next.id != movement.train { return }
+      expect next.id == movement.train
       platform = @station.routes[movement.route].platform
-      @enter(at, watched.entered, platform, movement.starts) catch :platform_taken { return }
+      @enter(at, watched.entered, platform, movement.starts)
     } else {
       @desk.report_departure(movement.train, u32(movement.starts))
       @past.push(movement)
@@ -321,12 +320,20 @@ test "the rules hold through a day of delays, blocks, couplings and mistakes" (s
   }
 }
 
-test "with nothing blocked and nothing to couple, every train gets through" (seed: u32) {
-  set_time_limit(120s)
+fn expect_all_get_through(seed: u32) {
   var watcher = watcher_for(seed)
   for _ in 0..7 { watcher.add_service(may_couple: false) }
   while not watcher.services.is_empty() {
     expect watcher.now < 7200
     expect watcher.tick().assignments.all(assignment => assignment.exit is not none)
   }
+}
+
+test "with nothing blocked and nothing to couple, every train gets through" (seed: u32) {
+  set_time_limit(120s)
+  expect_all_get_through(seed)
+}
+
+test "trains get through a station that has no margin, and a route that takes no time" {
+  expect_all_get_through(2553453317)
 }
