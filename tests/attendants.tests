@@ -1,0 +1,109 @@
+// Whether an attendant is sent to a job, at a station whose two platforms are four minutes apart.
+
+import ../reassigner { Desk, default_policy }
+import ../src/fixtures { main_in, main_out, service, train }
+import ../src/staff { AttendantId, Job, StaffMove }
+import ../src/station { Platform, Route, Station, Track, Walk }
+import ../src/visit { Time }
+
+const couple = Job { duty: :couple, train: 1, platform: 1 }
+const guide = Job { duty: :guide, train: 1, platform: 1 }
+const board = Job { duty: :board, train: 1, platform: 2 }
+
+// Attendants are numbered from 1, in the order of their platforms here.
+fn desk_with_attendants(platforms: [Track]) -> Desk {
+  station = Station {
+    platforms: [Platform { number: 1, metres: 250 }, Platform { number: 2, metres: 250 }],
+    routes: [
+      Route { line: main_in, platform: 1, via: [], seconds: 30 },
+      Route { line: main_in, platform: 2, via: [], seconds: 30 },
+      Route { line: main_out, platform: 1, via: [], seconds: 30 },
+      Route { line: main_out, platform: 2, via: [], seconds: 30 },
+    ],
+    walks: [Walk { from: 1, to: 2, step_free_seconds: 240, crosses_bridge: true }],
+    margin_seconds: 15,
+  }
+
+  var desk = Desk.new(station, default_policy())
+  for at, platform in platforms { desk.place_attendant(AttendantId(at + 1), platform) }
+  desk
+}
+
+// Advice at 90 will move the crowd from platform 1 to platform 2. They're all there at 330, and the
+// train leaves at 500.
+fn moved_train(attendants: [Track]) -> Desk {
+  var desk = desk_with_attendants(attendants)
+  desk.add(service([train(1, main_in, 400, 100)], 1, 500))
+  desk.block(1, none)
+  expect desk.staff_at(0) == ([], [])
+  desk
+}
+
+// Two trains couple at platform 1 and leave at 300. The attendant is on platform 2.
+fn coupling() -> Desk {
+  var desk = desk_with_attendants([2])
+  desk.add(service([train(1, main_in, 100, 100), train(2, main_in, 160, 100)], 1, 300))
+  desk
+}
+
+// Returns the moves, and the jobs that are unstaffed.
+fn Desk.staff_at(edit self, now: Time) -> (List<StaffMove>, List<Job>) {
+  advice = @advise(now)
+  (advice.staff_moves, advice.unstaffed)
+}
+
+fn sent(job: Job, from: Track, arrives: Int, attendant: AttendantId = 1) -> StaffMove {
+  StaffMove { attendant, from, job, arrives }
+}
+
+test "an attendant who can't reach the crowd in time stays to help it board" {
+  var desk = moved_train([2])
+  expect desk.staff_at(90) == ([sent(board, from: 2, arrives: 90)], [guide])
+  expect desk.staff_at(330) == ([], [])
+}
+
+test "a guide isn't sent after a train that will have left, until its departure is put back" {
+  var desk = moved_train([1])
+  expect desk.staff_at(90) == ([sent(guide, from: 1, arrives: 90)], [board])
+  expect desk.staff_at(330) == ([], [board])
+  desk.revise_departure(1, 600)
+  expect desk.staff_at(340) == ([sent(board, from: 1, arrives: 580)], [])
+}
+
+test "arriving to help board at the very second of departure is too late" {
+  var desk = moved_train([1])
+  _ = desk.advise(90)
+  var later = copy desk
+  desk.revise_departure(1, 570)
+  expect desk.staff_at(330) == ([], [board])
+  later.revise_departure(1, 571)
+  expect later.staff_at(330) == ([sent(board, from: 1, arrives: 570)], [])
+}
+
+test "with an attendant on each platform, one guides and the other helps board" {
+  var desk = moved_train([1, 2])
+  moves = [sent(guide, from: 1, arrives: 90), sent(board, from: 2, arrives: 90, attendant: 2)]
+  expect desk.staff_at(90) == (moves, [])
+}
+
+test "an attendant is only sent to couple trains before they leave" {
+  var early = coupling(), late = coupling()
+  expect early.staff_at(59) == ([sent(couple, from: 2, arrives: 299)], [])
+  expect late.staff_at(60) == ([], [couple])
+}
+
+test "a coupling with no planned departure can't be reached too late" {
+  var desk = coupling()
+  desk.block(main_out, none)
+  expect desk.staff_at(60) == ([sent(couple, from: 2, arrives: 300)], [])
+}
+
+test "an attendant keeps a job that's brought forward while they walk to it" {
+  var desk = moved_train([1])
+  _ = desk.advise(90)
+  desk.revise_departure(1, 600)
+  expect desk.staff_at(330) == ([sent(board, from: 1, arrives: 570)], [])
+  desk.revise_departure(1, 500)
+  desk.place_attendant(2, 2)
+  expect desk.staff_at(340) == ([], [])
+}
