@@ -13,6 +13,8 @@
 5. My train never leaves early, or before it has stood long enough for me to board.
 6. I'm not told of a platform change until it has settled, and I'm always told once the train is on its way in.
 7. No train is planned to pass one that's waiting ahead of it on the same line.
+8. I'm never sent to a job that the same advice shows will be over when I get there.
+9. A job is never left unstaffed while an attendant is left free who could reach it in time.
 
 ## Other rules
 - A block starts when it's reported, and one with an end time lifts itself. Future works can't be booked. A train can't leave a blocked platform.

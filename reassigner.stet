@@ -256,6 +256,32 @@ export fn Desk.advise(edit self, now: Time) -> Advice fails Refusal {
     }
   }
 
+  // Rule 8.
+  claim if succeeds {
+    every move in result.staff_moves {
+      any at, visit in @visits {
+        ends = rules.ends_at(move.job.duty, visit, result.assignments[at])
+        rules.is_for(move.job, visit) and rules.is_in_time(move.arrives, ends)
+      }
+    }
+  }
+
+  // Rule 9.
+  claim if succeeds {
+    every job in result.unstaffed {
+      any at, visit in @visits {
+        ends = rules.ends_at(job.duty, visit, result.assignments[at])
+        rules.is_for(job, visit) and rules.none_can_reach(@station, @attendants, job, ends, now)
+      }
+    }
+  }
+
+  // Without this, rules 8 and 9 could be met by understating a walk, or by counting someone as busy
+  // who was never sent.
+  claim if succeeds {
+    rules.match_attendants(@station, result.staff_moves, old @attendants, @attendants, now)
+  }
+
   if now < @now { fail :clock_went_back }
   @now = now
   @in_use.retain(closure => closure.until is some(until) and until > now)

@@ -4,6 +4,7 @@ import ./announce { Announcement }
 import ./crowd { Change }
 import ./policy { Policy }
 import ./schedule { Assignment, Closure, Movement }
+import ./staff { Attendant, Duty, Job, StaffMove }
 import ./station { Route, Station, Track }
 import ./visit { TrainId, Visit }
 
@@ -242,4 +243,74 @@ pub spec fn keep_crowds(before: [Visit], after: [Visit]) -> Bool {
 
 pub spec fn carries(visit: Visit, id: TrainId) -> Bool {
   any train in visit.service.trains { train.id == id }
+}
+
+// Rules 8 and 9.
+
+pub spec fn ends_at(duty: Duty, visit: Visit, assignment: Assignment) -> Int? {
+  match duty {
+    :guide => visit.crowd.gathered_at
+    :couple | :board => assignment.exit?.starts
+  }
+}
+
+pub spec fn is_in_time(arrives: Int, ends: Int?) -> Bool {
+  if ends is some(time) { arrives < time }
+}
+
+pub spec fn none_can_reach(
+  station: Station,
+  attendants: [Attendant],
+  job: Job,
+  ends: Int?,
+  now: Int,
+) -> Bool {
+  every attendant in attendants {
+    if attendant.job is none { not is_in_time(gets_to(station, attendant, job, now), ends) }
+  }
+}
+
+pub spec fn is_for(job: Job, visit: Visit) -> Bool { visit.service.trains.first()?.id == job.train }
+
+// An attendant finishes any walk that they're on, and then takes the step-free route.
+pub spec fn gets_to(station: Station, attendant: Attendant, job: Job, now: Int) -> Int {
+  max(now, attendant.arrives) + walk_seconds(station, attendant.platform, job.platform)
+}
+
+// The move starts where the attendant was, takes as long as the walk does, and is remembered.
+pub spec fn sends(
+  station: Station,
+  move: StaffMove,
+  before: Attendant,
+  after: Attendant,
+  now: Int,
+) -> Bool {
+  move.attendant == before.id
+    and move.from == before.platform
+    and move.arrives == gets_to(station, before, move.job, now)
+    and after == Attendant {
+      id: before.id,
+      platform: move.job.platform,
+      arrives: move.arrives,
+      job: move.job,
+    }
+}
+
+// Each move is a real attendant's, and nobody is moved or given a job without one.
+pub spec fn match_attendants(
+  station: Station,
+  moves: [StaffMove],
+  before: [Attendant],
+  after: [Attendant],
+  now: Int,
+) -> Bool {
+  before.size == after.size
+    and (every move in moves {
+      any at, attendant in after { sends(station, move, before[at], attendant, now) }
+    })
+    and every at, attendant in after {
+      attendant == before[at]
+        or attendant == Attendant { ..before[at], job: none }
+        or any move in moves { sends(station, move, before[at], attendant, now) }
+    }
 }

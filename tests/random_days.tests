@@ -5,6 +5,7 @@
 import random
 import ../reassigner { Advice, Desk, default_policy }
 import ../src/schedule { Assignment, Movement }
+import ../src/staff { Attendant, AttendantId, Duty, Job, StaffMove }
 import ../src/station { Platform, Route, Station, Track, Walk }
 import ../src/visit { Service, Train }
 
@@ -13,6 +14,8 @@ type Watched {
   service: Service,
   not_before: Int,
   told: Track,
+  // Where the passengers were before the last change that they were told of.
+  told_before: Track? = none,
   entered: Int = 0,
   stands_at: Track? = none,
   stops_at: Int = 0,
@@ -28,6 +31,7 @@ type Watcher {
   desk: Desk,
   services: List<Watched> = [],
   blocks: Map<Track, Int?> = Map(),
+  attendants: List<Attendant> = [],
   // The movements that have been reported.
   past: List<Movement> = [],
   now: Int = 0,
@@ -108,6 +112,19 @@ fn Watcher.disturb(edit self) {
   }
 }
 
+// Puts one of three attendants on duty, corrects where they are, or sends them home.
+fn Watcher.change_shift(edit self) {
+  id = AttendantId(@rng.below(3))
+  @attendants.retain(attendant => attendant.id != id)
+  if @rng.below(4) == 0 {
+    @desk.dismiss_attendant(id)
+  } else {
+    platform = Track(1 + @rng.below(4))
+    @desk.place_attendant(id, platform)
+    @attendants.push(Attendant { id, platform })
+  }
+}
+
 fn Watcher.disturb_service(edit self, at: Int) {
   watched = copy @services[at]
   position = @rng.below(watched.service.trains.size)
@@ -161,6 +178,7 @@ fn Watcher.tick(edit self) -> Advice {
   @check_services(advice.assignments)
   @check_movements(advice.assignments)
   @check_queues(advice.assignments)
+  @check_staff(advice)
 
   @now += 1 + @rng.below(60)
   due = advice.assignments.flat_map(each => movements(each)).filter(each => each.starts < @now)
@@ -208,6 +226,7 @@ fn Watcher.listen(edit self, at: Int, assignment: Assignment, advice: Advice) {
     expect watched.entered > 0 or @now >= watched.planned_since + 90
     walk = step_free_seconds(@station, change.from, change.to)
     watched.walker_arrives = max(watched.walker_arrives, @now) + walk
+    watched.told_before = change.from
     watched.told = change.to
   }
 
@@ -304,6 +323,64 @@ fn Watcher.check_queues(self, assignments: [Assignment]) {
   }
 }
 
+// Returns each job that there is, with its end if it has one.
+fn Watcher.job_ends(self, assignments: [Assignment]) -> Map<Job, Int?> {
+  var ends = Map<Job, Int?>()
+  for at, watched in @services {
+    assignment = assignments[at]
+    train = watched.service.trains[0].id
+    leaves = assignment.exit?.starts
+    soon_in = watched.entered + assignment.entries.count(entry => entry.starts <= @now + 300)
+    if soon_in >= 2 and assignment.platform == watched.told {
+      ends[Job { duty: :couple, train, platform: watched.told }] = leaves
+    }
+
+    from = watched.told_before else continue
+    if watched.service.trains.all(each => each.boarders == 0) { continue }
+    if @now < watched.walker_arrives {
+      ends[Job { duty: :guide, train, platform: from }] = watched.walker_arrives
+    }
+
+    if leaves is not none {
+      ends[Job { duty: :board, train, platform: watched.told }] = leaves
+    }
+  }
+
+  ends
+}
+
+// Rules 8 and 9. Each job that nobody has, the most important first, goes to the soonest of the
+// free attendants who would be in time, and is unstaffed if there are none.
+fn Watcher.check_staff(edit self, advice: Advice) {
+  ends = @job_ends(advice.assignments)
+  for edit attendant in @attendants {
+    if attendant.job is some(job) and not ends.has(job) { attendant.job = none }
+  }
+
+  var moves = List<StaffMove>(), unstaffed = List<Job>()
+  for duty in [Duty.couple, :guide, :board] {
+    for job, end in ends {
+      if job.duty != duty or @attendants.any(attendant => attendant.job == job) { continue }
+      offers = @attendants.filter(attendant => attendant.job is none).map(attendant => {
+        walk = step_free_seconds(@station, attendant.platform, job.platform)
+        arrives = max(@now, attendant.arrives) + walk
+        StaffMove { attendant: attendant.id, from: attendant.platform, job, arrives }
+      })
+
+      in_time = offers.filter(offer => not (end is some(time) and time <= offer.arrives))
+      if in_time.min_by(offer => offer.arrives) is some(move) {
+        moves.push(move)
+        edit sent = @attendants.first_where(each => each.id == move.attendant) else panic("on duty")
+        sent = Attendant { id: move.attendant, platform: job.platform, arrives: move.arrives, job }
+      } else {
+        unstaffed.push(job)
+      }
+    }
+  }
+
+  expect advice.staff_moves == moves and advice.unstaffed == unstaffed
+}
+
 fn watcher_for(seed: u32) -> Watcher {
   var rng = random.new(seed)
   station = random_station(edit rng)
@@ -316,6 +393,7 @@ test "the rules hold through a day of delays, blocks, couplings and mistakes" (s
   for _ in 0..40 {
     if watcher.services.size < 7 { watcher.add_service(may_couple: true) }
     watcher.disturb()
+    if watcher.rng.below(4) == 0 { watcher.change_shift() }
     _ = watcher.tick()
   }
 }
