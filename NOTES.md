@@ -27,6 +27,9 @@
 - An entry is refused if there's no such route, another service is standing there, or the train's partner is at another platform. So report a departure before the entry that follows it.
 - A service that's cancelled and added again is a new one, with its passengers at its timetabled platform.
 - A delay is announced once it differs by two minutes from the last one announced, has held for the settling time, and the timetabled departure is within the lookahead. It's an estimate, and the train may leave sooner.
-- Attendants are sent to couple trains, then to guide a moved crowd, then to help it board. Each job gets the free one who can be there soonest, and nobody is taken off a job. No train waits for an attendant.
+- Attendants are sent to couple trains, then to guide a moved crowd, then to help it board. Each job gets the free one who can be there soonest, if that's before it ends. The very second that it ends is too late. No train waits for an attendant.
+- Guiding ends when the slowest passenger reaches the new platform. Boarding and coupling end at the planned departure, and a coupling with none can't be reached too late.
+- A job that no free attendant can reach in time is listed as unstaffed, uses nobody up, and is considered afresh in each piece of advice.
+- Nobody is taken off a job, even if the plan changes while they walk. They're free once the job itself is gone, as boarding is when a service is suspended.
 - The clock may not go back, so a run past midnight keeps counting.
 - Two movements over one track never start in the same second, even if the route and the margin take no time.

@@ -37,7 +37,8 @@ tracks, and two routes cross if they share one. Times are seconds on your own cl
 
 Each piece of advice has a fresh assignment for every service: its platform, when to signal each
 train in, and when it leaves. It also has the announcements and staff moves that are due, each of
-which is given only once. A report that makes no sense throws `Refused`.
+which is given only once, and lists as unstaffed the jobs that no free attendant can reach before
+they end. A report that makes no sense throws `Refused`.
 
 The plan aims to lose passengers the least time. It adds up the riders' wait outside, everyone's
 lateness at departure, and what a change costs the waiting crowd. A `Policy` tunes it:
@@ -70,6 +71,8 @@ These hold for every piece of advice that's returned. They're stated in
   have stood for the dwell.
 - A platform change is only announced once the plan has kept to it for the settling time, or the
   train has been signalled in. In that case it always is.
+- An attendant is only sent to a job if, by the step-free route, they arrive before the same advice
+  has it end. A job is only listed as unstaffed if no attendant who's left free could do that.
 - A call that's refused changes nothing.
 
 ## What's only tested
@@ -82,7 +85,10 @@ A plan that moved no train would keep those rules, so these matter too:
 - That a report alters nothing else in the desk's record of the trains, that arrival and stopping
   times are stored rightly, that a movement under way keeps its tracks, and that trains which couple
   come in a margin apart. The proofs take that record as given.
-- Delay announcements, all wording, staff moves, the checks on a station and the C++ wrapper.
+- Which jobs there are for attendants, and that each is either staffed or listed as unstaffed. Also
+  their order, that the soonest attendant is chosen, and that they're busy just until the job is gone.
+  The proofs take the desk's record of who's on duty as given, and that no two trains share an id.
+- Delay announcements, all wording, the checks on a station and the C++ wrapper.
 - That the library never panics. Indexes, arithmetic and the UTF-8 of names are checked at run time,
   and a failed check ends the process.
 

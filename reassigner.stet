@@ -62,7 +62,7 @@ pub data Advice {
   announcements: List<Announcement>,
   // Each is given once.
   staff_moves: List<StaffMove>,
-  // The jobs that need someone now, and that nobody is free for.
+  // The jobs that need someone now, and that no free attendant can reach before they end.
   unstaffed: List<Job>,
 }
 
@@ -290,8 +290,8 @@ export fn Desk.advise(edit self, now: Time) -> Advice fails Refusal {
   assignments =
     Traffic.new(@station, @policy, @visits, closures, now).dispatch(@progress.tactics).assignments
   announcements = announce(edit @visits, assignments, @station, @policy, now)
-  jobs = staff.jobs(@visits, assignments, @policy, now)
-  (staff_moves, unstaffed) = staff.deploy(edit @attendants, jobs, @station, now)
+  needs = staff.needs(@visits, assignments, @policy, now)
+  (staff_moves, unstaffed) = staff.deploy(edit @attendants, needs, @station, now)
   Advice { assignments, announcements, staff_moves, unstaffed }
 }
 

@@ -256,7 +256,8 @@ test "the nearest attendants guide a moved crowd and help it board, once it has 
   desk.dismiss_attendant(7)
   expect desk.advise(110).unstaffed == [Job { duty: :board, train: 1, platform: 3 }]
 
-  // The guide is free once the crowd has crossed.
+  // The guide is free once the crowd has crossed, and the train is late enough to be reached.
+  desk.revise_departure(1, 600)
   expect desk.advise(330).staff_moves.map(move => (move.attendant, move.arrives)) == [(8, 570)]
 }
 

@@ -2,6 +2,7 @@
 // announced, so they never walk to a platform that the plan is still unsure of.
 
 import ./policy { Policy }
+import ./rules
 import ./schedule { Assignment }
 import ./station { Station, Track }
 import ./visit { TrainId, Visit }
@@ -25,26 +26,42 @@ pub data Attendant {
   job: Job? = none,
 }
 
+// A job, and when the latest plan has it end, if it does. The end isn't part of the Job, so that
+// an attendant keeps a job whose end moves.
+pub data Need { job: Job, ends: Int? }
+
 // Returns the jobs that need someone now, the most important first.
-pub fn jobs(visits: [Visit], assignments: [Assignment], policy: Policy, now: Int) -> List<Job> {
-  var jobs = List<Job>()
+pub fn needs(visits: [Visit], assignments: [Assignment], policy: Policy, now: Int) -> List<Need> {
+  require assignments.size == visits.size
+  claim every need in result {
+    any at, visit in visits {
+      rules.is_for(need.job, visit)
+        and need.ends == rules.ends_at(need.job.duty, visit, assignments[at])
+    }
+  }
+
+  var needs = List<Need>()
   for at, visit in visits {
     train = visit.id()
     platform = visit.crowd.platform
+    departure = assignments[at].exit?.starts
     if is_coupling_near(visit, assignments[at], now + policy.notice_seconds) {
-      jobs.push(Job { duty: :couple, train, platform })
+      needs.push(Need { job: Job { duty: :couple, train, platform }, ends: departure })
     }
 
     change = visit.crowd.changes.last() else continue
     if visit.boarders() == 0 { continue }
     if now < visit.crowd.gathered_at {
-      jobs.push(Job { duty: :guide, train, platform: change.from })
+      job = Job { duty: :guide, train, platform: change.from }
+      needs.push(Need { job, ends: visit.crowd.gathered_at })
     }
 
-    if assignments[at].exit is not none { jobs.push(Job { duty: :board, train, platform }) }
+    if departure is not none {
+      needs.push(Need { job: Job { duty: :board, train, platform }, ends: departure })
+    }
   }
 
-  jobs.sorted_by(job => Int(job.duty))
+  needs.sorted_by(need => Int(need.job.duty))
 }
 
 fn is_coupling_near(visit: Visit, assignment: Assignment, horizon: Int) -> Bool {
@@ -52,25 +69,39 @@ fn is_coupling_near(visit: Visit, assignment: Assignment, horizon: Int) -> Bool 
   visit.entered_count() + assignment.entries.count(entry => entry.starts <= horizon) >= 2
 }
 
-// Gives each new job to the free attendant who can be there soonest. Nobody is taken off a job
-// before it ends. Returns their moves, and the jobs that nobody is free for.
+// Gives each new job to the free attendant who can be there soonest, if that's before it ends.
+// Nobody is taken off a job before it ends. Returns their moves, and the jobs that are unstaffed.
 pub fn deploy(
   edit attendants: [Attendant],
-  jobs: [Job],
+  needs: [Need],
   station: Station,
   now: Int,
 ) -> (List<StaffMove>, List<Job>) {
+  claim rules.match_attendants(station, result.0, old attendants, attendants, now)
+  claim every move in result.0 {
+    any need in needs {
+      need.job == move.job and rules.is_in_time(move.arrives, need.ends)
+    }
+  }
+
+  claim every job in result.1 {
+    any need in needs {
+      need.job == job and rules.none_can_reach(station, attendants, job, need.ends, now)
+    }
+  }
+
   for edit attendant in attendants {
-    if attendant.job is some(job) and not jobs.has(job) { attendant.job = none }
+    if not needs.any(need => attendant.job == need.job) { attendant.job = none }
   }
 
   var moves = List<StaffMove>(), unstaffed = List<Job>()
-  for job in jobs {
+  for need in needs {
+    job = need.job
     if attendants.any(attendant => attendant.job == job) { continue }
     soonest = attendants.find_min_by(
       attendant => (attendant.job is not none, attendant.reaches(job, station, now))
     )
-    if soonest is some(at) and attendants[at].job is none {
+    if soonest is some(at) and attendants[at].can_take(need, station, now) {
       attendant = attendants[at]
       arrives = attendant.reaches(job, station, now)
       moves.push(StaffMove { attendant: attendant.id, from: attendant.platform, job, arrives })
@@ -81,6 +112,12 @@ pub fn deploy(
   }
 
   (moves, unstaffed)
+}
+
+fn Attendant.can_take(self, need: Need, station: Station, now: Int) -> Bool {
+  if @job is not none { return false }
+  ends = need.ends else return true
+  @reaches(need.job, station, now) < ends
 }
 
 // Attendants take the step-free route too, since they carry the boarding ramp.

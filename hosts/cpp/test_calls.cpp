@@ -64,8 +64,8 @@ void a_blocked_platform_moves_the_train_and_its_crowd() {
   EXPECT(view(said.japanese).find("はやては、発車番線を1番線から2番線に") == 0);
   EXPECT(view(said.english).find("Hayate will now leave from platform 2") == 0);
   EXPECT(settled.assignments().data[0].exit.value.starts == 90 + 240);
-  EXPECT(settled.staff_moves().size == 1 && settled.staff_moves().data[0].job.duty == reassigner_Duty_guide);
-  EXPECT(settled.unstaffed().size == 1 && settled.unstaffed().data[0].duty == reassigner_Duty_board);
+  EXPECT(settled.staff_moves().size == 1 && settled.staff_moves().data[0].job.duty == reassigner_Duty_board);
+  EXPECT(settled.unstaffed().size == 1 && settled.unstaffed().data[0].duty == reassigner_Duty_guide);
 
   desk.dismiss_attendant(7);
   desk.unblock(1);
