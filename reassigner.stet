@@ -128,11 +128,14 @@ export fn Desk.report_entry(edit self, train: TrainId, platform: Track, time: Ti
     fail :platform_taken
   }
 
+  // A partner that was reported earlier may stop later, as when its route is longer.
+  stops_at = Int(time) + @station.routes[route].seconds
+  last_stops_at = max(stops_at, visit.stand?.last_stops_at else stops_at)
+
   // A train that's let in out of turn takes the next place in the formation.
   edit trains = @visits[at].service.trains
   entering = trains.remove(position)
   trains.insert(next, entering)
-  last_stops_at = Int(time) + @station.routes[route].seconds
   @visits[at].stand = Stand { platform, train_count: next + 1, last_stops_at }
   @in_use.append(closures_behind(@station, route, time))
 }

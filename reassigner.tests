@@ -102,6 +102,15 @@ test "a partner that's let in out of turn goes to the front" {
   expect pair.train == 2 and pair.entries.map(entry => entry.train) == [1]
 }
 
+test "the dwell counts from the last train to stop, which needn't be the last one reported" {
+  // The first stops at 130. The second has a shorter route, or its report was held up.
+  (line, enters) = each((main_out, u32(105)), (main_in, u32(50)))
+  var desk = desk_with([service([train(1, main_in, 100), train(2, line, 50)], 1, 0)])
+  desk.report_entry(1, 1, 100)
+  desk.report_entry(2, 1, enters)
+  expect desk.advise(105).assignments[0].exit?.starts == 190
+}
+
 test "no partner is sent after a train that was put on too short a platform" {
   var desk = desk_with([
     service([train(1, main_in, 100), train(2, main_in, 200)], 1, 400),

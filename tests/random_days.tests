@@ -167,7 +167,7 @@ fn Watcher.enter(edit self, at: Int, position: Int, platform: Track, time: Int) 
   watched.service.trains.insert(watched.entered, train)
   watched.entered += 1
   watched.stands_at = platform
-  watched.stops_at = ends
+  watched.stops_at = max(watched.stops_at, ends)
 }
 
 // Asks for advice, checks it, and follows it for a while.
@@ -259,8 +259,10 @@ fn Watcher.check_services(self, assignments: [Assignment]) {
       expect route.line == watched.service.to_line
       expect watched.entered + assignment.entries.size == trains.size
       expect exit.starts >= watched.not_before
-      stops_at = assignment.entries.last()?.ends else watched.stops_at
-      expect exit.starts >= stops_at + watched.service.dwell_seconds
+      for stops_at in [watched.stops_at] + assignment.entries.map(entry => entry.ends) {
+        expect exit.starts >= stops_at + watched.service.dwell_seconds
+      }
+
       walk = step_free_seconds(@station, watched.told, route.platform)
       expect exit.starts >= max(watched.walker_arrives, @now) + walk
     }
