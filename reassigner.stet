@@ -6,6 +6,7 @@
 import ./src/announce { Announcement, announce }
 import ./src/dispatch { Traffic }
 import ./src/policy { Policy }
+import ./src/reports
 import ./src/rules
 import ./src/schedule { Assignment, Closure }
 import ./src/search { Progress, continue_search }
@@ -27,6 +28,8 @@ pub type Desk {
   now: Time = 0,
 }
   claim rules.stand_apart(@visits)
+  claim reports.share_no_id(@visits)
+  claim every visit in @visits { reports.is_whole(visit) }
   claim every visit in @visits {
     every change in visit.crowd.changes {
       change.walk_seconds == rules.walk_seconds(@station, change.from, change.to)
@@ -39,6 +42,8 @@ pub type Desk {
   // No report makes the desk forget what a train's passengers were told, or a block that stands.
   claim every pub method except [add, advise] { rules.keep_crowds(old @visits, @visits) }
   claim every pub method except [block, unblock] { @blocks == old @blocks }
+  claim every pub method except [report_entry, report_departure, advise] { @in_use == old @in_use }
+  claim every pub method except [advise] { @now == old @now }
   claim every pub method { @station == old @station and @policy == old @policy }
 
 pub type Refusal =
@@ -79,6 +84,11 @@ export fn Desk.add(edit self, service: Service) fails Refusal {
 
   if service.trains.is_empty() { fail :no_trains }
   for at, train in service.trains {
+    invariant every i, earlier in service.trains[..at] {
+      not reports.is_known(@visits, earlier.id)
+        and every j in 0..i { service.trains[j].id != earlier.id }
+    }
+
     is_repeated = service.trains[..at].any(other => other.id == train.id)
     if is_repeated or @find(train.id) is not none { fail :repeated_train }
   }
@@ -91,15 +101,24 @@ export fn Desk.add(edit self, service: Service) fails Refusal {
 
 // Says when a train is now expected at the home signal.
 export fn Desk.revise_arrival(edit self, train: TrainId, arrival: Time) fails Refusal {
+  claim succeeds == reports.is_known(old @visits, train)
+  claim every at: Size, position: Size {
+    if reports.is_at(old @visits, train, at, position) {
+      reports.differ_only_at(old @visits, @visits, at)
+        and reports.revises_arrival((old @visits)[at], @visits[at], position, arrival)
+    }
+  }
+
   (at, position) = @find(train) else fail :unknown_train
   @visits[at].service.trains[position].arrival = arrival
 }
 
 // Says when a train's service will be ready to leave. It never leaves before its timetabled time.
 export fn Desk.revise_departure(edit self, train: TrainId, departure: Time) fails Refusal {
-  claim if succeeds {
-    any visit in @visits {
-      rules.carries(visit, train) and visit.revised_departure == departure
+  claim succeeds == reports.is_known(old @visits, train)
+  claim every at, visit in old @visits {
+    if rules.carries(visit, train) {
+      @visits == (old @visits).with_item_at(at, Visit { ..visit, revised_departure: departure })
     }
   }
 
@@ -110,9 +129,21 @@ export fn Desk.revise_departure(edit self, train: TrainId, departure: Time) fail
 // Says that a train passed the home signal at `time`, on its way to a platform. That needn't be the
 // one that was advised, but no other service can be standing there.
 export fn Desk.report_entry(edit self, train: TrainId, platform: Track, time: Time) fails Refusal {
-  claim if succeeds {
-    any visit in @visits {
-      rules.carries(visit, train) and visit.stand?.platform == platform
+  claim if succeeds { reports.is_known(old @visits, train) }
+  claim every at: Size, position: Size {
+    if reports.is_at(old @visits, train, at, position) {
+      succeeds == reports.may_enter(@station, old @visits, (old @visits)[at], position, platform)
+    }
+  }
+
+  claim every at: Size, position: Size {
+    if succeeds and reports.is_at(old @visits, train, at, position) {
+      before = (old @visits)[at]
+      reports.differ_only_at(old @visits, @visits, at) and any route, way in @station.routes {
+        rules.joins(@station, route, before.service.trains[position].from_line, platform)
+          and reports.lets_in(before, @visits[at], position, platform, time + way.seconds)
+          and reports.keeps_tracks(@station, old @in_use, @in_use, route, time)
+      }
     }
   }
 
@@ -142,6 +173,20 @@ export fn Desk.report_entry(edit self, train: TrainId, platform: Track, time: Ti
 
 // Says that a train's whole service left its platform at `time`. The desk then forgets it.
 export fn Desk.report_departure(edit self, train: TrainId, time: Time) fails Refusal {
+  claim succeeds == any visit in old @visits {
+    rules.carries(visit, train) and reports.may_depart(@station, visit)
+  }
+
+  claim every at, visit in old @visits {
+    if succeeds and rules.carries(visit, train) {
+      @visits == (old @visits).without(at) and any route, way in @station.routes {
+        way.line == visit.service.to_line
+          and visit.stand?.platform == way.platform
+          and reports.keeps_tracks(@station, old @in_use, @in_use, route, time)
+      }
+    }
+  }
+
   (at, _) = @find(train) else fail :unknown_train
   visit = @visits[at]
   stand = visit.stand else fail :still_outside
@@ -159,6 +204,23 @@ fn closures_behind(station: Station, route: Size, starts: Time) -> List<Closure>
 // Calls off the coupling of a train that's still outside. It goes on as a service of its own, with
 // the same departure, and its passengers are wherever they were last told to be.
 export fn Desk.uncouple(edit self, train: TrainId) fails Refusal {
+  claim if succeeds { reports.is_known(old @visits, train) }
+  claim every at: Size, position: Size {
+    if reports.is_at(old @visits, train, at, position) {
+      before = (old @visits)[at]
+      succeeds == (position >= rules.trains_in(before) and before.service.trains.size > 1)
+    }
+  }
+
+  claim every at: Size, position: Size {
+    if succeeds and reports.is_at(old @visits, train, at, position) {
+      count = (old @visits).size
+      @visits.size == count + 1
+        and reports.differ_only_at(old @visits, @visits[..count], at)
+        and reports.parts((old @visits)[at], @visits[at], @visits[count], position)
+    }
+  }
+
   (at, position) = @find(train) else fail :unknown_train
   if position < @visits[at].entered_count() { fail :already_in }
   if @visits[at].service.trains.size == 1 { fail :no_partner }
@@ -169,6 +231,11 @@ export fn Desk.uncouple(edit self, train: TrainId) fails Refusal {
 
 // Forgets a train's whole service, which frees its platform if it's standing at one.
 export fn Desk.cancel(edit self, train: TrainId) fails Refusal {
+  claim succeeds == reports.is_known(old @visits, train)
+  claim every at, visit in old @visits {
+    if rules.carries(visit, train) { @visits == (old @visits).without(at) }
+  }
+
   (at, _) = @find(train) else fail :unknown_train
   _ = @visits.remove(at)
 }
@@ -300,6 +367,11 @@ export fn Desk.advise(edit self, now: Time) -> Advice fails Refusal {
 
 // Returns the position of a train's visit, and its position in that service.
 fn Desk.find(self, train: TrainId) -> (Size, Size)? {
+  claim match result {
+    some((at, position)) => reports.is_at(@visits, train, at, position)
+    none => not reports.is_known(@visits, train)
+  }
+
   for at, visit in @visits {
     if visit.service.trains.find_where(each => each.id == train) is some(position) {
       return (at, position)

@@ -1,0 +1,126 @@
+// What the desk's record has to be, and what each report has to do to it. Only claims use these.
+
+import ./rules
+import ./schedule { Closure }
+import ./station { Station, Track }
+import ./visit { Service, Stand, Time, Train, TrainId, Visit }
+
+pub spec fn is_known(visits: [Visit], id: TrainId) -> Bool {
+  any visit in visits { rules.carries(visit, id) }
+}
+
+pub spec fn share_no_id(visits: [Visit]) -> Bool {
+  every i, a in visits {
+    every j, b in visits {
+      every p, first in a.service.trains {
+        every q, second in b.service.trains {
+          if first.id == second.id { i == j and p == q }
+        }
+      }
+    }
+  }
+}
+
+// A service has a train, and one that's standing has at least one of its trains in.
+pub spec fn is_whole(visit: Visit) -> Bool {
+  count = visit.service.trains.size
+  count > 0 and if visit.stand is some(stand) { 1 <= stand.train_count <= count }
+}
+
+// The train with this id is at `position` in the service at `at`.
+pub spec fn is_at(visits: [Visit], id: TrainId, at: Int, position: Int) -> Bool {
+  0 <= at < visits.size
+    and 0 <= position < visits[at].service.trains.size
+    and visits[at].service.trains[position].id == id
+}
+
+pub spec fn differ_only_at(before: [Visit], after: [Visit], at: Int) -> Bool {
+  after.size == before.size
+    and every other, visit in before { other == at or after[other] == visit }
+}
+
+pub spec fn differ_only_in_trains(before: Visit, after: Visit) -> Bool {
+  after == Visit { ..before, service: Service { ..before.service, trains: after.service.trains } }
+}
+
+pub spec fn revises_arrival(before: Visit, after: Visit, position: Int, arrival: Time) -> Bool {
+  trains = before.service.trains
+  differ_only_in_trains(before, after)
+    and 0 <= position < trains.size
+    and after.service.trains == trains.with_item_at(position, Train { ..trains[position], arrival })
+}
+
+// A train that's outside can be let into a platform that it has a route to, if its partners are
+// there, or if none of them is in and the platform is empty.
+pub spec fn may_enter(
+  station: Station,
+  visits: [Visit],
+  visit: Visit,
+  position: Int,
+  platform: Track,
+) -> Bool {
+  is_welcome = match visit.stand {
+    some(stand) => stand.platform == platform
+    none => every other in visits { other.stand?.platform != platform }
+  }
+
+  is_welcome
+    and rules.trains_in(visit) <= position < visit.service.trains.size
+    and rules.has_route(station, visit.service.trains[position].from_line, platform)
+}
+
+// The train goes behind those that are in, and the service is at rest once all of those are.
+pub spec fn lets_in(
+  before: Visit,
+  after: Visit,
+  position: Int,
+  platform: Track,
+  stops_at: Int,
+) -> Bool {
+  trains = before.service.trains
+  count = rules.trains_in(before)
+  stand = after.stand else return false
+  differ_only_in_trains(Visit { ..before, stand }, after)
+    and count <= position < trains.size
+    and after.service.trains
+      == trains[..count] + [trains[position]] + trains[count..position] + trains[position + 1..]
+    and stand.platform == platform
+    and stand.train_count == count + 1
+    and stand.last_stops_at == max(stops_at, before.stand?.last_stops_at else stops_at)
+}
+
+pub spec fn may_depart(station: Station, visit: Visit) -> Bool {
+  visit.stand is some(stand)
+    and stand.train_count == visit.service.trains.size
+    and rules.has_route(station, visit.service.to_line, stand.platform)
+}
+
+// Just the tracks of the route are added, each until the margin after the movement has passed.
+pub spec fn keeps_tracks(
+  station: Station,
+  before: [Closure],
+  after: [Closure],
+  route: Int,
+  starts: Time,
+) -> Bool {
+  way = station.routes.get(route) else return false
+  until = starts + max(1, way.seconds + station.margin_seconds)
+  before.is_prefix_of(after)
+    and (every closure in after[before.size..] {
+      rules.is_on(way, closure.track) and closure.until == until
+    })
+    and every track: Track {
+      if rules.is_on(way, track) {
+        any closure in after { closure.track == track and closure.until == until }
+      }
+    }
+}
+
+pub spec fn parts(before: Visit, rest: Visit, alone: Visit, position: Int) -> Bool {
+  trains = before.service.trains
+  differ_only_in_trains(before, rest)
+    and differ_only_in_trains(Visit { ..before, stand: none }, alone)
+    and 0 <= position < trains.size
+    and rest.service.trains == trains.without(position)
+    and alone.service.trains == [trains[position]]
+}
