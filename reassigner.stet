@@ -30,6 +30,8 @@ pub type Desk {
   claim rules.stand_apart(@visits)
   claim reports.share_no_id(@visits)
   claim every visit in @visits { reports.is_whole(visit) }
+  claim reports.are_listed_once(@attendants)
+  claim rules.is_well_laid_out(@station)
   claim every visit in @visits {
     every change in visit.crowd.changes {
       change.walk_seconds == rules.walk_seconds(@station, change.from, change.to)
@@ -42,7 +44,21 @@ pub type Desk {
   // No report makes the desk forget what a train's passengers were told, or a block that stands.
   claim every pub method except [add, advise] { rules.keep_crowds(old @visits, @visits) }
   claim every pub method except [block, unblock] { @blocks == old @blocks }
+  // Each part of the record is left alone by the calls that aren't about it.
+  claim every pub method except [
+    add,
+    revise_arrival,
+    revise_departure,
+    report_entry,
+    report_departure,
+    uncouple,
+    cancel,
+    advise,
+  ] { @visits == old @visits }
   claim every pub method except [report_entry, report_departure, advise] { @in_use == old @in_use }
+  claim every pub method except [place_attendant, dismiss_attendant, advise] {
+    @attendants == old @attendants
+  }
   claim every pub method except [advise] { @now == old @now }
   claim every pub method { @station == old @station and @policy == old @policy }
 
@@ -74,12 +90,24 @@ pub data Advice {
 export fn default_policy() -> Policy { Policy {} }
 
 export fn Desk.new(station: Station, policy: Policy) -> Desk fails BadStation {
+  claim succeeds == rules.is_well_laid_out(station)
+  claim if succeeds {
+    result.station == station
+      and result.policy == policy
+      and result.now == 0
+      and result.visits == []
+      and result.attendants == []
+      and result.blocks == []
+      and result.in_use == []
+  }
+
   station.check()
   Desk { station, policy }
 }
 
 // Adds a service from the timetable. If its own platform doesn't suit it, it will be moved.
 export fn Desk.add(edit self, service: Service) fails Refusal {
+  claim succeeds == reports.may_add(@station, old @visits, Visit.new(service))
   claim if succeeds { @visits == old @visits + [Visit.new(service)] }
 
   if service.trains.is_empty() { fail :no_trains }
@@ -242,19 +270,18 @@ export fn Desk.cancel(edit self, train: TrainId) fails Refusal {
 
 // Blocks a track until a time, or until further notice. This replaces any earlier block of it.
 export fn Desk.block(edit self, track: Track, until: Time?) fails Refusal {
+  claim succeeds == reports.is_track(@station, track)
   claim if succeeds {
-    any block in @blocks {
-      block.track == track and block.until == until.map(time => Int(time))
-    }
+    others = (old @blocks).filter(block => block.track != track)
+    @blocks == others + [Closure { track, until: until.map(time => Int(time)) }]
   }
-
-  claim every block in old @blocks { block.track == track or @blocks.has(block) }
 
   @unblock(track)
   @blocks.push(Closure { track, until: until.map(time => Int(time)) })
 }
 
 export fn Desk.unblock(edit self, track: Track) fails Refusal {
+  claim succeeds == reports.is_track(@station, track)
   claim if succeeds {
     @blocks == (old @blocks).filter(block => block.track != track)
   }
@@ -266,6 +293,12 @@ export fn Desk.unblock(edit self, track: Track) fails Refusal {
 // Puts a roving attendant on duty at a platform, free for a job. If they're on duty already, this
 // corrects where they are.
 export fn Desk.place_attendant(edit self, id: AttendantId, platform: Track) fails Refusal {
+  claim succeeds == rules.is_platform(@station, platform)
+  claim if succeeds {
+    others = (old @attendants).filter(attendant => attendant.id != id)
+    @attendants == others + [Attendant { id, platform, arrives: 0, job: none }]
+  }
+
   if not @station.has_platform(platform) { fail :unknown_platform }
   @dismiss_attendant(id)
   @attendants.push(Attendant { id, platform })
@@ -273,6 +306,8 @@ export fn Desk.place_attendant(edit self, id: AttendantId, platform: Track) fail
 
 // Takes an attendant off duty, if they're on it. Their job goes to someone else.
 export fn Desk.dismiss_attendant(edit self, id: AttendantId) {
+  claim @attendants == (old @attendants).filter(attendant => attendant.id != id)
+
   @attendants.retain(attendant => attendant.id != id)
 }
 
@@ -281,6 +316,15 @@ export fn Desk.dismiss_attendant(edit self, id: AttendantId) {
 export fn Desk.advise(edit self, now: Time) -> Advice fails Refusal {
   claim fails == (now < old @now)
   claim if succeeds { result.assignments.size == (old @visits).size }
+
+  // It only forgets the tracks that are clear by now, and nothing that was reported of a train.
+  claim if succeeds {
+    @now == now
+      and every closure in old @in_use { @in_use.has(closure) or (closure.until else now) <= now }
+  }
+
+  claim every closure in @in_use { (old @in_use).has(closure) }
+  claim reports.keep_trains(old @visits, @visits)
 
   // Rules 1, 3 and 5.
   claim if succeeds {
@@ -313,16 +357,8 @@ export fn Desk.advise(edit self, now: Time) -> Advice fails Refusal {
   }
 
   claim if succeeds {
-    every at, visit in @visits {
-      visit.service == (old @visits)[at].service
-        and rules.waits_to_settle(
-          @station,
-          @policy,
-          (old @visits)[at],
-          visit,
-          result.assignments[at],
-          now,
-        )
+    every at, before in old @visits {
+      rules.waits_to_settle(@station, @policy, before, @visits[at], result.assignments[at], now)
     }
   }
 

@@ -2,6 +2,7 @@
 
 import ./crowd { Change }
 import ./policy { Policy }
+import ./reports
 import ./rules
 import ./schedule { Assignment }
 import ./station { Station }
@@ -34,10 +35,9 @@ pub fn announce(
 ) -> List<Announcement> {
   require assignments.size == visits.size
   claim rules.match_crowds(result, old visits, visits)
+  claim reports.keep_trains(old visits, visits)
   claim every at, visit in visits {
-    visit.stand == (old visits)[at].stand
-      and visit.service == (old visits)[at].service
-      and rules.waits_to_settle(station, policy, (old visits)[at], visit, assignments[at], now)
+    rules.waits_to_settle(station, policy, (old visits)[at], visit, assignments[at], now)
   }
 
   var announcements = List<Announcement>()

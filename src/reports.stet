@@ -2,6 +2,7 @@
 
 import ./rules
 import ./schedule { Closure }
+import ./staff { Attendant }
 import ./station { Station, Track }
 import ./visit { Service, Stand, Time, Train, TrainId, Visit }
 
@@ -25,6 +26,35 @@ pub spec fn share_no_id(visits: [Visit]) -> Bool {
 pub spec fn is_whole(visit: Visit) -> Bool {
   count = visit.service.trains.size
   count > 0 and if visit.stand is some(stand) { 1 <= stand.train_count <= count }
+}
+
+pub spec fn are_listed_once(attendants: [Attendant]) -> Bool {
+  every i, a in attendants {
+    every j, b in attendants { i == j or a.id != b.id }
+  }
+}
+
+pub spec fn is_track(station: Station, track: Track) -> Bool {
+  rules.is_platform(station, track) or any route in station.routes { rules.is_on(route, track) }
+}
+
+pub spec fn may_add(station: Station, visits: [Visit], visit: Visit) -> Bool {
+  trains = visit.service.trains
+  trains.size > 0
+    and rules.is_platform(station, visit.service.platform)
+    and (any platform in station.platforms { rules.suits(station, visit, platform.number) })
+    and every at, train in trains {
+      not is_known(visits, train.id) and every other in 0..at { trains[other].id != train.id }
+    }
+}
+
+// Nothing has changed but what passengers have been told, or are about to be.
+pub spec fn keep_trains(before: [Visit], after: [Visit]) -> Bool {
+  after.size == before.size and every at, visit in after {
+    visit.service == before[at].service
+      and visit.revised_departure == before[at].revised_departure
+      and visit.stand == before[at].stand
+  }
 }
 
 // The train with this id is at `position` in the service at `at`.

@@ -5,8 +5,53 @@ import ./crowd { Change }
 import ./policy { Policy }
 import ./schedule { Assignment, Closure, Movement }
 import ./staff { Attendant, Duty, Job, StaffMove }
-import ./station { Route, Station, Track }
+import ./station { Route, Station, Track, Walk }
 import ./visit { TrainId, Visit }
+
+// What the rules take for granted: a number names one platform, a route touches no platform but its
+// own, and there's no doubt which route or which walk is meant.
+pub spec fn is_well_laid_out(station: Station) -> Bool {
+  (every at in 0..station.platforms.size { is_sound_platform(station, at) })
+    and (every at in 0..station.routes.size { is_sound_route(station, at) })
+    and (every at in 0..station.walks.size { is_sound_walk(station, at) })
+    and every at in 0..station.platforms.size { has_its_walks(station, at) }
+}
+
+pub spec fn is_sound_platform(station: Station, at: Int) -> Bool {
+  platform = station.platforms.get(at) else return false
+  every other in station.platforms[..at] { other.number != platform.number }
+}
+
+pub spec fn is_sound_route(station: Station, at: Int) -> Bool {
+  route = station.routes.get(at) else return false
+  is_platform(station, route.platform)
+    and not is_platform(station, route.line)
+    and (every track in route.via { not is_platform(station, track) })
+    and every other in 0..at { not joins(station, other, route.line, route.platform) }
+}
+
+pub spec fn is_sound_walk(station: Station, at: Int) -> Bool {
+  walk = station.walks.get(at) else return false
+  walk.from != walk.to
+    and is_platform(station, walk.from)
+    and is_platform(station, walk.to)
+    and every other in station.walks[..at] { not links(other, walk.from, walk.to) }
+}
+
+pub spec fn has_its_walks(station: Station, at: Int) -> Bool {
+  platform = station.platforms.get(at) else return false
+  every other in station.platforms[..at] {
+    any walk in station.walks { links(walk, other.number, platform.number) }
+  }
+}
+
+pub spec fn is_platform(station: Station, number: Track) -> Bool {
+  any platform in station.platforms { platform.number == number }
+}
+
+spec fn links(walk: Walk, a: Track, b: Track) -> Bool {
+  (walk.from == a and walk.to == b) or (walk.from == b and walk.to == a)
+}
 
 // Rules 1, 3 and 5, which are about one service.
 pub spec fn serves(station: Station, visit: Visit, assignment: Assignment, now: Int) -> Bool {
@@ -33,15 +78,18 @@ pub spec fn is_placed(station: Station, visit: Visit, assignment: Assignment) ->
 // The platform holds all of the service's trains end to end, and has routes in and out for them.
 pub spec fn suits(station: Station, visit: Visit, number: Track) -> Bool {
   trains = visit.service.trains
-  is_long_enough = any platform in station.platforms {
-    platform.number == number and trains.sum(train => Int(train.metres)) <= platform.metres
-  }
-
-  is_long_enough
+  is_long_enough(station, visit, number)
     and has_route(station, visit.service.to_line, number)
     and every at in trains_in(visit)..trains.size {
       has_route(station, trains[at].from_line, number)
     }
+}
+
+pub spec fn is_long_enough(station: Station, visit: Visit, number: Track) -> Bool {
+  any platform in station.platforms {
+    platform.number == number
+      and visit.service.trains.sum(train => Int(train.metres)) <= platform.metres
+  }
 }
 
 pub spec fn has_route(station: Station, line: Track, platform: Track) -> Bool {

@@ -59,6 +59,8 @@ pub fn Visit.new(take service: Service) -> Visit {
   claim result.service == old service and result.stand is none
   claim result.crowd.platform == result.service.platform and result.crowd.changes.is_empty()
   claim result.proposal.platform == result.service.platform
+  claim result.revised_departure == result.service.departure and result.crowd.gathered_at == 0
+  claim result.delay.announced == 0
 
   crowd = Crowd.new(service.platform)
   proposal = Proposal { platform: service.platform, since: 0 }
@@ -111,6 +113,12 @@ pub spec fn Visit.can_use(self, station: Station, berth: Berth) -> Bool {
 // out for it. Once a train is in, its platform is the only candidate.
 pub fn Visit.berths(self, station: Station) -> List<Berth> {
   claim every berth in result { @can_use(station, berth) }
+  claim every platform in station.platforms {
+    if rules.suits(station, self, platform.number)
+        and (@stand?.platform else platform.number) == platform.number {
+      any berth in result { berth.platform == platform.number }
+    }
+  }
 
   metres = @service.trains.sum(train => Int(train.metres))
   station.platforms.filter_map(platform => {
@@ -121,6 +129,12 @@ pub fn Visit.berths(self, station: Station) -> List<Berth> {
 }
 
 fn Visit.berth_at(self, station: Station, platform: Track) -> Berth? {
+  claim if rules.suits(station, self, platform) { result is not none }
+  claim if result is some(berth) {
+    berth.platform == platform
+      and if rules.is_long_enough(station, self, platform) { @can_use(station, berth) }
+  }
+
   var ways_in = List<Size>()
   for train in @awaited() {
     ways_in.push(try station.find_route(train.from_line, platform))
