@@ -31,6 +31,7 @@ pub type Desk {
   claim reports.share_no_id(@visits)
   claim every visit in @visits { reports.is_whole(visit) }
   claim reports.are_listed_once(@attendants)
+  claim every closure in @in_use { closure.until is not none }
   claim rules.is_well_laid_out(@station)
   claim every visit in @visits {
     every change in visit.crowd.changes {
@@ -41,10 +42,10 @@ pub type Desk {
   claim every pub method {
     if fails { identical(self, old self) }
   }
-  // No report makes the desk forget what a train's passengers were told, or a block that stands.
+  // No report makes the desk forget what a train's passengers were told.
   claim every pub method except [add, advise] { rules.keep_crowds(old @visits, @visits) }
-  claim every pub method except [block, unblock] { @blocks == old @blocks }
   // Each part of the record is left alone by the calls that aren't about it.
+  claim every pub method except [block, unblock] { @blocks == old @blocks }
   claim every pub method except [
     add,
     revise_arrival,
@@ -349,7 +350,10 @@ export fn Desk.advise(edit self, now: Time) -> Advice fails Refusal {
   // Rule 4.
   claim if succeeds { rules.never_cross(@station, result.assignments) }
   claim if succeeds { rules.avoid(@station, result.assignments, old @blocks) }
-  claim if succeeds { rules.avoid(@station, result.assignments, @in_use) }
+  claim if succeeds { rules.avoid(@station, result.assignments, old @in_use) }
+  claim if succeeds {
+    every assignment in result.assignments { rules.takes_turns(@station, assignment, now) }
+  }
 
   // Rule 6.
   claim if succeeds {

@@ -32,6 +32,7 @@ spec fn is_sound(station: Station, visits: [Visit], schedule: Schedule) -> Bool 
     and (if rules.stand_apart(visits) { schedule.keeps_platforms(station) })
     and every at, visit in visits {
       rules.serves(station, visit, schedule.assignments[at], schedule.now)
+        and rules.takes_turns(station, schedule.assignments[at], schedule.now)
     }
 }
 

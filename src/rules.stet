@@ -55,9 +55,15 @@ spec fn links(walk: Walk, a: Track, b: Track) -> Bool {
 
 // Rules 1, 3 and 5, which are about one service.
 pub spec fn serves(station: Station, visit: Visit, assignment: Assignment, now: Int) -> Bool {
-  is_placed(station, visit, assignment)
+  is_named(visit, assignment)
+    and is_placed(station, visit, assignment)
     and enters_in_order(station, visit, assignment)
     and if assignment.exit is some(exit) { may_leave(station, visit, assignment, exit, now) }
+}
+
+pub spec fn is_named(visit: Visit, assignment: Assignment) -> Bool {
+  visit.service.trains.first()?.id == assignment.train
+    and if assignment.exit is some(exit) { exit.train == assignment.train }
 }
 
 // A train that's in stays where it is, and any movement is to or from a platform that suits.
@@ -219,12 +225,28 @@ pub spec fn never_cross(station: Station, assignments: [Assignment]) -> Bool {
             and has_movement(b, second)
             and touches(station, first, track)
             and touches(station, second, track) {
-          first.ends + station.margin_seconds <= second.starts
-            or second.ends + station.margin_seconds <= first.starts
+          clears_at(station, first) <= second.starts or clears_at(station, second) <= first.starts
         }
       }
     }
   }
+}
+
+// The margin after a movement ends, and never the second that it starts.
+pub spec fn clears_at(station: Station, movement: Movement) -> Int {
+  max(movement.ends + station.margin_seconds, movement.starts + 1)
+}
+
+// A service's own movements all touch its platform, so they go one at a time, and in order.
+pub spec fn takes_turns(station: Station, assignment: Assignment, now: Int) -> Bool {
+  (if assignment.exit is some(exit) { now <= exit.starts })
+    and every at, entry in assignment.entries {
+      now <= entry.starts
+        and (every later in at + 1..assignment.entries.size {
+          clears_at(station, entry) <= assignment.entries[later].starts
+        })
+        and if assignment.exit is some(exit) { clears_at(station, entry) <= exit.starts }
+    }
 }
 
 // Rule 6. A service's passengers are sent to its planned platform only if a train of it is in, or

@@ -38,6 +38,7 @@ pub type Schedule {
   // For each platform's track, the visit that's there and has no exit yet.
   holders: List<Size?>,
 }
+  claim every free_at in @free_at { (free_at else @now) >= @now }
 
 // Whether a track can't be given to another movement before `time`.
 spec fn Schedule.is_busy_until(self, track: Track, time: Int) -> Bool {
@@ -61,7 +62,7 @@ pub spec fn Schedule.keeps_routes(self, station: Station) -> Bool {
   rules.never_cross(station, @assignments) and every assignment in @assignments {
     every movement: Movement, track: Track {
       if rules.has_movement(assignment, movement) and rules.touches(station, movement, track) {
-        @is_busy_until(track, movement.ends + station.margin_seconds)
+        @is_busy_until(track, rules.clears_at(station, movement))
       }
     }
   }
@@ -86,6 +87,10 @@ pub fn Schedule.new(
 ) -> Schedule {
   claim result.now == now and result.closures == closures and result.assignments.size == visits.size
   claim every at, visit in visits { rules.serves(station, visit, result.assignments[at], now) }
+  claim every assignment in result.assignments {
+    assignment.entries == [] and assignment.exit is none
+  }
+
   claim if rules.stand_apart(visits) { result.keeps_platforms(station) }
   claim result.keeps_routes(station) and result.keeps_closures(station)
 
@@ -188,6 +193,8 @@ fn Schedule.movement(
 // Plans the visit's next entry, and returns false if there's none to plan.
 pub fn Schedule.enter(edit self, station: Station, at: Size, visit: Visit, berth: Berth) -> Bool {
   spec is_usable = visit.can_use(station, berth)
+  spec was_served =
+    at < (old @assignments).size and rules.serves(station, visit, (old @assignments)[at], old @now)
 
   claim @now == old @now
     and @closures == old @closures
@@ -196,17 +203,17 @@ pub fn Schedule.enter(edit self, station: Station, at: Size, visit: Visit, berth
     other == at or @assignments[other] == (old @assignments)[other]
   }
 
-  claim if is_usable
-      and at < @assignments.size
-      and rules.serves(station, visit, (old @assignments)[at], @now) {
-    rules.serves(station, visit, @assignments[at], @now)
+  claim if is_usable and was_served { rules.serves(station, visit, @assignments[at], @now) }
+
+  claim if is_usable and was_served and (old self).keeps_platforms(station) {
+    @keeps_platforms(station)
   }
 
   claim if is_usable
-      and at < @assignments.size
-      and rules.serves(station, visit, (old @assignments)[at], @now)
-      and (old self).keeps_platforms(station) {
-    @keeps_platforms(station)
+      and was_served
+      and (old self).keeps_routes(station)
+      and rules.takes_turns(station, (old @assignments)[at], @now) {
+    rules.takes_turns(station, @assignments[at], @now)
   }
 
   claim if (old self).keeps_routes(station) { @keeps_routes(station) }
@@ -223,6 +230,8 @@ pub fn Schedule.enter(edit self, station: Station, at: Size, visit: Visit, berth
 // Plans the visit's exit, and returns false if there's none to plan.
 pub fn Schedule.leave(edit self, station: Station, at: Size, visit: Visit, berth: Berth) -> Bool {
   spec is_usable = visit.can_use(station, berth)
+  spec was_served =
+    at < (old @assignments).size and rules.serves(station, visit, (old @assignments)[at], old @now)
 
   claim @now == old @now
     and @closures == old @closures
@@ -231,17 +240,17 @@ pub fn Schedule.leave(edit self, station: Station, at: Size, visit: Visit, berth
     other == at or @assignments[other] == (old @assignments)[other]
   }
 
-  claim if is_usable
-      and at < @assignments.size
-      and rules.serves(station, visit, (old @assignments)[at], @now) {
-    rules.serves(station, visit, @assignments[at], @now)
+  claim if is_usable and was_served { rules.serves(station, visit, @assignments[at], @now) }
+
+  claim if is_usable and was_served and (old self).keeps_platforms(station) {
+    @keeps_platforms(station)
   }
 
   claim if is_usable
-      and at < @assignments.size
-      and rules.serves(station, visit, (old @assignments)[at], @now)
-      and (old self).keeps_platforms(station) {
-    @keeps_platforms(station)
+      and was_served
+      and (old self).keeps_routes(station)
+      and rules.takes_turns(station, (old @assignments)[at], @now) {
+    rules.takes_turns(station, @assignments[at], @now)
   }
 
   claim if (old self).keeps_routes(station) { @keeps_routes(station) }
