@@ -366,6 +366,10 @@ export fn Desk.advise(edit self, now: Time) -> Advice fails Refusal {
     }
   }
 
+  // Rule 7.
+  claim if succeeds { rules.keep_their_order(old @visits, result.assignments) }
+  claim if succeeds { rules.overtake_nobody(old @visits, result.assignments) }
+
   // Rule 8.
   claim if succeeds {
     every move in result.staff_moves {
@@ -399,6 +403,7 @@ export fn Desk.advise(edit self, now: Time) -> Advice fails Refusal {
   @progress = continue_search(@station, @policy, @visits, closures, now, @progress)
   assignments =
     Traffic.new(@station, @policy, @visits, closures, now).dispatch(@progress.tactics).assignments
+  proof rules.order_stops_overtaking(@visits, assignments)
   announcements = announce(edit @visits, assignments, @station, @policy, now)
   needs = staff.needs(@visits, assignments, @policy, now)
   (staff_moves, unstaffed) = staff.deploy(edit @attendants, needs, @station, now)

@@ -3,6 +3,7 @@
 // says otherwise.
 
 import ./policy { Cost, Policy, holding_cost, lateness_cost }
+import ./queue { Queue }
 import ./rules
 import ./schedule { Closure, Schedule }
 import ./station { Station, Track }
@@ -15,8 +16,7 @@ pub type Traffic {
   pub readonly visits: [Visit],
   // For each visit, the platforms that it can use.
   pub readonly berths: List<List<Berth>>,
-  // For each line, the trains that are still outside, nearest first. They can't pass each other.
-  queues: List<List<Waiting>>,
+  queues: List<Queue>,
   pub readonly start: Schedule,
 }
   claim @berths.size == @visits.size
@@ -24,6 +24,8 @@ pub type Traffic {
     every berth in berths { @visits[at].can_use(@station, berth) }
   }
   claim is_sound(@station, @visits, @start)
+  claim queue.are_queues(@visits, @queues)
+  claim every assignment in @start.assignments { assignment.entries == [] }
 
 spec fn is_sound(station: Station, visits: [Visit], schedule: Schedule) -> Bool {
   schedule.assignments.size == visits.size
@@ -43,10 +45,8 @@ pub data Tactic { platform: Track? = none, gives_way_to: TrainId? = none }
 // By the id of each service that has one.
 pub type Tactics = Map<TrainId, Tactic>
 
-// A train, by its visit and its place in that service.
-type Waiting { visit: Size, position: Size, arrival: Int }
-
-type Direction = entry | exit
+// An entry holds the position of its train's queue.
+type Direction = entry(Size) | exit
 
 // A movement that could be planned next. `berth` is a position in the visit's berths.
 type Step { direction: Direction, visit: Size, berth: Size, starts: Int }
@@ -66,46 +66,32 @@ pub fn Traffic.new(
     policy,
     visits,
     berths: visits.map(visit => visit.berths(station)),
-    queues: queues_of(visits),
+    queues: queue.queues_of(visits),
     start: Schedule.new(station, policy, visits, closures, now),
   }
-}
-
-fn queues_of(visits: [Visit]) -> List<List<Waiting>> {
-  var queues = Map<Track, List<Waiting>>()
-  for at, visit in visits {
-    trains = visit.service.trains
-    for position in visit.entered_count()..trains.size {
-      // A train can't be ahead of a partner that it has to follow in from the same line.
-      line = trains[position].from_line
-      var arrival = trains[position].arrival
-      for partner in trains[visit.entered_count()..position] {
-        if partner.from_line == line { arrival = max(arrival, partner.arrival) }
-      }
-
-      queues.get_or_insert(line, []).push(Waiting { visit: at, position, arrival })
-    }
-  }
-
-  queues.values().map(queue => queue.sorted_by(waiting => waiting.arrival))
 }
 
 // Plans movements until no train can make another. Tactics are ignored when they'd stop them all.
 pub fn Traffic.dispatch(self, tactics: Tactics) -> Schedule {
   claim is_sound(@station, @visits, result)
+  claim rules.keep_their_order(@visits, result.assignments)
   claim result.closures == @start.closures and result.now == @start.now
 
   var schedule = copy @start, heads = List.filled(@queues.size, Size(0))
   loop {
     invariant is_sound(@station, @visits, schedule)
     invariant schedule.closures == @start.closures and schedule.now == @start.now
+    invariant queue.have_got_to(@visits, @queues, heads, schedule.assignments)
+    invariant rules.keep_their_order(@visits, schedule.assignments)
 
     next = @next_step(schedule, heads, tactics) else @next_step(schedule, heads, Map())
     step = next else break
     visit = @visits[step.visit]
     berth = @berths[step.visit][step.berth]
+    spec before = schedule.assignments
+    spec earlier_heads = heads
     is_planned = match step.direction {
-      :entry => schedule.enter(@station, step.visit, visit, berth)
+      :entry(_) => schedule.enter(@station, step.visit, visit, berth)
       :exit => schedule.leave(@station, step.visit, visit, berth)
     }
 
@@ -113,9 +99,19 @@ pub fn Traffic.dispatch(self, tactics: Tactics) -> Schedule {
       panic("a step is only offered if the schedule has a time for it")
     }
 
-    for line, queue in @queues {
-      if queue.get(heads[line]) is some(head) and head.visit == step.visit {
-        if schedule.trains_in(step.visit, visit) > head.position { heads[line] += 1 }
+    if step.direction is :entry(index) {
+      spec head = @queues[index].trains[heads[index]]
+      spec place = heads[index]
+      spec after = schedule.assignments
+      heads[index] += 1
+      prove rules.waits_on(@visits, head.visit, head.position, @queues[index].line)
+      prove rules.entry_of(@visits, before, head.visit, head.position) is none
+      prove queue.lets_in(@visits, before, after, head.visit, head.position)
+      proof queue.head_moves_up(@visits, @queues, earlier_heads, heads, before, after, index, head)
+      proof queue.head_passes_nobody(@visits, @queues[index], place, before, after, head)
+    } else {
+      prove every i: Size, p: Size {
+        rules.entry_of(@visits, schedule.assignments, i, p) == rules.entry_of(@visits, before, i, p)
       }
     }
   }
@@ -123,19 +119,34 @@ pub fn Traffic.dispatch(self, tactics: Tactics) -> Schedule {
   schedule
 }
 
+// The step brings in the train that's at the head of a queue.
+spec fn Traffic.is_head(self, schedule: Schedule, heads: [Size], index: Size, at: Size) -> Bool {
+  index < @queues.size
+    and index < heads.size
+    and at < @visits.size
+    and at < schedule.assignments.size
+    and @queues[index].trains.get(heads[index]) is some(head)
+    and head.visit == at
+    and head.position <= rules.trains_in(@visits[at]) + schedule.assignments[at].entries.size
+}
+
 // Returns the movement that can start soonest. `heads` says how far each queue has got.
 fn Traffic.next_step(self, schedule: Schedule, heads: [Size], tactics: Tactics) -> Step? {
+  claim if result is some(step) and step.direction is :entry(index) {
+    @is_head(schedule, heads, index, step.visit)
+  }
+
   var best: Step? = none
   for platform in @station.platforms {
     holder = schedule.holder(platform.number) else continue
     best = sooner(best, @exit_step(schedule, holder))
   }
 
-  for line, queue in @queues {
-    head = queue.get(heads[line]) else continue
+  for index, line in @queues {
+    head = line.trains.get(heads[index]) else continue
     if best is some(step) and step.starts <= head.arrival { continue }
     if schedule.trains_in(head.visit, @visits[head.visit]) < head.position { continue }
-    best = sooner(best, @entry_step(schedule, head.visit, tactics))
+    best = sooner(best, @entry_step(schedule, index, head.visit, tactics))
   }
 
   best
@@ -158,10 +169,10 @@ fn Traffic.exit_step(self, schedule: Schedule, at: Size) -> Step? {
 }
 
 // Returns none while the train is waiting for a platform to empty, or for another to come in.
-fn Traffic.entry_step(self, schedule: Schedule, at: Size, tactics: Tactics) -> Step? {
+fn Traffic.entry_step(self, schedule: Schedule, index: Size, at: Size, tactics: Tactics) -> Step? {
   berth = try (@assigned_berth(schedule, at) else @choose_berth(schedule, at, tactics))
   entry = try schedule.next_entry(@station, at, @visits[at], @berths[at][berth])
-  Step { direction: :entry, visit: at, berth, starts: entry.starts }
+  Step { direction: :entry(index), visit: at, berth, starts: entry.starts }
 }
 
 fn Traffic.choose_berth(self, schedule: Schedule, at: Size, tactics: Tactics) -> Size? {

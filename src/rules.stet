@@ -1,12 +1,14 @@
 // What a plan has to be, in the words of the spec and of NOTES.md. Only claims use these.
 
+part proofs/rules
+
 import ./announce { Announcement }
 import ./crowd { Change }
 import ./policy { Policy }
 import ./schedule { Assignment, Closure, Movement }
 import ./staff { Attendant, Duty, Job, StaffMove }
 import ./station { Route, Station, Track, Walk }
-import ./visit { TrainId, Visit }
+import ./visit { Train, TrainId, Visit }
 
 // What the rules take for granted: a number names one platform, a route touches no platform but its
 // own, and there's no doubt which route or which walk is meant.
@@ -313,6 +315,75 @@ pub spec fn keep_crowds(before: [Visit], after: [Visit]) -> Bool {
 
 pub spec fn carries(visit: Visit, id: TrainId) -> Bool {
   any train in visit.service.trains { train.id == id }
+}
+
+// Rule 7. A train is given by the position of its service, and its own position in that.
+
+pub spec fn keep_their_order(visits: [Visit], assignments: [Assignment]) -> Bool {
+  every i: Size, p: Size, j: Size, q: Size, line: Track {
+    if waits_on(visits, i, p, line)
+        and waits_on(visits, j, q, line)
+        and is_ahead(visits, i, p, j, q) {
+      if entry_of(visits, assignments, j, q) is some(second) {
+        entry_of(visits, assignments, i, p) is some(first) and first.starts < second.starts
+      }
+    }
+  }
+}
+
+// The harm, in plainer terms: a train that has no partner to wait for is never overtaken by one
+// that's expected after it.
+pub spec fn overtake_nobody(visits: [Visit], assignments: [Assignment]) -> Bool {
+  every i, visit in visits {
+    every j, other in visits {
+      every q, later in other.service.trains {
+        if visit.service.trains.get(trains_in(visit)) is some(next)
+            and next.from_line == later.from_line
+            and next.arrival < later.arrival
+            and entry_of(visits, assignments, j, q) is some(second) {
+          entry_of(visits, assignments, i, trains_in(visit)) is some(first)
+            and first.starts < second.starts
+        }
+      }
+    }
+  }
+}
+
+pub spec fn waits_on(visits: [Visit], at: Int, position: Int, line: Track) -> Bool {
+  0 <= at < visits.size
+    and trains_in(visits[at]) <= position < visits[at].service.trains.size
+    and visits[at].service.trains[position].from_line == line
+}
+
+// Of two that are due together, the one that was added first is ahead.
+pub spec fn is_ahead(visits: [Visit], i: Int, p: Int, j: Int, q: Int) -> Bool {
+  (due_at(visits, i, p), i, p) < (due_at(visits, j, q), j, q)
+}
+
+// A train's own arrival, or that of a later partner that it has to follow in from the same line.
+pub spec fn due_at(visits: [Visit], at: Int, position: Int) -> Int {
+  visit = visits.get(at) else return 0
+  trains = visit.service.trains
+  if not trains_in(visit) <= position < trains.size { return 0 }
+  latest_arrival(trains[trains_in(visit)..position + 1], trains[position].from_line)
+}
+
+pub spec fn latest_arrival(trains: [Train], line: Track) -> Int {
+  claim every train in trains { train.from_line != line or train.arrival <= result }
+  claim result == 0 or any train in trains { train.from_line == line and train.arrival == result }
+
+  last = trains.last() else return 0
+  earlier = latest_arrival(trains[..trains.size - 1], line)
+  if last.from_line == line { max(earlier, Int(last.arrival)) } else { earlier }
+}
+
+pub spec fn entry_of(
+  visits: [Visit],
+  assignments: [Assignment],
+  at: Int,
+  position: Int,
+) -> Movement? {
+  (try assignments.get(at)).entries.get(position - trains_in(try visits.get(at)))
 }
 
 // Rules 8 and 9.

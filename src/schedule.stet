@@ -219,12 +219,30 @@ pub fn Schedule.enter(edit self, station: Station, at: Size, visit: Visit, berth
   claim if (old self).keeps_routes(station) { @keeps_routes(station) }
   claim if (old self).keeps_closures(station) { @keeps_closures(station) }
 
+  // The entry goes after every other that's been planned from its line.
+  claim if result { adds_entry((old @assignments)[at], @assignments[at]) }
+  claim if result
+      and (old self).keeps_routes(station)
+      and @assignments[at].entries.last() is some(entry) {
+    every assignment in old @assignments {
+      every earlier in assignment.entries {
+        if station.routes.get(earlier.route)?.line == station.routes[entry.route].line {
+          earlier.starts < entry.starts
+        }
+      }
+    }
+  }
+
   entry = @next_entry(station, at, visit, berth) else return false
   reserve(edit @free_at, station.routes[entry.route], station.cleared_at(entry.route, entry.starts))
   @holders[berth.platform] = at
   @assignments[at].platform = berth.platform
   @assignments[at].entries.push(entry)
   true
+}
+
+spec fn adds_entry(before: Assignment, after: Assignment) -> Bool {
+  after.entries.size == before.entries.size + 1 and before.entries.is_prefix_of(after.entries)
 }
 
 // Plans the visit's exit, and returns false if there's none to plan.
@@ -255,6 +273,8 @@ pub fn Schedule.leave(edit self, station: Station, at: Size, visit: Visit, berth
 
   claim if (old self).keeps_routes(station) { @keeps_routes(station) }
   claim if (old self).keeps_closures(station) { @keeps_closures(station) }
+
+  claim if result { @assignments[at].entries == (old @assignments)[at].entries }
 
   exit = @next_exit(station, at, visit, berth) else return false
   reserve(edit @free_at, station.routes[exit.route], station.cleared_at(exit.route, exit.starts))
