@@ -15,6 +15,7 @@
 7. No train is planned to pass one that's waiting ahead of it on the same line.
 8. I'm never sent to a job that the same advice shows will be over when I get there.
 9. A job is never left unstaffed while an attendant is left free who could reach it in time.
+10. My train isn't left waiting until further notice without cause: a block that has no end, a platform that doesn't suit it, or a partner or another train that is itself left waiting.
 
 ## Other rules
 - A block starts when it's reported, and one with an end time lifts itself. Future works can't be booked. A train can't leave a blocked platform.

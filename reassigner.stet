@@ -396,6 +396,11 @@ export fn Desk.advise(edit self, now: Time) -> Advice fails Refusal {
     rules.match_attendants(@station, result.staff_moves, old @attendants, @attendants, now)
   }
 
+  // Rule 10.
+  claim if succeeds {
+    rules.hold_none_back(@station, old @visits, result.assignments, @blocks + @in_use)
+  }
+
   if now < @now { fail :clock_went_back }
   @now = now
   @in_use.retain(closure => closure.until is some(until) and until > now)

@@ -23,6 +23,7 @@ pub type Traffic {
   claim every at, berths in @berths {
     every berth in berths { @visits[at].can_use(@station, berth) }
   }
+  claim every at, berths in @berths { @visits[at].has_every_berth(@station, berths) }
   claim is_sound(@station, @visits, @start)
   claim queue.are_queues(@visits, @queues)
   claim every assignment in @start.assignments { assignment.entries == [] }
@@ -31,11 +32,44 @@ spec fn is_sound(station: Station, visits: [Visit], schedule: Schedule) -> Bool 
   schedule.assignments.size == visits.size
     and schedule.keeps_routes(station)
     and schedule.keeps_closures(station)
-    and (if rules.stand_apart(visits) { schedule.keeps_platforms(station) })
+    and (if rules.stand_apart(visits) {
+      schedule.keeps_platforms(station) and schedule.withholds_nothing()
+    })
     and every at, visit in visits {
       rules.serves(station, visit, schedule.assignments[at], schedule.now)
         and rules.takes_turns(station, schedule.assignments[at], schedule.now)
     }
+}
+
+// What it takes for the dispatcher to find every movement that could be made.
+spec fn Traffic.sees_all(self, schedule: Schedule) -> Bool {
+  rules.is_well_laid_out(@station)
+    and rules.stand_apart(@visits)
+    and is_sound(@station, @visits, schedule)
+}
+
+spec fn Traffic.could_leave(self, schedule: Schedule, at: Int) -> Bool {
+  @visits.get(at) is some(visit)
+    and schedule.assignments.get(at) is some(assignment)
+    and rules.could_leave(@station, visit, assignment, schedule.closures)
+}
+
+spec fn Traffic.could_enter(self, schedule: Schedule, at: Int) -> Bool {
+  @visits.get(at) is some(visit)
+    and schedule.assignments.get(at) is some(assignment)
+    and rules.could_enter(@station, visit, assignment, schedule.assignments, schedule.closures)
+}
+
+spec fn Traffic.none_could_leave(self, schedule: Schedule) -> Bool {
+  every at in 0..@visits.size { not @could_leave(schedule, at) }
+}
+
+// The train at the head of a queue is waiting for a partner, or for a platform.
+spec fn Traffic.is_halted(self, schedule: Schedule, queue: Queue, place: Int) -> Bool {
+  head = queue.trains.get(place) else return true
+  visit = @visits.get(head.visit) else return true
+  assignment = schedule.assignments.get(head.visit) else return true
+  rules.next_in(visit, assignment) < head.position or not @could_enter(schedule, head.visit)
 }
 
 // What a service does for the sake of others: it takes a certain platform, or stays outside until
@@ -75,6 +109,10 @@ pub fn Traffic.new(
 pub fn Traffic.dispatch(self, tactics: Tactics) -> Schedule {
   claim is_sound(@station, @visits, result)
   claim rules.keep_their_order(@visits, result.assignments)
+  claim if rules.is_well_laid_out(@station) and rules.stand_apart(@visits) {
+    rules.hold_none_back(@station, @visits, result.assignments, result.closures)
+  }
+
   claim result.closures == @start.closures and result.now == @start.now
 
   var schedule = copy @start, heads = List.filled(@queues.size, Size(0))
@@ -116,6 +154,26 @@ pub fn Traffic.dispatch(self, tactics: Tactics) -> Schedule {
     }
   }
 
+  prove every at, visit in @visits {
+    if @sees_all(schedule) and @could_enter(schedule, at) {
+      rules.is_behind_another(
+        @visits,
+        schedule.assignments,
+        at,
+        rules.next_in(visit, schedule.assignments[at]),
+      )
+    }
+  } by {
+    queue.is_head_or_behind(
+      @visits,
+      @queues,
+      heads,
+      schedule.assignments,
+      at,
+      rules.next_in(visit, schedule.assignments[at]),
+    )
+  }
+
   schedule
 }
 
@@ -136,13 +194,38 @@ fn Traffic.next_step(self, schedule: Schedule, heads: [Size], tactics: Tactics) 
     @is_head(schedule, heads, index, step.visit)
   }
 
+  claim if result is none and tactics.is_empty() and @sees_all(schedule) {
+    @none_could_leave(schedule) and every index, line in @queues {
+      index < heads.size and @is_halted(schedule, line, heads[index])
+    }
+  }
+
   var best: Step? = none
-  for platform in @station.platforms {
+  for done, platform in @station.platforms {
+    invariant if best is some(step) { step.direction is :exit }
+    invariant if best is none and @sees_all(schedule) {
+      every at, assignment in schedule.assignments {
+        every earlier in @station.platforms[..done] {
+          if assignment.platform == earlier.number { not @could_leave(schedule, at) }
+        }
+      }
+    }
+
     holder = schedule.holder(platform.number) else continue
     best = sooner(best, @exit_step(schedule, holder))
   }
 
   for index, line in @queues {
+    invariant if best is some(step) and step.direction is :entry(chosen) {
+      @is_head(schedule, heads, chosen, step.visit)
+    }
+
+    invariant if best is none and tactics.is_empty() and @sees_all(schedule) {
+      @none_could_leave(schedule) and every done in 0..index {
+        done < heads.size and @is_halted(schedule, @queues[done], heads[done])
+      }
+    }
+
     head = line.trains.get(heads[index]) else continue
     if best is some(step) and step.starts <= head.arrival { continue }
     if schedule.trains_in(head.visit, @visits[head.visit]) < head.position { continue }
@@ -158,19 +241,54 @@ fn sooner(a: Step?, b: Step?) -> Step? {
 }
 
 fn Traffic.assigned_berth(self, schedule: Schedule, at: Size) -> Size? {
+  claim if result is some(berth) {
+    berth < @berths[at].size and schedule.assignments[at].platform == @berths[at][berth].platform
+  }
+
+  claim if @sees_all(schedule)
+      and schedule.assignments[at].platform is some(platform)
+      and rules.suits(@station, @visits[at], platform) {
+    result is not none
+  }
+
   platform = try schedule.assignments[at].platform
   @berths[at].find_where(berth => berth.platform == platform)
 }
 
 fn Traffic.exit_step(self, schedule: Schedule, at: Size) -> Step? {
+  claim if @sees_all(schedule) { (result is not none) == @could_leave(schedule, at) }
+  claim if result is some(step) { step.direction is :exit }
+
   berth = try @assigned_berth(schedule, at)
+  proof if @sees_all(schedule) {
+    rules.route_is_the_way(
+      @station,
+      schedule.closures,
+      @berths[at][berth].way_out,
+      @visits[at].service.to_line,
+      @berths[at][berth].platform,
+    )
+  }
+
   exit = try schedule.next_exit(@station, at, @visits[at], @berths[at][berth])
   Step { direction: :exit, visit: at, berth, starts: exit.starts }
 }
 
 // Returns none while the train is waiting for a platform to empty, or for another to come in.
 fn Traffic.entry_step(self, schedule: Schedule, index: Size, at: Size, tactics: Tactics) -> Step? {
+  claim if result is some(step) { step.direction == :entry(index) and step.visit == at }
+  claim if tactics.is_empty()
+      and @sees_all(schedule)
+      and @none_could_leave(schedule)
+      and @could_enter(schedule, at) {
+    result is not none
+  }
+
   berth = try (@assigned_berth(schedule, at) else @choose_berth(schedule, at, tactics))
+  proof if @sees_all(schedule) {
+    rules.berth_has_the_ways(@station, schedule.closures, @visits[at], @berths[at][berth])
+  }
+
   entry = try schedule.next_entry(@station, at, @visits[at], @berths[at][berth])
   Step { direction: :entry(index), visit: at, berth, starts: entry.starts }
 }
@@ -189,8 +307,25 @@ fn Traffic.choose_berth(self, schedule: Schedule, at: Size, tactics: Tactics) ->
 // If the service can't get through any platform, it may still let its riders off at the one where
 // it's expected.
 fn Traffic.best_berth(self, schedule: Schedule, at: Size) -> Size? {
+  spec is_settled = @sees_all(schedule) and @none_could_leave(schedule)
+
+  claim if is_settled and any berth in @berths[at] { @is_free(schedule, @visits[at], berth) } {
+    result is some(index)
+      and index < @berths[at].size
+      and @is_free(schedule, @visits[at], @berths[at][index])
+  }
+
   var best: (Size, Cost)? = none
   for index, berth in @berths[at] {
+    invariant if is_settled {
+      match best {
+        some((chosen, _)) => chosen < index and @is_free(schedule, @visits[at], @berths[at][chosen])
+        none => every earlier in @berths[at][..index] {
+          not @is_free(schedule, @visits[at], earlier)
+        }
+      }
+    }
+
     cost = @estimate(schedule, @visits[at], berth) else continue
     if best is some((_, lowest)) and lowest <= cost { continue }
     best = (index, cost)
@@ -200,12 +335,32 @@ fn Traffic.best_berth(self, schedule: Schedule, at: Size) -> Size? {
   @berths[at].find_where(berth => berth.platform == @visits[at].crowd.platform)
 }
 
+spec fn Traffic.is_free(self, schedule: Schedule, visit: Visit, berth: Berth) -> Bool {
+  not rules.is_taken(schedule.assignments, berth.platform)
+    and rules.are_ways_open(@station, visit, schedule.closures, berth.platform)
+}
+
 // Returns what a berth would cost this service if no other train arrived, or none if it can't be
 // seen to get in and out again.
 fn Traffic.estimate(self, schedule: Schedule, visit: Visit, berth: Berth) -> Cost? {
+  spec is_settled =
+    @sees_all(schedule) and @none_could_leave(schedule) and visit.can_use(@station, berth)
+
+  claim if is_settled { (result is not none) == @is_free(schedule, visit, berth) }
+
+  proof if is_settled {
+    rules.berth_has_the_ways(@station, schedule.closures, visit, berth)
+  }
+
   var free_at = try @vacated_at(schedule, berth.platform)
   var cost = @policy.change_cost(visit, berth), stops_at = free_at, announced_at = schedule.now
   for position, train in visit.awaited() {
+    invariant if is_settled {
+      every done in 0..position {
+        rules.is_open(@station.routes[berth.ways_in[done]], schedule.closures)
+      }
+    }
+
     route = @station.routes[berth.ways_in[position]]
     starts = max(max(free_at, train.arrival), try schedule.clear_at(route))
     if position == 0 {
@@ -222,6 +377,10 @@ fn Traffic.estimate(self, schedule: Schedule, visit: Visit, berth: Berth) -> Cos
 }
 
 fn Traffic.vacated_at(self, schedule: Schedule, platform: Track) -> Int? {
+  claim if @sees_all(schedule) and @none_could_leave(schedule) {
+    (result is none) == rules.is_taken(schedule.assignments, platform)
+  }
+
   holder = schedule.holder(platform) else return schedule.now
   exit = try @exit_step(schedule, holder)
   @station.cleared_at(@berths[holder][exit.berth].way_out, exit.starts)

@@ -8,7 +8,7 @@ import ./policy { Policy }
 import ./schedule { Assignment, Closure, Movement }
 import ./staff { Attendant, Duty, Job, StaffMove }
 import ./station { Route, Station, Track, Walk }
-import ./visit { Train, TrainId, Visit }
+import ./visit { Berth, Train, TrainId, Visit }
 
 // What the rules take for granted: a number names one platform, a route touches no platform but its
 // own, and there's no doubt which route or which walk is meant.
@@ -454,4 +454,113 @@ pub spec fn match_attendants(
         or attendant == Attendant { ..before[at], job: none }
         or any move in moves { sends(station, move, before[at], attendant, now) }
     }
+}
+
+// Rule 10. The plan only ends when no service could make another movement.
+
+pub spec fn hold_none_back(
+  station: Station,
+  visits: [Visit],
+  assignments: [Assignment],
+  closures: [Closure],
+) -> Bool {
+  assignments.size == visits.size and every at, visit in visits {
+    not could_leave(station, visit, assignments[at], closures)
+      and if could_enter(station, visit, assignments[at], assignments, closures) {
+        is_behind_another(visits, assignments, at, next_in(visit, assignments[at]))
+      }
+  }
+}
+
+// The position of the first of a service's trains that has no entry.
+pub spec fn next_in(visit: Visit, assignment: Assignment) -> Int {
+  trains_in(visit) + assignment.entries.size
+}
+
+pub spec fn could_leave(
+  station: Station,
+  visit: Visit,
+  assignment: Assignment,
+  closures: [Closure],
+) -> Bool {
+  assignment.exit is none
+    and next_in(visit, assignment) == visit.service.trains.size
+    and assignment.platform is some(platform)
+    and suits(station, visit, platform)
+    and is_way_open(station, closures, visit.service.to_line, platform)
+}
+
+// Its next train could join its partners, or take a free platform that the service can get through.
+pub spec fn could_enter(
+  station: Station,
+  visit: Visit,
+  assignment: Assignment,
+  assignments: [Assignment],
+  closures: [Closure],
+) -> Bool {
+  train = visit.service.trains.get(next_in(visit, assignment)) else return false
+  match assignment.platform {
+    some(platform) =>
+      suits(station, visit, platform) and is_way_open(station, closures, train.from_line, platform)
+    none => any platform in station.platforms {
+      not is_taken(assignments, platform.number)
+        and gets_through(station, visit, closures, platform.number)
+    }
+  }
+}
+
+pub spec fn gets_through(
+  station: Station,
+  visit: Visit,
+  closures: [Closure],
+  platform: Track,
+) -> Bool {
+  suits(station, visit, platform) and are_ways_open(station, visit, closures, platform)
+}
+
+pub spec fn are_ways_open(
+  station: Station,
+  visit: Visit,
+  closures: [Closure],
+  platform: Track,
+) -> Bool {
+  trains = visit.service.trains
+  is_way_open(station, closures, visit.service.to_line, platform)
+    and every at in trains_in(visit)..trains.size {
+      is_way_open(station, closures, trains[at].from_line, platform)
+    }
+}
+
+pub spec fn is_taken(assignments: [Assignment], platform: Track) -> Bool {
+  any assignment in assignments { assignment.platform == platform and assignment.exit is none }
+}
+
+pub spec fn is_way_open(
+  station: Station,
+  closures: [Closure],
+  line: Track,
+  platform: Track,
+) -> Bool {
+  any route in station.routes {
+    route.line == line and route.platform == platform and is_open(route, closures)
+  }
+}
+
+// A block that has an end only makes a train wait.
+pub spec fn is_open(route: Route, closures: [Closure]) -> Bool {
+  every closure in closures { closure.until is not none or not is_on(route, closure.track) }
+}
+
+pub spec fn is_behind_another(
+  visits: [Visit],
+  assignments: [Assignment],
+  at: Int,
+  position: Int,
+) -> Bool {
+  any i: Size, p: Size, line: Track {
+    waits_on(visits, at, position, line)
+      and waits_on(visits, i, p, line)
+      and is_ahead(visits, i, p, at, position)
+      and entry_of(visits, assignments, i, p) is none
+  }
 }

@@ -69,8 +69,38 @@ pub spec fn Schedule.keeps_routes(self, station: Station) -> Bool {
 }
 
 pub spec fn Schedule.keeps_closures(self, station: Station) -> Bool {
-  rules.avoid(station, @assignments, @closures) and every closure in @closures {
+  rules.avoid(station, @assignments, @closures) and @is_shut_by_closures()
+}
+
+pub spec fn Schedule.is_shut_by_closures(self) -> Bool {
+  every closure in @closures {
     closure.track < @free_at.size and is_closed(@free_at[closure.track], closure)
+  }
+}
+
+// A track is only closed for good by a closure that has no end, and a platform is only held by the
+// service that's there.
+pub spec fn Schedule.withholds_nothing(self) -> Bool {
+  is_closed_with_cause(@free_at, @closures)
+    and (every platform, holder in @holders {
+      if holder is some(at) {
+        at < @assignments.size
+          and @assignments[at].platform == platform
+          and @assignments[at].exit is none
+      }
+    })
+    and every at, assignment in @assignments {
+      if assignment.platform is some(platform) and assignment.exit is none {
+        platform < @holders.size and @holders[platform] == at
+      }
+    }
+}
+
+spec fn is_closed_with_cause(free_at: [Int?], closures: [Closure]) -> Bool {
+  every track, free in free_at {
+    if free is none {
+      any closure in closures { closure.track == track and closure.until is none }
+    }
   }
 }
 
@@ -91,7 +121,10 @@ pub fn Schedule.new(
     assignment.entries == [] and assignment.exit is none
   }
 
-  claim if rules.stand_apart(visits) { result.keeps_platforms(station) }
+  claim if rules.stand_apart(visits) {
+    result.keeps_platforms(station) and result.withholds_nothing()
+  }
+
   claim result.keeps_routes(station) and result.keeps_closures(station)
 
   track_count = station.track_count()
@@ -119,10 +152,23 @@ pub fn Schedule.new(
 
 fn later(a: Int?, b: Int?) -> Int? { max(try a, try b) }
 
-pub fn Schedule.holder(self, platform: Track) -> Size? { @holders[platform] }
+pub fn Schedule.holder(self, platform: Track) -> Size? {
+  claim if @withholds_nothing() {
+    (result is not none) == rules.is_taken(@assignments, platform)
+      and every at, assignment in @assignments {
+        (result == at) == (assignment.platform == platform and assignment.exit is none)
+      }
+  }
+
+  @holders[platform]
+}
 
 // Returns when every track of a route is free of movements and closures.
 pub fn Schedule.clear_at(self, route: Route) -> Int? {
+  claim if @withholds_nothing() and @is_shut_by_closures() {
+    (result is not none) == rules.is_open(route, @closures)
+  }
+
   claim if result is some(time) {
     every track: Track {
       if rules.is_on(route, track) {
@@ -216,6 +262,7 @@ pub fn Schedule.enter(edit self, station: Station, at: Size, visit: Visit, berth
     rules.takes_turns(station, @assignments[at], @now)
   }
 
+  claim if is_usable and was_served and (old self).withholds_nothing() { @withholds_nothing() }
   claim if (old self).keeps_routes(station) { @keeps_routes(station) }
   claim if (old self).keeps_closures(station) { @keeps_closures(station) }
 
@@ -271,6 +318,7 @@ pub fn Schedule.leave(edit self, station: Station, at: Size, visit: Visit, berth
     rules.takes_turns(station, @assignments[at], @now)
   }
 
+  claim if is_usable and was_served and (old self).withholds_nothing() { @withholds_nothing() }
   claim if (old self).keeps_routes(station) { @keeps_routes(station) }
   claim if (old self).keeps_closures(station) { @keeps_closures(station) }
 

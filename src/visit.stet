@@ -109,16 +109,20 @@ pub spec fn Visit.can_use(self, station: Station, berth: Berth) -> Bool {
     }
 }
 
+pub spec fn Visit.has_every_berth(self, station: Station, berths: [Berth]) -> Bool {
+  every platform in station.platforms {
+    if rules.suits(station, self, platform.number)
+        and (@stand?.platform else platform.number) == platform.number {
+      any berth in berths { berth.platform == platform.number }
+    }
+  }
+}
+
 // Returns the platforms that are long enough for the whole service, and that have routes in and
 // out for it. Once a train is in, its platform is the only candidate.
 pub fn Visit.berths(self, station: Station) -> List<Berth> {
   claim every berth in result { @can_use(station, berth) }
-  claim every platform in station.platforms {
-    if rules.suits(station, self, platform.number)
-        and (@stand?.platform else platform.number) == platform.number {
-      any berth in result { berth.platform == platform.number }
-    }
-  }
+  claim @has_every_berth(station, result)
 
   metres = @service.trains.sum(train => Int(train.metres))
   station.platforms.filter_map(platform => {

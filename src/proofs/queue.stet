@@ -78,3 +78,30 @@ pub proof fn head_passes_nobody(
     }
   }
 }
+
+// A service's next train is either the head of its queue, or behind a head that has no entry.
+pub proof fn is_head_or_behind(
+  visits: [Visit],
+  queues: [Queue],
+  heads: [Size],
+  assignments: [Assignment],
+  at: Size,
+  position: Size,
+) {
+  require are_queues(visits, queues), have_got_to(visits, queues, heads, assignments)
+  require at < visits.size, rules.trains_in(visits[at]) <= position < visits[at].service.trains.size
+  require rules.entry_of(visits, assignments, at, position) is none
+  claim rules.is_behind_another(visits, assignments, at, position) or any index, queue in queues {
+    queue.trains.get(heads[index]) is some(head) and head.visit == at and head.position == position
+  }
+
+  line = visits[at].service.trains[position].from_line
+  prove rules.waits_on(visits, at, position, line)
+  index = queues.find_where(queue => queue.line == line) else return
+  trains = queues[index].trains
+  place = trains.find_where(train => train.visit == at and train.position == position) else return
+  head = trains[heads[index]]
+  prove rules.waits_on(visits, head.visit, head.position, line)
+  prove rules.entry_of(visits, assignments, head.visit, head.position) is none
+  prove place == heads[index] or rules.is_ahead(visits, head.visit, head.position, at, position)
+}
