@@ -29,7 +29,9 @@ pub type Desk {
 }
   claim rules.stand_apart(@visits)
   claim reports.share_no_id(@visits)
-  claim every visit in @visits { reports.is_whole(visit) }
+  claim every visit in @visits {
+    reports.is_whole(visit) and rules.can_be_parted(@station, visit.service)
+  }
   claim reports.are_listed_once(@attendants)
   claim every closure in @in_use { closure.until is not none }
   claim rules.is_well_laid_out(@station)
@@ -401,6 +403,10 @@ export fn Desk.advise(edit self, now: Time) -> Advice fails Refusal {
     rules.hold_none_back(@station, old @visits, result.assignments, @blocks + @in_use)
   }
 
+  claim if succeeds and rules.is_untroubled(@station, old @visits, @blocks) {
+    every assignment in result.assignments { assignment.exit is not none }
+  }
+
   if now < @now { fail :clock_went_back }
   @now = now
   @in_use.retain(closure => closure.until is some(until) and until > now)
@@ -409,6 +415,10 @@ export fn Desk.advise(edit self, now: Time) -> Advice fails Refusal {
   assignments =
     Traffic.new(@station, @policy, @visits, closures, now).dispatch(@progress.tactics).assignments
   proof rules.order_stops_overtaking(@visits, assignments)
+  proof if rules.is_untroubled(@station, @visits, @blocks) {
+    rules.all_get_through(@station, @visits, assignments, closures, now)
+  }
+
   announcements = announce(edit @visits, assignments, @station, @policy, now)
   needs = staff.needs(@visits, assignments, @policy, now)
   (staff_moves, unstaffed) = staff.deploy(edit @attendants, needs, @station, now)

@@ -8,7 +8,7 @@ import ./policy { Policy }
 import ./schedule { Assignment, Closure, Movement }
 import ./staff { Attendant, Duty, Job, StaffMove }
 import ./station { Route, Station, Track, Walk }
-import ./visit { Berth, Train, TrainId, Visit }
+import ./visit { Berth, Service, Train, TrainId, Visit }
 
 // What the rules take for granted: a number names one platform, a route touches no platform but its
 // own, and there's no doubt which route or which walk is meant.
@@ -562,5 +562,37 @@ pub spec fn is_behind_another(
       and waits_on(visits, i, p, line)
       and is_ahead(visits, i, p, at, position)
       and entry_of(visits, assignments, i, p) is none
+  }
+}
+
+// The harm, in plainer terms: when every block has an end, no coupling is still to be made and no
+// train was let into a platform that doesn't suit it, every service has a departure.
+pub spec fn is_untroubled(station: Station, visits: [Visit], closures: [Closure]) -> Bool {
+  (every closure in closures { closure.until is not none }) and every visit in visits {
+    match visit.stand {
+      some(stand) =>
+        stand.train_count == visit.service.trains.size and suits(station, visit, stand.platform)
+      none => visit.service.trains.size == 1
+    }
+  }
+}
+
+// Each of its trains could use some platform by itself, as it has to if it's uncoupled.
+pub spec fn can_be_parted(station: Station, service: Service) -> Bool {
+  every train in service.trains {
+    has_a_platform(station, train.metres, train.from_line, service.to_line)
+  }
+}
+
+pub spec fn has_a_platform(
+  station: Station,
+  metres: Int,
+  from_line: Track,
+  to_line: Track,
+) -> Bool {
+  any platform in station.platforms {
+    metres <= platform.metres
+      and has_route(station, from_line, platform.number)
+      and has_route(station, to_line, platform.number)
   }
 }

@@ -74,3 +74,100 @@ pub proof fn berth_has_the_ways(station: Station, closures: [Closure], visit: Vi
     )
   }
 }
+
+// No platform is taken for good, so a train could only be left outside behind another that is, and
+// the first of those would have nobody ahead of it.
+pub proof fn all_get_through(
+  station: Station,
+  visits: [Visit],
+  assignments: [Assignment],
+  closures: [Closure],
+  now: Int,
+) {
+  require is_untroubled(station, visits, closures),
+    hold_none_back(station, visits, assignments, closures)
+  require every at, visit in visits {
+    serves(station, visit, assignments[at], now) and can_be_parted(station, visit.service)
+  }
+
+  claim every assignment in assignments { assignment.exit is not none }
+
+  prove every at, assignment in assignments {
+    assignment.platform is none or assignment.exit is not none
+  } by {
+    leaves_once_in(station, visits, assignments, closures, now, at)
+  }
+
+  prove every at in 0..visits.size { assignments[at].platform is not none } by {
+    gets_in(station, visits, assignments, closures, now, at)
+  }
+}
+
+proof fn leaves_once_in(
+  station: Station,
+  visits: [Visit],
+  assignments: [Assignment],
+  closures: [Closure],
+  now: Int,
+  at: Int,
+) {
+  require is_untroubled(station, visits, closures),
+    hold_none_back(station, visits, assignments, closures)
+  require 0 <= at < visits.size, serves(station, visits[at], assignments[at], now)
+  claim assignments[at].platform is none or assignments[at].exit is not none
+
+  platform = assignments[at].platform else return
+  prove suits(station, visits[at], platform)
+  prove is_way_open(station, closures, visits[at].service.to_line, platform)
+  prove assignments[at].entries.size > 0 or visits[at].stand is not none
+  prove if assignments[at].entries.last() is not none {
+    next_in(visits[at], assignments[at]) <= visits[at].service.trains.size
+  }
+}
+
+proof fn gets_in(
+  station: Station,
+  visits: [Visit],
+  assignments: [Assignment],
+  closures: [Closure],
+  now: Int,
+  at: Int,
+) {
+  require is_untroubled(station, visits, closures),
+    hold_none_back(station, visits, assignments, closures)
+  require every i, visit in visits {
+    serves(station, visit, assignments[i], now) and can_be_parted(station, visit.service)
+  }
+
+  require every assignment in assignments {
+    assignment.platform is none or assignment.exit is not none
+  }
+
+  require 0 <= at < visits.size
+  decreases (due_at(visits, at, 0), at)
+  claim assignments[at].platform is not none
+
+  if assignments[at].platform is not none { return }
+  visit = visits[at]
+  prove visit.stand is none and visit.service.trains.size == 1
+  train = visit.service.trains[0]
+  prove visit.service.trains.sum(each => Int(each.metres)) == train.metres
+  prove has_a_platform(station, train.metres, train.from_line, visit.service.to_line)
+  prove every platform in station.platforms {
+    if train.metres <= platform.metres
+        and has_route(station, train.from_line, platform.number)
+        and has_route(station, visit.service.to_line, platform.number) {
+      gets_through(station, visit, closures, platform.number)
+        and not is_taken(assignments, platform.number)
+    }
+  }
+
+  prove could_enter(station, visit, assignments[at], assignments, closures)
+  prove every i: Size, p: Size, line: Track {
+    if waits_on(visits, i, p, line) and is_ahead(visits, i, p, at, 0) {
+      entry_of(visits, assignments, i, p) is not none
+    }
+  } by {
+    gets_in(station, visits, assignments, closures, now, i)
+  }
+}
