@@ -32,7 +32,7 @@ pub type Desk {
   claim every visit in @visits {
     reports.is_whole(visit) and rules.can_be_parted(@station, visit.service)
   }
-  claim reports.are_listed_once(@attendants)
+  claim reports.are_listed_once(@attendants) and rules.share_no_job(@attendants)
   claim every closure in @in_use { closure.until is not none }
   claim rules.is_well_laid_out(@station)
   claim every visit in @visits {
@@ -390,6 +390,32 @@ export fn Desk.advise(edit self, now: Time) -> Advice fails Refusal {
         rules.is_for(job, visit) and rules.none_can_reach(@station, @attendants, job, ends, now)
       }
     }
+  }
+
+  // Each job that there is has an attendant or else is listed, and no other job has either.
+  claim if succeeds {
+    every job: Job {
+      rules.is_needed(job, @visits, result.assignments, @policy, now)
+        == (rules.is_staffed(@attendants, job) or result.unstaffed.has(job))
+    }
+  }
+
+  claim if succeeds {
+    every job in result.unstaffed { not rules.is_staffed(@attendants, job) }
+  }
+
+  // Nobody is taken off a job, or sent to one that someone who's left free could reach sooner.
+  claim if succeeds {
+    every at, before in old @attendants {
+      if before.job is some(job)
+          and rules.is_needed(job, @visits, result.assignments, @policy, now) {
+        @attendants[at] == before
+      }
+    }
+  }
+
+  claim if succeeds {
+    every move in result.staff_moves { rules.none_is_sooner(@station, @attendants, move, now) }
   }
 
   // Without this, rules 8 and 9 could be met by understating a walk, or by counting someone as busy

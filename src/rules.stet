@@ -388,6 +388,49 @@ pub spec fn entry_of(
 
 // Rules 8 and 9.
 
+pub spec fn is_needed(
+  job: Job,
+  visits: [Visit],
+  assignments: [Assignment],
+  policy: Policy,
+  now: Int,
+) -> Bool {
+  any at, visit in visits {
+    assignments.get(at) is some(assignment) and calls_for(job, visit, assignment, policy, now)
+  }
+}
+
+// A coupling needs someone once its second train is near. A crowd that has been moved needs a guide
+// until it has all arrived, and help to board if its train has a departure.
+pub spec fn calls_for(
+  job: Job,
+  visit: Visit,
+  assignment: Assignment,
+  policy: Policy,
+  now: Int,
+) -> Bool {
+  crowd = visit.crowd
+  is_moved = crowd.changes.size > 0 and visit.service.trains.sum(train => Int(train.boarders)) > 0
+  near_count = assignment.entries.count(entry => entry.starts <= now + policy.notice_seconds)
+  is_for(job, visit) and match job.duty {
+    :couple => job.platform == crowd.platform
+      and assignment.platform == crowd.platform
+      and trains_in(visit) + near_count >= 2
+    :guide => is_moved and crowd.changes.last()?.from == job.platform and now < crowd.gathered_at
+    :board => is_moved and job.platform == crowd.platform and assignment.exit is not none
+  }
+}
+
+pub spec fn is_staffed(attendants: [Attendant], job: Job) -> Bool {
+  any attendant in attendants { attendant.job == job }
+}
+
+pub spec fn share_no_job(attendants: [Attendant]) -> Bool {
+  every i, a in attendants {
+    every j, b in attendants { i == j or a.job is none or a.job != b.job }
+  }
+}
+
 pub spec fn ends_at(duty: Duty, visit: Visit, assignment: Assignment) -> Int? {
   match duty {
     :guide => visit.crowd.gathered_at
@@ -408,6 +451,17 @@ pub spec fn none_can_reach(
 ) -> Bool {
   every attendant in attendants {
     if attendant.job is none { not is_in_time(gets_to(station, attendant, job, now), ends) }
+  }
+}
+
+pub spec fn none_is_sooner(
+  station: Station,
+  attendants: [Attendant],
+  move: StaffMove,
+  now: Int,
+) -> Bool {
+  every attendant in attendants {
+    if attendant.job is none { move.arrives <= gets_to(station, attendant, move.job, now) }
   }
 }
 

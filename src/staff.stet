@@ -2,6 +2,7 @@
 // announced, so they never walk to a platform that the plan is still unsure of.
 
 import ./policy { Policy }
+import ./reports
 import ./rules
 import ./schedule { Assignment }
 import ./station { Station, Track }
@@ -40,28 +41,82 @@ pub fn needs(visits: [Visit], assignments: [Assignment], policy: Policy, now: In
     }
   }
 
+  claim every job: Job {
+    lists(result, job) == rules.is_needed(job, visits, assignments, policy, now)
+  }
+
+  claim if reports.share_no_id(visits) { are_distinct(result) }
+
   var needs = List<Need>()
   for at, visit in visits {
-    train = visit.id()
-    platform = visit.crowd.platform
-    departure = assignments[at].exit?.starts
-    if is_coupling_near(visit, assignments[at], now + policy.notice_seconds) {
-      needs.push(Need { job: Job { duty: :couple, train, platform }, ends: departure })
+    invariant every need in needs {
+      any done in 0..at {
+        is_need_of(need, visits[done], assignments[done], policy, now)
+      }
     }
 
-    change = visit.crowd.changes.last() else continue
-    if visit.boarders() == 0 { continue }
-    if now < visit.crowd.gathered_at {
-      job = Job { duty: :guide, train, platform: change.from }
-      needs.push(Need { job, ends: visit.crowd.gathered_at })
+    invariant every done in 0..at {
+      every job: Job {
+        if rules.calls_for(job, visits[done], assignments[done], policy, now) { lists(needs, job) }
+      }
     }
 
-    if departure is not none {
-      needs.push(Need { job: Job { duty: :board, train, platform }, ends: departure })
-    }
+    invariant if reports.share_no_id(visits) { are_distinct(needs) }
+
+    needs.append(needs_of(visit, assignments[at], policy, now))
   }
 
   needs.sorted_by(need => Int(need.job.duty))
+}
+
+spec fn is_need_of(
+  need: Need,
+  visit: Visit,
+  assignment: Assignment,
+  policy: Policy,
+  now: Int,
+) -> Bool {
+  rules.calls_for(need.job, visit, assignment, policy, now)
+    and need.ends == rules.ends_at(need.job.duty, visit, assignment)
+}
+
+pub spec fn lists(needs: [Need], job: Job) -> Bool {
+  any need in needs { need.job == job }
+}
+
+pub spec fn are_distinct(needs: [Need]) -> Bool {
+  every i, a in needs {
+    every j, b in needs { i == j or a.job != b.job }
+  }
+}
+
+fn needs_of(visit: Visit, assignment: Assignment, policy: Policy, now: Int) -> List<Need> {
+  claim are_distinct(result)
+  claim every need in result { is_need_of(need, visit, assignment, policy, now) }
+  claim every job: Job {
+    if rules.calls_for(job, visit, assignment, policy, now) { lists(result, job) }
+  }
+
+  var needs = List<Need>()
+  train = visit.id()
+  platform = visit.crowd.platform
+  departure = assignment.exit?.starts
+  if is_coupling_near(visit, assignment, now + policy.notice_seconds) {
+    needs.push(Need { job: Job { duty: :couple, train, platform }, ends: departure })
+  }
+
+  change = visit.crowd.changes.last() else return needs
+  if visit.boarders() == 0 { return needs }
+  if now < visit.crowd.gathered_at {
+    job = Job { duty: :guide, train, platform: change.from }
+    needs.push(Need { job, ends: visit.crowd.gathered_at })
+  }
+
+  if departure is not none {
+    needs.push(Need { job: Job { duty: :board, train, platform }, ends: departure })
+  }
+
+  needs
 }
 
 fn is_coupling_near(visit: Visit, assignment: Assignment, horizon: Int) -> Bool {
@@ -90,12 +145,37 @@ pub fn deploy(
     }
   }
 
+  claim every job: Job {
+    lists(needs, job) == (rules.is_staffed(attendants, job) or result.1.has(job))
+  }
+
+  claim if are_distinct(needs) {
+    every job in result.1 { not rules.is_staffed(attendants, job) }
+  }
+
+  claim if rules.share_no_job(old attendants) { rules.share_no_job(attendants) }
+  claim every at, before in old attendants {
+    if before.job is some(job) and lists(needs, job) { attendants[at] == before }
+  }
+
+  claim every move in result.0 { rules.none_is_sooner(station, attendants, move, now) }
+
   for edit attendant in attendants {
     if not needs.any(need => attendant.job == need.job) { attendant.job = none }
   }
 
   var moves = List<StaffMove>(), unstaffed = List<Job>()
-  for need in needs {
+  for done, need in needs {
+    invariant every earlier in needs[..done] {
+      rules.is_staffed(attendants, earlier.job) or unstaffed.has(earlier.job)
+    }
+
+    invariant every attendant in attendants {
+      if attendant.job is some(job) { lists(needs, job) }
+    }
+
+    invariant every job in unstaffed { lists(needs[..done], job) }
+
     job = need.job
     if attendants.any(attendant => attendant.job == job) { continue }
     soonest = attendants.find_min_by(
