@@ -368,6 +368,10 @@ export fn Desk.advise(edit self, now: Time) -> Advice fails Refusal {
     }
   }
 
+  claim if succeeds {
+    rules.match_plan(result.announcements, old @visits, result.assignments)
+  }
+
   // Rule 7.
   claim if succeeds { rules.keep_their_order(old @visits, result.assignments) }
   claim if succeeds { rules.overtake_nobody(old @visits, result.assignments) }

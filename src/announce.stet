@@ -35,6 +35,7 @@ pub fn announce(
 ) -> List<Announcement> {
   require assignments.size == visits.size
   claim rules.match_crowds(result, old visits, visits)
+  claim rules.match_plan(result, old visits, assignments)
   claim reports.keep_trains(old visits, visits)
   claim every at, visit in visits {
     rules.waits_to_settle(station, policy, (old visits)[at], visit, assignments[at], now)
@@ -95,6 +96,10 @@ fn settle_delay(
   policy: Policy,
   now: Int,
 ) -> News? {
+  claim if result is some(news) {
+    news is not :platform_change(_) and rules.is_true_of(news, departure, assignment)
+  }
+
   minutes = assignment.exit.map(exit => (exit.starts - departure) / 60)
   if differs(minutes, delay.planned) or not differs(minutes, delay.announced) {
     delay.planned = minutes

@@ -2,7 +2,7 @@
 
 part proofs/rules
 
-import ./announce { Announcement }
+import ./announce { Announcement, News }
 import ./crowd { Change }
 import ./policy { Policy }
 import ./schedule { Assignment, Closure, Movement }
@@ -251,8 +251,8 @@ pub spec fn takes_turns(station: Station, assignment: Assignment, now: Int) -> B
     }
 }
 
-// Rule 6. A service's passengers are sent to its planned platform only if a train of it is in, or
-// the plan has kept to that platform for the settling time. If a train is in, they always are.
+// Rule 6. A service's passengers are sent to its planned platform just when a train of it is in, or
+// the plan has kept to that platform for the settling time and they need to set off.
 pub spec fn waits_to_settle(
   station: Station,
   policy: Policy,
@@ -265,13 +265,16 @@ pub spec fn waits_to_settle(
   to = assignment.platform else from
   since = if before.proposal.platform == to { before.proposal.since } else { now }
   change = Change { from, to, announced_at: now, walk_seconds: walk_seconds(station, from, to) }
+  is_due = assignment.entries.first() is some(entry)
+    and since + policy.settle_seconds <= now
+    and entry.starts <= now + change.walk_seconds + policy.notice_seconds
   is_told_fairly = if after.crowd.platform == from {
-    after.crowd == before.crowd and (to == from or not assignment.is_standing)
+    after.crowd == before.crowd and (to == from or not (assignment.is_standing or is_due))
   } else {
     after.crowd.platform == to
       and after.crowd.changes == before.crowd.changes + [change]
       and after.crowd.gathered_at == max(before.crowd.gathered_at, now) + change.walk_seconds
-      and (assignment.is_standing or since + policy.settle_seconds <= now)
+      and (assignment.is_standing or is_due)
   }
 
   is_told_fairly and after.proposal.platform == to and after.proposal.since == since
@@ -297,6 +300,29 @@ pub spec fn match_crowds(announcements: [Announcement], before: [Visit], after: 
         any announcement in announcements { tells_of(announcement, before[at], visit) }
       }
     }
+}
+
+// A platform, a delay or a suspension is only announced if the same advice shows it.
+pub spec fn match_plan(
+  announcements: [Announcement],
+  visits: [Visit],
+  assignments: [Assignment],
+) -> Bool {
+  every announcement in announcements {
+    any at, visit in visits {
+      visit.service.trains.first()?.id == announcement.train
+        and assignments.get(at) is some(assignment)
+        and is_true_of(announcement.news, visit.service.departure, assignment)
+    }
+  }
+}
+
+pub spec fn is_true_of(news: News, departure: Int, assignment: Assignment) -> Bool {
+  match news {
+    :platform_change(change) => assignment.platform == change.to
+    :delay(minutes) => assignment.exit is some(exit) and minutes == (exit.starts - departure) / 60
+    :suspended => assignment.exit is none
+  }
 }
 
 // Each train that's left has the same crowd, with all that it has been told, and the same change
