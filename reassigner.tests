@@ -231,6 +231,15 @@ test "a delay is announced when it has settled, and again only if it changes by 
   expect desk.said_at(310) == ["Train 1 will now leave on time."]
 }
 
+test "a delay that creeps up to two minutes has to settle like any other" {
+  var desk = desk_with([service([train(1, main_in, 100)], 1, 1000)])
+  desk.revise_departure(1, 1060)
+  expect desk.said_at(0).is_empty()
+  desk.revise_departure(1, 1120)
+  expect desk.said_at(90).is_empty() and desk.said_at(179).is_empty()
+  expect desk.said_at(180) == ["Train 1 will leave about 2 minutes late."]
+}
+
 test "a service with no way out is announced as suspended, once it's near" {
   var desk = desk_with([service([train(1, main_in, 3000), train(2, main_in, 3100)], 1, 3300)])
   desk.block(main_out, none)

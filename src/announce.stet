@@ -101,7 +101,10 @@ fn settle_delay(
   }
 
   minutes = assignment.exit.map(exit => (exit.starts - departure) / 60)
-  if differs(minutes, delay.planned) or not differs(minutes, delay.announced) {
+
+  // Time in which the delay was too small to announce doesn't count toward its settling.
+  is_still_notable = differs(delay.planned, delay.announced) and differs(minutes, delay.announced)
+  if differs(minutes, delay.planned) or not is_still_notable {
     delay.planned = minutes
     delay.planned_since = now
   }

@@ -4,6 +4,7 @@
 
 import random
 import ../reassigner { Advice, Desk, default_policy }
+import ../src/policy { Policy }
 import ../src/schedule { Assignment, Movement }
 import ../src/staff { Attendant, AttendantId, Duty, Job, StaffMove }
 import ../src/station { Platform, Route, Station, Track, Walk }
@@ -23,11 +24,18 @@ type Watched {
   walker_arrives: Int = 0,
   planned: Track,
   planned_since: Int = 0,
+  // The last delay that was announced, and the one in each piece of advice since.
+  told_minutes: Int? = 0,
+  forecasts: List<Forecast> = [],
 }
+
+// `minutes` is none if the service had no departure.
+type Forecast { made_at: Int, minutes: Int? }
 
 type Watcher {
   rng: random.Rng,
   station: Station,
+  policy: Policy,
   desk: Desk,
   services: List<Watched> = [],
   blocks: Map<Track, Int?> = Map(),
@@ -70,6 +78,26 @@ fn random_station(edit rng: random.Rng) -> Station {
   }
 
   station
+}
+
+fn random_policy(seed: u32) -> Policy {
+  var rng = random.new(Int(seed) + (1 << 32))
+  Policy {
+    change_seconds: random_seconds(edit rng),
+    bridge_seconds: random_seconds(edit rng),
+    lookahead_seconds: random_seconds(edit rng),
+    settle_seconds: random_seconds(edit rng),
+    notice_seconds: random_seconds(edit rng),
+  }
+}
+
+fn random_seconds(edit rng: random.Rng) -> u16 {
+  match rng.below(6) {
+    0 => 0
+    1 => u16.max_value()
+    2 | 3 => u16(rng.below(100))
+    else => u16(rng.below(900))
+  }
 }
 
 fn Watcher.add_service(edit self, may_couple: Bool) {
@@ -174,7 +202,11 @@ fn Watcher.enter(edit self, at: Int, position: Int, platform: Track, time: Int) 
 fn Watcher.tick(edit self) -> Advice {
   advice = @desk.advise(u32(@now))
   expect advice.assignments.size == @services.size
-  for at, assignment in advice.assignments { @listen(at, assignment, advice) }
+  for at, assignment in advice.assignments {
+    @listen(at, assignment, advice)
+    @listen_for_delay(at, assignment, advice)
+  }
+
   @check_services(advice.assignments)
   @check_movements(advice.assignments)
   @check_queues(advice.assignments)
@@ -219,18 +251,57 @@ fn Watcher.listen(edit self, at: Int, assignment: Assignment, advice: Advice) {
   edit watched = @services[at]
   planned = assignment.platform else watched.told
   if planned != watched.planned { (watched.planned, watched.planned_since) = (planned, @now) }
+  walk = step_free_seconds(@station, watched.told, planned)
+  is_settled = @now >= watched.planned_since + @policy.settle_seconds
+  is_time_to_go = assignment.entries.first() is some(entry)
+    and entry.starts <= @now + walk + @policy.notice_seconds
+  is_due = watched.entered > 0 or (is_settled and is_time_to_go)
   for announcement in advice.announcements {
     :platform_change(change) = announcement.news else continue
     if announcement.train != watched.service.trains[0].id { continue }
     expect change.from == watched.told and change.to == planned and change.to != change.from
-    expect watched.entered > 0 or @now >= watched.planned_since + 90
-    walk = step_free_seconds(@station, change.from, change.to)
+    expect is_due
     watched.walker_arrives = max(watched.walker_arrives, @now) + walk
     watched.told_before = change.from
     watched.told = change.to
   }
 
   expect watched.stands_at is none or watched.stands_at == watched.told
+  expect watched.told == planned or not is_due
+}
+
+// A delay may be announced if it has been notable, and has stayed within a minute of where it
+// began, for the settling time. It has to be if it hasn't moved at all in that time.
+fn Watcher.listen_for_delay(edit self, at: Int, assignment: Assignment, advice: Advice) {
+  edit watched = @services[at]
+  minutes = assignment.exit.map(exit => (exit.starts - watched.service.departure) / 60)
+  watched.forecasts.push(Forecast { made_at: @now, minutes })
+  var may_be_told = false, has_to_be_told = false
+  if watched.service.departure <= @now + @policy.lookahead_seconds {
+    for index, first in watched.forecasts {
+      if first.made_at + @policy.settle_seconds > @now { break }
+      since = watched.forecasts[index..]
+      if since.any(each => are_close(each.minutes, watched.told_minutes)) { continue }
+      if since.all(each => are_close(each.minutes, first.minutes)) { may_be_told = true }
+      if since.all(each => each.minutes == first.minutes) { has_to_be_told = true }
+    }
+  }
+
+  heard = advice.announcements.filter(
+    each => each.train == watched.service.trains[0].id and each.news is not :platform_change(_)
+  )
+  if heard.is_empty() {
+    expect not has_to_be_told
+  } else {
+    expect may_be_told and heard.size == 1
+    expect heard[0].news == if minutes is some(late) { :delay(late) } else { :suspended }
+    watched.told_minutes = minutes
+    watched.forecasts.clear()
+  }
+}
+
+fn are_close(a: Int?, b: Int?) -> Bool {
+  a == b or (a is some(first) and (b == first + 1 or b == first - 1))
 }
 
 // Rules 1, 2, 3 and 5.
@@ -332,7 +403,8 @@ fn Watcher.job_ends(self, assignments: [Assignment]) -> Map<Job, Int?> {
     assignment = assignments[at]
     train = watched.service.trains[0].id
     leaves = assignment.exit?.starts
-    soon_in = watched.entered + assignment.entries.count(entry => entry.starts <= @now + 300)
+    soon_in = watched.entered
+      + assignment.entries.count(entry => entry.starts <= @now + @policy.notice_seconds)
     if soon_in >= 2 and assignment.platform == watched.told {
       ends[Job { duty: :couple, train, platform: watched.told }] = leaves
     }
@@ -383,15 +455,14 @@ fn Watcher.check_staff(edit self, advice: Advice) {
   expect advice.staff_moves == moves and advice.unstaffed == unstaffed
 }
 
-fn watcher_for(seed: u32) -> Watcher {
+fn watcher_for(seed: u32, policy: Policy) -> Watcher {
   var rng = random.new(seed)
   station = random_station(edit rng)
-  Watcher { rng, desk: Desk.new(station, default_policy()), station }
+  Watcher { rng, desk: Desk.new(station, policy), station, policy }
 }
 
-test "the rules hold through a day of delays, blocks, couplings and mistakes" (seed: u32) {
-  set_time_limit(120s)
-  var watcher = watcher_for(seed)
+fn play_disrupted_day(seed: u32, policy: Policy) {
+  var watcher = watcher_for(seed, policy)
   for _ in 0..40 {
     if watcher.services.size < 7 { watcher.add_service(may_couple: true) }
     watcher.disturb()
@@ -400,8 +471,18 @@ test "the rules hold through a day of delays, blocks, couplings and mistakes" (s
   }
 }
 
+test "the rules hold through a day of delays, blocks, couplings and mistakes" (seed: u32) {
+  set_time_limit(120s)
+  play_disrupted_day(seed, default_policy())
+}
+
+test "the rules hold through such a day under any policy" (seed: u32) {
+  set_time_limit(120s)
+  play_disrupted_day(seed, random_policy(seed))
+}
+
 fn expect_all_get_through(seed: u32) {
-  var watcher = watcher_for(seed)
+  var watcher = watcher_for(seed, default_policy())
   for _ in 0..7 { watcher.add_service(may_couple: false) }
   while not watcher.services.is_empty() {
     expect watcher.now < 7200
