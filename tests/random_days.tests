@@ -210,6 +210,7 @@ fn Watcher.tick(edit self) -> Advice {
   @check_services(advice.assignments)
   @check_movements(advice.assignments)
   @check_queues(advice.assignments)
+  @check_promptness(advice.assignments)
   @check_staff(advice)
 
   @now += 1 + @rng.below(60)
@@ -362,12 +363,15 @@ fn Watcher.check_movements(self, assignments: [Assignment]) {
     }
 
     for other in @past.last_items(20) + planned[..at] {
-      crossed = @station.routes[other.route]
-      if ([route.line, route.platform] + route.via).any(track => touches(crossed, track)) {
+      if do_cross(route, @station.routes[other.route]) {
         expect other.ends + margin <= movement.starts or movement.ends + margin <= other.starts
       }
     }
   }
+}
+
+fn do_cross(a: Route, b: Route) -> Bool {
+  touches(b, a.line) or touches(b, a.platform) or a.via.any(track => touches(b, track))
 }
 
 fn touches(route: Route, track: Track) -> Bool {
@@ -394,6 +398,45 @@ fn Watcher.check_queues(self, assignments: [Assignment]) {
       }
     }
   }
+}
+
+// No movement starts later than the last thing that it could be waiting for.
+fn Watcher.check_promptness(self, assignments: [Assignment]) {
+  planned = assignments.flat_map(each => movements(each))
+  for at, assignment in assignments {
+    watched = @services[at]
+    for index, entry in assignment.entries {
+      arrival = watched.service.trains[watched.entered + index].arrival
+      expect entry.starts == max(arrival, @tracks_clear_at(entry, planned))
+    }
+
+    exit = assignment.exit else continue
+    stops_at = max(watched.stops_at, assignment.entries.last()?.ends else 0)
+    ready_at = max(watched.not_before, stops_at + watched.service.dwell_seconds)
+
+    // Passengers are told of a change when the train is signalled in, if not before.
+    told_at = assignment.entries.first()?.starts else @now
+    walk = step_free_seconds(@station, watched.told, @station.routes[exit.route].platform)
+    gathers_at = max(watched.walker_arrives, told_at) + walk
+    expect exit.starts <= max(max(ready_at, gathers_at), @tracks_clear_at(exit, planned))
+  }
+}
+
+// Returns when a movement's tracks are free of blocks, and of the movements that go before it.
+fn Watcher.tracks_clear_at(self, movement: Movement, planned: [Movement]) -> Int {
+  route = @station.routes[movement.route]
+  var time = @now
+  for track, until in @blocks {
+    if touches(route, track) { time = max(time, until else panic("the block has an end")) }
+  }
+
+  for other in @past + planned.filter(each => each.starts < movement.starts) {
+    if do_cross(route, @station.routes[other.route]) {
+      time = max(time, max(other.ends + @station.margin_seconds, other.starts + 1))
+    }
+  }
+
+  time
 }
 
 // Returns each job that there is, with its end if it has one.
