@@ -79,6 +79,9 @@ pub data Tactic { platform: Track? = none, gives_way_to: TrainId? = none }
 // By the id of each service that has one.
 pub type Tactics = Map<TrainId, Tactic>
 
+// What to do when the tactics leave no train able to move.
+pub type AtDeadlock = stop | ignore_tactics
+
 // An entry holds the position of its train's queue.
 type Direction = entry(Size) | exit
 
@@ -105,11 +108,17 @@ pub fn Traffic.new(
   }
 }
 
-// Plans movements until no train can make another. Tactics are ignored when they'd stop them all.
-pub fn Traffic.dispatch(self, tactics: Tactics) -> Schedule {
+// Plans movements until no train can make another.
+pub fn Traffic.dispatch(
+  self,
+  tactics: Tactics,
+  at_deadlock: AtDeadlock = :ignore_tactics,
+) -> Schedule {
   claim is_sound(@station, @visits, result)
   claim rules.keep_their_order(@visits, result.assignments)
-  claim if rules.is_well_laid_out(@station) and rules.stand_apart(@visits) {
+  claim if at_deadlock is :ignore_tactics
+      and rules.is_well_laid_out(@station)
+      and rules.stand_apart(@visits) {
     rules.hold_none_back(@station, @visits, result.assignments, result.closures)
   }
 
@@ -122,7 +131,8 @@ pub fn Traffic.dispatch(self, tactics: Tactics) -> Schedule {
     invariant queue.have_got_to(@visits, @queues, heads, schedule.assignments)
     invariant rules.keep_their_order(@visits, schedule.assignments)
 
-    next = @next_step(schedule, heads, tactics) else @next_step(schedule, heads, Map())
+    var next = @next_step(schedule, heads, tactics)
+    if next is none and at_deadlock is :ignore_tactics { next = @next_step(schedule, heads, Map()) }
     step = next else break
     visit = @visits[step.visit]
     berth = @berths[step.visit][step.berth]
@@ -155,7 +165,7 @@ pub fn Traffic.dispatch(self, tactics: Tactics) -> Schedule {
   }
 
   prove every at, visit in @visits {
-    if @sees_all(schedule) and @could_enter(schedule, at) {
+    if at_deadlock is :ignore_tactics and @sees_all(schedule) and @could_enter(schedule, at) {
       rules.is_behind_another(
         @visits,
         schedule.assignments,

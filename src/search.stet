@@ -138,8 +138,10 @@ fn is_hindered_after(visit: Visit, assignment: Assignment, time: Int) -> Bool {
   entry.starts >= time and (is_held or assignment.platform != visit.crowd.platform)
 }
 
+// Tactics that end in a deadlock are judged by it. The full plan would only break it once every
+// service that's out of view had gone too, which could be hours later.
 fn try_out(traffic: Traffic, take tactics: Tactics) -> Trial {
-  assignments = traffic.dispatch(tactics).assignments
+  assignments = traffic.dispatch(tactics, :stop).assignments
   Trial { score: score_of(traffic, assignments), tactics, assignments }
 }
 

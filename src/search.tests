@@ -65,6 +65,19 @@ test "a train that can't leave gives way to one that can" {
   expect b.exit?.starts == 400 and a.platform == 2 and a.exit is none
 }
 
+test "a train that gives way isn't held until after a distant service" {
+  // Giving way to train 2, which is behind it, would keep train 1 out until nothing else can move.
+  near = [
+    service([train(1, main_in, 0, 200)], 2, 300),
+    service([Train { ..train(2, main_in, 100, 200), riders: 10 }], 2, 0),
+    service([Train { ..train(3, branch_in, 100, 200), riders: 900 }], 2, 0),
+  ]
+
+  distant = service([train(4, branch_in, 9000)], 2, 9100)
+  assignments = plan(near + [distant], [Closure { track: 1, until: none }])
+  expect assignments.map(each => each.entries[0].starts) == [220, 340, 100, 9000]
+}
+
 test "a search that runs out of effort is carried on by the next" {
   var visits = List<Visit>()
   for id in 0..150 {
