@@ -20,6 +20,7 @@
 ## Other rules
 - A block starts when it's reported, and one with an end time lifts itself. Future works can't be booked. A train can't leave a blocked platform.
 - Trains on a line come in by expected arrival, and on a tie in the order that they were added. One that has to follow a later partner in from the same line counts as arriving with it. A waiting train doesn't stop departures onto its line, so a single-track line is taken to have a loop at the home signal.
+- If trains on two lines could come in at the same second, and nothing is gained either way, the lower-numbered line goes first.
 - A train that's overdue and hasn't been reported in is taken to be waiting at the signal.
 - Trains that couple come in in the order that they were listed. One that's let in out of turn takes the next place in the formation. Trains that divide aren't modelled.
 - The library never calls off a coupling. If waiting for a partner jams the station, the services get no exit until the caller uncouples them.

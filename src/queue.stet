@@ -98,7 +98,15 @@ pub fn queues_of(visits: [Visit]) -> List<Queue> {
     }
   }
 
-  lines.map((line, trains) => in_order(visits, line, trains))
+  by_line(visits, lines.map((line, trains) => in_order(visits, line, trains)))
+}
+
+// A tie between two lines goes to the earlier queue. So their order mustn't depend on which visits
+// there are, or the search, which leaves out distant ones, would judge a different plan.
+fn by_line(visits: [Visit], queues: [Queue]) -> List<Queue> {
+  claim if are_queues(visits, queues) { are_queues(visits, result) }
+
+  queues.sorted_by(queue => queue.line)
 }
 
 spec fn are_listed_before(

@@ -78,6 +78,20 @@ test "a train that gives way isn't held until after a distant service" {
   expect assignments.map(each => each.entries[0].starts) == [220, 340, 100, 9000]
 }
 
+test "a distant service doesn't change which of two held trains goes first" {
+  // Both wait for platform 2, and could come in at the same second.
+  (main_riders, branch_riders) = each((u16(900), u16(10)), (u16(10), u16(900)))
+  near = [
+    service([train(1, main_in, 0, 200)], 2, 300),
+    service([Train { ..train(2, main_in, 100, 200), riders: main_riders }], 2, 0),
+    service([Train { ..train(3, branch_in, 100, 200), riders: branch_riders }], 2, 0),
+  ]
+
+  distant = service([train(4, each(main_in, branch_in), 9000)], 2, 9100)
+  blocked = [Closure { track: 1, until: none }]
+  expect plan([distant] + near, blocked)[1..] == plan(near, blocked)
+}
+
 test "a search that runs out of effort is carried on by the next" {
   var visits = List<Visit>()
   for id in 0..150 {

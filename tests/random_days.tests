@@ -541,3 +541,18 @@ test "with nothing blocked and nothing to couple, every train gets through" (see
 test "trains get through a station that has no margin, and a route that takes no time" {
   expect_all_get_through(2553453317)
 }
+
+// The search leaves out distant services, which is only sound if they make no difference.
+test "services that are hours away don't change the plan for those that are near" (seed: u32) {
+  set_time_limit(120s)
+  var watcher = watcher_for(seed, default_policy())
+  watcher.now = 20_000
+  for _ in 0..3 { watcher.add_service(may_couple: false) }
+  distant_count = watcher.services.size
+  watcher.now = 0
+  for _ in 0..7 { watcher.add_service(may_couple: false) }
+
+  var without = copy watcher.desk
+  for distant in watcher.services[..distant_count] { without.cancel(distant.service.trains[0].id) }
+  expect watcher.tick().assignments[distant_count..] == without.advise(0).assignments
+}
