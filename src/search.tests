@@ -56,6 +56,16 @@ test "a train doesn't wait for its partner on the platform that a train in betwe
   expect plan(services).all(assignment => assignment.exit is not none)
 }
 
+test "a coupling gives way to one whose first train is distant, if the other is blocking its line" {
+  // Train 4 is stuck behind train 2 until train 1 has come in, and only platform 2 suits them.
+  services = [
+    service([train(1, main_in, 5000), train(2, branch_in, 100)], 2, 300),
+    service([train(3, main_out, 200), train(4, branch_in, 300)], 2, 500),
+  ]
+
+  expect plan(services).all(assignment => assignment.exit is not none)
+}
+
 test "a train that can't leave gives way to one that can" {
   through = Service { ..service([train(2, branch_in, 200, 200)], 2, 400), to_line: main_in }
   blocked = [Closure { track: main_out, until: none }, Closure { track: 1, until: none }]

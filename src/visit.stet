@@ -75,8 +75,9 @@ pub fn Visit.entered_count(self) -> Size { @stand?.train_count else 0 }
 // Returns the trains that are still outside the station.
 pub fn Visit.awaited(self) -> [Train] { @service.trains[@entered_count()..] }
 
+// Any of its trains counts, since one that's waiting for a partner holds up its line.
 pub fn Visit.arrives_by(self, time: Int) -> Bool {
-  @stand is not none or @service.trains[0].arrival <= time
+  @stand is not none or @service.trains.any(train => train.arrival <= time)
 }
 
 pub fn Visit.boarders(self) -> Int { @service.trains.sum(train => Int(train.boarders)) }
