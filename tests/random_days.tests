@@ -47,6 +47,8 @@ type Watcher {
 }
 
 // Platforms are 1 to 4, lines 10 to 13 and crossings 20 to 22.
+const tracks: List<Track> = [1, 2, 3, 4, 10, 11, 12, 13, 20, 21, 22]
+
 fn random_station(edit rng: random.Rng) -> Station {
   var station = Station {
     platforms: [],
@@ -125,7 +127,7 @@ fn Watcher.add_service(edit self, may_couple: Bool) {
 }
 
 fn Watcher.disturb(edit self) {
-  track = @rng.choice([Track(1), 2, 3, 4, 10, 11, 12, 13, 20, 21, 22]) else return
+  track = @rng.choice(tracks) else return
   until: u32? = if @rng.below(3) == 0 { none } else { u32(@now + @rng.below(600)) }
   match @rng.below(6) {
     0 => {
@@ -163,12 +165,7 @@ fn Watcher.disturb_service(edit self, at: Int) {
       @desk.revise_departure(train.id, time)
       @services[at].not_before = max(time, watched.service.departure)
     }
-    1 => {
-      @desk.uncouple(train.id) catch :already_in | :no_partner { return }
-      _ = @services[at].service.trains.remove(position)
-      service = Service { ..watched.service, trains: [train] }
-      @services.push(Watched { ..watched, service, entered: 0, stands_at: none, stops_at: 0 })
-    }
+    1 => @uncouple(at, position) catch :already_in | :no_partner {}
     2 => {
       @desk.cancel(train.id)
       _ = @services.remove(at)
@@ -179,6 +176,15 @@ fn Watcher.disturb_service(edit self, at: Int) {
       @services[at].service.trains[position].arrival = time
     }
   }
+}
+
+fn Watcher.uncouple(edit self, at: Int, position: Int) {
+  watched = copy @services[at]
+  train = watched.service.trains[position]
+  @desk.uncouple(train.id)
+  _ = @services[at].service.trains.remove(position)
+  service = Service { ..watched.service, trains: [train] }
+  @services.push(Watched { ..watched, service, entered: 0, stands_at: none, stops_at: 0 })
 }
 
 fn Watcher.enter(edit self, at: Int, position: Int, platform: Track, time: Int) {
@@ -378,14 +384,19 @@ fn touches(route: Route, track: Track) -> Bool {
   route.line == track or route.platform == track or route.via.has(track)
 }
 
-// Rule 7. A train that has to follow a partner in from its own line counts as behind it.
+// A train that has to follow a partner in from its own line counts as behind it.
+fn Watched.due_at(self, position: Int) -> Int {
+  line = @service.trains[position].from_line
+  ahead = @service.trains[@entered..=position].filter(each => each.from_line == line)
+  ahead.map(each => Int(each.arrival)).max() else 0
+}
+
+// Rule 7.
 fn Watcher.check_queues(self, assignments: [Assignment]) {
   var queue = List<(Track, Int, Int?)>()
   for at, watched in @services {
-    outside = watched.service.trains[watched.entered..]
-    for index, train in outside {
-      ahead = outside[..=index].filter(each => each.from_line == train.from_line)
-      arrival = ahead.map(each => Int(each.arrival)).max() else 0
+    for index, train in watched.service.trains[watched.entered..] {
+      arrival = watched.due_at(watched.entered + index)
       queue.push((train.from_line, arrival, assignments[at].entries.get(index)?.starts))
     }
   }
@@ -555,4 +566,120 @@ test "services that are hours away don't change the plan for those that are near
   var without = copy watcher.desk
   for distant in watcher.services[..distant_count] { without.cancel(distant.service.trains[0].id) }
   expect watcher.tick().assignments[distant_count..] == without.advise(0).assignments
+}
+
+// How many of a service's trains are in, and where. It leaves as soon as they all are.
+type Berthed { count: Int, platform: Track? }
+
+// Tries every order and every platform, with no regard to time.
+fn Watcher.has_way_through(self, state: List<Berthed>, edit dead_ends: Set<List<Berthed>>) -> Bool {
+  if every at, berthed in state { berthed.count == @services[at].service.trains.size } {
+    return true
+  }
+
+  if dead_ends.has(state) { return false }
+  for at, berthed in state {
+    service = @services[at].service
+    if berthed.count == service.trains.size or not @is_at_signal(state, at) { continue }
+    for platform in @station.platforms {
+      is_welcome = match berthed.platform {
+        some(own) => own == platform.number
+        none => state.all(other => other.platform != platform.number)
+      }
+
+      if not is_welcome or not suits(@station, service, platform) { continue }
+      var next = copy state
+      count = berthed.count + 1
+      next[at] = Berthed {
+        count,
+        platform: if count < service.trains.size { platform.number } else { none },
+      }
+
+      if @has_way_through(next, edit dead_ends) { return true }
+    }
+  }
+
+  dead_ends.add(state)
+  false
+}
+
+fn Watcher.is_at_signal(self, state: [Berthed], at: Int) -> Bool {
+  position = state[at].count
+  line = @services[at].service.trains[position].from_line
+  due_at = @services[at].due_at(position)
+  every index, other in @services {
+    every place in state[index].count..other.service.trains.size {
+      other.service.trains[place].from_line != line or (other.due_at(place), index) >= (due_at, at)
+    }
+  }
+}
+
+fn suits(station: Station, service: Service, platform: Platform) -> Bool {
+  lines = service.trains.map(train => train.from_line) + [service.to_line]
+  service.trains.sum(train => Int(train.metres)) <= platform.metres
+    and lines.all(
+      line => station.routes.any(route => route.line == line and route.platform == platform.number)
+    )
+}
+
+// Returns whether some plan would get every service out with no coupling called off.
+fn Watcher.could_all_get_through(self) -> Bool {
+  var dead_ends = Set<List<Berthed>>()
+  @has_way_through(@services.map(_ => Berthed { count: 0, platform: none }), edit dead_ends)
+}
+
+// Follows the advice until every service has left, while tracks are blocked for a time. Returns how
+// many couplings had to be called off, which is only done when the advice has no movement left.
+fn Watcher.play_to_the_end(edit self) -> Int {
+  var called_off = 0
+  while not @services.is_empty() {
+    expect @now < 14_400
+    if @now < 1200 and @rng.below(4) == 0 { @block_for_a_time() }
+    may_jam = @services.any(each => each.is_yet_to_couple())
+    assignments = @tick().assignments
+    expect may_jam or assignments.all(each => each.exit is not none)
+    if assignments.all(each => movements(each).is_empty()) {
+      at = @services.find_where(each => each.is_yet_to_couple()) else panic("it's jammed")
+      @uncouple(at, @services[at].service.trains.size - 1)
+      called_off += 1
+    }
+  }
+
+  called_off
+}
+
+fn Watched.is_yet_to_couple(self) -> Bool { @service.trains.size > max(1, @entered) }
+
+fn Watcher.block_for_a_time(edit self) {
+  track = @rng.choice(tracks) else return
+  until = @now + @rng.below(600)
+  @desk.block(track, u32(until)) catch :unknown_track { return }
+  @blocks[track] = until
+}
+
+fn watcher_with_couplings(seed: u32, policy: Policy) -> Watcher {
+  var watcher = watcher_for(seed, policy)
+  for _ in 0..10 { watcher.add_service(may_couple: true) }
+  watcher
+}
+
+test "every train gets through blocks that lift, if couplings that jam are called off" (seed: u32) {
+  set_time_limit(120s)
+  var watcher = watcher_with_couplings(seed, random_policy(seed))
+  has_way = watcher.could_all_get_through()
+  expect watcher.play_to_the_end() > 0 or has_way
+}
+
+// The search isn't exhaustive. Over 5,000 seeds, it jammed on 14 of the 4,161 days that had a way.
+test "couplings nearly always get through whole if there's any way that they could" {
+  set_time_limit(120s)
+  var possible_count = 0, jammed_count = 0
+  for seed in 0..500 {
+    var watcher = watcher_with_couplings(u32(seed), default_policy())
+    if not watcher.could_all_get_through() { continue }
+    possible_count += 1
+    if watcher.play_to_the_end() > 0 { jammed_count += 1 }
+  }
+
+  expect possible_count >= 400 and jammed_count * 100 <= possible_count
 }
