@@ -154,16 +154,12 @@ pub fn Traffic.dispatch(
       heads[index] += 1
       prove rules.waits_on(@visits, head.visit, head.position, @queues[index].line)
       prove rules.entry_of(@visits, before, head.visit, head.position) is none
-      prove queue.lets_in(@visits, before, after, head.visit, head.position)
       proof queue.head_moves_up(@visits, @queues, earlier_heads, heads, before, after, index, head)
       proof queue.head_passes_nobody(@visits, @queues[index], place, before, after, head)
-    } else {
-      prove every i: Size, p: Size {
-        rules.entry_of(@visits, schedule.assignments, i, p) == rules.entry_of(@visits, before, i, p)
-      }
     }
   }
 
+  // No head of a queue can come in, so any other train that could is behind one.
   prove every at, visit in @visits {
     if at_deadlock is :ignore_tactics and @sees_all(schedule) and @could_enter(schedule, at) {
       rules.is_behind_another(
@@ -365,12 +361,6 @@ fn Traffic.estimate(self, schedule: Schedule, visit: Visit, berth: Berth) -> Cos
   var free_at = try @vacated_at(schedule, berth.platform)
   var cost = @policy.change_cost(visit, berth), stops_at = free_at, announced_at = schedule.now
   for position, train in visit.awaited() {
-    invariant if is_settled {
-      every done in 0..position {
-        rules.is_open(@station.routes[berth.ways_in[done]], schedule.closures)
-      }
-    }
-
     route = @station.routes[berth.ways_in[position]]
     starts = max(max(free_at, train.arrival), try schedule.clear_at(route))
     if position == 0 {

@@ -139,9 +139,7 @@ fn latest_arrival(trains: [Train], line: Track) -> Int {
   claim result == rules.latest_arrival(trains, line)
 
   var latest = 0
-  for at, train in trains {
-    invariant latest == rules.latest_arrival(trains[..at], line)
-
+  for train in trains {
     if train.from_line == line { latest = max(latest, train.arrival) }
   }
 

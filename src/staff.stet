@@ -55,12 +55,6 @@ pub fn needs(visits: [Visit], assignments: [Assignment], policy: Policy, now: In
       }
     }
 
-    invariant every done in 0..at {
-      every job: Job {
-        if rules.calls_for(job, visits[done], assignments[done], policy, now) { lists(needs, job) }
-      }
-    }
-
     invariant if reports.share_no_id(visits) { are_distinct(needs) }
 
     needs.append(needs_of(visit, assignments[at], policy, now))

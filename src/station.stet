@@ -52,16 +52,12 @@ pub fn Station.check(self) fails BadStation {
   claim succeeds == rules.is_well_laid_out(self)
 
   for at, platform in @platforms {
-    invariant every done in 0..at { rules.is_sound_platform(self, done) }
-
     if @platforms[..at].any(other => other.number == platform.number) {
       fail :repeated_platform(at)
     }
   }
 
   for at, route in @routes {
-    invariant every done in 0..at { rules.is_sound_route(self, done) }
-
     // A route through a second platform could run into a train that's standing there.
     passes_platform = @has_platform(route.line) or route.via.any(track => @has_platform(track))
     if passes_platform or not @has_platform(route.platform) { fail :bad_route(at) }
@@ -69,8 +65,6 @@ pub fn Station.check(self) fails BadStation {
   }
 
   for at, walk in @walks {
-    invariant every done in 0..at { rules.is_sound_walk(self, done) }
-
     if walk.from == walk.to or not @has_platform(walk.from) or not @has_platform(walk.to) {
       fail :bad_walk(at)
     }
@@ -79,8 +73,6 @@ pub fn Station.check(self) fails BadStation {
   }
 
   for at, to in @platforms {
-    invariant every done in 0..at { rules.has_its_walks(self, done) }
-
     for from in @platforms[..at] {
       if not @walks.any(walk => walk.joins(from.number, to.number)) {
         fail :missing_walk(from.number, to.number)

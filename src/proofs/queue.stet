@@ -47,6 +47,7 @@ pub proof fn head_moves_up(
 
   claim have_got_to(visits, queues, moved, after)
 
+  // A train has just one place in just one queue, so no other head is affected.
   prove every other, queue in queues {
     every place, train in queue.trains {
       (train.visit == head.visit and train.position == head.position)

@@ -28,11 +28,6 @@ pub proof fn route_is_the_way(
 ) {
   require is_well_laid_out(station), joins(station, route, line, platform)
   claim is_way_open(station, closures, line, platform) == is_open(station.routes[route], closures)
-
-  prove every other in 0..station.routes.size { is_sound_route(station, other) }
-  prove every other in 0..station.routes.size {
-    if joins(station, other, line, platform) { other == route }
-  }
 }
 
 pub proof fn berth_has_the_ways(station: Station, closures: [Closure], visit: Visit, berth: Berth) {
@@ -46,33 +41,11 @@ pub proof fn berth_has_the_ways(station: Station, closures: [Closure], visit: Vi
       visit.service.trains[trains_in(visit) + at].from_line,
       berth.platform,
     ) == is_open(station.routes[route], closures)
-  } by {
-    route_is_the_way(
-      station,
-      closures,
-      route,
-      visit.service.trains[trains_in(visit) + at].from_line,
-      berth.platform,
-    )
   }
 
   claim are_ways_open(station, visit, closures, berth.platform)
     == (is_open(station.routes[berth.way_out], closures)
       and every route in berth.ways_in { is_open(station.routes[route], closures) })
-
-  route_is_the_way(station, closures, berth.way_out, visit.service.to_line, berth.platform)
-  prove every at in trains_in(visit)..visit.service.trains.size {
-    is_way_open(station, closures, visit.service.trains[at].from_line, berth.platform)
-      == is_open(station.routes[berth.ways_in[at - trains_in(visit)]], closures)
-  } by {
-    route_is_the_way(
-      station,
-      closures,
-      berth.ways_in[at - trains_in(visit)],
-      visit.service.trains[at].from_line,
-      berth.platform,
-    )
-  }
 }
 
 // No platform is taken for good, so a train could only be left outside behind another that is, and
@@ -92,36 +65,8 @@ pub proof fn all_get_through(
 
   claim every assignment in assignments { assignment.exit is not none }
 
-  prove every at, assignment in assignments {
-    assignment.platform is none or assignment.exit is not none
-  } by {
-    leaves_once_in(station, visits, assignments, closures, now, at)
-  }
-
   prove every at in 0..visits.size { assignments[at].platform is not none } by {
     gets_in(station, visits, assignments, closures, now, at)
-  }
-}
-
-proof fn leaves_once_in(
-  station: Station,
-  visits: [Visit],
-  assignments: [Assignment],
-  closures: [Closure],
-  now: Int,
-  at: Int,
-) {
-  require is_untroubled(station, visits, closures),
-    hold_none_back(station, visits, assignments, closures)
-  require 0 <= at < visits.size, serves(station, visits[at], assignments[at], now)
-  claim assignments[at].platform is none or assignments[at].exit is not none
-
-  platform = assignments[at].platform else return
-  prove suits(station, visits[at], platform)
-  prove is_way_open(station, closures, visits[at].service.to_line, platform)
-  prove assignments[at].entries.size > 0 or visits[at].stand is not none
-  prove if assignments[at].entries.last() is not none {
-    next_in(visits[at], assignments[at]) <= visits[at].service.trains.size
   }
 }
 
@@ -149,10 +94,7 @@ proof fn gets_in(
 
   if assignments[at].platform is not none { return }
   visit = visits[at]
-  prove visit.stand is none and visit.service.trains.size == 1
   train = visit.service.trains[0]
-  prove visit.service.trains.sum(each => Int(each.metres)) == train.metres
-  prove has_a_platform(station, train.metres, train.from_line, visit.service.to_line)
   prove every platform in station.platforms {
     if train.metres <= platform.metres
         and has_route(station, train.from_line, platform.number)
@@ -162,7 +104,6 @@ proof fn gets_in(
     }
   }
 
-  prove could_enter(station, visit, assignments[at], assignments, closures)
   prove every i: Size, p: Size, line: Track {
     if waits_on(visits, i, p, line) and is_ahead(visits, i, p, at, 0) {
       entry_of(visits, assignments, i, p) is not none
