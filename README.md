@@ -56,41 +56,67 @@ for 3,000 services at a jammed station of 20 platforms.
 
 ## What's proved
 
-These hold for every piece of advice that's returned. They're stated in
-[src/rules.stet](src/rules.stet), and claimed of `Desk.advise` in [reassigner.stet](reassigner.stet).
+These hold for every call that returns, under any policy. They're claimed of `Desk` in
+[reassigner.stet](reassigner.stet), in the terms of [src/rules.stet](src/rules.stet) and
+[src/reports.stet](src/reports.stet).
+
+**The desk's record**
+
+- A station is accepted just if its platforms, routes and walks are complete and unambiguous, and no
+  route touches a second platform.
+- Each report is accepted just when it makes sense, stores what it was given, and alters nothing
+  else. That covers arrivals, departures, stopping times, formations, blocks and who's on duty. A
+  call that's refused changes nothing.
+- No two trains share an id, and nor do two attendants.
+- A reported movement keeps its tracks until the station's margin after it ends.
+
+**Trains**
 
 - A train is only sent to a platform that has routes in and out for it, and is long enough for it
   and all that couples to it.
 - Two services never occupy a platform at once. Only trains that were added as one service share one.
+- No movement starts in the past, or over a track that's still blocked or in use. Planned movements
+  that share a track are at least the margin apart, including those of trains that couple.
+- No train passes one that's ahead of it on its line.
+- No service leaves before its timetabled or revised time, or before all of its trains are in and
+  have stood for the dwell.
+- A plan only ends when no service could leave, and no train at the head of its line could join its
+  partners or take a free platform that it can get through. So every service has a departure if each
+  block has an end, no coupling is still to be made, and no train was let into a platform that doesn't
+  suit it. This says nothing of how soon.
+
+**Passengers**
+
 - No departure is scheduled before passengers can finish the step-free walk of every change that
   has been announced, and of one that's still to be. No report but `cancel` or a departure makes
   the desk forget an announcement.
-- No movement starts over a track that's still blocked, and planned movements of different services
-  that share a track are at least the station's margin apart.
-- No service leaves before its timetabled or revised time, or before all of its trains are in and
-  have stood for the dwell.
-- A platform change is only announced once the plan has kept to it for the settling time, or the
-  train has been signalled in. In that case it always is.
+- A platform change is announced just when the train has been signalled in, or the plan has kept to
+  it for the settling time and passengers need to set off.
+- A platform, a delay or a suspension is only announced if the same advice shows it. That's proved
+  of an announcement's `news`, and not of its words.
+
+**Attendants**
+
+- Each job that the plan calls for has one attendant or else is listed as unstaffed, and no other job
+  has either. Advice takes nobody off a job that's still there.
 - An attendant is only sent to a job if, by the step-free route, they arrive before the same advice
-  has it end. A job is only listed as unstaffed if no attendant who's left free could do that.
-- A call that's refused changes nothing.
+  has it end, and nobody who's left free would be sooner. A job is only listed as unstaffed if nobody
+  who's left free would be in time.
 
 ## What's only tested
 
-A plan that moved no train would keep those rules, so these matter too:
+- That no movement waits longer than it has to, and that the plan is a good one. The search isn't
+  exhaustive. For three trains it finds the best plan at least 9 times in 10, and is within 1% of the
+  best on the whole. Services that are hours away don't change it.
+- That couplings get through. On crowded random days where some plan would get them all out, the
+  advice jams less than 1 time in 100 under the default policy, and more often with a short lookahead.
+  A jam shows as services with no exit, and calling off couplings clears it.
+- That a train whose way out is blocked is still brought in.
+- That the more important jobs are staffed first.
+- When a delay is announced, all wording, which reason a refusal gives, and the C++ wrapper.
+- That every call returns, and that the library never panics. Indexes, arithmetic and the UTF-8 of
+  names are checked at run time, and a failed check ends the process.
 
-- That trains get through, and that the plan is a good one. The search isn't exhaustive. For three
-  trains it finds the best plan at least 9 times in 10, and is within 1% of the best on the whole.
-- That no train passes another on its line, and that a settled change is announced in good time.
-- That a report alters nothing else in the desk's record of the trains, that arrival and stopping
-  times are stored rightly, that a movement under way keeps its tracks, and that trains which couple
-  come in a margin apart. The proofs take that record as given.
-- Which jobs there are for attendants, and that each is either staffed or listed as unstaffed. Also
-  their order, that the soonest attendant is chosen, and that they're busy just until the job is gone.
-  The proofs take the desk's record of who's on duty as given, and that no two trains share an id.
-- Delay announcements, all wording, the checks on a station and the C++ wrapper.
-- That the library never panics. Indexes, arithmetic and the UTF-8 of names are checked at run time,
-  and a failed check ends the process.
-
-The tests play random days at random stations against a separate record of the rules, and a whole
-disrupted day from C++. [NOTES.md](NOTES.md) has the decisions that the spec left open.
+The tests play random days at random stations, under the default policy and random ones, against a
+separate record of the rules. They also play a whole disrupted day from C++. [NOTES.md](NOTES.md) has
+the decisions that the spec left open.
