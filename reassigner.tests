@@ -1,4 +1,5 @@
 import ./src/fixtures { branch_in, junction, main_in, main_out, service, train }
+import ./src/visit { Train }
 
 fn desk_with(services: [Service]) -> Desk {
   var desk = Desk.new(junction(), default_policy())
@@ -50,6 +51,20 @@ test "revisions move the plan, but never ahead of the timetable" {
 test "an overdue train is taken to be waiting at the signal" {
   var desk = desk_with([service([train(1, main_in, 100)], 1, 300)])
   expect desk.advise(150).assignments[0].entries[0].starts == 150
+}
+
+test "a train stops giving way to one that turns out to be hours late" {
+  var desk = desk_with([
+    service([Train { ..train(1, branch_in, 280, 200), riders: 10, boarders: 900 }], 1, 100),
+    service([Train { ..train(2, main_in, 230, 200), riders: 10, boarders: 10 }], 2, 0),
+    service([Train { ..train(3, branch_in, 100), riders: 900, boarders: 10 }], 2, 300),
+    service([Train { ..train(4, branch_in, 180, 200), riders: 900, boarders: 900 }], 1, 200),
+  ])
+
+  before = desk.advise(0).assignments
+  expect before[0].entries[0].starts < before[1].entries[0].starts
+  desk.revise_arrival(1, 9000)
+  expect desk.advise(5).assignments[1].entries[0].starts == 300
 }
 
 test "a block can be shortened and lifted" {
