@@ -102,6 +102,37 @@ test "a distant service doesn't change which of two held trains goes first" {
   expect plan([distant] + near, blocked)[1..] == plan(near, blocked)
 }
 
+fn random_service(edit rng: random.Rng, id: TrainId, arrival: Int) -> Service {
+  line = if rng.below(2) == 0 { main_in } else { branch_in }
+  plain = train(id, line, u32(arrival), u16(100 + rng.below(60)))
+  crowded = Train { ..plain, riders: u16(rng.below(500)), boarders: u16(rng.below(500)) }
+  service([crowded], u16(2 + rng.below(2)), u32(arrival - 100 + rng.below(500)))
+}
+
+// Reports can change anything between two searches, so the last one may have left any tactics.
+test "whatever tactics are left over, near services get the plan that the search judged" {
+  set_time_limit(120s)
+  var rng = random.new(1)
+  station = junction()
+  for _ in 0..2000 {
+    var visits = List<Visit>(), previous = Progress {}
+    for id in 0..7 {
+      arrival = (if id < 5 { 100 } else { 20_000 }) + rng.below(300)
+      visits.push(Visit.new(random_service(edit rng, u32(id), arrival)))
+      if rng.below(3) > 0 { continue }
+      previous.tactics[u32(id)] = Tactic {
+        platform: u16(1 + rng.below(3)),
+        gives_way_to: u32(rng.below(8)),
+      }
+    }
+
+    tactics = continue_search(station, Policy {}, visits, [], 0, previous).tactics
+    judged = try_out(Traffic.new(station, Policy {}, visits[..5], [], 0), tactics).assignments
+    advised = Traffic.new(station, Policy {}, visits, [], 0).dispatch(tactics).assignments
+    expect advised[..5] == judged
+  }
+}
+
 test "a search that runs out of effort is carried on by the next" {
   var visits = List<Visit>()
   for id in 0..150 {
@@ -141,12 +172,7 @@ test "the search nearly always finds the best plan for three trains" {
     var visits = List<Visit>(), arrival = 300
     for id in 0..3 {
       arrival += 1 + rng.below(150)
-      line = if rng.below(2) == 0 { main_in } else { branch_in }
-      plain = train(u32(id), line, u32(arrival), u16(100 + rng.below(60)))
-      crowded = Train { ..plain, riders: u16(rng.below(500)), boarders: u16(rng.below(500)) }
-      visits.push(
-        Visit.new(service([crowded], u16(2 + rng.below(2)), u32(arrival - 100 + rng.below(500))))
-      )
+      visits.push(Visit.new(random_service(edit rng, u32(id), arrival)))
     }
 
     traffic = Traffic.new(station, Policy {}, visits, [], 0)
