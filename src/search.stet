@@ -39,10 +39,7 @@ pub fn continue_search(
 ) -> Progress {
   near = visits_in_view(visits, now + policy.lookahead_seconds)
   traffic = Traffic.new(station, policy, near, closures, now)
-  var kept = copy previous.tactics
-  kept.retain((id, _) => near.any(visit => visit.id() == id and visit.stand is none))
-
-  var best = try_out(traffic, kept)
+  var best = try_out(traffic, tactics_in_view(previous.tactics, near))
   plain = try_out(traffic, Map())
   if plain.score <= best.score { best = plain }
 
@@ -80,6 +77,19 @@ fn visits_in_view(visits: [Visit], horizon: Int) -> List<Visit> {
   }
 
   visits.filter(visit => visit.arrives_by(stretched))
+}
+
+// Giving way to a service that has gone out of view would cost nothing in a trial, but in the full
+// plan it would mean waiting for that service.
+fn tactics_in_view(tactics: Tactics, near: [Visit]) -> Tactics {
+  outside = Set.of(near.filter_map(visit => if visit.stand is none { visit.id() } else { none }))
+  var kept = copy tactics
+  kept.retain((id, _) => outside.has(id))
+  for _, edit tactic in kept {
+    if tactic.gives_way_to is some(rival) and not outside.has(rival) { tactic.gives_way_to = none }
+  }
+
+  kept
 }
 
 // Tries other tactics for one service, and returns how many trials that took.
