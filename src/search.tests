@@ -75,6 +75,26 @@ test "a train that can't leave gives way to one that can" {
   expect b.exit?.starts == 400 and a.platform == 2 and a.exit is none
 }
 
+test "a train that can't leave gives way even if it has to change platform too" {
+  // Train 1 is too long for its own platform, and platform 2 is the only one for it or train 2.
+  through = Service { ..service([train(2, main_in, 200, 200)], 2, 400), to_line: branch_in }
+  behind = Service { ..service([train(3, branch_in, 150)], 3, 400), to_line: branch_in }
+  blocked = [Closure { track: main_out, until: none }]
+  [a, b, c] = plan([service([train(1, branch_in, 100, 200)], 3, 300), through, behind], blocked)
+    else panic("three")
+
+  expect a.platform == 2 and b.exit is not none and c.exit is not none
+}
+
+test "a train that can't leave is brought in once others have finished with the platform" {
+  through = Service { ..service([train(2, main_in, 200, 200)], 2, 400), to_line: branch_in }
+  blocked = [Closure { track: main_out, until: none }]
+  [a, b] =
+    plan([service([train(1, branch_in, 100, 200)], 3, 300), through], blocked) else panic("two")
+
+  expect b.exit?.starts == 400 and a.entries.map(entry => entry.starts) == [430]
+}
+
 test "a train that gives way isn't held until after a distant service" {
   // Giving way to train 2, which is behind it, would keep train 1 out until nothing else can move.
   near = [
