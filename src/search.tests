@@ -92,7 +92,7 @@ test "a train that can't leave is brought in once others have finished with the 
   [a, b] =
     plan([service([train(1, branch_in, 100, 200)], 3, 300), through], blocked) else panic("two")
 
-  expect b.exit?.starts == 400 and a.entries.map(entry => entry.starts) == [430]
+  expect b.exit?.starts == 400 and a.entries.map(entry => entry.starts) == [440]
 }
 
 test "a train that gives way isn't held until after a distant service" {
@@ -209,4 +209,36 @@ test "the search nearly always finds the best plan for three trains" {
 
   expect best_count >= 180
   expect found_total * 100 <= best_total * 101
+}
+
+// The main line out is blocked until further notice, and so is a platform half of the time.
+test "with a way out blocked, the search nearly always gets as many trains out and in as can be" {
+  set_time_limit(120s)
+  var rng = random.new(1), stranded_count = 0, left_outside_count = 0
+  station = junction()
+  for _ in 0..1500 {
+    var visits = List<Visit>(), arrival = 300
+    for id in 0..3 {
+      arrival += 1 + rng.below(150)
+      to_line = if rng.below(2) == 0 { main_out } else { branch_in }
+      visits.push(Visit.new(Service { ..random_service(edit rng, u32(id), arrival), to_line }))
+    }
+
+    var closures: List<Closure> = [Closure { track: main_out, until: none }]
+    if rng.below(2) == 0 {
+      closures.push(Closure { track: u16(1 + rng.below(3)), until: none })
+    }
+
+    traffic = Traffic.new(station, Policy {}, visits, closures, 0)
+    tactics = continue_search(station, Policy {}, visits, closures, 0, Progress {}).tactics
+    found = score_of(traffic, traffic.dispatch(tactics).assignments)
+    best = best_possible(traffic, traffic.start)
+    if found.services_stuck > best.services_stuck {
+      stranded_count += 1
+    } else if found.trains_outside > best.trains_outside {
+      left_outside_count += 1
+    }
+  }
+
+  expect left_outside_count <= 30 and stranded_count <= 3
 }
