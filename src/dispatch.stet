@@ -310,8 +310,7 @@ fn Traffic.choose_berth(self, schedule: Schedule, at: Size, tactics: Tactics) ->
   @berths[at].find_where(berth => berth.platform == tactic.platform) else @best_berth(schedule, at)
 }
 
-// If the service can't get through any platform, it may still let its riders off at the one where
-// it's expected.
+// If the service can't get through any platform, it may still let its riders off.
 fn Traffic.best_berth(self, schedule: Schedule, at: Size) -> Size? {
   spec is_settled = @sees_all(schedule) and @none_could_leave(schedule)
 
@@ -338,7 +337,16 @@ fn Traffic.best_berth(self, schedule: Schedule, at: Size) -> Size? {
   }
 
   if best is some((index, _)) { return index }
-  @berths[at].find_where(berth => berth.platform == @visits[at].crowd.platform)
+  @berth_to_alight(schedule, at)
+}
+
+// Returns the platform where the service is expected, or the nearest if it can't come in there.
+// That one is waited for even if it's taken, or trains that can't leave would fill the station.
+fn Traffic.berth_to_alight(self, schedule: Schedule, at: Size) -> Size? {
+  @berths[at].find_min_by(berth => {
+    is_shut = schedule.clear_at(@station.routes[berth.ways_in[0]]) is none
+    (is_shut, @policy.change_cost(@visits[at], berth))
+  })
 }
 
 spec fn Traffic.is_free(self, schedule: Schedule, visit: Visit, berth: Berth) -> Bool {
