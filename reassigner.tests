@@ -263,6 +263,17 @@ test "a service with no way out is announced as suspended, once it's near" {
   expect desk.said_at(1600).is_empty()
 }
 
+test "a train that's suddenly free to go doesn't leave without a word" {
+  var desk = desk_with([service([train(1, main_in, 0)], 1, 100)])
+  desk.report_entry(1, 1, 0)
+  desk.block(main_out, each(none, some(Time(2000))))
+  expect desk.said_at(0).is_empty() and desk.said_at(90).size == 1
+  desk.unblock(main_out)
+  advice = desk.advise(600)
+  expect advice.assignments[0].exit?.starts == 600
+  expect advice.announcements.map(each => each.news) == [:delay(8)]
+}
+
 test "the nearest attendants guide a moved crowd and help it board, once it has been told" {
   var desk = desk_with([service([train(1, branch_in, 400)], 2, 500)])
   desk.place_attendant(7, 3)
