@@ -437,6 +437,17 @@ export fn Desk.advise(edit self, now: Time) -> Advice fails Refusal {
     every assignment in result.assignments { assignment.exit is not none }
   }
 
+  // Rule 11.
+  claim if succeeds {
+    rules.match_delays(result.announcements, old @visits, @visits)
+  }
+
+  claim if succeeds {
+    every at, visit in @visits {
+      rules.leaves_with_notice(@policy, visit, result.assignments[at], now)
+    }
+  }
+
   if now < @now { fail :clock_went_back }
   @now = now
   @in_use.retain(closure => closure.until is some(until) and until > now)

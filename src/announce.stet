@@ -41,6 +41,11 @@ pub fn announce(
     rules.waits_to_settle(station, policy, (old visits)[at], visit, assignments[at], now)
   }
 
+  claim rules.match_delays(result, old visits, visits)
+  claim every at, visit in visits {
+    rules.leaves_with_notice(policy, visit, assignments[at], now)
+  }
+
   var announcements = List<Announcement>()
   for at, assignment in assignments {
     if settle_platform(edit visits[at], assignment, station, policy, now) is some(change) {
@@ -98,6 +103,11 @@ fn settle_delay(
 ) -> News? {
   claim if result is some(news) {
     news is not :platform_change(_) and rules.is_true_of(news, departure, assignment)
+  }
+
+  claim match result {
+    some(news) => news == rules.news_of(delay.announced)
+    none => delay.announced == old delay.announced
   }
 
   minutes = assignment.exit.map(exit => (exit.starts - departure) / 60)

@@ -325,6 +325,36 @@ pub spec fn is_true_of(news: News, departure: Int, assignment: Assignment) -> Bo
   }
 }
 
+// Rule 11. By the time that a service is about to leave, its passengers haven't last been told that
+// it's suspended, or that it will leave two minutes or more after it does.
+pub spec fn leaves_with_notice(
+  policy: Policy,
+  visit: Visit,
+  assignment: Assignment,
+  now: Int,
+) -> Bool {
+  if assignment.exit is some(exit) and exit.starts <= now + policy.settle_seconds {
+    visit.delay.announced is some(minutes)
+      and minutes - (exit.starts - visit.service.departure) / 60 < 2
+  }
+}
+
+// The desk only takes passengers to know of a delay or a suspension if they were told of it.
+pub spec fn match_delays(announcements: [Announcement], before: [Visit], after: [Visit]) -> Bool {
+  before.size == after.size and every at, visit in after {
+    if visit.delay.announced != before[at].delay.announced {
+      any announcement in announcements {
+        visit.service.trains.first()?.id == announcement.train
+          and announcement.news == news_of(visit.delay.announced)
+      }
+    }
+  }
+}
+
+pub spec fn news_of(minutes: Int?) -> News {
+  if minutes is some(late) { :delay(late) } else { :suspended }
+}
+
 // Each train that's left has the same crowd, with all that it has been told, and the same change
 // waiting to settle.
 pub spec fn keep_crowds(before: [Visit], after: [Visit]) -> Bool {
