@@ -121,7 +121,12 @@ fn settle_delay(
 
   is_settled = now >= delay.planned_since + policy.settle_seconds
   is_near = departure <= now + policy.lookahead_seconds
-  if not (differs(minutes, delay.announced) and is_settled and is_near) { return none }
+
+  // News of a sooner departure can't wait to settle if the train would be gone by then.
+  is_leaving = assignment.exit is some(exit) and exit.starts <= now + policy.settle_seconds
+  is_urgent = is_leaving and is_sooner(minutes, delay.announced)
+  is_due = is_urgent or (is_settled and is_near)
+  if not (differs(minutes, delay.announced) and is_due) { return none }
   delay.announced = minutes
   delay.planned = minutes
   if minutes is some(late) { :delay(late) } else { :suspended }
@@ -133,4 +138,8 @@ fn differs(a: Int?, b: Int?) -> Bool {
   } else {
     a != b
   }
+}
+
+fn is_sooner(minutes: Int?, than: Int?) -> Bool {
+  minutes is some(late) and if than is some(other) { late < other } else { true }
 }

@@ -278,7 +278,8 @@ fn Watcher.listen(edit self, at: Int, assignment: Assignment, advice: Advice) {
 }
 
 // A delay may be announced if it has been notable, and has stayed within a minute of where it
-// began, for the settling time. It has to be if it hasn't moved at all in that time.
+// began, for the settling time. It has to be if it hasn't moved at all in that time, or if the
+// train is about to leave sooner than was last said.
 fn Watcher.listen_for_delay(edit self, at: Int, assignment: Assignment, advice: Advice) {
   edit watched = @services[at]
   minutes = assignment.exit.map(exit => (exit.starts - watched.service.departure) / 60)
@@ -291,6 +292,13 @@ fn Watcher.listen_for_delay(edit self, at: Int, assignment: Assignment, advice: 
       if since.any(each => are_close(each.minutes, watched.told_minutes)) { continue }
       if since.all(each => are_close(each.minutes, first.minutes)) { may_be_told = true }
       if since.all(each => each.minutes == first.minutes) { has_to_be_told = true }
+    }
+  }
+
+  if assignment.exit is some(exit) and exit.starts <= @now + @policy.settle_seconds {
+    expected_at = watched.told_minutes.map(late => watched.service.departure + late * 60)
+    if exit.starts + 60 < (expected_at else Int.max_value()) {
+      (may_be_told, has_to_be_told) = (true, true)
     }
   }
 
