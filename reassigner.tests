@@ -255,6 +255,13 @@ test "a delay that creeps up to two minutes has to settle like any other" {
   expect desk.said_at(180) == ["Train 1 will leave about 2 minutes late."]
 }
 
+test "an overdue train's delay is announced, although it grows with the clock" {
+  var desk = Desk.new(junction(), Policy { settle_seconds: 120 })
+  desk.add(service([train(1, main_in, 0)], 1, 90))
+  for now in 0..240 by 5 { expect desk.said_at(Time(now)).is_empty() }
+  expect desk.said_at(240) == ["Train 1 will leave about 4 minutes late."]
+}
+
 test "a service with no way out is announced as suspended, once it's near" {
   var desk = desk_with([service([train(1, main_in, 3000), train(2, main_in, 3100)], 1, 3300)])
   desk.block(main_out, none)
