@@ -543,6 +543,25 @@ test "the rules hold through such a day under any policy" (seed: u32) {
   play_disrupted_day(seed, random_policy(seed))
 }
 
+// Nothing is reported, so every train becomes overdue. What its passengers last heard may be out of
+// date by the time that a plan takes to settle, twice over, but it can't fall further behind.
+test "passengers keep hearing of their delay while the signaller does nothing" (seed: u32) {
+  set_time_limit(120s)
+  policy = Policy { settle_seconds: u16(seed % 600) }
+  var watcher = watcher_for(seed, policy)
+  for _ in 0..3 { watcher.add_service(may_couple: false) }
+  for now in 0..7200 by 30 {
+    watcher.now = now
+    advice = watcher.desk.advise(u32(now))
+    for at, assignment in advice.assignments {
+      watcher.listen_for_delay(at, assignment, advice)
+      watched = watcher.services[at]
+      expect watched.told_minutes is some(late)
+        and now <= watched.service.departure + late * 60 + 2 * policy.settle_seconds + 300
+    }
+  }
+}
+
 fn expect_all_get_through(seed: u32) {
   var watcher = watcher_for(seed, default_policy())
   for _ in 0..7 { watcher.add_service(may_couple: false) }
