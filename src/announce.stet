@@ -114,7 +114,7 @@ fn settle_delay(
 
   // Time in which the delay was too small to announce doesn't count toward its settling.
   is_still_notable = differs(delay.planned, delay.announced) and differs(minutes, delay.announced)
-  if differs(minutes, delay.planned) or not is_still_notable {
+  if not (has_held(delay, minutes, now) and is_still_notable) {
     delay.planned = minutes
     delay.planned_since = now
   }
@@ -130,6 +130,16 @@ fn settle_delay(
   delay.announced = minutes
   delay.planned = minutes
   if minutes is some(late) { :delay(late) } else { :suspended }
+}
+
+// An overdue train's delay grows with the clock, and would never settle if that counted as a
+// change.
+fn has_held(delay: Delay, minutes: Int?, now: Int) -> Bool {
+  if minutes is some(late) and delay.planned is some(planned) {
+    -notable_minutes < late - planned < notable_minutes + (now - delay.planned_since) / 60
+  } else {
+    minutes == delay.planned
+  }
 }
 
 fn differs(a: Int?, b: Int?) -> Bool {

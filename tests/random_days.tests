@@ -277,9 +277,9 @@ fn Watcher.listen(edit self, at: Int, assignment: Assignment, advice: Advice) {
   expect watched.told == planned or not is_due
 }
 
-// A delay may be announced if it has been notable, and has stayed within a minute of where it
-// began, for the settling time. It has to be if it hasn't moved at all in that time, or if the
-// train is about to leave sooner than was last said.
+// A delay may be announced if it has been notable for the settling time, and has stayed within a
+// minute of where it began, apart from growing with the clock. It has to be if it hasn't moved at
+// all in that time, or if the train is about to leave sooner than was last said.
 fn Watcher.listen_for_delay(edit self, at: Int, assignment: Assignment, advice: Advice) {
   edit watched = @services[at]
   minutes = assignment.exit.map(exit => (exit.starts - watched.service.departure) / 60)
@@ -290,7 +290,7 @@ fn Watcher.listen_for_delay(edit self, at: Int, assignment: Assignment, advice: 
       if first.made_at + @policy.settle_seconds > @now { break }
       since = watched.forecasts[index..]
       if since.any(each => are_close(each.minutes, watched.told_minutes)) { continue }
-      if since.all(each => are_close(each.minutes, first.minutes)) { may_be_told = true }
+      if since.all(each => has_held(first, each)) { may_be_told = true }
       if since.all(each => each.minutes == first.minutes) { has_to_be_told = true }
     }
   }
@@ -312,6 +312,12 @@ fn Watcher.listen_for_delay(edit self, at: Int, assignment: Assignment, advice: 
     expect heard[0].news == if minutes is some(late) { :delay(late) } else { :suspended }
     watched.told_minutes = minutes
     watched.forecasts.clear()
+  }
+}
+
+fn has_held(first: Forecast, later: Forecast) -> Bool {
+  any grown in 0..=(later.made_at - first.made_at) / 60 {
+    are_close(later.minutes, first.minutes.map(minutes => minutes + grown))
   }
 }
 
