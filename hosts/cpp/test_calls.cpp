@@ -50,6 +50,24 @@ void a_desk_outlives_its_refusals() {
   EXPECT(advice.assignments().size == 1 && advice.assignments().data[0].exit.value.starts == 300);
 }
 
+void a_name_that_is_not_utf8_is_refused() {
+  Desk desk(halt());
+  // Shift JIS, a character that's cut short, a surrogate and an overlong form.
+  for (const char *name : {"\x82\xcd\x82\xe2\x82\xc4", "\xe3\x81", "\xed\xa0\x80", "\xc0\xaf"}) {
+    for (auto field : {&Train::japanese_name, &Train::english_name}) {
+      Service service{{train(1, 100), train(2, 200)}, 1, out, 300, 60};
+      service.trains[1].*field = name;
+      try {
+        desk.add(service);
+        EXPECT(false);
+      } catch (const Refused &) {
+      }
+    }
+  }
+  Advice advice = desk.advise(0);
+  EXPECT(advice.assignments().size == 0);
+}
+
 void a_blocked_platform_moves_the_train_and_its_crowd() {
   Desk desk(halt());
   desk.add({{train(1, 100)}, 1, out, 200, 60});
@@ -104,6 +122,7 @@ void the_largest_numbers_do_not_overflow() {
 int main() {
   a_bad_station_says_what_is_wrong();
   a_desk_outlives_its_refusals();
+  a_name_that_is_not_utf8_is_refused();
   a_blocked_platform_moves_the_train_and_its_crowd();
   a_late_partner_can_be_left_behind();
   the_largest_numbers_do_not_overflow();
