@@ -38,7 +38,7 @@ tracks, and two routes cross if they share one. Times are seconds on your own cl
 Each piece of advice has a fresh assignment for every service: its platform, when to signal each
 train in, and when it leaves. It also has the announcements and staff moves that are due, each of
 which is given only once, and lists as unstaffed the jobs that no free attendant can reach before
-they end. A report that makes no sense throws `Refused`.
+they end. A report that makes no sense throws `Refused`, as does a name that isn't UTF-8.
 
 The plan aims to lose passengers the least time. It adds up the riders' wait outside, everyone's
 lateness at departure, and what a change costs the waiting crowd. A `Policy` tunes it:
@@ -114,8 +114,8 @@ These hold for every call that returns, under any policy. They're claimed of `De
 - That a train whose way out is blocked is still brought in.
 - That the more important jobs are staffed first.
 - When a delay is announced, all wording, which reason a refusal gives, and the C++ wrapper.
-- That every call returns, and that the library never panics. Indexes, arithmetic and the UTF-8 of
-  names are checked at run time, and a failed check ends the process.
+- That every call returns, and that the library never panics. Indexes and arithmetic are checked
+  at run time, and a failed check ends the process.
 
 The tests play random days at random stations, under the default policy and random ones, against a
 separate record of the rules. They also play a whole disrupted day from C++. [NOTES.md](NOTES.md) has

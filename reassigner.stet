@@ -79,6 +79,7 @@ pub type Refusal =
   | partner_elsewhere
   | still_outside
   | no_partner
+  | name_not_utf8
 
 pub data Advice {
   // One for each service that hasn't left, in the order that they were added.
@@ -91,6 +92,12 @@ pub data Advice {
 }
 
 export fn default_policy() -> Policy { Policy {} }
+
+// Passing a name that isn't UTF-8 to `Desk.add` ends the process, so check it with this first.
+// reassigner.hpp does.
+export fn check_name(name: [u8]) fails Refusal {
+  if name.utf8() is none { fail :name_not_utf8 }
+}
 
 export fn Desk.new(station: Station, policy: Policy) -> Desk fails BadStation {
   claim succeeds == rules.is_well_laid_out(station)

@@ -42,7 +42,7 @@ struct Station {
 
 struct Train {
   TrainId id;
-  // The names have to be UTF-8, or the library ends the process.
+  // The names have to be UTF-8, or the service is refused.
   std::string japanese_name;
   std::string english_name;
   std::uint16_t metres;
@@ -165,7 +165,10 @@ class Desk {
   // A capacity of 0 tells the library that the memory is ours, so it only reads it.
   template <class List, class Item>
   static List lend(const std::vector<Item> &items) { return {const_cast<Item *>(items.data()), items.size(), 0}; }
-  static reassigner_Text lend(const std::string &text) { return {text.data(), text.size(), 0}; }
+  static reassigner_Text lend(const std::string &name) {
+    check(reassigner_check_name({reinterpret_cast<const std::uint8_t *>(name.data()), name.size()}));
+    return {name.data(), name.size(), 0};
+  }
 
   static void check(reassigner_NothingOrRefusal answer) {
     if (answer.kind == reassigner_NothingOrRefusal_failed) throw Refused(answer.failed);

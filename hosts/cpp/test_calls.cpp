@@ -57,11 +57,7 @@ void a_name_that_is_not_utf8_is_refused() {
     for (auto field : {&Train::japanese_name, &Train::english_name}) {
       Service service{{train(1, 100), train(2, 200)}, 1, out, 300, 60};
       service.trains[1].*field = name;
-      try {
-        desk.add(service);
-        EXPECT(false);
-      } catch (const Refused &) {
-      }
+      EXPECT(is_refused(reassigner_Refusal_name_not_utf8, [&] { desk.add(service); }));
     }
   }
   Advice advice = desk.advise(0);
