@@ -107,3 +107,15 @@ test "an attendant keeps a job that's brought forward while they walk to it" {
   desk.place_attendant(2, 2)
   expect desk.staff_at(340) == ([], [])
 }
+
+test "an attendant stays with a coupling whose first train changes" {
+  var desk = desk_with_attendants([1])
+  desk.add(service([train(4, main_in, 500, 60), train(5, main_in, 560, 60)], 2, 900))
+  trains = [train(1, main_in, 280, 60), train(2, main_in, 290, 60), train(3, main_in, 300, 60)]
+  desk.add(service(trains, 1, 900))
+  waiting = Job { duty: :couple, train: 4, platform: 2 }
+  expect desk.staff_at(50) == ([sent(couple, from: 1, arrives: 50)], [])
+  expect desk.staff_at(270) == ([], [waiting])
+  if each(true, false) { desk.report_entry(2, 1, 275) } else { desk.uncouple(1) }
+  expect desk.staff_at(275) == ([], [waiting])
+}
