@@ -10,7 +10,7 @@ import ./src/reports
 import ./src/rules
 import ./src/schedule { Assignment, Closure }
 import ./src/search { Progress, continue_search }
-import ./src/staff { Attendant, AttendantId, Job, StaffMove }
+import ./src/staff { Attendant, AttendantId, Duty, Job, StaffMove }
 import ./src/station { BadStation, Station, Track }
 import ./src/visit { Service, Stand, Time, TrainId, Visit }
 
@@ -185,6 +185,12 @@ export fn Desk.report_entry(edit self, train: TrainId, platform: Track, time: Ti
     }
   }
 
+  claim every at, before in old @visits {
+    if succeeds and rules.carries(before, train) {
+      reports.keep_jobs(old @attendants, @attendants, before, @visits[at], Duty.all)
+    }
+  }
+
   (at, position) = @find(train) else fail :unknown_train
   visit = @visits[at]
   next = visit.entered_count()
@@ -256,6 +262,12 @@ export fn Desk.uncouple(edit self, train: TrainId) fails Refusal {
       @visits.size == count + 1
         and reports.differ_only_at(old @visits, @visits[..count], at)
         and reports.parts((old @visits)[at], @visits[at], @visits[count], position)
+    }
+  }
+
+  claim every at, before in old @visits {
+    if succeeds and rules.carries(before, train) {
+      reports.keep_jobs(old @attendants, @attendants, before, @visits[at], [:couple])
     }
   }
 

@@ -2,7 +2,7 @@
 
 import ./rules
 import ./schedule { Closure }
-import ./staff { Attendant }
+import ./staff { Attendant, Duty, Job }
 import ./station { Station, Track }
 import ./visit { Service, Stand, Time, Train, TrainId, Visit }
 
@@ -153,4 +153,27 @@ pub spec fn parts(before: Visit, rest: Visit, alone: Visit, position: Int) -> Bo
     and 0 <= position < trains.size
     and rest.service.trains == trains.without(position)
     and alone.service.trains == [trains[position]]
+}
+
+// A job is named after its service's first train, which a report can change. Whoever had one of
+// these duties for the service still has it. Nobody else is affected, unless their job is left over
+// from an earlier service of the new name.
+pub spec fn keep_jobs(
+  before: [Attendant],
+  after: [Attendant],
+  was: Visit,
+  visit: Visit,
+  duties: [Duty],
+) -> Bool {
+  first = visit.service.trains.first() else return false
+  after.size == before.size and every at, attendant in before {
+    kept = match attendant.job {
+      some(job) if duties.has(job.duty) and rules.is_for(job, was) =>
+        some(Job { ..job, train: first.id })
+      some(job) if duties.has(job.duty) and job.train == first.id => none
+      else => attendant.job
+    }
+
+    after[at] == Attendant { ..attendant, job: kept }
+  }
 }
