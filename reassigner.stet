@@ -59,9 +59,13 @@ pub type Desk {
     advise,
   ] { @visits == old @visits }
   claim every pub method except [report_entry, report_departure, advise] { @in_use == old @in_use }
-  claim every pub method except [place_attendant, dismiss_attendant, advise] {
-    @attendants == old @attendants
-  }
+  claim every pub method except [
+    report_entry,
+    uncouple,
+    place_attendant,
+    dismiss_attendant,
+    advise,
+  ] { @attendants == old @attendants }
   claim every pub method except [advise] { @now == old @now }
   claim every pub method { @station == old @station and @policy == old @policy }
 
@@ -187,7 +191,7 @@ export fn Desk.report_entry(edit self, train: TrainId, platform: Track, time: Ti
 
   claim every at, before in old @visits {
     if succeeds and rules.carries(before, train) {
-      reports.keep_jobs(old @attendants, @attendants, before, @visits[at], Duty.all)
+      reports.keep_jobs(old @attendants, @attendants, Duty.all, before.id(), @visits[at].id())
     }
   }
 
@@ -208,6 +212,10 @@ export fn Desk.report_entry(edit self, train: TrainId, platform: Track, time: Ti
   last_stops_at = max(stops_at, visit.stand?.last_stops_at else stops_at)
 
   // A train that's let in out of turn takes the next place in the formation.
+  if next == 0 {
+    staff.rename_jobs(edit @attendants, Duty.all, from: visit.id(), to: train)
+  }
+
   edit trains = @visits[at].service.trains
   entering = trains.remove(position)
   trains.insert(next, entering)
@@ -267,15 +275,17 @@ export fn Desk.uncouple(edit self, train: TrainId) fails Refusal {
 
   claim every at, before in old @visits {
     if succeeds and rules.carries(before, train) {
-      reports.keep_jobs(old @attendants, @attendants, before, @visits[at], [:couple])
+      reports.keep_jobs(old @attendants, @attendants, [:couple], before.id(), @visits[at].id())
     }
   }
 
   (at, position) = @find(train) else fail :unknown_train
   if position < @visits[at].entered_count() { fail :already_in }
   if @visits[at].service.trains.size == 1 { fail :no_partner }
+  former_id = @visits[at].id()
   var alone = Visit { ..@visits[at], stand: none }
   alone.service.trains = [@visits[at].service.trains.remove(position)]
+  staff.rename_jobs(edit @attendants, [:couple], from: former_id, to: @visits[at].id())
   @visits.push(alone)
 }
 

@@ -161,16 +161,14 @@ pub spec fn parts(before: Visit, rest: Visit, alone: Visit, position: Int) -> Bo
 pub spec fn keep_jobs(
   before: [Attendant],
   after: [Attendant],
-  was: Visit,
-  visit: Visit,
   duties: [Duty],
+  from: TrainId,
+  to: TrainId,
 ) -> Bool {
-  first = visit.service.trains.first() else return false
   after.size == before.size and every at, attendant in before {
     kept = match attendant.job {
-      some(job) if duties.has(job.duty) and rules.is_for(job, was) =>
-        some(Job { ..job, train: first.id })
-      some(job) if duties.has(job.duty) and job.train == first.id => none
+      some(job) if duties.has(job.duty) and job.train == from => some(Job { ..job, train: to })
+      some(job) if duties.has(job.duty) and job.train == to => none
       else => attendant.job
     }
 

@@ -188,6 +188,21 @@ pub fn deploy(
   (moves, unstaffed)
 }
 
+// Keeps attendants at these duties for a service whose first train has changed.
+pub fn rename_jobs(edit attendants: [Attendant], duties: [Duty], from: TrainId, to: TrainId) {
+  claim reports.keep_jobs(old attendants, attendants, duties, from, to)
+
+  for edit attendant in attendants {
+    job = attendant.job else continue
+    if not duties.has(job.duty) { continue }
+    if job.train == from {
+      attendant.job = Job { ..job, train: to }
+    } else if job.train == to {
+      attendant.job = none  // It's left over from a service that has gone.
+    }
+  }
+}
+
 fn Attendant.can_take(self, need: Need, station: Station, now: Int) -> Bool {
   if @job is not none { return false }
   ends = need.ends else return true

@@ -116,6 +116,12 @@ test "an attendant stays with a coupling whose first train changes" {
   waiting = Job { duty: :couple, train: 4, platform: 2 }
   expect desk.staff_at(50) == ([sent(couple, from: 1, arrives: 50)], [])
   expect desk.staff_at(270) == ([], [waiting])
-  if each(true, false) { desk.report_entry(2, 1, 275) } else { desk.uncouple(1) }
+  if each(true, false) {
+    desk.report_entry(2, 1, 275)
+  } else {
+    desk.uncouple(1)
+    desk.cancel(1)
+  }
+
   expect desk.staff_at(275) == ([], [waiting])
 }

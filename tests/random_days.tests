@@ -183,6 +183,7 @@ fn Watcher.uncouple(edit self, at: Int, position: Int) {
   train = watched.service.trains[position]
   @desk.uncouple(train.id)
   _ = @services[at].service.trains.remove(position)
+  @follow_renaming(watched.service.trains[0].id, at, [:couple])
   service = Service { ..watched.service, trains: [train] }
   @services.push(Watched { ..watched, service, entered: 0, stands_at: none, stops_at: 0 })
 }
@@ -197,11 +198,21 @@ fn Watcher.enter(edit self, at: Int, position: Int, platform: Track, time: Int) 
   ends = time + @station.routes[route].seconds
   @past.push(Movement { train: train.id, route, starts: time, ends })
   edit watched = @services[at]
+  former_id = watched.service.trains[0].id
   _ = watched.service.trains.remove(position)
   watched.service.trains.insert(watched.entered, train)
   watched.entered += 1
   watched.stands_at = platform
   watched.stops_at = max(watched.stops_at, ends)
+  @follow_renaming(former_id, at, Duty.all)
+}
+
+fn Watcher.follow_renaming(edit self, former_id: u32, at: Int, duties: [Duty]) {
+  for edit attendant in @attendants {
+    if attendant.job is some(job) and job.train == former_id and duties.has(job.duty) {
+      attendant.job = Job { ..job, train: @services[at].service.trains[0].id }
+    }
+  }
 }
 
 // Asks for advice, checks it, and follows it for a while.
