@@ -152,6 +152,14 @@ test "uncoupling frees a train from a very late partner" {
   expect desk.advise(100).assignments.map(each => each.exit?.starts) == [400, 2090]
 }
 
+test "an uncoupled train keeps its place among those that are due at the same time" {
+  trains = [train(1, main_in, 100, 60), train(2, main_in, 100, 60), train(3, main_in, 100, 60)]
+  var desk = desk_with([service(trains, 1, 400), service([train(4, main_in, 100)], 2, 400)])
+  desk.uncouple(each(1, 2, 3))
+  entries = desk.advise(0).assignments.flat_map(each => each.entries)
+  expect entries.sorted_by(entry => entry.starts).map(entry => entry.train) == [1, 2, 3, 4]
+}
+
 test "cancelling a standing service frees its platform" {
   var desk =
     desk_with([service([train(1, main_in, 0)], 1, 900), service([train(2, main_in, 100)], 1, 300)])
