@@ -416,20 +416,20 @@ fn Watched.due_at(self, position: Int) -> Int {
   ahead.map(each => Int(each.arrival)).max() else 0
 }
 
-// Rule 7.
+// Rule 7. Ids are given out in the order that trains are added, so they break ties.
 fn Watcher.check_queues(self, assignments: [Assignment]) {
-  var queue = List<(Track, Int, Int?)>()
+  var queue = List<(Track, (Int, u32), Int?)>()
   for at, watched in @services {
     for index, train in watched.service.trains[watched.entered..] {
-      arrival = watched.due_at(watched.entered + index)
-      queue.push((train.from_line, arrival, assignments[at].entries.get(index)?.starts))
+      place = (watched.due_at(watched.entered + index), train.id)
+      queue.push((train.from_line, place, assignments[at].entries.get(index)?.starts))
     }
   }
 
-  for (line, arrival, enters) in queue {
+  for (line, place, enters) in queue {
     time = enters else continue
-    for (other_line, other_arrival, other_enters) in queue {
-      if other_line == line and other_arrival < arrival {
+    for (other_line, other_place, other_enters) in queue {
+      if other_line == line and other_place < place {
         expect other_enters is some(earlier) and earlier <= time
       }
     }
