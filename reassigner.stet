@@ -19,6 +19,8 @@ pub type Desk {
   policy: Policy,
   // The services that have been added and haven't left, in the order that they were added.
   visits: List<Visit> = [],
+  // How many trains have ever been added.
+  train_count: Size = 0,
   attendants: List<Attendant> = [],
   blocks: List<Closure> = [],
   // The tracks of the movements that have been reported, until each is clear again.
@@ -31,6 +33,10 @@ pub type Desk {
   claim reports.share_no_id(@visits)
   claim every visit in @visits {
     reports.is_whole(visit) and rules.can_be_parted(@station, visit.service)
+  }
+  // So a train that's added goes behind every other that's due at the same time.
+  claim every visit in @visits {
+    visit.listing.trains_before + visit.listing.ids.size <= @train_count
   }
   claim reports.are_listed_once(@attendants) and rules.share_no_job(@attendants)
   claim every closure in @in_use { closure.until is not none }
@@ -122,7 +128,9 @@ export fn Desk.new(station: Station, policy: Policy) -> Desk fails BadStation {
 // Adds a service from the timetable. If its own platform doesn't suit it, it will be moved.
 export fn Desk.add(edit self, service: Service) fails Refusal {
   claim succeeds == reports.may_add(@station, old @visits, Visit.new(service))
-  claim if succeeds { @visits == old @visits + [Visit.new(service)] }
+  claim if succeeds {
+    @visits == old @visits + [Visit.new(service, old @train_count)]
+  }
 
   if service.trains.is_empty() { fail :no_trains }
   for at, train in service.trains {
@@ -136,9 +144,10 @@ export fn Desk.add(edit self, service: Service) fails Refusal {
   }
 
   if not @station.has_platform(service.platform) { fail :unknown_platform }
-  visit = Visit.new(service)
+  visit = Visit.new(service, @train_count)
   if visit.berths(@station).is_empty() { fail :no_platform_suits }
   @visits.push(visit)
+  @train_count += service.trains.size
 }
 
 // Says when a train is now expected at the home signal.

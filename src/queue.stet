@@ -8,7 +8,7 @@ import ./station { Track }
 import ./visit { Train, Visit }
 
 // A train, by its visit and its place in that service.
-pub data Waiting { visit: Size, position: Size, arrival: Int }
+pub data Waiting { visit: Size, position: Size, arrival: Int, rank: Int }
 
 // The trains on a line, nearest first. They can't pass each other.
 pub data Queue { line: Track, trains: List<Waiting> }
@@ -47,6 +47,7 @@ spec fn holds_line(visits: [Visit], line: Track, trains: [Waiting]) -> Bool {
 spec fn is_on(visits: [Visit], line: Track, train: Waiting) -> Bool {
   rules.waits_on(visits, train.visit, train.position, line)
     and train.arrival == rules.due_at(visits, train.visit, train.position)
+    and train.rank == rules.rank_of(visits, train.visit, train.position)
 }
 
 spec fn are_distinct(trains: [Waiting]) -> Bool {
@@ -94,7 +95,8 @@ pub fn queues_of(visits: [Visit]) -> List<Queue> {
 
       line = trains[position].from_line
       arrival = latest_arrival(trains[visit.entered_count()..=position], line)
-      lines.get_or_insert(line, []).push(Waiting { visit: at, position, arrival })
+      lines.get_or_insert(line, [])
+        .push(Waiting { visit: at, position, arrival, rank: visit.rank(position) })
     }
   }
 
@@ -131,7 +133,10 @@ fn in_order(visits: [Visit], line: Track, trains: [Waiting]) -> Queue {
   claim result.line == line
   claim if holds_line(visits, line, trains) { is_queue(visits, result) }
 
-  Queue { line, trains: trains.sorted_by(train => (train.arrival, train.visit, train.position)) }
+  Queue {
+    line,
+    trains: trains.sorted_by(train => (train.arrival, train.rank, train.visit, train.position)),
+  }
 }
 
 // A train can't be ahead of a partner that it has to follow in from the same line.

@@ -52,6 +52,7 @@ pub spec fn may_add(station: Station, visits: [Visit], visit: Visit) -> Bool {
 pub spec fn keep_trains(before: [Visit], after: [Visit]) -> Bool {
   after.size == before.size and every at, visit in after {
     visit.service == before[at].service
+      and visit.listing == before[at].listing
       and visit.revised_departure == before[at].revised_departure
       and visit.stand == before[at].stand
   }

@@ -413,7 +413,15 @@ pub spec fn waits_on(visits: [Visit], at: Int, position: Int, line: Track) -> Bo
 
 // Of two that are due together, the one that was added first is ahead.
 pub spec fn is_ahead(visits: [Visit], i: Int, p: Int, j: Int, q: Int) -> Bool {
-  (due_at(visits, i, p), i, p) < (due_at(visits, j, q), j, q)
+  (due_at(visits, i, p), rank_of(visits, i, p), i, p)
+    < (due_at(visits, j, q), rank_of(visits, j, q), j, q)
+}
+
+// How many trains were added before this one.
+pub spec fn rank_of(visits: [Visit], at: Int, position: Int) -> Int {
+  visit = visits.get(at) else return 0
+  train = visit.service.trains.get(position) else return 0
+  visit.listing.trains_before + (visit.listing.ids.find(train.id) else 0)
 }
 
 // A train's own arrival, or that of a later partner that it has to follow in from the same line.

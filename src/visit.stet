@@ -45,8 +45,13 @@ pub data Proposal { platform: Track, since: Int }
 // How late a service is expected to leave, in whole minutes. None means until further notice.
 pub data Delay { announced: Int? = 0, planned: Int? = 0, planned_since: Int = 0 }
 
+// How a service was added: after `trains_before` other trains, and with these of its own. A train
+// keeps this if it's uncoupled, and with it its place on its line.
+pub data Listing { trains_before: Size, ids: List<TrainId> }
+
 pub data Visit {
   service: Service,
+  listing: Listing,
   // The departure as the simulator last revised it.
   revised_departure: Time,
   stand: Stand?,
@@ -55,20 +60,29 @@ pub data Visit {
   delay: Delay = Delay {},
 }
 
-pub fn Visit.new(take service: Service) -> Visit {
+pub fn Visit.new(take service: Service, trains_before: Size = 0) -> Visit {
   claim result.service == old service and result.stand is none
   claim result.crowd.platform == result.service.platform and result.crowd.changes.is_empty()
   claim result.proposal.platform == result.service.platform
   claim result.revised_departure == result.service.departure and result.crowd.gathered_at == 0
   claim result.delay.announced == 0
+  claim result.listing.trains_before == trains_before
+  claim result.listing.ids == result.service.trains.map(train => train.id)
 
+  listing = Listing { trains_before, ids: service.trains.map(train => train.id) }
   crowd = Crowd.new(service.platform)
   proposal = Proposal { platform: service.platform, since: 0 }
-  Visit { revised_departure: service.departure, service, stand: none, crowd, proposal }
+  Visit { revised_departure: service.departure, service, listing, stand: none, crowd, proposal }
 }
 
 // A service goes by the id of its first train.
 pub fn Visit.id(self) -> TrainId { @service.trains[0].id }
+
+// Returns how many trains were added before the one at `position`.
+pub fn Visit.rank(self, position: Size) -> Int {
+  place = @listing.ids.find(@service.trains[position].id) else panic("each train was listed")
+  @listing.trains_before + place
+}
 
 pub fn Visit.entered_count(self) -> Size { @stand?.train_count else 0 }
 

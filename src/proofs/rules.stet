@@ -89,7 +89,7 @@ proof fn gets_in(
   }
 
   require 0 <= at < visits.size
-  decreases (due_at(visits, at, 0), at)
+  decreases (due_at(visits, at, 0), rank_of(visits, at, 0), at)
   claim assignments[at].platform is not none
 
   if assignments[at].platform is not none { return }
