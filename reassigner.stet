@@ -220,11 +220,12 @@ export fn Desk.report_entry(edit self, train: TrainId, platform: Track, time: Ti
   stops_at = Int(time) + @station.routes[route].seconds
   last_stops_at = max(stops_at, visit.stand?.last_stops_at else stops_at)
 
-  // A train that's let in out of turn takes the next place in the formation.
+  // The first train in gives the service its name.
   if next == 0 {
     staff.rename_jobs(edit @attendants, Duty.all, from: visit.id(), to: train)
   }
 
+  // A train that's let in out of turn takes the next place in the formation.
   edit trains = @visits[at].service.trains
   entering = trains.remove(position)
   trains.insert(next, entering)

@@ -339,16 +339,23 @@ pub spec fn leaves_with_notice(
   }
 }
 
-// The desk only takes passengers to know of a delay or a suspension if they were told of it.
+// The delays and suspensions that are announced are just those that the desk remembers.
 pub spec fn match_delays(announcements: [Announcement], before: [Visit], after: [Visit]) -> Bool {
-  before.size == after.size and every at, visit in after {
-    if visit.delay.announced != before[at].delay.announced {
-      any announcement in announcements {
-        visit.service.trains.first()?.id == announcement.train
-          and announcement.news == news_of(visit.delay.announced)
+  before.size == after.size
+    and (every announcement in announcements {
+      announcement.news is :platform_change(_)
+        or any visit in after { tells_delay(announcement, visit) }
+    })
+    and every at, visit in after {
+      if visit.delay.announced != before[at].delay.announced {
+        any announcement in announcements { tells_delay(announcement, visit) }
       }
     }
-  }
+}
+
+pub spec fn tells_delay(announcement: Announcement, visit: Visit) -> Bool {
+  visit.service.trains.first()?.id == announcement.train
+    and announcement.news == news_of(visit.delay.announced)
 }
 
 pub spec fn news_of(minutes: Int?) -> News {
