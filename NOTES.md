@@ -4,6 +4,13 @@
 - **What if the signaller puts a train where the library never would?** The spec says only what the library may assign. For now the report is believed, since the train is really there. The platform is kept from other trains, and if it's too short or has no way out, no further move is planned for that train.
 - **Where are the passengers when a platform changes twice?** Nobody knows, so the slowest case is assumed: they finish the first walk, and then begin the second.
 - **Does every platform have a step-free route?** The spec speaks of "the" route, so a station has to give one for each pair of platforms. A lift that's out of order can't be reported.
+- **Should a train wait for passengers who were told that it would be later?** For now it leaves as soon as it can, and staff are told to say so. One that was announced as 31 minutes late can leave in the second that the correction is made. The alternative is to hold it for the notice time.
+- **Is a train that's due before its own first partner really at the signal?** If both come from one line, it's taken to be behind that partner, so other trains are planned in ahead of it. If it's really there, they can't pass it. Once it's uncoupled, its own time counts again. The alternative is to let it in first, which changes the formation.
+- **Should a train that can't leave take a platform that's needed beyond the lookahead?** For now it does, in the hope that the block will lift. If it doesn't, the later service is stranded.
+- **Is it acceptable that couplings sometimes jam?** README.md says how often. A jam among services beyond the lookahead can also get a nearer one announced as suspended, until they come into view and it's solved. The alternative is an exhaustive search, with no bound on its time.
+- **Should a report's time be checked?** For now any is believed. An entry or a departure that's dated a day ahead by mistake closes its tracks for that day, and no call takes it back. The alternative is to refuse one that's too far past the last advice.
+- **Should a service that's cancelled and added again remember its announcements?** For now it doesn't, so it can leave from its timetabled platform while passengers are still at the one that they were sent to. Cancellations aren't announced either.
+- **When is a coupling done?** For now its attendant stays until the departure, even while another coupling is unstaffed, and may be sent to arrive just before it. The alternative is to end the job with the dwell.
 
 ## Rules that must always hold
 1. A train is only sent to a platform that it can reach and leave, and that's long enough for it and all that couples to it.
@@ -20,12 +27,12 @@
 
 ## Other rules
 - A block starts when it's reported, and one with an end time lifts itself. Future works can't be booked. A train can't leave a blocked platform.
-- Trains on a line come in by expected arrival, and on a tie in the order that they were added. One that has to follow a later partner in from the same line counts as arriving with it. A waiting train doesn't stop departures onto its line, so a single-track line is taken to have a loop at the home signal.
+- Trains on a line come in by expected arrival, and on a tie in the order that they were added, even once they're uncoupled. One that has to follow a later partner in from the same line counts as arriving with it. A waiting train doesn't stop departures onto its line, so a single-track line is taken to have a loop at the home signal.
 - If trains on two lines could come in at the same second, and nothing is gained either way, the lower-numbered line goes first.
 - A train that's overdue and hasn't been reported in is taken to be waiting at the signal.
 - Trains that couple come in in the order that they were listed. One that's let in out of turn takes the next place in the formation. Trains that divide aren't modelled.
 - The library never calls off a coupling. If waiting for a partner jams the station, the services get no exit until the caller uncouples them.
-- Getting every service out, and then every train in, comes before any saving of time. A train whose way out is blocked is still brought in if that strands nobody else.
+- Getting every service out, and then every train in, comes before any saving of time. A train whose way out is blocked is still brought in if that strands nobody else within the lookahead. The search can miss a way to do either, and README.md says how often.
 - A service whose timetabled platform is too short or out of reach is moved. One that no platform suits is refused.
 - An entry is refused if there's no such route, another service is standing there, or the train's partner is at another platform. So report a departure before the entry that follows it.
 - A service that's cancelled and added again is a new one, with its passengers at its timetabled platform.
@@ -33,6 +40,6 @@
 - Attendants are sent to couple trains, then to guide a moved crowd, then to help it board. Each job gets the free one who can be there soonest, if that's before it ends. The very second that it ends is too late. No train waits for an attendant.
 - Guiding ends when the slowest passenger reaches the new platform. Boarding and coupling end at the planned departure, and a coupling with none can't be reached too late.
 - A job that no free attendant can reach in time is listed as unstaffed, uses nobody up, and is considered afresh in each piece of advice.
-- Nobody is taken off a job, even if the plan changes while they walk. They're free once the job itself is gone, as boarding is when a service is suspended.
+- Nobody is taken off a job, even if the plan changes while they walk. They're free once the job itself is gone, as boarding is when a service is suspended. A job is named after its service's first train, and stays with its attendant if that changes. After an uncoupling, a guide or a helper stays with the train that was named.
 - The clock may not go back, so a run past midnight keeps counting.
 - Two movements over one track never start in the same second, even if the route and the margin take no time.

@@ -52,7 +52,9 @@ lateness at departure, and what a change costs the waiting crowd. A `Policy` tun
 | `lookahead_seconds` | 1800 | Later services are only planned first come, first served. |
 
 On the test machine, advice took 0.1 ms for a day's 378 services at the demo's junction, and 0.1 s
-for 3,000 services at a jammed station of 20 platforms.
+for 3,000 services at a jammed station of 20 platforms. There it takes several times as long while a
+coupling waits for a partner that's most of a day late. Keep track numbers low, since numbers near
+60,000 made advice at the junction 20 times slower.
 
 ## What's proved
 
@@ -66,7 +68,7 @@ These hold for every call that returns, under any policy. They're claimed of `De
   route touches a second platform.
 - Each report is accepted just when it makes sense, stores what it was given, and alters nothing
   else. That covers arrivals, departures, stopping times, formations, blocks and who's on duty. A
-  call that's refused changes nothing.
+  call that's refused changes nothing. The time in a report isn't checked.
 - No two trains share an id, and nor do two attendants.
 - A reported movement keeps its tracks until the station's margin after it ends.
 
@@ -77,7 +79,8 @@ These hold for every call that returns, under any policy. They're claimed of `De
 - Two services never occupy a platform at once. Only trains that were added as one service share one.
 - No movement starts in the past, or over a track that's still blocked or in use. Planned movements
   that share a track are at least the margin apart, including those of trains that couple.
-- No train passes one that's ahead of it on its line.
+- No train passes one that's ahead of it on its line. That goes by expected arrival, except that a
+  train counts as behind a partner that it has to follow in from the same line, however late that is.
 - No service leaves before its timetabled or revised time, or before all of its trains are in and
   have stood for the dwell.
 - A plan only ends when no service could leave, and no train at the head of its line could join its
@@ -94,6 +97,8 @@ These hold for every call that returns, under any policy. They're claimed of `De
   it for the settling time and passengers need to set off.
 - A platform, a delay or a suspension is only announced if the same advice shows it. That's proved
   of an announcement's `news`, and not of its words.
+- Once a departure is within the settling time, passengers haven't last heard that it's suspended, or
+  that it's two minutes or more later than it is. The train doesn't wait for them to come back.
 
 **Attendants**
 
@@ -107,13 +112,15 @@ These hold for every call that returns, under any policy. They're claimed of `De
 
 - That no movement waits longer than it has to, and that the plan is a good one. The search isn't
   exhaustive. For three trains it finds the best plan at least 9 times in 10, and is within 1% of the
-  best on the whole. Services that are hours away don't change it.
+  best on the whole. Services that are hours away don't change it, unless a coupling is
+  waiting that long for a partner.
 - That couplings get through. On crowded random days where some plan would get them all out, the
   advice jams less than 1 time in 100 under the default policy, and more often with a short lookahead.
   A jam shows as services with no exit, and calling off couplings clears it.
-- That a train whose way out is blocked is still brought in.
+- That a train whose way out is blocked is still brought in, and strands no other. For three trains,
+  the search needlessly leaves one outside at most 1 time in 50, and strands one at most 1 time in 500.
 - That the more important jobs are staffed first.
-- When a delay is announced, all wording, which reason a refusal gives, and the C++ wrapper.
+- When a delay is due to be announced, all wording, which reason a refusal gives, and the C++ wrapper.
 - That every call returns, and that the library never panics. Indexes and arithmetic are checked
   at run time, and a failed check ends the process.
 
