@@ -1,13 +1,6 @@
 # Notes
 
 ## Open questions
-- **What if the signaller puts a train where the library never would?** The spec says only what the library may assign. For now the report is believed, since the train is really there. The platform is kept from other trains, and if it's too short or has no way out, no further move is planned for that train.
-- **Where are the passengers when a platform changes twice?** Nobody knows, so the slowest case is assumed: they finish the first walk, and then begin the second.
-- **Does every platform have a step-free route?** The spec speaks of "the" route, so a station has to give one for each pair of platforms. A lift that's out of order can't be reported.
-- **Should a train wait for passengers who were told that it would be later?** For now it leaves as soon as it can, and staff are told to say so. One that was announced as 31 minutes late can leave in the second that the correction is made. The alternative is to hold it for the notice time.
-- **Is a train that's due before its own first partner really at the signal?** If both come from one line, it's taken to be behind that partner, so other trains are planned in ahead of it. If it's really there, they can't pass it. Once it's uncoupled, its own time counts again. The alternative is to let it in first, which changes the formation.
-- **Should a train that can't leave take a platform that's needed beyond the lookahead?** For now it does, in the hope that the block will lift. If it doesn't, the later service is stranded.
-- **Is it acceptable that couplings sometimes jam?** README.md says how often. A jam among services beyond the lookahead can also get a nearer one announced as suspended, until they come into view and it's solved. The alternative is an exhaustive search, with no bound on its time.
 - **Should a report's time be checked?** For now any is believed. An entry or a departure that's dated a day ahead by mistake closes its tracks for that day, and no call takes it back. The alternative is to refuse one that's too far past the last advice.
 - **Should a service that's cancelled and added again remember its announcements?** For now it doesn't, so it can leave from its timetabled platform while passengers are still at the one that they were sent to. Cancellations aren't announced either.
 - **When is a coupling done?** For now its attendant stays until the departure, even while another coupling is unstaffed, and may be sent to arrive just before it. The alternative is to end the job with the dwell.
@@ -43,3 +36,12 @@
 - Nobody is taken off a job, even if the plan changes while they walk. They're free once the job itself is gone, as boarding is when a service is suspended. A job is named after its service's first train, and stays with its attendant if that changes. After an uncoupling, a guide or a helper stays with the train that was named.
 - The clock may not go back, so a run past midnight keeps counting.
 - Two movements over one track never start in the same second, even if the route and the margin take no time.
+
+The owner has decided these:
+- If the signaller puts a train where the library never would, the report is believed, since the train is really there. The platform is kept from other trains, and if it's too short or has no way out, no further move is planned for that train.
+- When a platform changes twice, the slowest case is assumed: passengers finish the first walk, and then begin the second.
+- A station has to give a step-free route for each pair of platforms. A lift that's out of order can't be reported.
+- A train doesn't wait for passengers who were told that it would be later. It leaves as soon as it can, even in the second that the correction is made.
+- A train that's due before its own first partner on the same line is taken to be behind it, so other trains are planned in ahead of it. Once it's uncoupled, its own time counts again.
+- A train that can't leave may take a platform that's needed beyond the lookahead, in the hope that the block will lift. If it doesn't, the later service is stranded.
+- Couplings may sometimes jam, and README.md says how often. A jam among services beyond the lookahead can get a nearer one announced as suspended, until they come into view and it's solved.
