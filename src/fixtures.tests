@@ -1,4 +1,4 @@
-// The station that the tests share.
+// The stations that the tests share. This is the junction:
 //
 //   main_in ---+---------- 1 (250 m) ---+--- main_out
 //              +-- 20 -+-- 2 (250 m) ---+
@@ -39,6 +39,23 @@ pub fn junction() -> Station {
       Walk { from: 3, to: 2, step_free_seconds: 240, crosses_bridge: true },
     ],
     margin_seconds: 10,
+  }
+}
+
+// Two platforms, four minutes apart over the bridge. Every line reaches both.
+pub fn halt(second_metres: u16 = 250) -> Station {
+  var routes = List<Route>()
+  for line in [main_in, branch_in, main_out] {
+    for platform in 1..=2 {
+      routes.push(Route { line, platform: Track(platform), via: [], seconds: 30 })
+    }
+  }
+
+  Station {
+    platforms: [Platform { number: 1, metres: 250 }, Platform { number: 2, metres: second_metres }],
+    routes,
+    walks: [Walk { from: 1, to: 2, step_free_seconds: 240, crosses_bridge: true }],
+    margin_seconds: 15,
   }
 }
 

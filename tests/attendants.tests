@@ -1,9 +1,9 @@
 // Whether an attendant is sent to a job, at a station whose two platforms are four minutes apart.
 
 import ../reassigner { Desk, default_policy }
-import ../src/fixtures { main_in, main_out, service, train }
+import ../src/fixtures { halt, main_in, main_out, service, train }
 import ../src/staff { AttendantId, Job, StaffMove }
-import ../src/station { Platform, Route, Station, Track, Walk }
+import ../src/station { Track }
 import ../src/visit { Time }
 
 const couple = Job { duty: :couple, train: 1, platform: 1 }
@@ -12,19 +12,7 @@ const board = Job { duty: :board, train: 1, platform: 2 }
 
 // Attendants are numbered from 1, in the order of their platforms here.
 fn desk_with_attendants(platforms: [Track]) -> Desk {
-  station = Station {
-    platforms: [Platform { number: 1, metres: 250 }, Platform { number: 2, metres: 250 }],
-    routes: [
-      Route { line: main_in, platform: 1, via: [], seconds: 30 },
-      Route { line: main_in, platform: 2, via: [], seconds: 30 },
-      Route { line: main_out, platform: 1, via: [], seconds: 30 },
-      Route { line: main_out, platform: 2, via: [], seconds: 30 },
-    ],
-    walks: [Walk { from: 1, to: 2, step_free_seconds: 240, crosses_bridge: true }],
-    margin_seconds: 15,
-  }
-
-  var desk = Desk.new(station, default_policy())
+  var desk = Desk.new(halt(), default_policy())
   for at, platform in platforms { desk.place_attendant(AttendantId(at + 1), platform) }
   desk
 }
