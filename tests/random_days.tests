@@ -38,6 +38,8 @@ type Watcher {
   policy: Policy,
   desk: Desk,
   services: List<Watched> = [],
+  // The cancelled services whose passengers are still waiting, in the order of cancelling.
+  cancelled: List<Watched> = [],
   blocks: Map<Track, Int?> = Map(),
   attendants: List<Attendant> = [],
   // The movements that have been reported.
@@ -108,8 +110,8 @@ fn Watcher.add_service(edit self, may_couple: Bool) {
     @next_id += 1
     trains.push(Train {
       id: @next_id,
-      japanese_name: "",
-      english_name: "",
+      japanese_name: "{@next_id}",
+      english_name: "{@next_id}",
       metres: u16(50 + @rng.below(3) * 50),
       from_line: Track(10 + @rng.below(3)),
       arrival: u32(@now + @rng.below(20) * 30),
@@ -168,7 +170,7 @@ fn Watcher.disturb_service(edit self, at: Int) {
     1 => @uncouple(at, position) catch :already_in | :no_partner {}
     2 => {
       @desk.cancel(train.id)
-      _ = @services.remove(at)
+      @cancelled.push(@services.remove(at))
     }
     3 => @enter(at, position, Track(1 + @rng.below(4)), @now) catch _ {}  // A trainee's whim.
     else => {
@@ -219,6 +221,7 @@ fn Watcher.follow_renaming(edit self, former_id: u32, at: Int, duties: [Duty]) {
 fn Watcher.tick(edit self) -> Advice {
   advice = @desk.advise(u32(@now))
   expect advice.assignments.size == @services.size
+  @listen_for_cancellations(advice)
   for at, assignment in advice.assignments {
     @listen(at, assignment, advice)
     @listen_for_delay(at, assignment, advice)
@@ -262,6 +265,27 @@ fn step_free_seconds(station: Station, a: Track, b: Track) -> Int {
   station.walks
     .filter(walk => [walk.from, walk.to].sorted() == [a, b].sorted())
     .sum(walk => Int(walk.step_free_seconds))
+}
+
+// Those that are near come first, and all that's said after them is about a service that's running.
+fn Watcher.listen_for_cancellations(edit self, advice: Advice) {
+  var heard_count = 0
+  for watched in replace(edit @cancelled, []) {
+    if watched.service.departure - @now > @policy.lookahead_seconds {
+      @cancelled.push(watched)
+      continue
+    }
+
+    trains = watched.service.trains
+    names = trains.map(train => train.english_name).join(" and ")
+    heard = advice.announcements.get(heard_count).map(each => (each.train, each.english))
+    expect heard == (trains[0].id, "{names} will not run.")
+    heard_count += 1
+  }
+
+  for announcement in advice.announcements[heard_count..] {
+    expect @services.any(each => each.service.trains[0].id == announcement.train)
+  }
 }
 
 // Rule 6.
