@@ -2,7 +2,7 @@
 
 ## Open questions
 - **Should a report's time be checked?** For now any is believed. An entry or a departure that's dated a day ahead by mistake closes its tracks for that day, and no call takes it back. The alternative is to refuse one that's too far past the last advice.
-- **Should a service that's cancelled and added again remember its announcements?** For now it doesn't, so it can leave from its timetabled platform while passengers are still at the one that they were sent to. Cancellations aren't announced either.
+- **Should a service that's cancelled and added again remember its announcements?** For now it doesn't, so it can leave from its timetabled platform while passengers are still at the one that they were sent to.
 - **When is a coupling done?** For now its attendant stays until the departure, even while another coupling is unstaffed, and may be sent to arrive just before it. The alternative is to end the job with the dwell.
 
 ## Rules that must always hold
@@ -28,6 +28,7 @@
 - Getting every service out, and then every train in, comes before any saving of time. A train whose way out is blocked is still brought in if that strands nobody else within the lookahead. The search can miss a way to do either, and README.md says how often.
 - A service whose timetabled platform is too short or out of reach is moved. One that no platform suits is refused.
 - An entry is refused if there's no such route, another service is standing there, or the train's partner is at another platform. So report a departure before the entry that follows it.
+- A cancellation is announced once, in the first advice that has the timetabled departure within the lookahead. It needs no settling. Cancellations come before that advice's other announcements, in the order that they were made. A train that's added again before then is left out, and if none is left, nothing is said.
 - A service that's cancelled and added again is a new one, with its passengers at its timetabled platform.
 - A delay is announced once it differs by two minutes from the last one announced, has held for the settling time, and the timetabled departure is within the lookahead. It holds from the first advice that shows it, while it stays within a minute of that figure, or grows no faster than the clock as an overdue train's does. It's an estimate, and the train may leave sooner. If it would do so within the settling time, that's announced at once, as is the end of a suspension.
 - Attendants are sent to couple trains, then to guide a moved crowd, then to help it board. Each job gets the free one who can be there soonest, if that's before it ends. The very second that it ends is too late. No train waits for an attendant.

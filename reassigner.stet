@@ -3,7 +3,7 @@
 // The simulator reports what happens to a Desk, and asks it for advice every few seconds. A report
 // that's refused changes nothing.
 
-import ./src/announce { Announcement, announce }
+import ./src/announce { Announcement, announce, announce_cancellations }
 import ./src/dispatch { Traffic }
 import ./src/policy { Policy }
 import ./src/reports
@@ -19,6 +19,9 @@ pub type Desk {
   policy: Policy,
   // The services that have been added and haven't left, in the order that they were added.
   visits: List<Visit> = [],
+  // The cancellations that are still to be announced, in the order that they were made. Each has
+  // only the trains that haven't been added again.
+  cancelled: List<Visit> = [],
   // How many trains have ever been added.
   train_count: Size = 0,
   attendants: List<Attendant> = [],
@@ -31,6 +34,7 @@ pub type Desk {
 }
   claim rules.stand_apart(@visits)
   claim reports.share_no_id(@visits)
+  claim reports.share_no_train(@cancelled, @visits)
   claim every visit in @visits {
     reports.is_whole(visit) and rules.can_be_parted(@station, visit.service)
   }
@@ -64,6 +68,7 @@ pub type Desk {
     cancel,
     advise,
   ] { @visits == old @visits }
+  claim every pub method except [add, cancel, advise] { @cancelled == old @cancelled }
   claim every pub method except [report_entry, report_departure, advise] { @in_use == old @in_use }
   claim every pub method except [
     report_entry,
@@ -116,6 +121,7 @@ export fn Desk.new(station: Station, policy: Policy) -> Desk fails BadStation {
       and result.policy == policy
       and result.now == 0
       and result.visits == []
+      and result.cancelled == []
       and result.attendants == []
       and result.blocks == []
       and result.in_use == []
@@ -132,6 +138,8 @@ export fn Desk.add(edit self, service: Service) fails Refusal {
     @visits == old @visits + [Visit.new(service, old @train_count)]
   }
 
+  claim if succeeds { reports.leave_out(old @cancelled, @cancelled, service) }
+
   if service.trains.is_empty() { fail :no_trains }
   for at, train in service.trains {
     invariant every i, earlier in service.trains[..at] {
@@ -146,8 +154,19 @@ export fn Desk.add(edit self, service: Service) fails Refusal {
   if not @station.has_platform(service.platform) { fail :unknown_platform }
   visit = Visit.new(service, @train_count)
   if visit.berths(@station).is_empty() { fail :no_platform_suits }
+  leave_out(edit @cancelled, service)
   @visits.push(visit)
   @train_count += service.trains.size
+}
+
+fn leave_out(edit cancelled: List<Visit>, service: Service) {
+  claim reports.leave_out(old cancelled, cancelled, service)
+
+  for edit visit in cancelled {
+    visit.service.trains.retain(train => not service.carries(train.id))
+  }
+
+  cancelled.retain(visit => not visit.service.trains.is_empty())
 }
 
 // Says when a train is now expected at the home signal.
@@ -299,15 +318,18 @@ export fn Desk.uncouple(edit self, train: TrainId) fails Refusal {
   @visits.push(alone)
 }
 
-// Forgets a train's whole service, which frees its platform if it's standing at one.
+// Calls off a train's whole service, which frees its platform if it's standing at one. Advice
+// announces that once the timetabled departure is within the lookahead.
 export fn Desk.cancel(edit self, train: TrainId) fails Refusal {
   claim succeeds == reports.is_known(old @visits, train)
   claim every at, visit in old @visits {
-    if rules.carries(visit, train) { @visits == (old @visits).without(at) }
+    if rules.carries(visit, train) {
+      @visits == (old @visits).without(at) and @cancelled == old @cancelled + [visit]
+    }
   }
 
   (at, _) = @find(train) else fail :unknown_train
-  _ = @visits.remove(at)
+  @cancelled.push(@visits.remove(at))
 }
 
 // Blocks a track until a time, or until further notice. This replaces any earlier block of it.
@@ -487,6 +509,11 @@ export fn Desk.advise(edit self, now: Time) -> Advice fails Refusal {
     }
   }
 
+  // Each cancellation is announced once, as soon as it's near, and before any other news.
+  claim if succeeds {
+    rules.match_cancellations(result.announcements, old @cancelled, @cancelled, @policy, now)
+  }
+
   if now < @now { fail :clock_went_back }
   @now = now
   @in_use.retain(closure => closure.until is some(until) and until > now)
@@ -499,7 +526,8 @@ export fn Desk.advise(edit self, now: Time) -> Advice fails Refusal {
     rules.all_get_through(@station, @visits, assignments, closures, now)
   }
 
-  announcements = announce(edit @visits, assignments, @station, @policy, now)
+  cancellations = announce_cancellations(edit @cancelled, @station, @policy, now)
+  announcements = cancellations + announce(edit @visits, assignments, @station, @policy, now)
   needs = staff.needs(@visits, assignments, @policy, now)
   (staff_moves, unstaffed) = staff.deploy(edit @attendants, needs, @station, now)
   Advice { assignments, announcements, staff_moves, unstaffed }

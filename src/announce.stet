@@ -11,18 +11,33 @@ import ./wording
 
 // A delay is in whole minutes, and is 0 when a late service is back on time. One that's suspended
 // can't leave until further notice.
-pub type News = platform_change(Change) | delay(Int) | suspended
+pub type News = platform_change(Change) | delay(Int) | suspended | cancelled
 
 // Passengers aren't troubled with a smaller difference than this.
 const notable_minutes = 2
 
 // Something for staff to say now. Each is given once.
 pub data Announcement {
-  // The service's first train.
+  // The first train that it names.
   train: TrainId,
   news: News,
   japanese: Text,
   english: Text,
+}
+
+// Returns the cancellations that are due, and forgets them.
+pub fn announce_cancellations(
+  edit cancelled: List<Visit>,
+  station: Station,
+  policy: Policy,
+  now: Int,
+) -> List<Announcement> {
+  claim rules.match_cancellations(result, old cancelled, cancelled, policy, now)
+  claim every announcement in result { announcement.news is :cancelled }
+
+  due = cancelled.filter(visit => policy.is_near(visit.service.departure, now))
+  cancelled.retain(visit => not policy.is_near(visit.service.departure, now))
+  due.map(visit => wording.announcement(station, visit, :cancelled))
 }
 
 // Notes each service's latest plan, and returns the announcements that are due.
@@ -34,6 +49,7 @@ pub fn announce(
   now: Int,
 ) -> List<Announcement> {
   require assignments.size == visits.size
+  claim every announcement in result { announcement.news is not :cancelled }
   claim rules.match_crowds(result, old visits, visits)
   claim rules.match_plan(result, old visits, assignments)
   claim reports.keep_trains(old visits, visits)
@@ -120,12 +136,11 @@ fn settle_delay(
   }
 
   is_settled = now >= delay.planned_since + policy.settle_seconds
-  is_near = departure <= now + policy.lookahead_seconds
 
   // News of a sooner departure can't wait to settle if the train would be gone by then.
   is_leaving = assignment.exit is some(exit) and exit.starts <= now + policy.settle_seconds
   is_urgent = is_leaving and is_sooner(minutes, delay.announced)
-  is_due = is_urgent or (is_settled and is_near)
+  is_due = is_urgent or (is_settled and policy.is_near(departure, now))
   if not (differs(minutes, delay.announced) and is_due) { return none }
   delay.announced = minutes
   delay.planned = minutes

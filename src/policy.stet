@@ -1,7 +1,7 @@
 // How a wait outside the station is weighed against moving a crowd, and how long a change takes
 // to settle.
 
-import ./visit { Berth, Train, Visit }
+import ./visit { Berth, Time, Train, Visit }
 
 pub data Policy {
   // What any change of platform costs each waiting passenger, on top of the walk. A second change
@@ -39,6 +39,11 @@ pub fn Policy.change_cost(self, visit: Visit, berth: Berth) -> Cost {
   if berth.platform == visit.proposal.platform { upset /= 2 }
   bridge = if berth.crosses_bridge { Int(@bridge_seconds) } else { 0 }
   i128(visit.boarders() + 1) * (upset + bridge + berth.walk_seconds)
+}
+
+// Whether it's time to tell passengers of a delay or a cancellation.
+pub fn Policy.is_near(self, departure: Time, now: Int) -> Bool {
+  departure <= now + @lookahead_seconds
 }
 
 // Returns when a change that has been in the plan from `since` may be announced.

@@ -22,6 +22,12 @@ pub spec fn share_no_id(visits: [Visit]) -> Bool {
   }
 }
 
+pub spec fn share_no_train(cancelled: [Visit], visits: [Visit]) -> Bool {
+  every visit in cancelled {
+    every train in visit.service.trains { not is_known(visits, train.id) }
+  }
+}
+
 // A service has a train, and one that's standing has at least one of its trains in.
 pub spec fn is_whole(visit: Visit) -> Bool {
   count = visit.service.trains.size
@@ -46,6 +52,22 @@ pub spec fn may_add(station: Station, visits: [Visit], visit: Visit) -> Bool {
     and every at, train in trains {
       not is_known(visits, train.id) and every other in 0..at { trains[other].id != train.id }
     }
+}
+
+// The cancellations lose the trains of a service that's been added, and go if they have no other.
+pub spec fn leave_out(before: [Visit], after: [Visit], service: Service) -> Bool {
+  (every visit in after {
+    visit.service.trains.size > 0 and any earlier in before { is_rest_of(earlier, visit, service) }
+  })
+    and every earlier in before {
+      (every train in earlier.service.trains { service.carries(train.id) })
+        or any visit in after { is_rest_of(earlier, visit, service) }
+    }
+}
+
+pub spec fn is_rest_of(before: Visit, after: Visit, service: Service) -> Bool {
+  differ_only_in_trains(before, after)
+    and after.service.trains == before.service.trains.filter(train => not service.carries(train.id))
 }
 
 // Nothing has changed but what passengers have been told, or are about to be.

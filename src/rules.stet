@@ -309,7 +309,7 @@ pub spec fn match_plan(
   assignments: [Assignment],
 ) -> Bool {
   every announcement in announcements {
-    any at, visit in visits {
+    announcement.news is :cancelled or any at, visit in visits {
       visit.service.trains.first()?.id == announcement.train
         and assignments.get(at) is some(assignment)
         and is_true_of(announcement.news, visit.service.departure, assignment)
@@ -322,7 +322,27 @@ pub spec fn is_true_of(news: News, departure: Int, assignment: Assignment) -> Bo
     :platform_change(change) => assignment.platform == change.to
     :delay(minutes) => assignment.exit is some(exit) and minutes == (exit.starts - departure) / 60
     :suspended => assignment.exit is none
+    :cancelled => false
   }
+}
+
+// The announcements begin with the cancellations that are near, in order, and have no other. Just
+// those are forgotten.
+pub spec fn match_cancellations(
+  announcements: [Announcement],
+  before: [Visit],
+  after: [Visit],
+  policy: Policy,
+  now: Int,
+) -> Bool {
+  horizon = now + policy.lookahead_seconds
+  due = before.filter(visit => visit.service.departure <= horizon)
+  after == before.filter(visit => visit.service.departure > horizon)
+    and due.size <= announcements.size
+    and every at, announcement in announcements {
+      (announcement.news is :cancelled) == (at < due.size)
+        and if at < due.size { due[at].service.trains.first()?.id == announcement.train }
+    }
 }
 
 // Rule 11. By the time that a service is about to leave, its passengers haven't last been told that
@@ -343,7 +363,7 @@ pub spec fn leaves_with_notice(
 pub spec fn match_delays(announcements: [Announcement], before: [Visit], after: [Visit]) -> Bool {
   before.size == after.size
     and (every announcement in announcements {
-      announcement.news is :platform_change(_)
+      announcement.news is :platform_change(_) | :cancelled
         or any visit in after { tells_delay(announcement, visit) }
     })
     and every at, visit in after {

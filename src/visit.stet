@@ -36,6 +36,8 @@ pub data Service {
   dwell_seconds: u16,
 }
 
+pub fn Service.carries(self, id: TrainId) -> Bool { @trains.any(train => train.id == id) }
+
 // The first `train_count` trains of a service have been signalled into a platform.
 pub data Stand { platform: Track, train_count: Size, last_stops_at: Int }
 

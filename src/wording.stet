@@ -36,5 +36,6 @@ fn predicates(station: Station, news: News) -> (Text, Text) {
       " will leave about {minutes.with_noun("minute", "minutes")} late.",
     )
     :suspended => ("は、発車の見込みが立っておりません。", " will not leave until further notice.")
+    :cancelled => ("は、運休となります。", " will not run.")
   }
 }

@@ -45,7 +45,7 @@ test "cancellations come before other news, in the order that they were made" {
   desk.cancel(2)
   [pair, single, change] = desk.advise(0).announcements else panic("three")
   expect pair.train == 3 and pair.english == "Train 3 and Train 4 will not run."
-  expect pair.japanese == "3号・4号は、運休となります。"
+  expect pair.japanese == "3号・4号は、運休となります。" and pair.news == :cancelled
   expect single.train == 2 and change.train == 1
 }
 
