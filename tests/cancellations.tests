@@ -2,6 +2,7 @@
 
 import ../reassigner { Desk, default_policy }
 import ../src/fixtures { halt, main_in, service, train }
+import ../src/station { Track }
 import ../src/visit { Service, Time, TrainId }
 
 // Takes each train's id and arrival. The service is timetabled at platform 1.
@@ -55,4 +56,98 @@ test "nothing is said of a cancelled service whose trains were all added again" 
   desk.add(timetabled([(2, 400)], 600))
   desk.add(timetabled([(9, 700), (1, 760)], 900))
   expect desk.said_at(0).is_empty()
+}
+
+// Its passengers were sent to platform 2 at 90, and are all there at 330.
+fn moved_and_cancelled(trains: [(TrainId, Time)] = [(1, 400)], departure: Time = 500) -> Desk {
+  var desk = desk_with([timetabled(trains, departure)])
+  desk.block(1, none)
+  expect desk.said_at(0).is_empty() and desk.said_at(90).size == 1
+  desk.unblock(1)
+  desk.cancel(1)
+  desk
+}
+
+// Returns each service's platform, first entry and departure. Nothing may be announced.
+fn Desk.quiet_plan_at(edit self, now: Time) -> List<(Track?, Int?, Int?)> {
+  advice = @advise(now)
+  expect advice.announcements.is_empty()
+  advice.assignments.map(each => (each.platform, each.entries.first()?.starts, each.exit?.starts))
+}
+
+test "a service that's added again comes to where its passengers were sent" {
+  var desk = moved_and_cancelled()
+  desk.add(timetabled([(1, 400)], 500))
+  expect desk.quiet_plan_at(400) == [(2, 400, 500)]
+}
+
+test "an amended service waits for its passengers, however often it's amended" {
+  var desk = moved_and_cancelled()
+  for _ in 0..each(0, 2) {
+    desk.add(timetabled([(1, 300)], 400))
+    desk.cancel(1)
+  }
+
+  desk.add(timetabled([(1, 100)], 200))
+  expect desk.quiet_plan_at(95) == [(2, 100, 330)]
+}
+
+test "trains that are added again one by one each keep the passengers" {
+  var desk = moved_and_cancelled([(1, 400), (2, 460)], 600)
+  desk.add(timetabled([(2, 100)], 300))
+  desk.add(timetabled([(1, 400)], 600))
+  expect desk.quiet_plan_at(95) == [(2, 100, 330), (2, 400, 600)]
+}
+
+test "a new partner is refused until the cancellation has been announced" {
+  var desk = moved_and_cancelled()
+  pair = timetabled([(1, 400), (9, 460)], 600)
+  expect desk.add(pair) fails _
+  advice = desk.advise(95)
+  expect advice.assignments.is_empty()
+  expect advice.announcements.map(each => (each.english, each.japanese))
+    == [("Train 1 will not run.", "1号は、運休となります。")]
+  desk.add(pair)
+  expect desk.quiet_plan_at(100) == [(1, 400, 600)]
+}
+
+test "a train from another cancelled service counts as a new partner" {
+  var desk = moved_and_cancelled()
+  desk.add(timetabled([(2, 460)], 600))
+  desk.cancel(2)
+  expect desk.add(timetabled([(2, 400), (1, 460)], 600)) fails _
+}
+
+// Its passengers were told at 90 that it's five minutes late.
+fn late_desk() -> Desk {
+  var desk = desk_with([timetabled([(1, 710)], 500)])
+  expect desk.said_at(0).is_empty() and desk.said_at(90).size == 1
+  desk
+}
+
+test "an amended service's delay isn't announced again, but its end is" {
+  var desk = late_desk()
+  desk.cancel(1)
+  desk.add(timetabled([(1, 710)], 500))
+  expect desk.said_at(100).is_empty() and desk.said_at(200).is_empty()
+  desk.cancel(1)
+  desk.add(timetabled([(1, 410)], 500))
+  expect desk.said_at(410) == [(1, "Train 1 will now leave on time.")]
+}
+
+test "a delay counts as announced even once the service is back on time" {
+  var desk = late_desk()
+  desk.revise_arrival(1, 410)
+  expect desk.said_at(410) == [(1, "Train 1 will now leave on time.")]
+  desk.cancel(1)
+  expect desk.add(timetabled([(1, 410), (9, 460)], 600)) fails _
+}
+
+test "a change that was never announced doesn't outlast a cancellation" {
+  var desk = desk_with([timetabled([(1, 400)], 500)])
+  desk.block(1, none)
+  expect desk.said_at(0).is_empty()
+  desk.cancel(1)
+  desk.add(timetabled([(1, 400), (9, 460)], 600))
+  expect desk.said_at(90).is_empty() and desk.said_at(180).size == 1
 }
