@@ -56,6 +56,12 @@ pub type Desk {
   }
   // No report makes the desk forget what a train's passengers were told.
   claim every pub method except [add, advise] { rules.keep_crowds(old @visits, @visits) }
+  // Nor does amending its service. That's only forgotten once the train has left, or advice has
+  // announced its cancellation.
+  claim every pub method except [report_departure, advise] {
+    rules.forget_nobody(old @visits, @visits, @cancelled)
+      and rules.forget_nobody(old @cancelled, @visits, @cancelled)
+  }
   // Each part of the record is left alone by the calls that aren't about it.
   claim every pub method except [block, unblock] { @blocks == old @blocks }
   claim every pub method except [

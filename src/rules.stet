@@ -396,6 +396,29 @@ pub spec fn keep_crowds(before: [Visit], after: [Visit]) -> Bool {
   }
 }
 
+// Each train whose passengers had been told anything is still on record with it, running or not.
+pub spec fn forget_nobody(before: [Visit], visits: [Visit], cancelled: [Visit]) -> Bool {
+  every earlier in before {
+    every train in earlier.service.trains {
+      if was_told(earlier) {
+        remember(visits, earlier, train.id) or remember(cancelled, earlier, train.id)
+      }
+    }
+  }
+}
+
+pub spec fn was_told(visit: Visit) -> Bool {
+  visit.crowd.changes.size > 0 or visit.delay.announced != 0
+}
+
+spec fn remember(visits: [Visit], earlier: Visit, id: TrainId) -> Bool {
+  any visit in visits {
+    carries(visit, id)
+      and visit.crowd == earlier.crowd
+      and visit.delay.announced == earlier.delay.announced
+  }
+}
+
 pub spec fn carries(visit: Visit, id: TrainId) -> Bool {
   any train in visit.service.trains { train.id == id }
 }

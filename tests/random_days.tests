@@ -27,6 +27,7 @@ type Watched {
   // The last delay that was announced, and the one in each piece of advice since.
   told_minutes: Int? = 0,
   forecasts: List<Forecast> = [],
+  has_heard: Bool = false,
 }
 
 // `minutes` is none if the service had no departure.
@@ -46,6 +47,8 @@ type Watcher {
   past: List<Movement> = [],
   now: Int = 0,
   next_id: u32 = 0,
+  // The id of each train that has been added, in order.
+  added: List<u32> = [],
 }
 
 // Platforms are 1 to 4, lines 10 to 13 and crossings 20 to 22.
@@ -104,14 +107,42 @@ fn random_seconds(edit rng: random.Rng) -> u16 {
   }
 }
 
+fn Watcher.new_id(edit self) -> u32 {
+  @next_id += 1
+  @next_id
+}
+
 fn Watcher.add_service(edit self, may_couple: Bool) {
+  var ids = List<u32>()
+  for _ in 0..(if may_couple { max(1, @rng.below(4)) } else { 1 }) { ids.push(@new_id()) }
+  @add(@random_service(ids))
+}
+
+// Adds some of a cancelled service's trains again, with everything else drawn afresh. Now and then
+// they get a partner that's new, or that's from any cancelled service.
+fn Watcher.amend(edit self) {
+  former = copy (@rng.choice(@cancelled) else return)
+  var ids = former.ids()
+  @rng.shuffle(edit ids)
+  ids.truncate(1 + @rng.below(3))
+  if @rng.below(4) == 0 {
+    partners = @cancelled.flat_map(each => each.ids()) + [@new_id()]
+    ids.push_unique(partners[@rng.below(partners.size)])
+    @rng.shuffle(edit ids)
+  }
+
+  @add(@random_service(ids))
+}
+
+fn Watched.ids(self) -> List<u32> { @service.trains.map(train => train.id) }
+
+fn Watcher.random_service(edit self, ids: [u32]) -> Service {
   var trains = List<Train>()
-  for _ in 0..(if may_couple { max(1, @rng.below(4)) } else { 1 }) {
-    @next_id += 1
+  for id in ids {
     trains.push(Train {
-      id: @next_id,
-      japanese_name: "{@next_id}",
-      english_name: "{@next_id}",
+      id,
+      japanese_name: "{id}",
+      english_name: "{id}",
       metres: u16(50 + @rng.below(3) * 50),
       from_line: Track(10 + @rng.below(3)),
       arrival: u32(@now + @rng.below(20) * 30),
@@ -123,9 +154,48 @@ fn Watcher.add_service(edit self, may_couple: Bool) {
   platform = Track(1 + @rng.below(4))
   departure = u32(@now + @rng.below(900))
   to_line = Track(12 + @rng.below(2))
-  service = Service { trains, platform, to_line, departure, dwell_seconds: u16(@rng.below(120)) }
-  @desk.add(service) catch :no_platform_suits { return }
-  @services.push(Watched { service, not_before: departure, told: platform, planned: platform })
+  Service { trains, platform, to_line, departure, dwell_seconds: u16(@rng.below(120)) }
+}
+
+fn Watcher.add(edit self, service: Service) {
+  if not @station.platforms.any(platform => suits(@station, service, platform)) {
+    expect @desk.add(service) fails :no_platform_suits
+    return
+  }
+
+  platform = service.platform
+  var watched = Watched {
+    service,
+    not_before: service.departure,
+    told: platform,
+    planned: platform,
+  }
+
+  ids = watched.ids()
+  for former in @cancelled {
+    shared_count = former.ids().count(id => ids.has(id))
+    if shared_count == 0 or not former.has_heard { continue }
+    if shared_count < ids.size {
+      expect @desk.add(service) fails _
+      return
+    }
+
+    watched = Watched {
+      ..watched,
+      told: former.told,
+      told_before: former.told_before,
+      walker_arrives: former.walker_arrives,
+      planned: former.told,
+      told_minutes: former.told_minutes,
+      has_heard: true,
+    }
+  }
+
+  @desk.add(service)
+  @services.push(watched)
+  @added.extend(ids)
+  for edit former in @cancelled { former.service.trains.retain(train => not ids.has(train.id)) }
+  @cancelled.retain(former => not former.service.trains.is_empty())
 }
 
 fn Watcher.disturb(edit self) {
@@ -168,7 +238,7 @@ fn Watcher.disturb_service(edit self, at: Int) {
       @services[at].not_before = max(time, watched.service.departure)
     }
     1 => @uncouple(at, position) catch :already_in | :no_partner {}
-    2 => {
+    2 | 4 => {
       @desk.cancel(train.id)
       @cancelled.push(@services.remove(at))
     }
@@ -211,8 +281,13 @@ fn Watcher.enter(edit self, at: Int, position: Int, platform: Track, time: Int) 
 
 fn Watcher.follow_renaming(edit self, former_id: u32, at: Int, duties: [Duty]) {
   for edit attendant in @attendants {
-    if attendant.job is some(job) and job.train == former_id and duties.has(job.duty) {
-      attendant.job = Job { ..job, train: @services[at].service.trains[0].id }
+    job = attendant.job else continue
+    if not duties.has(job.duty) { continue }
+    id = @services[at].service.trains[0].id
+    if job.train == former_id {
+      attendant.job = Job { ..job, train: id }
+    } else if job.train == id {
+      attendant.job = none  // It was for a service that has been cancelled since.
     }
   }
 }
@@ -306,6 +381,7 @@ fn Watcher.listen(edit self, at: Int, assignment: Assignment, advice: Advice) {
     watched.walker_arrives = max(watched.walker_arrives, @now) + walk
     watched.told_before = change.from
     watched.told = change.to
+    watched.has_heard = true
   }
 
   expect watched.stands_at is none or watched.stands_at == watched.told
@@ -346,6 +422,7 @@ fn Watcher.listen_for_delay(edit self, at: Int, assignment: Assignment, advice: 
     expect may_be_told and heard.size == 1
     expect heard[0].news == if minutes is some(late) { :delay(late) } else { :suspended }
     watched.told_minutes = minutes
+    watched.has_heard = true
     watched.forecasts.clear()
   }
 }
@@ -440,12 +517,13 @@ fn Watched.due_at(self, position: Int) -> Int {
   ahead.map(each => Int(each.arrival)).max() else 0
 }
 
-// Rule 7. Ids are given out in the order that trains are added, so they break ties.
+// Rule 7. Ties go by when each train was last added.
 fn Watcher.check_queues(self, assignments: [Assignment]) {
-  var queue = List<(Track, (Int, u32), Int?)>()
+  var queue = List<(Track, (Int, Int), Int?)>()
   for at, watched in @services {
     for index, train in watched.service.trains[watched.entered..] {
-      place = (watched.due_at(watched.entered + index), train.id)
+      rank = @added.find_last_where(id => id == train.id) else panic("it was added")
+      place = (watched.due_at(watched.entered + index), Int(rank))
       queue.push((train.from_line, place, assignments[at].entries.get(index)?.starts))
     }
   }
@@ -569,6 +647,7 @@ fn play_disrupted_day(seed: u32, policy: Policy) {
   for _ in 0..40 {
     if watcher.services.size < 7 { watcher.add_service(may_couple: true) }
     watcher.disturb()
+    while watcher.rng.below(3) > 0 { watcher.amend() }
     if watcher.rng.below(4) == 0 { watcher.change_shift() }
     _ = watcher.tick()
   }
