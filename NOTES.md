@@ -1,14 +1,14 @@
 # Notes
 
 ## Open questions
+- **Should passengers hear that an amendment has moved the timetabled departure?** There's no news for that, so for now they don't, and the last delay is carried over in minutes. Rule 11 then counts from the new time. A train that was announced as ten minutes late, and is amended to leave five minutes sooner and is still ten minutes late, goes without a further word. The alternative is a new kind of news that gives the time.
 - **Should a report's time be checked?** For now any is believed. An entry or a departure that's dated a day ahead by mistake closes its tracks for that day, and no call takes it back. The alternative is to refuse one that's too far past the last advice.
-- **Should a service that's cancelled and added again remember its announcements?** For now it doesn't, so it can leave from its timetabled platform while passengers are still at the one that they were sent to.
 - **When is a coupling done?** For now its attendant stays until the departure, even while another coupling is unstaffed, and may be sent to arrive just before it. The alternative is to end the job with the dwell.
 
 ## Rules that must always hold
 1. A train is only sent to a platform that it can reach and leave, and that's long enough for it and all that couples to it.
 2. Two trains are never given the same platform at once, unless they're planned to couple.
-3. Once I'm told that my platform has changed, my train doesn't leave before I can get there without steps.
+3. Once I'm told that my platform has changed, my train doesn't leave before I can get there without steps. It waits there even if it's amended, unless I'm told of another change or of its cancellation.
 4. No train is sent over a blocked track, or across the path of another.
 5. My train never leaves early, or before it has stood long enough for me to board.
 6. I'm not told of a platform change until it has settled, and I'm always told once the train is on its way in.
@@ -29,7 +29,8 @@
 - A service whose timetabled platform is too short or out of reach is moved. One that no platform suits is refused.
 - An entry is refused if there's no such route, another service is standing there, or the train's partner is at another platform. So report a departure before the entry that follows it.
 - A cancellation is announced once, in the first advice that has the timetabled departure within the lookahead. It needs no settling. Cancellations come before that advice's other announcements, in the order that they were made. A train that's added again before then is left out, and if none is left, nothing is said.
-- A service that's cancelled and added again is a new one, with its passengers at its timetabled platform.
+- If a platform change, a delay or a suspension had been announced for a cancelled service, one that's added with any of its trains takes over what its passengers were told: where they are, when they'll all be there, and the last delay. That holds even if the news was since taken back, and again if the new service is amended in turn. It may then have only trains of that cancelled service, or it's refused. News that was still settling starts again.
+- If nothing had been announced, or once the cancellation has been, an added service is a new one, with its passengers at its timetabled platform.
 - A delay is announced once it differs by two minutes from the last one announced, has held for the settling time, and the timetabled departure is within the lookahead. It holds from the first advice that shows it, while it stays within a minute of that figure, or grows no faster than the clock as an overdue train's does. It's an estimate, and the train may leave sooner. If it would do so within the settling time, that's announced at once, as is the end of a suspension.
 - Attendants are sent to couple trains, then to guide a moved crowd, then to help it board. Each job gets the free one who can be there soonest, if that's before it ends. The very second that it ends is too late. No train waits for an attendant.
 - Guiding ends when the slowest passenger reaches the new platform. Boarding and coupling end at the planned departure, and a coupling with none can't be reached too late.

@@ -34,7 +34,7 @@ pub type Desk {
 }
   claim rules.stand_apart(@visits)
   claim reports.share_no_id(@visits)
-  claim reports.share_no_train(@cancelled, @visits)
+  claim reports.are_cancelled_once(@cancelled) and reports.share_no_train(@cancelled, @visits)
   claim every visit in @visits {
     reports.is_whole(visit) and rules.can_be_parted(@station, visit.service)
   }
@@ -45,11 +45,7 @@ pub type Desk {
   claim reports.are_listed_once(@attendants) and rules.share_no_job(@attendants)
   claim every closure in @in_use { closure.until is not none }
   claim rules.is_well_laid_out(@station)
-  claim every visit in @visits {
-    every change in visit.crowd.changes {
-      change.walk_seconds == rules.walk_seconds(@station, change.from, change.to)
-    }
-  }
+  claim rules.have_true_walks(@station, @visits) and rules.have_true_walks(@station, @cancelled)
   // A call that's refused changes nothing.
   claim every pub method {
     if fails { identical(self, old self) }
@@ -101,6 +97,7 @@ pub type Refusal =
   | still_outside
   | no_partner
   | name_not_utf8
+  | cancellation_unannounced
 
 pub data Advice {
   // One for each service that hasn't left, in the order that they were added.
@@ -138,10 +135,17 @@ export fn Desk.new(station: Station, policy: Policy) -> Desk fails BadStation {
 }
 
 // Adds a service from the timetable. If its own platform doesn't suit it, it will be moved.
+//
+// Until a cancellation is announced, adding any of its trains again amends it. If its passengers
+// had been told anything, the new service takes that over, and may have no other train.
 export fn Desk.add(edit self, service: Service) fails Refusal {
-  claim succeeds == reports.may_add(@station, old @visits, Visit.new(service))
+  claim succeeds
+    == (reports.may_add(@station, old @visits, Visit.new(service))
+      and reports.mixes_no_crowds(old @cancelled, service))
   claim if succeeds {
-    @visits == old @visits + [Visit.new(service, old @train_count)]
+    @visits.last() is some(added)
+      and @visits == old @visits + [added]
+      and reports.starts_as(added, Visit.new(service, old @train_count), old @cancelled)
   }
 
   claim if succeeds { reports.leave_out(old @cancelled, @cancelled, service) }
@@ -158,8 +162,14 @@ export fn Desk.add(edit self, service: Service) fails Refusal {
   }
 
   if not @station.has_platform(service.platform) { fail :unknown_platform }
-  visit = Visit.new(service, @train_count)
+  var visit = Visit.new(service, @train_count)
   if visit.berths(@station).is_empty() { fail :no_platform_suits }
+  if @cancelled.first_where(each => each.hands_over_to(service)) is some(former) {
+    is_mixed = service.trains.any(train => not former.service.carries(train.id))
+    if is_mixed { fail :cancellation_unannounced }
+    visit.take_over(former)
+  }
+
   leave_out(edit @cancelled, service)
   @visits.push(visit)
   @train_count += service.trains.size

@@ -123,7 +123,10 @@ fn settle_delay(
 
   claim match result {
     some(news) => news == rules.news_of(delay.announced)
-    none => delay.announced == old delay.announced
+      and delay.announced != old delay.announced
+      and delay.was_announced
+    none =>
+      delay.announced == old delay.announced and delay.was_announced == old delay.was_announced
   }
 
   minutes = assignment.exit.map(exit => (exit.starts - departure) / 60)
@@ -143,6 +146,7 @@ fn settle_delay(
   is_due = is_urgent or (is_settled and policy.is_near(departure, now))
   if not (differs(minutes, delay.announced) and is_due) { return none }
   delay.announced = minutes
+  delay.was_announced = true
   delay.planned = minutes
   if minutes is some(late) { :delay(late) } else { :suspended }
 }

@@ -22,6 +22,14 @@ pub spec fn share_no_id(visits: [Visit]) -> Bool {
   }
 }
 
+pub spec fn are_cancelled_once(cancelled: [Visit]) -> Bool {
+  every a in cancelled {
+    every b in cancelled {
+      every train in a.service.trains { a == b or not rules.carries(b, train.id) }
+    }
+  }
+}
+
 pub spec fn share_no_train(cancelled: [Visit], visits: [Visit]) -> Bool {
   every visit in cancelled {
     every train in visit.service.trains { not is_known(visits, train.id) }
@@ -51,6 +59,33 @@ pub spec fn may_add(station: Station, visits: [Visit], visit: Visit) -> Bool {
     and (any platform in station.platforms { rules.suits(station, visit, platform.number) })
     and every at, train in trains {
       not is_known(visits, train.id) and every other in 0..at { trains[other].id != train.id }
+    }
+}
+
+// Some of the service's passengers were told something of the cancelled one.
+pub spec fn amends(service: Service, former: Visit) -> Bool {
+  rules.was_told(former) and any train in service.trains { rules.carries(former, train.id) }
+}
+
+pub spec fn mixes_no_crowds(cancelled: [Visit], service: Service) -> Bool {
+  every former in cancelled {
+    if amends(service, former) {
+      every train in service.trains { rules.carries(former, train.id) }
+    }
+  }
+}
+
+// A service starts fresh, apart from what was announced of one that it amends. No change of
+// platform is waiting to settle.
+pub spec fn starts_as(added: Visit, fresh: Visit, cancelled: [Visit]) -> Bool {
+  (added == fresh or any former in cancelled { amends(fresh.service, former) })
+    and every former in cancelled {
+      if amends(fresh.service, former) {
+        added
+            == Visit { ..fresh, crowd: former.crowd, proposal: added.proposal, delay: added.delay }
+          and added.proposal.platform == former.crowd.platform
+          and added.delay.announced == former.delay.announced
+      }
     }
 }
 

@@ -165,6 +165,14 @@ pub spec fn walk_seconds(station: Station, a: Track, b: Track) -> u16 {
   station.walks[at].step_free_seconds
 }
 
+pub spec fn have_true_walks(station: Station, visits: [Visit]) -> Bool {
+  every visit in visits {
+    every change in visit.crowd.changes {
+      change.walk_seconds == walk_seconds(station, change.from, change.to)
+    }
+  }
+}
+
 // Rule 2. The trains that are planned to couple are those of one assignment.
 pub spec fn share_no_platform(station: Station, assignments: [Assignment]) -> Bool {
   every i, a in assignments {
@@ -368,7 +376,10 @@ pub spec fn match_delays(announcements: [Announcement], before: [Visit], after: 
     })
     and every at, visit in after {
       if visit.delay.announced != before[at].delay.announced {
-        any announcement in announcements { tells_delay(announcement, visit) }
+        visit.delay.was_announced
+          and any announcement in announcements { tells_delay(announcement, visit) }
+      } else {
+        visit.delay.was_announced == before[at].delay.was_announced
       }
     }
 }
@@ -408,7 +419,7 @@ pub spec fn forget_nobody(before: [Visit], visits: [Visit], cancelled: [Visit]) 
 }
 
 pub spec fn was_told(visit: Visit) -> Bool {
-  visit.crowd.changes.size > 0 or visit.delay.announced != 0
+  visit.crowd.changes.size > 0 or visit.delay.was_announced
 }
 
 spec fn remember(visits: [Visit], earlier: Visit, id: TrainId) -> Bool {
@@ -416,6 +427,7 @@ spec fn remember(visits: [Visit], earlier: Visit, id: TrainId) -> Bool {
     carries(visit, id)
       and visit.crowd == earlier.crowd
       and visit.delay.announced == earlier.delay.announced
+      and visit.delay.was_announced == earlier.delay.was_announced
   }
 }
 

@@ -45,7 +45,13 @@ pub data Stand { platform: Track, train_count: Size, last_stops_at: Int }
 pub data Proposal { platform: Track, since: Int }
 
 // How late a service is expected to leave, in whole minutes. None means until further notice.
-pub data Delay { announced: Int? = 0, planned: Int? = 0, planned_since: Int = 0 }
+pub data Delay {
+  announced: Int? = 0,
+  // This stays true once the service is back on time.
+  was_announced: Bool = false,
+  planned: Int? = 0,
+  planned_since: Int = 0,
+}
 
 // How a service was added: after `trains_before` other trains, and with these of its own. A train
 // keeps this if it's uncoupled, and with it its place on its line.
@@ -67,7 +73,7 @@ pub fn Visit.new(take service: Service, trains_before: Size = 0) -> Visit {
   claim result.crowd.platform == result.service.platform and result.crowd.changes.is_empty()
   claim result.proposal.platform == result.service.platform
   claim result.revised_departure == result.service.departure and result.crowd.gathered_at == 0
-  claim result.delay.announced == 0
+  claim result.delay.announced == 0 and not result.delay.was_announced
   claim result.listing.trains_before == trains_before
   claim result.listing.ids == result.service.trains.map(train => train.id)
 
@@ -75,6 +81,19 @@ pub fn Visit.new(take service: Service, trains_before: Size = 0) -> Visit {
   crowd = Crowd.new(service.platform)
   proposal = Proposal { platform: service.platform, since: 0 }
   Visit { revised_departure: service.departure, service, listing, stand: none, crowd, proposal }
+}
+
+// Whether a new service has a train of this cancelled one, whose passengers were told something.
+pub fn Visit.hands_over_to(self, service: Service) -> Bool {
+  was_told = not @crowd.changes.is_empty() or @delay.was_announced
+  was_told and service.trains.any(train => @service.carries(train.id))
+}
+
+// Takes over what a cancelled service's passengers were told. Further news has to settle afresh.
+pub fn Visit.take_over(edit self, former: Visit) {
+  @crowd = former.crowd
+  @proposal.platform = former.crowd.platform
+  @delay = Delay { ..former.delay, planned: former.delay.announced }
 }
 
 // A service goes by the id of its first train.

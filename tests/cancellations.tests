@@ -102,7 +102,7 @@ test "trains that are added again one by one each keep the passengers" {
 test "a new partner is refused until the cancellation has been announced" {
   var desk = moved_and_cancelled()
   pair = timetabled([(1, 400), (9, 460)], 600)
-  expect desk.add(pair) fails _
+  expect desk.add(pair) fails :cancellation_unannounced
   advice = desk.advise(95)
   expect advice.assignments.is_empty()
   expect advice.announcements.map(each => (each.english, each.japanese))
@@ -115,7 +115,7 @@ test "a train from another cancelled service counts as a new partner" {
   var desk = moved_and_cancelled()
   desk.add(timetabled([(2, 460)], 600))
   desk.cancel(2)
-  expect desk.add(timetabled([(2, 400), (1, 460)], 600)) fails _
+  expect desk.add(timetabled([(2, 400), (1, 460)], 600)) fails :cancellation_unannounced
 }
 
 // Its passengers were told at 90 that it's five minutes late.
@@ -140,7 +140,7 @@ test "a delay counts as announced even once the service is back on time" {
   desk.revise_arrival(1, 410)
   expect desk.said_at(410) == [(1, "Train 1 will now leave on time.")]
   desk.cancel(1)
-  expect desk.add(timetabled([(1, 410), (9, 460)], 600)) fails _
+  expect desk.add(timetabled([(1, 410), (9, 460)], 600)) fails :cancellation_unannounced
 }
 
 test "a change that was never announced doesn't outlast a cancellation" {

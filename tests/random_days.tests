@@ -176,7 +176,7 @@ fn Watcher.add(edit self, service: Service) {
     shared_count = former.ids().count(id => ids.has(id))
     if shared_count == 0 or not former.has_heard { continue }
     if shared_count < ids.size {
-      expect @desk.add(service) fails _
+      expect @desk.add(service) fails :cancellation_unannounced
       return
     }
 

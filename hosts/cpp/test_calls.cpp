@@ -103,6 +103,27 @@ void a_late_partner_can_be_left_behind() {
   EXPECT(apart.assignments().size == 2 && apart.assignments().data[0].exit.value.starts == 460);
 }
 
+void an_amended_service_keeps_its_passengers() {
+  Desk desk(halt());
+  desk.add({{train(1, 400)}, 1, out, 500, 60});
+  desk.block(1);
+  desk.advise(0);
+  desk.advise(90);
+  desk.unblock(1);
+  desk.cancel(1);
+  Service pair{{train(1, 400), train(2, 460)}, 1, out, 600, 60};
+  EXPECT(is_refused(reassigner_Refusal_cancellation_unannounced, [&] { desk.add(pair); }));
+  desk.add({{train(1, 100)}, 1, out, 200, 60});
+  Advice amended = desk.advise(95);
+  EXPECT(amended.announcements().size == 0 && amended.assignments().data[0].exit.value.starts == 330);
+
+  desk.cancel(1);
+  Advice cancelled = desk.advise(100);
+  EXPECT(cancelled.announcements().size == 1);
+  const auto &said = cancelled.announcements().data[0];
+  EXPECT(said.news.kind == reassigner_News_cancelled && view(said.japanese) == "はやては、運休となります。");
+}
+
 void the_largest_numbers_do_not_overflow() {
   const std::uint16_t most = UINT16_MAX;
   Desk desk({{{most, most}, {0, most}}, {{1, most, {}, most}, {1, 0, {}, most}}, {{0, most, most, true}}, most},
@@ -121,5 +142,6 @@ int main() {
   a_name_that_is_not_utf8_is_refused();
   a_blocked_platform_moves_the_train_and_its_crowd();
   a_late_partner_can_be_left_behind();
+  an_amended_service_keeps_its_passengers();
   the_largest_numbers_do_not_overflow();
 }
