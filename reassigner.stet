@@ -525,6 +525,11 @@ export fn Desk.advise(edit self, now: Time) -> Advice fails Refusal {
     }
   }
 
+  // Rule 12.
+  claim if succeeds {
+    rules.send_nobody_astray(@station, result.announcements, @visits)
+  }
+
   // Each cancellation is announced once, as soon as it's near, and before any other news.
   claim if succeeds {
     rules.match_cancellations(result.announcements, old @cancelled, @cancelled, @policy, now)

@@ -310,6 +310,21 @@ pub spec fn match_crowds(announcements: [Announcement], before: [Visit], after: 
     }
 }
 
+// Rule 12. Passengers are only sent to a platform that suits their train.
+pub spec fn send_nobody_astray(
+  station: Station,
+  announcements: [Announcement],
+  visits: [Visit],
+) -> Bool {
+  every announcement in announcements {
+    if announcement.news is :platform_change(change) {
+      any visit in visits {
+        carries(visit, announcement.train) and suits(station, visit, change.to)
+      }
+    }
+  }
+}
+
 // A platform, a delay or a suspension is only announced if the same advice shows it.
 pub spec fn match_plan(
   announcements: [Announcement],

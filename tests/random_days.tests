@@ -363,10 +363,16 @@ fn Watcher.listen_for_cancellations(edit self, advice: Advice) {
   }
 }
 
-// Rule 6.
+// Whether the service stands at a platform that doesn't suit it.
+fn Watched.is_misplaced(self, station: Station) -> Bool {
+  @stands_at is some(number) and not suits(station, @service, station.platforms[number - 1])
+}
+
+// Rules 6 and 12.
 fn Watcher.listen(edit self, at: Int, assignment: Assignment, advice: Advice) {
   edit watched = @services[at]
-  planned = assignment.platform else watched.told
+  is_misplaced = watched.is_misplaced(@station)
+  planned = if is_misplaced { watched.told } else { assignment.platform else watched.told }
   if planned != watched.planned { (watched.planned, watched.planned_since) = (planned, @now) }
   walk = step_free_seconds(@station, watched.told, planned)
   is_settled = @now >= watched.planned_since + @policy.settle_seconds
@@ -384,7 +390,7 @@ fn Watcher.listen(edit self, at: Int, assignment: Assignment, advice: Advice) {
     watched.has_heard = true
   }
 
-  expect watched.stands_at is none or watched.stands_at == watched.told
+  expect watched.stands_at is none or watched.stands_at == watched.told or is_misplaced
   expect watched.told == planned or not is_due
 }
 
@@ -592,7 +598,8 @@ fn Watcher.job_ends(self, assignments: [Assignment]) -> Map<Job, Int?> {
 
     from = watched.told_before else continue
     if watched.service.trains.all(each => each.boarders == 0) { continue }
-    if @now < watched.walker_arrives {
+    is_in_vain = watched.stands_at == watched.told and watched.is_misplaced(@station)
+    if @now < watched.walker_arrives and not is_in_vain {
       ends[Job { duty: :guide, train, platform: from }] = watched.walker_arrives
     }
 
