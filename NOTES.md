@@ -11,7 +11,7 @@
 3. Once I'm told that my platform has changed, my train doesn't leave before I can get there without steps. It waits there even if it's amended, unless I'm told of another change or of its cancellation.
 4. No train is sent over a blocked track, or across the path of another.
 5. My train never leaves early, or before it has stood long enough for me to board.
-6. I'm not told of a platform change until it has settled, and I'm always told once the train is on its way in.
+6. I'm not told of a platform change until it has settled, and I'm always told once the train is on its way in, unless that platform doesn't suit it.
 7. No train is planned to pass one that's waiting ahead of it on the same line.
 8. I'm never sent to a job that the same advice shows will be over when I get there.
 9. A job is never left unstaffed while an attendant is left free who could reach it in time.
@@ -28,6 +28,7 @@
 - The library never calls off a coupling. If waiting for a partner jams the station, the services get no exit until the caller uncouples them.
 - Getting every service out, and then every train in, comes before any saving of time. A train whose way out is blocked is still brought in if that strands nobody else within the lookahead. The search can miss a way to do either, and README.md says how often.
 - A service whose timetabled platform is too short or out of reach is moved. One that no platform suits is refused.
+- While a service stands at a platform that doesn't suit it, no change to that platform is announced or begins to settle, and no attendant is sent on account of one. So it only has a coupling job if its passengers are there already. They stay where they are, and hear of the suspension. If an uncoupling makes the platform suit it, the next advice announces the change. A block doesn't make a platform unsuitable.
 - An entry is refused if there's no such route, another service is standing there, or the train's partner is at another platform. So report a departure before the entry that follows it.
 - A cancellation is announced once, in the first advice that has the timetabled departure within the lookahead. It needs no settling. Cancellations come before that advice's other announcements, in the order that they were made. A train that's added again before then is left out, and if none is left, nothing is said.
 - If a platform change, a delay or a suspension had been announced for a cancelled service, one that's added with any of its trains takes over what its passengers were told: where they are, when they'll all be there, and the last delay. That holds even if the news was since taken back, and again if the new service is amended in turn. It may then have only trains of that cancelled service, or it's refused. News that was still settling starts again.

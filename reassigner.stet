@@ -476,7 +476,7 @@ export fn Desk.advise(edit self, now: Time) -> Advice fails Refusal {
   // Each job that there is has an attendant or else is listed, and no other job has either.
   claim if succeeds {
     every job: Job {
-      rules.is_needed(job, @visits, result.assignments, @policy, now)
+      rules.is_needed(@station, job, @visits, result.assignments, @policy, now)
         == (rules.is_staffed(@attendants, job) or result.unstaffed.has(job))
     }
   }
@@ -489,7 +489,7 @@ export fn Desk.advise(edit self, now: Time) -> Advice fails Refusal {
   claim if succeeds {
     every at, before in old @attendants {
       if before.job is some(job)
-          and rules.is_needed(job, @visits, result.assignments, @policy, now) {
+          and rules.is_needed(@station, job, @visits, result.assignments, @policy, now) {
         @attendants[at] == before
       }
     }
@@ -549,7 +549,7 @@ export fn Desk.advise(edit self, now: Time) -> Advice fails Refusal {
 
   cancellations = announce_cancellations(edit @cancelled, @station, @policy, now)
   announcements = cancellations + announce(edit @visits, assignments, @station, @policy, now)
-  needs = staff.needs(@visits, assignments, @policy, now)
+  needs = staff.needs(@visits, assignments, @station, @policy, now)
   (staff_moves, unstaffed) = staff.deploy(edit @attendants, needs, @station, now)
   Advice { assignments, announcements, staff_moves, unstaffed }
 }

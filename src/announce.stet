@@ -93,7 +93,9 @@ fn settle_platform(
       visit.crowd.changes.last()
     }
 
-  platform = assignment.platform else visit.crowd.platform
+  // Passengers stay where they are while their train is at a platform that it can't leave from.
+  planned = if visit.is_misplaced(station) { none } else { assignment.platform }
+  platform = planned else visit.crowd.platform
   if platform != visit.proposal.platform { visit.proposal = Proposal { platform, since: now } }
   if platform == visit.crowd.platform { return none }
 

@@ -93,6 +93,10 @@ pub spec fn suits(station: Station, visit: Visit, number: Track) -> Bool {
     }
 }
 
+pub spec fn is_misplaced(station: Station, visit: Visit) -> Bool {
+  visit.stand is some(stand) and not suits(station, visit, stand.platform)
+}
+
 pub spec fn is_long_enough(station: Station, visit: Visit, number: Track) -> Bool {
   any platform in station.platforms {
     platform.number == number
@@ -260,7 +264,8 @@ pub spec fn takes_turns(station: Station, assignment: Assignment, now: Int) -> B
 }
 
 // Rule 6. A service's passengers are sent to its planned platform just when a train of it is in, or
-// the plan has kept to that platform for the settling time and they need to set off.
+// the plan has kept to that platform for the settling time and they need to set off. They stay put
+// while it stands at a platform that doesn't suit it.
 pub spec fn waits_to_settle(
   station: Station,
   policy: Policy,
@@ -270,7 +275,7 @@ pub spec fn waits_to_settle(
   now: Int,
 ) -> Bool {
   from = before.crowd.platform
-  to = assignment.platform else from
+  to = if is_misplaced(station, before) { from } else { assignment.platform else from }
   since = if before.proposal.platform == to { before.proposal.since } else { now }
   change = Change { from, to, announced_at: now, walk_seconds: walk_seconds(station, from, to) }
   is_due = assignment.entries.first() is some(entry)
@@ -530,6 +535,7 @@ pub spec fn entry_of(
 // Rules 8 and 9.
 
 pub spec fn is_needed(
+  station: Station,
   job: Job,
   visits: [Visit],
   assignments: [Assignment],
@@ -537,13 +543,16 @@ pub spec fn is_needed(
   now: Int,
 ) -> Bool {
   any at, visit in visits {
-    assignments.get(at) is some(assignment) and calls_for(job, visit, assignment, policy, now)
+    assignments.get(at) is some(assignment)
+      and calls_for(station, job, visit, assignment, policy, now)
   }
 }
 
 // A coupling needs someone once its second train is near. A crowd that has been moved needs a guide
-// until it has all arrived, and help to board if its train has a departure.
+// until it has all arrived, unless its train stands there and the platform doesn't suit it. It
+// needs help to board if its train has a departure.
 pub spec fn calls_for(
+  station: Station,
   job: Job,
   visit: Visit,
   assignment: Assignment,
@@ -557,7 +566,10 @@ pub spec fn calls_for(
     :couple => job.platform == crowd.platform
       and assignment.platform == crowd.platform
       and trains_in(visit) + near_count >= 2
-    :guide => is_moved and crowd.changes.last()?.from == job.platform and now < crowd.gathered_at
+    :guide => is_moved
+      and crowd.changes.last()?.from == job.platform
+      and now < crowd.gathered_at
+      and not (visit.stand?.platform == crowd.platform and is_misplaced(station, visit))
     :board => is_moved and job.platform == crowd.platform and assignment.exit is not none
   }
 }

@@ -32,7 +32,13 @@ pub data Attendant {
 pub data Need { job: Job, ends: Int? }
 
 // Returns the jobs that need someone now, the most important first.
-pub fn needs(visits: [Visit], assignments: [Assignment], policy: Policy, now: Int) -> List<Need> {
+pub fn needs(
+  visits: [Visit],
+  assignments: [Assignment],
+  station: Station,
+  policy: Policy,
+  now: Int,
+) -> List<Need> {
   require assignments.size == visits.size
   claim every need in result {
     any at, visit in visits {
@@ -42,7 +48,7 @@ pub fn needs(visits: [Visit], assignments: [Assignment], policy: Policy, now: In
   }
 
   claim every job: Job {
-    lists(result, job) == rules.is_needed(job, visits, assignments, policy, now)
+    lists(result, job) == rules.is_needed(station, job, visits, assignments, policy, now)
   }
 
   claim if reports.share_no_id(visits) { are_distinct(result) }
@@ -51,13 +57,13 @@ pub fn needs(visits: [Visit], assignments: [Assignment], policy: Policy, now: In
   for at, visit in visits {
     invariant every need in needs {
       any done in 0..at {
-        is_need_of(need, visits[done], assignments[done], policy, now)
+        is_need_of(need, visits[done], assignments[done], station, policy, now)
       }
     }
 
     invariant if reports.share_no_id(visits) { are_distinct(needs) }
 
-    needs.append(needs_of(visit, assignments[at], policy, now))
+    needs.append(needs_of(visit, assignments[at], station, policy, now))
   }
 
   needs.sorted_by(need => Int(need.job.duty))
@@ -67,10 +73,11 @@ spec fn is_need_of(
   need: Need,
   visit: Visit,
   assignment: Assignment,
+  station: Station,
   policy: Policy,
   now: Int,
 ) -> Bool {
-  rules.calls_for(need.job, visit, assignment, policy, now)
+  rules.calls_for(station, need.job, visit, assignment, policy, now)
     and need.ends == rules.ends_at(need.job.duty, visit, assignment)
 }
 
@@ -84,11 +91,17 @@ pub spec fn are_distinct(needs: [Need]) -> Bool {
   }
 }
 
-fn needs_of(visit: Visit, assignment: Assignment, policy: Policy, now: Int) -> List<Need> {
+fn needs_of(
+  visit: Visit,
+  assignment: Assignment,
+  station: Station,
+  policy: Policy,
+  now: Int,
+) -> List<Need> {
   claim are_distinct(result)
-  claim every need in result { is_need_of(need, visit, assignment, policy, now) }
+  claim every need in result { is_need_of(need, visit, assignment, station, policy, now) }
   claim every job: Job {
-    if rules.calls_for(job, visit, assignment, policy, now) { lists(result, job) }
+    if rules.calls_for(station, job, visit, assignment, policy, now) { lists(result, job) }
   }
 
   var needs = List<Need>()
@@ -101,7 +114,10 @@ fn needs_of(visit: Visit, assignment: Assignment, policy: Policy, now: Int) -> L
 
   change = visit.crowd.changes.last() else return needs
   if visit.boarders() == 0 { return needs }
-  if now < visit.crowd.gathered_at {
+
+  // An amended train may no longer suit the platform that its passengers were sent to.
+  is_in_vain = visit.stand?.platform == platform and visit.is_misplaced(station)
+  if now < visit.crowd.gathered_at and not is_in_vain {
     job = Job { duty: :guide, train, platform: change.from }
     needs.push(Need { job, ends: visit.crowd.gathered_at })
   }

@@ -168,6 +168,13 @@ pub fn Visit.berths(self, station: Station) -> List<Berth> {
   })
 }
 
+// Whether the service was signalled into a platform that doesn't suit it.
+pub fn Visit.is_misplaced(self, station: Station) -> Bool {
+  claim result == rules.is_misplaced(station, self)
+
+  @stand is not none and @berths(station).is_empty()
+}
+
 fn Visit.berth_at(self, station: Station, platform: Track) -> Berth? {
   claim if rules.suits(station, self, platform) { result is not none }
   claim if result is some(berth) {
