@@ -110,6 +110,26 @@ test "a movement that can't have happened is refused" {
   expect desk.advise(400).assignments.map(each => each.train) == [3]
 }
 
+test "a movement is only believed from an hour before the last advice to ten minutes after" {
+  var desk = desk_with([service([train(1, main_in, 400)], 1, 500)])
+  _ = desk.advise(4000)
+  before = copy desk
+  expect desk.report_entry(1, 1, each(399, 4601, 86_500)) fails _
+  expect desk == before
+  desk.report_entry(1, 1, 400)
+  expect desk.report_departure(1, each(399, 4601)) fails _
+  desk.report_departure(1, 4600)
+}
+
+test "any time is believed before the first advice, and not after it" {
+  var desk = desk_with([service([train(1, main_in, 400)], 1, 500)])
+  var advised = copy desk
+  desk.report_entry(1, 1, 86_500)
+  desk.report_departure(1, 0)
+  _ = advised.advise(0)
+  expect advised.report_entry(1, 1, 601) fails _
+}
+
 test "a partner that's let in out of turn goes to the front" {
   var desk = desk_with([service([train(1, main_in, 200), train(2, branch_in, 100)], 2, 400)])
   desk.report_entry(2, 2, 100)
