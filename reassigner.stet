@@ -29,8 +29,8 @@ pub type Desk {
   // The tracks of the movements that have been reported, until each is clear again.
   in_use: List<Closure> = [],
   progress: Progress = Progress {},
-  // The time of the last advice.
-  now: Time = 0,
+  // The time of the last advice, if there has been any.
+  now: Time? = none,
 }
   claim rules.stand_apart(@visits)
   claim reports.share_no_id(@visits)
@@ -57,6 +57,14 @@ pub type Desk {
   claim every pub method except [report_departure, advise] {
     rules.forget_nobody(old @visits, @visits, @cancelled)
       and rules.forget_nobody(old @cancelled, @visits, @cancelled)
+  }
+  // Once there has been advice, no call can keep a track in use for long after it.
+  claim every pub method {
+    if old @now is some(now) {
+      every closure in @in_use {
+        (old @in_use).has(closure) or reports.clears_soon(@station, closure, now)
+      }
+    }
   }
   // Each part of the record is left alone by the calls that aren't about it.
   claim every pub method except [block, unblock] { @blocks == old @blocks }
@@ -122,7 +130,7 @@ export fn Desk.new(station: Station, policy: Policy) -> Desk fails BadStation {
   claim if succeeds {
     result.station == station
       and result.policy == policy
-      and result.now == 0
+      and result.now is none
       and result.visits == []
       and result.cancelled == []
       and result.attendants == []
@@ -394,7 +402,7 @@ export fn Desk.dismiss_attendant(edit self, id: AttendantId) {
 // Plans every service from `now` on. The announcements and staff moves that it returns are taken
 // to be made now.
 export fn Desk.advise(edit self, now: Time) -> Advice fails Refusal {
-  claim fails == (now < old @now)
+  claim fails == (old @now is some(last) and now < last)
   claim if succeeds { result.assignments.size == (old @visits).size }
 
   // It only forgets the tracks that are clear by now, and nothing that was reported of a train.
@@ -535,7 +543,7 @@ export fn Desk.advise(edit self, now: Time) -> Advice fails Refusal {
     rules.match_cancellations(result.announcements, old @cancelled, @cancelled, @policy, now)
   }
 
-  if now < @now { fail :clock_went_back }
+  if @now is some(last) and now < last { fail :clock_went_back }
   @now = now
   @in_use.retain(closure => closure.until is some(until) and until > now)
   closures = @blocks + @in_use

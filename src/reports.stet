@@ -204,6 +204,13 @@ pub spec fn keeps_tracks(
     }
 }
 
+// It lasts no longer than a movement that starts ten minutes from now would need.
+pub spec fn clears_soon(station: Station, closure: Closure, now: Time) -> Bool {
+  closure.until is some(until) and any route in station.routes {
+    until <= now + 600 + max(1, route.seconds + station.margin_seconds)
+  }
+}
+
 pub spec fn parts(before: Visit, rest: Visit, alone: Visit, position: Int) -> Bool {
   trains = before.service.trains
   differ_only_in_trains(before, rest)
