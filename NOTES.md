@@ -2,7 +2,6 @@
 
 ## Open questions
 - **Should passengers hear that an amendment has moved the timetabled departure?** There's no news for that, so for now they don't, and the last delay is carried over in minutes. Rule 11 then counts from the new time. A train that was announced as ten minutes late, and is amended to leave five minutes sooner and is still ten minutes late, goes without a further word. The alternative is a new kind of news that gives the time.
-- **Should a report's time be checked?** For now any is believed. An entry or a departure that's dated a day ahead by mistake closes its tracks for that day, and no call takes it back. The alternative is to refuse one that's too far past the last advice.
 - **When is a coupling done?** For now its attendant stays until the departure, even while another coupling is unstaffed, and may be sent to arrive just before it. The alternative is to end the job with the dwell.
 
 ## Rules that must always hold

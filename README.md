@@ -40,6 +40,10 @@ train in, and when it leaves. It also has the announcements and staff moves that
 which is given only once, and lists as unstaffed the jobs that no free attendant can reach before
 they end. A report that makes no sense throws `Refused`, as does a name that isn't UTF-8.
 
+An entry or a departure is refused as `implausible_time` if it's dated more than 600 seconds after
+the last advice, or more than 3,600 before it, and no other reason applies. Before the first advice,
+any time is believed.
+
 The plan aims to lose passengers the least time. It adds up the riders' wait outside, everyone's
 lateness at departure, and what a change costs the waiting crowd. A `Policy` tunes it:
 
@@ -68,7 +72,8 @@ These hold for every call that returns, under any policy. They're claimed of `De
   route touches a second platform.
 - Each report is accepted just when it makes sense, stores what it was given, and alters nothing
   else. That covers arrivals, departures, stopping times, formations, blocks and who's on duty. A
-  call that's refused changes nothing. The time in a report isn't checked.
+  call that's refused changes nothing. An entry or a departure only makes sense within the limits
+  on its time that are given above.
 - No two trains share an id, and nor do two attendants.
 - A reported movement keeps its tracks until the station's margin after it ends.
 

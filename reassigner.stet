@@ -14,6 +14,10 @@ import ./src/staff { Attendant, AttendantId, Duty, Job, StaffMove }
 import ./src/station { BadStation, Station, Track }
 import ./src/visit { Service, Stand, Time, TrainId, Visit }
 
+// How far from the last advice a movement may be dated.
+const seconds_believed_before = 3600
+const seconds_believed_after = 600
+
 pub type Desk {
   station: Station,
   policy: Policy,
@@ -106,6 +110,7 @@ pub type Refusal =
   | no_partner
   | name_not_utf8
   | cancellation_unannounced
+  | implausible_time
 
 pub data Advice {
   // One for each service that hasn't left, in the order that they were added.
@@ -221,12 +226,15 @@ export fn Desk.revise_departure(edit self, train: TrainId, departure: Time) fail
 }
 
 // Says that a train passed the home signal at `time`, on its way to a platform. That needn't be the
-// one that was advised, but no other service can be standing there.
+// one that was advised, but no other service can be standing there. The time can be at most 600
+// seconds after the last advice, or 3,600 before it.
 export fn Desk.report_entry(edit self, train: TrainId, platform: Track, time: Time) fails Refusal {
   claim if succeeds { reports.is_known(old @visits, train) }
   claim every at: Size, position: Size {
     if reports.is_at(old @visits, train, at, position) {
-      succeeds == reports.may_enter(@station, old @visits, (old @visits)[at], position, platform)
+      succeeds
+        == (reports.may_enter(@station, old @visits, (old @visits)[at], position, platform)
+          and reports.is_plausible(time, @now))
     }
   }
 
@@ -259,6 +267,8 @@ export fn Desk.report_entry(edit self, train: TrainId, platform: Track, time: Ti
     fail :platform_taken
   }
 
+  if not @believes(time) { fail :implausible_time }
+
   // A partner that was reported earlier may stop later, as when its route is longer.
   stops_at = Int(time) + @station.routes[route].seconds
   last_stops_at = max(stops_at, visit.stand?.last_stops_at else stops_at)
@@ -276,10 +286,13 @@ export fn Desk.report_entry(edit self, train: TrainId, platform: Track, time: Ti
   @in_use.append(closures_behind(@station, route, time))
 }
 
-// Says that a train's whole service left its platform at `time`. The desk then forgets it.
+// Says that a train's whole service left its platform at `time`. The desk then forgets it. The time
+// has the same limits as an entry's.
 export fn Desk.report_departure(edit self, train: TrainId, time: Time) fails Refusal {
   claim succeeds == any visit in old @visits {
-    rules.carries(visit, train) and reports.may_depart(@station, visit)
+    rules.carries(visit, train)
+      and reports.may_depart(@station, visit)
+      and reports.is_plausible(time, @now)
   }
 
   claim every at, visit in old @visits {
@@ -297,8 +310,15 @@ export fn Desk.report_departure(edit self, train: TrainId, time: Time) fails Ref
   stand = visit.stand else fail :still_outside
   if not visit.awaited().is_empty() { fail :still_outside }
   route = @station.find_route(visit.service.to_line, stand.platform) else fail :no_route
+  if not @believes(time) { fail :implausible_time }
   @in_use.append(closures_behind(@station, route, time))
   _ = @visits.remove(at)
+}
+
+// A report can't be taken back, so a mistyped time would close its tracks until then.
+fn Desk.believes(self, time: Time) -> Bool {
+  now = @now else return true
+  -seconds_believed_before <= Int(time) - now <= seconds_believed_after
 }
 
 fn closures_behind(station: Station, route: Size, starts: Time) -> List<Closure> {

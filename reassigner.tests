@@ -114,10 +114,12 @@ test "a movement is only believed from an hour before the last advice to ten min
   var desk = desk_with([service([train(1, main_in, 400)], 1, 500)])
   _ = desk.advise(4000)
   before = copy desk
-  expect desk.report_entry(1, 1, each(399, 4601, 86_500)) fails _
+  expect desk.report_entry(1, 1, each(399, 4601, 86_500)) fails :implausible_time
   expect desk == before
+  expect desk.report_departure(1, 4601) fails :still_outside
+  expect desk.report_entry(1, 9, 4601) fails :no_route
   desk.report_entry(1, 1, 400)
-  expect desk.report_departure(1, each(399, 4601)) fails _
+  expect desk.report_departure(1, each(399, 4601)) fails :implausible_time
   desk.report_departure(1, 4600)
 }
 
@@ -127,7 +129,7 @@ test "any time is believed before the first advice, and not after it" {
   desk.report_entry(1, 1, 86_500)
   desk.report_departure(1, 0)
   _ = advised.advise(0)
-  expect advised.report_entry(1, 1, 601) fails _
+  expect advised.report_entry(1, 1, 601) fails :implausible_time
 }
 
 test "a partner that's let in out of turn goes to the front" {

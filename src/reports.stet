@@ -138,6 +138,11 @@ pub spec fn revises_arrival(before: Visit, after: Visit, position: Int, arrival:
     and after.service.trains == trains.with_item_at(position, Train { ..trains[position], arrival })
 }
 
+// It's dated no more than 600 seconds after the last advice, and no more than 3,600 before it.
+pub spec fn is_plausible(time: Time, last_advice: Time?) -> Bool {
+  if last_advice is some(now) { time <= now + 600 and now <= time + 3600 }
+}
+
 // A train that's outside can be let into a platform that it has a route to, if its partners are
 // there, or if none of them is in and the platform is empty.
 pub spec fn may_enter(

@@ -47,6 +47,7 @@ void a_desk_outlives_its_refusals() {
   EXPECT(is_refused(reassigner_Refusal_unknown_track, [&] { desk.block(999); }));
   Advice advice = desk.advise(50);
   EXPECT(is_refused(reassigner_Refusal_clock_went_back, [&] { desk.advise(49); }));
+  EXPECT(is_refused(reassigner_Refusal_implausible_time, [&] { desk.report_entry(1, 1, 86500); }));
   EXPECT(advice.assignments().size == 1 && advice.assignments().data[0].exit.value.starts == 300);
 }
 
