@@ -1,7 +1,7 @@
 // Whether an attendant is sent to a job, at a station whose two platforms are four minutes apart.
 
 import ../reassigner { Desk, default_policy }
-import ../src/fixtures { halt, main_in, main_out, service, train }
+import ../src/fixtures { branch_in, halt, main_in, main_out, service, train }
 import ../src/staff { AttendantId, Job, StaffMove }
 import ../src/station { Track }
 import ../src/visit { Time }
@@ -112,4 +112,54 @@ test "an attendant stays with a coupling whose first train changes" {
   }
 
   expect desk.staff_at(275) == ([], [waiting])
+}
+
+const second_coupling = Job { duty: :couple, train: 3, platform: 2 }
+
+// The first coupling is done at 150, and leaves at 1200. The second is done at 750. The attendant
+// comes on duty at platform 1. Returns their moves, each with its time, and the last time that the
+// second coupling was listed as unstaffed.
+fn play_two_couplings(on_duty_at: Time) -> (List<(Time, StaffMove)>, Time?) {
+  var desk = desk_with_attendants([])
+  desk.add(service([train(1, main_in, 0, 100), train(2, main_in, 60, 100)], 1, 1200))
+  desk.add(service([train(3, branch_in, 600, 100), train(4, branch_in, 660, 100)], 2, 800))
+  var moves = List<(Time, StaffMove)>(), last_unstaffed: Time? = none
+  for second in 0..=1200 {
+    now = Time(second)
+    if now == on_duty_at { desk.place_attendant(1, 1) }
+    advice = desk.advise(now)
+    for move in advice.staff_moves { moves.push((now, move)) }
+    if advice.unstaffed.has(second_coupling) { last_unstaffed = now }
+    for assignment in advice.assignments {
+      platform = assignment.platform else panic("each has a platform")
+      if assignment.entries.first() is some(entry) and entry.starts == now {
+        desk.report_entry(entry.train, platform, now)
+      }
+
+      if assignment.exit?.starts == second { desk.report_departure(assignment.train, now) }
+    }
+  }
+
+  (moves, last_unstaffed)
+}
+
+test "an attendant leaves a coupling that's done for one that isn't" {
+  first = sent(couple, from: 1, arrives: 0)
+  second = sent(second_coupling, from: 1, arrives: 600)
+  expect play_two_couplings(on_duty_at: 0) == ([(0, first), (360, second)], none)
+}
+
+test "a coupling is neither staffed nor listed from the second that it's done" {
+  just_in_time = sent(second_coupling, from: 1, arrives: 749)
+  expect play_two_couplings(on_duty_at: 509) == ([(509, just_in_time)], 508)
+  expect play_two_couplings(on_duty_at: 510) == ([], 749)
+}
+
+test "a coupling ends whether or not its service can leave" {
+  var desk = coupling()
+  desk.block(main_out, none)
+  desk.report_entry(1, 1, 100)
+  desk.report_entry(2, 1, 160)
+  expect desk.staff_at(249) == ([], [couple])
+  expect desk.staff_at(250) == ([], [])
 }
