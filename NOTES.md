@@ -17,6 +17,7 @@
 10. My train isn't left waiting until further notice without cause: a block that has no end, a platform that doesn't suit it, or a partner or another train that is itself left waiting.
 11. If I was told that my train is late or suspended, it doesn't leave two minutes or more sooner than that without my being told.
 12. I'm never sent to a platform that doesn't suit my train.
+13. I'm never kept at a coupling that's done.
 
 ## Other rules
 - A block starts when it's reported, and one with an end time lifts itself. Future works can't be booked. A train can't leave a blocked platform.

@@ -558,6 +558,9 @@ export fn Desk.advise(edit self, now: Time) -> Advice fails Refusal {
     rules.send_nobody_astray(@station, result.announcements, @visits)
   }
 
+  // Rule 13.
+  claim if succeeds { rules.keep_nobody_waiting(@attendants, @visits, now) }
+
   // Each cancellation is announced once, as soon as it's near, and before any other news.
   claim if succeeds {
     rules.match_cancellations(result.announcements, old @cancelled, @cancelled, @policy, now)

@@ -663,6 +663,19 @@ pub spec fn match_attendants(
     }
 }
 
+// Rule 13. Nobody has the job of coupling trains that are all in, and have stood their time.
+pub spec fn keep_nobody_waiting(attendants: [Attendant], visits: [Visit], now: Int) -> Bool {
+  every visit in visits {
+    if visit.stand is some(stand)
+        and stand.train_count == visit.service.trains.size
+        and stand.last_stops_at + visit.service.dwell_seconds <= now {
+      every attendant in attendants {
+        if attendant.job is some(job) and job.duty is :couple { not carries(visit, job.train) }
+      }
+    }
+  }
+}
+
 // Rule 10. The plan only ends when no service could make another movement.
 
 pub spec fn hold_none_back(

@@ -592,8 +592,15 @@ fn Watcher.job_ends(self, assignments: [Assignment]) -> Map<Job, Int?> {
     leaves = assignment.exit?.starts
     soon_in = watched.entered
       + assignment.entries.count(entry => entry.starts <= @now + @policy.notice_seconds)
-    if soon_in >= 2 and assignment.platform == watched.told {
-      ends[Job { duty: :couple, train, platform: watched.told }] = leaves
+    var coupled_at: Int? = none
+    if watched.entered + assignment.entries.size == watched.service.trains.size {
+      stops_at = max(watched.stops_at, assignment.entries.last()?.ends else 0)
+      coupled_at = stops_at + watched.service.dwell_seconds
+    }
+
+    is_done = coupled_at is some(time) and time <= @now
+    if soon_in >= 2 and assignment.platform == watched.told and not is_done {
+      ends[Job { duty: :couple, train, platform: watched.told }] = coupled_at
     }
 
     from = watched.told_before else continue
@@ -611,7 +618,7 @@ fn Watcher.job_ends(self, assignments: [Assignment]) -> Map<Job, Int?> {
   ends
 }
 
-// Rules 8 and 9. Each job that nobody has, the most important first, goes to the soonest of the
+// Rules 8, 9 and 13. Each job that nobody has, the most important first, goes to the soonest of the
 // free attendants who would be in time, and is unstaffed if there are none.
 fn Watcher.check_staff(edit self, advice: Advice) {
   ends = @job_ends(advice.assignments)
