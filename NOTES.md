@@ -2,7 +2,6 @@
 
 ## Open questions
 - **Should passengers hear that an amendment has moved the timetabled departure?** There's no news for that, so for now they don't, and the last delay is carried over in minutes. Rule 11 then counts from the new time. A train that was announced as ten minutes late, and is amended to leave five minutes sooner and is still ten minutes late, goes without a further word. The alternative is a new kind of news that gives the time.
-- **When is a coupling done?** For now its attendant stays until the departure, even while another coupling is unstaffed, and may be sent to arrive just before it. The alternative is to end the job with the dwell.
 
 ## Rules that must always hold
 1. A train is only sent to a platform that it can reach and leave, and that's long enough for it and all that couples to it.
@@ -35,7 +34,7 @@
 - If nothing had been announced, or once the cancellation has been, an added service is a new one, with its passengers at its timetabled platform.
 - A delay is announced once it differs by two minutes from the last one announced, has held for the settling time, and the timetabled departure is within the lookahead. It holds from the first advice that shows it, while it stays within a minute of that figure, or grows no faster than the clock as an overdue train's does. It's an estimate, and the train may leave sooner. If it would do so within the settling time, that's announced at once, as is the end of a suspension.
 - Attendants are sent to couple trains, then to guide a moved crowd, then to help it board. Each job gets the free one who can be there soonest, if that's before it ends. The very second that it ends is too late. No train waits for an attendant.
-- Guiding ends when the slowest passenger reaches the new platform. Boarding and coupling end at the planned departure, and a coupling with none can't be reached too late.
+- Guiding ends when the slowest passenger reaches the new platform. Boarding ends at the planned departure. Coupling ends when the last train has stopped and stood for the dwell, by the reports and the same advice's plan, whether or not the service can leave. From that second it's neither staffed nor listed. It has no end while the last train is outside with no planned entry.
 - A job that no free attendant can reach in time is listed as unstaffed, uses nobody up, and is considered afresh in each piece of advice.
 - Nobody is taken off a job, even if the plan changes while they walk. They're free once the job itself is gone, as boarding is when a service is suspended. A job is named after its service's first train, and stays with its attendant if that changes. After an uncoupling, a guide or a helper stays with the train that was named.
 - The clock may not go back, so a run past midnight keeps counting.

@@ -582,6 +582,7 @@ export fn Desk.advise(edit self, now: Time) -> Advice fails Refusal {
   announcements = cancellations + announce(edit @visits, assignments, @station, @policy, now)
   needs = staff.needs(@visits, assignments, @station, @policy, now)
   (staff_moves, unstaffed) = staff.deploy(edit @attendants, needs, @station, now)
+  proof rules.done_couplings_need_nobody(@station, @policy, @attendants, @visits, assignments, now)
   Advice { assignments, announcements, staff_moves, unstaffed }
 }
 

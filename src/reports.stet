@@ -39,7 +39,10 @@ pub spec fn share_no_train(cancelled: [Visit], visits: [Visit]) -> Bool {
 // A service has a train, and one that's standing has at least one of its trains in.
 pub spec fn is_whole(visit: Visit) -> Bool {
   count = visit.service.trains.size
-  count > 0 and if visit.stand is some(stand) { 1 <= stand.train_count <= count }
+  count > 0
+    and if visit.stand is some(stand) {
+      1 <= stand.train_count <= count and stand.last_stops_at >= 0
+    }
 }
 
 pub spec fn are_listed_once(attendants: [Attendant]) -> Bool {

@@ -5,6 +5,7 @@ part proofs/rules
 import ./announce { Announcement, News }
 import ./crowd { Change }
 import ./policy { Policy }
+import ./reports
 import ./schedule { Assignment, Closure, Movement }
 import ./staff { Attendant, Duty, Job, StaffMove }
 import ./station { Route, Station, Track, Walk }
@@ -548,9 +549,9 @@ pub spec fn is_needed(
   }
 }
 
-// A coupling needs someone once its second train is near. A crowd that has been moved needs a guide
-// until it has all arrived, unless its train stands there and the platform doesn't suit it. It
-// needs help to board if its train has a departure.
+// A coupling needs someone from when its second train is near until it's done. A crowd that has
+// been moved needs a guide until it has all arrived, unless its train stands there and the platform
+// doesn't suit it. It needs help to board if its train has a departure.
 pub spec fn calls_for(
   station: Station,
   job: Job,
@@ -566,6 +567,7 @@ pub spec fn calls_for(
     :couple => job.platform == crowd.platform
       and assignment.platform == crowd.platform
       and trains_in(visit) + near_count >= 2
+      and is_in_time(now, ends_at(:couple, visit, assignment))
     :guide => is_moved
       and crowd.changes.last()?.from == job.platform
       and now < crowd.gathered_at
@@ -587,7 +589,10 @@ pub spec fn share_no_job(attendants: [Attendant]) -> Bool {
 pub spec fn ends_at(duty: Duty, visit: Visit, assignment: Assignment) -> Int? {
   match duty {
     :guide => visit.crowd.gathered_at
-    :couple | :board => assignment.exit?.starts
+    :board => assignment.exit?.starts
+    :couple if next_in(visit, assignment) < visit.service.trains.size => none
+    :couple => max(visit.stand?.last_stops_at else 0, assignment.entries.last()?.ends else 0)
+      + visit.service.dwell_seconds
   }
 }
 

@@ -107,9 +107,12 @@ fn needs_of(
   var needs = List<Need>()
   train = visit.id()
   platform = visit.crowd.platform
-  departure = assignment.exit?.starts
   if is_coupling_near(visit, assignment, now + policy.notice_seconds) {
-    needs.push(Need { job: Job { duty: :couple, train, platform }, ends: departure })
+    ends = coupled_at(visit, assignment)
+    is_done = ends is some(time) and time <= now
+    if not is_done {
+      needs.push(Need { job: Job { duty: :couple, train, platform }, ends })
+    }
   }
 
   change = visit.crowd.changes.last() else return needs
@@ -122,8 +125,8 @@ fn needs_of(
     needs.push(Need { job, ends: visit.crowd.gathered_at })
   }
 
-  if departure is not none {
-    needs.push(Need { job: Job { duty: :board, train, platform }, ends: departure })
+  if assignment.exit is some(exit) {
+    needs.push(Need { job: Job { duty: :board, train, platform }, ends: exit.starts })
   }
 
   needs
@@ -132,6 +135,13 @@ fn needs_of(
 fn is_coupling_near(visit: Visit, assignment: Assignment, horizon: Int) -> Bool {
   if assignment.platform != visit.crowd.platform { return false }
   visit.entered_count() + assignment.entries.count(entry => entry.starts <= horizon) >= 2
+}
+
+// Returns when the last train will have stood for the dwell, or none if one has no planned entry.
+fn coupled_at(visit: Visit, assignment: Assignment) -> Int? {
+  if assignment.entries.size < visit.awaited().size { return none }
+  stops_at = max(visit.stand?.last_stops_at else 0, assignment.entries.last()?.ends else 0)
+  stops_at + visit.service.dwell_seconds
 }
 
 // Gives each new job to the free attendant who can be there soonest, if that's before it ends.

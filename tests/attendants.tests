@@ -27,7 +27,7 @@ fn moved_train(attendants: [Track]) -> Desk {
   desk
 }
 
-// Two trains couple at platform 1 and leave at 300. The attendant is on platform 2.
+// Two trains couple at platform 1 by 250, and leave at 300. The attendant is on platform 2.
 fn coupling() -> Desk {
   var desk = desk_with_attendants([2])
   desk.add(service([train(1, main_in, 100, 100), train(2, main_in, 160, 100)], 1, 300))
@@ -74,16 +74,20 @@ test "with an attendant on each platform, one guides and the other helps board" 
   expect desk.staff_at(90) == (moves, [])
 }
 
-test "an attendant is only sent to couple trains before they leave" {
+test "an attendant is only sent to couple trains before that's done" {
   var early = coupling(), late = coupling()
-  expect early.staff_at(59) == ([sent(couple, from: 2, arrives: 299)], [])
-  expect late.staff_at(60) == ([], [couple])
+  expect early.staff_at(9) == ([sent(couple, from: 2, arrives: 249)], [])
+  expect late.staff_at(10) == ([], [couple])
 }
 
-test "a coupling with no planned departure can't be reached too late" {
-  var desk = coupling()
-  desk.block(main_out, none)
-  expect desk.staff_at(60) == ([sent(couple, from: 2, arrives: 300)], [])
+test "a coupling whose last train has no planned entry can't be reached too late" {
+  var desk = desk_with_attendants([2])
+  trains = [train(1, main_in, 100, 60), train(2, main_in, 160, 60), train(3, branch_in, 220, 60)]
+  desk.add(service(trains, 1, 300))
+  desk.report_entry(1, 1, 100)
+  desk.report_entry(2, 1, 160)
+  desk.block(branch_in, none)
+  expect desk.staff_at(900) == ([sent(couple, from: 2, arrives: 1140)], [])
 }
 
 test "an attendant keeps a job that's brought forward while they walk to it" {

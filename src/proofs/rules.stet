@@ -18,6 +18,27 @@ pub proof fn order_stops_overtaking(visits: [Visit], assignments: [Assignment]) 
   }
 }
 
+// A job names one service, which has no entry left to plan once its trains are all in.
+pub proof fn done_couplings_need_nobody(
+  station: Station,
+  policy: Policy,
+  attendants: [Attendant],
+  visits: [Visit],
+  assignments: [Assignment],
+  now: Int,
+) {
+  require reports.share_no_id(visits), assignments.size == visits.size
+  require every at, visit in visits {
+    reports.is_whole(visit) and enters_in_order(station, visit, assignments[at])
+  }
+
+  require every attendant in attendants {
+    if attendant.job is some(job) { is_needed(station, job, visits, assignments, policy, now) }
+  }
+
+  claim keep_nobody_waiting(attendants, visits, now)
+}
+
 // A line has only one route to a platform, so that route decides whether the way is open.
 pub proof fn route_is_the_way(
   station: Station,
