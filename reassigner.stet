@@ -162,6 +162,9 @@ export fn Desk.add(edit self, service: Service) fails Refusal {
   }
 
   claim if succeeds { reports.leave_out(old @cancelled, @cancelled, service) }
+  claim if succeeds {
+    reports.keep_their_turns(old @cancelled, @cancelled, service)
+  }
 
   if service.trains.is_empty() { fail :no_trains }
   for at, train in service.trains {
@@ -190,12 +193,24 @@ export fn Desk.add(edit self, service: Service) fails Refusal {
 
 fn leave_out(edit cancelled: List<Visit>, service: Service) {
   claim reports.leave_out(old cancelled, cancelled, service)
+  claim reports.keep_their_turns(old cancelled, cancelled, service)
+
+  cancelled.retain(visit => visit.service.trains.any(train => not service.carries(train.id)))
+  spec left = cancelled
+  prove every visit in left {
+    (old cancelled).has(visit)
+      and visit.service.trains.filter(train => not service.carries(train.id)).size > 0
+  }
+
+  prove every earlier in old cancelled {
+    (every train in earlier.service.trains { service.carries(train.id) }) or left.has(earlier)
+  }
 
   for edit visit in cancelled {
     visit.service.trains.retain(train => not service.carries(train.id))
   }
 
-  cancelled.retain(visit => not visit.service.trains.is_empty())
+  prove every at, visit in left { reports.is_rest_of(visit, cancelled[at], service) }
 }
 
 // Says when a train is now expected at the home signal.

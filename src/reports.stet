@@ -103,6 +103,12 @@ pub spec fn leave_out(before: [Visit], after: [Visit], service: Service) -> Bool
     }
 }
 
+// None of those that are left is repeated, or changes its place.
+pub spec fn keep_their_turns(before: [Visit], after: [Visit], service: Service) -> Bool {
+  left = before.filter(visit => visit.service.trains.any(train => not service.carries(train.id)))
+  after.size == left.size and every at, visit in after { is_rest_of(left[at], visit, service) }
+}
+
 pub spec fn is_rest_of(before: Visit, after: Visit, service: Service) -> Bool {
   differ_only_in_trains(before, after)
     and after.service.trains == before.service.trains.filter(train => not service.carries(train.id))
