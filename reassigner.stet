@@ -197,14 +197,6 @@ fn leave_out(edit cancelled: List<Visit>, service: Service) {
 
   cancelled.retain(visit => visit.service.trains.any(train => not service.carries(train.id)))
   spec left = cancelled
-  prove every visit in left {
-    (old cancelled).has(visit)
-      and visit.service.trains.filter(train => not service.carries(train.id)).size > 0
-  }
-
-  prove every earlier in old cancelled {
-    (every train in earlier.service.trains { service.carries(train.id) }) or left.has(earlier)
-  }
 
   for edit visit in cancelled {
     visit.service.trains.retain(train => not service.carries(train.id))

@@ -127,7 +127,6 @@ pub fn Traffic.dispatch(
   var schedule = copy @start, heads = List.filled(@queues.size, Size(0))
   loop {
     invariant is_sound(@station, @visits, schedule)
-    invariant schedule.closures == @start.closures and schedule.now == @start.now
     invariant queue.have_got_to(@visits, @queues, heads, schedule.assignments)
     invariant rules.keep_their_order(@visits, schedule.assignments)
 

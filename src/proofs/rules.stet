@@ -116,6 +116,8 @@ proof fn gets_in(
   if assignments[at].platform is not none { return }
   visit = visits[at]
   train = visit.service.trains[0]
+
+  // It has a free platform to go to, so only a train that's ahead of it could keep it out.
   prove every platform in station.platforms {
     if train.metres <= platform.metres
         and has_route(station, train.from_line, platform.number)
