@@ -34,15 +34,19 @@ Station terminus() {
   return station;
 }
 
-void time_advice(Track blocked, Time now) {
-  Desk desk(terminus());
+void add_services(Desk &desk, TrainId count) {
   std::mt19937 random(1);
-  for (TrainId id = 0; id < 3000; id++) {
+  for (TrainId id = 0; id < count; id++) {
     Track platform = id * 7 % platform_count, line = platform * 2 / 5;
     Time due = id * 22, late = random() % 600;
     Train train{id, "列車", "Train", 200, Track(first_line_in + line), due + late, 500, 300};
     desk.add({{train}, platform, Track(first_line_out + line), due + 150, 60});
   }
+}
+
+void time_advice(Track blocked, Time now) {
+  Desk desk(terminus());
+  add_services(desk, 3000);
   for (Track p = 0; p < blocked; p++) desk.block(p * 3 % platform_count);
 
   auto began = std::chrono::steady_clock::now();
@@ -53,10 +57,27 @@ void time_advice(Track blocked, Time now) {
   for (const auto &assignment : advice.assignments()) EXPECT(assignment.exit.is_some);
 }
 
+void time_cancellations() {
+  Desk desk(terminus());
+  add_services(desk, 3000);
+  auto began = std::chrono::steady_clock::now();
+  for (TrainId id = 0; id < 3000; id++) desk.cancel(id);
+  add_services(desk, 1500);
+  Advice advice = desk.advise(66000);
+  std::chrono::duration<double> taken = std::chrono::steady_clock::now() - began;
+  std::printf("all cancelled, and half added again: %.2f s\n", taken.count());
+  TrainId next = 1500;
+  for (const auto &said : advice.announcements()) {
+    EXPECT(said.news.kind == reassigner_News_cancelled && said.train == next++);
+  }
+  EXPECT(next == 3000 && advice.assignments().size == 1500);
+}
+
 }  // namespace
 
 int main() {
   time_advice(0, 0);
   time_advice(10, 0);
   time_advice(15, 3600);
+  time_cancellations();
 }
