@@ -27,7 +27,7 @@
 - The library never calls off a coupling. If waiting for a partner jams the station, the services get no exit until the caller uncouples them.
 - Getting every service out, and then every train in, comes before any saving of time. A train whose way out is blocked is still brought in if that strands nobody else within the lookahead. The search can miss a way to do either, and README.md says how often.
 - A service whose timetabled platform is too short or out of reach is moved. One that no platform suits is refused.
-- While a service stands at a platform that doesn't suit it, no change to that platform is announced or begins to settle, and no attendant is sent on account of one. So it only has a coupling job if its passengers are there already. They stay where they are, and hear of the suspension. If an uncoupling makes the platform suit it, the next advice announces the change. A block doesn't make a platform unsuitable.
+- While a service stands at a platform that doesn't suit it, no change to that platform is announced or begins to settle, and no attendant is sent on account of one. Its passengers stay where they are, and hear of the suspension. It only has a coupling job if that's the platform where they're waiting. If an uncoupling makes the platform suit it, the next advice announces the change. A block doesn't make a platform unsuitable.
 - An entry is refused if there's no such route, another service is standing there, or the train's partner is at another platform. So report a departure before the entry that follows it.
 - A cancellation is announced once, in the first advice that has the timetabled departure within the lookahead. It needs no settling. Cancellations come before that advice's other announcements, in the order that they were made. A train that's added again before then is left out, and if none is left, nothing is said.
 - If a platform change, a delay or a suspension had been announced for a cancelled service, one that's added with any of its trains takes over what its passengers were told: where they are, when they'll all be there, and the last delay. That holds even if the news was since taken back, and again if the new service is amended in turn. It may then have only trains of that cancelled service, or it's refused. News that was still settling starts again.

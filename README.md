@@ -31,7 +31,7 @@ tracks, and two routes cross if they share one. Times are seconds on your own cl
 | `revise_arrival`, `revise_departure` | A time has changed. An arrival is at the home signal. |
 | `block`, `unblock` | A track is blocked until a time or until further notice, or is open again. |
 | `report_entry`, `report_departure` | A train has been signalled in, as advised or not, or has left. |
-| `uncouple`, `cancel` | A coupling or a service is called off. |
+| `uncouple`, `cancel` | A coupling or a service is called off. To amend a service, cancel it and add it again. |
 | `place_attendant`, `dismiss_attendant` | Roving staff come on or go off duty. |
 | `advise` | Every few seconds, and after each entry. |
 
@@ -39,6 +39,11 @@ Each piece of advice has a fresh assignment for every service: its platform, whe
 train in, and when it leaves. It also has the announcements and staff moves that are due, each of
 which is given only once, and lists as unstaffed the jobs that no free attendant can reach before
 they end. A report that makes no sense throws `Refused`, as does a name that isn't UTF-8.
+
+A cancellation is announced once the timetabled departure is within the lookahead, so add an amended
+service before the next advice. If its passengers had been told of a platform change, a delay or a
+suspension, it takes that over. It may then have only trains of the cancelled service, and is
+otherwise refused as `cancellation_unannounced`.
 
 An entry or a departure is refused as `implausible_time` if it's dated more than 600 seconds after
 the last advice, or more than 3,600 before it, and no other reason applies. Before the first advice,
@@ -96,14 +101,19 @@ These hold for every call that returns, under any policy. They're claimed of `De
 **Passengers**
 
 - No departure is scheduled before passengers can finish the step-free walk of every change that
-  has been announced, and of one that's still to be. No report but `cancel` or a departure makes
-  the desk forget an announcement.
+  has been announced, and of one that's still to be. The desk remembers those changes and the last
+  delay, even if the service is amended, until the train leaves or its cancellation is announced.
 - A platform change is announced just when the train has been signalled in, or the plan has kept to
-  it for the settling time and passengers need to set off.
+  it for the settling time and passengers need to set off. The exception is a platform that doesn't
+  suit the train, to which they're never sent.
+- A cancellation is announced once, in the first advice that has its timetabled departure within the
+  lookahead, before any other news and in the order of cancelling. Nothing is said if all of its
+  trains were added again. Which trains its words name is only tested.
 - A platform, a delay or a suspension is only announced if the same advice shows it. That's proved
   of an announcement's `news`, and not of its words.
 - Once a departure is within the settling time, passengers haven't last heard that it's suspended, or
-  that it's two minutes or more later than it is. The train doesn't wait for them to come back.
+  that it's two minutes or more later than it is. The train doesn't wait for them to come back. An
+  amended service's delay counts from its new timetabled departure.
 
 **Attendants**
 
@@ -112,6 +122,7 @@ These hold for every call that returns, under any policy. They're claimed of `De
 - An attendant is only sent to a job if, by the step-free route, they arrive before the same advice
   has it end, and nobody who's left free would be sooner. A job is only listed as unstaffed if nobody
   who's left free would be in time.
+- Advice leaves nobody at a coupling whose trains are all in and have stood for the dwell.
 
 ## What's only tested
 

@@ -191,6 +191,7 @@ export fn Desk.add(edit self, service: Service) fails Refusal {
   @train_count += service.trains.size
 }
 
+// Takes the trains of a service that's being added out of the cancellations.
 fn leave_out(edit cancelled: List<Visit>, service: Service) {
   claim reports.leave_out(old cancelled, cancelled, service)
   claim reports.keep_their_turns(old cancelled, cancelled, service)
