@@ -93,7 +93,7 @@ fn settle_platform(
       visit.crowd.changes.last()
     }
 
-  // Passengers stay where they are while their train is at a platform that it can't leave from.
+  // Passengers stay where they are while their train is at a platform that doesn't suit it.
   planned = if visit.is_misplaced(station) { none } else { assignment.platform }
   platform = planned else visit.crowd.platform
   if platform != visit.proposal.platform { visit.proposal = Proposal { platform, since: now } }
