@@ -6,7 +6,7 @@ import ./reports
 import ./rules
 import ./schedule { Assignment }
 import ./station { Station }
-import ./visit { Delay, Proposal, Time, TrainId, Visit }
+import ./visit { Forecast, Proposal, TrainId, Visit }
 import ./wording
 
 // A delay is in whole minutes, and is 0 when a late service is back on time. One that's suspended
@@ -68,8 +68,7 @@ pub fn announce(
       announcements.push(wording.announcement(station, visits[at], :platform_change(change)))
     }
 
-    if settle_delay(edit visits[at].delay, visits[at].service.departure, assignment, policy, now)
-        is some(news) {
+    if settle_delay(edit visits[at], assignment, policy, now) is some(news) {
       announcements.push(wording.announcement(station, visits[at], news))
     }
   }
@@ -112,54 +111,50 @@ fn settle_platform(
   visit.crowd.changes.last()
 }
 
-fn settle_delay(
-  edit delay: Delay,
-  departure: Time,
-  assignment: Assignment,
-  policy: Policy,
-  now: Int,
-) -> News? {
+fn settle_delay(edit visit: Visit, assignment: Assignment, policy: Policy, now: Int) -> News? {
   claim if result is some(news) {
-    news is not :platform_change(_) and rules.is_true_of(news, departure, assignment)
+    news is not :platform_change(_) and rules.is_true_of(news, visit.service.departure, assignment)
   }
 
   claim match result {
-    some(news) => news == rules.news_of(delay.announced)
-      and delay.announced != old delay.announced
-      and delay.was_announced
-    none =>
-      delay.announced == old delay.announced and delay.was_announced == old delay.was_announced
+    some(news) => visit.delays.announced.size > 0
+      and visit.delays.last_for(visit.id()) != (old visit.delays).last_for(visit.id())
+      and every train in visit.service.trains {
+        news == rules.news_of(visit.delays.last_for(train.id))
+      }
+    none => visit.delays == old visit.delays
   }
 
-  minutes = assignment.exit.map(exit => (exit.starts - departure) / 60)
+  timetabled = visit.service.departure
+  announced = visit.delays.last_for(visit.id())
+  minutes = assignment.exit.map(exit => (exit.starts - timetabled) / 60)
 
   // Time in which the delay was too small to announce doesn't count toward its settling.
-  is_still_notable = differs(delay.planned, delay.announced) and differs(minutes, delay.announced)
-  if not (has_held(delay, minutes, now) and is_still_notable) {
-    delay.planned = minutes
-    delay.planned_since = now
+  edit forecast = visit.forecast
+  is_still_notable = differs(forecast.minutes, announced) and differs(minutes, announced)
+  if not (has_held(forecast, minutes, now) and is_still_notable) {
+    forecast = Forecast { minutes, since: now }
   }
 
-  is_settled = now >= delay.planned_since + policy.settle_seconds
+  is_settled = now >= forecast.since + policy.settle_seconds
 
   // News of a sooner departure can't wait to settle if the train would be gone by then.
   is_leaving = assignment.exit is some(exit) and exit.starts <= now + policy.settle_seconds
-  is_urgent = is_leaving and is_sooner(minutes, delay.announced)
-  is_due = is_urgent or (is_settled and policy.is_near(departure, now))
-  if not (differs(minutes, delay.announced) and is_due) { return none }
-  delay.announced = minutes
-  delay.was_announced = true
-  delay.planned = minutes
+  is_urgent = is_leaving and is_sooner(minutes, announced)
+  is_due = is_urgent or (is_settled and policy.is_near(timetabled, now))
+  if not (differs(minutes, announced) and is_due) { return none }
+  forecast.minutes = minutes
+  visit.delays.record(visit.service.trains, minutes)
   if minutes is some(late) { :delay(late) } else { :suspended }
 }
 
 // An overdue train's delay grows with the clock, and would never settle if that counted as a
 // change.
-fn has_held(delay: Delay, minutes: Int?, now: Int) -> Bool {
-  if minutes is some(late) and delay.planned is some(planned) {
-    -notable_minutes < late - planned < notable_minutes + (now - delay.planned_since) / 60
+fn has_held(forecast: Forecast, minutes: Int?, now: Int) -> Bool {
+  if minutes is some(late) and forecast.minutes is some(planned) {
+    -notable_minutes < late - planned < notable_minutes + (now - forecast.since) / 60
   } else {
-    minutes == delay.planned
+    minutes == forecast.minutes
   }
 }
 

@@ -84,10 +84,13 @@ pub spec fn starts_as(added: Visit, fresh: Visit, cancelled: [Visit]) -> Bool {
   (added == fresh or any former in cancelled { amends(fresh.service, former) })
     and every former in cancelled {
       if amends(fresh.service, former) {
-        added
-            == Visit { ..fresh, crowd: former.crowd, proposal: added.proposal, delay: added.delay }
-          and added.proposal.platform == former.crowd.platform
-          and added.delay.announced == former.delay.announced
+        added == Visit {
+          ..fresh,
+          crowd: former.crowd,
+          proposal: added.proposal,
+          delays: former.delays,
+          forecast: added.forecast,
+        } and added.proposal.platform == former.crowd.platform
       }
     }
 }

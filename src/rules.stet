@@ -383,8 +383,10 @@ pub spec fn leaves_with_notice(
   now: Int,
 ) -> Bool {
   if assignment.exit is some(exit) and exit.starts <= now + policy.settle_seconds {
-    visit.delay.announced is some(minutes)
-      and minutes - (exit.starts - visit.service.departure) / 60 < 2
+    every train in visit.service.trains {
+      visit.delays.last_for(train.id) is some(minutes)
+        and minutes - (exit.starts - visit.service.departure) / 60 < 2
+    }
   }
 }
 
@@ -392,22 +394,32 @@ pub spec fn leaves_with_notice(
 pub spec fn match_delays(announcements: [Announcement], before: [Visit], after: [Visit]) -> Bool {
   before.size == after.size
     and (every announcement in announcements {
-      announcement.news is :platform_change(_) | :cancelled
-        or any visit in after { tells_delay(announcement, visit) }
+      announcement.news is :platform_change(_) | :cancelled or any visit in after {
+        any position in 0..visit.service.trains.size { tells_delay(announcement, visit, position) }
+      }
     })
-    and every at, visit in after {
-      if visit.delay.announced != before[at].delay.announced {
-        visit.delay.was_announced
-          and any announcement in announcements { tells_delay(announcement, visit) }
-      } else {
-        visit.delay.was_announced == before[at].delay.was_announced
+    and every at, visit in after { remembers_delays(announcements, before[at], visit) }
+}
+
+pub spec fn remembers_delays(announcements: [Announcement], before: Visit, after: Visit) -> Bool {
+  trains = after.service.trains
+  is_changed = any train in trains {
+    after.delays.last_for(train.id) != before.delays.last_for(train.id)
+  }
+
+  (if is_changed { after.delays.announced.size > 0 } else { after.delays == before.delays })
+    and every position, train in trains {
+      if after.delays.last_for(train.id) != before.delays.last_for(train.id) {
+        any announcement in announcements { tells_delay(announcement, after, position) }
       }
     }
 }
 
-pub spec fn tells_delay(announcement: Announcement, visit: Visit) -> Bool {
+// It gives the delay that the desk remembers for the train at `position`.
+pub spec fn tells_delay(announcement: Announcement, visit: Visit, position: Int) -> Bool {
+  train = visit.service.trains.get(position) else return false
   visit.service.trains.first()?.id == announcement.train
-    and announcement.news == news_of(visit.delay.announced)
+    and announcement.news == news_of(visit.delays.last_for(train.id))
 }
 
 pub spec fn news_of(minutes: Int?) -> News {
@@ -440,15 +452,12 @@ pub spec fn forget_nobody(before: [Visit], visits: [Visit], cancelled: [Visit]) 
 }
 
 pub spec fn was_told(visit: Visit) -> Bool {
-  visit.crowd.changes.size > 0 or visit.delay.was_announced
+  visit.crowd.changes.size > 0 or visit.delays.announced.size > 0
 }
 
 spec fn remember(visits: [Visit], earlier: Visit, id: TrainId) -> Bool {
   any visit in visits {
-    carries(visit, id)
-      and visit.crowd == earlier.crowd
-      and visit.delay.announced == earlier.delay.announced
-      and visit.delay.was_announced == earlier.delay.was_announced
+    carries(visit, id) and visit.crowd == earlier.crowd and visit.delays == earlier.delays
   }
 }
 

@@ -1,6 +1,7 @@
 // A service as the timetable has it, and what has become of it since.
 
 import ./crowd { Crowd }
+import ./delays { Delays }
 import ./rules
 import ./station { Station, Track }
 
@@ -44,14 +45,9 @@ pub data Stand { platform: Track, train_count: Size, last_stops_at: Int }
 // The platform that the plan has given a service ever since a certain time.
 pub data Proposal { platform: Track, since: Int }
 
-// How late a service is expected to leave, in whole minutes. None means until further notice.
-pub data Delay {
-  announced: Int? = 0,
-  // This stays true once the service is back on time.
-  was_announced: Bool = false,
-  planned: Int? = 0,
-  planned_since: Int = 0,
-}
+// How late the plan has had a departure since a certain time, in whole minutes. None means until
+// further notice.
+pub data Forecast { minutes: Int? = 0, since: Int = 0 }
 
 // How a service was added: after `trains_before` other trains, and with these of its own. A train
 // keeps this if it's uncoupled, and with it its place on its line.
@@ -65,7 +61,8 @@ pub data Visit {
   stand: Stand?,
   crowd: Crowd,
   proposal: Proposal,
-  delay: Delay = Delay {},
+  delays: Delays = Delays.new(),
+  forecast: Forecast = Forecast {},
 }
 
 pub fn Visit.new(take service: Service, trains_before: Size = 0) -> Visit {
@@ -73,7 +70,7 @@ pub fn Visit.new(take service: Service, trains_before: Size = 0) -> Visit {
   claim result.crowd.platform == result.service.platform and result.crowd.changes.is_empty()
   claim result.proposal.platform == result.service.platform
   claim result.revised_departure == result.service.departure and result.crowd.gathered_at == 0
-  claim result.delay.announced == 0 and not result.delay.was_announced
+  claim result.delays.announced.is_empty() and every id: TrainId { result.delays.last_for(id) == 0 }
   claim result.listing.trains_before == trains_before
   claim result.listing.ids == result.service.trains.map(train => train.id)
 
@@ -85,7 +82,7 @@ pub fn Visit.new(take service: Service, trains_before: Size = 0) -> Visit {
 
 // Whether a new service has a train of this cancelled one, whose passengers were told something.
 pub fn Visit.hands_over_to(self, service: Service) -> Bool {
-  was_told = not @crowd.changes.is_empty() or @delay.was_announced
+  was_told = not @crowd.changes.is_empty() or not @delays.announced.is_empty()
   was_told and service.trains.any(train => @service.carries(train.id))
 }
 
@@ -93,7 +90,8 @@ pub fn Visit.hands_over_to(self, service: Service) -> Bool {
 pub fn Visit.take_over(edit self, former: Visit) {
   @crowd = former.crowd
   @proposal.platform = former.crowd.platform
-  @delay = Delay { ..former.delay, planned: former.delay.announced }
+  @delays = former.delays
+  @forecast.minutes = former.delays.last_for(@id())
 }
 
 // A service goes by the id of its first train.
