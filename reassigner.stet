@@ -12,7 +12,7 @@ import ./src/schedule { Assignment, Closure }
 import ./src/search { Progress, continue_search }
 import ./src/staff { Attendant, AttendantId, Duty, Job, StaffMove }
 import ./src/station { BadStation, Station, Track }
-import ./src/visit { Service, Stand, Time, TrainId, Visit }
+import ./src/visit { Departure, Service, Stand, Time, TrainId, Visit }
 
 // How far from the last advice a movement may be dated.
 const seconds_believed_before = 3600
@@ -40,7 +40,7 @@ pub type Desk {
   claim reports.share_no_id(@visits)
   claim reports.are_cancelled_once(@cancelled) and reports.share_no_train(@cancelled, @visits)
   claim every visit in @visits {
-    reports.is_whole(visit) and rules.can_be_parted(@station, visit.service)
+    reports.is_whole(visit) and rules.can_be_parted(@station, visit)
   }
   // So a train that's added goes behind every other that's due at the same time.
   claim every visit in @visits {
@@ -152,58 +152,56 @@ export fn Desk.new(station: Station, policy: Policy) -> Desk fails BadStation {
 // Until a cancellation is announced, adding any of its trains again amends it. If its passengers
 // had been told anything, the new service takes that over, and may have no other train.
 export fn Desk.add(edit self, service: Service) fails Refusal {
+  spec fresh = Visit.new(service, old @train_count)
+
   claim succeeds
-    == (reports.may_add(@station, old @visits, Visit.new(service))
-      and reports.mixes_no_crowds(old @cancelled, service))
+    == (reports.may_add(@station, old @visits, fresh)
+      and reports.mixes_no_crowds(old @cancelled, fresh))
   claim if succeeds {
     @visits.last() is some(added)
       and @visits == old @visits + [added]
-      and reports.starts_as(added, Visit.new(service, old @train_count), old @cancelled)
+      and reports.starts_as(added, fresh, old @cancelled)
   }
 
-  claim if succeeds { reports.leave_out(old @cancelled, @cancelled, service) }
-  claim if succeeds {
-    reports.keep_their_turns(old @cancelled, @cancelled, service)
-  }
+  claim if succeeds { reports.leave_out(old @cancelled, @cancelled, fresh) }
+  claim if succeeds { reports.keep_their_turns(old @cancelled, @cancelled, fresh) }
 
-  if service.trains.is_empty() { fail :no_trains }
-  for at, train in service.trains {
-    invariant every i, earlier in service.trains[..at] {
+  var visit = Visit.new(service, @train_count)
+  if visit.trains.is_empty() { fail :no_trains }
+  for at, train in visit.trains {
+    invariant every i, earlier in visit.trains[..at] {
       not reports.is_known(@visits, earlier.id)
-        and every j in 0..i { service.trains[j].id != earlier.id }
+        and every j in 0..i { visit.trains[j].id != earlier.id }
     }
 
-    is_repeated = service.trains[..at].any(other => other.id == train.id)
+    is_repeated = visit.trains[..at].any(other => other.id == train.id)
     if is_repeated or @find(train.id) is not none { fail :repeated_train }
   }
 
-  if not @station.has_platform(service.platform) { fail :unknown_platform }
-  var visit = Visit.new(service, @train_count)
+  if not @station.has_platform(visit.crowd.platform) { fail :unknown_platform }
   if visit.berths(@station).is_empty() { fail :no_platform_suits }
-  if @cancelled.first_where(each => each.hands_over_to(service)) is some(former) {
-    is_mixed = service.trains.any(train => not former.service.carries(train.id))
+  if @cancelled.first_where(each => each.hands_over_to(visit)) is some(former) {
+    is_mixed = visit.trains.any(train => not former.carries(train.id))
     if is_mixed { fail :cancellation_unannounced }
     visit.take_over(former)
   }
 
-  leave_out(edit @cancelled, service)
+  leave_out(edit @cancelled, visit)
+  @train_count += visit.trains.size
   @visits.push(visit)
-  @train_count += service.trains.size
 }
 
 // Takes the trains of a service that's being added out of the cancellations.
-fn leave_out(edit cancelled: List<Visit>, service: Service) {
-  claim reports.leave_out(old cancelled, cancelled, service)
-  claim reports.keep_their_turns(old cancelled, cancelled, service)
+fn leave_out(edit cancelled: List<Visit>, added: Visit) {
+  claim reports.leave_out(old cancelled, cancelled, added)
+  claim reports.keep_their_turns(old cancelled, cancelled, added)
 
-  cancelled.retain(visit => visit.service.trains.any(train => not service.carries(train.id)))
+  cancelled.retain(visit => visit.trains.any(train => not added.carries(train.id)))
   spec left = cancelled
 
-  for edit visit in cancelled {
-    visit.service.trains.retain(train => not service.carries(train.id))
-  }
+  for edit visit in cancelled { visit.trains.retain(train => not added.carries(train.id)) }
 
-  prove every at, visit in left { reports.is_rest_of(visit, cancelled[at], service) }
+  prove every at, visit in left { reports.is_rest_of(visit, cancelled[at], added) }
 }
 
 // Says when a train is now expected at the home signal.
@@ -217,7 +215,7 @@ export fn Desk.revise_arrival(edit self, train: TrainId, arrival: Time) fails Re
   }
 
   (at, position) = @find(train) else fail :unknown_train
-  @visits[at].service.trains[position].arrival = arrival
+  @visits[at].trains[position].arrival = arrival
 }
 
 // Says when a train's service will be ready to leave. It never leaves before its timetabled time.
@@ -225,12 +223,15 @@ export fn Desk.revise_departure(edit self, train: TrainId, departure: Time) fail
   claim succeeds == reports.is_known(old @visits, train)
   claim every at, visit in old @visits {
     if rules.carries(visit, train) {
-      @visits == (old @visits).with_item_at(at, Visit { ..visit, revised_departure: departure })
+      @visits == (old @visits).with_item_at(at, Visit {
+        ..visit,
+        departure: Departure { ..visit.departure, revised: departure },
+      })
     }
   }
 
   (at, _) = @find(train) else fail :unknown_train
-  @visits[at].revised_departure = departure
+  @visits[at].departure.revised = departure
 }
 
 // Says that a train passed the home signal at `time`, on its way to a platform. That needn't be the
@@ -250,7 +251,7 @@ export fn Desk.report_entry(edit self, train: TrainId, platform: Track, time: Ti
     if succeeds and reports.is_at(old @visits, train, at, position) {
       before = (old @visits)[at]
       reports.differ_only_at(old @visits, @visits, at) and any route, way in @station.routes {
-        rules.joins(@station, route, before.service.trains[position].from_line, platform)
+        rules.joins(@station, route, before.trains[position].from_line, platform)
           and reports.lets_in(before, @visits[at], position, platform, time + way.seconds)
           and reports.keeps_tracks(@station, old @in_use, @in_use, route, time)
       }
@@ -267,7 +268,7 @@ export fn Desk.report_entry(edit self, train: TrainId, platform: Track, time: Ti
   visit = @visits[at]
   next = visit.entered_count()
   if position < next { fail :already_in }
-  line = visit.service.trains[position].from_line
+  line = visit.trains[position].from_line
   route = @station.find_route(line, platform) else fail :no_route
   if visit.stand is some(stand) {
     if stand.platform != platform { fail :partner_elsewhere }
@@ -287,7 +288,7 @@ export fn Desk.report_entry(edit self, train: TrainId, platform: Track, time: Ti
   }
 
   // A train that's let in out of turn takes the next place in the formation.
-  edit trains = @visits[at].service.trains
+  edit trains = @visits[at].trains
   entering = trains.remove(position)
   trains.insert(next, entering)
   @visits[at].stand = Stand { platform, train_count: next + 1, last_stops_at }
@@ -306,7 +307,7 @@ export fn Desk.report_departure(edit self, train: TrainId, time: Time) fails Ref
   claim every at, visit in old @visits {
     if succeeds and rules.carries(visit, train) {
       @visits == (old @visits).without(at) and any route, way in @station.routes {
-        way.line == visit.service.to_line
+        way.line == visit.departure.to_line
           and visit.stand?.platform == way.platform
           and reports.keeps_tracks(@station, old @in_use, @in_use, route, time)
       }
@@ -317,7 +318,7 @@ export fn Desk.report_departure(edit self, train: TrainId, time: Time) fails Ref
   visit = @visits[at]
   stand = visit.stand else fail :still_outside
   if not visit.awaited().is_empty() { fail :still_outside }
-  route = @station.find_route(visit.service.to_line, stand.platform) else fail :no_route
+  route = @station.find_route(visit.departure.to_line, stand.platform) else fail :no_route
   if not @believes(time) { fail :implausible_time }
   @in_use.append(closures_behind(@station, route, time))
   _ = @visits.remove(at)
@@ -341,7 +342,7 @@ export fn Desk.uncouple(edit self, train: TrainId) fails Refusal {
   claim every at: Size, position: Size {
     if reports.is_at(old @visits, train, at, position) {
       before = (old @visits)[at]
-      succeeds == (position >= rules.trains_in(before) and before.service.trains.size > 1)
+      succeeds == (position >= rules.trains_in(before) and before.trains.size > 1)
     }
   }
 
@@ -362,10 +363,10 @@ export fn Desk.uncouple(edit self, train: TrainId) fails Refusal {
 
   (at, position) = @find(train) else fail :unknown_train
   if position < @visits[at].entered_count() { fail :already_in }
-  if @visits[at].service.trains.size == 1 { fail :no_partner }
+  if @visits[at].trains.size == 1 { fail :no_partner }
   former_id = @visits[at].id()
   var alone = Visit { ..@visits[at], stand: none }
-  alone.service.trains = [@visits[at].service.trains.remove(position)]
+  alone.trains = [@visits[at].trains.remove(position)]
   staff.rename_jobs(edit @attendants, [:couple], from: former_id, to: @visits[at].id())
   @visits.push(alone)
 }
@@ -602,9 +603,7 @@ fn Desk.find(self, train: TrainId) -> (Size, Size)? {
   }
 
   for at, visit in @visits {
-    if visit.service.trains.find_where(each => each.id == train) is some(position) {
-      return (at, position)
-    }
+    if visit.trains.find_where(each => each.id == train) is some(position) { return (at, position) }
   }
 
   none

@@ -35,8 +35,8 @@ pub fn announce_cancellations(
   claim rules.match_cancellations(result, old cancelled, cancelled, policy, now)
   claim every announcement in result { announcement.news is :cancelled }
 
-  due = cancelled.filter(visit => policy.is_near(visit.service.departure, now))
-  cancelled.retain(visit => not policy.is_near(visit.service.departure, now))
+  due = cancelled.filter(visit => policy.is_near(visit.departure.timetabled, now))
+  cancelled.retain(visit => not policy.is_near(visit.departure.timetabled, now))
   due.map(visit => wording.announcement(station, visit, :cancelled))
 }
 
@@ -113,24 +113,23 @@ fn settle_platform(
 
 fn settle_delay(edit visit: Visit, assignment: Assignment, policy: Policy, now: Int) -> News? {
   claim if result is some(news) {
-    news is not :platform_change(_) and rules.is_true_of(news, visit.service.departure, assignment)
+    news is not :platform_change(_)
+      and rules.is_true_of(news, visit.departure.timetabled, assignment)
   }
 
   claim match result {
     some(news) => visit.delays.announced.size > 0
       and visit.delays.last_for(visit.id()) != (old visit.delays).last_for(visit.id())
-      and every train in visit.service.trains {
-        news == rules.news_of(visit.delays.last_for(train.id))
-      }
+      and every train in visit.trains { news == rules.news_of(visit.delays.last_for(train.id)) }
     none => visit.delays == old visit.delays
   }
 
-  timetabled = visit.service.departure
+  timetabled = visit.departure.timetabled
   announced = visit.delays.last_for(visit.id())
   minutes = assignment.exit.map(exit => (exit.starts - timetabled) / 60)
 
   // Time in which the delay was too small to announce doesn't count toward its settling.
-  edit forecast = visit.forecast
+  edit forecast = visit.departure.forecast
   is_still_notable = differs(forecast.minutes, announced) and differs(minutes, announced)
   if not (has_held(forecast, minutes, now) and is_still_notable) {
     forecast = Forecast { minutes, since: now }
@@ -144,7 +143,7 @@ fn settle_delay(edit visit: Visit, assignment: Assignment, policy: Policy, now: 
   is_due = is_urgent or (is_settled and policy.is_near(timetabled, now))
   if not (differs(minutes, announced) and is_due) { return none }
   forecast.minutes = minutes
-  visit.delays.record(visit.service.trains, minutes)
+  visit.delays.record(visit.trains, minutes)
   if minutes is some(late) { :delay(late) } else { :suspended }
 }
 

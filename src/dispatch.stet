@@ -270,7 +270,7 @@ fn Traffic.exit_step(self, schedule: Schedule, at: Size) -> Step? {
       @station,
       schedule.closures,
       @berths[at][berth].way_out,
-      @visits[at].service.to_line,
+      @visits[at].departure.to_line,
       @berths[at][berth].platform,
     )
   }

@@ -27,8 +27,8 @@ pub fn holding_cost(train: Train, enters_at: Int) -> Cost {
 }
 
 pub fn lateness_cost(visit: Visit, leaves_at: Int) -> Cost {
-  people = visit.service.trains.sum(train => Int(train.riders) + train.boarders)
-  i128(people + 1) * (leaves_at - visit.service.departure)
+  people = visit.trains.sum(train => Int(train.riders) + train.boarders)
+  i128(people + 1) * (leaves_at - visit.departure.timetabled)
 }
 
 pub fn Policy.change_cost(self, visit: Visit, berth: Berth) -> Cost {

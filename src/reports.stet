@@ -4,7 +4,7 @@ import ./rules
 import ./schedule { Closure }
 import ./staff { Attendant, Duty, Job }
 import ./station { Station, Track }
-import ./visit { Service, Stand, Time, Train, TrainId, Visit }
+import ./visit { Departure, Service, Stand, Time, Train, TrainId, Visit }
 
 pub spec fn is_known(visits: [Visit], id: TrainId) -> Bool {
   any visit in visits { rules.carries(visit, id) }
@@ -13,8 +13,8 @@ pub spec fn is_known(visits: [Visit], id: TrainId) -> Bool {
 pub spec fn share_no_id(visits: [Visit]) -> Bool {
   every i, a in visits {
     every j, b in visits {
-      every p, first in a.service.trains {
-        every q, second in b.service.trains {
+      every p, first in a.trains {
+        every q, second in b.trains {
           if first.id == second.id { i == j and p == q }
         }
       }
@@ -25,20 +25,20 @@ pub spec fn share_no_id(visits: [Visit]) -> Bool {
 pub spec fn are_cancelled_once(cancelled: [Visit]) -> Bool {
   every a in cancelled {
     every b in cancelled {
-      every train in a.service.trains { a == b or not rules.carries(b, train.id) }
+      every train in a.trains { a == b or not rules.carries(b, train.id) }
     }
   }
 }
 
 pub spec fn share_no_train(cancelled: [Visit], visits: [Visit]) -> Bool {
   every visit in cancelled {
-    every train in visit.service.trains { not is_known(visits, train.id) }
+    every train in visit.trains { not is_known(visits, train.id) }
   }
 }
 
 // A service has a train, and one that's standing has at least one of its trains in.
 pub spec fn is_whole(visit: Visit) -> Bool {
-  count = visit.service.trains.size
+  count = visit.trains.size
   count > 0
     and if visit.stand is some(stand) {
       1 <= stand.train_count <= count and stand.last_stops_at >= 0
@@ -55,25 +55,48 @@ pub spec fn is_track(station: Station, track: Track) -> Bool {
   rules.is_platform(station, track) or any route in station.routes { rules.is_on(route, track) }
 }
 
+// None of its trains is in, and its passengers are at `platform` and have been told nothing.
+pub spec fn is_fresh(visit: Visit, platform: Track, trains_before: Int) -> Bool {
+  visit.stand is none
+    and visit.crowd.platform == platform
+    and visit.crowd.changes.is_empty()
+    and visit.crowd.gathered_at == 0
+    and visit.proposal.platform == platform
+    and visit.delays.announced.is_empty()
+    and (every id: TrainId { visit.delays.last_for(id) == 0 })
+    and visit.listing.trains_before == trains_before
+    and visit.listing.ids == visit.trains.map(train => train.id)
+}
+
+pub spec fn runs_as(visit: Visit, service: Service) -> Bool {
+  visit.trains == service.trains
+    and visit.dwell_seconds == service.dwell_seconds
+    and visit.departure == Departure {
+      to_line: service.to_line,
+      timetabled: service.departure,
+      revised: service.departure,
+    }
+}
+
 pub spec fn may_add(station: Station, visits: [Visit], visit: Visit) -> Bool {
-  trains = visit.service.trains
+  trains = visit.trains
   trains.size > 0
-    and rules.is_platform(station, visit.service.platform)
+    and rules.is_platform(station, visit.crowd.platform)
     and (any platform in station.platforms { rules.suits(station, visit, platform.number) })
     and every at, train in trains {
       not is_known(visits, train.id) and every other in 0..at { trains[other].id != train.id }
     }
 }
 
-// Some of the service's passengers were told something of the cancelled one.
-pub spec fn amends(service: Service, former: Visit) -> Bool {
-  rules.was_told(former) and any train in service.trains { rules.carries(former, train.id) }
+// Some of the added service's passengers were told something of the cancelled one.
+pub spec fn amends(added: Visit, former: Visit) -> Bool {
+  rules.was_told(former) and any train in added.trains { rules.carries(former, train.id) }
 }
 
-pub spec fn mixes_no_crowds(cancelled: [Visit], service: Service) -> Bool {
+pub spec fn mixes_no_crowds(cancelled: [Visit], added: Visit) -> Bool {
   every former in cancelled {
-    if amends(service, former) {
-      every train in service.trains { rules.carries(former, train.id) }
+    if amends(added, former) {
+      every train in added.trains { rules.carries(former, train.id) }
     }
   }
 }
@@ -81,57 +104,57 @@ pub spec fn mixes_no_crowds(cancelled: [Visit], service: Service) -> Bool {
 // A service starts fresh, apart from what was announced of one that it amends. No change of
 // platform is waiting to settle.
 pub spec fn starts_as(added: Visit, fresh: Visit, cancelled: [Visit]) -> Bool {
-  (added == fresh or any former in cancelled { amends(fresh.service, former) })
+  (added == fresh or any former in cancelled { amends(fresh, former) })
     and every former in cancelled {
-      if amends(fresh.service, former) {
-        added == Visit {
-          ..fresh,
-          crowd: former.crowd,
-          proposal: added.proposal,
-          delays: former.delays,
-          forecast: added.forecast,
-        } and added.proposal.platform == former.crowd.platform
+      if amends(fresh, former) {
+        keeps_reports(fresh, added)
+          and added.crowd == former.crowd
+          and added.proposal.platform == former.crowd.platform
+          and added.delays == former.delays
       }
     }
 }
 
 // The cancellations lose the trains of a service that's been added, and go if they have no other.
-pub spec fn leave_out(before: [Visit], after: [Visit], service: Service) -> Bool {
+pub spec fn leave_out(before: [Visit], after: [Visit], added: Visit) -> Bool {
   (every visit in after {
-    visit.service.trains.size > 0 and any earlier in before { is_rest_of(earlier, visit, service) }
+    visit.trains.size > 0 and any earlier in before { is_rest_of(earlier, visit, added) }
   })
     and every earlier in before {
-      (every train in earlier.service.trains { service.carries(train.id) })
-        or any visit in after { is_rest_of(earlier, visit, service) }
+      (every train in earlier.trains { added.carries(train.id) })
+        or any visit in after { is_rest_of(earlier, visit, added) }
     }
 }
 
 // None of those that are left is repeated, or changes its place.
-pub spec fn keep_their_turns(before: [Visit], after: [Visit], service: Service) -> Bool {
-  left = before.filter(visit => visit.service.trains.any(train => not service.carries(train.id)))
-  after.size == left.size and every at, visit in after { is_rest_of(left[at], visit, service) }
+pub spec fn keep_their_turns(before: [Visit], after: [Visit], added: Visit) -> Bool {
+  left = before.filter(visit => visit.trains.any(train => not added.carries(train.id)))
+  after.size == left.size and every at, visit in after { is_rest_of(left[at], visit, added) }
 }
 
-pub spec fn is_rest_of(before: Visit, after: Visit, service: Service) -> Bool {
+pub spec fn is_rest_of(before: Visit, after: Visit, added: Visit) -> Bool {
   differ_only_in_trains(before, after)
-    and after.service.trains == before.service.trains.filter(train => not service.carries(train.id))
+    and after.trains == before.trains.filter(train => not added.carries(train.id))
+}
+
+pub spec fn keep_trains(before: [Visit], after: [Visit]) -> Bool {
+  after.size == before.size and every at, visit in after { keeps_reports(before[at], visit) }
 }
 
 // Nothing has changed but what passengers have been told, or are about to be.
-pub spec fn keep_trains(before: [Visit], after: [Visit]) -> Bool {
-  after.size == before.size and every at, visit in after {
-    visit.service == before[at].service
-      and visit.listing == before[at].listing
-      and visit.revised_departure == before[at].revised_departure
-      and visit.stand == before[at].stand
-  }
+pub spec fn keeps_reports(before: Visit, after: Visit) -> Bool {
+  after.trains == before.trains
+    and after.departure == Departure { ..before.departure, forecast: after.departure.forecast }
+    and after.dwell_seconds == before.dwell_seconds
+    and after.listing == before.listing
+    and after.stand == before.stand
 }
 
 // The train with this id is at `position` in the service at `at`.
 pub spec fn is_at(visits: [Visit], id: TrainId, at: Int, position: Int) -> Bool {
   0 <= at < visits.size
-    and 0 <= position < visits[at].service.trains.size
-    and visits[at].service.trains[position].id == id
+    and 0 <= position < visits[at].trains.size
+    and visits[at].trains[position].id == id
 }
 
 pub spec fn differ_only_at(before: [Visit], after: [Visit], at: Int) -> Bool {
@@ -140,14 +163,14 @@ pub spec fn differ_only_at(before: [Visit], after: [Visit], at: Int) -> Bool {
 }
 
 pub spec fn differ_only_in_trains(before: Visit, after: Visit) -> Bool {
-  after == Visit { ..before, service: Service { ..before.service, trains: after.service.trains } }
+  after == Visit { ..before, trains: after.trains }
 }
 
 pub spec fn revises_arrival(before: Visit, after: Visit, position: Int, arrival: Time) -> Bool {
-  trains = before.service.trains
+  trains = before.trains
   differ_only_in_trains(before, after)
     and 0 <= position < trains.size
-    and after.service.trains == trains.with_item_at(position, Train { ..trains[position], arrival })
+    and after.trains == trains.with_item_at(position, Train { ..trains[position], arrival })
 }
 
 // It's dated no more than 600 seconds after the last advice, and no more than 3,600 before it.
@@ -170,8 +193,8 @@ pub spec fn may_enter(
   }
 
   is_welcome
-    and rules.trains_in(visit) <= position < visit.service.trains.size
-    and rules.has_route(station, visit.service.trains[position].from_line, platform)
+    and rules.trains_in(visit) <= position < visit.trains.size
+    and rules.has_route(station, visit.trains[position].from_line, platform)
 }
 
 // The train goes behind those that are in, and the service is at rest once all of those are.
@@ -182,12 +205,12 @@ pub spec fn lets_in(
   platform: Track,
   stops_at: Int,
 ) -> Bool {
-  trains = before.service.trains
+  trains = before.trains
   count = rules.trains_in(before)
   stand = after.stand else return false
   differ_only_in_trains(Visit { ..before, stand }, after)
     and count <= position < trains.size
-    and after.service.trains
+    and after.trains
       == trains[..count] + [trains[position]] + trains[count..position] + trains[position + 1..]
     and stand.platform == platform
     and stand.train_count == count + 1
@@ -196,8 +219,8 @@ pub spec fn lets_in(
 
 pub spec fn may_depart(station: Station, visit: Visit) -> Bool {
   visit.stand is some(stand)
-    and stand.train_count == visit.service.trains.size
-    and rules.has_route(station, visit.service.to_line, stand.platform)
+    and stand.train_count == visit.trains.size
+    and rules.has_route(station, visit.departure.to_line, stand.platform)
 }
 
 // Just the tracks of the route are added, each until the margin after the movement has passed.
@@ -229,12 +252,12 @@ pub spec fn clears_soon(station: Station, closure: Closure, now: Time) -> Bool {
 }
 
 pub spec fn parts(before: Visit, rest: Visit, alone: Visit, position: Int) -> Bool {
-  trains = before.service.trains
+  trains = before.trains
   differ_only_in_trains(before, rest)
     and differ_only_in_trains(Visit { ..before, stand: none }, alone)
     and 0 <= position < trains.size
-    and rest.service.trains == trains.without(position)
-    and alone.service.trains == [trains[position]]
+    and rest.trains == trains.without(position)
+    and alone.trains == [trains[position]]
 }
 
 // A job is named after its service's first train, which a report can change. Whoever had one of

@@ -9,7 +9,7 @@ import ./reports
 import ./schedule { Assignment, Closure, Movement }
 import ./staff { Attendant, Duty, Job, StaffMove }
 import ./station { Route, Station, Track, Walk }
-import ./visit { Berth, Service, Train, TrainId, Visit }
+import ./visit { Berth, Train, TrainId, Visit }
 
 // What the rules take for granted: a number names one platform, a route touches no platform but its
 // own, and there's no doubt which route or which walk is meant.
@@ -65,7 +65,7 @@ pub spec fn serves(station: Station, visit: Visit, assignment: Assignment, now: 
 }
 
 pub spec fn is_named(visit: Visit, assignment: Assignment) -> Bool {
-  visit.service.trains.first()?.id == assignment.train
+  visit.trains.first()?.id == assignment.train
     and if assignment.exit is some(exit) { exit.train == assignment.train }
 }
 
@@ -86,9 +86,9 @@ pub spec fn is_placed(station: Station, visit: Visit, assignment: Assignment) ->
 
 // The platform holds all of the service's trains end to end, and has routes in and out for them.
 pub spec fn suits(station: Station, visit: Visit, number: Track) -> Bool {
-  trains = visit.service.trains
+  trains = visit.trains
   is_long_enough(station, visit, number)
-    and has_route(station, visit.service.to_line, number)
+    and has_route(station, visit.departure.to_line, number)
     and every at in trains_in(visit)..trains.size {
       has_route(station, trains[at].from_line, number)
     }
@@ -100,8 +100,7 @@ pub spec fn is_misplaced(station: Station, visit: Visit) -> Bool {
 
 pub spec fn is_long_enough(station: Station, visit: Visit, number: Track) -> Bool {
   any platform in station.platforms {
-    platform.number == number
-      and visit.service.trains.sum(train => Int(train.metres)) <= platform.metres
+    platform.number == number and visit.trains.sum(train => Int(train.metres)) <= platform.metres
   }
 }
 
@@ -115,7 +114,7 @@ pub spec fn trains_in(visit: Visit) -> Int {
 
 pub spec fn enters_in_order(station: Station, visit: Visit, assignment: Assignment) -> Bool {
   every at, entry in assignment.entries {
-    visit.service.trains.get(trains_in(visit) + at) is some(train)
+    visit.trains.get(trains_in(visit) + at) is some(train)
       and entry.train == train.id
       and entry.starts >= train.arrival
       and assignment.platform is some(platform)
@@ -149,12 +148,12 @@ pub spec fn may_leave(
   now: Int,
 ) -> Bool {
   platform = assignment.platform else return false
-  dwell = visit.service.dwell_seconds
+  dwell = visit.dwell_seconds
   crowd = visit.crowd
-  runs_between(station, exit, visit.service.to_line, platform)
-    and trains_in(visit) + assignment.entries.size == visit.service.trains.size
-    and exit.starts >= visit.service.departure
-    and exit.starts >= visit.revised_departure
+  runs_between(station, exit, visit.departure.to_line, platform)
+    and trains_in(visit) + assignment.entries.size == visit.trains.size
+    and exit.starts >= visit.departure.timetabled
+    and exit.starts >= visit.departure.revised
     and exit.starts >= max(crowd.gathered_at, now) + walk_seconds(station, crowd.platform, platform)
     and (if visit.stand is some(stand) { exit.starts >= stand.last_stops_at + dwell })
     and every entry in assignment.entries { exit.starts >= entry.ends + dwell }
@@ -298,7 +297,7 @@ pub spec fn tells_of(announcement: Announcement, before: Visit, after: Visit) ->
   announcement.news is :platform_change(change)
     and after.crowd.platform != before.crowd.platform
     and after.crowd.changes.last() == change
-    and after.service.trains.first()?.id == announcement.train
+    and after.trains.first()?.id == announcement.train
 }
 
 // The changes of platform that are announced are just those that the desk remembers.
@@ -339,9 +338,9 @@ pub spec fn match_plan(
 ) -> Bool {
   every announcement in announcements {
     announcement.news is :cancelled or any at, visit in visits {
-      visit.service.trains.first()?.id == announcement.train
+      visit.trains.first()?.id == announcement.train
         and assignments.get(at) is some(assignment)
-        and is_true_of(announcement.news, visit.service.departure, assignment)
+        and is_true_of(announcement.news, visit.departure.timetabled, assignment)
     }
   }
 }
@@ -365,12 +364,12 @@ pub spec fn match_cancellations(
   now: Int,
 ) -> Bool {
   horizon = now + policy.lookahead_seconds
-  due = before.filter(visit => visit.service.departure <= horizon)
-  after == before.filter(visit => visit.service.departure > horizon)
+  due = before.filter(visit => visit.departure.timetabled <= horizon)
+  after == before.filter(visit => visit.departure.timetabled > horizon)
     and due.size <= announcements.size
     and every at, announcement in announcements {
       (announcement.news is :cancelled) == (at < due.size)
-        and if at < due.size { due[at].service.trains.first()?.id == announcement.train }
+        and if at < due.size { due[at].trains.first()?.id == announcement.train }
     }
 }
 
@@ -383,9 +382,9 @@ pub spec fn leaves_with_notice(
   now: Int,
 ) -> Bool {
   if assignment.exit is some(exit) and exit.starts <= now + policy.settle_seconds {
-    every train in visit.service.trains {
+    every train in visit.trains {
       visit.delays.last_for(train.id) is some(minutes)
-        and minutes - (exit.starts - visit.service.departure) / 60 < 2
+        and minutes - (exit.starts - visit.departure.timetabled) / 60 < 2
     }
   }
 }
@@ -395,14 +394,14 @@ pub spec fn match_delays(announcements: [Announcement], before: [Visit], after: 
   before.size == after.size
     and (every announcement in announcements {
       announcement.news is :platform_change(_) | :cancelled or any visit in after {
-        any position in 0..visit.service.trains.size { tells_delay(announcement, visit, position) }
+        any position in 0..visit.trains.size { tells_delay(announcement, visit, position) }
       }
     })
     and every at, visit in after { remembers_delays(announcements, before[at], visit) }
 }
 
 pub spec fn remembers_delays(announcements: [Announcement], before: Visit, after: Visit) -> Bool {
-  trains = after.service.trains
+  trains = after.trains
   is_changed = any train in trains {
     after.delays.last_for(train.id) != before.delays.last_for(train.id)
   }
@@ -417,8 +416,8 @@ pub spec fn remembers_delays(announcements: [Announcement], before: Visit, after
 
 // It gives the delay that the desk remembers for the train at `position`.
 pub spec fn tells_delay(announcement: Announcement, visit: Visit, position: Int) -> Bool {
-  train = visit.service.trains.get(position) else return false
-  visit.service.trains.first()?.id == announcement.train
+  train = visit.trains.get(position) else return false
+  visit.trains.first()?.id == announcement.train
     and announcement.news == news_of(visit.delays.last_for(train.id))
 }
 
@@ -430,7 +429,7 @@ pub spec fn news_of(minutes: Int?) -> News {
 // waiting to settle.
 pub spec fn keep_crowds(before: [Visit], after: [Visit]) -> Bool {
   every visit in after {
-    every train in visit.service.trains {
+    every train in visit.trains {
       any earlier in before {
         earlier.crowd == visit.crowd
           and earlier.proposal == visit.proposal
@@ -443,7 +442,7 @@ pub spec fn keep_crowds(before: [Visit], after: [Visit]) -> Bool {
 // Each train whose passengers had been told anything is still on record with it, running or not.
 pub spec fn forget_nobody(before: [Visit], visits: [Visit], cancelled: [Visit]) -> Bool {
   every earlier in before {
-    every train in earlier.service.trains {
+    every train in earlier.trains {
       if was_told(earlier) {
         remember(visits, earlier, train.id) or remember(cancelled, earlier, train.id)
       }
@@ -462,7 +461,7 @@ spec fn remember(visits: [Visit], earlier: Visit, id: TrainId) -> Bool {
 }
 
 pub spec fn carries(visit: Visit, id: TrainId) -> Bool {
-  any train in visit.service.trains { train.id == id }
+  any train in visit.trains { train.id == id }
 }
 
 // Rule 7. A train is given by the position of its service, and its own position in that.
@@ -484,8 +483,8 @@ pub spec fn keep_their_order(visits: [Visit], assignments: [Assignment]) -> Bool
 pub spec fn overtake_nobody(visits: [Visit], assignments: [Assignment]) -> Bool {
   every i, visit in visits {
     every j, other in visits {
-      every q, later in other.service.trains {
-        if visit.service.trains.get(trains_in(visit)) is some(next)
+      every q, later in other.trains {
+        if visit.trains.get(trains_in(visit)) is some(next)
             and next.from_line == later.from_line
             and next.arrival < later.arrival
             and entry_of(visits, assignments, j, q) is some(second) {
@@ -499,8 +498,8 @@ pub spec fn overtake_nobody(visits: [Visit], assignments: [Assignment]) -> Bool 
 
 pub spec fn waits_on(visits: [Visit], at: Int, position: Int, line: Track) -> Bool {
   0 <= at < visits.size
-    and trains_in(visits[at]) <= position < visits[at].service.trains.size
-    and visits[at].service.trains[position].from_line == line
+    and trains_in(visits[at]) <= position < visits[at].trains.size
+    and visits[at].trains[position].from_line == line
 }
 
 // Of two that are due together, the one that was added first is ahead.
@@ -512,14 +511,14 @@ pub spec fn is_ahead(visits: [Visit], i: Int, p: Int, j: Int, q: Int) -> Bool {
 // How many trains were added before this one.
 pub spec fn rank_of(visits: [Visit], at: Int, position: Int) -> Int {
   visit = visits.get(at) else return 0
-  train = visit.service.trains.get(position) else return 0
+  train = visit.trains.get(position) else return 0
   visit.listing.trains_before + (visit.listing.ids.find(train.id) else 0)
 }
 
 // A train's own arrival, or that of a later partner that it has to follow in from the same line.
 pub spec fn due_at(visits: [Visit], at: Int, position: Int) -> Int {
   visit = visits.get(at) else return 0
-  trains = visit.service.trains
+  trains = visit.trains
   if not trains_in(visit) <= position < trains.size { return 0 }
   latest_arrival(trains[trains_in(visit)..position + 1], trains[position].from_line)
 }
@@ -570,7 +569,7 @@ pub spec fn calls_for(
   now: Int,
 ) -> Bool {
   crowd = visit.crowd
-  is_moved = crowd.changes.size > 0 and visit.service.trains.sum(train => Int(train.boarders)) > 0
+  is_moved = crowd.changes.size > 0 and visit.trains.sum(train => Int(train.boarders)) > 0
   near_count = assignment.entries.count(entry => entry.starts <= now + policy.notice_seconds)
   is_for(job, visit) and match job.duty {
     :couple => job.platform == crowd.platform
@@ -599,9 +598,9 @@ pub spec fn ends_at(duty: Duty, visit: Visit, assignment: Assignment) -> Int? {
   match duty {
     :guide => visit.crowd.gathered_at
     :board => assignment.exit?.starts
-    :couple if next_in(visit, assignment) < visit.service.trains.size => none
+    :couple if next_in(visit, assignment) < visit.trains.size => none
     :couple => max(visit.stand?.last_stops_at else 0, assignment.entries.last()?.ends else 0)
-      + visit.service.dwell_seconds
+      + visit.dwell_seconds
   }
 }
 
@@ -632,7 +631,7 @@ pub spec fn none_is_sooner(
   }
 }
 
-pub spec fn is_for(job: Job, visit: Visit) -> Bool { visit.service.trains.first()?.id == job.train }
+pub spec fn is_for(job: Job, visit: Visit) -> Bool { visit.trains.first()?.id == job.train }
 
 // An attendant finishes any walk that they're on, and then takes the step-free route.
 pub spec fn gets_to(station: Station, attendant: Attendant, job: Job, now: Int) -> Int {
@@ -681,8 +680,8 @@ pub spec fn match_attendants(
 pub spec fn keep_nobody_waiting(attendants: [Attendant], visits: [Visit], now: Int) -> Bool {
   every visit in visits {
     if visit.stand is some(stand)
-        and stand.train_count == visit.service.trains.size
-        and stand.last_stops_at + visit.service.dwell_seconds <= now {
+        and stand.train_count == visit.trains.size
+        and stand.last_stops_at + visit.dwell_seconds <= now {
       every attendant in attendants {
         if attendant.job is some(job) and job.duty is :couple { not carries(visit, job.train) }
       }
@@ -718,10 +717,10 @@ pub spec fn could_leave(
   closures: [Closure],
 ) -> Bool {
   assignment.exit is none
-    and next_in(visit, assignment) == visit.service.trains.size
+    and next_in(visit, assignment) == visit.trains.size
     and assignment.platform is some(platform)
     and suits(station, visit, platform)
-    and is_way_open(station, closures, visit.service.to_line, platform)
+    and is_way_open(station, closures, visit.departure.to_line, platform)
 }
 
 // Its next train could join its partners, or take a free platform that the service can get through.
@@ -732,7 +731,7 @@ pub spec fn could_enter(
   assignments: [Assignment],
   closures: [Closure],
 ) -> Bool {
-  train = visit.service.trains.get(next_in(visit, assignment)) else return false
+  train = visit.trains.get(next_in(visit, assignment)) else return false
   match assignment.platform {
     some(platform) =>
       suits(station, visit, platform) and is_way_open(station, closures, train.from_line, platform)
@@ -758,8 +757,8 @@ pub spec fn are_ways_open(
   closures: [Closure],
   platform: Track,
 ) -> Bool {
-  trains = visit.service.trains
-  is_way_open(station, closures, visit.service.to_line, platform)
+  trains = visit.trains
+  is_way_open(station, closures, visit.departure.to_line, platform)
     and every at in trains_in(visit)..trains.size {
       is_way_open(station, closures, trains[at].from_line, platform)
     }
@@ -805,16 +804,16 @@ pub spec fn is_untroubled(station: Station, visits: [Visit], closures: [Closure]
   (every closure in closures { closure.until is not none }) and every visit in visits {
     match visit.stand {
       some(stand) =>
-        stand.train_count == visit.service.trains.size and suits(station, visit, stand.platform)
-      none => visit.service.trains.size == 1
+        stand.train_count == visit.trains.size and suits(station, visit, stand.platform)
+      none => visit.trains.size == 1
     }
   }
 }
 
 // Each of its trains could use some platform by itself, as it has to if it's uncoupled.
-pub spec fn can_be_parted(station: Station, service: Service) -> Bool {
-  every train in service.trains {
-    has_a_platform(station, train.metres, train.from_line, service.to_line)
+pub spec fn can_be_parted(station: Station, visit: Visit) -> Bool {
+  every train in visit.trains {
+    has_a_platform(station, train.metres, train.from_line, visit.departure.to_line)
   }
 }
 

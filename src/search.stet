@@ -49,7 +49,7 @@ pub fn continue_search(
     if visit.stand is none { turns.push(at) }
   }
 
-  turns.sort_by(at => near[at].service.trains[0].arrival)
+  turns.sort_by(at => near[at].trains[0].arrival)
   var turn = turns.find_where(at => near[at].id() == previous.resume_at) else 0
   var fruitless_turns = 0, effort = 0
   while fruitless_turns < turns.size {
@@ -129,7 +129,7 @@ fn tactics_to_try(traffic: Traffic, at: Size, best: Trial) -> List<Tactic> {
     if index == at or other.stand is not none { continue }
     is_in_time = assignment.exit.map(exit => other.arrives_by(exit.ends)) else true
     if is_in_time and is_hindered_after(other, best.assignments[index], entry.starts) {
-      rivals.push((other.service.trains[0].arrival, other.id()))
+      rivals.push((other.trains[0].arrival, other.id()))
     }
   }
 
@@ -144,7 +144,7 @@ fn tactics_to_try(traffic: Traffic, at: Size, best: Trial) -> List<Tactic> {
 
 fn is_hindered_after(visit: Visit, assignment: Assignment, time: Int) -> Bool {
   entry = assignment.entries.first() else return true
-  is_held = entry.starts > visit.service.trains[0].arrival
+  is_held = entry.starts > visit.trains[0].arrival
   entry.starts >= time and (is_held or assignment.platform != visit.crowd.platform)
 }
 

@@ -168,9 +168,9 @@ test "a search that runs out of effort is carried on by the next" {
 fn best_possible(traffic: Traffic, schedule: Schedule) -> Score {
   var best = score_of(traffic, schedule.assignments)
   for at, visit in traffic.visits {
-    line = visit.service.trains[0].from_line
+    line = visit.trains[0].from_line
     is_next = every ahead in 0..at {
-      traffic.visits[ahead].service.trains[0].from_line != line
+      traffic.visits[ahead].trains[0].from_line != line
         or schedule.assignments[ahead].platform is not none
     }
 

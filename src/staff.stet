@@ -141,7 +141,7 @@ fn is_coupling_near(visit: Visit, assignment: Assignment, horizon: Int) -> Bool 
 fn coupled_at(visit: Visit, assignment: Assignment) -> Int? {
   if assignment.entries.size < visit.awaited().size { return none }
   stops_at = max(visit.stand?.last_stops_at else 0, assignment.entries.last()?.ends else 0)
-  stops_at + visit.service.dwell_seconds
+  stops_at + visit.dwell_seconds
 }
 
 // Gives each new job to the free attendant who can be there soonest, if that's before it ends.

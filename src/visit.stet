@@ -2,6 +2,7 @@
 
 import ./crowd { Crowd }
 import ./delays { Delays }
+import ./reports
 import ./rules
 import ./station { Station, Track }
 
@@ -37,8 +38,6 @@ pub data Service {
   dwell_seconds: u16,
 }
 
-pub fn Service.carries(self, id: TrainId) -> Bool { @trains.any(train => train.id == id) }
-
 // The first `train_count` trains of a service have been signalled into a platform.
 pub data Stand { platform: Track, train_count: Size, last_stops_at: Int }
 
@@ -49,41 +48,53 @@ pub data Proposal { platform: Track, since: Int }
 // further notice.
 pub data Forecast { minutes: Int? = 0, since: Int = 0 }
 
+pub data Departure {
+  to_line: Track,
+  timetabled: Time,
+  // As the simulator last revised it.
+  revised: Time,
+  forecast: Forecast = Forecast {},
+}
+
+pub fn Departure.new(to_line: Track, timetabled: Time) -> Departure {
+  Departure { to_line, timetabled, revised: timetabled }
+}
+
+pub fn Departure.earliest(self) -> Time { max(@timetabled, @revised) }
+
 // How a service was added: after `trains_before` other trains, and with these of its own. A train
 // keeps this if it's uncoupled, and with it its place on its line.
 pub data Listing { trains_before: Size, ids: List<TrainId> }
 
 pub data Visit {
-  service: Service,
+  trains: List<Train>,
+  departure: Departure,
+  dwell_seconds: u16,
   listing: Listing,
-  // The departure as the simulator last revised it.
-  revised_departure: Time,
-  stand: Stand?,
+  stand: Stand? = none,
   crowd: Crowd,
   proposal: Proposal,
   delays: Delays = Delays.new(),
-  forecast: Forecast = Forecast {},
 }
 
 pub fn Visit.new(take service: Service, trains_before: Size = 0) -> Visit {
-  claim result.service == old service and result.stand is none
-  claim result.crowd.platform == result.service.platform and result.crowd.changes.is_empty()
-  claim result.proposal.platform == result.service.platform
-  claim result.revised_departure == result.service.departure and result.crowd.gathered_at == 0
-  claim result.delays.announced.is_empty() and every id: TrainId { result.delays.last_for(id) == 0 }
-  claim result.listing.trains_before == trains_before
-  claim result.listing.ids == result.service.trains.map(train => train.id)
+  claim reports.is_fresh(result, old service.platform, trains_before)
+  claim reports.runs_as(result, old service)
 
-  listing = Listing { trains_before, ids: service.trains.map(train => train.id) }
-  crowd = Crowd.new(service.platform)
-  proposal = Proposal { platform: service.platform, since: 0 }
-  Visit { revised_departure: service.departure, service, listing, stand: none, crowd, proposal }
+  Visit {
+    listing: Listing { trains_before, ids: service.trains.map(train => train.id) },
+    departure: Departure.new(service.to_line, service.departure),
+    dwell_seconds: service.dwell_seconds,
+    crowd: Crowd.new(service.platform),
+    proposal: Proposal { platform: service.platform, since: 0 },
+    trains: service.trains,
+  }
 }
 
 // Whether a new service has a train of this cancelled one, whose passengers were told something.
-pub fn Visit.hands_over_to(self, service: Service) -> Bool {
+pub fn Visit.hands_over_to(self, added: Visit) -> Bool {
   was_told = not @crowd.changes.is_empty() or not @delays.announced.is_empty()
-  was_told and service.trains.any(train => @service.carries(train.id))
+  was_told and added.trains.any(train => @carries(train.id))
 }
 
 // Takes over what a cancelled service's passengers were told. Further news has to settle afresh.
@@ -91,31 +102,31 @@ pub fn Visit.take_over(edit self, former: Visit) {
   @crowd = former.crowd
   @proposal.platform = former.crowd.platform
   @delays = former.delays
-  @forecast.minutes = former.delays.last_for(@id())
+  @departure.forecast.minutes = former.delays.last_for(@id())
 }
 
 // A service goes by the id of its first train.
-pub fn Visit.id(self) -> TrainId { @service.trains[0].id }
+pub fn Visit.id(self) -> TrainId { @trains[0].id }
+
+pub fn Visit.carries(self, id: TrainId) -> Bool { @trains.any(train => train.id == id) }
 
 // Returns how many trains were added before the one at `position`.
 pub fn Visit.rank(self, position: Size) -> Int {
-  place = @listing.ids.find(@service.trains[position].id) else panic("each train was listed")
+  place = @listing.ids.find(@trains[position].id) else panic("each train was listed")
   @listing.trains_before + place
 }
 
 pub fn Visit.entered_count(self) -> Size { @stand?.train_count else 0 }
 
 // Returns the trains that are still outside the station.
-pub fn Visit.awaited(self) -> [Train] { @service.trains[@entered_count()..] }
+pub fn Visit.awaited(self) -> [Train] { @trains[@entered_count()..] }
 
 // Any of its trains counts, since one that's waiting for a partner holds up its line.
 pub fn Visit.arrives_by(self, time: Int) -> Bool {
-  @stand is not none or @service.trains.any(train => train.arrival <= time)
+  @stand is not none or @trains.any(train => train.arrival <= time)
 }
 
-pub fn Visit.boarders(self) -> Int { @service.trains.sum(train => Int(train.boarders)) }
-
-pub fn Visit.earliest_departure(self) -> Time { max(@service.departure, @revised_departure) }
+pub fn Visit.boarders(self) -> Int { @trains.sum(train => Int(train.boarders)) }
 
 // A platform that a service can use, with the routes that it would take.
 pub data Berth {
@@ -130,16 +141,11 @@ pub data Berth {
 
 pub spec fn Visit.can_use(self, station: Station, berth: Berth) -> Bool {
   rules.suits(station, self, berth.platform)
-    and rules.joins(station, berth.way_out, @service.to_line, berth.platform)
-    and rules.trains_in(self) + berth.ways_in.size == @service.trains.size
+    and rules.joins(station, berth.way_out, @departure.to_line, berth.platform)
+    and rules.trains_in(self) + berth.ways_in.size == @trains.size
     and berth.walk_seconds == rules.walk_seconds(station, @crowd.platform, berth.platform)
     and every at, route in berth.ways_in {
-      rules.joins(
-        station,
-        route,
-        @service.trains[rules.trains_in(self) + at].from_line,
-        berth.platform,
-      )
+      rules.joins(station, route, @trains[rules.trains_in(self) + at].from_line, berth.platform)
     }
 }
 
@@ -158,7 +164,7 @@ pub fn Visit.berths(self, station: Station) -> List<Berth> {
   claim every berth in result { @can_use(station, berth) }
   claim @has_every_berth(station, result)
 
-  metres = @service.trains.sum(train => Int(train.metres))
+  metres = @trains.sum(train => Int(train.metres))
   station.platforms.filter_map(platform => {
     if platform.metres < metres { return none }
     if @stand is some(stand) and stand.platform != platform.number { return none }
@@ -185,7 +191,7 @@ fn Visit.berth_at(self, station: Station, platform: Track) -> Berth? {
     ways_in.push(try station.find_route(train.from_line, platform))
   }
 
-  way_out = try station.find_route(@service.to_line, platform)
+  way_out = try station.find_route(@departure.to_line, platform)
   walk = station.walk(@crowd.platform, platform)
   Berth {
     platform,
@@ -200,5 +206,5 @@ fn Visit.berth_at(self, station: Station, platform: Track) -> Berth? {
 // any change of platform is announced at `announced_at`.
 pub fn Visit.ready_to_leave(self, berth: Berth, stops_at: Int, announced_at: Int) -> Int {
   gathers_at = @crowd.gathers_at(announced_at, berth.walk_seconds)
-  max(max(Int(@earliest_departure()), stops_at + @service.dwell_seconds), gathers_at)
+  max(max(Int(@departure.earliest()), stops_at + @dwell_seconds), gathers_at)
 }

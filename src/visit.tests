@@ -16,7 +16,7 @@ test "a platform needs a route in and a route out" {
   var visit = visit_of([train(1, branch_in, 0)])
   expect platforms_for(visit) == [2, 3]
   visit = visit_of([train(1, main_in, 0)])
-  visit.service.to_line = branch_in
+  visit.departure.to_line = branch_in
   expect platforms_for(visit) == [2, 3]
 }
 

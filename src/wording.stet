@@ -5,7 +5,7 @@ import ./station { Station }
 import ./visit { Visit }
 
 pub fn announcement(station: Station, visit: Visit, news: News) -> Announcement {
-  trains = visit.service.trains
+  trains = visit.trains
   (japanese, english) = predicates(station, news)
   Announcement {
     train: visit.id(),

@@ -90,13 +90,13 @@ pub proof fn is_head_or_behind(
   position: Size,
 ) {
   require are_queues(visits, queues), have_got_to(visits, queues, heads, assignments)
-  require at < visits.size, rules.trains_in(visits[at]) <= position < visits[at].service.trains.size
+  require at < visits.size, rules.trains_in(visits[at]) <= position < visits[at].trains.size
   require rules.entry_of(visits, assignments, at, position) is none
   claim rules.is_behind_another(visits, assignments, at, position) or any index, queue in queues {
     queue.trains.get(heads[index]) is some(head) and head.visit == at and head.position == position
   }
 
-  line = visits[at].service.trains[position].from_line
+  line = visits[at].trains[position].from_line
   prove rules.waits_on(visits, at, position, line)
   index = queues.find_where(queue => queue.line == line) else return
   trains = queues[index].trains

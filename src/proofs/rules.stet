@@ -8,7 +8,7 @@ pub proof fn order_stops_overtaking(visits: [Visit], assignments: [Assignment]) 
   claim overtake_nobody(visits, assignments)
 
   prove every i, visit in visits {
-    every p, train in visit.service.trains {
+    every p, train in visit.trains {
       if p >= trains_in(visit) {
         waits_on(visits, i, p, train.from_line)
           and due_at(visits, i, p) >= train.arrival
@@ -53,15 +53,11 @@ pub proof fn route_is_the_way(
 
 pub proof fn berth_has_the_ways(station: Station, closures: [Closure], visit: Visit, berth: Berth) {
   require is_well_laid_out(station), visit.can_use(station, berth)
-  claim is_way_open(station, closures, visit.service.to_line, berth.platform)
+  claim is_way_open(station, closures, visit.departure.to_line, berth.platform)
     == is_open(station.routes[berth.way_out], closures)
   claim every at, route in berth.ways_in {
-    is_way_open(
-      station,
-      closures,
-      visit.service.trains[trains_in(visit) + at].from_line,
-      berth.platform,
-    ) == is_open(station.routes[route], closures)
+    is_way_open(station, closures, visit.trains[trains_in(visit) + at].from_line, berth.platform)
+      == is_open(station.routes[route], closures)
   }
 
   claim are_ways_open(station, visit, closures, berth.platform)
@@ -81,7 +77,7 @@ pub proof fn all_get_through(
   require is_untroubled(station, visits, closures),
     hold_none_back(station, visits, assignments, closures)
   require every at, visit in visits {
-    serves(station, visit, assignments[at], now) and can_be_parted(station, visit.service)
+    serves(station, visit, assignments[at], now) and can_be_parted(station, visit)
   }
 
   claim every assignment in assignments { assignment.exit is not none }
@@ -102,7 +98,7 @@ proof fn gets_in(
   require is_untroubled(station, visits, closures),
     hold_none_back(station, visits, assignments, closures)
   require every i, visit in visits {
-    serves(station, visit, assignments[i], now) and can_be_parted(station, visit.service)
+    serves(station, visit, assignments[i], now) and can_be_parted(station, visit)
   }
 
   require every assignment in assignments {
@@ -115,13 +111,13 @@ proof fn gets_in(
 
   if assignments[at].platform is not none { return }
   visit = visits[at]
-  train = visit.service.trains[0]
+  train = visit.trains[0]
 
   // It has a free platform to go to, so only a train that's ahead of it could keep it out.
   prove every platform in station.platforms {
     if train.metres <= platform.metres
         and has_route(station, train.from_line, platform.number)
-        and has_route(station, visit.service.to_line, platform.number) {
+        and has_route(station, visit.departure.to_line, platform.number) {
       gets_through(station, visit, closures, platform.number)
         and not is_taken(assignments, platform.number)
     }
