@@ -12,7 +12,7 @@ import ./src/schedule { Assignment, Closure }
 import ./src/search { Progress, continue_search }
 import ./src/staff { Attendant, AttendantId, Duty, Job, StaffMove }
 import ./src/station { BadStation, Station, Track }
-import ./src/visit { Departure, Service, Stand, Time, TrainId, Visit }
+import ./src/visit { Departure, DividingService, Service, Stand, Time, TrainId, Visit }
 
 // How far from the last advice a movement may be dated.
 const seconds_believed_before = 3600
@@ -40,7 +40,9 @@ pub type Desk {
   claim reports.share_no_id(@visits)
   claim reports.are_cancelled_once(@cancelled) and reports.share_no_train(@cancelled, @visits)
   claim every visit in @visits {
-    reports.is_whole(visit) and rules.can_be_parted(@station, visit)
+    reports.is_whole(visit)
+      and rules.can_be_parted(@station, visit)
+      and rules.can_come_in_whole(@station, visit)
   }
   // So a train that's added goes behind every other that's due at the same time.
   claim every visit in @visits {
@@ -55,7 +57,9 @@ pub type Desk {
     if fails { identical(self, old self) }
   }
   // No report makes the desk forget what a train's passengers were told.
-  claim every pub method except [add, advise] { rules.keep_crowds(old @visits, @visits) }
+  claim every pub method except [add, add_dividing, advise] {
+    rules.keep_crowds(old @visits, @visits)
+  }
   // Nor does amending its service. That's only forgotten once the train has left, or advice has
   // announced its cancellation.
   claim every pub method except [report_departure, advise] {
@@ -74,6 +78,7 @@ pub type Desk {
   claim every pub method except [block, unblock] { @blocks == old @blocks }
   claim every pub method except [
     add,
+    add_dividing,
     revise_arrival,
     revise_departure,
     report_entry,
@@ -82,7 +87,7 @@ pub type Desk {
     cancel,
     advise,
   ] { @visits == old @visits }
-  claim every pub method except [add, cancel, advise] { @cancelled == old @cancelled }
+  claim every pub method except [add, add_dividing, cancel, advise] { @cancelled == old @cancelled }
   claim every pub method except [report_entry, report_departure, advise] { @in_use == old @in_use }
   claim every pub method except [
     report_entry,
@@ -111,6 +116,7 @@ pub type Refusal =
   | name_not_utf8
   | cancellation_unannounced
   | implausible_time
+  | too_few_portions
 
 pub data Advice {
   // One for each service that hasn't left, in the order that they were added.
@@ -166,7 +172,40 @@ export fn Desk.add(edit self, service: Service) fails Refusal {
   claim if succeeds { reports.leave_out(old @cancelled, @cancelled, fresh) }
   claim if succeeds { reports.keep_their_turns(old @cancelled, @cancelled, fresh) }
 
-  var visit = Visit.new(service, @train_count)
+  visit = Visit.new(service, @train_count)
+  @check(visit)
+  @admit(visit)
+}
+
+// Adds a service that comes in as one train, and leaves as two or more. It's moved or amended like
+// any other.
+export fn Desk.add_dividing(edit self, service: DividingService) fails Refusal {
+  spec fresh = Visit.dividing(service, old @train_count)
+
+  claim succeeds
+    == (reports.may_add(@station, old @visits, fresh)
+      and reports.mixes_no_crowds(old @cancelled, fresh)
+      and service.portions.size >= 2)
+  claim if succeeds {
+    @visits.last() is some(added)
+      and @visits == old @visits + [added]
+      and reports.starts_as(added, fresh, old @cancelled)
+  }
+
+  claim if succeeds { reports.leave_out(old @cancelled, @cancelled, fresh) }
+  claim if succeeds { reports.keep_their_turns(old @cancelled, @cancelled, fresh) }
+
+  visit = Visit.dividing(service, @train_count)
+  @check(visit)
+  if not visit.divides() { fail :too_few_portions }
+  @admit(visit)
+}
+
+// Fails if a new service can't be added.
+fn Desk.check(self, visit: Visit) fails Refusal {
+  claim succeeds
+    == (reports.may_add(@station, @visits, visit) and reports.mixes_no_crowds(@cancelled, visit))
+
   if visit.trains.is_empty() { fail :no_trains }
   for at, train in visit.trains {
     invariant every i, earlier in visit.trains[..at] {
@@ -183,6 +222,12 @@ export fn Desk.add(edit self, service: Service) fails Refusal {
   if @cancelled.first_where(each => each.hands_over_to(visit)) is some(former) {
     is_mixed = visit.trains.any(train => not former.carries(train.id))
     if is_mixed { fail :cancellation_unannounced }
+  }
+}
+
+// Adds a new service that has passed its check.
+fn Desk.admit(edit self, take visit: Visit) {
+  if @cancelled.first_where(each => each.hands_over_to(visit)) is some(former) {
     visit.take_over(former)
   }
 
@@ -225,13 +270,13 @@ export fn Desk.revise_departure(edit self, train: TrainId, departure: Time) fail
     if rules.carries(visit, train) {
       @visits == (old @visits).with_item_at(at, Visit {
         ..visit,
-        departure: Departure { ..visit.departure, revised: departure },
+        departures: [Departure { ..visit.departures[0], revised: departure }],
       })
     }
   }
 
   (at, _) = @find(train) else fail :unknown_train
-  @visits[at].departure.revised = departure
+  @visits[at].departures[0].revised = departure
 }
 
 // Says that a train passed the home signal at `time`, on its way to a platform. That needn't be the
@@ -307,7 +352,7 @@ export fn Desk.report_departure(edit self, train: TrainId, time: Time) fails Ref
   claim every at, visit in old @visits {
     if succeeds and rules.carries(visit, train) {
       @visits == (old @visits).without(at) and any route, way in @station.routes {
-        way.line == visit.departure.to_line
+        way.line == visit.departures[0].to_line
           and visit.stand?.platform == way.platform
           and reports.keeps_tracks(@station, old @in_use, @in_use, route, time)
       }
@@ -318,7 +363,7 @@ export fn Desk.report_departure(edit self, train: TrainId, time: Time) fails Ref
   visit = @visits[at]
   stand = visit.stand else fail :still_outside
   if not visit.awaited().is_empty() { fail :still_outside }
-  route = @station.find_route(visit.departure.to_line, stand.platform) else fail :no_route
+  route = @station.find_route(visit.departures[0].to_line, stand.platform) else fail :no_route
   if not @believes(time) { fail :implausible_time }
   @in_use.append(closures_behind(@station, route, time))
   _ = @visits.remove(at)
@@ -443,21 +488,27 @@ export fn Desk.advise(edit self, now: Time) -> Advice fails Refusal {
   claim every closure in @in_use { (old @in_use).has(closure) }
   claim reports.keep_trains(old @visits, @visits)
 
-  // Rules 1, 3 and 5.
+  // Rules 1, 3, 5 and 15.
   claim if succeeds {
     every at, visit in old @visits { rules.serves(@station, visit, result.assignments[at], now) }
   }
 
-  // Rule 2.
+  // Rules 2 and 14.
   claim if succeeds { rules.share_no_platform(@station, result.assignments) }
+  claim if succeeds {
+    every assignment in result.assignments { rules.leaves_in_turn(@station, assignment) }
+  }
 
-  // Rule 3 from the passenger's side: whatever has been announced, now or earlier, there's time to
-  // walk it.
+  // Rules 3 and 15 from the passenger's side: whatever has been announced, now or earlier, there's
+  // time to walk it, whichever portion I'm catching.
   claim if succeeds {
     every at, visit in @visits {
       every change in visit.crowd.changes {
-        if result.assignments[at].exit is some(exit) {
-          exit.starts >= change.announced_at + rules.walk_seconds(@station, change.from, change.to)
+        every position in 0..visit.departures.size {
+          if rules.exit_of(result.assignments[at], position) is some(exit) {
+            exit.starts
+              >= change.announced_at + rules.walk_seconds(@station, change.from, change.to)
+          }
         }
       }
     }
@@ -548,7 +599,7 @@ export fn Desk.advise(edit self, now: Time) -> Advice fails Refusal {
   }
 
   claim if succeeds and rules.is_untroubled(@station, old @visits, @blocks) {
-    every assignment in result.assignments { assignment.exit is not none }
+    every assignment in result.assignments { rules.vacates(assignment) }
   }
 
   // Rule 11.

@@ -35,8 +35,8 @@ pub fn announce_cancellations(
   claim rules.match_cancellations(result, old cancelled, cancelled, policy, now)
   claim every announcement in result { announcement.news is :cancelled }
 
-  due = cancelled.filter(visit => policy.is_near(visit.departure.timetabled, now))
-  cancelled.retain(visit => not policy.is_near(visit.departure.timetabled, now))
+  due = cancelled.filter(visit => policy.is_near(visit.departures[0].timetabled, now))
+  cancelled.retain(visit => not policy.is_near(visit.departures[0].timetabled, now))
   due.map(visit => wording.announcement(station, visit, :cancelled))
 }
 
@@ -114,7 +114,7 @@ fn settle_platform(
 fn settle_delay(edit visit: Visit, assignment: Assignment, policy: Policy, now: Int) -> News? {
   claim if result is some(news) {
     news is not :platform_change(_)
-      and rules.is_true_of(news, visit.departure.timetabled, assignment)
+      and rules.is_true_of(news, visit.departures[0].timetabled, assignment)
   }
 
   claim match result {
@@ -124,12 +124,12 @@ fn settle_delay(edit visit: Visit, assignment: Assignment, policy: Policy, now: 
     none => visit.delays == old visit.delays
   }
 
-  timetabled = visit.departure.timetabled
+  timetabled = visit.departures[0].timetabled
   announced = visit.delays.last_for(visit.id())
   minutes = assignment.exit.map(exit => (exit.starts - timetabled) / 60)
 
   // Time in which the delay was too small to announce doesn't count toward its settling.
-  edit forecast = visit.departure.forecast
+  edit forecast = visit.departures[0].forecast
   is_still_notable = differs(forecast.minutes, announced) and differs(minutes, announced)
   if not (has_held(forecast, minutes, now) and is_still_notable) {
     forecast = Forecast { minutes, since: now }

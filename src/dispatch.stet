@@ -266,13 +266,7 @@ fn Traffic.exit_step(self, schedule: Schedule, at: Size) -> Step? {
 
   berth = try @assigned_berth(schedule, at)
   proof if @sees_all(schedule) {
-    rules.route_is_the_way(
-      @station,
-      schedule.closures,
-      @berths[at][berth].way_out,
-      @visits[at].departure.to_line,
-      @berths[at][berth].platform,
-    )
+    rules.berth_has_the_ways(@station, schedule.closures, @visits[at], @berths[at][berth])
   }
 
   exit = try schedule.next_exit(@station, at, @visits[at], @berths[at][berth])
@@ -340,12 +334,21 @@ fn Traffic.best_berth(self, schedule: Schedule, at: Size) -> Size? {
 }
 
 // Returns the platform where the service is expected, or the nearest if it can't come in there.
-// That one is waited for even if it's taken, or trains that can't leave would fill the station.
+// That one is waited for even if it's taken, or trains that can't leave would fill the station. But
+// a train that divides first goes where the most of its portions could leave.
 fn Traffic.berth_to_alight(self, schedule: Schedule, at: Size) -> Size? {
   @berths[at].find_min_by(berth => {
     is_shut = schedule.clear_at(@station.routes[berth.ways_in[0]]) is none
-    (is_shut, @policy.change_cost(@visits[at], berth))
+    stuck_count = if @visits[at].divides() { @stuck_count(schedule, berth) } else { 0 }
+    (is_shut, stuck_count, @policy.change_cost(@visits[at], berth))
   })
+}
+
+// Counts the first portion whose way out is closed for good, and those behind it.
+fn Traffic.stuck_count(self, schedule: Schedule, berth: Berth) -> Int {
+  first =
+    berth.ways_out.find_where(way => schedule.clear_at(@station.routes[way]) is none) else return 0
+  berth.ways_out.size - first
 }
 
 spec fn Traffic.is_free(self, schedule: Schedule, visit: Visit, berth: Berth) -> Bool {
@@ -374,13 +377,20 @@ fn Traffic.estimate(self, schedule: Schedule, visit: Visit, berth: Berth) -> Cos
       announced_at = @policy.announces_at(visit, berth, starts, schedule.now)
     }
 
-    cost += holding_cost(train, starts)
+    cost += holding_cost(visit, train, starts)
     stops_at = starts + route.seconds
     free_at = @station.cleared_at(berth.ways_in[position], starts)
   }
 
-  ready_at = visit.ready_to_leave(berth, stops_at, announced_at)
-  cost + lateness_cost(visit, max(ready_at, try schedule.clear_at(@station.routes[berth.way_out])))
+  var ahead_clears_at = schedule.now
+  for position, way in berth.ways_out {
+    ready_at = max(ahead_clears_at, visit.ready_to_leave(position, berth, stops_at, announced_at))
+    starts = max(ready_at, try schedule.clear_at(@station.routes[way]))
+    cost += lateness_cost(visit, position, starts)
+    ahead_clears_at = @station.cleared_at(way, starts)
+  }
+
+  cost
 }
 
 fn Traffic.vacated_at(self, schedule: Schedule, platform: Track) -> Int? {
@@ -390,5 +400,16 @@ fn Traffic.vacated_at(self, schedule: Schedule, platform: Track) -> Int? {
 
   holder = schedule.holder(platform) else return schedule.now
   exit = try @exit_step(schedule, holder)
-  @station.cleared_at(@berths[holder][exit.berth].way_out, exit.starts)
+  ways_out = @berths[holder][exit.berth].ways_out
+  next = schedule.assignments[holder].next_out() else panic("it was just offered an exit")
+  var time = @station.cleared_at(ways_out[next], exit.starts)
+
+  // By then the dwell and any walk are over for the portions behind it too.
+  for position in next + 1..ways_out.size {
+    ready_at = max(time, Int(@visits[holder].departures[position].earliest()))
+    starts = max(ready_at, try schedule.clear_at(@station.routes[ways_out[position]]))
+    time = @station.cleared_at(ways_out[position], starts)
+  }
+
+  time
 }

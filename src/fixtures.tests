@@ -9,7 +9,7 @@
 // The main line reaches 3 by crossing 20 too, and the branch can't reach 1.
 
 import ./station { Platform, Route, Station, Track, Walk }
-import ./visit { Service, Time, Train, TrainId }
+import ./visit { DividingService, Portion, Service, Time, Train, TrainId }
 
 pub const main_in: Track = 10
 pub const branch_in: Track = 11
@@ -74,4 +74,21 @@ pub fn train(id: TrainId, from_line: Track, arrival: Time, metres: u16 = 120) ->
 
 pub fn service(take trains: List<Train>, platform: Track, departure: Time) -> Service {
   Service { trains, platform, to_line: main_out, departure, dwell_seconds: 60 }
+}
+
+pub fn portion(id: TrainId, to_line: Track, departure: Time, metres: u16 = 100) -> Portion {
+  Portion {
+    id,
+    japanese_name: "{id}号",
+    english_name: "Train {id}",
+    metres,
+    riders: 100,
+    boarders: 100,
+    to_line,
+    departure,
+  }
+}
+
+pub fn dividing(take portions: List<Portion>, arrival: Time = 400) -> DividingService {
+  DividingService { portions, from_line: main_in, arrival, platform: 1, dwell_seconds: 60 }
 }

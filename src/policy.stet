@@ -22,13 +22,19 @@ pub data Policy {
 pub type Cost = i128
 
 // Every count of people has one added for the crew, so that an empty train isn't held for nothing.
-pub fn holding_cost(train: Train, enters_at: Int) -> Cost {
-  i128(Int(train.riders) + 1) * (enters_at - train.arrival)
+pub fn holding_cost(visit: Visit, train: Train, enters_at: Int) -> Cost {
+  riders = if visit.divides() {
+    visit.trains.sum(each => Int(each.riders))
+  } else {
+    Int(train.riders)
+  }
+
+  i128(riders + 1) * (enters_at - train.arrival)
 }
 
-pub fn lateness_cost(visit: Visit, leaves_at: Int) -> Cost {
-  people = visit.trains.sum(train => Int(train.riders) + train.boarders)
-  i128(people + 1) * (leaves_at - visit.departure.timetabled)
+pub fn lateness_cost(visit: Visit, position: Size, leaves_at: Int) -> Cost {
+  people = visit.outbound(position).sum(train => Int(train.riders) + train.boarders)
+  i128(people + 1) * (leaves_at - visit.departures[position].timetabled)
 }
 
 pub fn Policy.change_cost(self, visit: Visit, berth: Berth) -> Cost {

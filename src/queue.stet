@@ -89,7 +89,7 @@ pub fn queues_of(visits: [Visit]) -> List<Queue> {
   for at, visit in visits {
     invariant are_listed_before(visits, lines, at, 0)
 
-    trains = visit.trains
+    trains = visit.inbound()
     for position in visit.entered_count()..trains.size {
       invariant are_listed_before(visits, lines, at, position)
 

@@ -4,7 +4,7 @@ import ./rules
 import ./schedule { Closure }
 import ./staff { Attendant, Duty, Job }
 import ./station { Station, Track }
-import ./visit { Departure, Service, Stand, Time, Train, TrainId, Visit }
+import ./visit { Departure, DividingService, Service, Stand, Time, Train, TrainId, Visit }
 
 pub spec fn is_known(visits: [Visit], id: TrainId) -> Bool {
   any visit in visits { rules.carries(visit, id) }
@@ -36,12 +36,14 @@ pub spec fn share_no_train(cancelled: [Visit], visits: [Visit]) -> Bool {
   }
 }
 
-// A service has a train, and one that's standing has at least one of its trains in.
+// A service has a train, and a departure for them all or for each. One that's standing has at least
+// one of its trains in.
 pub spec fn is_whole(visit: Visit) -> Bool {
   count = visit.trains.size
   count > 0
+    and (visit.departures.size == 1 or visit.departures.size == count)
     and if visit.stand is some(stand) {
-      1 <= stand.train_count <= count and stand.last_stops_at >= 0
+      1 <= stand.train_count <= rules.inbound_count(visit) and stand.last_stops_at >= 0
     }
 }
 
@@ -71,11 +73,27 @@ pub spec fn is_fresh(visit: Visit, platform: Track, trains_before: Int) -> Bool 
 pub spec fn runs_as(visit: Visit, service: Service) -> Bool {
   visit.trains == service.trains
     and visit.dwell_seconds == service.dwell_seconds
-    and visit.departure == Departure {
-      to_line: service.to_line,
-      timetabled: service.departure,
-      revised: service.departure,
+    and visit.departures.size == 1
+    and is_timetabled(visit.departures[0], service.to_line, service.departure)
+}
+
+pub spec fn divides_as(visit: Visit, service: DividingService) -> Bool {
+  visit.dwell_seconds == service.dwell_seconds
+    and visit.trains.size == service.portions.size
+    and visit.departures.size == service.portions.size
+    and every at, portion in service.portions {
+      train = visit.trains[at]
+      is_timetabled(visit.departures[at], portion.to_line, portion.departure)
+        and (train.from_line, train.arrival) == (service.from_line, service.arrival)
+        and (train.id, train.metres) == (portion.id, portion.metres)
+        and (train.riders, train.boarders) == (portion.riders, portion.boarders)
+        and train.japanese_name == portion.japanese_name
+        and train.english_name == portion.english_name
     }
+}
+
+spec fn is_timetabled(departure: Departure, to_line: Track, time: Time) -> Bool {
+  departure.to_line == to_line and departure.timetabled == time and departure.revised == time
 }
 
 pub spec fn may_add(station: Station, visits: [Visit], visit: Visit) -> Bool {
@@ -144,7 +162,10 @@ pub spec fn keep_trains(before: [Visit], after: [Visit]) -> Bool {
 // Nothing has changed but what passengers have been told, or are about to be.
 pub spec fn keeps_reports(before: Visit, after: Visit) -> Bool {
   after.trains == before.trains
-    and after.departure == Departure { ..before.departure, forecast: after.departure.forecast }
+    and after.departures.size == before.departures.size
+    and (every at, departure in after.departures {
+      departure == Departure { ..before.departures[at], forecast: departure.forecast }
+    })
     and after.dwell_seconds == before.dwell_seconds
     and after.listing == before.listing
     and after.stand == before.stand
@@ -220,7 +241,7 @@ pub spec fn lets_in(
 pub spec fn may_depart(station: Station, visit: Visit) -> Bool {
   visit.stand is some(stand)
     and stand.train_count == visit.trains.size
-    and rules.has_route(station, visit.departure.to_line, stand.platform)
+    and rules.has_route(station, visit.departures[0].to_line, stand.platform)
 }
 
 // Just the tracks of the route are added, each until the margin after the movement has passed.

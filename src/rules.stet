@@ -9,7 +9,7 @@ import ./reports
 import ./schedule { Assignment, Closure, Movement }
 import ./staff { Attendant, Duty, Job, StaffMove }
 import ./station { Route, Station, Track, Walk }
-import ./visit { Berth, Train, TrainId, Visit }
+import ./visit { Berth, Departure, Train, TrainId, Visit }
 
 // What the rules take for granted: a number names one platform, a route touches no platform but its
 // own, and there's no doubt which route or which walk is meant.
@@ -56,17 +56,51 @@ spec fn links(walk: Walk, a: Track, b: Track) -> Bool {
   (walk.from == a and walk.to == b) or (walk.from == b and walk.to == a)
 }
 
-// Rules 1, 3 and 5, which are about one service.
+// Rules 1, 3, 5 and 15, which are about one service.
 pub spec fn serves(station: Station, visit: Visit, assignment: Assignment, now: Int) -> Bool {
   is_named(visit, assignment)
     and is_placed(station, visit, assignment)
     and enters_in_order(station, visit, assignment)
-    and if assignment.exit is some(exit) { may_leave(station, visit, assignment, exit, now) }
+    and every position, departure in visit.departures {
+      if exit_of(assignment, position) is some(exit) {
+        visit.trains.get(position)?.id == exit.train
+          and position < next_out(assignment)
+          and may_leave(station, visit, departure, assignment, exit, now)
+      }
+    }
 }
 
+// It lists each remaining portion, in order.
 pub spec fn is_named(visit: Visit, assignment: Assignment) -> Bool {
   visit.trains.first()?.id == assignment.train
-    and if assignment.exit is some(exit) { exit.train == assignment.train }
+    and assignment.rear_portions.size + 1 == visit.departures.size
+    and every at, portion in assignment.rear_portions {
+      visit.trains.get(at + 1)?.id == portion.train
+    }
+}
+
+// The exit for one of a service's departures.
+pub spec fn exit_of(assignment: Assignment, position: Int) -> Movement? {
+  if position == 0 {
+    assignment.exit
+  } else {
+    (try assignment.rear_portions.get(position - 1)).exit
+  }
+}
+
+// The position of the first of a service's departures that has no exit, or else their number.
+pub spec fn next_out(assignment: Assignment) -> Int {
+  claim 0 <= result <= assignment.rear_portions.size + 1 and exit_of(assignment, result) is none
+  claim every position in 0..result { exit_of(assignment, position) is not none }
+
+  rear = assignment.rear_portions
+  if assignment.exit is none { return 0 }
+  1 + (rear.find_where(portion => portion.exit is none) else rear.size)
+}
+
+// The service has an exit, and so does each of its portions.
+pub spec fn vacates(assignment: Assignment) -> Bool {
+  next_out(assignment) == assignment.rear_portions.size + 1
 }
 
 // A train that's in stays where it is, and any movement is to or from a platform that suits.
@@ -88,8 +122,8 @@ pub spec fn is_placed(station: Station, visit: Visit, assignment: Assignment) ->
 pub spec fn suits(station: Station, visit: Visit, number: Track) -> Bool {
   trains = visit.trains
   is_long_enough(station, visit, number)
-    and has_route(station, visit.departure.to_line, number)
-    and every at in trains_in(visit)..trains.size {
+    and (every departure in visit.departures { has_route(station, departure.to_line, number) })
+    and every at in trains_in(visit)..inbound_count(visit) {
       has_route(station, trains[at].from_line, number)
     }
 }
@@ -108,13 +142,19 @@ pub spec fn has_route(station: Station, line: Track, platform: Track) -> Bool {
   any route in station.routes { route.line == line and route.platform == platform }
 }
 
+// How many entries a service makes in all. One that divides comes in as its first portion.
+pub spec fn inbound_count(visit: Visit) -> Int {
+  if visit.departures.size > 1 { min(1, visit.trains.size) } else { visit.trains.size }
+}
+
 pub spec fn trains_in(visit: Visit) -> Int {
   if visit.stand is some(stand) { stand.train_count } else { 0 }
 }
 
 pub spec fn enters_in_order(station: Station, visit: Visit, assignment: Assignment) -> Bool {
   every at, entry in assignment.entries {
-    visit.trains.get(trains_in(visit) + at) is some(train)
+    trains_in(visit) + at < inbound_count(visit)
+      and visit.trains.get(trains_in(visit) + at) is some(train)
       and entry.train == train.id
       and entry.starts >= train.arrival
       and assignment.platform is some(platform)
@@ -143,6 +183,7 @@ pub spec fn runs_between(
 pub spec fn may_leave(
   station: Station,
   visit: Visit,
+  departure: Departure,
   assignment: Assignment,
   exit: Movement,
   now: Int,
@@ -150,10 +191,10 @@ pub spec fn may_leave(
   platform = assignment.platform else return false
   dwell = visit.dwell_seconds
   crowd = visit.crowd
-  runs_between(station, exit, visit.departure.to_line, platform)
-    and trains_in(visit) + assignment.entries.size == visit.trains.size
-    and exit.starts >= visit.departure.timetabled
-    and exit.starts >= visit.departure.revised
+  runs_between(station, exit, departure.to_line, platform)
+    and trains_in(visit) + assignment.entries.size == inbound_count(visit)
+    and exit.starts >= departure.timetabled
+    and exit.starts >= departure.revised
     and exit.starts >= max(crowd.gathered_at, now) + walk_seconds(station, crowd.platform, platform)
     and (if visit.stand is some(stand) { exit.starts >= stand.last_stops_at + dwell })
     and every entry in assignment.entries { exit.starts >= entry.ends + dwell }
@@ -177,7 +218,7 @@ pub spec fn have_true_walks(station: Station, visits: [Visit]) -> Bool {
   }
 }
 
-// Rule 2. The trains that are planned to couple are those of one assignment.
+// Rules 2 and 14. The trains that are planned to couple or divide are those of one assignment.
 pub spec fn share_no_platform(station: Station, assignments: [Assignment]) -> Bool {
   every i, a in assignments {
     every j, b in assignments {
@@ -189,9 +230,21 @@ pub spec fn share_no_platform(station: Station, assignments: [Assignment]) -> Bo
 }
 
 pub spec fn is_gone_before(station: Station, first: Assignment, second: Assignment) -> Bool {
-  first.exit is some(exit)
-    and not second.is_standing
-    and every entry in second.entries { exit.ends + station.margin_seconds <= entry.starts }
+  not second.is_standing and every position in 0..=first.rear_portions.size {
+    exit_of(first, position) is some(exit)
+      and every entry in second.entries { exit.ends + station.margin_seconds <= entry.starts }
+  }
+}
+
+// Rule 14. A portion only has an exit if each one ahead of it has cleared the platform by then.
+pub spec fn leaves_in_turn(station: Station, assignment: Assignment) -> Bool {
+  every position in 0..=assignment.rear_portions.size {
+    if exit_of(assignment, position) is some(exit) {
+      every ahead in 0..position {
+        exit_of(assignment, ahead) is some(earlier) and clears_at(station, earlier) <= exit.starts
+      }
+    }
+  }
 }
 
 pub spec fn stand_apart(visits: [Visit]) -> Bool {
@@ -207,7 +260,9 @@ pub spec fn stand_apart(visits: [Visit]) -> Bool {
 // Rule 4.
 
 pub spec fn has_movement(assignment: Assignment, movement: Movement) -> Bool {
-  assignment.entries.has(movement) or assignment.exit == movement
+  assignment.entries.has(movement) or any position in 0..=assignment.rear_portions.size {
+    exit_of(assignment, position) == movement
+  }
 }
 
 pub spec fn touches(station: Station, movement: Movement, track: Track) -> Bool {
@@ -253,13 +308,17 @@ pub spec fn clears_at(station: Station, movement: Movement) -> Int {
 
 // A service's own movements all touch its platform, so they go one at a time, and in order.
 pub spec fn takes_turns(station: Station, assignment: Assignment, now: Int) -> Bool {
-  (if assignment.exit is some(exit) { now <= exit.starts })
+  leaves_in_turn(station, assignment)
+    and (every position in 0..=assignment.rear_portions.size {
+      if exit_of(assignment, position) is some(exit) {
+        now <= exit.starts
+          and every entry in assignment.entries { clears_at(station, entry) <= exit.starts }
+      }
+    })
     and every at, entry in assignment.entries {
-      now <= entry.starts
-        and (every later in at + 1..assignment.entries.size {
-          clears_at(station, entry) <= assignment.entries[later].starts
-        })
-        and if assignment.exit is some(exit) { clears_at(station, entry) <= exit.starts }
+      now <= entry.starts and every later in at + 1..assignment.entries.size {
+        clears_at(station, entry) <= assignment.entries[later].starts
+      }
     }
 }
 
@@ -340,7 +399,7 @@ pub spec fn match_plan(
     announcement.news is :cancelled or any at, visit in visits {
       visit.trains.first()?.id == announcement.train
         and assignments.get(at) is some(assignment)
-        and is_true_of(announcement.news, visit.departure.timetabled, assignment)
+        and is_true_of(announcement.news, visit.departures[0].timetabled, assignment)
     }
   }
 }
@@ -364,8 +423,8 @@ pub spec fn match_cancellations(
   now: Int,
 ) -> Bool {
   horizon = now + policy.lookahead_seconds
-  due = before.filter(visit => visit.departure.timetabled <= horizon)
-  after == before.filter(visit => visit.departure.timetabled > horizon)
+  due = before.filter(visit => visit.departures[0].timetabled <= horizon)
+  after == before.filter(visit => visit.departures[0].timetabled > horizon)
     and due.size <= announcements.size
     and every at, announcement in announcements {
       (announcement.news is :cancelled) == (at < due.size)
@@ -384,7 +443,7 @@ pub spec fn leaves_with_notice(
   if assignment.exit is some(exit) and exit.starts <= now + policy.settle_seconds {
     every train in visit.trains {
       visit.delays.last_for(train.id) is some(minutes)
-        and minutes - (exit.starts - visit.departure.timetabled) / 60 < 2
+        and minutes - (exit.starts - visit.departures[0].timetabled) / 60 < 2
     }
   }
 }
@@ -484,7 +543,9 @@ pub spec fn overtake_nobody(visits: [Visit], assignments: [Assignment]) -> Bool 
   every i, visit in visits {
     every j, other in visits {
       every q, later in other.trains {
-        if visit.trains.get(trains_in(visit)) is some(next)
+        if trains_in(visit) < inbound_count(visit)
+            and q < inbound_count(other)
+            and visit.trains.get(trains_in(visit)) is some(next)
             and next.from_line == later.from_line
             and next.arrival < later.arrival
             and entry_of(visits, assignments, j, q) is some(second) {
@@ -498,7 +559,7 @@ pub spec fn overtake_nobody(visits: [Visit], assignments: [Assignment]) -> Bool 
 
 pub spec fn waits_on(visits: [Visit], at: Int, position: Int, line: Track) -> Bool {
   0 <= at < visits.size
-    and trains_in(visits[at]) <= position < visits[at].trains.size
+    and trains_in(visits[at]) <= position < inbound_count(visits[at])
     and visits[at].trains[position].from_line == line
 }
 
@@ -598,7 +659,7 @@ pub spec fn ends_at(duty: Duty, visit: Visit, assignment: Assignment) -> Int? {
   match duty {
     :guide => visit.crowd.gathered_at
     :board => assignment.exit?.starts
-    :couple if next_in(visit, assignment) < visit.trains.size => none
+    :couple if next_in(visit, assignment) < inbound_count(visit) => none
     :couple => max(visit.stand?.last_stops_at else 0, assignment.entries.last()?.ends else 0)
       + visit.dwell_seconds
   }
@@ -716,11 +777,11 @@ pub spec fn could_leave(
   assignment: Assignment,
   closures: [Closure],
 ) -> Bool {
-  assignment.exit is none
-    and next_in(visit, assignment) == visit.trains.size
+  visit.departures.get(next_out(assignment)) is some(departure)
+    and next_in(visit, assignment) == inbound_count(visit)
     and assignment.platform is some(platform)
     and suits(station, visit, platform)
-    and is_way_open(station, closures, visit.departure.to_line, platform)
+    and is_way_open(station, closures, departure.to_line, platform)
 }
 
 // Its next train could join its partners, or take a free platform that the service can get through.
@@ -731,6 +792,7 @@ pub spec fn could_enter(
   assignments: [Assignment],
   closures: [Closure],
 ) -> Bool {
+  if next_in(visit, assignment) >= inbound_count(visit) { return false }
   train = visit.trains.get(next_in(visit, assignment)) else return false
   match assignment.platform {
     some(platform) =>
@@ -758,14 +820,16 @@ pub spec fn are_ways_open(
   platform: Track,
 ) -> Bool {
   trains = visit.trains
-  is_way_open(station, closures, visit.departure.to_line, platform)
-    and every at in trains_in(visit)..trains.size {
+  (every departure in visit.departures {
+    is_way_open(station, closures, departure.to_line, platform)
+  })
+    and every at in trains_in(visit)..inbound_count(visit) {
       is_way_open(station, closures, trains[at].from_line, platform)
     }
 }
 
 pub spec fn is_taken(assignments: [Assignment], platform: Track) -> Bool {
-  any assignment in assignments { assignment.platform == platform and assignment.exit is none }
+  any assignment in assignments { assignment.platform == platform and not vacates(assignment) }
 }
 
 pub spec fn is_way_open(
@@ -799,13 +863,13 @@ pub spec fn is_behind_another(
 }
 
 // The harm, in plainer terms: when every block has an end, no coupling is still to be made and no
-// train was let into a platform that doesn't suit it, every service has a departure.
+// train was let into a platform that doesn't suit it, every service and portion has an exit.
 pub spec fn is_untroubled(station: Station, visits: [Visit], closures: [Closure]) -> Bool {
   (every closure in closures { closure.until is not none }) and every visit in visits {
     match visit.stand {
       some(stand) =>
-        stand.train_count == visit.trains.size and suits(station, visit, stand.platform)
-      none => visit.trains.size == 1
+        stand.train_count == inbound_count(visit) and suits(station, visit, stand.platform)
+      none => inbound_count(visit) == 1
     }
   }
 }
@@ -813,7 +877,16 @@ pub spec fn is_untroubled(station: Station, visits: [Visit], closures: [Closure]
 // Each of its trains could use some platform by itself, as it has to if it's uncoupled.
 pub spec fn can_be_parted(station: Station, visit: Visit) -> Bool {
   every train in visit.trains {
-    has_a_platform(station, train.metres, train.from_line, visit.departure.to_line)
+    every departure in visit.departures {
+      has_a_platform(station, train.metres, train.from_line, departure.to_line)
+    }
+  }
+}
+
+// A train that divides can't be parted outside, so some platform has to suit all of it.
+pub spec fn can_come_in_whole(station: Station, visit: Visit) -> Bool {
+  if visit.departures.size > 1 and visit.stand is none {
+    any platform in station.platforms { suits(station, visit, platform.number) }
   }
 }
 

@@ -10,9 +10,12 @@ import ./visit { Berth, TrainId, Visit }
 // A train's run over one of the station's routes, which is given by its position.
 pub data Movement { train: TrainId, route: Size, starts: Int, ends: Int }
 
-// The plan for one service. It occupies its platform from its first entry until its exit ends.
+// The plan for a portion that leaves after another. It has no exit if the one ahead has none.
+pub data RearPortion { train: TrainId, exit: Movement? }
+
+// The plan for one service. It occupies its platform from its first entry until its last exit ends.
 pub data Assignment {
-  // The service's first train.
+  // The service's first train, or its first remaining portion.
   train: TrainId,
   // None if it has to wait outside until further notice.
   platform: Track?,
@@ -20,8 +23,27 @@ pub data Assignment {
   is_standing: Bool,
   // When to signal in each train that's still outside. One that has no way in is left out.
   entries: List<Movement>,
-  // Its start is the departure. None if the service can't leave until further notice.
+  // Its start is the departure. None if the service can't leave until further notice. If the
+  // service divides, this is for its first remaining portion.
   exit: Movement?,
+  // The other remaining portions, in leaving order. It's empty unless the service divides.
+  rear_portions: List<RearPortion>,
+}
+
+// Takes a position in the visit's departures.
+pub fn Assignment.exit_at(self, position: Size) -> Movement? {
+  claim result == rules.exit_of(self, position)
+
+  if position == 0 { @exit } else { @rear_portions[position - 1].exit }
+}
+
+// Returns the position of the first departure that has no exit.
+pub fn Assignment.next_out(self) -> Size? {
+  claim (result is none) == rules.vacates(self)
+  claim if result is some(position) { position == rules.next_out(self) }
+
+  if @exit is none { return 0 }
+  (try @rear_portions.find_where(portion => portion.exit is none)) + 1
 }
 
 // A track that can't be used before `until`, or at all if that's none.
@@ -35,7 +57,7 @@ pub type Schedule {
   pub readonly assignments: List<Assignment>,
   // For each track, when the next movement may start on it. None if it's closed for good.
   free_at: List<Int?>,
-  // For each platform's track, the visit that's there and has no exit yet.
+  // For each platform's track, the visit that's there and doesn't have all its exits yet.
   holders: List<Size?>,
 }
   claim every free_at in @free_at { (free_at else @now) >= @now }
@@ -45,15 +67,17 @@ spec fn Schedule.is_busy_until(self, track: Track, time: Int) -> Bool {
   track < @free_at.size and if @free_at[track] is some(free) { time <= free }
 }
 
-// Each service has its platform held for it until it has an exit, and then reserved until that
-// ends.
+// Each service has its platform held for it until it has all its exits, and then reserved until
+// those end.
 pub spec fn Schedule.keeps_platforms(self, station: Station) -> Bool {
   rules.share_no_platform(station, @assignments) and every assignment in @assignments {
     if assignment.platform is some(platform) {
-      match assignment.exit {
-        some(exit) => @is_busy_until(platform, exit.ends + station.margin_seconds)
-        none => platform < @holders.size and @holders[platform] is not none
-      }
+      (rules.vacates(assignment) or (platform < @holders.size and @holders[platform] is not none))
+        and every position in 0..=assignment.rear_portions.size {
+          if rules.exit_of(assignment, position) is some(exit) {
+            @is_busy_until(platform, exit.ends + station.margin_seconds)
+          }
+        }
     }
   }
 }
@@ -86,11 +110,11 @@ pub spec fn Schedule.withholds_nothing(self) -> Bool {
       if holder is some(at) {
         at < @assignments.size
           and @assignments[at].platform == platform
-          and @assignments[at].exit is none
+          and not rules.vacates(@assignments[at])
       }
     })
     and every at, assignment in @assignments {
-      if assignment.platform is some(platform) and assignment.exit is none {
+      if assignment.platform is some(platform) and not rules.vacates(assignment) {
         platform < @holders.size and @holders[platform] == at
       }
     }
@@ -118,7 +142,9 @@ pub fn Schedule.new(
   claim result.now == now and result.closures == closures and result.assignments.size == visits.size
   claim every at, visit in visits { rules.serves(station, visit, result.assignments[at], now) }
   claim every assignment in result.assignments {
-    assignment.entries == [] and assignment.exit is none
+    assignment.entries == []
+      and assignment.exit is none
+      and every portion in assignment.rear_portions { portion.exit is none }
   }
 
   claim if rules.stand_apart(visits) {
@@ -138,12 +164,14 @@ pub fn Schedule.new(
     platform = visit.stand?.platform
     if platform is some(track) { holders[track] = at }
     is_standing = platform is not none
+    rear = visit.trains[1..visit.departures.size]
     assignments.push(Assignment {
       train: visit.id(),
       platform,
       is_standing,
       entries: [],
       exit: none,
+      rear_portions: rear.map(train => RearPortion { train: train.id, exit: none }),
     })
   }
 
@@ -156,7 +184,7 @@ pub fn Schedule.holder(self, platform: Track) -> Size? {
   claim if @withholds_nothing() {
     (result is not none) == rules.is_taken(@assignments, platform)
       and every at, assignment in @assignments {
-        (result == at) == (assignment.platform == platform and assignment.exit is none)
+        (result == at) == (assignment.platform == platform and not rules.vacates(assignment))
       }
   }
 
@@ -206,7 +234,7 @@ pub fn Schedule.next_entry(
   @movement(station, train.id, berth.ways_in[position], not_before: train.arrival)
 }
 
-// Returns the visit's earliest exit, or none if it can't be planned yet.
+// Returns the earliest exit for the visit's next departure, or none if it can't be planned yet.
 pub fn Schedule.next_exit(
   self,
   station: Station,
@@ -215,14 +243,16 @@ pub fn Schedule.next_exit(
   berth: Berth,
 ) -> Movement? {
   assignment = @assignments[at]
-  if assignment.platform != berth.platform or assignment.exit is not none { return none }
+  if assignment.platform != berth.platform { return none }
+  position = try assignment.next_out()
   if assignment.entries.size < berth.ways_in.size { return none }
 
   var stops_at = visit.stand?.last_stops_at else 0
   for entry in assignment.entries { stops_at = max(stops_at, entry.ends) }
   announced_at =
     @policy.announces_at(visit, berth, assignment.entries.first()?.starts else @now, @now)
-  @movement(station, visit.id(), berth.way_out, visit.ready_to_leave(berth, stops_at, announced_at))
+  ready_at = visit.ready_to_leave(position, berth, stops_at, announced_at)
+  @movement(station, visit.trains[position].id, berth.ways_out[position], ready_at)
 }
 
 fn Schedule.movement(
@@ -292,7 +322,7 @@ spec fn adds_entry(before: Assignment, after: Assignment) -> Bool {
   after.entries.size == before.entries.size + 1 and before.entries.is_prefix_of(after.entries)
 }
 
-// Plans the visit's exit, and returns false if there's none to plan.
+// Plans the visit's next exit, and returns false if there's none to plan.
 pub fn Schedule.leave(edit self, station: Station, at: Size, visit: Visit, berth: Berth) -> Bool {
   spec is_usable = visit.can_use(station, berth)
   spec was_served =
@@ -326,9 +356,14 @@ pub fn Schedule.leave(edit self, station: Station, at: Size, visit: Visit, berth
 
   exit = @next_exit(station, at, visit, berth) else return false
   reserve(edit @free_at, station.routes[exit.route], station.cleared_at(exit.route, exit.starts))
-  @holders[berth.platform] = none
-  @assignments[at].exit = exit
+  @assignments[at].add_exit(exit)
+  if @assignments[at].next_out() is none { @holders[berth.platform] = none }
   true
+}
+
+fn Assignment.add_exit(edit self, exit: Movement) {
+  position = @next_out() else panic("a departure has no exit")
+  if position == 0 { @exit = exit } else { @rear_portions[position - 1].exit = exit }
 }
 
 fn reserve(edit free_at: List<Int?>, route: Route, until: Int) {

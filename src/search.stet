@@ -23,7 +23,7 @@ pub data Progress {
 }
 
 // Lower is better, and each field matters more than any amount of the next.
-type Score { services_stuck: Int = 0, trains_outside: Int = 0, cost: Cost = 0 }
+type Score { departures_stuck: Int = 0, trains_outside: Int = 0, cost: Cost = 0 }
 
 Score is Ordered
 
@@ -124,10 +124,11 @@ fn tactics_to_try(traffic: Traffic, at: Size, best: Trial) -> List<Tactic> {
   }
 
   entry = assignment.entries.first() else return tactics
+  last_exit = assignment.exit_at(assignment.rear_portions.size)
   var rivals = List<(Time, TrainId)>()
   for index, other in traffic.visits {
     if index == at or other.stand is not none { continue }
-    is_in_time = assignment.exit.map(exit => other.arrives_by(exit.ends)) else true
+    is_in_time = last_exit.map(exit => other.arrives_by(exit.ends)) else true
     if is_in_time and is_hindered_after(other, best.assignments[index], entry.starts) {
       rivals.push((other.trains[0].arrival, other.id()))
     }
@@ -162,7 +163,7 @@ fn score_of(traffic: Traffic, assignments: [Assignment]) -> Score {
     awaited = visit.awaited()
     score.trains_outside += awaited.size - assignment.entries.size
     for position, entry in assignment.entries {
-      score.cost += holding_cost(awaited[position], entry.starts)
+      score.cost += holding_cost(visit, awaited[position], entry.starts)
     }
 
     if traffic.berths[at].first_where(berth => berth.platform == assignment.platform)
@@ -170,9 +171,11 @@ fn score_of(traffic: Traffic, assignments: [Assignment]) -> Score {
       score.cost += traffic.policy.change_cost(visit, berth)
     }
 
-    match assignment.exit {
-      some(exit) => score.cost += lateness_cost(visit, exit.starts)
-      none => score.services_stuck += 1
+    for position in 0..visit.departures.size {
+      match assignment.exit_at(position) {
+        some(exit) => score.cost += lateness_cost(visit, position, exit.starts)
+        none => score.departures_stuck += 1
+      }
     }
   }
 

@@ -201,7 +201,7 @@ test "the search nearly always finds the best plan for three trains" {
       continue_search(station, Policy {}, visits, [], 0, Progress {}).tactics,
     ).score
     best = best_possible(traffic, traffic.start)
-    expect found.services_stuck == 0 and best <= found
+    expect found.departures_stuck == 0 and best <= found
     if found == best { best_count += 1 }
     found_total += found.cost
     best_total += best.cost
@@ -233,7 +233,7 @@ test "with a way out blocked, the search nearly always gets as many trains out a
     tactics = continue_search(station, Policy {}, visits, closures, 0, Progress {}).tactics
     found = score_of(traffic, traffic.dispatch(tactics).assignments)
     best = best_possible(traffic, traffic.start)
-    if found.services_stuck > best.services_stuck {
+    if found.departures_stuck > best.departures_stuck {
       stranded_count += 1
     } else if found.trains_outside > best.trains_outside {
       left_outside_count += 1

@@ -38,7 +38,35 @@ pub data Service {
   dwell_seconds: u16,
 }
 
-// The first `train_count` trains of a service have been signalled into a platform.
+// Part of a train that divides. It leaves as a train of its own.
+pub data Portion {
+  id: TrainId,
+  // What announcements call it.
+  japanese_name: Text,
+  english_name: Text,
+  metres: u16,
+  // The people on board as it comes in.
+  riders: u16,
+  // The people who wait for it at the station.
+  boarders: u16,
+  to_line: Track,
+  departure: Time,
+}
+
+// One train that comes in, divides, and leaves as two or more.
+pub data DividingService {
+  // In the order that they have to leave.
+  portions: List<Portion>,
+  from_line: Track,
+  // When it reaches the home signal, where it can be held outside the station.
+  arrival: Time,
+  // The platform in the timetable, where passengers wait until they're told otherwise.
+  platform: Track,
+  // The shortest stop before any portion leaves, including the time to divide.
+  dwell_seconds: u16,
+}
+
+// The first `train_count` of a service's inbound trains have been signalled into a platform.
 pub data Stand { platform: Track, train_count: Size, last_stops_at: Int }
 
 // The platform that the plan has given a service ever since a certain time.
@@ -67,8 +95,10 @@ pub fn Departure.earliest(self) -> Time { max(@timetabled, @revised) }
 pub data Listing { trains_before: Size, ids: List<TrainId> }
 
 pub data Visit {
+  // The trains that couple, or the portions that haven't left.
   trains: List<Train>,
-  departure: Departure,
+  // One for all of the trains, or else one for each portion.
+  departures: List<Departure>,
   dwell_seconds: u16,
   listing: Listing,
   stand: Stand? = none,
@@ -81,14 +111,39 @@ pub fn Visit.new(take service: Service, trains_before: Size = 0) -> Visit {
   claim reports.is_fresh(result, old service.platform, trains_before)
   claim reports.runs_as(result, old service)
 
-  Visit {
-    listing: Listing { trains_before, ids: service.trains.map(train => train.id) },
-    departure: Departure.new(service.to_line, service.departure),
-    dwell_seconds: service.dwell_seconds,
-    crowd: Crowd.new(service.platform),
-    proposal: Proposal { platform: service.platform, since: 0 },
-    trains: service.trains,
-  }
+  departures: List<Departure> = [Departure.new(service.to_line, service.departure)]
+  fresh(service.trains, departures, service.platform, service.dwell_seconds, trains_before)
+}
+
+pub fn Visit.dividing(service: DividingService, trains_before: Size = 0) -> Visit {
+  claim reports.is_fresh(result, service.platform, trains_before)
+  claim reports.divides_as(result, service)
+
+  trains = service.portions.map(portion => Train {
+    id: portion.id,
+    japanese_name: portion.japanese_name,
+    english_name: portion.english_name,
+    metres: portion.metres,
+    from_line: service.from_line,
+    arrival: service.arrival,
+    riders: portion.riders,
+    boarders: portion.boarders,
+  })
+
+  departures = service.portions.map(portion => Departure.new(portion.to_line, portion.departure))
+  fresh(trains, departures, service.platform, service.dwell_seconds, trains_before)
+}
+
+fn fresh(
+  take trains: List<Train>,
+  take departures: List<Departure>,
+  platform: Track,
+  dwell_seconds: u16,
+  trains_before: Size,
+) -> Visit {
+  listing = Listing { trains_before, ids: trains.map(train => train.id) }
+  proposal = Proposal { platform, since: 0 }
+  Visit { trains, departures, dwell_seconds, listing, crowd: Crowd.new(platform), proposal }
 }
 
 // Whether a new service has a train of this cancelled one, whose passengers were told something.
@@ -102,7 +157,9 @@ pub fn Visit.take_over(edit self, former: Visit) {
   @crowd = former.crowd
   @proposal.platform = former.crowd.platform
   @delays = former.delays
-  @departure.forecast.minutes = former.delays.last_for(@id())
+  for position, edit departure in @departures {
+    departure.forecast.minutes = former.delays.last_for(@trains[position].id)
+  }
 }
 
 // A service goes by the id of its first train.
@@ -118,12 +175,25 @@ pub fn Visit.rank(self, position: Size) -> Int {
 
 pub fn Visit.entered_count(self) -> Size { @stand?.train_count else 0 }
 
-// Returns the trains that are still outside the station.
-pub fn Visit.awaited(self) -> [Train] { @trains[@entered_count()..] }
+// Once only one portion remains, it's a train like any other.
+pub fn Visit.divides(self) -> Bool { @departures.size > 1 }
+
+// Returns the trains that each have an entry. The first portion stands for the rest on the way in.
+pub fn Visit.inbound(self) -> [Train] {
+  if @divides() { @trains[..1] } else { @trains }
+}
+
+// Returns the trains that leave by one of the departures.
+pub fn Visit.outbound(self, position: Size) -> [Train] {
+  if @divides() { @trains[position..=position] } else { @trains }
+}
+
+// Returns the inbound trains that are still outside the station.
+pub fn Visit.awaited(self) -> [Train] { @inbound()[@entered_count()..] }
 
 // Any of its trains counts, since one that's waiting for a partner holds up its line.
 pub fn Visit.arrives_by(self, time: Int) -> Bool {
-  @stand is not none or @trains.any(train => train.arrival <= time)
+  @stand is not none or @inbound().any(train => train.arrival <= time)
 }
 
 pub fn Visit.boarders(self) -> Int { @trains.sum(train => Int(train.boarders)) }
@@ -133,7 +203,8 @@ pub data Berth {
   platform: Track,
   // A position in the station's routes for each train that's still outside.
   ways_in: List<Size>,
-  way_out: Size,
+  // And one for each departure.
+  ways_out: List<Size>,
   // The step-free walk from where the passengers are waiting.
   walk_seconds: u16,
   crosses_bridge: Bool,
@@ -141,8 +212,11 @@ pub data Berth {
 
 pub spec fn Visit.can_use(self, station: Station, berth: Berth) -> Bool {
   rules.suits(station, self, berth.platform)
-    and rules.joins(station, berth.way_out, @departure.to_line, berth.platform)
-    and rules.trains_in(self) + berth.ways_in.size == @trains.size
+    and berth.ways_out.size == @departures.size
+    and (every at, route in berth.ways_out {
+      rules.joins(station, route, @departures[at].to_line, berth.platform)
+    })
+    and rules.trains_in(self) + berth.ways_in.size == rules.inbound_count(self)
     and berth.walk_seconds == rules.walk_seconds(station, @crowd.platform, berth.platform)
     and every at, route in berth.ways_in {
       rules.joins(station, route, @trains[rules.trains_in(self) + at].from_line, berth.platform)
@@ -191,20 +265,30 @@ fn Visit.berth_at(self, station: Station, platform: Track) -> Berth? {
     ways_in.push(try station.find_route(train.from_line, platform))
   }
 
-  way_out = try station.find_route(@departure.to_line, platform)
+  var ways_out = List<Size>()
+  for departure in @departures {
+    ways_out.push(try station.find_route(departure.to_line, platform))
+  }
+
   walk = station.walk(@crowd.platform, platform)
   Berth {
     platform,
     ways_in,
-    way_out,
+    ways_out,
     walk_seconds: walk.step_free_seconds,
     crosses_bridge: walk.crosses_bridge,
   }
 }
 
-// Returns when the service could leave a berth, if its last train stops there at `stops_at` and
-// any change of platform is announced at `announced_at`.
-pub fn Visit.ready_to_leave(self, berth: Berth, stops_at: Int, announced_at: Int) -> Int {
+// Returns when a departure could leave a berth, if the service's last train stops there at
+// `stops_at` and any change of platform is announced at `announced_at`.
+pub fn Visit.ready_to_leave(
+  self,
+  position: Size,
+  berth: Berth,
+  stops_at: Int,
+  announced_at: Int,
+) -> Int {
   gathers_at = @crowd.gathers_at(announced_at, berth.walk_seconds)
-  max(max(Int(@departure.earliest()), stops_at + @dwell_seconds), gathers_at)
+  max(max(Int(@departures[position].earliest()), stops_at + @dwell_seconds), gathers_at)
 }

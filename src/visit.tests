@@ -16,7 +16,7 @@ test "a platform needs a route in and a route out" {
   var visit = visit_of([train(1, branch_in, 0)])
   expect platforms_for(visit) == [2, 3]
   visit = visit_of([train(1, main_in, 0)])
-  visit.departure.to_line = branch_in
+  visit.departures[0].to_line = branch_in
   expect platforms_for(visit) == [2, 3]
 }
 
@@ -28,5 +28,5 @@ test "a train that's in keeps its platform, and its partner has to follow" {
   var visit = visit_of([train(1, main_in, 0), train(2, main_in, 0)])
   visit.stand = Stand { platform: 1, train_count: 1, last_stops_at: 30 }
   expect visit.berths(junction())
-    == [Berth { platform: 1, ways_in: [0], way_out: 5, walk_seconds: 20, crosses_bridge: false }]
+    == [Berth { platform: 1, ways_in: [0], ways_out: [5], walk_seconds: 20, crosses_bridge: false }]
 }

@@ -90,7 +90,8 @@ pub proof fn is_head_or_behind(
   position: Size,
 ) {
   require are_queues(visits, queues), have_got_to(visits, queues, heads, assignments)
-  require at < visits.size, rules.trains_in(visits[at]) <= position < visits[at].trains.size
+  require at < visits.size,
+    rules.trains_in(visits[at]) <= position < rules.inbound_count(visits[at])
   require rules.entry_of(visits, assignments, at, position) is none
   claim rules.is_behind_another(visits, assignments, at, position) or any index, queue in queues {
     queue.trains.get(heads[index]) is some(head) and head.visit == at and head.position == position

@@ -9,7 +9,7 @@ pub proof fn order_stops_overtaking(visits: [Visit], assignments: [Assignment]) 
 
   prove every i, visit in visits {
     every p, train in visit.trains {
-      if p >= trains_in(visit) {
+      if trains_in(visit) <= p < inbound_count(visit) {
         waits_on(visits, i, p, train.from_line)
           and due_at(visits, i, p) >= train.arrival
           and if p == trains_in(visit) { due_at(visits, i, p) == train.arrival }
@@ -40,28 +40,20 @@ pub proof fn done_couplings_need_nobody(
 }
 
 // A line has only one route to a platform, so that route decides whether the way is open.
-pub proof fn route_is_the_way(
-  station: Station,
-  closures: [Closure],
-  route: Int,
-  line: Track,
-  platform: Track,
-) {
-  require is_well_laid_out(station), joins(station, route, line, platform)
-  claim is_way_open(station, closures, line, platform) == is_open(station.routes[route], closures)
-}
-
 pub proof fn berth_has_the_ways(station: Station, closures: [Closure], visit: Visit, berth: Berth) {
   require is_well_laid_out(station), visit.can_use(station, berth)
-  claim is_way_open(station, closures, visit.departure.to_line, berth.platform)
-    == is_open(station.routes[berth.way_out], closures)
+  claim every at, route in berth.ways_out {
+    is_way_open(station, closures, visit.departures[at].to_line, berth.platform)
+      == is_open(station.routes[route], closures)
+  }
+
   claim every at, route in berth.ways_in {
     is_way_open(station, closures, visit.trains[trains_in(visit) + at].from_line, berth.platform)
       == is_open(station.routes[route], closures)
   }
 
   claim are_ways_open(station, visit, closures, berth.platform)
-    == (is_open(station.routes[berth.way_out], closures)
+    == ((every route in berth.ways_out { is_open(station.routes[route], closures) })
       and every route in berth.ways_in { is_open(station.routes[route], closures) })
 }
 
@@ -77,10 +69,12 @@ pub proof fn all_get_through(
   require is_untroubled(station, visits, closures),
     hold_none_back(station, visits, assignments, closures)
   require every at, visit in visits {
-    serves(station, visit, assignments[at], now) and can_be_parted(station, visit)
+    serves(station, visit, assignments[at], now)
+      and can_be_parted(station, visit)
+      and can_come_in_whole(station, visit)
   }
 
-  claim every assignment in assignments { assignment.exit is not none }
+  claim every assignment in assignments { vacates(assignment) }
 
   prove every at in 0..visits.size { assignments[at].platform is not none } by {
     gets_in(station, visits, assignments, closures, now, at)
@@ -98,12 +92,12 @@ proof fn gets_in(
   require is_untroubled(station, visits, closures),
     hold_none_back(station, visits, assignments, closures)
   require every i, visit in visits {
-    serves(station, visit, assignments[i], now) and can_be_parted(station, visit)
+    serves(station, visit, assignments[i], now)
+      and can_be_parted(station, visit)
+      and can_come_in_whole(station, visit)
   }
 
-  require every assignment in assignments {
-    assignment.platform is none or assignment.exit is not none
-  }
+  require every assignment in assignments { assignment.platform is none or vacates(assignment) }
 
   require 0 <= at < visits.size
   decreases (due_at(visits, at, 0), rank_of(visits, at, 0), at)
@@ -111,13 +105,10 @@ proof fn gets_in(
 
   if assignments[at].platform is not none { return }
   visit = visits[at]
-  train = visit.trains[0]
 
   // It has a free platform to go to, so only a train that's ahead of it could keep it out.
   prove every platform in station.platforms {
-    if train.metres <= platform.metres
-        and has_route(station, train.from_line, platform.number)
-        and has_route(station, visit.departure.to_line, platform.number) {
+    if suits(station, visit, platform.number) {
       gets_through(station, visit, closures, platform.number)
         and not is_taken(assignments, platform.number)
     }

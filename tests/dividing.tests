@@ -1,0 +1,163 @@
+// Trains that come in as one and leave as several, at a station whose two platforms are four
+// minutes apart.
+
+import ../reassigner { Advice, Desk, default_policy }
+import ../src/fixtures { dividing, halt, portion, service, train }
+import ../src/policy { Policy }
+import ../src/station { Station, Track }
+import ../src/visit { DividingService, Portion, Service, Time, Train, TrainId }
+
+// It's due from line 10, and timetabled at platform 1. Train 1 leaves by line 11, and 2 by line 12.
+fn pair(front: Time = 500, rear: Time = 600, arrival: Time = 400) -> DividingService {
+  dividing([portion(1, 11, front), portion(2, 12, rear)], arrival)
+}
+
+fn ordinary(id: TrainId, arrival: Time, to_line: Track, departure: Time) -> Service {
+  Service { ..service([train(id, 10, arrival, 100)], 1, departure), to_line }
+}
+
+fn desk_with(added: DividingService, station: Station = halt()) -> Desk {
+  var desk = Desk.new(station, default_policy())
+  desk.add_dividing(added)
+  desk
+}
+
+fn halt_with_lengths(first: u16, second: u16) -> Station {
+  var station = halt(second)
+  station.platforms[0].metres = first
+  station
+}
+
+fn halt_with_no_route(line: Track, platform: Track) -> Station {
+  var station = halt()
+  station.routes.retain(route => route.line != line or route.platform != platform)
+  station
+}
+
+// A service's platform, when its trains come in, and when each of its portions leaves.
+type Plan { platform: Track?, entries: List<Int>, exits: List<(TrainId, Int?)> }
+
+fn Advice.plans(self) -> List<Plan> {
+  @assignments.map(assignment => {
+    var exits: List<(TrainId, Int?)> = [(assignment.train, assignment.exit?.starts)]
+    for rear in assignment.rear_portions { exits.push((rear.train, rear.exit?.starts)) }
+    entries = assignment.entries.map(entry => entry.starts)
+    Plan { platform: assignment.platform, entries, exits }
+  })
+}
+
+test "it comes in once, and each portion leaves at its own time by its own line" {
+  var desk = desk_with(pair())
+  advice = desk.advise(0)
+  expect advice.plans() == [Plan { platform: 1, entries: [400], exits: [(1, 500), (2, 600)] }]
+  expect advice.announcements.is_empty()
+  [plan] = advice.assignments else panic("one")
+  movements = [plan.entries.first(), plan.exit, plan.rear_portions[0].exit].filter_map(each => each)
+  expect movements.map(each => (each.train, halt().routes[each.route].line))
+    == [(1, 10), (1, 11), (2, 12)]
+}
+
+test "a portion waits for the one ahead to clear the platform" {
+  var desk = desk_with(pair(rear: each(500, 0)))
+  expect desk.advise(0).plans()[0].exits == [(1, 500), (2, 545)]
+}
+
+test "it's moved from a platform that's too short for all of it, and waits for its passengers" {
+  var desk = desk_with(pair(200, 400, arrival: 100), halt_with_lengths(150, 250))
+  expect desk.advise(0).plans()
+    == [Plan { platform: 2, entries: [100], exits: [(1, 330), (2, 400)] }]
+}
+
+test "it's moved from a platform that one portion has no route out of" {
+  var desk = desk_with(pair(), halt_with_no_route(12, 1))
+  expect desk.advise(0).plans()
+    == [Plan { platform: 2, entries: [400], exits: [(1, 500), (2, 600)] }]
+}
+
+test "too few portions is only given as the reason if no other applies" {
+  var desk = Desk.new(halt_with_lengths(150, 150), default_policy())
+  desk.add(ordinary(9, 0, 11, 100))
+  before = copy desk
+  alone = dividing([portion(1, 11, 500)])
+  expect desk.add_dividing(pair()) fails :no_platform_suits
+  expect desk.add_dividing(alone) fails :too_few_portions
+  expect desk.add_dividing(dividing([])) fails :no_trains
+  expect desk.add_dividing(dividing([portion(9, 11, 500)])) fails :repeated_train
+  expect desk.add_dividing(dividing([
+    portion(1, 11, 0, 9),
+    portion(1, 12, 0, 9),
+  ])) fails :repeated_train
+  expect desk.add_dividing(DividingService { ..alone, platform: 3 }) fails :unknown_platform
+  expect desk.add_dividing(dividing([portion(1, 99, 500)])) fails :no_platform_suits
+  expect desk == before
+}
+
+test "a portion that can't leave keeps in those behind it, and holds the platform" {
+  var desk = desk_with(
+    dividing([portion(1, 11, 500, 80), portion(2, 12, 600, 80), portion(3, 11, 700, 80)]),
+    halt(80),
+  )
+  desk.add(ordinary(4, 900, 11, 1000))
+  desk.block(12, none)
+  expect desk.advise(0).plans() == [
+    Plan { platform: 1, entries: [400], exits: [(1, 500), (2, none), (3, none)] },
+    Plan { platform: none, entries: [], exits: [(4, none)] },
+  ]
+}
+
+test "another train is moved if the last portion will keep it waiting too long" {
+  (rear, platform, enters) = each((Time(600), Track(1), 645), (Time(5000), Track(2), 450))
+
+  // With no lookahead, it's for the dispatcher alone to see that.
+  var desk = Desk.new(halt(), Policy { lookahead_seconds: each(0, 1800) })
+  desk.add_dividing(pair(rear: rear))
+  desk.add(ordinary(3, 450, 11, 900))
+  plan = desk.advise(0).plans()[1]
+  expect plan.platform == platform and plan.entries == [enters]
+}
+
+// Platform 1 is blocked until 1,000, which would make train 1 late and not train 2.
+test "each portion's people are weighed by its own lateness" {
+  (front, rear, platform) = each((u16(900), u16(0), Track(2)), (u16(0), u16(900), Track(1)))
+  var desk = Desk.new(halt(), Policy { lookahead_seconds: each(0, 1800) })
+  desk.add_dividing(dividing([
+    Portion { ..portion(1, 11, 500), riders: 0, boarders: front },
+    Portion { ..portion(2, 12, 2000), riders: 0, boarders: rear },
+  ]))
+
+  desk.block(1, 1000)
+  expect desk.advise(0).plans()[0].platform == platform
+}
+
+test "the riders of every portion count while it's held outside" {
+  (riders, platform) = each((u16(900), Track(2)), (u16(0), Track(1)))
+  var desk = desk_with(dividing([
+    Portion { ..portion(1, 11, 2000), riders: 0 },
+    Portion { ..portion(2, 12, 2100), riders },
+  ]))
+
+  desk.block(1, 1000)
+  expect desk.advise(0).plans()[0].platform == platform
+}
+
+// The ways from platform 1 to lines 11 and 12 go over tracks 21 and 22.
+fn halt_with_points() -> Station {
+  var station = halt()
+  for edit route in station.routes {
+    if route.platform == 1 and route.line != 10 { route.via = [route.line + 10] }
+  }
+
+  station
+}
+
+test "it crosses the bridge to get every portion out, or as many as it can" {
+  var desk = Desk.new(halt_with_points(), Policy { lookahead_seconds: each(0, 1800) })
+  desk.add_dividing(pair())
+  desk.block(each(21, 22), none)
+  expect desk.advise(0).plans()
+    == [Plan { platform: 2, entries: [400], exits: [(1, 500), (2, 600)] }]
+  desk.block(21, none)
+  desk.block(12, none)
+  expect desk.advise(0).plans()
+    == [Plan { platform: 2, entries: [400], exits: [(1, 500), (2, none)] }]
+}
