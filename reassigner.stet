@@ -12,7 +12,7 @@ import ./src/schedule { Assignment, Closure }
 import ./src/search { Progress, continue_search }
 import ./src/staff { Attendant, AttendantId, Duty, Job, StaffMove }
 import ./src/station { BadStation, Station, Track }
-import ./src/visit { Departure, DividingService, Service, Stand, Time, TrainId, Visit }
+import ./src/visit { DividingService, Service, Stand, Time, TrainId, Visit }
 
 // How far from the last advice a movement may be dated.
 const seconds_believed_before = 3600
@@ -91,6 +91,7 @@ pub type Desk {
   claim every pub method except [report_entry, report_departure, advise] { @in_use == old @in_use }
   claim every pub method except [
     report_entry,
+    report_departure,
     uncouple,
     place_attendant,
     dismiss_attendant,
@@ -249,55 +250,65 @@ fn leave_out(edit cancelled: List<Visit>, added: Visit) {
   prove every at, visit in left { reports.is_rest_of(visit, cancelled[at], added) }
 }
 
-// Says when a train is now expected at the home signal.
+// Says when a train is now expected at the home signal. Any portion names a train that divides.
 export fn Desk.revise_arrival(edit self, train: TrainId, arrival: Time) fails Refusal {
   claim succeeds == reports.is_known(old @visits, train)
   claim every at: Size, position: Size {
     if reports.is_at(old @visits, train, at, position) {
+      before = (old @visits)[at]
       reports.differ_only_at(old @visits, @visits, at)
-        and reports.revises_arrival((old @visits)[at], @visits[at], position, arrival)
+        and reports.revises_arrival(before, @visits[at], rules.entry_for(before, position), arrival)
+    }
+  }
+
+  (at, position) = @find_inbound(train) else fail :unknown_train
+  @visits[at].trains[position].arrival = arrival
+}
+
+// Says when a train's service will be ready to leave, or just that portion if it divides. It never
+// leaves before its timetabled time.
+export fn Desk.revise_departure(edit self, train: TrainId, departure: Time) fails Refusal {
+  claim succeeds == reports.is_known(old @visits, train)
+  claim every at: Size, position: Size {
+    if reports.is_at(old @visits, train, at, position) {
+      before = (old @visits)[at]
+      revised = rules.departure_for(before, position)
+      reports.differ_only_at(old @visits, @visits, at)
+        and reports.revises_departure(before, @visits[at], revised, departure)
     }
   }
 
   (at, position) = @find(train) else fail :unknown_train
-  @visits[at].trains[position].arrival = arrival
-}
-
-// Says when a train's service will be ready to leave. It never leaves before its timetabled time.
-export fn Desk.revise_departure(edit self, train: TrainId, departure: Time) fails Refusal {
-  claim succeeds == reports.is_known(old @visits, train)
-  claim every at, visit in old @visits {
-    if rules.carries(visit, train) {
-      @visits == (old @visits).with_item_at(at, Visit {
-        ..visit,
-        departures: [Departure { ..visit.departures[0], revised: departure }],
-      })
-    }
-  }
-
-  (at, _) = @find(train) else fail :unknown_train
-  @visits[at].departures[0].revised = departure
+  revised = @visits[at].departure_for(position)
+  @visits[at].departures[revised].revised = departure
 }
 
 // Says that a train passed the home signal at `time`, on its way to a platform. That needn't be the
 // one that was advised, but no other service can be standing there. The time can be at most 600
-// seconds after the last advice, or 3,600 before it.
+// seconds after the last advice, or 3,600 before it. Any portion names a train that divides.
 export fn Desk.report_entry(edit self, train: TrainId, platform: Track, time: Time) fails Refusal {
   claim if succeeds { reports.is_known(old @visits, train) }
   claim every at: Size, position: Size {
     if reports.is_at(old @visits, train, at, position) {
+      before = (old @visits)[at]
       succeeds
-        == (reports.may_enter(@station, old @visits, (old @visits)[at], position, platform)
-          and reports.is_plausible(time, @now))
+        == (reports.may_enter(
+          @station,
+          old @visits,
+          before,
+          rules.entry_for(before, position),
+          platform,
+        ) and reports.is_plausible(time, @now))
     }
   }
 
   claim every at: Size, position: Size {
     if succeeds and reports.is_at(old @visits, train, at, position) {
       before = (old @visits)[at]
+      entry = rules.entry_for(before, position)
       reports.differ_only_at(old @visits, @visits, at) and any route, way in @station.routes {
-        rules.joins(@station, route, before.trains[position].from_line, platform)
-          and reports.lets_in(before, @visits[at], position, platform, time + way.seconds)
+        rules.joins(@station, route, before.trains[entry].from_line, platform)
+          and reports.lets_in(before, @visits[at], entry, platform, time + way.seconds)
           and reports.keeps_tracks(@station, old @in_use, @in_use, route, time)
       }
     }
@@ -309,7 +320,7 @@ export fn Desk.report_entry(edit self, train: TrainId, platform: Track, time: Ti
     }
   }
 
-  (at, position) = @find(train) else fail :unknown_train
+  (at, position) = @find_inbound(train) else fail :unknown_train
   visit = @visits[at]
   next = visit.entered_count()
   if position < next { fail :already_in }
@@ -329,7 +340,7 @@ export fn Desk.report_entry(edit self, train: TrainId, platform: Track, time: Ti
 
   // The first train in gives the service its name.
   if next == 0 {
-    staff.rename_jobs(edit @attendants, Duty.all, from: visit.id(), to: train)
+    staff.rename_jobs(edit @attendants, Duty.all, from: visit.id(), to: visit.trains[position].id)
   }
 
   // A train that's let in out of turn takes the next place in the formation.
@@ -340,33 +351,64 @@ export fn Desk.report_entry(edit self, train: TrainId, platform: Track, time: Ti
   @in_use.append(closures_behind(@station, route, time))
 }
 
-// Says that a train's whole service left its platform at `time`. The desk then forgets it. The time
-// has the same limits as an entry's.
+// Says that a train's whole service left its platform at `time`, or just that portion if it
+// divides, in turn or not. The desk then forgets what left. The time has the same limits as an
+// entry's.
 export fn Desk.report_departure(edit self, train: TrainId, time: Time) fails Refusal {
-  claim succeeds == any visit in old @visits {
-    rules.carries(visit, train)
-      and reports.may_depart(@station, visit)
-      and reports.is_plausible(time, @now)
+  claim if succeeds { reports.is_known(old @visits, train) }
+  claim every at: Size, position: Size {
+    if reports.is_at(old @visits, train, at, position) {
+      succeeds
+        == (reports.may_depart(@station, (old @visits)[at], position)
+          and reports.is_plausible(time, @now))
+    }
   }
 
-  claim every at, visit in old @visits {
-    if succeeds and rules.carries(visit, train) {
-      @visits == (old @visits).without(at) and any route, way in @station.routes {
-        way.line == visit.departures[0].to_line
-          and visit.stand?.platform == way.platform
+  claim every at: Size, position: Size {
+    if succeeds and reports.is_at(old @visits, train, at, position) {
+      before = (old @visits)[at]
+      any route, way in @station.routes {
+        way.line == before.departures[rules.departure_for(before, position)].to_line
+          and before.stand?.platform == way.platform
           and reports.keeps_tracks(@station, old @in_use, @in_use, route, time)
       }
     }
   }
 
-  (at, _) = @find(train) else fail :unknown_train
+  claim every at: Size, position: Size {
+    if succeeds and reports.is_at(old @visits, train, at, position) {
+      before = (old @visits)[at]
+      if before.departures.size > 1 {
+        reports.differ_only_at(old @visits, @visits, at)
+          and reports.loses_portion(before, @visits[at], position)
+          and reports.keep_jobs(
+            old @attendants,
+            @attendants,
+            Duty.all,
+            before.id(),
+            @visits[at].id(),
+          )
+      } else {
+        @visits == (old @visits).without(at) and @attendants == old @attendants
+      }
+    }
+  }
+
+  (at, position) = @find(train) else fail :unknown_train
   visit = @visits[at]
   stand = visit.stand else fail :still_outside
   if not visit.awaited().is_empty() { fail :still_outside }
-  route = @station.find_route(visit.departures[0].to_line, stand.platform) else fail :no_route
+  line = visit.departures[visit.departure_for(position)].to_line
+  route = @station.find_route(line, stand.platform) else fail :no_route
   if not @believes(time) { fail :implausible_time }
   @in_use.append(closures_behind(@station, route, time))
-  _ = @visits.remove(at)
+  if visit.divides() {
+    former_id = visit.id()
+    @visits[at].remove_train(position)
+    staff.rename_jobs(edit @attendants, Duty.all, from: former_id, to: @visits[at].id())
+  } else {
+    _ = @visits.remove(at)
+  }
 }
 
 // A report can't be taken back, so a mistyped time would close its tracks until then.
@@ -381,13 +423,14 @@ fn closures_behind(station: Station, route: Size, starts: Time) -> List<Closure>
 }
 
 // Calls off the coupling of a train that's still outside. It goes on as a service of its own, with
-// the same departure, and its passengers are wherever they were last told to be.
+// the same departure, and its passengers are wherever they were last told to be. A train that
+// divides has no partner.
 export fn Desk.uncouple(edit self, train: TrainId) fails Refusal {
   claim if succeeds { reports.is_known(old @visits, train) }
   claim every at: Size, position: Size {
     if reports.is_at(old @visits, train, at, position) {
       before = (old @visits)[at]
-      succeeds == (position >= rules.trains_in(before) and before.trains.size > 1)
+      succeeds == (position >= rules.trains_in(before) and rules.inbound_count(before) > 1)
     }
   }
 
@@ -406,9 +449,9 @@ export fn Desk.uncouple(edit self, train: TrainId) fails Refusal {
     }
   }
 
-  (at, position) = @find(train) else fail :unknown_train
+  (at, position) = @find_inbound(train) else fail :unknown_train
   if position < @visits[at].entered_count() { fail :already_in }
-  if @visits[at].trains.size == 1 { fail :no_partner }
+  if @visits[at].inbound().size == 1 { fail :no_partner }
   former_id = @visits[at].id()
   var alone = Visit { ..@visits[at], stand: none }
   alone.trains = [@visits[at].trains.remove(position)]
@@ -658,4 +701,10 @@ fn Desk.find(self, train: TrainId) -> (Size, Size)? {
   }
 
   none
+}
+
+// The same, but for a portion it's the position of the train that brings it in.
+fn Desk.find_inbound(self, train: TrainId) -> (Size, Size)? {
+  (at, position) = try @find(train)
+  (at, @visits[at].entry_for(position))
 }

@@ -194,6 +194,14 @@ pub spec fn revises_arrival(before: Visit, after: Visit, position: Int, arrival:
     and after.trains == trains.with_item_at(position, Train { ..trains[position], arrival })
 }
 
+pub spec fn revises_departure(before: Visit, after: Visit, position: Int, revised: Time) -> Bool {
+  departures = before.departures
+  after == Visit { ..before, departures: after.departures }
+    and 0 <= position < departures.size
+    and after.departures
+      == departures.with_item_at(position, Departure { ..departures[position], revised })
+}
+
 // It's dated no more than 600 seconds after the last advice, and no more than 3,600 before it.
 pub spec fn is_plausible(time: Time, last_advice: Time?) -> Bool {
   if last_advice is some(now) { time <= now + 600 and now <= time + 3600 }
@@ -238,10 +246,20 @@ pub spec fn lets_in(
     and stand.last_stops_at == max(stops_at, before.stand?.last_stops_at else stops_at)
 }
 
-pub spec fn may_depart(station: Station, visit: Visit) -> Bool {
+// All of the service is in, and the train at `position` has a route out.
+pub spec fn may_depart(station: Station, visit: Visit, position: Int) -> Bool {
   visit.stand is some(stand)
-    and stand.train_count == visit.trains.size
-    and rules.has_route(station, visit.departures[0].to_line, stand.platform)
+    and stand.train_count == rules.inbound_count(visit)
+    and visit.departures.get(rules.departure_for(visit, position)) is some(departure)
+    and rules.has_route(station, departure.to_line, stand.platform)
+}
+
+// The rest keep their order, and all that's known of them.
+pub spec fn loses_portion(before: Visit, after: Visit, position: Int) -> Bool {
+  after == Visit { ..before, trains: after.trains, departures: after.departures }
+    and 0 <= position < min(before.trains.size, before.departures.size)
+    and after.trains == before.trains.without(position)
+    and after.departures == before.departures.without(position)
 }
 
 // Just the tracks of the route are added, each until the margin after the movement has passed.

@@ -147,6 +147,15 @@ pub spec fn inbound_count(visit: Visit) -> Int {
   if visit.departures.size > 1 { min(1, visit.trains.size) } else { visit.trains.size }
 }
 
+// The positions of the entry and of the departure that a service's train is part of.
+pub spec fn entry_for(visit: Visit, position: Int) -> Int {
+  if visit.departures.size > 1 { 0 } else { position }
+}
+
+pub spec fn departure_for(visit: Visit, position: Int) -> Int {
+  if visit.departures.size > 1 { position } else { 0 }
+}
+
 pub spec fn trains_in(visit: Visit) -> Int {
   if visit.stand is some(stand) { stand.train_count } else { 0 }
 }

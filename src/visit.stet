@@ -188,6 +188,22 @@ pub fn Visit.outbound(self, position: Size) -> [Train] {
   if @divides() { @trains[position..=position] } else { @trains }
 }
 
+// Returns the position of the inbound train that brings in the train at `position`.
+pub fn Visit.entry_for(self, position: Size) -> Size {
+  if @divides() { 0 } else { position }
+}
+
+// Returns the position of the departure that takes out the train at `position`.
+pub fn Visit.departure_for(self, position: Size) -> Size {
+  if @divides() { position } else { 0 }
+}
+
+// A portion's departure goes with it.
+pub fn Visit.remove_train(edit self, position: Size) {
+  if @divides() { _ = @departures.remove(position) }
+  _ = @trains.remove(position)
+}
+
 // Returns the inbound trains that are still outside the station.
 pub fn Visit.awaited(self) -> [Train] { @inbound()[@entered_count()..] }
 

@@ -12,6 +12,10 @@ fn pair(front: Time = 500, rear: Time = 600, arrival: Time = 400) -> DividingSer
   dividing([portion(1, 11, front), portion(2, 12, rear)], arrival)
 }
 
+fn trio() -> DividingService {
+  dividing([portion(1, 11, 500, 80), portion(2, 12, 600, 80), portion(3, 11, 520, 80)])
+}
+
 fn ordinary(id: TrainId, arrival: Time, to_line: Track, departure: Time) -> Service {
   Service { ..service([train(id, 10, arrival, 100)], 1, departure), to_line }
 }
@@ -93,10 +97,7 @@ test "too few portions is only given as the reason if no other applies" {
 }
 
 test "a portion that can't leave keeps in those behind it, and holds the platform" {
-  var desk = desk_with(
-    dividing([portion(1, 11, 500, 80), portion(2, 12, 600, 80), portion(3, 11, 700, 80)]),
-    halt(80),
-  )
+  var desk = desk_with(trio(), halt(second_metres: 80))
   desk.add(ordinary(4, 900, 11, 1000))
   desk.block(12, none)
   expect desk.advise(0).plans() == [
@@ -160,4 +161,74 @@ test "it crosses the bridge to get every portion out, or as many as it can" {
   desk.block(12, none)
   expect desk.advise(0).plans()
     == [Plan { platform: 2, entries: [400], exits: [(1, 500), (2, none)] }]
+}
+
+test "any portion's id revises the arrival, and reports the entry" {
+  var desk = desk_with(pair())
+  named = each(TrainId(1), TrainId(2))
+  desk.revise_arrival(named, 700)
+  expect desk.advise(0).plans()
+    == [Plan { platform: 1, entries: [700], exits: [(1, 790), (2, 835)] }]
+  expect desk.report_departure(named, 500) fails :still_outside
+  desk.report_entry(named, 1, 600)
+  expect desk.report_entry(each(1, 2), 1, 600) fails :already_in
+  expect desk.advise(600).plans()
+    == [Plan { platform: 1, entries: [], exits: [(1, 690), (2, 735)] }]
+}
+
+test "it's one train on its line, however early its other portions were due" {
+  var desk = desk_with(pair())
+  desk.add(ordinary(3, 1000, 11, 1100))
+  desk.revise_arrival(each(1, 2), 1500)
+  expect desk.advise(0).plans().map(plan => plan.entries) == [[1500], [1000]]
+}
+
+test "uncoupling is refused, as for a train with no partner" {
+  var desk = desk_with(pair(), halt_with_no_route(12, 1))
+  expect desk.uncouple(each(1, 2)) fails :no_partner
+  desk.report_entry(1, 2, 400)
+  expect desk.uncouple(each(1, 2)) fails :already_in
+}
+
+test "a departure is revised for the named portion alone" {
+  var desk = desk_with(pair())
+  desk.revise_departure(2, 900)
+  expect desk.advise(0).plans()[0].exits == [(1, 500), (2, 900)]
+  desk.revise_departure(2, 0)
+  desk.revise_departure(1, 520)
+  expect desk.advise(0).plans()[0].exits == [(1, 520), (2, 600)]
+}
+
+test "the platform is held until the last portion has left" {
+  var desk = desk_with(pair(), halt(second_metres: 80))
+  desk.add(ordinary(3, 560, 11, 700))
+  desk.report_entry(1, 1, 400)
+  desk.report_departure(1, 500)
+  advice = desk.advise(550)
+  expect advice.assignments[0].is_standing
+    and advice.plans() == [
+      Plan { platform: 1, entries: [], exits: [(2, 600)] },
+      Plan { platform: 1, entries: [645], exits: [(3, 735)] },
+    ]
+
+  expect desk.report_entry(3, 1, 560) fails :platform_taken
+  expect desk.revise_departure(1, 600) fails :unknown_train
+  desk.report_departure(2, 600)
+  desk.report_entry(3, 1, 645)
+}
+
+test "a portion that leaves out of turn is believed, and the rest keep their order" {
+  var desk = desk_with(trio())
+  desk.report_entry(3, 1, 400)
+  desk.report_departure(2, 490)
+  expect desk.advise(490).plans()[0].exits == [(1, 535), (3, 580)]
+}
+
+test "a portion can only be reported out by a route of its own" {
+  var desk = desk_with(pair(), halt_with_no_route(12, 1))
+  desk.report_entry(1, 1, 400)
+  expect desk.advise(400).plans()[0].exits == [(1, none), (2, none)]
+  expect desk.report_departure(2, 500) fails :no_route
+  expect desk.report_departure(1, 1001) fails :implausible_time
+  desk.report_departure(1, 500)
 }
