@@ -4,7 +4,7 @@ import ./crowd { Change }
 import ./policy { Policy }
 import ./reports
 import ./rules
-import ./schedule { Assignment }
+import ./schedule { Assignment, Movement }
 import ./station { Station }
 import ./visit { Forecast, Proposal, TrainId, Visit }
 import ./wording
@@ -37,7 +37,7 @@ pub fn announce_cancellations(
 
   due = cancelled.filter(visit => policy.is_near(visit.departures[0].timetabled, now))
   cancelled.retain(visit => not policy.is_near(visit.departures[0].timetabled, now))
-  due.map(visit => wording.announcement(station, visit, :cancelled))
+  due.map(visit => wording.announcement(station, visit.trains, :cancelled))
 }
 
 // Notes each service's latest plan, and returns the announcements that are due.
@@ -57,19 +57,25 @@ pub fn announce(
     rules.waits_to_settle(station, policy, (old visits)[at], visit, assignments[at], now)
   }
 
-  claim rules.match_delays(result, old visits, visits)
-  claim every at, visit in visits {
-    rules.leaves_with_notice(policy, visit, assignments[at], now)
+  claim if reports.share_no_id(old visits) { rules.match_delays(result, old visits, visits) }
+  claim if reports.share_no_id(old visits) {
+    every at, visit in visits {
+      rules.leaves_with_notice(policy, visit, assignments[at], now)
+    }
   }
 
   var announcements = List<Announcement>()
   for at, assignment in assignments {
-    if settle_platform(edit visits[at], assignment, station, policy, now) is some(change) {
-      announcements.push(wording.announcement(station, visits[at], :platform_change(change)))
+    edit visit = visits[at]
+    if settle_platform(edit visit, assignment, station, policy, now) is some(change) {
+      announcements.push(wording.announcement(station, visit.trains, :platform_change(change)))
     }
 
-    if settle_delay(edit visits[at], assignment, policy, now) is some(news) {
-      announcements.push(wording.announcement(station, visits[at], news))
+    for position in 0..visit.departures.size {
+      exit = assignment.exit_at(position)
+      if settle_delay(edit visit, position, exit, policy, now) is some(news) {
+        announcements.push(wording.announcement(station, visit.outbound(position), news))
+      }
     }
   }
 
@@ -111,25 +117,20 @@ fn settle_platform(
   visit.crowd.changes.last()
 }
 
-fn settle_delay(edit visit: Visit, assignment: Assignment, policy: Policy, now: Int) -> News? {
-  claim if result is some(news) {
-    news is not :platform_change(_)
-      and rules.is_true_of(news, visit.departures[0].timetabled, assignment)
-  }
-
-  claim match result {
-    some(news) => visit.delays.announced.size > 0
-      and visit.delays.last_for(visit.id()) != (old visit.delays).last_for(visit.id())
-      and every train in visit.trains { news == rules.news_of(visit.delays.last_for(train.id)) }
-    none => visit.delays == old visit.delays
-  }
-
-  timetabled = visit.departures[0].timetabled
-  announced = visit.delays.last_for(visit.id())
-  minutes = assignment.exit.map(exit => (exit.starts - timetabled) / 60)
+// Notes the exit that's planned for the departure at `position`, and returns any news that's due.
+fn settle_delay(
+  edit visit: Visit,
+  position: Size,
+  exit: Movement?,
+  policy: Policy,
+  now: Int,
+) -> News? {
+  timetabled = visit.departures[position].timetabled
+  announced = visit.delays.last_for(visit.trains[position].id)
+  minutes = exit.map(planned => (planned.starts - timetabled) / 60)
 
   // Time in which the delay was too small to announce doesn't count toward its settling.
-  edit forecast = visit.departures[0].forecast
+  edit forecast = visit.departures[position].forecast
   is_still_notable = differs(forecast.minutes, announced) and differs(minutes, announced)
   if not (has_held(forecast, minutes, now) and is_still_notable) {
     forecast = Forecast { minutes, since: now }
@@ -138,12 +139,12 @@ fn settle_delay(edit visit: Visit, assignment: Assignment, policy: Policy, now: 
   is_settled = now >= forecast.since + policy.settle_seconds
 
   // News of a sooner departure can't wait to settle if the train would be gone by then.
-  is_leaving = assignment.exit is some(exit) and exit.starts <= now + policy.settle_seconds
+  is_leaving = exit is some(planned) and planned.starts <= now + policy.settle_seconds
   is_urgent = is_leaving and is_sooner(minutes, announced)
   is_due = is_urgent or (is_settled and policy.is_near(timetabled, now))
   if not (differs(minutes, announced) and is_due) { return none }
   forecast.minutes = minutes
-  visit.delays.record(visit.trains, minutes)
+  visit.delays.record(visit.outbound(position).map(train => train.id), minutes)
   if minutes is some(late) { :delay(late) } else { :suspended }
 }
 

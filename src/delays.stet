@@ -1,6 +1,6 @@
 // The delays that have been announced for a service's trains.
 
-import ./visit { Train, TrainId }
+import ./visit { TrainId }
 
 // How late a train was said to be, in whole minutes. None means until further notice.
 pub data Delay { train: TrainId, minutes: Int? }
@@ -16,12 +16,11 @@ pub fn Delays.last_for(self, train: TrainId) -> Int? {
   delay.minutes
 }
 
-pub fn Delays.record(edit self, trains: [Train], minutes: Int?) {
+pub fn Delays.record(edit self, trains: [TrainId], minutes: Int?) {
   claim @announced.size == (old @announced).size + trains.size
   claim every id: TrainId {
-    @last_for(id)
-      == if trains.any(train => train.id == id) { minutes } else { (old self).last_for(id) }
+    @last_for(id) == if trains.has(id) { minutes } else { (old self).last_for(id) }
   }
 
-  for train in trains { @announced.push(Delay { train: train.id, minutes }) }
+  for train in trains { @announced.push(Delay { train, minutes }) }
 }

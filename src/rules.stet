@@ -406,19 +406,27 @@ pub spec fn match_plan(
 ) -> Bool {
   every announcement in announcements {
     announcement.news is :cancelled or any at, visit in visits {
-      visit.trains.first()?.id == announcement.train
-        and assignments.get(at) is some(assignment)
-        and is_true_of(announcement.news, visit.departures[0].timetabled, assignment)
+      assignments.get(at) is some(assignment) and is_true_of(announcement, visit, assignment)
     }
   }
 }
 
-pub spec fn is_true_of(news: News, departure: Int, assignment: Assignment) -> Bool {
-  match news {
-    :platform_change(change) => assignment.platform == change.to
-    :delay(minutes) => assignment.exit is some(exit) and minutes == (exit.starts - departure) / 60
-    :suspended => assignment.exit is none
-    :cancelled => false
+// A delay or a suspension is that of the named train's own departure.
+pub spec fn is_true_of(announcement: Announcement, visit: Visit, assignment: Assignment) -> Bool {
+  match announcement.news {
+    :platform_change(change) =>
+      visit.trains.first()?.id == announcement.train and assignment.platform == change.to
+    else => any position, departure in visit.departures {
+      visit.trains.get(position)?.id == announcement.train
+        and is_late_by(announcement.news, departure.timetabled, exit_of(assignment, position))
+    }
+  }
+}
+
+pub spec fn is_late_by(news: News, timetabled: Int, exit: Movement?) -> Bool {
+  match exit {
+    some(planned) => news is :delay(minutes) and minutes == (planned.starts - timetabled) / 60
+    none => news is :suspended
   }
 }
 
@@ -441,7 +449,7 @@ pub spec fn match_cancellations(
     }
 }
 
-// Rule 11. By the time that a service is about to leave, its passengers haven't last been told that
+// Rule 11. By the time that a train is about to leave, its passengers haven't last been told that
 // it's suspended, or that it will leave two minutes or more after it does.
 pub spec fn leaves_with_notice(
   policy: Policy,
@@ -449,11 +457,23 @@ pub spec fn leaves_with_notice(
   assignment: Assignment,
   now: Int,
 ) -> Bool {
-  if assignment.exit is some(exit) and exit.starts <= now + policy.settle_seconds {
-    every train in visit.trains {
-      visit.delays.last_for(train.id) is some(minutes)
-        and minutes - (exit.starts - visit.departures[0].timetabled) / 60 < 2
+  every position, train in visit.trains {
+    if visit.departures.get(departure_for(visit, position)) is some(departure) {
+      exit = exit_of(assignment, departure_for(visit, position))
+      has_notice(policy, visit.delays.last_for(train.id), departure.timetabled, exit, now)
     }
+  }
+}
+
+pub spec fn has_notice(
+  policy: Policy,
+  announced: Int?,
+  timetabled: Int,
+  exit: Movement?,
+  now: Int,
+) -> Bool {
+  if exit is some(planned) and planned.starts <= now + policy.settle_seconds {
+    announced is some(minutes) and minutes - (planned.starts - timetabled) / 60 < 2
   }
 }
 
@@ -485,7 +505,7 @@ pub spec fn remembers_delays(announcements: [Announcement], before: Visit, after
 // It gives the delay that the desk remembers for the train at `position`.
 pub spec fn tells_delay(announcement: Announcement, visit: Visit, position: Int) -> Bool {
   train = visit.trains.get(position) else return false
-  visit.trains.first()?.id == announcement.train
+  visit.trains.get(departure_for(visit, position))?.id == announcement.train
     and announcement.news == news_of(visit.delays.last_for(train.id))
 }
 

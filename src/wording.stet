@@ -2,13 +2,12 @@
 
 import ./announce { Announcement, News }
 import ./station { Station }
-import ./visit { Visit }
+import ./visit { Train }
 
-pub fn announcement(station: Station, visit: Visit, news: News) -> Announcement {
-  trains = visit.trains
+pub fn announcement(station: Station, trains: [Train], news: News) -> Announcement {
   (japanese, english) = predicates(station, news)
   Announcement {
-    train: visit.id(),
+    train: trains[0].id,
     news,
     japanese: trains.map(train => train.japanese_name).join("・") + japanese,
     english: trains.map(train => train.english_name).join(" and ") + english,

@@ -232,3 +232,95 @@ test "a portion can only be reported out by a route of its own" {
   expect desk.report_departure(1, 1001) fails :implausible_time
   desk.report_departure(1, 500)
 }
+
+fn Desk.said_at(edit self, now: Time) -> List<(TrainId, Text)> {
+  @advise(now).announcements.map(announcement => (announcement.train, announcement.english))
+}
+
+test "each portion's delay is announced alone, against its own timetable" {
+  var desk = desk_with(pair())
+  desk.revise_arrival(2, 700)
+  expect desk.said_at(0).is_empty()
+    and desk.said_at(90) == [
+      (1, "Train 1 will leave about 4 minutes late."),
+      (2, "Train 2 will leave about 3 minutes late."),
+    ]
+
+  desk.revise_departure(2, 1200)
+  expect desk.said_at(100).is_empty() and desk.said_at(189).is_empty()
+  expect desk.said_at(190) == [(2, "Train 2 will leave about 10 minutes late.")]
+}
+
+test "a portion's delay waits until its own departure is near, and outlasts the portion ahead" {
+  var desk = desk_with(pair(rear: 3000))
+  desk.revise_departure(2, 3300)
+  expect desk.said_at(0).is_empty()
+  desk.report_entry(1, 1, 400)
+  desk.report_departure(1, 500)
+  expect desk.said_at(1199).is_empty()
+  expect desk.said_at(1200) == [(2, "Train 2 will leave about 5 minutes late.")]
+}
+
+const moved_over_bridge =
+  " will now leave from platform 2, not platform 1. Please cross the bridge. "
+    + "The step-free route takes about 4 minutes."
+
+test "a platform change is announced once for all the portions, before their delays" {
+  var desk = desk_with(pair(200, 400, arrival: 100), halt_with_lengths(150, 250))
+  expect desk.said_at(0).is_empty()
+    and desk.said_at(90) == [
+      (1, "Train 1 and Train 2" + moved_over_bridge),
+      (1, "Train 1 will leave about 2 minutes late."),
+    ]
+
+  expect desk.said_at(95).is_empty()
+}
+
+test "the change is announced once a portion's leaving makes the platform suit the rest" {
+  var desk = desk_with(pair(), each(halt(second_metres: 150), halt()))
+  desk.report_entry(1, 2, 400)
+  desk.report_departure(1, 450)
+  var advised = copy desk
+  expect desk.said_at(460) == [(2, "Train 2" + moved_over_bridge)]
+  expect advised.advise(460).plans()[0].exits == [(2, 700)]
+}
+
+test "nobody is sent to a platform while it's too short for the remaining portions" {
+  var desk = desk_with(trio(), halt(second_metres: 150))
+  desk.report_entry(1, 2, 400)
+  expect desk.said_at(400).is_empty()
+  desk.report_departure(1, 410)
+  expect desk.said_at(410).is_empty()
+  desk.report_departure(3, 460)
+  expect desk.said_at(460) == [(2, "Train 2" + moved_over_bridge)]
+}
+
+fn standing_with_block(line: Track) -> Desk {
+  var desk = desk_with(pair())
+  desk.report_entry(1, 1, 400)
+  desk.block(line, none)
+  desk
+}
+
+test "a portion is suspended with the one ahead, and isn't let go without a word" {
+  var desk = standing_with_block(11)
+  expect desk.advise(400).plans()[0].exits == [(1, none), (2, none)]
+  expect desk.said_at(490) == [
+    (1, "Train 1 will not leave until further notice."),
+    (2, "Train 2 will not leave until further notice."),
+  ]
+
+  desk.report_departure(2, 600)
+  desk.unblock(11)
+  var advised = copy desk
+  expect advised.advise(610).plans()[0].exits == [(1, 645)]
+  expect desk.said_at(610) == [(1, "Train 1 will leave about 2 minutes late.")]
+}
+
+test "a portion isn't suspended with the one behind" {
+  var desk = standing_with_block(12)
+  expect desk.advise(400).plans()[0].exits == [(1, 500), (2, none)]
+  expect desk.said_at(490) == [(2, "Train 2 will not leave until further notice.")]
+  desk.report_departure(1, 500)
+  expect desk.said_at(500).is_empty() and desk.said_at(600).is_empty()
+}
