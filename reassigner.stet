@@ -39,6 +39,7 @@ pub type Desk {
   claim rules.stand_apart(@visits)
   claim reports.share_no_id(@visits)
   claim reports.are_cancelled_once(@cancelled) and reports.share_no_train(@cancelled, @visits)
+  claim every visit in @cancelled { reports.has_its_departures(visit) }
   claim every visit in @visits {
     reports.is_whole(visit)
       and rules.can_be_parted(@station, visit)
@@ -245,7 +246,7 @@ fn leave_out(edit cancelled: List<Visit>, added: Visit) {
   cancelled.retain(visit => visit.trains.any(train => not added.carries(train.id)))
   spec left = cancelled
 
-  for edit visit in cancelled { visit.trains.retain(train => not added.carries(train.id)) }
+  for edit visit in cancelled { visit.leave_out(added) }
 
   prove every at, visit in left { reports.is_rest_of(visit, cancelled[at], added) }
 }
@@ -459,8 +460,8 @@ export fn Desk.uncouple(edit self, train: TrainId) fails Refusal {
   @visits.push(alone)
 }
 
-// Calls off a train's whole service, which frees its platform if it's standing at one. Advice
-// announces that once the timetabled departure is within the lookahead.
+// Calls off a train's whole service, with all its remaining portions, which frees its platform if
+// it's standing at one. Advice announces that once a timetabled departure is within the lookahead.
 export fn Desk.cancel(edit self, train: TrainId) fails Refusal {
   claim succeeds == reports.is_known(old @visits, train)
   claim every at, visit in old @visits {

@@ -35,9 +35,13 @@ pub fn announce_cancellations(
   claim rules.match_cancellations(result, old cancelled, cancelled, policy, now)
   claim every announcement in result { announcement.news is :cancelled }
 
-  due = cancelled.filter(visit => policy.is_near(visit.departures[0].timetabled, now))
-  cancelled.retain(visit => not policy.is_near(visit.departures[0].timetabled, now))
+  due = cancelled.filter(visit => is_any_near(visit, policy, now))
+  cancelled.retain(visit => not is_any_near(visit, policy, now))
   due.map(visit => wording.announcement(station, visit.trains, :cancelled))
+}
+
+fn is_any_near(visit: Visit, policy: Policy, now: Int) -> Bool {
+  visit.departures.any(departure => policy.is_near(departure.timetabled, now))
 }
 
 // Notes each service's latest plan, and returns the announcements that are due.

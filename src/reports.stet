@@ -36,15 +36,18 @@ pub spec fn share_no_train(cancelled: [Visit], visits: [Visit]) -> Bool {
   }
 }
 
-// A service has a train, and a departure for them all or for each. One that's standing has at least
-// one of its trains in.
+// A service has a train, and one that's standing has at least one of its trains in.
 pub spec fn is_whole(visit: Visit) -> Bool {
-  count = visit.trains.size
-  count > 0
-    and (visit.departures.size == 1 or visit.departures.size == count)
+  visit.trains.size > 0
+    and has_its_departures(visit)
     and if visit.stand is some(stand) {
       1 <= stand.train_count <= rules.inbound_count(visit) and stand.last_stops_at >= 0
     }
+}
+
+pub spec fn has_its_departures(visit: Visit) -> Bool {
+  visit.departures.size == 1
+    or (visit.trains.size > 1 and visit.departures.size == visit.trains.size)
 }
 
 pub spec fn are_listed_once(attendants: [Attendant]) -> Bool {
@@ -151,8 +154,20 @@ pub spec fn keep_their_turns(before: [Visit], after: [Visit], added: Visit) -> B
 }
 
 pub spec fn is_rest_of(before: Visit, after: Visit, added: Visit) -> Bool {
-  differ_only_in_trains(before, after)
+  after == Visit { ..before, trains: after.trains, departures: after.departures }
     and after.trains == before.trains.filter(train => not added.carries(train.id))
+    and keeps_departures(before, after)
+}
+
+// Each train that's left has the departure that it had, and there are no others.
+pub spec fn keeps_departures(before: Visit, after: Visit) -> Bool {
+  has_its_departures(after) and every position, train in after.trains {
+    any former, earlier in before.trains {
+      earlier == train
+        and after.departures.get(rules.departure_for(after, position))
+          == before.departures.get(rules.departure_for(before, former))
+    }
+  }
 }
 
 pub spec fn keep_trains(before: [Visit], after: [Visit]) -> Bool {

@@ -440,13 +440,17 @@ pub spec fn match_cancellations(
   now: Int,
 ) -> Bool {
   horizon = now + policy.lookahead_seconds
-  due = before.filter(visit => visit.departures[0].timetabled <= horizon)
-  after == before.filter(visit => visit.departures[0].timetabled > horizon)
+  due = before.filter(visit => is_due_out_by(visit, horizon))
+  after == before.filter(visit => not is_due_out_by(visit, horizon))
     and due.size <= announcements.size
     and every at, announcement in announcements {
       (announcement.news is :cancelled) == (at < due.size)
         and if at < due.size { due[at].trains.first()?.id == announcement.train }
     }
+}
+
+pub spec fn is_due_out_by(visit: Visit, time: Int) -> Bool {
+  any departure in visit.departures { departure.timetabled <= time }
 }
 
 // Rule 11. By the time that a train is about to leave, its passengers haven't last been told that

@@ -152,6 +152,13 @@ pub fn Visit.hands_over_to(self, added: Visit) -> Bool {
   was_told and added.trains.any(train => @carries(train.id))
 }
 
+// Takes out of a cancelled service the trains that have been added again.
+pub fn Visit.leave_out(edit self, added: Visit) {
+  for position in reverse 0..@trains.size {
+    if added.carries(@trains[position].id) { @remove_train(position) }
+  }
+}
+
 // Takes over what a cancelled service's passengers were told. Further news has to settle afresh.
 pub fn Visit.take_over(edit self, former: Visit) {
   @crowd = former.crowd

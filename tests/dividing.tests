@@ -324,3 +324,101 @@ test "a portion isn't suspended with the one behind" {
   desk.report_departure(1, 500)
   expect desk.said_at(500).is_empty() and desk.said_at(600).is_empty()
 }
+
+test "cancelling any portion calls off them all" {
+  var desk = desk_with(pair())
+  desk.cancel(2)
+  advice = desk.advise(0)
+  expect advice.assignments.is_empty()
+  expect advice.announcements.map(each => (each.train, each.english, each.japanese))
+    == [(1, "Train 1 and Train 2 will not run.", "1号・2号は、運休となります。")]
+}
+
+test "a portion that has left isn't cancelled" {
+  var desk = desk_with(pair())
+  desk.report_entry(1, 1, 400)
+  desk.report_departure(1, 500)
+  desk.cancel(2)
+  advice = desk.advise(510)
+  expect advice.assignments.is_empty()
+  expect advice.announcements.map(each => each.english) == ["Train 2 will not run."]
+}
+
+test "a cancellation goes by the earliest departure of the portions that it names" {
+  var desk = desk_with(dividing([
+    portion(1, 11, 4000, 80),
+    portion(2, 12, 2000, 80),
+    portion(3, 11, 3000, 80),
+  ]))
+  desk.cancel(1)
+  var amended = copy desk
+  expect desk.said_at(199).is_empty()
+  expect desk.said_at(200) == [(1, "Train 1 and Train 2 and Train 3 will not run.")]
+  amended.add(ordinary(2, 1900, 12, 2000))
+  expect amended.said_at(1199).is_empty()
+  expect amended.said_at(1200) == [(1, "Train 1 and Train 3 will not run.")]
+}
+
+// Train 1 was announced as 4 minutes late, and train 2 as 10.
+fn late_and_cancelled() -> Desk {
+  var desk = desk_with(pair())
+  desk.revise_arrival(1, 700)
+  desk.revise_departure(2, 1200)
+  expect desk.said_at(0).is_empty()
+  expect desk.advise(90).announcements.map(each => each.news) == [:delay(4), :delay(10)]
+  desk.cancel(1)
+  desk
+}
+
+test "a portion that's added alone takes over its own delay" {
+  var desk = late_and_cancelled()
+  desk.add(ordinary(2, 700, 12, 600))
+  desk.revise_departure(2, 1200)
+  expect desk.said_at(95) == [(1, "Train 1 will not run.")]
+  advice = desk.advise(300)
+  expect advice.announcements.is_empty() and advice.plans()[0].exits == [(2, 1200)]
+}
+
+test "portions that are added in another order each take over their own delay" {
+  var desk = late_and_cancelled()
+  desk.add_dividing(dividing([portion(2, 12, 600), portion(1, 11, 1000)], 700))
+  desk.revise_departure(2, 1200)
+  expect desk.advise(95).plans()[0].exits == [(2, 1200), (1, 1245)]
+  expect desk.said_at(300).is_empty()
+}
+
+fn coupled(ids: [TrainId], arrival: Time, departure: Time) -> Service {
+  service(ids.map(id => train(id, 10, arrival, 100)), 1, departure)
+}
+
+test "a coupling that's amended to divide leaves each portion its delay and its passengers" {
+  var desk = Desk.new(halt(), default_policy())
+  desk.add(coupled([1, 2], 400, 600))
+  desk.revise_departure(1, 900)
+  desk.block(1, none)
+  expect desk.said_at(0).is_empty() and desk.said_at(90).size == 2
+  desk.unblock(1)
+  desk.cancel(1)
+  expect desk.add_dividing(trio()) fails :cancellation_unannounced
+  desk.add_dividing(pair())
+  desk.revise_departure(1, 800)
+  expect desk.advise(95).plans()
+    == [Plan { platform: 2, entries: [400], exits: [(1, 800), (2, 845)] }]
+  expect desk.said_at(300).is_empty()
+}
+
+test "news of one portion counts for the others, even once it has left or been added again" {
+  var desk = desk_with(pair(rear: 1000))
+  desk.revise_departure(1, 650)
+  expect desk.said_at(0).is_empty() and desk.said_at(90).map(said => said.0) == [1]
+  if each(true, false) {
+    desk.cancel(1)
+    desk.add(ordinary(1, 400, 11, 500))
+  } else {
+    desk.report_entry(1, 1, 400)
+    desk.report_departure(1, 650)
+    desk.cancel(2)
+  }
+
+  expect desk.add(coupled([2, 9], 700, 1000)) fails :cancellation_unannounced
+}
