@@ -142,12 +142,15 @@ fn settle_delay(
 
   is_settled = now >= forecast.since + policy.settle_seconds
 
-  // News of a sooner departure can't wait to settle if the train would be gone by then.
+  // News of a sooner departure can't wait to settle if the train would be gone by then. Trains that
+  // couple may have been told different things, if they were portions before an amendment.
   is_leaving = exit is some(planned) and planned.starts <= now + policy.settle_seconds
-  is_urgent = is_leaving and is_sooner(minutes, announced)
-  is_due = is_urgent or (is_settled and policy.is_near(timetabled, now))
-  if not (differs(minutes, announced) and is_due) { return none }
-  forecast.minutes = minutes
+  is_urgent = is_leaving
+    and visit.outbound(position)
+      .any(train => is_much_sooner(minutes, visit.delays.last_for(train.id)))
+  is_due = differs(minutes, announced) and is_settled and policy.is_near(timetabled, now)
+  if not (is_urgent or is_due) { return none }
+  visit.departures[position].forecast.minutes = minutes
   visit.delays.record(visit.outbound(position).map(train => train.id), minutes)
   if minutes is some(late) { :delay(late) } else { :suspended }
 }
@@ -170,6 +173,6 @@ fn differs(a: Int?, b: Int?) -> Bool {
   }
 }
 
-fn is_sooner(minutes: Int?, than: Int?) -> Bool {
-  minutes is some(late) and if than is some(other) { late < other } else { true }
+fn is_much_sooner(minutes: Int?, than: Int?) -> Bool {
+  minutes is some(late) and if than is some(other) { other - late >= notable_minutes } else { true }
 }

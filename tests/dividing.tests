@@ -422,3 +422,37 @@ test "news of one portion counts for the others, even once it has left or been a
 
   expect desk.add(coupled([2, 9], 700, 1000)) fails :cancellation_unannounced
 }
+
+// Both come in by 775, and leave at 835, which is 4 minutes late.
+fn late_and_coupled(ids: [TrainId]) -> Desk {
+  var desk = late_and_cancelled()
+  desk.add(coupled(ids, 700, 595))
+  desk
+}
+
+test "portions that are amended to couple take over the first one's delay" {
+  var desk = late_and_coupled([1, 2]), swapped = late_and_coupled([2, 1])
+  desk.revise_departure(1, 1200)
+  swapped.revise_departure(1, 1200)
+  expect desk.said_at(95).is_empty() and swapped.said_at(95).is_empty()
+  expect desk.said_at(185) == [(1, "Train 1 and Train 2 will leave about 10 minutes late.")]
+  expect swapped.said_at(185).is_empty()
+}
+
+test "a train that was said to be later than its new partner doesn't leave without a word" {
+  var desk = late_and_coupled([1, 2])
+  expect desk.said_at(95).is_empty() and desk.said_at(300).is_empty()
+  desk.report_entry(1, 1, 700)
+  desk.report_entry(2, 1, 745)
+  expect desk.said_at(744).is_empty()
+  expect desk.said_at(745) == [(1, "Train 1 and Train 2 will leave about 4 minutes late.")]
+  expect desk.said_at(835).is_empty()
+}
+
+test "such a train still has its own delay if it's amended again" {
+  var desk = late_and_coupled([1, 2])
+  desk.cancel(1)
+  desk.add_dividing(pair(arrival: 700))
+  desk.revise_departure(2, 1200)
+  expect desk.said_at(95).is_empty() and desk.said_at(300).is_empty()
+}
