@@ -651,9 +651,10 @@ pub spec fn is_needed(
   }
 }
 
-// A coupling needs someone from when its second train is near until it's done. A crowd that has
-// been moved needs a guide until it has all arrived, unless its train stands there and the platform
-// doesn't suit it. It needs help to board if its train has a departure.
+// A coupling needs someone from when its second train is near until it's done, and a dividing from
+// when its train is near, while two portions remain. A crowd that has been moved needs a guide
+// until it has all arrived, unless its train stands there and the platform doesn't suit it. It
+// needs help to board if its train has a departure.
 pub spec fn calls_for(
   station: Station,
   job: Job,
@@ -668,8 +669,14 @@ pub spec fn calls_for(
   is_for(job, visit) and match job.duty {
     :couple => job.platform == crowd.platform
       and assignment.platform == crowd.platform
+      and visit.departures.size <= 1
       and trains_in(visit) + near_count >= 2
       and is_in_time(now, ends_at(:couple, visit, assignment))
+    :divide => job.platform == crowd.platform
+      and assignment.platform == crowd.platform
+      and visit.departures.size > 1
+      and trains_in(visit) + near_count >= 1
+      and is_in_time(now, ends_at(:divide, visit, assignment))
     :guide => is_moved
       and crowd.changes.last()?.from == job.platform
       and now < crowd.gathered_at
@@ -691,10 +698,12 @@ pub spec fn share_no_job(attendants: [Attendant]) -> Bool {
 pub spec fn ends_at(duty: Duty, visit: Visit, assignment: Assignment) -> Int? {
   match duty {
     :guide => visit.crowd.gathered_at
-    :board => assignment.exit?.starts
-    :couple if next_in(visit, assignment) < inbound_count(visit) => none
-    :couple => max(visit.stand?.last_stops_at else 0, assignment.entries.last()?.ends else 0)
-      + visit.dwell_seconds
+    :board => exit_of(assignment, next_out(assignment) - 1)?.starts
+    :couple | :divide if next_in(visit, assignment) < inbound_count(visit) => none
+    :couple | :divide => max(
+      visit.stand?.last_stops_at else 0,
+      assignment.entries.last()?.ends else 0,
+    ) + visit.dwell_seconds
   }
 }
 
@@ -770,14 +779,17 @@ pub spec fn match_attendants(
     }
 }
 
-// Rule 13. Nobody has the job of coupling trains that are all in, and have stood their time.
+// Rule 13. Nobody has the job of coupling or dividing trains that are all in and have stood their
+// time, or of dividing what's now one portion.
 pub spec fn keep_nobody_waiting(attendants: [Attendant], visits: [Visit], now: Int) -> Bool {
   every visit in visits {
     if visit.stand is some(stand)
-        and stand.train_count == visit.trains.size
-        and stand.last_stops_at + visit.dwell_seconds <= now {
+        and stand.train_count == inbound_count(visit)
+        and (stand.last_stops_at + visit.dwell_seconds <= now or visit.trains.size == 1) {
       every attendant in attendants {
-        if attendant.job is some(job) and job.duty is :couple { not carries(visit, job.train) }
+        if attendant.job is some(job) and job.duty is :couple | :divide {
+          not carries(visit, job.train)
+        }
       }
     }
   }

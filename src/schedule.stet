@@ -46,6 +46,13 @@ pub fn Assignment.next_out(self) -> Size? {
   (try @rear_portions.find_where(portion => portion.exit is none)) + 1
 }
 
+pub fn Assignment.last_planned_exit(self) -> Movement? {
+  claim result == rules.exit_of(self, rules.next_out(self) - 1)
+
+  count = @next_out() else (@rear_portions.size + 1)
+  if count == 0 { none } else { @exit_at(count - 1) }
+}
+
 // A track that can't be used before `until`, or at all if that's none.
 pub data Closure { track: Track, until: Int? }
 

@@ -10,9 +10,17 @@ import ./visit { TrainId, Visit }
 
 pub type AttendantId = u32
 
-// In order of importance: couple trains, guide a crowd away from the platform that it was waiting
-// at, and help it board at the new one.
-pub type Duty = couple | guide | board
+// To couple trains, guide a crowd away from the platform that it was waiting at, help it board at
+// the new one, or divide a train. C callers see these as numbers, so a new one goes last.
+pub type Duty = couple | guide | board | divide
+
+// The most important is the lowest.
+table rank(duty: Duty) -> Int {
+  :couple => 0
+  :divide => 1
+  :guide  => 2
+  :board  => 3
+}
 
 pub data Job { duty: Duty, train: TrainId, platform: Track }
 
@@ -66,7 +74,7 @@ pub fn needs(
     needs.append(needs_of(visit, assignments[at], station, policy, now))
   }
 
-  needs.sorted_by(need => Int(need.job.duty))
+  needs.sorted_by(need => rank(need.job.duty))
 }
 
 spec fn is_need_of(
@@ -107,11 +115,11 @@ fn needs_of(
   var needs = List<Need>()
   train = visit.id()
   platform = visit.crowd.platform
-  if is_coupling_near(visit, assignment, now + policy.notice_seconds) {
-    ends = coupled_at(visit, assignment)
+  if formation_duty(visit, assignment, now + policy.notice_seconds) is some(duty) {
+    ends = dwell_ends_at(visit, assignment)
     is_done = ends is some(time) and time <= now
     if not is_done {
-      needs.push(Need { job: Job { duty: :couple, train, platform }, ends })
+      needs.push(Need { job: Job { duty, train, platform }, ends })
     }
   }
 
@@ -125,20 +133,28 @@ fn needs_of(
     needs.push(Need { job, ends: visit.crowd.gathered_at })
   }
 
-  if assignment.exit is some(exit) {
+  if assignment.last_planned_exit() is some(exit) {
     needs.push(Need { job: Job { duty: :board, train, platform }, ends: exit.starts })
   }
 
   needs
 }
 
-fn is_coupling_near(visit: Visit, assignment: Assignment, horizon: Int) -> Bool {
-  if assignment.platform != visit.crowd.platform { return false }
-  visit.entered_count() + assignment.entries.count(entry => entry.starts <= horizon) >= 2
+// Returns the coupling or dividing that's near, at the platform where the passengers are waiting.
+fn formation_duty(visit: Visit, assignment: Assignment, horizon: Int) -> Duty? {
+  if assignment.platform != visit.crowd.platform { return none }
+  near_count = visit.entered_count() + assignment.entries.count(entry => entry.starts <= horizon)
+  if visit.divides() and near_count >= 1 {
+    :divide
+  } else if near_count >= 2 {
+    :couple
+  } else {
+    none
+  }
 }
 
 // Returns when the last train will have stood for the dwell, or none if one has no planned entry.
-fn coupled_at(visit: Visit, assignment: Assignment) -> Int? {
+fn dwell_ends_at(visit: Visit, assignment: Assignment) -> Int? {
   if assignment.entries.size < visit.awaited().size { return none }
   stops_at = max(visit.stand?.last_stops_at else 0, assignment.entries.last()?.ends else 0)
   stops_at + visit.dwell_seconds

@@ -1,10 +1,10 @@
 // Whether an attendant is sent to a job, at a station whose two platforms are four minutes apart.
 
 import ../reassigner { Desk, default_policy }
-import ../src/fixtures { branch_in, halt, main_in, main_out, service, train }
+import ../src/fixtures { branch_in, dividing, halt, main_in, main_out, portion, service, train }
 import ../src/staff { AttendantId, Job, StaffMove }
 import ../src/station { Track }
-import ../src/visit { Time }
+import ../src/visit { DividingService, Time }
 
 const couple = Job { duty: :couple, train: 1, platform: 1 }
 const guide = Job { duty: :guide, train: 1, platform: 1 }
@@ -166,4 +166,76 @@ test "a coupling ends whether or not its service can leave" {
   desk.report_entry(2, 1, 160)
   expect desk.staff_at(249) == ([], [couple])
   expect desk.staff_at(250) == ([], [])
+}
+
+const divide = Job { duty: :divide, train: 1, platform: 1 }
+
+// It comes into platform 1 at 400, and is divided by 490.
+fn two_portions() -> DividingService { dividing([portion(1, 11, 500), portion(2, 12, 600)]) }
+
+fn three_portions() -> DividingService {
+  dividing([portion(1, 11, 500, 80), portion(2, 12, 600, 80), portion(3, 11, 900, 80)])
+}
+
+fn dividing_train(attendants: [Track], added: DividingService = two_portions()) -> Desk {
+  var desk = desk_with_attendants(attendants)
+  desk.add_dividing(added)
+  desk
+}
+
+test "an attendant is sent to divide a train once it's near, if they'll be in time" {
+  var desk = dividing_train([2])
+  expect desk.staff_at(99) == ([], [])
+  expect desk.staff_at(100) == ([sent(divide, from: 2, arrives: 340)], [])
+  desk = dividing_train([])
+  desk.place_attendant(1, 2)
+  expect desk.staff_at(249) == ([sent(divide, from: 2, arrives: 489)], [])
+}
+
+test "dividing is listed as unstaffed until the train has stood for the dwell" {
+  var desk = dividing_train([2])
+  expect desk.staff_at(250) == ([], [divide])
+  desk.report_entry(1, 1, 400)
+  expect desk.staff_at(489) == ([], [divide])
+  expect desk.staff_at(490) == ([], [])
+}
+
+test "dividing ends once only one portion remains" {
+  var desk = dividing_train([], three_portions())
+  desk.report_entry(1, 1, 400)
+  desk.report_departure(1, 430)
+  expect desk.staff_at(430) == ([], [Job { ..divide, train: 2 }])
+  desk.report_departure(each(2, 3), 475)
+  expect desk.staff_at(475) == ([], [])
+}
+
+test "dividing waits for its passengers to be told, and ranks between coupling and guiding" {
+  var desk = dividing_train([], DividingService { ..two_portions(), arrival: 200 })
+  desk.block(1, none)
+  expect desk.staff_at(0) == ([], [])
+  expect desk.staff_at(90).1 == [Job { ..divide, platform: 2 }, guide, board]
+  desk.report_entry(1, 2, 200)
+  desk.unblock(1)
+  desk.add(service([train(8, branch_in, 250, 100), train(9, branch_in, 300, 100)], 1, 600))
+  expect desk.staff_at(200).1.map(job => job.duty) == [:couple, :divide, :guide, :board]
+}
+
+test "one boarding job lasts until the last planned exit" {
+  (blocked, on_duty_at) = each((Track(1), Time(359)), (Track(12), Time(259)))
+  var desk = dividing_train([], DividingService { ..two_portions(), arrival: 0 })
+  desk.report_entry(1, 2, 0)
+  desk.block(blocked, none)
+  _ = desk.advise(0)
+  desk.place_attendant(1, 1)
+  var later = copy desk
+  expect desk.staff_at(on_duty_at) == ([sent(board, from: 1, arrives: on_duty_at + 240)], [])
+  expect later.staff_at(on_duty_at + 1) == ([], [board])
+}
+
+test "attendants keep their jobs when a portion leaves" {
+  var desk = dividing_train([2, 1, 2], three_portions())
+  desk.report_entry(3, 2, 400)
+  expect desk.staff_at(400).0.map(move => move.job.duty) == [:divide, :guide, :board]
+  desk.report_departure(each(1, 2), 430)
+  expect desk.staff_at(430) == ([], [])
 }
