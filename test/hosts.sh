@@ -21,6 +21,13 @@ diff - dist/example.txt <<END
 It leaves at 330.
 END
 
+compile dividing -O1
+dist/dividing > dist/dividing.txt
+diff - dist/dividing.txt <<END
+Train 1 leaves at 500.
+Train 2 leaves at 545.
+END
+
 compile demo -O1
 dist/demo > dist/demo.txt
 grep -q 'Local 10 will now leave from platform 3, not platform 4' dist/demo.txt

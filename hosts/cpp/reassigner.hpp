@@ -60,6 +60,27 @@ struct Service {
   std::uint16_t dwell_seconds;
 };
 
+struct Portion {
+  TrainId id;
+  // The names have to be UTF-8, or the service is refused.
+  std::string japanese_name;
+  std::string english_name;
+  std::uint16_t metres;
+  std::uint16_t riders;
+  std::uint16_t boarders;
+  Track to_line;
+  Time departure;
+};
+
+struct DividingService {
+  // In the order that they have to leave.
+  std::vector<Portion> portions;
+  Track from_line;
+  Time arrival;
+  Track platform;
+  std::uint16_t dwell_seconds;
+};
+
 struct BadStation : std::invalid_argument {
   reassigner_BadStation fault;
   explicit BadStation(reassigner_BadStation fault)
@@ -86,6 +107,11 @@ template <class Item, class List>
 Items<Item> items_of(const List &list) { return {list.data, list.size}; }
 
 inline std::string_view view(const reassigner_Text &text) { return {text.data, text.size}; }
+
+// The portions that leave after the assignment's own train. There are none unless it divides.
+inline auto rear_portions(const reassigner_Assignment &assignment) {
+  return items_of<reassigner_RearPortion>(assignment.rear_portions);
+}
 
 // Owns one answer. Whatever is read from it is good for as long as it lives.
 class Advice {
@@ -138,6 +164,17 @@ class Desk {
     reassigner_Service raw{lend<reassigner_TrainList>(trains), service.platform, service.to_line,
                            service.departure, service.dwell_seconds};
     check(reassigner_Desk_add(&raw_, &raw));
+  }
+
+  void add_dividing(const DividingService &service) {
+    std::vector<reassigner_Portion> portions;
+    for (const Portion &portion : service.portions) {
+      portions.push_back({portion.id, lend(portion.japanese_name), lend(portion.english_name), portion.metres,
+                          portion.riders, portion.boarders, portion.to_line, portion.departure});
+    }
+    reassigner_DividingService raw{lend<reassigner_PortionList>(portions), service.from_line, service.arrival,
+                                   service.platform, service.dwell_seconds};
+    check(reassigner_Desk_add_dividing(&raw_, &raw));
   }
 
   void revise_arrival(TrainId train, Time time) { check(reassigner_Desk_revise_arrival(&raw_, train, time)); }

@@ -125,11 +125,43 @@ void an_amended_service_keeps_its_passengers() {
   EXPECT(said.news.kind == reassigner_News_cancelled && view(said.japanese) == "はやては、運休となります。");
 }
 
+// A simulator may have stored these, or have indexed a table by them.
+static_assert(reassigner_Duty_couple == 0 && reassigner_Duty_guide == 1 && reassigner_Duty_board == 2);
+static_assert(reassigner_Refusal_no_trains == 0 && reassigner_Refusal_implausible_time == 15);
+
+void a_train_divides() {
+  Desk desk(halt());
+  Portion front{1, "はやて", "Hayate", 100, 50, 80, out, 500}, rear{2, "こまち", "Komachi", 100, 50, 80, in, 600};
+  EXPECT(is_refused(reassigner_Refusal_too_few_portions, [&] { desk.add_dividing({{front}, in, 400, 1, 60}); }));
+  Portion garbled = rear;
+  garbled.japanese_name = "\xe3\x81";
+  EXPECT(is_refused(reassigner_Refusal_name_not_utf8, [&] { desk.add_dividing({{front, garbled}, in, 400, 1, 60}); }));
+
+  desk.add_dividing({{front, rear}, in, 400, 1, 60});
+  Advice whole = desk.advise(100);
+  const auto &plan = whole.assignments().data[0];
+  EXPECT(plan.platform.value == 1 && plan.entries.size == 1 && plan.entries.data[0].ends == 430);
+  EXPECT(plan.exit.value.starts == 500 && plan.exit.value.ends == 520 && rear_portions(plan).size == 1);
+  const auto &behind = rear_portions(plan).data[0];
+  EXPECT(behind.train == 2 && behind.exit.value.starts == 600 && behind.exit.value.ends == 630);
+  EXPECT(whole.unstaffed().size == 1 && whole.unstaffed().data[0].duty == reassigner_Duty_divide);
+
+  desk.report_entry(2, 1, 400);
+  desk.report_departure(1, 500);
+  Advice rest = desk.advise(500);
+  EXPECT(rest.assignments().data[0].train == 2 && rear_portions(rest.assignments().data[0]).size == 0);
+  desk.cancel(2);
+  Advice cancelled = desk.advise(510);
+  EXPECT(view(cancelled.announcements().data[0].japanese) == "こまちは、運休となります。");
+  EXPECT(view(cancelled.announcements().data[0].english) == "Komachi will not run.");
+}
+
 void the_largest_numbers_do_not_overflow() {
   const std::uint16_t most = UINT16_MAX;
   Desk desk({{{most, most}, {0, most}}, {{1, most, {}, most}, {1, 0, {}, most}}, {{0, most, most, true}}, most},
             {most, most, most, most, most});
   for (TrainId id = 0; id < 10; id++) desk.add({{{id, "", "", most, 1, id % 2 * UINT32_MAX, most, most}}, 0, 1, 0, most});
+  desk.add_dividing({{{10, "", "", most - 1, most, most, 1, 0}, {11, "", "", 1, most, most, 1, UINT32_MAX}}, 1, UINT32_MAX, 0, most});
   desk.block(0, UINT32_MAX);
   Advice advice = desk.advise(UINT32_MAX);
   for (const auto &each : advice.assignments()) EXPECT(each.exit.is_some && each.exit.value.starts > UINT32_MAX);
@@ -144,5 +176,6 @@ int main() {
   a_blocked_platform_moves_the_train_and_its_crowd();
   a_late_partner_can_be_left_behind();
   an_amended_service_keeps_its_passengers();
+  a_train_divides();
   the_largest_numbers_do_not_overflow();
 }

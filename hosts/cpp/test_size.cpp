@@ -57,6 +57,37 @@ void time_advice(Track blocked, Time now) {
   for (const auto &assignment : advice.assignments()) EXPECT(assignment.exit.is_some);
 }
 
+// Each service divides, and its portions leave by different lines.
+void time_dividing(TrainId service_count, TrainId portion_count) {
+  Desk desk(terminus());
+  std::mt19937 random(1);
+  for (TrainId number = 0; number < service_count; number++) {
+    Track platform = number * 7 % platform_count, line = platform * 2 / 5;
+    Time due = number * 22, late = random() % 600;
+    DividingService service{{}, Track(first_line_in + line), due + late, platform, 60};
+    for (TrainId at = 0; at < portion_count; at++) {
+      service.portions.push_back({number * portion_count + at, "列車", "Train", std::uint16_t(300 / portion_count),
+                                  200, 100, Track(first_line_out + (line + at) % 8), due + 150 + at * 60});
+    }
+    desk.add_dividing(service);
+  }
+
+  desk.advise(0);
+  auto began = std::chrono::steady_clock::now();
+  Advice advice = desk.advise(3600);
+  std::chrono::duration<double> taken = std::chrono::steady_clock::now() - began;
+  std::printf("%u services of %u portions: %.2f s\n", service_count, portion_count, taken.count());
+  EXPECT(advice.assignments().size == service_count);
+  for (const auto &assignment : advice.assignments()) {
+    EXPECT(rear_portions(assignment).size == portion_count - 1);
+    reassigner_Movement ahead = assignment.exit.value;
+    for (const auto &portion : rear_portions(assignment)) {
+      EXPECT(portion.exit.is_some && ahead.ends + 10 <= portion.exit.value.starts);
+      ahead = portion.exit.value;
+    }
+  }
+}
+
 void time_cancellations() {
   Desk desk(terminus());
   add_services(desk, 3000);
@@ -79,5 +110,7 @@ int main() {
   time_advice(0, 0);
   time_advice(10, 0);
   time_advice(15, 3600);
+  time_dividing(3000, 3);
+  time_dividing(300, 15);
   time_cancellations();
 }
