@@ -8,7 +8,7 @@ import ./schedule { Assignment, Closure }
 import ./station { Station }
 import ./visit { Time, TrainId, Visit }
 
-// One call stops improving once its trials have planned this many services between them, which
+// One call stops improving once its trials have planned this many departures between them, which
 // takes about a tenth of a second. It's a count and not a clock, so that a run can be repeated.
 const effort_limit = 20_000
 
@@ -51,6 +51,7 @@ pub fn continue_search(
 
   turns.sort_by(at => near[at].trains[0].arrival)
   var turn = turns.find_where(at => near[at].id() == previous.resume_at) else 0
+  departure_count = near.sum(visit => visit.departures.size)
   var fruitless_turns = 0, effort = 0
   while fruitless_turns < turns.size {
     at = turns[turn]
@@ -59,7 +60,7 @@ pub fn continue_search(
     }
 
     before = best.score
-    effort += near.size * improve(traffic, at, edit best)
+    effort += departure_count * improve(traffic, at, edit best)
     fruitless_turns = if best.score < before { 0 } else { fruitless_turns + 1 }
     turn = (turn + 1) % turns.size
   }
