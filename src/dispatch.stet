@@ -233,6 +233,7 @@ fn Traffic.next_step(self, schedule: Schedule, heads: [Size], tactics: Tactics) 
 
     head = line.trains.get(heads[index]) else continue
     if best is some(step) and step.starts <= head.arrival { continue }
+    if best is some(step) and not schedule.is_free_before(line.line, step.starts) { continue }
     if schedule.trains_in(head.visit, @visits[head.visit]) < head.position { continue }
     best = sooner(best, @entry_step(schedule, index, head.visit, tactics))
   }
@@ -324,6 +325,8 @@ fn Traffic.best_berth(self, schedule: Schedule, at: Size) -> Size? {
       }
     }
 
+    // Holding and lateness only add to what the change costs.
+    if best is some((_, lowest)) and lowest <= @policy.change_cost(@visits[at], berth) { continue }
     cost = @estimate(schedule, @visits[at], berth) else continue
     if best is some((_, lowest)) and lowest <= cost { continue }
     best = (index, cost)
@@ -346,9 +349,13 @@ fn Traffic.berth_to_alight(self, schedule: Schedule, at: Size) -> Size? {
 
 // Counts the first portion whose way out is closed for good, and those behind it.
 fn Traffic.stuck_count(self, schedule: Schedule, berth: Berth) -> Int {
-  first =
-    berth.ways_out.find_where(way => schedule.clear_at(@station.routes[way]) is none) else return 0
-  berth.ways_out.size - first
+  count = berth.rear_ways_out.size + 1
+  for position in 0..count {
+    route = @station.routes[berth.way_out_at(position)]
+    if schedule.clear_at(route) is none { return count - position }
+  }
+
+  0
 }
 
 spec fn Traffic.is_free(self, schedule: Schedule, visit: Visit, berth: Berth) -> Bool {
@@ -383,7 +390,8 @@ fn Traffic.estimate(self, schedule: Schedule, visit: Visit, berth: Berth) -> Cos
   }
 
   var ahead_clears_at = schedule.now
-  for position, way in berth.ways_out {
+  for position in 0..visit.departures.size {
+    way = berth.way_out_at(position)
     ready_at = max(ahead_clears_at, visit.ready_to_leave(position, berth, stops_at, announced_at))
     starts = max(ready_at, try schedule.clear_at(@station.routes[way]))
     cost += lateness_cost(visit, position, starts)
@@ -400,15 +408,17 @@ fn Traffic.vacated_at(self, schedule: Schedule, platform: Track) -> Int? {
 
   holder = schedule.holder(platform) else return schedule.now
   exit = try @exit_step(schedule, holder)
-  ways_out = @berths[holder][exit.berth].ways_out
+  berth = @berths[holder][exit.berth]
+  departures = @visits[holder].departures
   next = schedule.assignments[holder].next_out() else panic("it was just offered an exit")
-  var time = @station.cleared_at(ways_out[next], exit.starts)
+  var time = @station.cleared_at(berth.way_out_at(next), exit.starts)
 
   // By then the dwell and any walk are over for the portions behind it too.
-  for position in next + 1..ways_out.size {
-    ready_at = max(time, Int(@visits[holder].departures[position].earliest()))
-    starts = max(ready_at, try schedule.clear_at(@station.routes[ways_out[position]]))
-    time = @station.cleared_at(ways_out[position], starts)
+  for position in next + 1..departures.size {
+    way = berth.way_out_at(position)
+    ready_at = max(time, Int(departures[position].earliest()))
+    starts = max(ready_at, try schedule.clear_at(@station.routes[way]))
+    time = @station.cleared_at(way, starts)
   }
 
   time

@@ -198,6 +198,10 @@ pub fn Schedule.holder(self, platform: Track) -> Size? {
   @holders[platform]
 }
 
+pub fn Schedule.is_free_before(self, track: Track, time: Int) -> Bool {
+  @free_at[track] is some(free) and free < time
+}
+
 // Returns when every track of a route is free of movements and closures.
 pub fn Schedule.clear_at(self, route: Route) -> Int? {
   claim if @withholds_nothing() and @is_shut_by_closures() {
@@ -259,7 +263,7 @@ pub fn Schedule.next_exit(
   announced_at =
     @policy.announces_at(visit, berth, assignment.entries.first()?.starts else @now, @now)
   ready_at = visit.ready_to_leave(position, berth, stops_at, announced_at)
-  @movement(station, visit.trains[position].id, berth.ways_out[position], ready_at)
+  @movement(station, visit.trains[position].id, berth.way_out_at(position), ready_at)
 }
 
 fn Schedule.movement(

@@ -226,18 +226,24 @@ pub data Berth {
   platform: Track,
   // A position in the station's routes for each train that's still outside.
   ways_in: List<Size>,
-  // And one for each departure.
-  ways_out: List<Size>,
+  // And one for each departure. The first is kept apart, so that most berths need no second list.
+  way_out: Size,
+  rear_ways_out: List<Size>,
   // The step-free walk from where the passengers are waiting.
   walk_seconds: u16,
   crosses_bridge: Bool,
 }
 
+// Takes a position in the visit's departures.
+pub fn Berth.way_out_at(self, position: Size) -> Size {
+  if position == 0 { @way_out } else { @rear_ways_out[position - 1] }
+}
+
 pub spec fn Visit.can_use(self, station: Station, berth: Berth) -> Bool {
   rules.suits(station, self, berth.platform)
-    and berth.ways_out.size == @departures.size
-    and (every at, route in berth.ways_out {
-      rules.joins(station, route, @departures[at].to_line, berth.platform)
+    and berth.rear_ways_out.size + 1 == @departures.size
+    and (every position, departure in @departures {
+      rules.joins(station, berth.way_out_at(position), departure.to_line, berth.platform)
     })
     and rules.trains_in(self) + berth.ways_in.size == rules.inbound_count(self)
     and berth.walk_seconds == rules.walk_seconds(station, @crowd.platform, berth.platform)
@@ -288,16 +294,18 @@ fn Visit.berth_at(self, station: Station, platform: Track) -> Berth? {
     ways_in.push(try station.find_route(train.from_line, platform))
   }
 
-  var ways_out = List<Size>()
-  for departure in @departures {
-    ways_out.push(try station.find_route(departure.to_line, platform))
+  way_out = try station.find_route(@departures[0].to_line, platform)
+  var rear_ways_out = List<Size>()
+  for departure in @departures[1..] {
+    rear_ways_out.push(try station.find_route(departure.to_line, platform))
   }
 
   walk = station.walk(@crowd.platform, platform)
   Berth {
     platform,
     ways_in,
-    ways_out,
+    way_out,
+    rear_ways_out,
     walk_seconds: walk.step_free_seconds,
     crosses_bridge: walk.crosses_bridge,
   }

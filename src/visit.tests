@@ -27,6 +27,14 @@ test "trains that couple need a platform that all can reach, and that holds them
 test "a train that's in keeps its platform, and its partner has to follow" {
   var visit = visit_of([train(1, main_in, 0), train(2, main_in, 0)])
   visit.stand = Stand { platform: 1, train_count: 1, last_stops_at: 30 }
-  expect visit.berths(junction())
-    == [Berth { platform: 1, ways_in: [0], ways_out: [5], walk_seconds: 20, crosses_bridge: false }]
+  expect visit.berths(junction()) == [
+    Berth {
+      platform: 1,
+      ways_in: [0],
+      way_out: 5,
+      rear_ways_out: [],
+      walk_seconds: 20,
+      crosses_bridge: false,
+    },
+  ]
 }

@@ -42,9 +42,9 @@ pub proof fn done_couplings_need_nobody(
 // A line has only one route to a platform, so that route decides whether the way is open.
 pub proof fn berth_has_the_ways(station: Station, closures: [Closure], visit: Visit, berth: Berth) {
   require is_well_laid_out(station), visit.can_use(station, berth)
-  claim every at, route in berth.ways_out {
-    is_way_open(station, closures, visit.departures[at].to_line, berth.platform)
-      == is_open(station.routes[route], closures)
+  claim every position, departure in visit.departures {
+    is_way_open(station, closures, departure.to_line, berth.platform)
+      == is_open(station.routes[berth.way_out_at(position)], closures)
   }
 
   claim every at, route in berth.ways_in {
@@ -53,8 +53,9 @@ pub proof fn berth_has_the_ways(station: Station, closures: [Closure], visit: Vi
   }
 
   claim are_ways_open(station, visit, closures, berth.platform)
-    == ((every route in berth.ways_out { is_open(station.routes[route], closures) })
-      and every route in berth.ways_in { is_open(station.routes[route], closures) })
+    == ((every position in 0..visit.departures.size {
+      is_open(station.routes[berth.way_out_at(position)], closures)
+    }) and every route in berth.ways_in { is_open(station.routes[route], closures) })
 }
 
 // No platform is taken for good, so a train could only be left outside behind another that is, and
