@@ -3,17 +3,22 @@
 // library's logic.
 
 import random
-import ../reassigner { Advice, Desk, default_policy }
+import ../reassigner { Advice, Desk, Refusal, default_policy }
+import ../src/announce { Announcement }
 import ../src/policy { Policy }
 import ../src/schedule { Assignment, Movement }
 import ../src/staff { Attendant, AttendantId, Duty, Job, StaffMove }
 import ../src/station { Platform, Route, Station, Track, Walk }
-import ../src/visit { Service, Train }
+import ../src/visit { DividingService, Portion, Service, Train }
 
-// The first `entered` trains of the service stand at `stands_at`.
+// The first `entered` trains of the service stand at `stands_at`. If it divides, its trains are the
+// remaining portions, and count as one on the way in.
 type Watched {
-  service: Service,
-  not_before: Int,
+  trains: List<Train>,
+  divides: Bool,
+  dwell_seconds: u16,
+  // By the id of each train.
+  legs: Map<u32, Leg>,
   told: Track,
   // Where the passengers were before the last change that they were told of.
   told_before: Track? = none,
@@ -24,10 +29,17 @@ type Watched {
   walker_arrives: Int = 0,
   planned: Track,
   planned_since: Int = 0,
+  has_heard: Bool = false,
+}
+
+// How one train goes on from the station.
+type Leg {
+  to_line: Track,
+  departure: Int,
+  not_before: Int,
   // The last delay that was announced, and the one in each piece of advice since.
   told_minutes: Int? = 0,
   forecasts: List<Forecast> = [],
-  has_heard: Bool = false,
 }
 
 // `minutes` is none if the service had no departure.
@@ -49,6 +61,7 @@ type Watcher {
   next_id: u32 = 0,
   // The id of each train that has been added, in order.
   added: List<u32> = [],
+  may_divide: Bool = false,
 }
 
 // Platforms are 1 to 4, lines 10 to 13 and crossings 20 to 22.
@@ -115,7 +128,7 @@ fn Watcher.new_id(edit self) -> u32 {
 fn Watcher.add_service(edit self, may_couple: Bool) {
   var ids = List<u32>()
   for _ in 0..(if may_couple { max(1, @rng.below(4)) } else { 1 }) { ids.push(@new_id()) }
-  @add(@random_service(ids))
+  @add_random(ids)
 }
 
 // Adds some of a cancelled service's trains again, with everything else drawn afresh. Now and then
@@ -131,10 +144,22 @@ fn Watcher.amend(edit self) {
     @rng.shuffle(edit ids)
   }
 
-  @add(@random_service(ids))
+  @add_random(ids)
 }
 
-fn Watched.ids(self) -> List<u32> { @service.trains.map(train => train.id) }
+fn Watched.ids(self) -> List<u32> { @trains.map(train => train.id) }
+
+fn Watched.leg(self, id: u32) -> read Leg { @legs.get(id) else panic("each train has a leg") }
+
+// Returns the trains that each have to be signalled in.
+fn Watched.arriving(self) -> [Train] {
+  if @divides { @trains[..1] } else { @trains }
+}
+
+// Returns the ids of the trains that leave together, in leaving order.
+fn Watched.groups(self) -> List<List<u32>> {
+  if @divides { @trains.map(train => List.filled(1, train.id)) } else { [@ids()] }
+}
 
 fn Watcher.random_service(edit self, ids: [u32]) -> Service {
   var trains = List<Train>()
@@ -157,18 +182,55 @@ fn Watcher.random_service(edit self, ids: [u32]) -> Service {
   Service { trains, platform, to_line, departure, dwell_seconds: u16(@rng.below(120)) }
 }
 
-fn Watcher.add(edit self, service: Service) {
-  if not @station.platforms.any(platform => suits(@station, service, platform)) {
-    expect @desk.add(service) fails :no_platform_suits
+// Half of the services of several trains divide, if any may.
+fn Watcher.add_random(edit self, ids: [u32]) {
+  service = @random_service(ids)
+  departure = service.departure
+  var watched = Watched {
+    trains: service.trains,
+    divides: @may_divide and ids.size > 1 and @rng.below(2) == 0,
+    dwell_seconds: service.dwell_seconds,
+    legs: Map.of(
+      ids,
+      id => (id, Leg { to_line: service.to_line, departure, not_before: departure }),
+    ),
+    told: service.platform,
+    planned: service.platform,
+  }
+
+  if not watched.divides {
+    @add(watched, (edit desk) => desk.add(service))
     return
   }
 
-  platform = service.platform
-  var watched = Watched {
-    service,
-    not_before: service.departure,
-    told: platform,
-    planned: platform,
+  (from_line, arrival) = (service.trains[0].from_line, service.trains[0].arrival)
+  var portions = List<Portion>()
+  for edit train in watched.trains {
+    train = Train { ..train, from_line, arrival, metres: train.metres / 2 }
+    (to_line, leaves) = (Track(11 + @rng.below(3)), u32(@now + @rng.below(900)))
+    watched.legs[train.id] = Leg { to_line, departure: leaves, not_before: leaves }
+    Train { id, japanese_name, english_name, metres, riders, boarders, .. } = train
+    portions.push(Portion {
+      id,
+      japanese_name,
+      english_name,
+      metres,
+      riders,
+      boarders,
+      to_line,
+      departure: leaves,
+    })
+  }
+
+  (platform, dwell_seconds) = (service.platform, service.dwell_seconds)
+  dividing = DividingService { portions, from_line, arrival, platform, dwell_seconds }
+  @add(watched, (edit desk) => desk.add_dividing(dividing))
+}
+
+fn Watcher.add(edit self, take watched: Watched, report: fn(edit Desk) fails Refusal) {
+  if not @station.platforms.any(platform => watched.suits(@station, platform)) {
+    expect report(edit @desk) fails :no_platform_suits
+    return
   }
 
   ids = watched.ids()
@@ -176,26 +238,26 @@ fn Watcher.add(edit self, service: Service) {
     shared_count = former.ids().count(id => ids.has(id))
     if shared_count == 0 or not former.has_heard { continue }
     if shared_count < ids.size {
-      expect @desk.add(service) fails :cancellation_unannounced
+      expect report(edit @desk) fails :cancellation_unannounced
       return
     }
 
+    for id, edit leg in watched.legs { leg.told_minutes = former.leg(id).told_minutes }
     watched = Watched {
       ..watched,
       told: former.told,
       told_before: former.told_before,
       walker_arrives: former.walker_arrives,
       planned: former.told,
-      told_minutes: former.told_minutes,
       has_heard: true,
     }
   }
 
-  @desk.add(service)
+  report(edit @desk)
   @services.push(watched)
   @added.extend(ids)
-  for edit former in @cancelled { former.service.trains.retain(train => not ids.has(train.id)) }
-  @cancelled.retain(former => not former.service.trains.is_empty())
+  for edit former in @cancelled { former.trains.retain(train => not ids.has(train.id)) }
+  @cancelled.retain(former => not former.trains.is_empty())
 }
 
 fn Watcher.disturb(edit self) {
@@ -229,13 +291,21 @@ fn Watcher.change_shift(edit self) {
 
 fn Watcher.disturb_service(edit self, at: Int) {
   watched = copy @services[at]
-  position = @rng.below(watched.service.trains.size)
-  train = watched.service.trains[position]
+  position = @rng.below(watched.trains.size)
+  train = watched.trains[position]
   time = u32(@now + @rng.below(600))
   match @rng.below(8) {
     0 => {
       @desk.revise_departure(train.id, time)
-      @services[at].not_before = max(time, watched.service.departure)
+      for id, edit leg in @services[at].legs {
+        if id == train.id or not watched.divides { leg.not_before = max(time, leg.departure) }
+      }
+    }
+    1 if watched.divides and watched.entered == 0 =>
+      expect @desk.uncouple(train.id) fails :no_partner
+    1 | 5 | 6 if watched.divides and watched.entered > 0 => {
+      expect @desk.uncouple(train.id) fails :already_in
+      @leave(at, train.id, @now) catch :no_route {}  // It may be out of turn.
     }
     1 => @uncouple(at, position) catch :already_in | :no_partner {}
     2 | 4 => {
@@ -245,23 +315,24 @@ fn Watcher.disturb_service(edit self, at: Int) {
     3 => @enter(at, position, Track(1 + @rng.below(4)), @now) catch _ {}  // A trainee's whim.
     else => {
       @desk.revise_arrival(train.id, time)
-      @services[at].service.trains[position].arrival = time
+      for edit each in @services[at].trains {
+        if each.id == train.id or watched.divides { each.arrival = time }
+      }
     }
   }
 }
 
 fn Watcher.uncouple(edit self, at: Int, position: Int) {
   watched = copy @services[at]
-  train = watched.service.trains[position]
+  train = watched.trains[position]
   @desk.uncouple(train.id)
-  _ = @services[at].service.trains.remove(position)
-  @follow_renaming(watched.service.trains[0].id, at, [:couple])
-  service = Service { ..watched.service, trains: [train] }
-  @services.push(Watched { ..watched, service, entered: 0, stands_at: none, stops_at: 0 })
+  _ = @services[at].trains.remove(position)
+  @follow_renaming(watched.trains[0].id, at, [:couple])
+  @services.push(Watched { ..watched, trains: [train], entered: 0, stands_at: none, stops_at: 0 })
 }
 
 fn Watcher.enter(edit self, at: Int, position: Int, platform: Track, time: Int) {
-  train = copy @services[at].service.trains[position]
+  train = copy @services[at].trains[position]
   @desk.report_entry(train.id, platform, u32(time))
   route = @station.routes.find_where(
     each => each.line == train.from_line and each.platform == platform
@@ -270,20 +341,45 @@ fn Watcher.enter(edit self, at: Int, position: Int, platform: Track, time: Int) 
   ends = time + @station.routes[route].seconds
   @past.push(Movement { train: train.id, route, starts: time, ends })
   edit watched = @services[at]
-  former_id = watched.service.trains[0].id
-  _ = watched.service.trains.remove(position)
-  watched.service.trains.insert(watched.entered, train)
+  former_id = watched.trains[0].id
+  if not watched.divides {
+    _ = watched.trains.remove(position)
+    watched.trains.insert(watched.entered, train)
+  }
+
   watched.entered += 1
   watched.stands_at = platform
   watched.stops_at = max(watched.stops_at, ends)
   @follow_renaming(former_id, at, Duty.all)
 }
 
+fn Watcher.leave(edit self, at: Int, id: u32, time: Int) {
+  watched = copy @services[at]
+  @desk.report_departure(id, u32(time))
+  route = @station.routes.find_where(
+    each => each.line == watched.leg(id).to_line and each.platform == watched.stands_at
+  ) else panic("a departure with no route was accepted")
+
+  @past.push(Movement {
+    train: id,
+    route,
+    starts: time,
+    ends: time + @station.routes[route].seconds,
+  })
+
+  if watched.groups().size == 1 {
+    _ = @services.remove(at)
+  } else {
+    @services[at].trains.retain(train => train.id != id)
+    @follow_renaming(watched.trains[0].id, at, Duty.all)
+  }
+}
+
 fn Watcher.follow_renaming(edit self, former_id: u32, at: Int, duties: [Duty]) {
   for edit attendant in @attendants {
     job = attendant.job else continue
     if not duties.has(job.duty) { continue }
-    id = @services[at].service.trains[0].id
+    id = @services[at].trains[0].id
     if job.train == former_id {
       attendant.job = Job { ..job, train: id }
     } else if job.train == id {
@@ -299,7 +395,7 @@ fn Watcher.tick(edit self) -> Advice {
   @listen_for_cancellations(advice)
   for at, assignment in advice.assignments {
     @listen(at, assignment, advice)
-    @listen_for_delay(at, assignment, advice)
+    @listen_for_delays(at, assignment, advice)
   }
 
   @check_services(advice.assignments)
@@ -316,24 +412,27 @@ fn Watcher.tick(edit self) -> Advice {
 
 fn Watcher.follow(edit self, due: [Movement]) {
   for movement in due {
-    at = @services.find_where(each => each.service.trains.any(train => train.id == movement.train))
+    at = @services.find_where(each => each.trains.any(train => train.id == movement.train))
       else panic("the train is watched")
 
     watched = copy @services[at]
-    if watched.service.trains.get(watched.entered) is some(next) {
+    if watched.arriving().get(watched.entered) is some(next) {
       expect next.id == movement.train
       platform = @station.routes[movement.route].platform
       @enter(at, watched.entered, platform, movement.starts)
     } else {
-      @desk.report_departure(movement.train, u32(movement.starts))
-      @past.push(movement)
-      _ = @services.remove(at)
+      expect watched.trains[0].id == movement.train
+      @leave(at, movement.train, movement.starts)
     }
   }
 }
 
+fn exits(assignment: Assignment) -> List<Movement?> {
+  [assignment.exit] + assignment.rear_portions.map(portion => portion.exit)
+}
+
 fn movements(assignment: Assignment) -> List<Movement> {
-  if assignment.exit is some(exit) { assignment.entries + [exit] } else { assignment.entries }
+  assignment.entries + exits(assignment).filter_map(exit => exit)
 }
 
 fn step_free_seconds(station: Station, a: Track, b: Track) -> Int {
@@ -342,30 +441,37 @@ fn step_free_seconds(station: Station, a: Track, b: Track) -> Int {
     .sum(walk => Int(walk.step_free_seconds))
 }
 
-// Those that are near come first, and all that's said after them is about a service that's running.
+// Those that are near come first. All that's said after them is about the services that are
+// running, in order, with each one's change of platform before its delays.
 fn Watcher.listen_for_cancellations(edit self, advice: Advice) {
   var heard_count = 0
   for watched in replace(edit @cancelled, []) {
-    if watched.service.departure - @now > @policy.lookahead_seconds {
+    if watched.ids().all(id => watched.leg(id).departure - @now > @policy.lookahead_seconds) {
       @cancelled.push(watched)
       continue
     }
 
-    trains = watched.service.trains
+    trains = watched.trains
     names = trains.map(train => train.english_name).join(" and ")
     heard = advice.announcements.get(heard_count).map(each => (each.train, each.english))
     expect heard == (trains[0].id, "{names} will not run.")
     heard_count += 1
   }
 
-  for announcement in advice.announcements[heard_count..] {
-    expect @services.any(each => each.service.trains[0].id == announcement.train)
+  var subjects = List<(u32, Bool)>()
+  for watched in @services {
+    subjects.push((watched.trains[0].id, true))
+    for ids in watched.groups() { subjects.push((ids[0], false)) }
   }
+
+  heard =
+    advice.announcements[heard_count..].map(each => (each.train, each.news is :platform_change(_)))
+  expect heard == subjects.filter(subject => heard.has(subject))
 }
 
 // Whether the service stands at a platform that doesn't suit it.
 fn Watched.is_misplaced(self, station: Station) -> Bool {
-  @stands_at is some(number) and not suits(station, @service, station.platforms[number - 1])
+  @stands_at is some(number) and not @suits(station, station.platforms[number - 1])
 }
 
 // Rules 6 and 12.
@@ -381,9 +487,9 @@ fn Watcher.listen(edit self, at: Int, assignment: Assignment, advice: Advice) {
   is_due = watched.entered > 0 or (is_settled and is_time_to_go)
   for announcement in advice.announcements {
     :platform_change(change) = announcement.news else continue
-    if announcement.train != watched.service.trains[0].id { continue }
+    if announcement.train != watched.trains[0].id { continue }
     expect change.from == watched.told and change.to == planned and change.to != change.from
-    expect is_due
+    expect is_due and is_about(announcement, watched.ids())
     watched.walker_arrives = max(watched.walker_arrives, @now) + walk
     watched.told_before = change.from
     watched.told = change.to
@@ -394,42 +500,62 @@ fn Watcher.listen(edit self, at: Int, assignment: Assignment, advice: Advice) {
   expect watched.told == planned or not is_due
 }
 
+// Each train's name is its id.
+fn is_about(announcement: Announcement, ids: [u32]) -> Bool {
+  names = ids.map(id => "{id}").join(" and ")
+  announcement.english.starts_with("{names} will")
+}
+
+fn Watcher.listen_for_delays(edit self, at: Int, assignment: Assignment, advice: Advice) {
+  for index, ids in @services[at].groups() {
+    @listen_for_delay(at, ids, exits(assignment)[index], advice)
+  }
+}
+
 // A delay may be announced if it has been notable for the settling time, and has stayed within a
 // minute of where it began, apart from growing with the clock. It has to be if it hasn't moved at
-// all in that time, or if the train is about to leave sooner than was last said.
-fn Watcher.listen_for_delay(edit self, at: Int, assignment: Assignment, advice: Advice) {
+// all in that time, or if any of the trains is about to leave sooner than was last said.
+fn Watcher.listen_for_delay(edit self, at: Int, ids: [u32], exit: Movement?, advice: Advice) {
   edit watched = @services[at]
-  minutes = assignment.exit.map(exit => (exit.starts - watched.service.departure) / 60)
-  watched.forecasts.push(Forecast { made_at: @now, minutes })
+  departure = watched.leg(ids[0]).departure
+  minutes = exit.map(each => (each.starts - departure) / 60)
+  for id, edit leg in watched.legs {
+    if ids.has(id) { leg.forecasts.push(Forecast { made_at: @now, minutes }) }
+  }
+
   var may_be_told = false, has_to_be_told = false
-  if watched.service.departure <= @now + @policy.lookahead_seconds {
-    for index, first in watched.forecasts {
+  if departure <= @now + @policy.lookahead_seconds {
+    leg = watched.leg(ids[0])
+    for index, first in leg.forecasts {
       if first.made_at + @policy.settle_seconds > @now { break }
-      since = watched.forecasts[index..]
-      if since.any(each => are_close(each.minutes, watched.told_minutes)) { continue }
+      since = leg.forecasts[index..]
+      if since.any(each => are_close(each.minutes, leg.told_minutes)) { continue }
       if since.all(each => has_held(first, each)) { may_be_told = true }
       if since.all(each => each.minutes == first.minutes) { has_to_be_told = true }
     }
   }
 
-  if assignment.exit is some(exit) and exit.starts <= @now + @policy.settle_seconds {
-    expected_at = watched.told_minutes.map(late => watched.service.departure + late * 60)
-    if exit.starts + 60 < (expected_at else Int.max_value()) {
-      (may_be_told, has_to_be_told) = (true, true)
+  if exit is some(planned) and planned.starts <= @now + @policy.settle_seconds {
+    for id in ids {
+      expected_at = watched.leg(id).told_minutes.map(late => departure + late * 60)
+      if planned.starts + 60 < (expected_at else Int.max_value()) {
+        (may_be_told, has_to_be_told) = (true, true)
+      }
     }
   }
 
   heard = advice.announcements.filter(
-    each => each.train == watched.service.trains[0].id and each.news is not :platform_change(_)
+    each => each.train == ids[0] and each.news is not :platform_change(_)
   )
   if heard.is_empty() {
     expect not has_to_be_told
   } else {
-    expect may_be_told and heard.size == 1
+    expect may_be_told and heard.size == 1 and is_about(heard[0], ids)
     expect heard[0].news == if minutes is some(late) { :delay(late) } else { :suspended }
-    watched.told_minutes = minutes
     watched.has_heard = true
-    watched.forecasts.clear()
+    for id, edit leg in watched.legs {
+      if ids.has(id) { (leg.told_minutes, leg.forecasts) = (minutes, []) }
+    }
   }
 }
 
@@ -443,34 +569,42 @@ fn are_close(a: Int?, b: Int?) -> Bool {
   a == b or (a is some(first) and (b == first + 1 or b == first - 1))
 }
 
-// Rules 1, 2, 3 and 5.
+// Rules 1, 2, 3, 5, 14 and 15.
 fn Watcher.check_services(self, assignments: [Assignment]) {
   for at, assignment in assignments {
     watched = @services[at]
-    trains = watched.service.trains
+    trains = watched.trains
     expect watched.stands_at is none or assignment.platform == watched.stands_at
     for movement in movements(assignment) {
       platform = @station.routes[movement.route].platform
       expect assignment.platform == platform
       expect trains.sum(train => Int(train.metres)) <= @station.platforms[platform - 1].metres
-      expect @station.routes.any(
-        each => each.platform == platform and each.line == watched.service.to_line
-      )
+      for train in trains {
+        line = watched.leg(train.id).to_line
+        expect @station.routes.any(each => each.platform == platform and each.line == line)
+      }
     }
 
     for index, entry in assignment.entries {
-      train = trains[watched.entered + index]
+      train = watched.arriving()[watched.entered + index]
       expect entry.train == train.id and entry.starts >= train.arrival
       expect @station.routes[entry.route].line == train.from_line
     }
 
-    if assignment.exit is some(exit) {
+    named = [assignment.train] + assignment.rear_portions.map(portion => portion.train)
+    expect named == watched.groups().map(ids => ids[0])
+    for index, planned in exits(assignment) {
+      exit = planned else continue
       route = @station.routes[exit.route]
-      expect route.line == watched.service.to_line
-      expect watched.entered + assignment.entries.size == trains.size
-      expect exit.starts >= watched.not_before
+      expect exit.train == named[index] and route.line == watched.leg(exit.train).to_line
+      expect watched.entered + assignment.entries.size == watched.arriving().size
+      expect exit.starts >= watched.leg(exit.train).not_before
+      for ahead in exits(assignment)[..index] {
+        expect ahead is some(earlier) and earlier.ends <= exit.starts
+      }
+
       for stops_at in [watched.stops_at] + assignment.entries.map(entry => entry.ends) {
-        expect exit.starts >= stops_at + watched.service.dwell_seconds
+        expect exit.starts >= stops_at + watched.dwell_seconds
       }
 
       walk = step_free_seconds(@station, watched.told, route.platform)
@@ -485,8 +619,8 @@ fn Watcher.check_services(self, assignments: [Assignment]) {
 }
 
 fn is_gone_before(first: Assignment, second: Assignment) -> Bool {
-  exit = first.exit else return false
-  not second.is_standing and exit.ends <= second.entries[0].starts
+  not second.is_standing
+    and exits(first).all(planned => planned is some(exit) and exit.ends <= second.entries[0].starts)
 }
 
 // Rule 4.
@@ -518,8 +652,8 @@ fn touches(route: Route, track: Track) -> Bool {
 
 // A train that has to follow a partner in from its own line counts as behind it.
 fn Watched.due_at(self, position: Int) -> Int {
-  line = @service.trains[position].from_line
-  ahead = @service.trains[@entered..=position].filter(each => each.from_line == line)
+  line = @trains[position].from_line
+  ahead = @trains[@entered..=position].filter(each => each.from_line == line)
   ahead.map(each => Int(each.arrival)).max() else 0
 }
 
@@ -527,7 +661,7 @@ fn Watched.due_at(self, position: Int) -> Int {
 fn Watcher.check_queues(self, assignments: [Assignment]) {
   var queue = List<(Track, (Int, Int), Int?)>()
   for at, watched in @services {
-    for index, train in watched.service.trains[watched.entered..] {
+    for index, train in watched.arriving()[watched.entered..] {
       rank = @added.find_last_where(id => id == train.id) else panic("it was added")
       place = (watched.due_at(watched.entered + index), Int(rank))
       queue.push((train.from_line, place, assignments[at].entries.get(index)?.starts))
@@ -550,19 +684,20 @@ fn Watcher.check_promptness(self, assignments: [Assignment]) {
   for at, assignment in assignments {
     watched = @services[at]
     for index, entry in assignment.entries {
-      arrival = watched.service.trains[watched.entered + index].arrival
+      arrival = watched.trains[watched.entered + index].arrival
       expect entry.starts == max(arrival, @tracks_clear_at(entry, planned))
     }
 
-    exit = assignment.exit else continue
-    stops_at = max(watched.stops_at, assignment.entries.last()?.ends else 0)
-    ready_at = max(watched.not_before, stops_at + watched.service.dwell_seconds)
+    for exit in exits(assignment).filter_map(each => each) {
+      stops_at = max(watched.stops_at, assignment.entries.last()?.ends else 0)
+      ready_at = max(watched.leg(exit.train).not_before, stops_at + watched.dwell_seconds)
 
-    // Passengers are told of a change when the train is signalled in, if not before.
-    told_at = assignment.entries.first()?.starts else @now
-    walk = step_free_seconds(@station, watched.told, @station.routes[exit.route].platform)
-    gathers_at = max(watched.walker_arrives, told_at) + walk
-    expect exit.starts <= max(max(ready_at, gathers_at), @tracks_clear_at(exit, planned))
+      // Passengers are told of a change when the train is signalled in, if not before.
+      told_at = assignment.entries.first()?.starts else @now
+      walk = step_free_seconds(@station, watched.told, @station.routes[exit.route].platform)
+      gathers_at = max(watched.walker_arrives, told_at) + walk
+      expect exit.starts <= max(max(ready_at, gathers_at), @tracks_clear_at(exit, planned))
+    }
   }
 }
 
@@ -588,23 +723,24 @@ fn Watcher.job_ends(self, assignments: [Assignment]) -> Map<Job, Int?> {
   var ends = Map<Job, Int?>()
   for at, watched in @services {
     assignment = assignments[at]
-    train = watched.service.trains[0].id
-    leaves = assignment.exit?.starts
+    train = watched.trains[0].id
+    leaves = exits(assignment).filter_map(exit => exit?.starts).max()
     soon_in = watched.entered
       + assignment.entries.count(entry => entry.starts <= @now + @policy.notice_seconds)
-    var coupled_at: Int? = none
-    if watched.entered + assignment.entries.size == watched.service.trains.size {
+    var dwell_ends_at: Int? = none
+    if watched.entered + assignment.entries.size == watched.arriving().size {
       stops_at = max(watched.stops_at, assignment.entries.last()?.ends else 0)
-      coupled_at = stops_at + watched.service.dwell_seconds
+      dwell_ends_at = stops_at + watched.dwell_seconds
     }
 
-    is_done = coupled_at is some(time) and time <= @now
-    if soon_in >= 2 and assignment.platform == watched.told and not is_done {
-      ends[Job { duty: :couple, train, platform: watched.told }] = coupled_at
+    is_done = dwell_ends_at is some(time) and time <= @now
+    (duty, needs_in) = if watched.groups().size > 1 { (Duty.divide, 1) } else { (Duty.couple, 2) }
+    if soon_in >= needs_in and assignment.platform == watched.told and not is_done {
+      ends[Job { duty, train, platform: watched.told }] = dwell_ends_at
     }
 
     from = watched.told_before else continue
-    if watched.service.trains.all(each => each.boarders == 0) { continue }
+    if watched.trains.all(each => each.boarders == 0) { continue }
     is_in_vain = watched.stands_at == watched.told and watched.is_misplaced(@station)
     if @now < watched.walker_arrives and not is_in_vain {
       ends[Job { duty: :guide, train, platform: from }] = watched.walker_arrives
@@ -627,7 +763,7 @@ fn Watcher.check_staff(edit self, advice: Advice) {
   }
 
   var moves = List<StaffMove>(), unstaffed = List<Job>()
-  for duty in [Duty.couple, :guide, :board] {
+  for duty in [Duty.couple, :divide, :guide, :board] {
     for job, end in ends {
       if job.duty != duty or @attendants.any(attendant => attendant.job == job) { continue }
       offers = @attendants.filter(attendant => attendant.job is none).map(attendant => {
@@ -656,8 +792,8 @@ fn watcher_for(seed: u32, policy: Policy) -> Watcher {
   Watcher { rng, desk: Desk.new(station, policy), station, policy }
 }
 
-fn play_disrupted_day(seed: u32, policy: Policy) {
-  var watcher = watcher_for(seed, policy)
+fn play_disrupted_day(seed: u32, policy: Policy, may_divide: Bool = false) {
+  var watcher = Watcher { ..watcher_for(seed, policy), may_divide }
   for _ in 0..40 {
     if watcher.services.size < 7 { watcher.add_service(may_couple: true) }
     watcher.disturb()
@@ -677,6 +813,12 @@ test "the rules hold through such a day under any policy" (seed: u32) {
   play_disrupted_day(seed, random_policy(seed))
 }
 
+test "the rules hold through such a day when trains divide too" (seed: u32) {
+  set_time_limit(120s)
+  play_disrupted_day(seed, default_policy(), may_divide: true)
+  play_disrupted_day(seed, random_policy(seed), may_divide: true)
+}
+
 // Nothing is reported, so every train becomes overdue. What its passengers last heard may be out of
 // date by the time that a plan takes to settle, twice over, but it can't fall further behind.
 test "passengers keep hearing of their delay while the signaller does nothing" (seed: u32) {
@@ -688,10 +830,10 @@ test "passengers keep hearing of their delay while the signaller does nothing" (
     watcher.now = now
     advice = watcher.desk.advise(u32(now))
     for at, assignment in advice.assignments {
-      watcher.listen_for_delay(at, assignment, advice)
-      watched = watcher.services[at]
-      expect watched.told_minutes is some(late)
-        and now <= watched.service.departure + late * 60 + 2 * policy.settle_seconds + 300
+      watcher.listen_for_delays(at, assignment, advice)
+      leg = watcher.services[at].leg(assignment.train)
+      expect leg.told_minutes is some(late)
+        and now <= leg.departure + late * 60 + 2 * policy.settle_seconds + 300
     }
   }
 }
@@ -725,7 +867,7 @@ test "services that are hours away don't change the plan for those that are near
   for _ in 0..7 { watcher.add_service(may_couple: false) }
 
   var without = copy watcher.desk
-  for distant in watcher.services[..distant_count] { without.cancel(distant.service.trains[0].id) }
+  for distant in watcher.services[..distant_count] { without.cancel(distant.trains[0].id) }
   expect watcher.tick().assignments[distant_count..] == without.advise(0).assignments
 }
 
@@ -734,13 +876,11 @@ type Berthed { count: Int, platform: Track? }
 
 // Tries every order and every platform, with no regard to time.
 fn Watcher.has_way_through(self, state: List<Berthed>, edit dead_ends: Set<List<Berthed>>) -> Bool {
-  if every at, berthed in state { berthed.count == @services[at].service.trains.size } {
-    return true
-  }
+  if every at, berthed in state { berthed.count == @services[at].trains.size } { return true }
 
   if dead_ends.has(state) { return false }
   for at, berthed in state {
-    service = @services[at].service
+    service = @services[at]
     if berthed.count == service.trains.size or not @is_at_signal(state, at) { continue }
     for platform in @station.platforms {
       is_welcome = match berthed.platform {
@@ -748,7 +888,7 @@ fn Watcher.has_way_through(self, state: List<Berthed>, edit dead_ends: Set<List<
         none => state.all(other => other.platform != platform.number)
       }
 
-      if not is_welcome or not suits(@station, service, platform) { continue }
+      if not is_welcome or not service.suits(@station, platform) { continue }
       var next = copy state
       count = berthed.count + 1
       next[at] = Berthed {
@@ -766,18 +906,18 @@ fn Watcher.has_way_through(self, state: List<Berthed>, edit dead_ends: Set<List<
 
 fn Watcher.is_at_signal(self, state: [Berthed], at: Int) -> Bool {
   position = state[at].count
-  line = @services[at].service.trains[position].from_line
+  line = @services[at].trains[position].from_line
   due_at = @services[at].due_at(position)
   every index, other in @services {
-    every place in state[index].count..other.service.trains.size {
-      other.service.trains[place].from_line != line or (other.due_at(place), index) >= (due_at, at)
+    every place in state[index].count..other.trains.size {
+      other.trains[place].from_line != line or (other.due_at(place), index) >= (due_at, at)
     }
   }
 }
 
-fn suits(station: Station, service: Service, platform: Platform) -> Bool {
-  lines = service.trains.map(train => train.from_line) + [service.to_line]
-  service.trains.sum(train => Int(train.metres)) <= platform.metres
+fn Watched.suits(self, station: Station, platform: Platform) -> Bool {
+  lines = @trains.map(train => train.from_line) + @ids().map(id => @leg(id).to_line)
+  @trains.sum(train => Int(train.metres)) <= platform.metres
     and lines.all(
       line => station.routes.any(route => route.line == line and route.platform == platform.number)
     )
@@ -798,10 +938,10 @@ fn Watcher.play_to_the_end(edit self) -> Int {
     if @now < 1200 and @rng.below(4) == 0 { @block_for_a_time() }
     may_jam = @services.any(each => each.is_yet_to_couple())
     assignments = @tick().assignments
-    expect may_jam or assignments.all(each => each.exit is not none)
+    expect may_jam or assignments.all(each => exits(each).all(exit => exit is not none))
     if assignments.all(each => movements(each).is_empty()) {
       at = @services.find_where(each => each.is_yet_to_couple()) else panic("it's jammed")
-      @uncouple(at, @services[at].service.trains.size - 1)
+      @uncouple(at, @services[at].trains.size - 1)
       called_off += 1
     }
   }
@@ -809,7 +949,7 @@ fn Watcher.play_to_the_end(edit self) -> Int {
   called_off
 }
 
-fn Watched.is_yet_to_couple(self) -> Bool { @service.trains.size > max(1, @entered) }
+fn Watched.is_yet_to_couple(self) -> Bool { @arriving().size > max(1, @entered) }
 
 fn Watcher.block_for_a_time(edit self) {
   track = @rng.choice(tracks) else return
@@ -829,6 +969,15 @@ test "every train gets through blocks that lift, if couplings that jam are calle
   var watcher = watcher_with_couplings(seed, random_policy(seed))
   has_way = watcher.could_all_get_through()
   expect watcher.play_to_the_end() > 0 or has_way
+}
+
+test "every portion gets through blocks that lift, if couplings that jam are called off" (
+  seed: u32,
+) {
+  set_time_limit(120s)
+  var watcher = Watcher { ..watcher_for(seed, random_policy(seed)), may_divide: true }
+  for _ in 0..10 { watcher.add_service(may_couple: true) }
+  _ = watcher.play_to_the_end()
 }
 
 // The search isn't exhaustive. Over 5,000 seeds, it jammed on 14 of the 4,161 days that had a way.
