@@ -42,8 +42,9 @@ type Leg {
   forecasts: List<Forecast> = [],
 }
 
-// `minutes` is none if the service had no departure.
-type Forecast { made_at: Int, minutes: Int? }
+// `minutes` is none if the service had no departure. It was notable if it differed from what had
+// been said of the train that was then the first of that departure.
+type Forecast { made_at: Int, minutes: Int?, was_notable: Bool }
 
 type Watcher {
   rng: random.Rng,
@@ -519,8 +520,11 @@ fn Watcher.listen_for_delay(edit self, at: Int, ids: [u32], exit: Movement?, adv
   edit watched = @services[at]
   departure = watched.leg(ids[0]).departure
   minutes = exit.map(each => (each.starts - departure) / 60)
+  was_notable = not are_close(minutes, watched.leg(ids[0]).told_minutes)
   for id, edit leg in watched.legs {
-    if ids.has(id) { leg.forecasts.push(Forecast { made_at: @now, minutes }) }
+    if ids.has(id) {
+      leg.forecasts.push(Forecast { made_at: @now, minutes, was_notable })
+    }
   }
 
   var may_be_told = false, has_to_be_told = false
@@ -531,7 +535,9 @@ fn Watcher.listen_for_delay(edit self, at: Int, ids: [u32], exit: Movement?, adv
       since = leg.forecasts[index..]
       if since.any(each => are_close(each.minutes, leg.told_minutes)) { continue }
       if since.all(each => has_held(first, each)) { may_be_told = true }
-      if since.all(each => each.minutes == first.minutes) { has_to_be_told = true }
+      if since.all(each => each.was_notable and each.minutes == first.minutes) {
+        has_to_be_told = true
+      }
     }
   }
 
@@ -817,6 +823,10 @@ test "the rules hold through such a day when trains divide too" (seed: u32) {
   set_time_limit(120s)
   play_disrupted_day(seed, default_policy(), may_divide: true)
   play_disrupted_day(seed, random_policy(seed), may_divide: true)
+}
+
+test "the rules hold when a former portion is uncoupled from one that was told another delay" {
+  play_disrupted_day(2217930107, default_policy(), may_divide: true)
 }
 
 // Nothing is reported, so every train becomes overdue. What its passengers last heard may be out of
