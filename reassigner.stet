@@ -205,6 +205,7 @@ export fn Desk.add_dividing(edit self, service: DividingService) fails Refusal {
 
 // Fails if a new service can't be added.
 fn Desk.check(self, visit: Visit) fails Refusal {
+  proved require visit.stand is none
   claim succeeds
     == (reports.may_add(@station, @visits, visit) and reports.mixes_no_crowds(@cancelled, visit))
 
@@ -229,6 +230,22 @@ fn Desk.check(self, visit: Visit) fails Refusal {
 
 // Adds a new service that has passed its check.
 fn Desk.admit(edit self, take visit: Visit) {
+  spec fresh = old visit
+
+  proved require reports.may_add(@station, @visits, visit),
+    reports.mixes_no_crowds(@cancelled, visit)
+  proved require reports.is_fresh(visit, visit.crowd.platform, @train_count),
+    reports.has_its_departures(visit)
+  proved require if visit.departures.size > 1 {
+    every train in visit.trains { train.from_line == visit.trains[0].from_line }
+  }
+
+  claim @visits.last() is some(added)
+    and @visits == old @visits + [added]
+    and reports.starts_as(added, fresh, old @cancelled)
+  claim reports.leave_out(old @cancelled, @cancelled, fresh)
+  claim reports.keep_their_turns(old @cancelled, @cancelled, fresh)
+
   if @cancelled.first_where(each => each.hands_over_to(visit)) is some(former) {
     visit.take_over(former)
   }
@@ -240,11 +257,14 @@ fn Desk.admit(edit self, take visit: Visit) {
 
 // Takes the trains of a service that's being added out of the cancellations.
 fn leave_out(edit cancelled: List<Visit>, added: Visit) {
+  proved require every visit in cancelled { reports.has_its_departures(visit) }
   claim reports.leave_out(old cancelled, cancelled, added)
   claim reports.keep_their_turns(old cancelled, cancelled, added)
+  claim if reports.are_cancelled_once(old cancelled) { reports.are_cancelled_once(cancelled) }
 
   cancelled.retain(visit => visit.trains.any(train => not added.carries(train.id)))
   spec left = cancelled
+  prove if reports.are_cancelled_once(old cancelled) { reports.are_cancelled_once(left) }
 
   for edit visit in cancelled { visit.leave_out(added) }
 

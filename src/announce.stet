@@ -75,11 +75,69 @@ pub fn announce(
       announcements.push(wording.announcement(station, visit.trains, :platform_change(change)))
     }
 
-    for position in 0..visit.departures.size {
-      exit = assignment.exit_at(position)
-      if settle_delay(edit visit, position, exit, policy, now) is some(news) {
-        announcements.push(wording.announcement(station, visit.outbound(position), news))
+    announcements.append(announce_delays(edit visit, assignment, station, policy, now))
+  }
+
+  announcements
+}
+
+// Returns the news that's due of each of a service's departures, in leaving order.
+fn announce_delays(
+  edit visit: Visit,
+  assignment: Assignment,
+  station: Station,
+  policy: Policy,
+  now: Int,
+) -> List<Announcement> {
+  claim reports.keeps_all_but_delays(old visit, visit)
+  claim every announcement in result {
+    announcement.news is :delay(_) | :suspended
+      and rules.is_true_of(announcement, old visit, assignment)
+  }
+
+  claim if reports.has_distinct_ids(old visit) {
+    rules.remembers_delays(result, old visit, visit) and every announcement in result {
+      any position in 0..visit.trains.size { rules.tells_delay(announcement, visit, position) }
+    }
+  }
+
+  claim if reports.has_distinct_ids(old visit) {
+    rules.leaves_with_notice(policy, visit, assignment, now)
+  }
+
+  var announcements = List<Announcement>()
+  for position in 0..visit.departures.size {
+    invariant reports.keeps_all_but_delays(old visit, visit)
+    invariant if reports.has_distinct_ids(old visit) {
+      every at, train in visit.trains {
+        done = rules.departure_for(visit, at)
+        announced = visit.delays.last_for(train.id)
+        if done < position {
+          rules.has_notice(
+            policy,
+            announced,
+            visit.departures[done].timetabled,
+            rules.exit_of(assignment, done),
+            now,
+          )
+        } else {
+          announced == (old visit).delays.last_for(train.id)
+        }
       }
+    }
+
+    invariant if reports.has_distinct_ids(old visit) {
+      rules.remembers_delays(announcements, old visit, visit)
+        and every announcement in announcements {
+          any at in 0..visit.trains.size {
+            rules.departure_for(visit, at) < position and rules.tells_delay(announcement, visit, at)
+          }
+        }
+    }
+
+    exit = assignment.exit_at(position)
+    if settle_delay(edit visit, position, exit, policy, now) is some(news) {
+      announcements.push(wording.announcement(station, visit.outbound(position), news))
     }
   }
 
@@ -129,6 +187,30 @@ fn settle_delay(
   policy: Policy,
   now: Int,
 ) -> News? {
+  claim reports.keeps_all_but_delays(old visit, visit)
+  claim position < min(visit.departures.size, visit.trains.size)
+  claim if result is some(news) {
+    rules.is_late_by(news, visit.departures[position].timetabled, exit)
+  }
+
+  claim every at, train in visit.trains {
+    announced = visit.delays.last_for(train.id)
+    if rules.departure_for(visit, at) == position {
+      rules.has_notice(policy, announced, visit.departures[position].timetabled, exit, now)
+        and if result is some(news) { news == rules.news_of(announced) }
+    } else if reports.has_distinct_ids(visit) {
+      announced == (old visit).delays.last_for(train.id)
+    }
+  }
+
+  claim match result {
+    some(_) => visit.delays.announced.size > 0 and any at, train in visit.trains {
+      rules.departure_for(visit, at) == position
+        and visit.delays.last_for(train.id) != (old visit).delays.last_for(train.id)
+    }
+    none => visit.delays == old visit.delays
+  }
+
   timetabled = visit.departures[position].timetabled
   announced = visit.delays.last_for(visit.trains[position].id)
   minutes = exit.map(planned => (planned.starts - timetabled) / 60)

@@ -22,10 +22,16 @@ pub spec fn share_no_id(visits: [Visit]) -> Bool {
   }
 }
 
+pub spec fn has_distinct_ids(visit: Visit) -> Bool {
+  every p, first in visit.trains {
+    every q, second in visit.trains { p == q or first.id != second.id }
+  }
+}
+
 pub spec fn are_cancelled_once(cancelled: [Visit]) -> Bool {
-  every a in cancelled {
-    every b in cancelled {
-      every train in a.trains { a == b or not rules.carries(b, train.id) }
+  every i, a in cancelled {
+    every j, b in cancelled {
+      every train in a.trains { i == j or not rules.carries(b, train.id) }
     }
   }
 }
@@ -184,6 +190,10 @@ pub spec fn keeps_reports(before: Visit, after: Visit) -> Bool {
     and after.dwell_seconds == before.dwell_seconds
     and after.listing == before.listing
     and after.stand == before.stand
+}
+
+pub spec fn keeps_all_but_delays(before: Visit, after: Visit) -> Bool {
+  keeps_reports(before, after) and after.crowd == before.crowd and after.proposal == before.proposal
 }
 
 // The train with this id is at `position` in the service at `at`.

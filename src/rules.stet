@@ -171,6 +171,11 @@ pub spec fn enters_in_order(station: Station, visit: Visit, assignment: Assignme
   }
 }
 
+// The route for one of a service's departures, or -1, which is no route, if it hasn't that many.
+pub spec fn way_out_of(berth: Berth, position: Int) -> Int {
+  if position == 0 { berth.way_out } else { berth.rear_ways_out.get(position - 1) else -1 }
+}
+
 pub spec fn joins(station: Station, route: Int, line: Track, platform: Track) -> Bool {
   0 <= route < station.routes.size
     and station.routes[route].line == line

@@ -253,6 +253,25 @@ pub fn Schedule.next_exit(
   visit: Visit,
   berth: Berth,
 ) -> Movement? {
+  claim if result is some(exit) {
+    station.routes.get(exit.route) is some(route)
+      and exit.ends == exit.starts + route.seconds
+      and every track: Track {
+        if rules.is_on(route, track) {
+          track < @free_at.size and @free_at[track] is some(free) and free <= exit.starts
+        }
+      }
+  }
+
+  claim if result is some(exit)
+      and visit.can_use(station, berth)
+      and rules.serves(station, visit, @assignments[at], @now) {
+    next = rules.next_out(@assignments[at])
+    visit.departures.get(next) is some(departure)
+      and visit.trains.get(next)?.id == exit.train
+      and rules.may_leave(station, visit, departure, @assignments[at], exit, @now)
+  }
+
   assignment = @assignments[at]
   if assignment.platform != berth.platform { return none }
   position = try assignment.next_out()
@@ -366,13 +385,42 @@ pub fn Schedule.leave(edit self, station: Station, at: Size, visit: Visit, berth
   claim if result { @assignments[at].entries == (old @assignments)[at].entries }
 
   exit = @next_exit(station, at, visit, berth) else return false
+  spec before = @assignments[at]
+  prove if is_usable and was_served and @keeps_routes(station) {
+    every movement: Movement {
+      if rules.has_movement(before, movement) {
+        rules.touches(station, movement, berth.platform)
+          and rules.clears_at(station, movement) <= exit.starts
+      }
+    }
+  }
+
   reserve(edit @free_at, station.routes[exit.route], station.cleared_at(exit.route, exit.starts))
+  prove if is_closed_with_cause(old @free_at, @closures) {
+    is_closed_with_cause(@free_at, @closures)
+  }
+
   @assignments[at].add_exit(exit)
+  prove every movement: Movement {
+    rules.has_movement(@assignments[at], movement)
+      == (movement == exit or rules.has_movement(before, movement))
+  }
+
   if @assignments[at].next_out() is none { @holders[berth.platform] = none }
   true
 }
 
 fn Assignment.add_exit(edit self, exit: Movement) {
+  spec next = rules.next_out(old self)
+
+  claim self == Assignment { ..old self, exit: @exit, rear_portions: @rear_portions }
+  claim @rear_portions.size == (old @rear_portions).size
+    and every at, portion in @rear_portions { portion.train == (old @rear_portions)[at].train }
+  claim next < rules.next_out(self) and every other: Int {
+    rules.exit_of(self, other)
+      == if other == next { some(exit) } else { rules.exit_of(old self, other) }
+  }
+
   position = @next_out() else panic("a departure has no exit")
   if position == 0 { @exit = exit } else { @rear_portions[position - 1].exit = exit }
 }

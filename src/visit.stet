@@ -154,13 +154,26 @@ pub fn Visit.hands_over_to(self, added: Visit) -> Bool {
 
 // Takes out of a cancelled service the trains that have been added again.
 pub fn Visit.leave_out(edit self, added: Visit) {
+  proved require reports.has_its_departures(self)
+  claim reports.is_rest_of(old self, self, added)
+
   for position in reverse 0..@trains.size {
+    invariant @trains
+      == (old @trains)[..position]
+        + (old @trains)[position..].filter(train => not added.carries(train.id))
+    invariant reports.keeps_departures(old self, self)
+
     if added.carries(@trains[position].id) { @remove_train(position) }
   }
 }
 
 // Takes over what a cancelled service's passengers were told. Further news has to settle afresh.
 pub fn Visit.take_over(edit self, former: Visit) {
+  claim reports.keeps_reports(old self, self)
+  claim @crowd == former.crowd
+    and @delays == former.delays
+    and @proposal.platform == former.crowd.platform
+
   @crowd = former.crowd
   @proposal.platform = former.crowd.platform
   @delays = former.delays
@@ -236,6 +249,8 @@ pub data Berth {
 
 // Takes a position in the visit's departures.
 pub fn Berth.way_out_at(self, position: Size) -> Size {
+  claim result == rules.way_out_of(self, position)
+
   if position == 0 { @way_out } else { @rear_ways_out[position - 1] }
 }
 
@@ -243,7 +258,7 @@ pub spec fn Visit.can_use(self, station: Station, berth: Berth) -> Bool {
   rules.suits(station, self, berth.platform)
     and berth.rear_ways_out.size + 1 == @departures.size
     and (every position, departure in @departures {
-      rules.joins(station, berth.way_out_at(position), departure.to_line, berth.platform)
+      rules.joins(station, rules.way_out_of(berth, position), departure.to_line, berth.platform)
     })
     and rules.trains_in(self) + berth.ways_in.size == rules.inbound_count(self)
     and berth.walk_seconds == rules.walk_seconds(station, @crowd.platform, berth.platform)

@@ -44,7 +44,7 @@ pub proof fn berth_has_the_ways(station: Station, closures: [Closure], visit: Vi
   require is_well_laid_out(station), visit.can_use(station, berth)
   claim every position, departure in visit.departures {
     is_way_open(station, closures, departure.to_line, berth.platform)
-      == is_open(station.routes[berth.way_out_at(position)], closures)
+      == is_open(station.routes[way_out_of(berth, position)], closures)
   }
 
   claim every at, route in berth.ways_in {
@@ -54,7 +54,7 @@ pub proof fn berth_has_the_ways(station: Station, closures: [Closure], visit: Vi
 
   claim are_ways_open(station, visit, closures, berth.platform)
     == ((every position in 0..visit.departures.size {
-      is_open(station.routes[berth.way_out_at(position)], closures)
+      is_open(station.routes[way_out_of(berth, position)], closures)
     }) and every route in berth.ways_in { is_open(station.routes[route], closures) })
 }
 
