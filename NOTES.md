@@ -43,7 +43,7 @@ Each rule about a train holds for each portion of one that divides.
 - If nothing had been announced, or once the cancellation has been, an added service is a new one, with its passengers at its timetabled platform.
 - A delay is announced once it differs by two minutes from the last one announced, has held for the settling time, and the timetabled departure is within the lookahead. It holds from the first advice that shows it, while it stays within a minute of that figure, or grows no faster than the clock as an overdue train's does. It's an estimate, and the train may leave sooner. If it would do so within the settling time, that's announced at once, as is the end of a suspension.
 - Attendants are sent to couple trains, then to divide them, then to guide a moved crowd, then to help it board. Each job gets the free one who can be there soonest, if that's before it ends. The very second that it ends is too late. No train waits for an attendant.
-- Guiding ends when the slowest passenger reaches the new platform. Boarding ends at the planned departure. A dividing service has one boarding job, which lasts until its last planned exit. Neither job is needed once no remaining portion has any boarders. Coupling ends when the last train has stopped and stood for the dwell, by the reports and the same advice's plan, whether or not the service can leave. From that second it's neither staffed nor listed. It has no end while the last train is outside with no planned entry.
+- Guiding ends when the slowest passenger reaches the new platform. Boarding ends at the planned departure. A dividing service has one boarding job, which lasts until its last planned exit. A moved crowd's jobs outlast its first portion, even if nobody is to board the rest. Coupling ends when the last train has stopped and stood for the dwell, by the reports and the same advice's plan, whether or not the service can leave. From that second it's neither staffed nor listed. It has no end while the last train is outside with no planned entry.
 - Dividing is needed once the train is in, or is planned in within the notice time, at the platform where its passengers are waiting. It ends when the train has stopped and stood for the dwell, or only one portion remains.
 - A job that no free attendant can reach in time is listed as unstaffed, uses nobody up, and is considered afresh in each piece of advice.
 - Nobody is taken off a job, even if the plan changes while they walk. They're free once the job itself is gone, as boarding is when a service is suspended. A job is named after its service's first train, and stays with its attendant if that changes, as when the first portion leaves. After an uncoupling, a guide or a helper stays with the train that was named.

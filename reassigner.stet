@@ -425,6 +425,7 @@ export fn Desk.report_departure(edit self, train: TrainId, time: Time) fails Ref
   @in_use.append(closures_behind(@station, route, time))
   if visit.divides() {
     former_id = visit.id()
+    if visit.trains[position].boarders > 0 { @visits[at].had_boarders = true }
     @visits[at].remove_train(position)
     staff.rename_jobs(edit @attendants, Duty.all, from: former_id, to: @visits[at].id())
   } else {

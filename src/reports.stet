@@ -69,6 +69,7 @@ pub spec fn is_track(station: Station, track: Track) -> Bool {
 // None of its trains is in, and its passengers are at `platform` and have been told nothing.
 pub spec fn is_fresh(visit: Visit, platform: Track, trains_before: Int) -> Bool {
   visit.stand is none
+    and not visit.had_boarders
     and visit.crowd.platform == platform
     and visit.crowd.changes.is_empty()
     and visit.crowd.gathered_at == 0
@@ -190,6 +191,7 @@ pub spec fn keeps_reports(before: Visit, after: Visit) -> Bool {
     and after.dwell_seconds == before.dwell_seconds
     and after.listing == before.listing
     and after.stand == before.stand
+    and after.had_boarders == before.had_boarders
 }
 
 pub spec fn keeps_all_but_delays(before: Visit, after: Visit) -> Bool {
@@ -281,8 +283,13 @@ pub spec fn may_depart(station: Station, visit: Visit, position: Int) -> Bool {
 
 // The rest keep their order, and all that's known of them.
 pub spec fn loses_portion(before: Visit, after: Visit, position: Int) -> Bool {
-  after == Visit { ..before, trains: after.trains, departures: after.departures }
-    and 0 <= position < min(before.trains.size, before.departures.size)
+  0 <= position < min(before.trains.size, before.departures.size)
+    and after == Visit {
+      ..before,
+      trains: after.trains,
+      departures: after.departures,
+      had_boarders: before.had_boarders or before.trains[position].boarders > 0,
+    }
     and after.trains == before.trains.without(position)
     and after.departures == before.departures.without(position)
 }

@@ -669,7 +669,8 @@ pub spec fn calls_for(
   now: Int,
 ) -> Bool {
   crowd = visit.crowd
-  is_moved = crowd.changes.size > 0 and visit.trains.sum(train => Int(train.boarders)) > 0
+  is_moved = crowd.changes.size > 0
+    and (visit.had_boarders or visit.trains.sum(train => Int(train.boarders)) > 0)
   near_count = assignment.entries.count(entry => entry.starts <= now + policy.notice_seconds)
   is_for(job, visit) and match job.duty {
     :couple => job.platform == crowd.platform

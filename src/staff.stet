@@ -124,7 +124,7 @@ fn needs_of(
   }
 
   change = visit.crowd.changes.last() else return needs
-  if visit.boarders() == 0 { return needs }
+  if visit.boarders() == 0 and not visit.had_boarders { return needs }
 
   // An amended train may no longer suit the platform that its passengers were sent to.
   is_in_vain = visit.stand?.platform == platform and visit.is_misplaced(station)

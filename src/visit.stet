@@ -105,6 +105,8 @@ pub data Visit {
   crowd: Crowd,
   proposal: Proposal,
   delays: Delays = Delays.new(),
+  // Whether a portion that has left had any boarders. The jobs for a moved crowd outlast it.
+  had_boarders: Bool = false,
 }
 
 pub fn Visit.new(take service: Service, trains_before: Size = 0) -> Visit {

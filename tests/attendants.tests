@@ -239,3 +239,17 @@ test "attendants keep their jobs when a portion leaves" {
   desk.report_departure(each(1, 2), 430)
   expect desk.staff_at(430) == ([], [])
 }
+
+test "a moved crowd's jobs outlast its first portion, even if nobody boards the rest" {
+  var added = two_portions()
+  added.portions[1].boarders = 0
+  var desk = dividing_train([], added)
+  desk.report_entry(1, 2, 0)
+  _ = desk.advise(0)
+  desk.place_attendant(1, 1)
+  expect desk.staff_at(300) == ([sent(board, from: 1, arrives: 540)], [])
+  desk.report_departure(1, 500)
+  expect desk.staff_at(500) == ([], [])
+  desk.dismiss_attendant(1)
+  expect desk.staff_at(540) == ([], [Job { ..board, train: 2 }])
+}

@@ -30,6 +30,8 @@ type Watched {
   planned: Track,
   planned_since: Int = 0,
   has_heard: Bool = false,
+  // The portions that have left.
+  gone: List<Train> = [],
 }
 
 // How one train goes on from the station.
@@ -371,6 +373,7 @@ fn Watcher.leave(edit self, at: Int, id: u32, time: Int) {
   if watched.groups().size == 1 {
     _ = @services.remove(at)
   } else {
+    @services[at].gone.extend(watched.trains.filter(train => train.id == id))
     @services[at].trains.retain(train => train.id != id)
     @follow_renaming(watched.trains[0].id, at, Duty.all)
   }
@@ -746,7 +749,7 @@ fn Watcher.job_ends(self, assignments: [Assignment]) -> Map<Job, Int?> {
     }
 
     from = watched.told_before else continue
-    if watched.trains.all(each => each.boarders == 0) { continue }
+    if (watched.trains + watched.gone).all(each => each.boarders == 0) { continue }
     is_in_vain = watched.stands_at == watched.told and watched.is_misplaced(@station)
     if @now < watched.walker_arrives and not is_in_vain {
       ends[Job { duty: :guide, train, platform: from }] = watched.walker_arrives
