@@ -1,7 +1,7 @@
 import random
-import ./fixtures { branch_in, junction, main_in, main_out, service, train }
+import ./fixtures { branch_in, dividing, junction, main_in, main_out, portion, service, train }
 import ./schedule { Schedule }
-import ./visit { Service, Train }
+import ./visit { DividingService, Portion, Service, Train }
 
 fn plan(
   services: [Service],
@@ -208,6 +208,49 @@ test "the search nearly always finds the best plan for three trains" {
   }
 
   expect best_count >= 180
+  expect found_total * 100 <= best_total * 101
+}
+
+// Its portions leave by the main line or the branch, up to five minutes apart.
+fn random_dividing(edit rng: random.Rng, id: TrainId, arrival: Int) -> DividingService {
+  var portions = List<Portion>(), departure = arrival - 100
+  for number in [id, id + 100] {
+    departure += rng.below(300)
+    plain =
+      portion(number, if rng.below(2) == 0 { main_out } else { branch_in }, u32(departure), 60)
+    portions.push(Portion { ..plain, riders: u16(rng.below(500)), boarders: u16(rng.below(500)) })
+  }
+
+  DividingService { ..dividing(portions, u32(arrival)), platform: u16(2 + rng.below(2)) }
+}
+
+// It finds 178 of the 200. No tactics at all reach the best plan on 14 of the others.
+test "the search usually finds the best plan for three trains when one divides" {
+  set_time_limit(120s)
+  var rng = random.new(1), best_count = 0, found_total: Cost = 0, best_total: Cost = 0
+  station = junction()
+  for round in 0..200 {
+    var visits = List<Visit>(), arrival = 300
+    for id in 0..3 {
+      arrival += 1 + rng.below(150)
+      if id == round % 3 {
+        visits.push(Visit.dividing(random_dividing(edit rng, u32(id), arrival)))
+      } else {
+        visits.push(Visit.new(random_service(edit rng, u32(id), arrival)))
+      }
+    }
+
+    traffic = Traffic.new(station, Policy {}, visits, [], 0)
+    tactics = continue_search(station, Policy {}, visits, [], 0, Progress {}).tactics
+    found = try_out(traffic, tactics).score
+    best = best_possible(traffic, traffic.start)
+    expect found.departures_stuck == 0 and best <= found
+    if found == best { best_count += 1 }
+    found_total += found.cost
+    best_total += best.cost
+  }
+
+  expect best_count >= 170
   expect found_total * 100 <= best_total * 101
 }
 
