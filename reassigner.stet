@@ -251,6 +251,12 @@ fn Desk.admit(edit self, take visit: Visit) {
   }
 
   leave_out(edit @cancelled, visit)
+  prove every each in @cancelled {
+    every train in each.trains {
+      not reports.is_known(@visits, train.id) and not rules.carries(visit, train.id)
+    }
+  }
+
   @train_count += visit.trains.size
   @visits.push(visit)
 }
