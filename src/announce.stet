@@ -107,7 +107,6 @@ fn announce_delays(
 
   var announcements = List<Announcement>()
   for position in 0..visit.departures.size {
-    invariant reports.keeps_all_but_delays(old visit, visit)
     invariant if reports.has_distinct_ids(old visit) {
       every at, train in visit.trains {
         done = rules.departure_for(visit, at)

@@ -266,6 +266,8 @@ fn Traffic.exit_step(self, schedule: Schedule, at: Size) -> Step? {
   claim if result is some(step) { step.direction is :exit }
 
   berth = try @assigned_berth(schedule, at)
+
+  // The berth's routes are the only ways out, so the service could leave just if the next is open.
   proof if @sees_all(schedule) {
     rules.berth_has_the_ways(@station, schedule.closures, @visits[at], @berths[at][berth])
   }
@@ -371,6 +373,7 @@ fn Traffic.estimate(self, schedule: Schedule, visit: Visit, berth: Berth) -> Cos
 
   claim if is_settled { (result is not none) == @is_free(schedule, visit, berth) }
 
+  // The berth's routes are the only ways in and out, so trying them says whether it's free.
   proof if is_settled {
     rules.berth_has_the_ways(@station, schedule.closures, visit, berth)
   }
