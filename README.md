@@ -28,6 +28,7 @@ tracks, and two routes cross if they share one. Times are seconds on your own cl
 | Call | When |
 |-|-|
 | `add` | For each service: one train, or several that couple. A whole day can be added at once. |
+| `add_dividing` | For each train that comes in as one and leaves as several. |
 | `revise_arrival`, `revise_departure` | A time has changed. An arrival is at the home signal. |
 | `block`, `unblock` | A track is blocked until a time or until further notice, or is open again. |
 | `report_entry`, `report_departure` | A train has been signalled in, as advised or not, or has left. |
@@ -62,8 +63,28 @@ lateness at departure, and what a change costs the waiting crowd. A `Policy` tun
 
 On the test machine, advice took 0.1 ms for a day's 378 services at the demo's junction, and 0.1 s
 for 3,000 services at a jammed station of 20 platforms. There it takes several times as long while a
-coupling waits for a partner that's most of a day late. Keep track numbers low, since numbers near
-60,000 made advice at the junction 20 times slower.
+coupling waits for a partner that's most of a day late. Dividing every one of those services in
+three made it 0.4 s. Keep track numbers low, since numbers near 60,000 made advice at the junction
+20 times slower.
+
+### Trains that divide
+
+List two or more portions in leaving order, as [dividing.cpp](hosts/cpp/dividing.cpp) does:
+
+    // Id, names, metres, riders, boarders, line out, departure.
+    reassigner::Portion front{1, "しおかぜ1号", "Shiokaze 1", 180, 280, 90, coast, 500};
+    reassigner::Portion rear{2, "いしづち1号", "Ishizuchi 1", 100, 120, 30, hills, 520};
+    // Portions in leaving order, line in, arrival, platform, dwell.
+    desk.add_dividing({{front, rear}, in, 400, 1, 60});
+
+The service has one assignment, with one entry. Its `train` and `exit` are those of the first
+remaining portion, and `reassigner::rear_portions(assignment)` gives the `train` and `exit` of each
+one behind it. Any portion's id names the whole service, except in `revise_departure` and
+`report_departure`, which are about that portion alone. The platform is held until the last has
+left. Fewer than two portions are refused, as `too_few_portions` if no other reason applies. An
+attendant is sent for the duty `divide`.
+
+A simulator with no dividing trains needs no change, but has to be compiled against the new header.
 
 ## What's proved
 
@@ -76,44 +97,52 @@ These hold for every call that returns, under any policy. They're claimed of `De
 - A station is accepted just if its platforms, routes and walks are complete and unambiguous, and no
   route touches a second platform.
 - Each report is accepted just when it makes sense, stores what it was given, and alters nothing
-  else. That covers arrivals, departures, stopping times, formations, blocks and who's on duty. A
-  call that's refused changes nothing. An entry or a departure only makes sense within the limits
-  on its time that are given above.
+  else. That covers arrivals, departures, stopping times, formations, portions, blocks and who's on
+  duty. A call that's refused changes nothing. An entry or a departure only makes sense within the
+  limits on its time that are given above.
 - No two trains share an id, and nor do two attendants.
 - A reported movement keeps its tracks until the station's margin after it ends.
 
 **Trains**
 
 - A train is only sent to a platform that has routes in and out for it, and is long enough for it
-  and all that couples to it.
+  and all that couples to it. One that divides needs room, and a route out, for every remaining
+  portion.
 - Two services never occupy a platform at once. Only trains that were added as one service share one.
+- Each remaining portion has its own exit or none, in the listed order. None is planned to leave
+  before every one ahead of it has cleared the platform, and no other train is given that platform
+  until the last has.
 - No movement starts in the past, or over a track that's still blocked or in use. Planned movements
-  that share a track are at least the margin apart, including those of trains that couple.
+  that share a track are at least the margin apart, including those of trains that couple or divide.
 - No train passes one that's ahead of it on its line. That goes by expected arrival, except that a
   train counts as behind a partner that it has to follow in from the same line, however late that is.
-- No service leaves before its timetabled or revised time, or before all of its trains are in and
-  have stood for the dwell.
-- A plan only ends when no service could leave, and no train at the head of its line could join its
-  partners or take a free platform that it can get through. So every service has a departure if each
-  block has an end, no coupling is still to be made, and no train was let into a platform that doesn't
-  suit it. This says nothing of how soon.
+- No service or portion leaves before its own timetabled or revised time, or before all of the
+  service's trains are in and have stood for the dwell.
+- A plan only ends when no service or next portion could leave, and no train at the head of its line
+  could join its partners or take a free platform that it can get through. So every service and
+  portion has a departure if each block has an end, no coupling is still to be made, and no train
+  was let into a platform that doesn't suit it. This says nothing of how soon.
 
 **Passengers**
 
-- No departure is scheduled before passengers can finish the step-free walk of every change that
-  has been announced, and of one that's still to be. The desk remembers those changes and the last
-  delay, even if the service is amended, until the train leaves or its cancellation is announced.
+- No departure, of any portion, is scheduled before passengers can finish the step-free walk of
+  every change that has been announced, and of one that's still to be. The desk remembers those
+  changes and each train's last delay, even if the service is amended, until the train leaves or its
+  cancellation is announced.
 - A platform change is announced just when the train has been signalled in, or the plan has kept to
   it for the settling time and passengers need to set off. The exception is a platform that doesn't
   suit the train, to which they're never sent.
 - A cancellation is announced once, in the first advice that has its timetabled departure within the
-  lookahead, before any other news and in the order of cancelling. Nothing is said if all of its
+  lookahead, before any other news and in the order of cancelling. For a train that divides, that's
+  the earliest departure of the portions that weren't added again. Nothing is said if all of its
   trains were added again. Which trains its words name is only tested.
-- A platform, a delay or a suspension is only announced if the same advice shows it. That's proved
-  of an announcement's `news`, and not of its words.
+- A platform, a delay or a suspension is only announced if the same advice shows it, and a portion's
+  delay is against its own timetable. That's proved of an announcement's `news`, and not of its
+  words.
 - Once a departure is within the settling time, passengers haven't last heard that it's suspended, or
-  that it's two minutes or more later than it is. The train doesn't wait for them to come back. An
-  amended service's delay counts from its new timetabled departure.
+  that it's two minutes or more later than it is. That holds for each portion, and for each train
+  of a coupling. The train doesn't wait for them to come back. An amended service's delay counts
+  from its new timetabled departure.
 
 **Attendants**
 
@@ -122,24 +151,31 @@ These hold for every call that returns, under any policy. They're claimed of `De
 - An attendant is only sent to a job if, by the step-free route, they arrive before the same advice
   has it end, and nobody who's left free would be sooner. A job is only listed as unstaffed if nobody
   who's left free would be in time.
-- Advice leaves nobody at a coupling whose trains are all in and have stood for the dwell.
+- Advice leaves nobody at a coupling or a dividing whose trains are all in and have stood for the
+  dwell, or at a dividing that has only one portion left.
+- When a portion is reported out, everyone who had a job for its service still has it, under the name
+  of the first remaining portion.
 
 ## What's only tested
 
 - That no movement waits longer than it has to, and that the plan is a good one. The search isn't
-  exhaustive. For three trains it finds the best plan at least 9 times in 10, and is within 1% of the
-  best on the whole. Services that are hours away don't change it, unless a coupling is
-  waiting that long for a partner.
+  exhaustive. For three trains it finds the best plan at least 9 times in 10, and is within 1% of
+  the best on the whole. If one of them divides, that's at least 17 times in 20, and within 1% too.
+  Services that are hours away don't change it, unless a coupling is waiting that long for a
+  partner.
 - That couplings get through. On crowded random days where some plan would get them all out, the
   advice jams less than 1 time in 100 under the default policy, and more often with a short lookahead.
   A jam shows as services with no exit, and calling off couplings clears it.
 - That a train whose way out is blocked is still brought in, and strands no other. For three trains,
-  the search needlessly leaves one outside at most 1 time in 50, and strands one at most 1 time in 500.
+  the search needlessly leaves one outside at most 1 time in 50, and strands one at most 1 time in
+  500.
 - That the more important jobs are staffed first.
-- When a delay is due to be announced, all wording, which reason a refusal gives, and the C++ wrapper.
+- That a train that divides goes where the most portions can leave, and how its people are weighed.
+- When a delay is due to be announced, the order of a service's announcements, all wording, which
+  reason a refusal gives, and the C++ wrapper.
 - That every call returns, and that the library never panics. Indexes and arithmetic are checked
   at run time, and a failed check ends the process.
 
 The tests play random days at random stations, under the default policy and random ones, against a
-separate record of the rules. They also play a whole disrupted day from C++. [NOTES.md](NOTES.md) has
-the decisions that the spec left open.
+separate record of the rules. Some of those days have trains that divide. They also play a whole
+disrupted day from C++. [NOTES.md](NOTES.md) has the decisions that the spec left open.
