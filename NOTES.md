@@ -1,12 +1,12 @@
 # Notes
 
 ## Open questions
-- **Should a coupling that's made of former portions take over the longest of their delays?** Each new departure takes over the last delay of its first train. But portions can have been told different things, and rule 11 holds for each. Say that train 1 was announced as 4 minutes late and train 2 as 10, and they're amended to couple and leave 4 minutes late. For now that's announced after all, but only once the departure is within the settling time. Taking over the longest delay would tell train 2's passengers sooner.
+- **What should a revised walk do to people who are already on it?** Say that a change is announced at 90 with a walk of 240 seconds, and the lift fails after the advice at 100, which makes it 400. Rule 3 has to hold, so for now the slowest case is assumed. The walk takes 400 seconds from its start, and the train waits until 490. It still does if the lift is then mended, since they may be on the ramp. So a mistyped time can't be taken back for those people, though their train can still be reported out. Letting a mended lift shorten their walk would cure that, but could leave someone behind.
 
 ## Rules that must always hold
 1. A train is only sent to a platform that it can reach and leave, and that's long enough for it and all that couples to it or has yet to divide from it.
 2. Two trains are never given the same platform at once, unless they're planned to couple or are portions of one train.
-3. Once I'm told that my platform has changed, my train doesn't leave before I can get there without steps. It waits there even if it's amended, unless I'm told of another change or of its cancellation.
+3. Once I'm told that my platform has changed, my train doesn't leave before I can get there without steps, even if a lift fails while I'm on my way. It waits there even if it's amended, unless I'm told of another change or of its cancellation.
 4. No train is sent over a blocked track, or across the path of another.
 5. My train never leaves early, or before it has stood long enough for me to board.
 6. I'm not told of a platform change until it has settled, and I'm always told once the train is on its way in, unless that platform doesn't suit it.
@@ -19,11 +19,16 @@
 13. I'm never kept at a coupling or a dividing that's done.
 14. No portion is planned to leave before the one ahead of it has cleared the platform, and no other train is given that platform until the last has.
 15. Whichever portion I'm catching, it never leaves early, or before I can reach a changed platform without steps.
+16. Revising one walk alters no other, and a revision that's refused changes nothing.
+17. A simulator that never revises a walk needs no change, and gets the same advice as before walks could be revised.
 
 Each rule about a train holds for each portion of one that divides.
 
 ## Other rules
 - A block starts when it's reported, and one with an end time lifts itself. Future works can't be booked. A train can't leave a blocked platform.
+- A revised walk holds in both directions until it's revised again, for the plan, for when a platform change falls due and what it says, and for attendants. It crosses the bridge just if it did before. The revision isn't announced, but a delay that it causes is, like any other.
+- A revision that names anything but a platform is refused as `unknown_platform`. Otherwise one that names a platform twice is `same_platform`.
+- A revision has no time of its own, so it counts from the last advice. A passenger's or an attendant's walk that wasn't over by then takes the new time from its start, if that's longer, and any walk that follows it is put back. That includes the passengers of a cancelled service, in case it's amended. No walk that has been announced, or that an attendant has been sent on, is ever shortened, and one that's over stays over. The change isn't announced again, and the attendant keeps their job and gets no new move, even if they'll now be too late.
 - Trains on a line come in by expected arrival, and on a tie in the order that they were added, even once they're uncoupled. One that has to follow a later partner in from the same line counts as arriving with it. A waiting train doesn't stop departures onto its line, so a single-track line is taken to have a loop at the home signal.
 - If trains on two lines could come in at the same second, and nothing is gained either way, the lower-numbered line goes first.
 - A train that's overdue and hasn't been reported in is taken to be waiting at the signal.
@@ -39,7 +44,7 @@ Each rule about a train holds for each portion of one that divides.
 - A cancellation is announced once, in the first advice that has the timetabled departure within the lookahead. It needs no settling. Cancellations come before that advice's other announcements, in the order that they were made. A train that's added again before then is left out, and if none is left, nothing is said. Cancelling a dividing service calls off all its remaining portions, and goes by the earliest timetabled departure of those that the announcement names.
 - A dividing service's platform change is announced once, naming all its remaining portions. Each portion's delay or suspension is announced separately, against its own timetable, and names it alone. Those come after the platform change, in the listed order.
 - If a platform change, a delay or a suspension had been announced for a cancelled service, one that's added with any of its trains takes over what its passengers were told: where they are, when they'll all be there, and the last delay. That holds even if the news was since taken back, and again if the new service is amended in turn. It may then have only trains of that cancelled service, or it's refused. News that was still settling starts again.
-- A service can be amended to or from a dividing one. News of any portion counts as news of the service, even once that portion has left or been added again. Each new departure takes over the last delay announced for its first train. If another of its trains was said to be later than that, rule 11 still holds for it, as the open question says. Once that train is uncoupled or becomes the first, its own last delay counts again, and a difference from it begins to settle.
+- A service can be amended to or from a dividing one. News of any portion counts as news of the service, even once that portion has left or been added again. Each new departure takes over the last delay announced for its first train. If another of its trains was said to be later than that, rule 11 still holds for it: the delay is announced after all, but only once the departure is within the settling time. Once that train is uncoupled or becomes the first, its own last delay counts again, and a difference from it begins to settle.
 - If nothing had been announced, or once the cancellation has been, an added service is a new one, with its passengers at its timetabled platform.
 - A delay is announced once it differs by two minutes from the last one announced, has held for the settling time, and the timetabled departure is within the lookahead. It holds from the first advice that shows it, while it stays within a minute of that figure, or grows no faster than the clock as an overdue train's does. It's an estimate, and the train may leave sooner. If it would do so within the settling time, that's announced at once, as is the end of a suspension.
 - Attendants are sent to couple trains, then to divide them, then to guide a moved crowd, then to help it board. Each job gets the free one who can be there soonest, if that's before it ends. The very second that it ends is too late. No train waits for an attendant.
@@ -53,9 +58,10 @@ Each rule about a train holds for each portion of one that divides.
 The owner has decided these:
 - If the signaller puts a train where the library never would, the report is believed, since the train is really there. The platform is kept from other trains, and if it's too short or has no way out, no further move is planned for that train.
 - When a platform changes twice, the slowest case is assumed: passengers finish the first walk, and then begin the second.
-- A station has to give a step-free route for each pair of platforms. A lift that's out of order can't be reported.
+- A station has to give a step-free route for each pair of platforms. A lift that's out of order is reported by revising that walk's time.
 - A train doesn't wait for passengers who were told that it would be later. It leaves as soon as it can, even in the second that the correction is made.
 - A train that's due before its own first partner on the same line is taken to be behind it, so other trains are planned in ahead of it. Once it's uncoupled, its own time counts again.
 - A train that can't leave may take a platform that's needed beyond the lookahead, in the hope that the block will lift. If it doesn't, the later service is stranded.
 - Couplings may sometimes jam, and README.md says how often. A jam among services beyond the lookahead can get a nearer one announced as suspended, until they come into view and it's solved.
 - An amendment's new timetabled departure isn't announced, since the simulator shows the timetable itself. The last delay is carried over in minutes, and rule 11 counts from the new time.
+- A coupling that's made of former portions takes over the last delay of its first train, and not the longest of their delays.
