@@ -119,6 +119,7 @@ pub type Refusal =
   | cancellation_unannounced
   | implausible_time
   | too_few_portions
+  | same_platform
 
 pub data Advice {
   // One for each service that hasn't left, in the order that they were added.
@@ -521,6 +522,14 @@ export fn Desk.unblock(edit self, track: Track) fails Refusal {
 
   if not @station.has_track(track) { fail :unknown_track }
   @blocks.retain(block => block.track != track)
+}
+
+// Says how long the step-free walk between two platforms now takes, in either direction, as when a
+// lift fails or is mended.
+export fn Desk.revise_walk(edit self, from: Track, to: Track, seconds: u16) fails Refusal {
+  if not @station.has_platform(from) or not @station.has_platform(to) { fail :unknown_platform }
+  if from == to { fail :same_platform }
+  @station.revise_walk(from, to, seconds)
 }
 
 // Puts a roving attendant on duty at a platform, free for a job. If they're on duty already, this

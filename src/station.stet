@@ -1,4 +1,4 @@
-// The fixed layout of a station: its platforms, the routes to them and the walks between them.
+// The layout of a station: its platforms, the routes to them and the walks between them.
 
 import ./rules
 
@@ -121,6 +121,14 @@ pub fn Station.walk(self, from: Track, to: Track) -> Walk {
   }
 
   @walks.first_where(walk => walk.joins(from, to)) else panic("each pair of platforms has a walk")
+}
+
+// Both have to be platforms of a station that has passed its check, and not the same one.
+pub fn Station.revise_walk(edit self, from: Track, to: Track, step_free_seconds: u16) {
+  edit walk =
+    @walks.first_where(each => each.joins(from, to)) else panic("each pair of platforms has a walk")
+
+  walk.step_free_seconds = step_free_seconds
 }
 
 fn Walk.joins(self, a: Track, b: Track) -> Bool {

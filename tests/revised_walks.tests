@@ -1,0 +1,138 @@
+// A lift fails or is mended, at a station whose two platforms are four minutes apart.
+
+import ../reassigner { Advice, Desk, default_policy }
+import ../src/fixtures { dividing, halt, portion, service, train }
+import ../src/staff { Job, StaffMove }
+import ../src/station { Platform, Route, Station, Track, Walk }
+import ../src/visit { Service, Time }
+
+// Train 1 is due from line 10, is timetabled at platform 1, and leaves by line 11.
+fn local(arrival: Time = 100, departure: Time = 200) -> Service {
+  Service { ..service([train(1, 10, arrival, 100)], 1, departure), to_line: 11 }
+}
+
+// Platform 1 is blocked until further notice.
+fn blocked_desk(added: Service = local(), station: Station = halt()) -> Desk {
+  var desk = Desk.new(station, default_policy())
+  desk.add(added)
+  desk.block(1, none)
+  desk
+}
+
+// Platform 3 is 300 seconds from platform 1, and 240 from platform 2.
+fn three_platforms() -> Station {
+  var station = halt()
+  station.platforms.push(Platform { number: 3, metres: 250 })
+  for line in 10..=11 {
+    station.routes.push(Route { line: Track(line), platform: 3, via: [], seconds: 30 })
+  }
+
+  station.walks.push(Walk { from: 1, to: 3, step_free_seconds: 300, crosses_bridge: true })
+  station.walks.push(Walk { from: 2, to: 3, step_free_seconds: 240, crosses_bridge: true })
+  station
+}
+
+type Plan { platform: Track?, enters: Int?, leaves: Int? }
+
+fn Advice.plan(self) -> Plan {
+  [only] = @assignments else panic("there's one service")
+  Plan { platform: only.platform, enters: only.entries.first()?.starts, leaves: only.exit?.starts }
+}
+
+fn Advice.english(self) -> List<Text> { @announcements.map(each => each.english) }
+
+fn change_to(platform: Track, minutes: Int) -> Text {
+  "Train 1 will now leave from platform {platform}, not platform 1. Please cross the bridge."
+    + " The step-free route takes about {minutes} minutes."
+}
+
+test "a train waits for the longer walk, and its platform change gives the new time" {
+  var desk = blocked_desk()
+  (from, to): (Track, Track) = each((2, 1), (1, 2))
+  desk.revise_walk(from, to, 400)
+  first = desk.advise(0)
+  expect first.plan() == Plan { platform: 2, enters: 100, leaves: 490 }
+  expect first.announcements.is_empty()
+  settled = desk.advise(90)
+  expect settled.english() == [change_to(2, minutes: 7), "Train 1 will leave about 4 minutes late."]
+  expect settled.announcements[0].japanese.ends_with("段差のない経路では約7分かかります。")
+}
+
+test "a lift that's mended before the change is announced costs nothing" {
+  var desk = blocked_desk()
+  desk.revise_walk(2, 1, 400)
+  _ = desk.advise(0)
+  desk.revise_walk(2, 1, 240)
+  advice = desk.advise(90)
+  expect advice.plan().leaves == 330 and advice.english()[0] == change_to(2, minutes: 4)
+}
+
+test "a longer walk has a train held that would have been moved" {
+  var desk = blocked_desk()
+  desk.block(1, 500)
+  expect desk.advise(0).plan() == Plan { platform: 2, enters: 100, leaves: 330 }
+  desk.revise_walk(1, 2, 600)
+  expect desk.advise(30).plan() == Plan { platform: 1, enters: 500, leaves: 590 }
+  expect desk.advise(90).announcements.is_empty()
+  expect desk.advise(120).english() == ["Train 1 will leave about 6 minutes late."]
+}
+
+test "a platform change falls due by the new time" {
+  var desk = blocked_desk(local(1000, 1100))
+  desk.revise_walk(1, 2, 400)
+  expect desk.advise(0).announcements.is_empty()
+  expect desk.advise(299).announcements.is_empty()
+  advice = desk.advise(300)
+  expect advice.english() == [change_to(2, minutes: 7)] and advice.plan().leaves == 1100
+}
+
+test "the other walks keep their times, so another platform may now be nearer" {
+  var desk = blocked_desk(local(), three_platforms())
+  desk.revise_walk(1, 2, 400)
+  expect desk.advise(0).plan() == Plan { platform: 3, enters: 100, leaves: 390 }
+  expect desk.advise(90).english()[0] == change_to(3, minutes: 5)
+}
+
+test "an attendant is only sent if they'd be in time by the revised walk" {
+  var near = Desk.new(halt(), default_policy())
+  near.add_dividing(dividing([portion(1, 11, 500), portion(2, 11, 600)]))
+  near.place_attendant(1, 2)
+  var far = copy near
+  job = Job { duty: :divide, train: 1, platform: 1 }
+
+  near.revise_walk(1, 2, 389)
+  in_time = near.advise(100)
+  expect in_time.staff_moves == [StaffMove { attendant: 1, from: 2, job, arrives: 489 }]
+  expect in_time.unstaffed.is_empty()
+
+  far.revise_walk(1, 2, 390)
+  too_late = far.advise(100)
+  expect too_late.staff_moves.is_empty() and too_late.unstaffed == [job]
+}
+
+test "a revision needs two different platforms, and changes nothing if it's refused" {
+  var desk = Desk.new(halt(), default_policy())
+  desk.add(local())
+  expect desk.revise_walk(1, 9, 400) fails :unknown_platform
+  expect desk.revise_walk(10, 1, 400) fails :unknown_platform
+  expect desk.revise_walk(9, 9, 400) fails :unknown_platform
+  expect desk.revise_walk(1, 1, 400) fails :same_platform
+  desk.block(1, none)
+  expect desk.advise(0).plan() == Plan { platform: 2, enters: 100, leaves: 330 }
+}
+
+test "a walk may take no time, or the longest that there is" {
+  var desk = blocked_desk()
+  (seconds, leaves): (u16, Int) = each((0, 200), (65_535, 65_625))
+  desk.revise_walk(1, 2, seconds)
+  expect desk.advise(0).plan().leaves == leaves
+}
+
+test "a walk that doesn't cross the bridge still doesn't, however long it takes" {
+  var station = halt()
+  station.walks[0].crosses_bridge = false
+  var desk = blocked_desk(local(), station)
+  desk.revise_walk(1, 2, 400)
+  _ = desk.advise(0)
+  expect desk.advise(90).english()[0] == "Train 1 will now leave from platform 2, not platform 1."
+}
