@@ -525,11 +525,16 @@ export fn Desk.unblock(edit self, track: Track) fails Refusal {
 }
 
 // Says how long the step-free walk between two platforms now takes, in either direction, as when a
-// lift fails or is mended.
+// lift fails or is mended. Anyone who hadn't finished that walk at the last advice takes the new
+// time too, if it's longer.
 export fn Desk.revise_walk(edit self, from: Track, to: Track, seconds: u16) fails Refusal {
   if not @station.has_platform(from) or not @station.has_platform(to) { fail :unknown_platform }
   if from == to { fail :same_platform }
   @station.revise_walk(from, to, seconds)
+
+  now = @now else 0
+  for edit visit in @visits { visit.crowd.lengthen_walks(@station, now) }
+  for edit visit in @cancelled { visit.crowd.lengthen_walks(@station, now) }
 }
 
 // Puts a roving attendant on duty at a platform, free for a job. If they're on duty already, this

@@ -2,6 +2,7 @@
 
 import ./rules
 import ./station { Station, Track }
+import ./walking
 
 // A platform change that has been announced.
 pub data Change { from: Track, to: Track, announced_at: Int, walk_seconds: u16 }
@@ -35,4 +36,10 @@ pub fn Crowd.send(edit self, station: Station, to: Track, now: Int) {
   @gathered_at = @gathers_at(now, walk_seconds)
   @changes.push(Change { from: @platform, to, announced_at: now, walk_seconds })
   @platform = to
+}
+
+// Allows for a walk that has been revised since `now`.
+pub fn Crowd.lengthen_walks(edit self, station: Station, now: Int) {
+  walking.lengthen(edit @changes, station, now)
+  @gathered_at = walking.ends_at(@changes)
 }

@@ -136,3 +136,63 @@ test "a walk that doesn't cross the bridge still doesn't, however long it takes"
   _ = desk.advise(0)
   expect desk.advise(90).english()[0] == "Train 1 will now leave from platform 2, not platform 1."
 }
+
+// The passengers are sent from platform 1 to platform 2 at 90, and should all be there at 330.
+fn moved_crowd(added: Service = local(), station: Station = halt()) -> Desk {
+  var desk = blocked_desk(added, station)
+  _ = desk.advise(0)
+  expect desk.advise(90).english()[0] == change_to(2, minutes: 4)
+  desk
+}
+
+test "a train waits for passengers whose lift fails on the way, and only its delay is announced" {
+  var desk = moved_crowd()
+  desk.revise_walk(1, 2, 400)
+  advice = desk.advise(100)
+  expect advice.plan().leaves == 490 and advice.announcements.is_empty()
+  desk.report_entry(1, 2, 100)
+  expect desk.advise(190).english() == ["Train 1 will leave about 4 minutes late."]
+  expect desk.advise(489).unstaffed.has(Job { duty: :guide, train: 1, platform: 1 })
+}
+
+test "a lift that fails once the passengers have arrived doesn't hold their train" {
+  var desk = moved_crowd(local(departure: 400))
+  desk.report_entry(1, 2, 100)
+  (last_advice, leaves): (Time, Int) = each((329, 690), (330, 400))
+  _ = desk.advise(last_advice)
+  desk.revise_walk(1, 2, 600)
+  expect desk.advise(340).plan().leaves == leaves
+}
+
+test "a lift that's mended doesn't hurry passengers who may be on the ramp" {
+  var desk = moved_crowd()
+  desk.revise_walk(1, 2, 60)
+  expect desk.advise(95).plan().leaves == 330
+  desk.revise_walk(1, 2, 400)
+  desk.revise_walk(1, 2, 240)
+  expect desk.advise(100).plan().leaves == 490
+}
+
+test "passengers who are on their way aren't affected by another walk" {
+  var desk = moved_crowd(local(), three_platforms())
+  desk.revise_walk(each(1, 2), 3, 900)
+  expect desk.advise(100).plan() == Plan { platform: 2, enters: 100, leaves: 330 }
+}
+
+test "an amended service waits for passengers whose lift failed while it was cancelled" {
+  var desk = moved_crowd()
+  desk.cancel(1)
+  desk.revise_walk(1, 2, 400)
+  desk.add(local())
+  expect desk.advise(100).plan() == Plan { platform: 2, enters: 100, leaves: 490 }
+}
+
+test "revising a walk to the time that it already has changes nothing" {
+  var desk = moved_crowd()
+  seconds: u16 = each(60, 240, 400)
+  desk.revise_walk(1, 2, seconds)
+  _ = desk.advise(each(100, 330, 600))
+  var again = copy desk
+  again.revise_walk(2, 1, seconds)
+  expect again == desk
+}
