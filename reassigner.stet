@@ -13,6 +13,7 @@ import ./src/search { Progress, continue_search }
 import ./src/staff { Attendant, AttendantId, Duty, Job, StaffMove }
 import ./src/station { BadStation, Station, Track }
 import ./src/visit { DividingService, Service, Stand, Time, TrainId, Visit }
+import ./src/walking
 
 // How far from the last advice a movement may be dated.
 const seconds_believed_before = 3600
@@ -535,6 +536,7 @@ export fn Desk.revise_walk(edit self, from: Track, to: Track, seconds: u16) fail
   now = @now else 0
   for edit visit in @visits { visit.crowd.lengthen_walks(@station, now) }
   for edit visit in @cancelled { visit.crowd.lengthen_walks(@station, now) }
+  for edit attendant in @attendants { walking.lengthen(edit attendant.changes, @station, now) }
 }
 
 // Puts a roving attendant on duty at a platform, free for a job. If they're on duty already, this
@@ -543,7 +545,7 @@ export fn Desk.place_attendant(edit self, id: AttendantId, platform: Track) fail
   claim succeeds == rules.is_platform(@station, platform)
   claim if succeeds {
     others = (old @attendants).filter(attendant => attendant.id != id)
-    @attendants == others + [Attendant { id, platform, arrives: 0, job: none }]
+    @attendants == others + [Attendant { id, platform, changes: [], job: none }]
   }
 
   if not @station.has_platform(platform) { fail :unknown_platform }

@@ -4,7 +4,7 @@ import ./rules
 import ./station { Station, Track }
 import ./walking
 
-// A platform change that has been announced.
+// A platform change that has been announced, or that an attendant has been sent on.
 pub data Change { from: Track, to: Track, announced_at: Int, walk_seconds: u16 }
 
 // The fields can only be changed here, so that nothing else can forget an announcement.

@@ -224,6 +224,12 @@ pub spec fn walk_seconds(station: Station, a: Track, b: Track) -> u16 {
   station.walks[at].step_free_seconds
 }
 
+// When someone has made each of these changes in turn, beginning none before it's announced.
+pub spec fn walks_end(changes: [Change]) -> Int {
+  last = changes.last() else return 0
+  max(walks_end(changes[..changes.size - 1]), last.announced_at) + last.walk_seconds
+}
+
 pub spec fn have_true_walks(station: Station, visits: [Visit]) -> Bool {
   every visit in visits {
     every change in visit.crowd.changes {
@@ -744,7 +750,7 @@ pub spec fn is_for(job: Job, visit: Visit) -> Bool { visit.trains.first()?.id ==
 
 // An attendant finishes any walk that they're on, and then takes the step-free route.
 pub spec fn gets_to(station: Station, attendant: Attendant, job: Job, now: Int) -> Int {
-  max(now, attendant.arrives) + walk_seconds(station, attendant.platform, job.platform)
+  max(now, walks_end(attendant.changes)) + walk_seconds(station, attendant.platform, job.platform)
 }
 
 // The move starts where the attendant was, takes as long as the walk does, and is remembered.
@@ -755,15 +761,15 @@ pub spec fn sends(
   after: Attendant,
   now: Int,
 ) -> Bool {
+  (from, to) = (before.platform, move.job.platform)
+  change = Change { from, to, announced_at: now, walk_seconds: walk_seconds(station, from, to) }
   move.attendant == before.id
-    and move.from == before.platform
+    and move.from == from
     and move.arrives == gets_to(station, before, move.job, now)
-    and after == Attendant {
-      id: before.id,
-      platform: move.job.platform,
-      arrives: move.arrives,
-      job: move.job,
-    }
+    and after == Attendant { id: before.id, platform: to, changes: after.changes, job: move.job }
+    and after.changes
+      == if walks_end(before.changes) <= now { [change] } else { before.changes + [change] }
+    and walks_end(after.changes) == move.arrives
 }
 
 // Each move is a real attendant's, and nobody is moved or given a job without one.

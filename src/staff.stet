@@ -1,12 +1,14 @@
 // Sends the station's roving attendants where they're needed. They only act on what has been
 // announced, so they never walk to a platform that the plan is still unsure of.
 
+import ./crowd { Change }
 import ./policy { Policy }
 import ./reports
 import ./rules
 import ./schedule { Assignment }
 import ./station { Station, Track }
 import ./visit { TrainId, Visit }
+import ./walking
 
 pub type AttendantId = u32
 
@@ -31,7 +33,8 @@ pub data Attendant {
   id: AttendantId,
   // Where they are, or where they're walking to.
   platform: Track,
-  arrives: Int = 0,
+  // The walks that they've been sent on since they last stood still.
+  changes: List<Change> = [],
   job: Job? = none,
 }
 
@@ -221,7 +224,7 @@ pub fn deploy(
       attendant = attendants[at]
       arrives = attendant.reaches(job, station, now)
       moves.push(StaffMove { attendant: attendant.id, from: attendant.platform, job, arrives })
-      attendants[at] = Attendant { id: attendant.id, platform: job.platform, arrives, job }
+      attendants[at].send(job, station, now)
     } else {
       unstaffed.push(job)
     }
@@ -253,5 +256,13 @@ fn Attendant.can_take(self, need: Need, station: Station, now: Int) -> Bool {
 
 // Attendants take the step-free route too, since they carry the boarding ramp.
 fn Attendant.reaches(self, job: Job, station: Station, now: Int) -> Int {
-  max(now, @arrives) + station.walk(@platform, job.platform).step_free_seconds
+  max(now, walking.ends_at(@changes)) + station.walk(@platform, job.platform).step_free_seconds
+}
+
+fn Attendant.send(edit self, job: Job, station: Station, now: Int) {
+  if walking.ends_at(@changes) <= now { @changes.clear() }
+  walk_seconds = station.walk(@platform, job.platform).step_free_seconds
+  @changes.push(Change { from: @platform, to: job.platform, announced_at: now, walk_seconds })
+  @platform = job.platform
+  @job = job
 }

@@ -7,7 +7,7 @@ import ../reassigner { Advice, Desk, Refusal, default_policy }
 import ../src/announce { Announcement }
 import ../src/policy { Policy }
 import ../src/schedule { Assignment, Movement }
-import ../src/staff { Attendant, AttendantId, Duty, Job, StaffMove }
+import ../src/staff { AttendantId, Duty, Job, StaffMove }
 import ../src/station { Platform, Route, Station, Track, Walk }
 import ../src/visit { DividingService, Portion, Service, Train }
 
@@ -47,6 +47,8 @@ type Leg {
 // `minutes` is none if the service had no departure. It was notable if it differed from what had
 // been said of the train that was then the first of that departure.
 type Forecast { made_at: Int, minutes: Int?, was_notable: Bool }
+
+type Attendant { id: AttendantId, platform: Track, arrives: Int = 0, job: Job? = none }
 
 type Watcher {
   rng: random.Rng,

@@ -4,7 +4,7 @@ import ../reassigner { Advice, Desk, default_policy }
 import ../src/fixtures { dividing, halt, portion, service, train }
 import ../src/staff { Job, StaffMove }
 import ../src/station { Platform, Route, Station, Track, Walk }
-import ../src/visit { Service, Time }
+import ../src/visit { DividingService, Service, Time, TrainId }
 
 // Train 1 is due from line 10, is timetabled at platform 1, and leaves by line 11.
 fn local(arrival: Time = 100, departure: Time = 200) -> Service {
@@ -195,4 +195,51 @@ test "revising a walk to the time that it already has changes nothing" {
   var again = copy desk
   again.revise_walk(2, 1, seconds)
   expect again == desk
+}
+
+// At 100 an attendant leaves platform 2 to divide a train at platform 1, and should arrive at 340.
+fn walking_attendant() -> Desk {
+  var desk = Desk.new(halt(), default_policy())
+  desk.add_dividing(dividing([portion(1, 11, 500), portion(2, 11, 600)]))
+  desk.place_attendant(1, 2)
+  expect desk.advise(100).staff_moves.map(move => move.arrives) == [340]
+  desk
+}
+
+// Swaps a dividing train for another, whose dividing ends 390 seconds from now. Returns when the
+// attendant will get there, if they're sent.
+fn Desk.divide_another(edit self, platform: Track, now: Time, former: TrainId = 1) -> Int? {
+  @cancel(former)
+  portions = [portion(former + 2, 11, 2000), portion(former + 3, 11, 2100)]
+  another = dividing(portions, arrival: now + 300)
+  @add_dividing(DividingService { ..another, platform })
+  @advise(now).staff_moves.first()?.arrives
+}
+
+test "an attendant whose lift fails on the way keeps their job" {
+  var desk = walking_attendant()
+  desk.revise_walk(1, 2, 600)
+  advice = desk.advise(110)
+  expect advice.staff_moves.is_empty() and advice.unstaffed.is_empty()
+}
+
+test "an attendant whose lift fails on the way is only sent on if they'd still be in time" {
+  var desk = walking_attendant()
+  (seconds, arrives): (u16, Int?) = each((60, 340), (399, 499), (400, none))
+  desk.revise_walk(1, 2, seconds)
+  expect desk.divide_another(1, now: 110) == arrives
+}
+
+test "a lift that fails once an attendant has arrived doesn't hold them up" {
+  var desk = walking_attendant()
+  _ = desk.advise(340)
+  desk.revise_walk(1, 2, 600)
+  expect desk.divide_another(1, now: 350) == 350
+}
+
+test "an attendant who's sent back before they arrive takes the new time both ways" {
+  var desk = walking_attendant()
+  expect desk.divide_another(2, now: 200) == 580
+  desk.revise_walk(1, 2, 244)
+  expect desk.divide_another(2, now: 200, former: 3) == 588
 }
