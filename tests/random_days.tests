@@ -25,8 +25,8 @@ type Watched {
   entered: Int = 0,
   stands_at: Track? = none,
   stops_at: Int = 0,
-  // When a passenger who follows each announcement in turn reaches `told`.
-  walker_arrives: Int = 0,
+  // A passenger who follows each announcement in turn, and so ends up at `told`.
+  walker: Walker = Walker {},
   planned: Track,
   planned_since: Int = 0,
   has_heard: Bool = false,
@@ -48,7 +48,33 @@ type Leg {
 // been said of the train that was then the first of that departure.
 type Forecast { made_at: Int, minutes: Int?, was_notable: Bool }
 
-type Attendant { id: AttendantId, platform: Track, arrives: Int = 0, job: Job? = none }
+type Attendant { id: AttendantId, platform: Track, walker: Walker = Walker {}, job: Job? = none }
+
+// Every walk that someone has been sent on, in order.
+type Walker { trips: List<Trip> = [] }
+
+type Trip { from: Track, to: Track, starts: Int, ends: Int }
+
+fn Walker.arrives(self) -> Int { @trips.last()?.ends else 0 }
+
+fn Walker.send(edit self, station: Station, from: Track, to: Track, now: Int) {
+  starts = max(@arrives(), now)
+  @trips.push(Trip { from, to, starts, ends: starts + step_free_seconds(station, from, to) })
+}
+
+fn Walker.meet(edit self, revised: Walk, advised_at: Int) {
+  var free_at = 0
+  for edit trip in @trips {
+    if trip.ends <= advised_at { continue }
+    wait = max(0, free_at - trip.starts)
+    (trip.starts, trip.ends) = (trip.starts + wait, trip.ends + wait)
+    if is_between(revised, trip.from, trip.to) {
+      trip.ends = max(trip.ends, trip.starts + revised.step_free_seconds)
+    }
+
+    free_at = trip.ends
+  }
+}
 
 type Watcher {
   rng: random.Rng,
@@ -63,6 +89,7 @@ type Watcher {
   // The movements that have been reported.
   past: List<Movement> = [],
   now: Int = 0,
+  advised_at: Int = 0,
   next_id: u32 = 0,
   // The id of each train that has been added, in order.
   added: List<u32> = [],
@@ -252,7 +279,7 @@ fn Watcher.add(edit self, take watched: Watched, report: fn(edit Desk) fails Ref
       ..watched,
       told: former.told,
       told_before: former.told_before,
-      walker_arrives: former.walker_arrives,
+      walker: former.walker,
       planned: former.told,
       has_heard: true,
     }
@@ -292,6 +319,28 @@ fn Watcher.change_shift(edit self) {
     @desk.place_attendant(id, platform)
     @attendants.push(Attendant { id, platform })
   }
+}
+
+// A lift fails or is mended. Now and then the report names a line, or one platform twice.
+fn Watcher.revise_walk(edit self) {
+  (from, to) = (tracks[@rng.below(5)], tracks[@rng.below(5)])
+  seconds = random_seconds(edit @rng)
+  before = copy @desk
+  if from > 4 or to > 4 {
+    expect @desk.revise_walk(from, to, seconds) fails :unknown_platform
+  } else if from == to {
+    expect @desk.revise_walk(from, to, seconds) fails :same_platform
+  } else {
+    @desk.revise_walk(to, from, u16(step_free_seconds(@station, from, to)))
+  }
+
+  expect @desk == before
+  edit walk = @station.walks.first_where(each => is_between(each, from, to)) else return
+  @desk.revise_walk(from, to, seconds)
+  walk.step_free_seconds = seconds
+  for edit watched in @services { watched.walker.meet(walk, @advised_at) }
+  for edit watched in @cancelled { watched.walker.meet(walk, @advised_at) }
+  for edit attendant in @attendants { attendant.walker.meet(walk, @advised_at) }
 }
 
 fn Watcher.disturb_service(edit self, at: Int) {
@@ -397,6 +446,7 @@ fn Watcher.follow_renaming(edit self, former_id: u32, at: Int, duties: [Duty]) {
 // Asks for advice, checks it, and follows it for a while.
 fn Watcher.tick(edit self) -> Advice {
   advice = @desk.advise(u32(@now))
+  @advised_at = @now
   expect advice.assignments.size == @services.size
   @listen_for_cancellations(advice)
   for at, assignment in advice.assignments {
@@ -442,9 +492,11 @@ fn movements(assignment: Assignment) -> List<Movement> {
 }
 
 fn step_free_seconds(station: Station, a: Track, b: Track) -> Int {
-  station.walks
-    .filter(walk => [walk.from, walk.to].sorted() == [a, b].sorted())
-    .sum(walk => Int(walk.step_free_seconds))
+  station.walks.filter(walk => is_between(walk, a, b)).sum(walk => Int(walk.step_free_seconds))
+}
+
+fn is_between(walk: Walk, a: Track, b: Track) -> Bool {
+  [walk.from, walk.to].sorted() == [a, b].sorted()
 }
 
 // Those that are near come first. All that's said after them is about the services that are
@@ -495,8 +547,8 @@ fn Watcher.listen(edit self, at: Int, assignment: Assignment, advice: Advice) {
     :platform_change(change) = announcement.news else continue
     if announcement.train != watched.trains[0].id { continue }
     expect change.from == watched.told and change.to == planned and change.to != change.from
-    expect is_due and is_about(announcement, watched.ids())
-    watched.walker_arrives = max(watched.walker_arrives, @now) + walk
+    expect is_due and is_about(announcement, watched.ids()) and change.walk_seconds == walk
+    watched.walker.send(@station, change.from, change.to, @now)
     watched.told_before = change.from
     watched.told = change.to
     watched.has_heard = true
@@ -619,7 +671,7 @@ fn Watcher.check_services(self, assignments: [Assignment]) {
       }
 
       walk = step_free_seconds(@station, watched.told, route.platform)
-      expect exit.starts >= max(watched.walker_arrives, @now) + walk
+      expect exit.starts >= max(watched.walker.arrives(), @now) + walk
     }
 
     for other in assignments[..at] {
@@ -706,7 +758,7 @@ fn Watcher.check_promptness(self, assignments: [Assignment]) {
       // Passengers are told of a change when the train is signalled in, if not before.
       told_at = assignment.entries.first()?.starts else @now
       walk = step_free_seconds(@station, watched.told, @station.routes[exit.route].platform)
-      gathers_at = max(watched.walker_arrives, told_at) + walk
+      gathers_at = max(watched.walker.arrives(), told_at) + walk
       expect exit.starts <= max(max(ready_at, gathers_at), @tracks_clear_at(exit, planned))
     }
   }
@@ -753,8 +805,8 @@ fn Watcher.job_ends(self, assignments: [Assignment]) -> Map<Job, Int?> {
     from = watched.told_before else continue
     if (watched.trains + watched.gone).all(each => each.boarders == 0) { continue }
     is_in_vain = watched.stands_at == watched.told and watched.is_misplaced(@station)
-    if @now < watched.walker_arrives and not is_in_vain {
-      ends[Job { duty: :guide, train, platform: from }] = watched.walker_arrives
+    if @now < watched.walker.arrives() and not is_in_vain {
+      ends[Job { duty: :guide, train, platform: from }] = watched.walker.arrives()
     }
 
     if leaves is not none {
@@ -779,7 +831,7 @@ fn Watcher.check_staff(edit self, advice: Advice) {
       if job.duty != duty or @attendants.any(attendant => attendant.job == job) { continue }
       offers = @attendants.filter(attendant => attendant.job is none).map(attendant => {
         walk = step_free_seconds(@station, attendant.platform, job.platform)
-        arrives = max(@now, attendant.arrives) + walk
+        arrives = max(@now, attendant.walker.arrives()) + walk
         StaffMove { attendant: attendant.id, from: attendant.platform, job, arrives }
       })
 
@@ -787,7 +839,8 @@ fn Watcher.check_staff(edit self, advice: Advice) {
       if in_time.min_by(offer => offer.arrives) is some(move) {
         moves.push(move)
         edit sent = @attendants.first_where(each => each.id == move.attendant) else panic("on duty")
-        sent = Attendant { id: move.attendant, platform: job.platform, arrives: move.arrives, job }
+        sent.walker.send(@station, move.from, job.platform, @now)
+        (sent.platform, sent.job) = (job.platform, job)
       } else {
         unstaffed.push(job)
       }
@@ -803,11 +856,17 @@ fn watcher_for(seed: u32, policy: Policy) -> Watcher {
   Watcher { rng, desk: Desk.new(station, policy), station, policy }
 }
 
-fn play_disrupted_day(seed: u32, policy: Policy, may_divide: Bool = false) {
+fn play_disrupted_day(
+  seed: u32,
+  policy: Policy,
+  may_divide: Bool = false,
+  may_revise_walks: Bool = false,
+) {
   var watcher = Watcher { ..watcher_for(seed, policy), may_divide }
   for _ in 0..40 {
     if watcher.services.size < 7 { watcher.add_service(may_couple: true) }
     watcher.disturb()
+    while may_revise_walks and watcher.rng.below(2) == 0 { watcher.revise_walk() }
     while watcher.rng.below(3) > 0 { watcher.amend() }
     if watcher.rng.below(4) == 0 { watcher.change_shift() }
     _ = watcher.tick()
@@ -828,6 +887,12 @@ test "the rules hold through such a day when trains divide too" (seed: u32) {
   set_time_limit(120s)
   play_disrupted_day(seed, default_policy(), may_divide: true)
   play_disrupted_day(seed, random_policy(seed), may_divide: true)
+}
+
+test "the rules hold through such a day when lifts fail and are mended too" (seed: u32) {
+  set_time_limit(120s)
+  play_disrupted_day(seed, default_policy(), may_divide: true, may_revise_walks: true)
+  play_disrupted_day(seed, random_policy(seed), may_divide: true, may_revise_walks: true)
 }
 
 test "the rules hold when a former portion is uncoupled from one that was told another delay" {
