@@ -189,6 +189,9 @@ class Desk {
     check(reassigner_Desk_block(&raw_, track, {until.has_value(), until.value_or(0)}));
   }
   void unblock(Track track) { check(reassigner_Desk_unblock(&raw_, track)); }
+  void revise_walk(Track from, Track to, std::uint16_t seconds) {
+    check(reassigner_Desk_revise_walk(&raw_, from, to, seconds));
+  }
   void place_attendant(AttendantId id, Track platform) { check(reassigner_Desk_place_attendant(&raw_, id, platform)); }
   void dismiss_attendant(AttendantId id) { reassigner_Desk_dismiss_attendant(&raw_, id); }
 

@@ -128,6 +128,7 @@ void an_amended_service_keeps_its_passengers() {
 // A simulator may have stored these, or have indexed a table by them.
 static_assert(reassigner_Duty_couple == 0 && reassigner_Duty_guide == 1 && reassigner_Duty_board == 2);
 static_assert(reassigner_Refusal_no_trains == 0 && reassigner_Refusal_implausible_time == 15);
+static_assert(reassigner_Refusal_too_few_portions == 16);
 
 void a_train_divides() {
   Desk desk(halt());
@@ -156,6 +157,23 @@ void a_train_divides() {
   EXPECT(view(cancelled.announcements().data[0].english) == "Komachi will not run.");
 }
 
+void a_lift_fails() {
+  Desk desk(halt());
+  desk.add({{train(1, 100)}, 1, out, 200, 60});
+  desk.block(1);
+  desk.revise_walk(2, 1, 400);
+  EXPECT(is_refused(reassigner_Refusal_unknown_platform, [&] { desk.revise_walk(in, 1, 60); }));
+  EXPECT(is_refused(reassigner_Refusal_same_platform, [&] { desk.revise_walk(1, 1, 60); }));
+  desk.advise(0);
+  Advice settled = desk.advise(90);
+  EXPECT(settled.announcements().data[0].news.platform_change.walk_seconds == 400);
+  EXPECT(settled.assignments().data[0].exit.value.starts == 90 + 400);
+
+  desk.revise_walk(1, 2, UINT16_MAX);
+  Advice longest = desk.advise(100);
+  EXPECT(longest.assignments().data[0].exit.value.starts == 90 + UINT16_MAX);
+}
+
 void the_largest_numbers_do_not_overflow() {
   const std::uint16_t most = UINT16_MAX;
   Desk desk({{{most, most}, {0, most}}, {{1, most, {}, most}, {1, 0, {}, most}}, {{0, most, most, true}}, most},
@@ -177,5 +195,6 @@ int main() {
   a_late_partner_can_be_left_behind();
   an_amended_service_keeps_its_passengers();
   a_train_divides();
+  a_lift_fails();
   the_largest_numbers_do_not_overflow();
 }

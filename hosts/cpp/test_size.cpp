@@ -104,6 +104,29 @@ void time_cancellations() {
   EXPECT(next == 3000 && advice.assignments().size == 1500);
 }
 
+// Every lift fails, while as many crowds as can be are on their way to another platform.
+void time_revised_walks() {
+  Desk desk(terminus(), {60, 180, 1800, 0, UINT16_MAX});
+  add_services(desk, 3000);
+  for (Track p = 0; p < platform_count; p += 2) desk.block(p);
+  for (AttendantId id = 0; id < 100; id++) desk.place_attendant(id, id % platform_count);
+  Advice before = desk.advise(0);
+
+  auto began = std::chrono::steady_clock::now();
+  for (const Walk &walk : terminus().walks) desk.revise_walk(walk.from, walk.to, UINT16_MAX);
+  std::chrono::duration<double> taken = std::chrono::steady_clock::now() - began;
+
+  Advice after = desk.advise(10);
+  int moved = 0;
+  for (const auto &said : before.announcements()) {
+    if (said.news.kind != reassigner_News_platform_change) continue;
+    moved++;
+    EXPECT(after.assignments().data[said.train].exit.value.starts >= UINT16_MAX);
+  }
+  std::printf("every walk revised, with %d crowds on their way: %.2f s\n", moved, taken.count());
+  EXPECT(moved >= 1000);
+}
+
 }  // namespace
 
 int main() {
@@ -113,4 +136,5 @@ int main() {
   time_dividing(3000, 3);
   time_dividing(300, 15);
   time_cancellations();
+  time_revised_walks();
 }
