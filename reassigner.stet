@@ -53,18 +53,23 @@ pub type Desk {
   claim reports.are_listed_once(@attendants) and rules.share_no_job(@attendants)
   claim every closure in @in_use { closure.until is not none }
   claim rules.is_well_laid_out(@station)
-  claim rules.have_true_walks(@station, @visits) and rules.have_true_walks(@station, @cancelled)
+  claim rules.have_true_walks(@station, @visits, @now else 0)
+  claim rules.have_true_walks(@station, @cancelled, @now else 0)
+  claim every attendant in @attendants {
+    rules.allow_for_walks(@station, attendant.changes, @now else 0)
+  }
   // A call that's refused changes nothing.
   claim every pub method {
     if fails { identical(self, old self) }
   }
-  // No report makes the desk forget what a train's passengers were told.
-  claim every pub method except [add, add_dividing, advise] {
+  // No report makes the desk forget what a train's passengers were told. `revise_walk` says so
+  // for itself, since it may give them longer.
+  claim every pub method except [add, add_dividing, revise_walk, advise] {
     rules.keep_crowds(old @visits, @visits)
   }
   // Nor does amending its service. That's only forgotten once the train has left, or advice has
   // announced its cancellation.
-  claim every pub method except [report_departure, advise] {
+  claim every pub method except [report_departure, revise_walk, advise] {
     rules.forget_nobody(old @visits, @visits, @cancelled)
       and rules.forget_nobody(old @cancelled, @visits, @cancelled)
   }
@@ -87,20 +92,25 @@ pub type Desk {
     report_departure,
     uncouple,
     cancel,
+    revise_walk,
     advise,
   ] { @visits == old @visits }
-  claim every pub method except [add, add_dividing, cancel, advise] { @cancelled == old @cancelled }
+  claim every pub method except [add, add_dividing, cancel, revise_walk, advise] {
+    @cancelled == old @cancelled
+  }
   claim every pub method except [report_entry, report_departure, advise] { @in_use == old @in_use }
   claim every pub method except [
     report_entry,
     report_departure,
     uncouple,
+    revise_walk,
     place_attendant,
     dismiss_attendant,
     advise,
   ] { @attendants == old @attendants }
   claim every pub method except [advise] { @now == old @now }
-  claim every pub method { @station == old @station and @policy == old @policy }
+  claim every pub method except [revise_walk] { @station == old @station }
+  claim every pub method { @policy == old @policy }
 
 pub type Refusal =
   | no_trains
@@ -529,6 +539,32 @@ export fn Desk.unblock(edit self, track: Track) fails Refusal {
 // lift fails or is mended. Anyone who hadn't finished that walk at the last advice takes the new
 // time too, if it's longer.
 export fn Desk.revise_walk(edit self, from: Track, to: Track, seconds: u16) fails Refusal {
+  spec advised_at = (old @now) else 0
+
+  claim succeeds
+    == (rules.is_platform(old @station, from)
+      and rules.is_platform(old @station, to)
+      and from != to)
+
+  // Rule 16.
+  claim if succeeds {
+    reports.revises_walk(old @station, @station, from, to, seconds)
+  }
+
+  claim if succeeds {
+    rules.walk_seconds(@station, from, to) == seconds
+      and rules.walk_seconds(@station, to, from) == seconds
+  }
+
+  claim if seconds == rules.walk_seconds(old @station, from, to) { self == old self }
+
+  // Rules 3, 8 and 15.
+  claim if succeeds {
+    reports.slow_crowds(@station, old @visits, @visits, advised_at)
+      and reports.slow_crowds(@station, old @cancelled, @cancelled, advised_at)
+      and reports.slow_attendants(@station, old @attendants, @attendants, advised_at)
+  }
+
   if not @station.has_platform(from) or not @station.has_platform(to) { fail :unknown_platform }
   if from == to { fail :same_platform }
   @station.revise_walk(from, to, seconds)
@@ -587,14 +623,17 @@ export fn Desk.advise(edit self, now: Time) -> Advice fails Refusal {
   }
 
   // Rules 3 and 15 from the passenger's side: whatever has been announced, now or earlier, there's
-  // time to walk it, whichever portion I'm catching.
+  // time to walk it, whichever portion I'm catching. Unless I'm there already, that's by the walk
+  // as it is now, even if a lift has failed since.
   claim if succeeds {
     every at, visit in @visits {
-      every change in visit.crowd.changes {
+      every index, change in visit.crowd.changes {
         every position in 0..visit.departures.size {
           if rules.exit_of(result.assignments[at], position) is some(exit) {
-            exit.starts
-              >= change.announced_at + rules.walk_seconds(@station, change.from, change.to)
+            walk = rules.walk_seconds(@station, change.from, change.to)
+            exit.starts >= change.announced_at + change.walk_seconds
+              and (exit.starts >= change.announced_at + walk
+                or rules.is_over(visit.crowd.changes, index, (old @now) else 0))
           }
         }
       }

@@ -1,10 +1,11 @@
 // Where a service's passengers have been told to wait, and when they can all be there.
 
+import ./reports
 import ./rules
 import ./station { Station, Track }
 import ./walking
 
-// A platform change that has been announced, or that an attendant has been sent on.
+// A platform change that has been announced.
 pub data Change { from: Track, to: Track, announced_at: Int, walk_seconds: u16 }
 
 // The fields can only be changed here, so that nothing else can forget an announcement.
@@ -16,6 +17,7 @@ pub type Crowd {
 }
   // No announcement is ever left out of that time.
   claim every change in @changes { change.announced_at + change.walk_seconds <= @gathered_at }
+  claim @gathered_at == rules.walks_end(@changes)
 
 pub fn Crowd.new(platform: Track) -> Crowd { Crowd { platform } }
 
@@ -40,6 +42,9 @@ pub fn Crowd.send(edit self, station: Station, to: Track, now: Int) {
 
 // Allows for a walk that has been revised since `now`.
 pub fn Crowd.lengthen_walks(edit self, station: Station, now: Int) {
+  claim reports.slows_crowd(station, old self, self, now)
+  claim rules.allow_for_walks(station, @changes, now)
+
   walking.lengthen(edit @changes, station, now)
   @gathered_at = walking.ends_at(@changes)
 }

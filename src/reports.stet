@@ -1,9 +1,10 @@
 // What the desk's record has to be, and what each report has to do to it. Only claims use these.
 
+import ./crowd { Change, Crowd }
 import ./rules
 import ./schedule { Closure }
 import ./staff { Attendant, Duty, Job }
-import ./station { Station, Track }
+import ./station { Station, Track, Walk }
 import ./visit { Departure, DividingService, Service, Stand, Time, Train, TrainId, Visit }
 
 pub spec fn is_known(visits: [Visit], id: TrainId) -> Bool {
@@ -227,6 +228,64 @@ pub spec fn revises_departure(before: Visit, after: Visit, position: Int, revise
     and 0 <= position < departures.size
     and after.departures
       == departures.with_item_at(position, Departure { ..departures[position], revised })
+}
+
+// The walk between the two platforms has the new time, and nothing else about the station changes.
+pub spec fn revises_walk(
+  before: Station,
+  after: Station,
+  a: Track,
+  b: Track,
+  seconds: u16,
+) -> Bool {
+  after == Station { ..before, walks: after.walks }
+    and after.walks.size == before.walks.size
+    and every at, walk in before.walks {
+      after.walks[at]
+        == if rules.links(walk, a, b) { Walk { ..walk, step_free_seconds: seconds } } else { walk }
+    }
+}
+
+// A walk that isn't over takes the station's time if that's longer, and nothing else changes.
+pub spec fn lengthen_walks(station: Station, before: [Change], after: [Change], now: Int) -> Bool {
+  after.size == before.size
+    and every at in 0..before.size { lengthens_walk(station, before, after, at, now) }
+}
+
+pub spec fn lengthens_walk(
+  station: Station,
+  before: [Change],
+  after: [Change],
+  at: Int,
+  now: Int,
+) -> Bool {
+  change = before.get(at) else return false
+  walk_seconds = max(change.walk_seconds, rules.walk_seconds(station, change.from, change.to))
+  after.get(at)
+    == if rules.is_over(before, at, now) { change } else { Change { ..change, walk_seconds } }
+}
+
+pub spec fn slows_crowd(station: Station, before: Crowd, after: Crowd, now: Int) -> Bool {
+  after.platform == before.platform and lengthen_walks(station, before.changes, after.changes, now)
+}
+
+pub spec fn slow_crowds(station: Station, before: [Visit], after: [Visit], now: Int) -> Bool {
+  after.size == before.size and every at, visit in after {
+    visit == Visit { ..before[at], crowd: visit.crowd }
+      and slows_crowd(station, before[at].crowd, visit.crowd, now)
+  }
+}
+
+pub spec fn slow_attendants(
+  station: Station,
+  before: [Attendant],
+  after: [Attendant],
+  now: Int,
+) -> Bool {
+  after.size == before.size and every at, attendant in after {
+    attendant == Attendant { ..before[at], changes: attendant.changes }
+      and lengthen_walks(station, before[at].changes, attendant.changes, now)
+  }
 }
 
 // It's dated no more than 600 seconds after the last advice, and no more than 3,600 before it.

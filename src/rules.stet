@@ -52,7 +52,7 @@ pub spec fn is_platform(station: Station, number: Track) -> Bool {
   any platform in station.platforms { platform.number == number }
 }
 
-spec fn links(walk: Walk, a: Track, b: Track) -> Bool {
+pub spec fn links(walk: Walk, a: Track, b: Track) -> Bool {
   (walk.from == a and walk.to == b) or (walk.from == b and walk.to == a)
 }
 
@@ -226,16 +226,27 @@ pub spec fn walk_seconds(station: Station, a: Track, b: Track) -> u16 {
 
 // When someone has made each of these changes in turn, beginning none before it's announced.
 pub spec fn walks_end(changes: [Change]) -> Int {
+  claim result >= 0
+  claim every change in changes { change.announced_at + change.walk_seconds <= result }
+
   last = changes.last() else return 0
   max(walks_end(changes[..changes.size - 1]), last.announced_at) + last.walk_seconds
 }
 
-pub spec fn have_true_walks(station: Station, visits: [Visit]) -> Bool {
-  every visit in visits {
-    every change in visit.crowd.changes {
-      change.walk_seconds == walk_seconds(station, change.from, change.to)
-    }
+pub spec fn is_over(changes: [Change], at: Int, now: Int) -> Bool {
+  0 <= at < changes.size and walks_end(changes[..at + 1]) <= now
+}
+
+// Each walk that isn't over is given at least the time that the station now has for it.
+pub spec fn allow_for_walks(station: Station, changes: [Change], now: Int) -> Bool {
+  every at, change in changes {
+    is_over(changes, at, now)
+      or change.walk_seconds >= walk_seconds(station, change.from, change.to)
   }
+}
+
+pub spec fn have_true_walks(station: Station, visits: [Visit], now: Int) -> Bool {
+  every visit in visits { allow_for_walks(station, visit.crowd.changes, now) }
 }
 
 // Rules 2 and 14. The trains that are planned to couple or divide are those of one assignment.

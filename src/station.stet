@@ -1,5 +1,6 @@
 // The layout of a station: its platforms, the routes to them and the walks between them.
 
+import ./reports
 import ./rules
 
 // A piece of track, by a number that the caller chooses. Platforms, the lines outside the station
@@ -123,8 +124,20 @@ pub fn Station.walk(self, from: Track, to: Track) -> Walk {
   @walks.first_where(walk => walk.joins(from, to)) else panic("each pair of platforms has a walk")
 }
 
-// Both have to be platforms of a station that has passed its check, and not the same one.
+// It takes two different platforms.
 pub fn Station.revise_walk(edit self, from: Track, to: Track, step_free_seconds: u16) {
+  proved require rules.is_well_laid_out(self)
+  claim reports.revises_walk(old self, self, from, to, step_free_seconds)
+  claim rules.is_well_laid_out(self)
+  claim every a: Track, b: Track {
+    rules.walk_seconds(self, a, b)
+      == if (a, b) == (from, to) or (a, b) == (to, from) {
+        step_free_seconds
+      } else {
+        rules.walk_seconds(old self, a, b)
+      }
+  }
+
   edit walk =
     @walks.first_where(each => each.joins(from, to)) else panic("each pair of platforms has a walk")
 

@@ -2,20 +2,44 @@
 // begins once it's announced and the one before it is over.
 
 import ./crowd { Change }
+import ./reports
+import ./rules
 import ./station { Station }
 
 // Returns when the last walk is over, or 0 if there's none.
 pub fn ends_at(changes: [Change]) -> Int {
+  claim result == rules.walks_end(changes)
+
   var ends = 0
-  for change in changes { ends = max(ends, change.announced_at) + change.walk_seconds }
+  for at, change in changes {
+    invariant ends == rules.walks_end(changes[..at])
+
+    ends = max(ends, change.announced_at) + change.walk_seconds
+  }
+
   ends
 }
 
 // Gives each walk that isn't over by `now` the station's time for it. None gets shorter, since
 // someone may already be going the long way round.
 pub fn lengthen(edit changes: [Change], station: Station, now: Int) {
+  claim reports.lengthen_walks(station, old changes, changes, now)
+  claim rules.allow_for_walks(station, changes, now)
+
   var ends = 0
-  for edit change in changes {
+  for at, edit change in changes {
+    // The walks are only put back from the first that wasn't over.
+    invariant ends == rules.walks_end(changes[..at])
+    invariant ends == rules.walks_end((old changes)[..at])
+      or now < rules.walks_end((old changes)[..at]) <= ends
+    invariant every done in 0..at {
+      reports.lengthens_walk(station, old changes, changes, done, now)
+    }
+
+    invariant every done in 0..at {
+      rules.is_over(changes, done, now) == rules.is_over(old changes, done, now)
+    }
+
     starts = max(ends, change.announced_at)
     if starts + change.walk_seconds > now {
       walk = station.walk(change.from, change.to)
