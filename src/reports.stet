@@ -248,21 +248,11 @@ pub spec fn revises_walk(
 
 // A walk that isn't over takes the station's time if that's longer, and nothing else changes.
 pub spec fn lengthen_walks(station: Station, before: [Change], after: [Change], now: Int) -> Bool {
-  after.size == before.size
-    and every at in 0..before.size { lengthens_walk(station, before, after, at, now) }
-}
-
-pub spec fn lengthens_walk(
-  station: Station,
-  before: [Change],
-  after: [Change],
-  at: Int,
-  now: Int,
-) -> Bool {
-  change = before.get(at) else return false
-  walk_seconds = max(change.walk_seconds, rules.walk_seconds(station, change.from, change.to))
-  after.get(at)
-    == if rules.is_over(before, at, now) { change } else { Change { ..change, walk_seconds } }
+  after.size == before.size and every at, change in before {
+    walk_seconds = max(change.walk_seconds, rules.walk_seconds(station, change.from, change.to))
+    after[at]
+      == if rules.is_over(before, at, now) { change } else { Change { ..change, walk_seconds } }
+  }
 }
 
 pub spec fn slows_crowd(station: Station, before: Crowd, after: Crowd, now: Int) -> Bool {

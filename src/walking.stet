@@ -32,13 +32,6 @@ pub fn lengthen(edit changes: [Change], station: Station, now: Int) {
     invariant ends == rules.walks_end(changes[..at])
     invariant ends == rules.walks_end((old changes)[..at])
       or now < rules.walks_end((old changes)[..at]) <= ends
-    invariant every done in 0..at {
-      reports.lengthens_walk(station, old changes, changes, done, now)
-    }
-
-    invariant every done in 0..at {
-      rules.is_over(changes, done, now) == rules.is_over(old changes, done, now)
-    }
 
     starts = max(ends, change.announced_at)
     if starts + change.walk_seconds > now {
