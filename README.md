@@ -31,6 +31,7 @@ tracks, and two routes cross if they share one. Times are seconds on your own cl
 | `add_dividing` | For each train that comes in as one and leaves as several. |
 | `revise_arrival`, `revise_departure` | A time has changed. An arrival is at the home signal. |
 | `block`, `unblock` | A track is blocked until a time or until further notice, or is open again. |
+| `revise_walk` | The step-free walk between two platforms has a new time, as when a lift fails or is mended. |
 | `report_entry`, `report_departure` | A train has been signalled in, as advised or not, or has left. |
 | `uncouple`, `cancel` | A coupling or a service is called off. To amend a service, cancel it and add it again. |
 | `place_attendant`, `dismiss_attendant` | Roving staff come on or go off duty. |
@@ -86,6 +87,18 @@ attendant is sent for the duty `divide`.
 
 A simulator with no dividing trains needs no change, but has to be compiled against the new header.
 
+### A lift out of order
+
+    desk.revise_walk(1, 2, 400);  // Two platforms in either order, and 0 to 65,535 seconds.
+
+The new time holds in both directions until it's revised again. The plan, platform changes and
+attendants all go by it, and the revision isn't itself announced. A number that isn't a platform's
+is refused as `unknown_platform`, and otherwise one platform twice is `same_platform`.
+
+Passengers or an attendant who hadn't finished that walk at the last advice take the new time from
+when they set off, if it's longer, and the passengers' train waits for them. A shorter time never
+hurries them, since they may be on the ramp.
+
 ## What's proved
 
 These hold for every call that returns, under any policy. They're claimed of `Desk` in
@@ -100,6 +113,12 @@ These hold for every call that returns, under any policy. They're claimed of `De
   else. That covers arrivals, departures, stopping times, formations, portions, blocks and who's on
   duty. A call that's refused changes nothing. An entry or a departure only makes sense within the
   limits on its time that are given above.
+- A walk can be revised just if two different platforms are named. It then has the new time in both
+  directions, and nothing else about the station changes. Revising it to the time that it has changes
+  nothing at all, and no other call changes the station.
+- A passenger's or an attendant's walk that wasn't over by the last advice takes a revised time if
+  that's longer, even while the service is cancelled. A revision never shortens a walk that someone
+  was sent on, reopens one that's over, or alters anything else in the record.
 - No two trains share an id, and nor do two attendants.
 - A reported movement keeps its tracks until the station's margin after it ends.
 
@@ -126,9 +145,9 @@ These hold for every call that returns, under any policy. They're claimed of `De
 **Passengers**
 
 - No departure, of any portion, is scheduled before passengers can finish the step-free walk of
-  every change that has been announced, and of one that's still to be. The desk remembers those
-  changes and each train's last delay, even if the service is amended, until the train leaves or its
-  cancellation is announced.
+  every change that has been announced, and of one that's still to be. That holds if a walk gets
+  longer while they're on it. The desk remembers those changes and each train's last delay, even if
+  the service is amended, until the train leaves or its cancellation is announced.
 - A platform change is announced just when the train has been signalled in, or the plan has kept to
   it for the settling time and passengers need to set off. The exception is a platform that doesn't
   suit the train, to which they're never sent.
@@ -150,7 +169,8 @@ These hold for every call that returns, under any policy. They're claimed of `De
   has either. Advice takes nobody off a job that's still there.
 - An attendant is only sent to a job if, by the step-free route, they arrive before the same advice
   has it end, and nobody who's left free would be sooner. A job is only listed as unstaffed if nobody
-  who's left free would be in time.
+  who's left free would be in time. That's by the walks as they are then, and one that's revised
+  later may make the attendant late.
 - Advice leaves nobody at a coupling or a dividing whose trains are all in and have stood for the
   dwell, or at a dividing that has only one portion left.
 - When a portion is reported out, everyone who had a job for its service still has it, under the name
@@ -177,5 +197,6 @@ These hold for every call that returns, under any policy. They're claimed of `De
   at run time, and a failed check ends the process.
 
 The tests play random days at random stations, under the default policy and random ones, against a
-separate record of the rules. Some of those days have trains that divide. They also play a whole
-disrupted day from C++. [NOTES.md](NOTES.md) has the decisions that the spec left open.
+separate record of the rules. Some of those days have trains that divide, and lifts that fail and
+are mended. They also play a whole disrupted day from C++. [NOTES.md](NOTES.md) has the decisions
+that the spec left open.
