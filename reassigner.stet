@@ -765,6 +765,11 @@ export fn Desk.advise(edit self, now: Time) -> Advice fails Refusal {
   }
 
   cancellations = announce_cancellations(edit @cancelled, @station, @policy, now)
+
+  // Announcing a cancellation only removes it. Saying so here keeps the proof quick.
+  prove reports.are_cancelled_once(@cancelled) and reports.share_no_train(@cancelled, @visits)
+  prove rules.have_true_walks(@station, @cancelled, now)
+
   announcements = cancellations + announce(edit @visits, assignments, @station, @policy, now)
   needs = staff.needs(@visits, assignments, @station, @policy, now)
   (staff_moves, unstaffed) = staff.deploy(edit @attendants, needs, @station, now)
