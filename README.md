@@ -103,78 +103,84 @@ hurries them, since they may be on the ramp.
 
 These hold for every call that returns, under any policy. They're claimed of `Desk` in
 [reassigner.stet](reassigner.stet), in the terms of [src/rules.stet](src/rules.stet) and
-[src/reports.stet](src/reports.stet).
+[src/reports.stet](src/reports.stet). Three limits apply to them all:
+
+- The rules for trains bind the plan, and not the signaller. A reported movement is believed even if
+  it's early, over a blocked track or into too short a platform.
+- The desk only knows what's reported. A cancelled train no longer counts, even if it's standing at a
+  platform, so block that platform until it has gone. If you amend it, report its entry again.
+- What's proved of an announcement is its `train` and its `news`. Its words are only tested.
 
 **The desk's record**
 
-- A station is accepted just if its platforms, routes and walks are complete and unambiguous, and no
-  route touches a second platform.
-- Each report is accepted just when it makes sense, stores what it was given, and alters nothing
-  else. That covers arrivals, departures, stopping times, formations, portions, blocks and who's on
-  duty. A call that's refused changes nothing. An entry or a departure only makes sense within the
-  limits on its time that are given above.
+- A station is accepted just if no platform or route is listed twice, each route touches one platform
+  and no other, and there's one walk for each pair of platforms and no more. A route that you left
+  out isn't noticed.
+- A report is accepted just when it fits the record and, for an entry or a departure, the limits on
+  its time that are given above. It stores what it was given, and alters nothing else. A call that's
+  refused changes nothing.
 - A walk can be revised just if two different platforms are named. It then has the new time in both
-  directions, and nothing else about the station changes. Revising it to the time that it has changes
-  nothing at all, and no other call changes the station.
-- A passenger's or an attendant's walk that wasn't over by the last advice takes a revised time if
-  that's longer, even while the service is cancelled. A revision never shortens a walk that someone
-  was sent on, reopens one that's over, or alters anything else in the record.
+  directions. Nothing else ever changes the station, and revising a walk to the time that it has
+  changes nothing at all.
+- Passengers or an attendant who hadn't finished a walk at the last advice take its revised time, if
+  that's longer. That holds even while their service is cancelled. A revision never shortens a walk
+  that someone was sent on, reopens one that's over, or alters anything else in the record.
 - No two trains share an id, and nor do two attendants.
 - A reported movement keeps its tracks until the station's margin after it ends.
 
 **Trains**
 
-- A train is only sent to a platform that has routes in and out for it, and is long enough for it
-  and all that couples to it. One that divides needs room, and a route out, for every remaining
-  portion.
-- Two services never occupy a platform at once. Only trains that were added as one service share one.
-- Each remaining portion has its own exit or none, in the listed order. None is planned to leave
-  before every one ahead of it has cleared the platform, and no other train is given that platform
-  until the last has.
-- No movement starts in the past, or over a track that's still blocked or in use. Planned movements
+- A train is only sent to a platform that suits it: one that has routes in and out for it, and is long
+  enough for it and all that couples to it. One that divides needs room, and a route out, for every
+  remaining portion.
+- Two services are never given a platform at once. Only trains that were added as one service share
+  one.
+- Portions are planned to leave in the listed order, each once those ahead have cleared the platform.
+  No other train is given that platform until the last has.
+- No movement is planned in the past, or over a track that's still blocked or in use. Planned movements
   that share a track are at least the margin apart, including those of trains that couple or divide.
-- No train passes one that's ahead of it on its line. That goes by expected arrival, except that a
-  train counts as behind a partner that it has to follow in from the same line, however late that is.
-- No service or portion leaves before its own timetabled or revised time, or before all of the
-  service's trains are in and have stood for the dwell.
-- A plan only ends when no service or next portion could leave, and no train at the head of its line
-  could join its partners or take a free platform that it can get through. So every service and
-  portion has a departure if each block has an end, no coupling is still to be made, and no train
-  was let into a platform that doesn't suit it. This says nothing of how soon.
+- No train is planned to pass one that's ahead of it on its line, going by expected arrival. A train
+  that has to follow a partner in from the same line counts as behind it, however late that is.
+- No service or portion is planned to leave before its own timetabled or revised time, or before all
+  of the service's trains are in and have stood for the dwell.
+- Nothing is left out of the plan that could still move: a service or next portion that could leave,
+  or a train at the head of its line that could join its partners or get through a free platform.
+- Every service and portion has a departure if each block has an end, no coupling is still to be made,
+  and no train was let into a platform that doesn't suit it. Neither this rule nor the last says how
+  soon, so a needless wait of hours would meet them.
 
 **Passengers**
 
 - No departure, of any portion, is scheduled before passengers can finish the step-free walk of
   every change that has been announced, and of one that's still to be. That holds if a walk gets
-  longer while they're on it. The desk remembers those changes and each train's last delay, even if
-  the service is amended, until the train leaves or its cancellation is announced.
-- A platform change is announced just when the train has been signalled in, or the plan has kept to
-  it for the settling time and passengers need to set off. The exception is a platform that doesn't
-  suit the train, to which they're never sent.
+  longer while they're on it.
+- The desk remembers the announced changes and each train's last delay, even if the service is
+  amended, until the train leaves or its cancellation is announced.
+- A platform change is announced just when the train has been signalled in, or else when the plan has
+  kept to it for the settling time and passengers need to set off. They're never sent to a platform
+  that doesn't suit the train, even if it's there. A later plan may still move them again.
 - A cancellation is announced once, in the first advice that has its timetabled departure within the
-  lookahead, before any other news and in the order of cancelling. For a train that divides, that's
-  the earliest departure of the portions that weren't added again. Nothing is said if all of its
-  trains were added again. Which trains its words name is only tested.
-- A platform, a delay or a suspension is only announced if the same advice shows it, and a portion's
-  delay is against its own timetable. That's proved of an announcement's `news`, and not of its
-  words.
-- Once a departure is within the settling time, passengers haven't last heard that it's suspended, or
-  that it's two minutes or more later than it is. That holds for each portion, and for each train
-  of a coupling. The train doesn't wait for them to come back. An amended service's delay counts
-  from its new timetabled departure.
+  lookahead. Cancellations come before any other news, in the order that they were made. Nothing is
+  said if all of a service's trains were added again. A train that divides goes by the earliest
+  departure of the portions that weren't.
+- A platform, a delay or a suspension is only announced if the same advice shows it. A delay counts
+  from the timetabled departure: a portion's own, or an amended service's new one.
+- If passengers were told that their train is suspended, or two minutes or more later than it now is,
+  that's corrected once its departure is within the settling time. That holds for each portion, and
+  for each train of a coupling. The train doesn't wait for them to come back.
 
 **Attendants**
 
 - Each job that the plan calls for has one attendant or else is listed as unstaffed, and no other job
   has either. Advice takes nobody off a job that's still there.
-- An attendant is only sent to a job if, by the step-free route, they arrive before the same advice
-  has it end, and nobody who's left free would be sooner. A job is only listed as unstaffed if nobody
-  who's left free would be in time. That's by the walks as they are then, and one that's revised
-  later may make the attendant late.
+- An attendant is only sent to a job if they can reach it by the step-free route before the same advice
+  has it end, and nobody who's left free would be sooner. A walk that's revised later may still make
+  them late.
+- A job is only listed as unstaffed if nobody who's left free would be in time.
 - Advice leaves nobody at a coupling or a dividing whose trains are all in and have stood for the
   dwell, or at a dividing that has only one portion left.
-- When a portion is reported out, everyone who had a job for its service still has it, under the name
-  of the first remaining portion.
+- When a portion is reported out and another remains, everyone who had a job for the service still has
+  it, under the name of the first remaining portion.
 
 ## What's only tested
 
