@@ -59,6 +59,24 @@ pub fn halt(second_metres: u16 = 250) -> Station {
   }
 }
 
+// The platforms are listed in this order, and are four minutes apart over the bridge. Lines 10 to
+// 14 reach them all, with no crossings.
+pub fn plain_station(platforms: [Track]) -> Station {
+  var station = Station { platforms: [], routes: [], walks: [], margin_seconds: 15 }
+  for at, platform in platforms {
+    station.platforms.push(Platform { number: platform, metres: 250 })
+    for line in 10..=14 {
+      station.routes.push(Route { line: Track(line), platform, via: [], seconds: 30 })
+    }
+
+    for from in platforms[..at] {
+      station.walks.push(Walk { from, to: platform, step_free_seconds: 240, crosses_bridge: true })
+    }
+  }
+
+  station
+}
+
 pub fn train(id: TrainId, from_line: Track, arrival: Time, metres: u16 = 120) -> Train {
   Train {
     id,

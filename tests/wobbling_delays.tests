@@ -1,0 +1,43 @@
+// What's announced while the estimate of a delay won't settle.
+
+import ../src/fixtures { plain_station }
+import ../src/visit { Time }
+import ./signaller { Signaller, single }
+
+// Revises train 1's arrival every minute until it's in, to each of two times in turn.
+fn Signaller.wobble(edit self, arrivals: [Time], last: Time) {
+  began = @now
+  while @now <= last {
+    if (@now - began) % 60 == 0 and not @entered.has(1) {
+      @desk.revise_arrival(1, arrivals[(@now - began) / 60 % 2])
+    }
+
+    _ = @tick()
+  }
+}
+
+test "a delay whose estimate wobbles is announced after three settling times" {
+  var signaller = Signaller(plain_station([1]), [single(1, (10, 100, 12, 200))])
+  signaller.wobble([1300, 1480], last: 1500)
+  expect signaller.said == [(270, "Train 1 will leave about 19 minutes late.")]
+  expect signaller.left.get(1) == 1410
+}
+
+test "a suspension doesn't stand for longer than that once the line is open" {
+  var signaller = Signaller(plain_station([1]), [single(1, (10, 1300, 12, 200))])
+  signaller.desk.block(12, none)
+  signaller.play_through(110)
+  signaller.desk.unblock(12)
+  signaller.wobble([1300, 1480], last: 1190)
+  expect signaller.said == [
+    (90, "Train 1 will not leave until further notice."),
+    (390, "Train 1 will leave about 19 minutes late."),
+  ]
+}
+
+test "an estimate that keeps coming back to what was said isn't announced" {
+  var signaller = Signaller(plain_station([1]), [single(1, (10, 1300, 12, 200))])
+  signaller.play_through(110)
+  signaller.wobble([1480, 1300], last: 1190)
+  expect signaller.said == [(90, "Train 1 will leave about 19 minutes late.")]
+}
