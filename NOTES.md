@@ -20,7 +20,8 @@
 14. No portion is planned to leave before the one ahead of it has cleared the platform, and no other train is given that platform until the last has.
 15. Whichever portion I'm catching, it never leaves early, or before I can reach a changed platform without steps.
 16. Revising one walk alters no other, and a revision that's refused changes nothing.
-17. A simulator that never revises a walk needs no change, and gets the same advice as before walks could be revised.
+17. A simulator that never revises a walk needs no change, and gets the same advice as before walks could be revised, apart from what the rules below ask for.
+18. Once my train's timetabled departure is within the lookahead, what I was last told is never left two minutes or more wrong for longer than three settling times, however the estimate wobbles.
 
 Each rule about a train holds for each portion of one that divides.
 

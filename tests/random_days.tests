@@ -349,12 +349,7 @@ fn Watcher.disturb_service(edit self, at: Int) {
   train = watched.trains[position]
   time = u32(@now + @rng.below(600))
   match @rng.below(8) {
-    0 => {
-      @desk.revise_departure(train.id, time)
-      for id, edit leg in @services[at].legs {
-        if id == train.id or not watched.divides { leg.not_before = max(time, leg.departure) }
-      }
-    }
+    0 => @revise_departure(at, train.id, time)
     1 if watched.divides and watched.entered == 0 =>
       expect @desk.uncouple(train.id) fails :no_partner
     1 | 5 | 6 if watched.divides and watched.entered > 0 => {
@@ -373,6 +368,14 @@ fn Watcher.disturb_service(edit self, at: Int) {
         if each.id == train.id or watched.divides { each.arrival = time }
       }
     }
+  }
+}
+
+fn Watcher.revise_departure(edit self, at: Int, revised_id: u32, time: u32) {
+  @desk.revise_departure(revised_id, time)
+  divides = @services[at].divides
+  for id, edit leg in @services[at].legs {
+    if id == revised_id or not divides { leg.not_before = max(time, leg.departure) }
   }
 }
 
@@ -572,7 +575,8 @@ fn Watcher.listen_for_delays(edit self, at: Int, assignment: Assignment, advice:
 
 // A delay may be announced if it has been notable for the settling time, and has stayed within a
 // minute of where it began, apart from growing with the clock. It has to be if it hasn't moved at
-// all in that time, or if any of the trains is about to leave sooner than was last said.
+// all in that time, if what was last said of any of the trains has been wrong for three times as
+// long, or if any of them is about to leave sooner than was last said.
 fn Watcher.listen_for_delay(edit self, at: Int, ids: [u32], exit: Movement?, advice: Advice) {
   edit watched = @services[at]
   departure = watched.leg(ids[0]).departure
@@ -595,6 +599,10 @@ fn Watcher.listen_for_delay(edit self, at: Int, ids: [u32], exit: Movement?, adv
       if since.all(each => each.was_notable and each.minutes == first.minutes) {
         has_to_be_told = true
       }
+    }
+
+    if ids.any(id => watched.leg(id).has_been_wrong_since(@now - 3 * @policy.settle_seconds)) {
+      (may_be_told, has_to_be_told) = (true, true)
     }
   }
 
@@ -620,6 +628,12 @@ fn Watcher.listen_for_delay(edit self, at: Int, ids: [u32], exit: Movement?, adv
       if ids.has(id) { (leg.told_minutes, leg.forecasts) = (minutes, []) }
     }
   }
+}
+
+// Rule 18.
+fn Leg.has_been_wrong_since(self, time: Int) -> Bool {
+  first = @forecasts.find_last_where(each => each.made_at <= time) else return false
+  @forecasts[first..].all(each => not are_close(each.minutes, @told_minutes))
 }
 
 fn has_held(first: Forecast, later: Forecast) -> Bool {
@@ -915,6 +929,25 @@ test "passengers keep hearing of their delay while the signaller does nothing" (
       expect leg.told_minutes is some(late)
         and now <= leg.departure + late * 60 + 2 * policy.settle_seconds + 300
     }
+  }
+}
+
+// Times are revised and ways out are blocked faster than anything can settle, and now and then a
+// service is amended.
+test "passengers are kept informed however the estimates wobble" (seed: u32) {
+  set_time_limit(120s)
+  policy = Policy { settle_seconds: u16(seed % 150), lookahead_seconds: u16(seed % 1900) }
+  var watcher = Watcher { ..watcher_for(seed, policy), may_divide: true }
+  for _ in 0..4 { watcher.add_service(may_couple: true) }
+  for _ in 0..40 {
+    for at in 0..watcher.services.size {
+      id = watcher.services[at].trains[0].id
+      watcher.revise_departure(at, id, u32(watcher.now + 600 + watcher.rng.below(900)))
+    }
+
+    watcher.disturb()
+    watcher.amend()
+    _ = watcher.tick()
   }
 }
 
