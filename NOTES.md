@@ -45,9 +45,10 @@ Each rule about a train holds for each portion of one that divides.
 - A cancellation is announced once, in the first advice that has the timetabled departure within the lookahead. It needs no settling. Cancellations come before that advice's other announcements, in the order that they were made. A train that's added again before then is left out, and if none is left, nothing is said. Cancelling a dividing service calls off all its remaining portions, and goes by the earliest timetabled departure of those that the announcement names.
 - A dividing service's platform change is announced once, naming all its remaining portions. Each portion's delay or suspension is announced separately, against its own timetable, and names it alone. Those come after the platform change, in the listed order.
 - If a platform change, a delay or a suspension had been announced for a cancelled service, one that's added with any of its trains takes over what its passengers were told: where they are, when they'll all be there, and the last delay. That holds even if the news was since taken back, and again if the new service is amended in turn. It may then have only trains of that cancelled service, or it's refused. News that was still settling starts again.
-- A service can be amended to or from a dividing one. News of any portion counts as news of the service, even once that portion has left or been added again. Each new departure takes over the last delay announced for its first train. If another of its trains was said to be later than that, rule 11 still holds for it: the delay is announced after all, but only once the departure is within the settling time. Once that train is uncoupled or becomes the first, its own last delay counts again, and a difference from it begins to settle.
+- A service can be amended to or from a dividing one. News of any portion counts as news of the service, even once that portion has left or been added again. Each new departure takes over the last delay announced for its first train. If another of its trains was said to be later than that, rule 11 still holds for it: the delay is announced after all, once the departure is within the settling time. Rule 18 holds for each of its trains too, by what that train's own passengers were last told. Once that train is uncoupled or becomes the first, its own last delay counts again, and a difference from it begins to settle.
 - If nothing had been announced, or once the cancellation has been, an added service is a new one, with its passengers at its timetabled platform.
 - A delay is announced once it differs by two minutes from the last one announced, has held for the settling time, and the timetabled departure is within the lookahead. It holds from the first advice that shows it, while it stays within a minute of that figure, or grows no faster than the clock as an overdue train's does. It's an estimate, and the train may leave sooner. If it would do so within the settling time, that's announced at once, as is the end of a suspension.
+- A delay that won't settle is announced as it stands once every piece of advice for three settling times has differed by two minutes or more from what was last said, and the timetabled departure is within the lookahead. A suspension differs from any delay. The count starts again after each announced delay or suspension, and after an amendment.
 - Attendants are sent to couple trains, then to divide them, then to guide a moved crowd, then to help it board. Each job gets the free one who can be there soonest, if that's before it ends. The very second that it ends is too late. No train waits for an attendant.
 - Guiding ends when the slowest passenger reaches the new platform. Boarding ends at the planned departure. A dividing service has one boarding job, which lasts until its last planned exit. A moved crowd's jobs outlast its first portion, even if nobody is to board the rest. Coupling ends when the last train has stopped and stood for the dwell, by the reports and the same advice's plan, whether or not the service can leave. From that second it's neither staffed nor listed. It has no end while the last train is outside with no planned entry.
 - Dividing is needed once the train is in, or is planned in within the notice time, at the platform where its passengers are waiting. It ends when the train has stopped and stood for the dwell, or only one portion remains.

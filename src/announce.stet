@@ -6,7 +6,7 @@ import ./reports
 import ./rules
 import ./schedule { Assignment, Movement }
 import ./station { Station }
-import ./visit { Forecast, Proposal, TrainId, Visit }
+import ./visit { Forecast, Proposal, StaleNews, TrainId, Visit }
 import ./wording
 
 // A delay is in whole minutes, and is 0 when a late service is back on time. One that's suspended
@@ -15,6 +15,9 @@ pub type News = platform_change(Change) | delay(Int) | suspended | cancelled
 
 // Passengers aren't troubled with a smaller difference than this.
 const notable_minutes = 2
+
+// After this many settling times, a rough estimate is better than leaving passengers misinformed.
+const stale_settling_times = 3
 
 // Something for staff to say now. Each is given once.
 pub data Announcement {
@@ -221,7 +224,11 @@ fn settle_delay(
     forecast = Forecast { minutes, since: now }
   }
 
-  is_settled = now >= forecast.since + policy.settle_seconds
+  is_settled = differs(minutes, announced) and now >= forecast.since + policy.settle_seconds
+  visit.departures[position].stale_news = stale_news(visit, position, minutes, now)
+  is_stale = visit.departures[position].stale_news.any(
+    stale => now >= stale.since + stale_settling_times * Int(policy.settle_seconds)
+  )
 
   // News of a sooner departure can't wait to settle if the train would be gone by then. Trains that
   // couple may have been told different things, if they were portions before an amendment.
@@ -229,11 +236,22 @@ fn settle_delay(
   is_urgent = is_leaving
     and visit.outbound(position)
       .any(train => is_much_sooner(minutes, visit.delays.last_for(train.id)))
-  is_due = differs(minutes, announced) and is_settled and policy.is_near(timetabled, now)
+  is_due = (is_settled or is_stale) and policy.is_near(timetabled, now)
   if not (is_urgent or is_due) { return none }
   visit.departures[position].forecast.minutes = minutes
+  visit.departures[position].stale_news = []
   visit.delays.record(visit.outbound(position).map(train => train.id), minutes)
   if minutes is some(late) { :delay(late) } else { :suspended }
+}
+
+// Returns the trains of a departure whose passengers were last told something unlike `minutes`.
+fn stale_news(visit: Visit, position: Size, minutes: Int?, now: Int) -> List<StaleNews> {
+  earlier = visit.departures[position].stale_news
+  visit.outbound(position).filter_map(train => {
+    if not differs(minutes, visit.delays.last_for(train.id)) { return none }
+    since = earlier.first_where(stale => stale.train == train.id)?.since else now
+    StaleNews { train: train.id, since }
+  })
 }
 
 // An overdue train's delay grows with the clock, and would never settle if that counted as a

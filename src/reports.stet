@@ -187,7 +187,8 @@ pub spec fn keeps_reports(before: Visit, after: Visit) -> Bool {
   after.trains == before.trains
     and after.departures.size == before.departures.size
     and (every at, departure in after.departures {
-      departure == Departure { ..before.departures[at], forecast: departure.forecast }
+      Departure { forecast, stale_news, .. } = departure
+      departure == Departure { ..before.departures[at], forecast, stale_news }
     })
     and after.dwell_seconds == before.dwell_seconds
     and after.listing == before.listing

@@ -76,12 +76,17 @@ pub data Proposal { platform: Track, since: Int }
 // further notice.
 pub data Forecast { minutes: Int? = 0, since: Int = 0 }
 
+// Every piece of advice since a certain time has differed from what was last said of a train.
+pub data StaleNews { train: TrainId, since: Int }
+
 pub data Departure {
   to_line: Track,
   timetabled: Time,
   // As the simulator last revised it.
   revised: Time,
   forecast: Forecast = Forecast {},
+  // Trains that couple may have been told different things, so each has its own count.
+  stale_news: List<StaleNews> = [],
 }
 
 pub fn Departure.new(to_line: Track, timetabled: Time) -> Departure {

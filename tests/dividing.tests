@@ -441,12 +441,19 @@ test "portions that are amended to couple take over the first one's delay" {
 
 test "a train that was said to be later than its new partner doesn't leave without a word" {
   var desk = late_and_coupled([1, 2])
-  expect desk.said_at(95).is_empty() and desk.said_at(300).is_empty()
-  desk.report_entry(1, 1, 700)
-  desk.report_entry(2, 1, 745)
-  expect desk.said_at(744).is_empty()
+  desk.report_entry(1, 1, 690)
+  desk.report_entry(2, 1, 690)
+  desk.revise_departure(1, 835)
+  expect desk.said_at(690).is_empty() and desk.said_at(744).is_empty()
   expect desk.said_at(745) == [(1, "Train 1 and Train 2 will leave about 4 minutes late.")]
   expect desk.said_at(835).is_empty()
+}
+
+test "nor are its passengers left misinformed for more than three settling times" {
+  var desk = late_and_coupled([1, 2])
+  expect desk.said_at(95).is_empty() and desk.said_at(364).is_empty()
+  expect desk.said_at(365) == [(1, "Train 1 and Train 2 will leave about 4 minutes late.")]
+  expect desk.said_at(700).is_empty()
 }
 
 test "such a train still has its own delay if it's amended again" {

@@ -41,3 +41,19 @@ test "an estimate that keeps coming back to what was said isn't announced" {
   signaller.wobble([1480, 1300], last: 1190)
   expect signaller.said == [(90, "Train 1 will leave about 19 minutes late.")]
 }
+
+test "the count starts again when a service is amended" {
+  service = single(1, (10, 1300, 12, 200))
+  var signaller = Signaller(plain_station([1]), [service])
+  signaller.wobble([1300, 1480], last: 230)
+  signaller.desk.cancel(1)
+  signaller.desk.add(service)
+  signaller.wobble([1300, 1480], last: 600)
+  expect signaller.said == [(510, "Train 1 will leave about 19 minutes late.")]
+}
+
+test "nothing is said until the departure is within the lookahead" {
+  var signaller = Signaller(plain_station([1]), [single(1, (10, 100, 12, 2400))])
+  signaller.wobble([3500, 3680], last: 900)
+  expect signaller.said == [(600, "Train 1 will leave about 19 minutes late.")]
+}
