@@ -296,16 +296,18 @@ fn Watcher.disturb(edit self) {
   track = @rng.choice(tracks) else return
   until: u32? = if @rng.below(3) == 0 { none } else { u32(@now + @rng.below(600)) }
   match @rng.below(6) {
-    0 => {
-      @desk.block(track, until) catch :unknown_track { return }
-      @blocks[track] = until.map(time => Int(time))
-    }
+    0 => @block(track, until)
     1 | 2 => {
       @desk.unblock(track) catch :unknown_track { return }
       _ = @blocks.swap_remove(track)
     }
     else => if not @services.is_empty() { @disturb_service(@rng.below(@services.size)) }
   }
+}
+
+fn Watcher.block(edit self, track: Track, until: u32?) {
+  @desk.block(track, until) catch :unknown_track { return }
+  @blocks[track] = until.map(time => Int(time))
 }
 
 // Puts one of three attendants on duty, corrects where they are, or sends them home.
@@ -984,6 +986,31 @@ test "services that are hours away don't change the plan for those that are near
   expect watcher.tick().assignments[distant_count..] == without.advise(0).assignments
 }
 
+// The others are due within an hour, and may be beyond the lookahead. A day that goes wrong is
+// rare, so this plays many short ones.
+test "nor do they with blocks, couplings and portions, under any policy" {
+  set_time_limit(120s)
+  for seed in 0..1500 {
+    policy = if seed % 2 == 0 { default_policy() } else { random_policy(u32(seed)) }
+    var without = Watcher { ..watcher_for(u32(seed), policy), may_divide: true }
+    for count in 0..8 {
+      without.now = if count < 6 { 0 } else { without.rng.below(3000) }
+      without.add_service(may_couple: seed % 3 > 0)
+    }
+
+    for _ in 0..without.rng.below(3) { without.block(Track(11 + without.rng.below(3)), none) }
+    var watcher = Watcher { ..without, now: 30_000 }
+    for _ in 0..3 { watcher.add_service(may_couple: true) }
+    (watcher.now, without.now, watcher.rng) = (0, 0, without.rng)
+    for _ in 0..3 {
+      (advice, expected) = (watcher.tick(), without.tick())
+      expect advice.assignments[..expected.assignments.size] == expected.assignments
+      expect advice.announcements.filter(each => each.train <= without.next_id)
+        == expected.announcements
+    }
+  }
+}
+
 // How many of a service's trains are in, and where. It leaves as soon as they all are.
 type Berthed { count: Int, platform: Track? }
 
@@ -1066,9 +1093,8 @@ fn Watched.is_yet_to_couple(self) -> Bool { @arriving().size > max(1, @entered) 
 
 fn Watcher.block_for_a_time(edit self) {
   track = @rng.choice(tracks) else return
-  until = @now + @rng.below(600)
-  @desk.block(track, u32(until)) catch :unknown_track { return }
-  @blocks[track] = until
+  until = u32(@now + @rng.below(600))
+  @block(track, until)
 }
 
 fn watcher_with_couplings(seed: u32, policy: Policy) -> Watcher {
