@@ -40,6 +40,7 @@ Each rule about a train holds for each portion of one that divides.
 - Portions leave in the listed order, so if one can't leave, neither can those behind it. Each waits for the dwell. A departure is revised or reported for the named portion alone. One that's reported out of turn is believed, and the rest keep their order. The desk forgets a portion that has left.
 - The library never calls off a coupling. If waiting for a partner jams the station, the services get no exit until the caller uncouples them.
 - Getting every service and portion out, and then every train in, comes before any saving of time. Each portion's people are weighed by its own lateness. A train whose way out is blocked is still brought in if that strands nobody else within the lookahead. The search can miss a way to do either, and README.md says how often.
+- Only services that are due in less than two hours are weighed against each other, however long the lookahead is. One that's due hours after the others could have gone changes neither their plan nor what's said of them, unless a coupling is waiting that long for a partner.
 - A service whose timetabled platform is too short or out of reach is moved. One that no platform suits is refused.
 - While a service stands at a platform that doesn't suit it, no change to that platform is announced or begins to settle, and no attendant is sent on account of one. Its passengers stay where they are, and hear of the suspension. It only has a coupling or dividing job if that's the platform where they're waiting. If an uncoupling or a portion's leaving makes the platform suit it, the next advice announces the change. A block doesn't make a platform unsuitable.
 - An entry is refused if there's no such route, another service is standing there, or the train's partner is at another platform. So report a departure before the entry that follows it.

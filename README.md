@@ -60,7 +60,7 @@ lateness at departure, and what a change costs the waiting crowd. A `Policy` tun
 | `bridge_seconds` | 180 | What the bridge costs each of them, on top of that. |
 | `settle_seconds` | 90 | How long the plan has to keep to a change before it's announced. |
 | `notice_seconds` | 300 | How long before their train a moved crowd should be at its new platform. |
-| `lookahead_seconds` | 1800 | Later services are only planned first come, first served. |
+| `lookahead_seconds` | 1800 | Later services, and any that are two hours away, are only planned first come, first served. |
 
 On the test machine, advice took 0.1 ms for a day's 378 services at the demo's junction, and 0.1 s
 for 3,000 services at a jammed station of 20 platforms. There it takes several times as long while a

@@ -17,6 +17,7 @@ pub type Traffic {
   // For each visit, the platforms that it can use.
   pub readonly berths: List<List<Berth>>,
   queues: List<Queue>,
+  horizon: Int,
   pub readonly start: Schedule,
 }
   claim @berths.size == @visits.size
@@ -79,7 +80,7 @@ pub data Tactic { platform: Track? = none, gives_way_to: TrainId? = none }
 // By the id of each service that has one.
 pub type Tactics = Map<TrainId, Tactic>
 
-// What to do when the tactics leave no train able to move.
+// What to do when the tactics leave no service in view able to move.
 pub type AtDeadlock = stop | ignore_tactics
 
 // An entry holds the position of its train's queue.
@@ -104,6 +105,7 @@ pub fn Traffic.new(
     visits,
     berths: visits.map(visit => visit.berths(station)),
     queues: queue.queues_of(visits),
+    horizon: policy.horizon(visits, now),
     start: Schedule.new(station, policy, visits, closures, now),
   }
 }
@@ -130,7 +132,13 @@ pub fn Traffic.dispatch(
     invariant queue.have_got_to(@visits, @queues, heads, schedule.assignments)
     invariant rules.keep_their_order(@visits, schedule.assignments)
 
-    var next = @next_step(schedule, heads, tactics)
+    // If a deadlock were only broken once no train at all could move, the services in it would wait
+    // for every distant one.
+    var next: Step? = none
+    if at_deadlock is :stop or @has_step_in_view(schedule, heads, tactics) {
+      next = @next_step(schedule, heads, tactics)
+    }
+
     if next is none and at_deadlock is :ignore_tactics { next = @next_step(schedule, heads, Map()) }
     step = next else break
     visit = @visits[step.visit]
@@ -181,6 +189,25 @@ pub fn Traffic.dispatch(
 
   schedule
 }
+
+fn Traffic.has_step_in_view(self, schedule: Schedule, heads: [Size], tactics: Tactics) -> Bool {
+  for platform in @station.platforms {
+    holder = schedule.holder(platform.number) else continue
+    if @is_in_view(holder) and @exit_step(schedule, holder) is not none { return true }
+  }
+
+  for index, line in @queues {
+    head = line.trains.get(heads[index]) else continue
+    if schedule.trains_in(head.visit, @visits[head.visit]) < head.position { continue }
+    if @is_in_view(head.visit) and @entry_step(schedule, index, head.visit, tactics) is not none {
+      return true
+    }
+  }
+
+  false
+}
+
+fn Traffic.is_in_view(self, at: Size) -> Bool { @visits[at].arrives_by(@horizon) }
 
 // The step brings in the train that's at the head of a queue.
 spec fn Traffic.is_head(self, schedule: Schedule, heads: [Size], index: Size, at: Size) -> Bool {

@@ -3,14 +3,17 @@
 
 import ./visit { Berth, Time, Train, Visit }
 
+// A service that's this far off is hours away, and no train is held for it.
+const distant_seconds = 7200
+
 pub data Policy {
   // What any change of platform costs each waiting passenger, on top of the walk. A second change
   // costs twice this, and so on.
   change_seconds: u16 = 60,
   // What crossing the bridge costs each of them, on top of that.
   bridge_seconds: u16 = 180,
-  // Services that arrive within this time are weighed against each other. Later ones are planned
-  // first come, first served.
+  // Services that arrive within this time, and in less than two hours, are weighed against each
+  // other. Later ones are planned first come, first served.
   lookahead_seconds: u16 = 1800,
   // A change isn't announced until the plan has kept to it for this long.
   settle_seconds: u16 = 90,
@@ -45,6 +48,20 @@ pub fn Policy.change_cost(self, visit: Visit, berth: Berth) -> Cost {
   if berth.platform == visit.proposal.platform { upset /= 2 }
   bridge = if berth.crosses_bridge { Int(@bridge_seconds) } else { 0 }
   i128(visit.boarders() + 1) * (upset + bridge + berth.walk_seconds)
+}
+
+// The services that arrive by this time are in view, and are weighed against each other. The view
+// is stretched to the last partner of each service in it, since a train that comes before that
+// partner may need the platform where the rest are waiting.
+pub fn Policy.horizon(self, visits: [Visit], now: Int) -> Int {
+  horizon = now + min(@lookahead_seconds, distant_seconds - 1)
+  var stretched = horizon
+  for visit in visits {
+    if not visit.arrives_by(horizon) { continue }
+    for train in visit.awaited() { stretched = max(stretched, train.arrival) }
+  }
+
+  stretched
 }
 
 // Whether it's time to tell passengers of a delay or a cancellation.

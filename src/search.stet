@@ -37,7 +37,8 @@ pub fn continue_search(
   now: Int,
   previous: Progress,
 ) -> Progress {
-  near = visits_in_view(visits, now + policy.lookahead_seconds)
+  horizon = policy.horizon(visits, now)
+  near = visits.filter(visit => visit.arrives_by(horizon))
   traffic = Traffic.new(station, policy, near, closures, now)
   var best = try_out(traffic, tactics_in_view(previous.tactics, near))
   plain = try_out(traffic, Map())
@@ -66,18 +67,6 @@ pub fn continue_search(
   }
 
   Progress { tactics: best.tactics }
-}
-
-// The view is stretched to the last partner of each service in it, since a train that comes before
-// that partner may need the platform where the rest are waiting.
-fn visits_in_view(visits: [Visit], horizon: Int) -> List<Visit> {
-  var stretched = horizon
-  for visit in visits {
-    if not visit.arrives_by(horizon) { continue }
-    for train in visit.awaited() { stretched = max(stretched, train.arrival) }
-  }
-
-  visits.filter(visit => visit.arrives_by(stretched))
 }
 
 // Giving way to a service that has gone out of view would cost nothing in a trial, but in the full
@@ -150,8 +139,7 @@ fn is_hindered_after(visit: Visit, assignment: Assignment, time: Int) -> Bool {
   entry.starts >= time and (is_held or assignment.platform != visit.crowd.platform)
 }
 
-// Tactics that end in a deadlock are judged by it. The full plan would only break it once every
-// service that's out of view had gone too, which could be hours later.
+// Tactics that end in a deadlock are judged by it, so that the search prefers ones that work.
 fn try_out(traffic: Traffic, take tactics: Tactics) -> Trial {
   assignments = traffic.dispatch(tactics, :stop).assignments
   Trial { score: score_of(traffic, assignments), tactics, assignments }
