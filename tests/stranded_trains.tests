@@ -1,7 +1,9 @@
 // Who is left waiting until further notice, when somebody has to be.
 
+import random
 import ../src/fixtures { plain_station }
-import ../src/station { Station }
+import ../src/station { Route, Station }
+import ../src/visit { Service, Time }
 import ./signaller { Signaller, single }
 
 test "the only platform goes to the fuller train, or else to the one that's waiting" {
@@ -50,4 +52,43 @@ test "a train that can't leave doesn't strand the fuller of two others" {
 
   suspension = "Train {full_id} will not leave until further notice."
   expect signaller.said.all(said => said.1 != suspension)
+}
+
+// Each has a line of its own, and none can leave. Ties in the number of riders are common.
+test "of several trains for one platform, the fullest comes in, and then the soonest" (seed: u32) {
+  var rng = random.new(seed), services = List<Service>()
+  for id in 0..2 + rng.below(4) {
+    arrival = Time(rng.below(1800))
+    times = (u16(10 + id), arrival, u16(15), arrival + Time(rng.below(200_000)))
+    services.push(single(u32(id), times, u16(rng.below(4) * 300), u16(rng.below(900))))
+  }
+
+  var station = plain_station([1])
+  station.routes.push(Route { line: 15, platform: 1, via: [], seconds: 30 })
+  var signaller = Signaller(station, services)
+  signaller.desk.block(15, none)
+  assignments = signaller.tick().assignments
+  chosen = assignments.find_where(each => each.platform is not none) else panic("one comes in")
+  ranks = services.map(each => (-Int(each.trains[0].riders), each.trains[0].arrival))
+  expect ranks[chosen] == ranks.min()
+}
+
+// Train 1 can't leave, and is ahead of train 2 on its line. Each of the others has only one
+// platform.
+test "of two trains that could be stranded, the one with more people leaves" (seed: u32) {
+  var rng = random.new(seed)
+  crowd = (u16(rng.below(900)), u16(rng.below(900)))
+  extra = u16(1 + rng.below(100))
+  larger = if rng.below(2) == 0 { (crowd.0 + extra, crowd.1) } else { (crowd.0, crowd.1 + extra) }
+  fuller = 1 + rng.below(2)
+  var services: List<Service> = [single(1, (10, 100, 12, 300), platform: u16(1 + rng.below(2)))]
+  for at in 1..=2 {
+    (riders, boarders) = if at == fuller { larger } else { crowd }
+    times = (u16(9 + at), Time(200 + rng.below(1500)), u16(12 + at), Time(rng.below(200_000)))
+    services.push(single(u32(at + 1), times, riders, boarders, platform: u16(at)))
+  }
+
+  var signaller = Signaller(split_station(), services)
+  signaller.desk.block(12, none)
+  expect signaller.tick().assignments[fuller].exit is not none
 }
