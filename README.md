@@ -51,8 +51,11 @@ An entry or a departure is refused as `implausible_time` if it's dated more than
 the last advice, or more than 3,600 before it, and no other reason applies. Before the first advice,
 any time is believed.
 
-The plan aims to lose passengers the least time. It adds up the riders' wait outside, everyone's
-lateness at departure, and what a change costs the waiting crowd. A `Policy` tunes it:
+The plan aims to get the most services out, then the most trains in, and then to lose passengers the
+least time. It adds up the riders' wait outside, everyone's lateness at departure, and what a change
+costs the waiting crowd. Every wait with no end, outside or for a departure, is counted as lasting
+until one and the same moment, long after any that has an end. So when somebody has to be stranded,
+it's the fewest people, and between equal crowds the one that's due later. A `Policy` tunes the rest:
 
 | Field | Default | Meaning |
 |-|-|-|

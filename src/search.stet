@@ -1,5 +1,5 @@
 // Looks for tactics that cost passengers less, as a whole, than first come, first served. It
-// changes one service's tactic at a time, plays the traffic forward, and keeps what helps. So its
+// tries a change for one service at a time, plays the traffic forward, and keeps what helps. So its
 // answer is a good one, and not always the best.
 
 import ./dispatch { Tactic, Tactics, Traffic }
@@ -14,6 +14,9 @@ const effort_limit = 20_000
 
 // A service only considers giving way to this many others, since in a long queue it's ahead of all.
 const rival_limit = 4
+
+// Every wait with no end is counted until this time, which is later than any that has one.
+const end_of_endless_wait = 1 << 40
 
 // What one search leaves for the next. Starting from its tactics keeps the advice steady.
 pub data Progress {
@@ -102,7 +105,29 @@ fn improve(traffic: Traffic, at: Size, edit best: Trial) -> Int {
     if trial.score < best.score { best = trial }
   }
 
+  if tactics_to_let_in(traffic, at, best) is some(tactics) {
+    trial = try_out(traffic, tactics)
+    trial_count += 1
+    if trial.score < best.score { best = trial }
+  }
+
   trial_count
+}
+
+// If a service is left outside, those on other lines that can't leave may all give way to it at
+// once. One that did so alone would only leave its platform to the next of them.
+fn tactics_to_let_in(traffic: Traffic, at: Size, best: Trial) -> Tactics? {
+  if best.assignments[at].platform is not none { return none }
+  visit = traffic.visits[at]
+  var tactics = copy best.tactics
+  for index, other in traffic.visits {
+    is_stuck = other.stand is none and best.assignments[index].next_out() is not none
+    if is_stuck and other.trains[0].from_line != visit.trains[0].from_line {
+      tactics.get_or_insert(other.id(), Tactic {}).gives_way_to = visit.id()
+    }
+  }
+
+  if tactics == best.tactics { none } else { tactics }
 }
 
 // A service may take another platform, or give way to one that it might be hindering.
@@ -151,8 +176,9 @@ fn score_of(traffic: Traffic, assignments: [Assignment]) -> Score {
     visit = traffic.visits[at]
     awaited = visit.awaited()
     score.trains_outside += awaited.size - assignment.entries.size
-    for position, entry in assignment.entries {
-      score.cost += holding_cost(visit, awaited[position], entry.starts)
+    for position, train in awaited {
+      enters_at = assignment.entries.get(position)?.starts else end_of_endless_wait
+      score.cost += holding_cost(visit, train, enters_at)
     }
 
     if traffic.berths[at].first_where(berth => berth.platform == assignment.platform)
@@ -161,10 +187,9 @@ fn score_of(traffic: Traffic, assignments: [Assignment]) -> Score {
     }
 
     for position in 0..visit.departures.size {
-      match assignment.exit_at(position) {
-        some(exit) => score.cost += lateness_cost(visit, position, exit.starts)
-        none => score.departures_stuck += 1
-      }
+      exit = assignment.exit_at(position)
+      if exit is none { score.departures_stuck += 1 }
+      score.cost += lateness_cost(visit, position, exit?.starts else end_of_endless_wait)
     }
   }
 
