@@ -23,6 +23,7 @@
 17. A simulator that never revises a walk needs no change, and gets the same advice as before walks could be revised, apart from what the rules below ask for.
 18. Once my train's timetabled departure is within the lookahead, what I was last told is never left two minutes or more wrong for longer than three settling times, however the estimate wobbles.
 19. My train is never held for a service that's hours away, unless a coupling is waiting for it.
+20. I'm not sent to another platform when holding my train for mine would give every train the same times.
 
 Each rule about a train holds for each portion of one that divides.
 

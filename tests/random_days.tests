@@ -6,7 +6,7 @@ import random
 import ../reassigner { Advice, Desk, Refusal, default_policy }
 import ../src/announce { Announcement }
 import ../src/policy { Policy }
-import ../src/schedule { Assignment, Movement }
+import ../src/schedule { Assignment, Movement, RearPortion }
 import ../src/staff { AttendantId, Duty, Job, StaffMove }
 import ../src/station { Platform, Route, Station, Track, Walk }
 import ../src/visit { DividingService, Portion, Service, Train }
@@ -453,6 +453,7 @@ fn Watcher.tick(edit self) -> Advice {
   advice = @desk.advise(u32(@now))
   @advised_at = @now
   expect advice.assignments.size == @services.size
+  @check_changes(advice)
   @listen_for_cancellations(advice)
   for at, assignment in advice.assignments {
     @listen(at, assignment, advice)
@@ -648,6 +649,75 @@ fn are_close(a: Int?, b: Int?) -> Bool {
   a == b or (a is some(first) and (b == first + 1 or b == first - 1))
 }
 
+// Rule 20, for each change that's announced, and for each that's planned within the lookahead.
+fn Watcher.check_changes(self, advice: Advice) {
+  for at, watched in @services {
+    assignment = advice.assignments[at]
+    if watched.entered > 0 or (assignment.platform else watched.told) == watched.told { continue }
+    is_announced = advice.announcements.any(
+      each => each.train == assignment.train and each.news is :platform_change(_)
+    )
+    if is_announced or watched.trains[0].arrival <= @now + min(@policy.lookahead_seconds, 3600) {
+      others = advice.assignments.filter(other => other.train != assignment.train)
+      expect not @fits_where_told(watched, assignment, others)
+    }
+  }
+}
+
+// Whether each of a service's movements could start when it does, at its passengers' platform.
+fn Watcher.fits_where_told(
+  self,
+  watched: Watched,
+  assignment: Assignment,
+  others: [Assignment],
+) -> Bool {
+  if not watched.suits(@station, @station.platforms[watched.told - 1]) { return false }
+  held = Assignment {
+    ..assignment,
+    entries: assignment.entries.map(entry => @rerouted(entry, watched.told)),
+    exit: assignment.exit.map(exit => @rerouted(exit, watched.told)),
+    rear_portions: assignment.rear_portions.map(portion => RearPortion {
+      ..portion,
+      exit: portion.exit.map(exit => @rerouted(exit, watched.told)),
+    }),
+  }
+
+  own = movements(held)
+  rest = @past + others.flat_map(each => movements(each))
+  stops_at = held.entries[held.entries.size - 1].ends
+  (held.exit?.starts else Int.max_value()) >= stops_at + watched.dwell_seconds
+    and others.all(
+      other => other.platform != watched.told
+        or is_gone_before(held, other)
+        or is_gone_before(other, held)
+    )
+    and every at, movement in own { @has_its_tracks(movement, rest + own[..at]) }
+}
+
+fn Watcher.rerouted(self, movement: Movement, platform: Track) -> Movement {
+  line = @station.routes[movement.route].line
+  route = @station.routes.find_where(each => each.line == line and each.platform == platform)
+    else panic("the platform suits")
+
+  Movement { ..movement, route, ends: movement.starts + @station.routes[route].seconds }
+}
+
+fn Watcher.has_its_tracks(self, movement: Movement, others: [Movement]) -> Bool {
+  route = @station.routes[movement.route]
+  (every track, until in @blocks {
+    not touches(route, track) or (until is some(time) and time <= movement.starts)
+  })
+    and every other in others {
+      not do_cross(route, @station.routes[other.route])
+        or @clears_at(other) <= movement.starts
+        or @clears_at(movement) <= other.starts
+    }
+}
+
+fn Watcher.clears_at(self, movement: Movement) -> Int {
+  max(movement.ends + @station.margin_seconds, movement.starts + 1)
+}
+
 // Rules 1, 2, 3, 5, 14 and 15.
 fn Watcher.check_services(self, assignments: [Assignment]) {
   for at, assignment in assignments {
@@ -789,9 +859,7 @@ fn Watcher.tracks_clear_at(self, movement: Movement, planned: [Movement]) -> Int
   }
 
   for other in @past + planned.filter(each => each.starts < movement.starts) {
-    if do_cross(route, @station.routes[other.route]) {
-      time = max(time, max(other.ends + @station.margin_seconds, other.starts + 1))
-    }
+    if do_cross(route, @station.routes[other.route]) { time = max(time, @clears_at(other)) }
   }
 
   time
