@@ -42,6 +42,7 @@ Each rule about a train holds for each portion of one that divides.
 - The library never calls off a coupling. If waiting for a partner jams the station, the services get no exit until the caller uncouples them.
 - Getting every service and portion out, and then every train in, comes before any saving of time. Each portion's people are weighed by its own lateness. A train whose way out is blocked is still brought in if that strands nobody else within the lookahead. The search can miss a way to do either, and README.md says how often.
 - Only services that are due in less than two hours are weighed against each other, however long the lookahead is. One that's due hours after the others could have gone changes neither their plan nor what's said of them, unless a coupling is waiting that long for a partner.
+- A train is held for its passengers' platform if each of its movements could start there at the same second, and leave every other train its times. The plan is then made again, so a train may go sooner. Beyond the lookahead, that's only done once the passengers would need to set off.
 - A service whose timetabled platform is too short or out of reach is moved. One that no platform suits is refused.
 - While a service stands at a platform that doesn't suit it, no change to that platform is announced or begins to settle, and no attendant is sent on account of one. Its passengers stay where they are, and hear of the suspension. It only has a coupling or dividing job if that's the platform where they're waiting. If an uncoupling or a portion's leaving makes the platform suit it, the next advice announces the change. A block doesn't make a platform unsuitable.
 - An entry is refused if there's no such route, another service is standing there, or the train's partner is at another platform. So report a departure before the entry that follows it.

@@ -757,8 +757,8 @@ export fn Desk.advise(edit self, now: Time) -> Advice fails Refusal {
   @in_use.retain(closure => closure.until is some(until) and until > now)
   closures = @blocks + @in_use
   @progress = continue_search(@station, @policy, @visits, closures, now, @progress)
-  assignments =
-    Traffic.new(@station, @policy, @visits, closures, now).dispatch(@progress.tactics).assignments
+  traffic = Traffic.new(@station, @policy, @visits, closures, now)
+  assignments = traffic.plan(edit @progress.tactics).assignments
   proof rules.order_stops_overtaking(@visits, assignments)
   proof if rules.is_untroubled(@station, @visits, @blocks) {
     rules.all_get_through(@station, @visits, assignments, closures, now)

@@ -2,6 +2,7 @@
 // each one that arrives takes the platform that's best for its own passengers, unless a tactic
 // says otherwise.
 
+import ./holding
 import ./policy { Cost, Policy, holding_cost, lateness_cost }
 import ./queue { Queue }
 import ./rules
@@ -75,18 +76,40 @@ spec fn Traffic.is_halted(self, schedule: Schedule, queue: Queue, place: Int) ->
 
 // What a service does for the sake of others: it takes a certain platform, or stays outside until
 // another service has come in.
-pub data Tactic { platform: Track? = none, gives_way_to: TrainId? = none }
+pub data Tactic {
+  platform: Track? = none,
+  gives_way_to: TrainId? = none,
+  // It lets any movement before this time go first, and then takes its passengers' platform if it
+  // can. That can't end in a deadlock.
+  held_until: Int? = none,
+}
 
 // By the id of each service that has one.
 pub type Tactics = Map<TrainId, Tactic>
 
+spec fn only_hold(tactics: Tactics) -> Bool {
+  every _, tactic in tactics { tactic.platform is none and tactic.gives_way_to is none }
+}
+
+fn holds_of(tactics: Tactics) -> Tactics {
+  claim only_hold(result)
+
+  var holds: Tactics = Map()
+  for id, tactic in tactics {
+    if tactic.held_until is some(time) { holds[id] = Tactic { held_until: time } }
+  }
+
+  holds
+}
+
 // What to do when the tactics leave no service in view able to move.
-pub type AtDeadlock = stop | ignore_tactics
+pub type AtDeadlock = stop | only_hold
 
 // An entry holds the position of its train's queue.
 type Direction = entry(Size) | exit
 
-// A movement that could be planned next. `berth` is a position in the visit's berths.
+// A movement that could be planned next. `berth` is a position in the visit's berths. A train
+// that's held counts as starting no sooner than the hold ends.
 type Step { direction: Direction, visit: Size, berth: Size, starts: Int }
 
 pub fn Traffic.new(
@@ -110,22 +133,38 @@ pub fn Traffic.new(
   }
 }
 
-// Plans movements until no train can make another.
-pub fn Traffic.dispatch(
-  self,
-  tactics: Tactics,
-  at_deadlock: AtDeadlock = :ignore_tactics,
-) -> Schedule {
-  claim is_sound(@station, @visits, result)
-  claim rules.keep_their_order(@visits, result.assignments)
-  claim if at_deadlock is :ignore_tactics
-      and rules.is_well_laid_out(@station)
-      and rules.stand_apart(@visits) {
-    rules.hold_none_back(@station, @visits, result.assignments, result.closures)
+// Dispatches the traffic, and then again with a hold for any service that it moved for nothing.
+pub fn Traffic.plan(self, edit tactics: Tactics, at_deadlock: AtDeadlock = :only_hold) -> Schedule {
+  claim @is_planned(result, at_deadlock)
+
+  var schedule = @dispatch(tactics, at_deadlock)
+
+  // A hold only changes what comes after it, so this takes at most a round for each service.
+  for _ in @visits {
+    invariant @is_planned(schedule, at_deadlock)
+
+    if not holding.hold_instead(self, schedule.assignments, edit tactics) { break }
+    schedule = @dispatch(tactics, at_deadlock)
   }
 
-  claim result.closures == @start.closures and result.now == @start.now
+  schedule
+}
 
+spec fn Traffic.is_planned(self, schedule: Schedule, at_deadlock: AtDeadlock) -> Bool {
+  is_sound(@station, @visits, schedule)
+    and rules.keep_their_order(@visits, schedule.assignments)
+    and schedule.closures == @start.closures
+    and schedule.now == @start.now
+    and if at_deadlock is :only_hold and @sees_all(schedule) {
+      rules.hold_none_back(@station, @visits, schedule.assignments, schedule.closures)
+    }
+}
+
+// Plans movements until no train can make another.
+pub fn Traffic.dispatch(self, tactics: Tactics, at_deadlock: AtDeadlock = :only_hold) -> Schedule {
+  claim @is_planned(result, at_deadlock)
+
+  holds = if at_deadlock is :stop { Map() } else { holds_of(tactics) }
   var schedule = copy @start, heads = List.filled(@queues.size, Size(0))
   loop {
     invariant is_sound(@station, @visits, schedule)
@@ -139,7 +178,7 @@ pub fn Traffic.dispatch(
       next = @next_step(schedule, heads, tactics)
     }
 
-    if next is none and at_deadlock is :ignore_tactics { next = @next_step(schedule, heads, Map()) }
+    if next is none and at_deadlock is :only_hold { next = @next_step(schedule, heads, holds) }
     step = next else break
     visit = @visits[step.visit]
     berth = @berths[step.visit][step.berth]
@@ -168,7 +207,7 @@ pub fn Traffic.dispatch(
 
   // No head of a queue can come in, so any other train that could is behind one.
   prove every at, visit in @visits {
-    if at_deadlock is :ignore_tactics and @sees_all(schedule) and @could_enter(schedule, at) {
+    if at_deadlock is :only_hold and @sees_all(schedule) and @could_enter(schedule, at) {
       rules.is_behind_another(
         @visits,
         schedule.assignments,
@@ -207,7 +246,7 @@ fn Traffic.has_step_in_view(self, schedule: Schedule, heads: [Size], tactics: Ta
   false
 }
 
-fn Traffic.is_in_view(self, at: Size) -> Bool { @visits[at].arrives_by(@horizon) }
+pub fn Traffic.is_in_view(self, at: Size) -> Bool { @visits[at].arrives_by(@horizon) }
 
 // The step brings in the train that's at the head of a queue.
 spec fn Traffic.is_head(self, schedule: Schedule, heads: [Size], index: Size, at: Size) -> Bool {
@@ -226,7 +265,7 @@ fn Traffic.next_step(self, schedule: Schedule, heads: [Size], tactics: Tactics) 
     @is_head(schedule, heads, index, step.visit)
   }
 
-  claim if result is none and tactics.is_empty() and @sees_all(schedule) {
+  claim if result is none and only_hold(tactics) and @sees_all(schedule) {
     @none_could_leave(schedule) and every index, line in @queues {
       index < heads.size and @is_halted(schedule, line, heads[index])
     }
@@ -252,7 +291,7 @@ fn Traffic.next_step(self, schedule: Schedule, heads: [Size], tactics: Tactics) 
       @is_head(schedule, heads, chosen, step.visit)
     }
 
-    invariant if best is none and tactics.is_empty() and @sees_all(schedule) {
+    invariant if best is none and only_hold(tactics) and @sees_all(schedule) {
       @none_could_leave(schedule) and every done in 0..index {
         done < heads.size and @is_halted(schedule, @queues[done], heads[done])
       }
@@ -306,7 +345,7 @@ fn Traffic.exit_step(self, schedule: Schedule, at: Size) -> Step? {
 // Returns none while the train is waiting for a platform to empty, or for another to come in.
 fn Traffic.entry_step(self, schedule: Schedule, index: Size, at: Size, tactics: Tactics) -> Step? {
   claim if result is some(step) { step.direction == :entry(index) and step.visit == at }
-  claim if tactics.is_empty()
+  claim if only_hold(tactics)
       and @sees_all(schedule)
       and @none_could_leave(schedule)
       and @could_enter(schedule, at) {
@@ -319,7 +358,8 @@ fn Traffic.entry_step(self, schedule: Schedule, index: Size, at: Size, tactics: 
   }
 
   entry = try schedule.next_entry(@station, at, @visits[at], @berths[at][berth])
-  Step { direction: :entry(index), visit: at, berth, starts: entry.starts }
+  held_until = tactics.get(@visits[at].id())?.held_until else entry.starts
+  Step { direction: :entry(index), visit: at, berth, starts: max(entry.starts, held_until) }
 }
 
 fn Traffic.choose_berth(self, schedule: Schedule, at: Size, tactics: Tactics) -> Size? {
@@ -330,7 +370,16 @@ fn Traffic.choose_berth(self, schedule: Schedule, at: Size, tactics: Tactics) ->
     }
   }
 
+  if tactic.held_until is not none and @own_berth(schedule, at) is some(own) { return own }
   @berths[at].find_where(berth => berth.platform == tactic.platform) else @best_berth(schedule, at)
+}
+
+// Returns the berth where the service's passengers are waiting, if it can be seen to get in there.
+fn Traffic.own_berth(self, schedule: Schedule, at: Size) -> Size? {
+  own = try @berths[at].find_where(berth => berth.platform == @visits[at].crowd.platform)
+  berth = @berths[at][own]
+  is_open = schedule.clear_at(@station.routes[berth.ways_in[0]]) is not none
+  if is_open and @vacated_at(schedule, berth.platform) is not none { own } else { none }
 }
 
 // If the service can't get through any platform, it may still let its riders off.

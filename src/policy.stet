@@ -71,7 +71,12 @@ pub fn Policy.is_near(self, departure: Time, now: Int) -> Bool {
 
 // Returns when a change that has been in the plan from `since` may be announced.
 pub fn Policy.settles_at(self, since: Int, enters_at: Int, walk_seconds: u16) -> Int {
-  max(since + @settle_seconds, enters_at - @notice_seconds - walk_seconds)
+  max(since + @settle_seconds, @sets_off_at(enters_at, walk_seconds))
+}
+
+// Returns when passengers need to set off for another platform.
+pub fn Policy.sets_off_at(self, enters_at: Int, walk_seconds: u16) -> Int {
+  enters_at - @notice_seconds - walk_seconds
 }
 
 // Returns when the passengers would hear of a berth, if the plan kept to it from now on and the

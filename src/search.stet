@@ -166,7 +166,7 @@ fn is_hindered_after(visit: Visit, assignment: Assignment, time: Int) -> Bool {
 
 // Tactics that end in a deadlock are judged by it, so that the search prefers ones that work.
 fn try_out(traffic: Traffic, take tactics: Tactics) -> Trial {
-  assignments = traffic.dispatch(tactics, :stop).assignments
+  assignments = traffic.plan(edit tactics, :stop).assignments
   Trial { score: score_of(traffic, assignments), tactics, assignments }
 }
 

@@ -103,6 +103,14 @@ pub fn Station.track_count(self) -> Size {
 
 pub fn Route.tracks(self) -> List<Track> { [@line, @platform] + @via }
 
+pub fn Route.crosses(self, other: Route) -> Bool {
+  other.uses(@line) or other.uses(@platform) or @via.any(track => other.uses(track))
+}
+
+fn Route.uses(self, track: Track) -> Bool {
+  track == @line or track == @platform or @via.has(track)
+}
+
 // Returns when a route's tracks are free again after a movement. That's always at least a second
 // later, since a caller couldn't tell which of two movements at the same moment goes first.
 pub fn Station.cleared_at(self, route: Size, starts: Int) -> Int {
