@@ -214,22 +214,26 @@ fn Watcher.random_service(edit self, ids: [u32]) -> Service {
   Service { trains, platform, to_line, departure, dwell_seconds: u16(@rng.below(120)) }
 }
 
-// Half of the services of several trains divide, if any may.
-fn Watcher.add_random(edit self, ids: [u32]) {
-  service = @random_service(ids)
+fn watched_of(service: Service) -> Watched {
   departure = service.departure
-  var watched = Watched {
+  Watched {
     trains: service.trains,
-    divides: @may_divide and ids.size > 1 and @rng.below(2) == 0,
+    divides: false,
     dwell_seconds: service.dwell_seconds,
     legs: Map.of(
-      ids,
-      id => (id, Leg { to_line: service.to_line, departure, not_before: departure }),
+      service.trains,
+      train => (train.id, Leg { to_line: service.to_line, departure, not_before: departure }),
     ),
     told: service.platform,
     planned: service.platform,
   }
+}
 
+// Half of the services of several trains divide, if any may.
+fn Watcher.add_random(edit self, ids: [u32]) {
+  service = @random_service(ids)
+  var watched = watched_of(service)
+  watched.divides = @may_divide and ids.size > 1 and @rng.below(2) == 0
   if not watched.divides {
     @add(watched, (edit desk) => desk.add(service))
     return
@@ -464,6 +468,7 @@ fn Watcher.tick(edit self) -> Advice {
   @check_movements(advice.assignments)
   @check_queues(advice.assignments)
   @check_promptness(advice.assignments)
+  @check_leaving_order(advice.assignments)
   @check_staff(advice)
 
   @now += 1 + @rng.below(60)
@@ -838,14 +843,56 @@ fn Watcher.check_promptness(self, assignments: [Assignment]) {
     }
 
     for exit in exits(assignment).filter_map(each => each) {
-      stops_at = max(watched.stops_at, assignment.entries.last()?.ends else 0)
-      ready_at = max(watched.leg(exit.train).not_before, stops_at + watched.dwell_seconds)
+      expect exit.starts
+        <= max(@ready_by(watched, assignment, exit), @tracks_clear_at(exit, planned))
+    }
+  }
+}
 
-      // Passengers are told of a change when the train is signalled in, if not before.
-      told_at = assignment.entries.first()?.starts else @now
-      walk = step_free_seconds(@station, watched.told, @station.routes[exit.route].platform)
-      gathers_at = max(watched.walker.arrives(), told_at) + walk
-      expect exit.starts <= max(max(ready_at, gathers_at), @tracks_clear_at(exit, planned))
+// Returns a time by which an exit has nothing to wait for but its tracks.
+fn Watcher.ready_by(self, watched: Watched, assignment: Assignment, exit: Movement) -> Int {
+  stops_at = max(watched.stops_at, assignment.entries.last()?.ends else 0)
+  ready_at = max(watched.leg(exit.train).not_before, stops_at + watched.dwell_seconds)
+
+  // Passengers are told of a change when the train is signalled in, if not before.
+  told_at = assignment.entries.first()?.starts else @now
+  walk = step_free_seconds(@station, watched.told, @station.routes[exit.route].platform)
+  max(ready_at, max(watched.walker.arrives(), told_at) + walk)
+}
+
+// An exit, with when it could start if its tracks were clear. The lowest rank goes first.
+type Leaver { exit: Movement, ready_by: Int, rank: (Int, Int, Track) }
+
+// A train that could leave in the same second as another, but for a track that both need, only
+// waits if one that takes its tracks in that second ranks before it.
+fn Watcher.check_leaving_order(self, assignments: [Assignment]) {
+  var leavers = List<Leaver>()
+  for at, assignment in assignments {
+    watched = @services[at]
+    var ahead_clears_at = assignment.entries.last().map(entry => @clears_at(entry)) else 0
+    for index, ids in watched.groups() {
+      exit = exits(assignment)[index] else break
+      trains = watched.trains.filter(train => ids.has(train.id))
+      people = trains.sum(train => Int(train.riders) + train.boarders)
+      leavers.push(Leaver {
+        exit,
+        ready_by: max(@ready_by(watched, assignment, exit), ahead_clears_at),
+        rank: (-people, watched.leg(exit.train).departure, @station.routes[exit.route].platform),
+      })
+
+      ahead_clears_at = @clears_at(exit)
+    }
+  }
+
+  planned = assignments.flat_map(each => movements(each))
+  for waiting in leavers {
+    route = @station.routes[waiting.exit.route]
+    rivals = leavers.filter(other => do_cross(route, @station.routes[other.exit.route]))
+    for rival in rivals {
+      time = rival.exit.starts
+      if not waiting.ready_by <= time < waiting.exit.starts { continue }
+      if @tracks_clear_at(Movement { ..waiting.exit, starts: time }, planned) > time { continue }
+      expect rivals.any(other => other.exit.starts == time and other.rank < waiting.rank)
     }
   }
 }
@@ -1019,6 +1066,22 @@ test "passengers are kept informed however the estimates wobble" (seed: u32) {
     watcher.amend()
     _ = watcher.tick()
   }
+}
+
+// Every train has one of two crowds and one of two departures, so that ties are common.
+test "trains that wait for a blocked way out leave in the right order" (seed: u32) {
+  set_time_limit(120s)
+  var watcher = watcher_for(seed, default_policy())
+  for line in 12..=13 { watcher.block(Track(line), 1200) }
+  for _ in 0..7 {
+    var service = watcher.random_service([watcher.new_id()])
+    service.departure = u32(600 + watcher.rng.below(2) * 60)
+    service.trains[0].riders = u16(watcher.rng.below(2) * 100)
+    service.trains[0].boarders = u16(watcher.rng.below(2) * 100)
+    watcher.add(watched_of(service), (edit desk) => desk.add(service))
+  }
+
+  _ = watcher.play_to_the_end()
 }
 
 fn expect_all_get_through(seed: u32) {
