@@ -34,6 +34,7 @@ Each rule about a train holds for each portion of one that divides.
 - A revision has no time of its own, so it counts from the last advice. A passenger's or an attendant's walk that wasn't over by then takes the new time from its start, if that's longer, and any walk that follows it is put back. That includes the passengers of a cancelled service, in case it's amended. No walk that has been announced, or that an attendant has been sent on, is ever shortened, and one that's over stays over. The change isn't announced again, and the attendant keeps their job and gets no new move, even if they'll now be too late.
 - Trains on a line come in by expected arrival, and on a tie in the order that they were added, even once they're uncoupled. One that has to follow a later partner in from the same line counts as arriving with it. A waiting train doesn't stop departures onto its line, so a single-track line is taken to have a loop at the home signal.
 - If trains on two lines could come in at the same second, and nothing is gained either way, the lower-numbered line goes first.
+- When several trains could leave in the same second but need the same track, the one with the most riders and boarders goes first, then the one that's timetabled to leave first, and then the one at the lower-numbered platform. A coupling counts all its trains, and a portion only itself. Portions keep their listed order. A service that's still outside and beyond the lookahead may be shown out of that order until it comes within it.
 - A train that's overdue and hasn't been reported in is taken to be waiting at the signal.
 - Trains that couple come in in the order that they were listed. One that's let in out of turn takes the next place in the formation.
 - A dividing service has two or more portions, and can't also couple. One with fewer is refused as `too_few_portions` if no other reason applies, so one with none is `no_trains`. It comes in as one train, and any portion's id names it. Uncoupling it is refused as for a train with no partner: `no_partner` while it's outside, and `already_in` after.

@@ -8,7 +8,7 @@ import ./queue { Queue }
 import ./rules
 import ./schedule { Closure, Schedule }
 import ./station { Station, Track }
-import ./visit { Berth, TrainId, Visit }
+import ./visit { Berth, LeavingRank, TrainId, Visit }
 
 // All that's worked out once for a moment, however many times it's then played forward.
 pub type Traffic {
@@ -79,8 +79,8 @@ spec fn Traffic.is_halted(self, schedule: Schedule, queue: Queue, place: Int) ->
 pub data Tactic {
   platform: Track? = none,
   gives_way_to: TrainId? = none,
-  // It lets any movement before this time go first, and then takes its passengers' platform if it
-  // can. That can't end in a deadlock.
+  // With this, it's a hold. The service lets any movement before this time go first, and then only
+  // takes `platform` if it can get in there. So a hold can't end in a deadlock.
   held_until: Int? = none,
 }
 
@@ -88,7 +88,9 @@ pub data Tactic {
 pub type Tactics = Map<TrainId, Tactic>
 
 spec fn only_hold(tactics: Tactics) -> Bool {
-  every _, tactic in tactics { tactic.platform is none and tactic.gives_way_to is none }
+  every _, tactic in tactics {
+    tactic.held_until is not none and tactic.gives_way_to is none
+  }
 }
 
 fn holds_of(tactics: Tactics) -> Tactics {
@@ -96,7 +98,7 @@ fn holds_of(tactics: Tactics) -> Tactics {
 
   var holds: Tactics = Map()
   for id, tactic in tactics {
-    if tactic.held_until is some(time) { holds[id] = Tactic { held_until: time } }
+    if tactic.held_until is not none { holds[id] = Tactic { ..tactic, gives_way_to: none } }
   }
 
   holds
@@ -133,7 +135,7 @@ pub fn Traffic.new(
   }
 }
 
-// Dispatches the traffic, and then again with a hold for any service that it moved for nothing.
+// Dispatches the traffic, and then again with any holds that are needed to mend the plan.
 pub fn Traffic.plan(self, edit tactics: Tactics, at_deadlock: AtDeadlock = :only_hold) -> Schedule {
   claim @is_planned(result, at_deadlock)
 
@@ -143,7 +145,9 @@ pub fn Traffic.plan(self, edit tactics: Tactics, at_deadlock: AtDeadlock = :only
   for _ in @visits {
     invariant @is_planned(schedule, at_deadlock)
 
-    if not holding.hold_instead(self, schedule.assignments, edit tactics) { break }
+    holds = holding.holds_for(self, schedule.assignments)
+    if holds.all((id, hold) => tactics.get(id) == hold) { break }
+    for id, hold in holds { tactics[id] = hold }
     schedule = @dispatch(tactics, at_deadlock)
   }
 
@@ -283,7 +287,9 @@ fn Traffic.next_step(self, schedule: Schedule, heads: [Size], tactics: Tactics) 
     }
 
     holder = schedule.holder(platform.number) else continue
-    best = sooner(best, @exit_step(schedule, holder))
+    exit = @exit_step(schedule, holder) else continue
+    if best is some(other) and not @leaves_before(schedule, exit, other) { continue }
+    best = exit
   }
 
   for index, line in @queues {
@@ -305,6 +311,16 @@ fn Traffic.next_step(self, schedule: Schedule, heads: [Size], tactics: Tactics) 
   }
 
   best
+}
+
+fn Traffic.leaves_before(self, schedule: Schedule, exit: Step, other: Step) -> Bool {
+  if exit.starts != other.starts { return exit.starts < other.starts }
+  @leaving_rank(schedule, exit) < @leaving_rank(schedule, other)
+}
+
+fn Traffic.leaving_rank(self, schedule: Schedule, exit: Step) -> LeavingRank {
+  position = schedule.assignments[exit.visit].next_out() else panic("it was offered an exit")
+  @visits[exit.visit].leaving_rank(position, @berths[exit.visit][exit.berth].platform)
 }
 
 fn sooner(a: Step?, b: Step?) -> Step? {
@@ -370,16 +386,15 @@ fn Traffic.choose_berth(self, schedule: Schedule, at: Size, tactics: Tactics) ->
     }
   }
 
-  if tactic.held_until is not none and @own_berth(schedule, at) is some(own) { return own }
-  @berths[at].find_where(berth => berth.platform == tactic.platform) else @best_berth(schedule, at)
+  chosen = @berths[at].find_where(berth => berth.platform == tactic.platform)
+    else return @best_berth(schedule, at)
+  if tactic.held_until is none or @can_get_in(schedule, @berths[at][chosen]) { return chosen }
+  @best_berth(schedule, at)
 }
 
-// Returns the berth where the service's passengers are waiting, if it can be seen to get in there.
-fn Traffic.own_berth(self, schedule: Schedule, at: Size) -> Size? {
-  own = try @berths[at].find_where(berth => berth.platform == @visits[at].crowd.platform)
-  berth = @berths[at][own]
-  is_open = schedule.clear_at(@station.routes[berth.ways_in[0]]) is not none
-  if is_open and @vacated_at(schedule, berth.platform) is not none { own } else { none }
+fn Traffic.can_get_in(self, schedule: Schedule, berth: Berth) -> Bool {
+  schedule.clear_at(@station.routes[berth.ways_in[0]]) is not none
+    and @vacated_at(schedule, berth.platform) is not none
 }
 
 // If the service can't get through any platform, it may still let its riders off.

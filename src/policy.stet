@@ -4,7 +4,7 @@
 import ./visit { Berth, Time, Train, Visit }
 
 // A service that's this far off is hours away, and no train is held for it.
-const distant_seconds = 7200
+pub const distant_seconds = 7200
 
 pub data Policy {
   // What any change of platform costs each waiting passenger, on top of the walk. A second change
@@ -36,8 +36,7 @@ pub fn holding_cost(visit: Visit, train: Train, enters_at: Int) -> Cost {
 }
 
 pub fn lateness_cost(visit: Visit, position: Size, leaves_at: Int) -> Cost {
-  people = visit.outbound(position).sum(train => Int(train.riders) + train.boarders)
-  i128(people + 1) * (leaves_at - visit.departures[position].timetabled)
+  i128(visit.people_leaving(position) + 1) * (leaves_at - visit.departures[position].timetabled)
 }
 
 pub fn Policy.change_cost(self, visit: Visit, berth: Berth) -> Cost {

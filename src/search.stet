@@ -100,18 +100,23 @@ fn improve(traffic: Traffic, at: Size, edit best: Trial) -> Int {
   for tactic in tactics_to_try(traffic, at, best) {
     var tactics = copy best.tactics
     tactics[id] = tactic
-    trial = try_out(traffic, tactics)
+    keep_if_better(traffic, tactics, edit best)
     trial_count += 1
-    if trial.score < best.score { best = trial }
   }
 
   if tactics_to_let_in(traffic, at, best) is some(tactics) {
-    trial = try_out(traffic, tactics)
+    keep_if_better(traffic, tactics, edit best)
     trial_count += 1
-    if trial.score < best.score { best = trial }
   }
 
   trial_count
+}
+
+// Most tactics are no help, so they're dropped before any time is spent on mending their plan.
+fn keep_if_better(traffic: Traffic, take tactics: Tactics, edit best: Trial) {
+  if score_of(traffic, traffic.dispatch(tactics, :stop).assignments) >= best.score { return }
+  trial = try_out(traffic, tactics)
+  if trial.score < best.score { best = trial }
 }
 
 // If a service is left outside, those on other lines that can't leave may all give way to it at

@@ -241,6 +241,20 @@ pub fn Visit.arrives_by(self, time: Int) -> Bool {
 
 pub fn Visit.boarders(self) -> Int { @trains.sum(train => Int(train.boarders)) }
 
+// Counts the riders and the boarders who leave by one of the departures.
+pub fn Visit.people_leaving(self, position: Size) -> Int {
+  @outbound(position).sum(train => Int(train.riders) + train.boarders)
+}
+
+// Of several trains that could leave in the same second, the one with the lowest rank goes first.
+pub type LeavingRank = (Int, Time, Track)
+
+// That's the one with the most people, then the one that's timetabled first, and then the one at
+// the lower-numbered platform.
+pub fn Visit.leaving_rank(self, position: Size, platform: Track) -> LeavingRank {
+  (-@people_leaving(position), @departures[position].timetabled, platform)
+}
+
 // A platform that a service can use, with the routes that it would take.
 pub data Berth {
   platform: Track,

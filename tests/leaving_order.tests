@@ -1,8 +1,8 @@
 // Which train goes first, of several that wait for the same way out.
 
-import ../src/fixtures { plain_station }
+import ../src/fixtures { dividing, plain_station, portion, service, train }
 import ../src/station { Track }
-import ../src/visit { Service, Time }
+import ../src/visit { DividingService, Portion, Service, Time }
 import ./signaller { Signaller, single }
 
 test "the train with more people leaves first, however the platforms are listed" {
@@ -34,4 +34,21 @@ test "a train that's ready isn't passed by forty later ones" {
   signaller.desk.block(12, 900)
   signaller.play_through(900)
   expect signaller.left.keys() == [1] and signaller.left.get(1) == 900
+}
+
+test "a coupling counts all its trains, and a portion only itself" {
+  (riders, first_out) = each((u16(250), u32(1)), (u16(350), u32(5)))
+  coupling = service([train(1, 10, 0, 100), train(2, 10, 0, 100)], 1, 300)
+  lone = single(5, (13, 0, 12, 300), riders, platform: 3)
+  var signaller = Signaller(plain_station([1, 2, 3]), [coupling, lone])
+  portions = [portion(3, 12, 200), Portion { ..portion(4, 12, 200), riders: 900 }]
+  signaller.desk.add_dividing(DividingService {
+    ..dividing(portions, 0),
+    from_line: 11,
+    platform: 2,
+  })
+
+  signaller.desk.block(12, 1000)
+  signaller.play_through(1200)
+  expect signaller.left.keys() == [first_out, 6 - first_out, 3, 4]
 }

@@ -662,11 +662,15 @@ fn Watcher.check_changes(self, advice: Advice) {
     is_announced = advice.announcements.any(
       each => each.train == assignment.train and each.news is :platform_change(_)
     )
-    if is_announced or watched.trains[0].arrival <= @now + min(@policy.lookahead_seconds, 3600) {
+    if is_announced or @is_near(watched) {
       others = advice.assignments.filter(other => other.train != assignment.train)
       expect not @fits_where_told(watched, assignment, others)
     }
   }
+}
+
+fn Watcher.is_near(self, watched: Watched) -> Bool {
+  watched.trains[0].arrival <= @now + min(@policy.lookahead_seconds, 3600)
 }
 
 // Whether each of a service's movements could start when it does, at its passengers' platform.
@@ -861,7 +865,7 @@ fn Watcher.ready_by(self, watched: Watched, assignment: Assignment, exit: Moveme
 }
 
 // An exit, with when it could start if its tracks were clear. The lowest rank goes first.
-type Leaver { exit: Movement, ready_by: Int, rank: (Int, Int, Track) }
+type Leaver { exit: Movement, ready_by: Int, rank: (Int, Int, Track), is_near: Bool }
 
 // A train that could leave in the same second as another, but for a track that both need, only
 // waits if one that takes its tracks in that second ranks before it.
@@ -876,6 +880,7 @@ fn Watcher.check_leaving_order(self, assignments: [Assignment]) {
       people = trains.sum(train => Int(train.riders) + train.boarders)
       leavers.push(Leaver {
         exit,
+        is_near: watched.entered > 0 or @is_near(watched),
         ready_by: max(@ready_by(watched, assignment, exit), ahead_clears_at),
         rank: (-people, watched.leg(exit.train).departure, @station.routes[exit.route].platform),
       })
@@ -885,7 +890,7 @@ fn Watcher.check_leaving_order(self, assignments: [Assignment]) {
   }
 
   planned = assignments.flat_map(each => movements(each))
-  for waiting in leavers {
+  for waiting in leavers.filter(each => each.is_near) {
     route = @station.routes[waiting.exit.route]
     rivals = leavers.filter(other => do_cross(route, @station.routes[other.exit.route]))
     for rival in rivals {
@@ -1030,6 +1035,10 @@ test "the rules hold when a former portion is uncoupled from one that was told a
   play_disrupted_day(2217930107, default_policy(), may_divide: true)
 }
 
+test "a crowd isn't moved for nothing because the train ahead of its own was giving way" {
+  play_disrupted_day(2470, default_policy())
+}
+
 // Nothing is reported, so every train becomes overdue. What its passengers last heard may be out of
 // date by the time that a plan takes to settle, twice over, but it can't fall further behind.
 test "passengers keep hearing of their delay while the signaller does nothing" (seed: u32) {
@@ -1100,6 +1109,10 @@ test "with nothing blocked and nothing to couple, every train gets through" (see
 
 test "trains get through a station that has no margin, and a route that takes no time" {
   expect_all_get_through(2553453317)
+}
+
+test "a train isn't passed by a lesser one in the second that a third comes in" {
+  expect_all_get_through(1638148558)
 }
 
 // The search leaves out distant services, which is only sound if they make no difference.
