@@ -747,6 +747,13 @@ export fn Desk.advise(edit self, now: Time) -> Advice fails Refusal {
   // Rule 13.
   claim if succeeds { rules.keep_nobody_waiting(@attendants, @visits, now) }
 
+  // Rule 18.
+  claim if succeeds {
+    every at, visit in @visits {
+      rules.keeps_informed(@policy, (old @visits)[at], visit, result.assignments[at], now)
+    }
+  }
+
   // Each cancellation is announced once, as soon as it's near, and before any other news.
   claim if succeeds {
     rules.match_cancellations(result.announcements, old @cancelled, @cancelled, @policy, now)

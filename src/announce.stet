@@ -68,6 +68,7 @@ pub fn announce(
   claim if reports.share_no_id(old visits) {
     every at, visit in visits {
       rules.leaves_with_notice(policy, visit, assignments[at], now)
+        and rules.keeps_informed(policy, (old visits)[at], visit, assignments[at], now)
     }
   }
 
@@ -106,6 +107,7 @@ fn announce_delays(
 
   claim if reports.has_distinct_ids(old visit) {
     rules.leaves_with_notice(policy, visit, assignment, now)
+      and rules.keeps_informed(policy, old visit, visit, assignment, now)
   }
 
   var announcements = List<Announcement>()
@@ -124,6 +126,27 @@ fn announce_delays(
           )
         } else {
           announced == (old visit).delays.last_for(train.id)
+        }
+      }
+    }
+
+    invariant every later in position..visit.departures.size {
+      visit.departures[later] == (old visit).departures[later]
+    }
+
+    invariant if reports.has_distinct_ids(old visit) {
+      every at, train in visit.trains {
+        done = rules.departure_for(visit, at)
+        if done < position {
+          rules.is_informed(
+            policy,
+            (old visit).departures[done],
+            visit.departures[done],
+            train.id,
+            visit.delays.last_for(train.id),
+            rules.exit_of(assignment, done),
+            now,
+          )
         }
       }
     }
@@ -202,6 +225,17 @@ fn settle_delay(
         and if result is some(news) { news == rules.news_of(announced) }
     } else if reports.has_distinct_ids(visit) {
       announced == (old visit).delays.last_for(train.id)
+    }
+  }
+
+  claim every other, departure in visit.departures {
+    other == position or departure == (old visit).departures[other]
+  }
+
+  claim every at, train in visit.trains {
+    if rules.departure_for(visit, at) == position {
+      (before, after) = ((old visit).departures[position], visit.departures[position])
+      rules.is_informed(policy, before, after, train.id, visit.delays.last_for(train.id), exit, now)
     }
   }
 

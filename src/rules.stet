@@ -503,6 +503,52 @@ pub spec fn has_notice(
   }
 }
 
+// Rule 18. The desk knows since when each train's passengers have been misinformed, and that's less
+// than three settling times ago if the timetabled departure is within the lookahead.
+pub spec fn keeps_informed(
+  policy: Policy,
+  before: Visit,
+  after: Visit,
+  assignment: Assignment,
+  now: Int,
+) -> Bool {
+  every position, train in after.trains {
+    at = departure_for(after, position)
+    if after.departures.get(at) is some(departure) and before.departures.get(at) is some(earlier) {
+      announced = after.delays.last_for(train.id)
+      is_informed(policy, earlier, departure, train.id, announced, exit_of(assignment, at), now)
+    }
+  }
+}
+
+pub spec fn is_informed(
+  policy: Policy,
+  before: Departure,
+  after: Departure,
+  id: TrainId,
+  announced: Int?,
+  exit: Movement?,
+  now: Int,
+) -> Bool {
+  is_wrong = match exit {
+    some(planned) => not (announced is some(minutes)
+      and -2 < minutes - (planned.starts - after.timetabled) / 60 < 2)
+    none => announced is not none
+  }
+
+  since = stale_since(before, id) else now
+  is_near = after.timetabled <= now + policy.lookahead_seconds
+  if is_wrong {
+    stale_since(after, id) == since and not (is_near and now - since >= 3 * policy.settle_seconds)
+  } else {
+    stale_since(after, id) is none
+  }
+}
+
+pub spec fn stale_since(departure: Departure, id: TrainId) -> Int? {
+  departure.stale_news.first_where(stale => stale.train == id)?.since
+}
+
 // The delays and suspensions that are announced are just those that the desk remembers.
 pub spec fn match_delays(announcements: [Announcement], before: [Visit], after: [Visit]) -> Bool {
   before.size == after.size
