@@ -145,19 +145,24 @@ fn tactics_to_try(traffic: Traffic, at: Size, best: Trial) -> List<Tactic> {
 
   entry = assignment.entries.first() else return tactics
   last_exit = assignment.exit_at(assignment.rear_portions.size)
-  var rivals = List<(Time, TrainId)>()
+  var rivals = List<(Time, TrainId, Size)>()
   for index, other in traffic.visits {
     if index == at or other.stand is not none { continue }
     is_in_time = last_exit.map(exit => other.arrives_by(exit.ends)) else true
     if is_in_time and is_hindered_after(other, best.assignments[index], entry.starts) {
-      rivals.push((other.trains[0].arrival, other.id()))
+      rivals.push((other.trains[0].arrival, other.id(), index))
     }
   }
 
   rivals.sort()
-  for (_, id) in rivals.first_items(rival_limit) {
+  for (_, id, index) in rivals.first_items(rival_limit) {
     tactics.push(Tactic { gives_way_to: id })
     tactics.push(Tactic { gives_way_to: id, platform: traffic.visits[at].crowd.platform })
+
+    // One that can't leave may be least in the way at the platform that its rival has done with.
+    if last_exit is none and best.assignments[index].platform is some(platform) {
+      tactics.push_unique(Tactic { gives_way_to: id, platform })
+    }
   }
 
   tactics

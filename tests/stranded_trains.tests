@@ -33,7 +33,7 @@ fn split_station() -> Station {
   station
 }
 
-test "a train that can't leave doesn't strand the fuller of two others" {
+test "a train that can't leave strands neither a full train nor an empty one, if it needn't" {
   full_id = each(u32(2), u32(3))
   (second, third) = if full_id == 2 { (u16(1), u16(0)) } else { (u16(0), u16(1)) }
   services = [
@@ -45,13 +45,15 @@ test "a train that can't leave doesn't strand the fuller of two others" {
   var signaller = Signaller(split_station(), services)
   signaller.desk.block(12, none)
   signaller.desk.block(11, 600)
-  while not signaller.left.has(full_id) {
+
+  // Both can leave, if train 1 waits for train 3 to go and then takes platform 2.
+  while signaller.left.size < 2 {
     expect signaller.now < 1800
-    expect signaller.tick().assignments.any(each => each.exit?.train == full_id)
+    expect signaller.tick().assignments[1..].all(each => each.exit is not none)
   }
 
-  suspension = "Train {full_id} will not leave until further notice."
-  expect signaller.said.all(said => said.1 != suspension)
+  suspensions = signaller.said.filter(said => said.1.contains("further notice"))
+  expect suspensions == [(90, "Train 1 will not leave until further notice.")]
 }
 
 // Each has a line of its own, and none can leave. Ties in the number of riders are common.
