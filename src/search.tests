@@ -186,6 +186,16 @@ fn best_possible(traffic: Traffic, schedule: Schedule) -> Score {
 }
 
 test "the search nearly always finds the best plan for three trains" {
+  expect_mostly_best([], best_of_200: 180)
+}
+
+// The order of exits is fixed by a rule, and isn't always the one that would cost least.
+test "it usually does if they have to wait for their way out to open" {
+  set_time_limit(120s)
+  expect_mostly_best([Closure { track: main_out, until: 1200 }], best_of_200: 150)
+}
+
+fn expect_mostly_best(closures: [Closure], best_of_200: Int) {
   var rng = random.new(1), best_count = 0, found_total: Cost = 0, best_total: Cost = 0
   station = junction()
   for _ in 0..200 {
@@ -195,10 +205,10 @@ test "the search nearly always finds the best plan for three trains" {
       visits.push(Visit.new(random_service(edit rng, u32(id), arrival)))
     }
 
-    traffic = Traffic.new(station, Policy {}, visits, [], 0)
+    traffic = Traffic.new(station, Policy {}, visits, closures, 0)
     found = try_out(
       traffic,
-      continue_search(station, Policy {}, visits, [], 0, Progress {}).tactics,
+      continue_search(station, Policy {}, visits, closures, 0, Progress {}).tactics,
     ).score
     best = best_possible(traffic, traffic.start)
     expect found.departures_stuck == 0 and best <= found
@@ -207,7 +217,7 @@ test "the search nearly always finds the best plan for three trains" {
     best_total += best.cost
   }
 
-  expect best_count >= 180
+  expect best_count >= best_of_200
   expect found_total * 100 <= best_total * 101
 }
 
@@ -224,7 +234,7 @@ fn random_dividing(edit rng: random.Rng, id: TrainId, arrival: Int) -> DividingS
   DividingService { ..dividing(portions, u32(arrival)), platform: u16(2 + rng.below(2)) }
 }
 
-// It finds 178 of the 200. No tactics at all reach the best plan on 14 of the others.
+// Over 3,000 rounds it found 2,775.
 test "the search usually finds the best plan for three trains when one divides" {
   set_time_limit(120s)
   var rng = random.new(1), best_count = 0, found_total: Cost = 0, best_total: Cost = 0

@@ -1263,7 +1263,7 @@ test "every portion gets through blocks that lift, if couplings that jam are cal
   _ = watcher.play_to_the_end()
 }
 
-// The search isn't exhaustive. Over 5,000 seeds, it jammed on 14 of the 4,161 days that had a way.
+// The search isn't exhaustive. Over 5,000 seeds, it jammed on 9 of the 4,161 days that had a way.
 test "couplings nearly always get through whole if there's any way that they could" {
   set_time_limit(120s)
   var possible_count = 0, jammed_count = 0

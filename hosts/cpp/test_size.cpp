@@ -57,6 +57,21 @@ void time_advice(Track blocked, Time now) {
   for (const auto &assignment : advice.assignments()) EXPECT(assignment.exit.is_some);
 }
 
+// Six of the eight ways out are blocked, so trains queue to leave or are stranded.
+void time_blocked_ways_out(std::optional<Time> until) {
+  Desk desk(terminus());
+  add_services(desk, 3000);
+  for (Track line = 0; line < 6; line++) desk.block(first_line_out + line, until);
+
+  auto began = std::chrono::steady_clock::now();
+  Advice advice = desk.advise(3600);
+  std::chrono::duration<double> taken = std::chrono::steady_clock::now() - began;
+  std::printf("6 ways out blocked %s: %.2f s\n", until ? "for a time" : "until further notice", taken.count());
+  int leaving = 0;
+  for (const auto &assignment : advice.assignments()) leaving += assignment.exit.is_some;
+  EXPECT(leaving == (until ? 3000 : 750));
+}
+
 // Each service divides, and its portions leave by different lines.
 void time_dividing(TrainId service_count, TrainId portion_count) {
   Desk desk(terminus());
@@ -133,6 +148,8 @@ int main() {
   time_advice(0, 0);
   time_advice(10, 0);
   time_advice(15, 3600);
+  time_blocked_ways_out(5400);
+  time_blocked_ways_out(std::nullopt);
   time_dividing(3000, 3);
   time_dividing(300, 15);
   time_cancellations();
