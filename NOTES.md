@@ -1,7 +1,8 @@
 # Notes
 
 ## Open questions
-- **What should a revised walk do to people who are already on it?** Say that a change is announced at 90 with a walk of 240 seconds, and the lift fails after the advice at 100, which makes it 400. Rule 3 has to hold, so for now the slowest case is assumed. The walk takes 400 seconds from its start, and the train waits until 490. It still does if the lift is then mended, since they may be on the ramp. So a mistyped time can't be taken back for those people, though their train can still be reported out. Letting a mended lift shorten their walk would cure that, but could leave someone behind.
+- **Should rule 18 hold for each train of a coupling that's made of former portions?** Say that they were announced as 4 and 10 minutes late, and the coupling is 4 minutes late. It takes over the first train's delay, as the owner decided, but the second's passengers still believe 10. For now rule 18 covers them, so the coupling's delay is announced after three settling times. The other choice is to leave them until the departure is within the settling time.
+- **How far is "hours away" in rule 19?** For now it's two hours. So a lookahead that's longer than that still decides what's announced, but not which services are weighed against each other.
 
 ## Rules that must always hold
 1. A train is only sent to a platform that it can reach and leave, and that's long enough for it and all that couples to it or has yet to divide from it.
@@ -20,7 +21,7 @@
 14. No portion is planned to leave before the one ahead of it has cleared the platform, and no other train is given that platform until the last has.
 15. Whichever portion I'm catching, it never leaves early, or before I can reach a changed platform without steps.
 16. Revising one walk alters no other, and a revision that's refused changes nothing.
-17. A simulator that never revises a walk needs no change, and gets the same advice as before walks could be revised, apart from what the rules below ask for.
+17. A simulator that never revises a walk needs no change, and gets the same advice as before walks could be revised, except where rules 18 to 20, the choice of who's stranded or the order of leaving call for other advice.
 18. Once my train's timetabled departure is within the lookahead, what I was last told is never left two minutes or more wrong for longer than three settling times, however the estimate wobbles.
 19. My train is never held for a service that's hours away, unless a coupling is waiting for it.
 20. I'm not sent to another platform when holding my train for mine would give every train the same times.
@@ -41,7 +42,7 @@ Each rule about a train holds for each portion of one that divides.
 - A platform suits a dividing service if it's long enough for all its remaining portions, with a route in, and a route out for each. No portion is planned to leave one that doesn't.
 - Portions leave in the listed order, so if one can't leave, neither can those behind it. Each waits for the dwell. A departure is revised or reported for the named portion alone. One that's reported out of turn is believed, and the rest keep their order. The desk forgets a portion that has left.
 - The library never calls off a coupling. If waiting for a partner jams the station, the services get no exit until the caller uncouples them.
-- Getting every service and portion out, and then every train in, comes before any saving of time. Each portion's people are weighed by its own lateness. A train whose way out is blocked is still brought in if that strands nobody else within the lookahead. The search can miss a way to do either, and README.md says how often.
+- Getting every service and portion out, and then every train in, comes before any saving of time. After that, a wait with no end counts as a very long one, by the rule in README.md. Each portion's people are weighed by its own lateness. A train whose way out is blocked is still brought in if that strands nobody else within the lookahead. The search can miss a way to do either, and README.md says how often.
 - Only services that are due in less than two hours are weighed against each other, however long the lookahead is. One that's due hours after the others could have gone changes neither their plan nor what's said of them, unless a coupling is waiting that long for a partner.
 - A train is held for its passengers' platform if each of its movements could start there at the same second, and leave every other train its times. The plan is then made again, so a train may go sooner. Beyond the lookahead, that's only done once the passengers would need to set off.
 - A service whose timetabled platform is too short or out of reach is moved. One that no platform suits is refused.
@@ -72,3 +73,5 @@ The owner has decided these:
 - Couplings may sometimes jam, and README.md says how often. A jam among services beyond the lookahead can get a nearer one announced as suspended, until they come into view and it's solved.
 - An amendment's new timetabled departure isn't announced, since the simulator shows the timetable itself. The last delay is carried over in minutes, and rule 11 counts from the new time.
 - A coupling that's made of former portions takes over the last delay of its first train, and not the longest of their delays.
+- When a walk is revised while people are on it, the slowest case is assumed, and a mended lift shortens nobody's walk. So a mistyped time can't be taken back for those people, though their train can still be reported out.
+- On the other questions in REVIEWS.md's two reviews of 2027-01-09, the behavior that they describe stands, except where rule 18 and the order of leaving changed it.

@@ -55,13 +55,14 @@ The plan aims to get the most services out, then the most trains in, and then to
 least time. It adds up the riders' wait outside, everyone's lateness at departure, and what a change
 costs the waiting crowd. Every wait with no end, outside or for a departure, is counted as lasting
 until one and the same moment, long after any that has an end. So when somebody has to be stranded,
-it's the fewest people, and between equal crowds the one that's due later. A `Policy` tunes the rest:
+the plan looks to strand the fewest people, counting riders who are left outside for both waits. Of
+two equal crowds, it's the one that's due later. A `Policy` tunes the rest:
 
 | Field | Default | Meaning |
 |-|-|-|
 | `change_seconds` | 60 | What a change costs each waiting passenger, on top of the walk. |
 | `bridge_seconds` | 180 | What the bridge costs each of them, on top of that. |
-| `settle_seconds` | 90 | How long the plan has to keep to a change before it's announced. |
+| `settle_seconds` | 90 | How long the plan has to keep to a change before it's announced. A delay that won't settle is announced after three times this. |
 | `notice_seconds` | 300 | How long before their train a moved crowd should be at its new platform. |
 | `lookahead_seconds` | 1800 | Later services, and any that are two hours away, are only planned first come, first served. |
 
@@ -171,6 +172,10 @@ These hold for every call that returns, under any policy. They're claimed of `De
 - If passengers were told that their train is suspended, or two minutes or more later than it now is,
   that's corrected once its departure is within the settling time. That holds for each portion, and
   for each train of a coupling. The train doesn't wait for them to come back.
+- Once the timetabled departure is within the lookahead, no piece of advice leaves passengers with
+  news that has been wrong in every piece for three settling times. It's wrong if it's out by two
+  whole minutes or more, or about whether the train is suspended. That too holds for each portion and
+  each train of a coupling. An amendment starts the count again.
 
 **Attendants**
 
@@ -188,19 +193,27 @@ These hold for every call that returns, under any policy. They're claimed of `De
 ## What's only tested
 
 - That no movement waits longer than it has to, and that the plan is a good one. The search isn't
-  exhaustive. For three trains it finds the best plan at least 9 times in 10, and is within 1% of
-  the best on the whole. If one of them divides, that's at least 17 times in 20, and within 1% too.
-  Services that are hours away don't change it, unless a coupling is waiting that long for a
-  partner.
+  exhaustive. For three trains it finds the best plan at least 9 times in 10, and is within about 1%
+  of the best on the whole. That's 17 times in 20 if one of them divides, and 3 times in 4 if they
+  have to wait for their way out to open, with the same 1%.
+- That a service that's due hours after the others could have gone changes neither their plan nor
+  what's said of them, unless a coupling is waiting that long for a partner.
+- That nobody is sent to another platform when holding their train for their own would give every
+  train the same times.
+- That of the trains that could leave in the same second but need the same track, the one with the
+  most people goes first, then the one that's timetabled first, and then the one at the
+  lower-numbered platform. That's for the services that are in, or are within the lookahead.
 - That couplings get through. On crowded random days where some plan would get them all out, the
   advice jams less than 1 time in 100 under the default policy, and more often with a short lookahead.
   A jam shows as services with no exit, and calling off couplings clears it.
 - That a train whose way out is blocked is still brought in, and strands no other. For three trains,
   the search needlessly leaves one outside at most 1 time in 50, and strands one at most 1 time in
   500.
+- That when somebody has to be stranded, it's the fewest people. That's tested for up to five trains
+  that want one platform, and for two of which one has to be kept from leaving.
 - That the more important jobs are staffed first.
 - That a train that divides goes where the most portions can leave, and how its people are weighed.
-- When a delay is due to be announced, the order of a service's announcements, all wording, which
+- When else a delay is due to be announced, the order of a service's announcements, all wording, which
   reason a refusal gives, and the C++ wrapper.
 - That every call returns, and that the library never panics. Indexes and arithmetic are checked
   at run time, and a failed check ends the process.

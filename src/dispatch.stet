@@ -93,6 +93,7 @@ spec fn only_hold(tactics: Tactics) -> Bool {
   }
 }
 
+// Returns the tactics that are still followed at a deadlock.
 fn holds_of(tactics: Tactics) -> Tactics {
   claim only_hold(result)
 
@@ -141,7 +142,7 @@ pub fn Traffic.plan(self, edit tactics: Tactics, at_deadlock: AtDeadlock = :only
 
   var schedule = @dispatch(tactics, at_deadlock)
 
-  // A hold only changes what comes after it, so this takes at most a round for each service.
+  // Mending one fault may show up a later one. The rounds are counted so that they're sure to end.
   for _ in @visits {
     invariant @is_planned(schedule, at_deadlock)
 
