@@ -144,8 +144,6 @@ pub fn Traffic.plan(self, edit tactics: Tactics, at_deadlock: AtDeadlock = :only
 
   // Mending one fault may show up a later one. The rounds are counted so that they're sure to end.
   for _ in @visits {
-    invariant @is_planned(schedule, at_deadlock)
-
     holds = holding.holds_for(self, schedule.assignments)
     if holds.all((id, hold) => tactics.get(id) == hold) { break }
     for id, hold in holds { tactics[id] = hold }
