@@ -1,32 +1,35 @@
 # Notes
 
-## Open questions
-- **Should rule 18 hold for each train of a coupling that's made of former portions?** Say that they were announced as 4 and 10 minutes late, and the coupling is 4 minutes late. It takes over the first train's delay, as the owner decided, but the second's passengers still believe 10. For now rule 18 covers them, so the coupling's delay is announced after three settling times. The other choice is to leave them until the departure is within the settling time.
-- **How far is "hours away" in rule 19?** For now it's two hours. So a lookahead that's longer than that still decides what's announced, but not which services are weighed against each other.
-
 ## Rules that must always hold
+Each rule about a train holds for each portion of one that divides. Comments in the code cite these numbers.
+
+**Trains**
+
 1. A train is only sent to a platform that it can reach and leave, and that's long enough for it and all that couples to it or has yet to divide from it.
-2. Two trains are never given the same platform at once, unless they're planned to couple or are portions of one train.
+2. Two trains are never given the same platform at once, unless they're planned to couple or are portions of one train. No portion is planned to leave before the one ahead of it has cleared the platform, and no other train is given that platform until the last has.
 3. Once I'm told that my platform has changed, my train doesn't leave before I can get there without steps, even if a lift fails while I'm on my way. It waits there even if it's amended, unless I'm told of another change or of its cancellation.
 4. No train is sent over a blocked track, or across the path of another.
 5. My train never leaves early, or before it has stood long enough for me to board.
-6. I'm not told of a platform change until it has settled, and I'm always told once the train is on its way in, unless that platform doesn't suit it.
-7. No train is planned to pass one that's waiting ahead of it on the same line.
-8. I'm never sent to a job that the same advice shows will be over when I get there.
-9. A job is never left unstaffed while an attendant is left free who could reach it in time.
-10. My train isn't left waiting until further notice without cause: a block that has no end, a platform that doesn't suit it, or a partner, a portion ahead or another train that is itself left waiting.
-11. If I was told that my train is late or suspended, it doesn't leave two minutes or more sooner than that without my being told.
-12. I'm never sent to a platform that doesn't suit my train.
-13. I'm never kept at a coupling or a dividing that's done.
-14. No portion is planned to leave before the one ahead of it has cleared the platform, and no other train is given that platform until the last has.
-15. Whichever portion I'm catching, it never leaves early, or before I can reach a changed platform without steps.
-16. Revising one walk alters no other, and a revision that's refused changes nothing.
-17. A simulator that never revises a walk needs no change, and gets the same advice as before walks could be revised, except where rules 18 to 20, the choice of who's stranded or the order of leaving call for other advice.
-18. Once my train's timetabled departure is within the lookahead, what I was last told is never left two minutes or more wrong for longer than three settling times, however the estimate wobbles.
-19. My train is never held for a service that's hours away, unless a coupling is waiting for it.
-20. I'm not sent to another platform when holding my train for mine would give every train the same times.
+6. No train is planned to pass one that's waiting ahead of it on the same line.
+7. My train isn't left waiting until further notice without cause: a block that has no end, a platform that doesn't suit it, or a partner, a portion ahead or another train that is itself left waiting.
+8. My train is never held for a service that's hours away, which means two hours or more, unless a coupling is waiting for it.
 
-Each rule about a train holds for each portion of one that divides.
+**Passengers**
+
+9. I'm never sent to a platform that doesn't suit my train. I'm not told of any other platform change until it has settled, and I'm always told once the train is on its way in.
+10. I'm not sent to another platform when holding my train for mine would give every train the same times.
+11. If I was told that my train is late or suspended, it doesn't leave two minutes or more sooner than that without my being told.
+12. Once my train's timetabled departure is within the lookahead, what I was last told is never left two minutes or more wrong for longer than three settling times, however the estimate wobbles. That holds for each train of a coupling, by what its own passengers were last told.
+
+**Attendants**
+
+13. I'm never sent to a job that the same advice shows will be over when I get there.
+14. A job is never left unstaffed while an attendant is left free who could reach it in time.
+15. I'm never kept at a coupling or a dividing that's done.
+
+**The station**
+
+16. Revising one walk alters no other, and a revision that's refused changes nothing.
 
 ## Other rules
 - A block starts when it's reported, and one with an end time lifts itself. Future works can't be booked. A train can't leave a blocked platform.
@@ -51,9 +54,9 @@ Each rule about a train holds for each portion of one that divides.
 - A cancellation is announced once, in the first advice that has the timetabled departure within the lookahead. It needs no settling. Cancellations come before that advice's other announcements, in the order that they were made. A train that's added again before then is left out, and if none is left, nothing is said. Cancelling a dividing service calls off all its remaining portions, and goes by the earliest timetabled departure of those that the announcement names.
 - A dividing service's platform change is announced once, naming all its remaining portions. Each portion's delay or suspension is announced separately, against its own timetable, and names it alone. Those come after the platform change, in the listed order.
 - If a platform change, a delay or a suspension had been announced for a cancelled service, one that's added with any of its trains takes over what its passengers were told: where they are, when they'll all be there, and the last delay. That holds even if the news was since taken back, and again if the new service is amended in turn. It may then have only trains of that cancelled service, or it's refused. News that was still settling starts again.
-- A service can be amended to or from a dividing one. News of any portion counts as news of the service, even once that portion has left or been added again. Each new departure takes over the last delay announced for its first train. If another of its trains was said to be later than that, rule 11 still holds for it: the delay is announced after all, once the departure is within the settling time. Rule 18 holds for each of its trains too, by what that train's own passengers were last told. Once that train is uncoupled or becomes the first, its own last delay counts again, and a difference from it begins to settle.
+- A service can be amended to or from a dividing one. News of any portion counts as news of the service, even once that portion has left or been added again. Each new departure takes over the last delay announced for its first train. If another of its trains was said to be later than that, rule 11 still holds for it: the delay is announced after all, once the departure is within the settling time. Once that train is uncoupled or becomes the first, its own last delay counts again, and a difference from it begins to settle.
 - If nothing had been announced, or once the cancellation has been, an added service is a new one, with its passengers at its timetabled platform.
-- A delay is announced once it differs by two minutes from the last one announced, has held for the settling time, and the timetabled departure is within the lookahead. It holds from the first advice that shows it, while it stays within a minute of that figure, or grows no faster than the clock as an overdue train's does. It's an estimate, and the train may leave sooner. If it would do so within the settling time, that's announced at once, as is the end of a suspension.
+- A delay is announced once it differs by two minutes from the last one announced, has held for the settling time, and the timetabled departure is within the lookahead. It holds from the first advice that shows it, while it stays within a minute of that figure, or grows no faster than the clock as an overdue train's does. It's an estimate, and the train may leave sooner. If it would do so within the settling time, that's announced at once. The end of a suspension has to settle like a delay, unless the train is to leave within the settling time.
 - A delay that won't settle is announced as it stands once every piece of advice for three settling times has differed by two minutes or more from what was last said, and the timetabled departure is within the lookahead. A suspension differs from any delay. The count starts again after each announced delay or suspension, and after an amendment.
 - Attendants are sent to couple trains, then to divide them, then to guide a moved crowd, then to help it board. Each job gets the free one who can be there soonest, if that's before it ends. The very second that it ends is too late. No train waits for an attendant.
 - Guiding ends when the slowest passenger reaches the new platform. Boarding ends at the planned departure. A dividing service has one boarding job, which lasts until its last planned exit. A moved crowd's jobs outlast its first portion, even if nobody is to board the rest. Coupling ends when the last train has stopped and stood for the dwell, by the reports and the same advice's plan, whether or not the service can leave. From that second it's neither staffed nor listed. It has no end while the last train is outside with no planned entry.
@@ -74,4 +77,4 @@ The owner has decided these:
 - An amendment's new timetabled departure isn't announced, since the simulator shows the timetable itself. The last delay is carried over in minutes, and rule 11 counts from the new time.
 - A coupling that's made of former portions takes over the last delay of its first train, and not the longest of their delays.
 - When a walk is revised while people are on it, the slowest case is assumed, and a mended lift shortens nobody's walk. So a mistyped time can't be taken back for those people, though their train can still be reported out.
-- On the other questions in REVIEWS.md's two reviews of 2027-01-09, the behavior that they describe stands, except where rule 18 and the order of leaving changed it.
+- On the other questions in REVIEWS.md's two reviews of 2027-01-09, the behavior that they describe stands, except where rule 12 and the order of leaving changed it.

@@ -558,7 +558,7 @@ export fn Desk.revise_walk(edit self, from: Track, to: Track, seconds: u16) fail
 
   claim if seconds == rules.walk_seconds(old @station, from, to) { self == old self }
 
-  // Rules 3, 8 and 15.
+  // Rules 3 and 13.
   claim if succeeds {
     reports.slow_crowds(@station, old @visits, @visits, advised_at)
       and reports.slow_crowds(@station, old @cancelled, @cancelled, advised_at)
@@ -611,20 +611,20 @@ export fn Desk.advise(edit self, now: Time) -> Advice fails Refusal {
   claim every closure in @in_use { (old @in_use).has(closure) }
   claim reports.keep_trains(old @visits, @visits)
 
-  // Rules 1, 3, 5 and 15.
+  // Rules 1, 3 and 5.
   claim if succeeds {
     every at, visit in old @visits { rules.serves(@station, visit, result.assignments[at], now) }
   }
 
-  // Rules 2 and 14.
+  // Rule 2.
   claim if succeeds { rules.share_no_platform(@station, result.assignments) }
   claim if succeeds {
     every assignment in result.assignments { rules.leaves_in_turn(@station, assignment) }
   }
 
-  // Rules 3 and 15 from the passenger's side: whatever has been announced, now or earlier, there's
-  // time to walk it, whichever portion I'm catching. Unless I'm there already, that's by the walk
-  // as it is now, even if a lift has failed since.
+  // Rule 3 from the passenger's side: whatever has been announced, now or earlier, there's time to
+  // walk it, whichever portion I'm catching. Unless I'm there already, that's by the walk as it is
+  // now, even if a lift has failed since.
   claim if succeeds {
     every at, visit in @visits {
       every index, change in visit.crowd.changes {
@@ -648,7 +648,7 @@ export fn Desk.advise(edit self, now: Time) -> Advice fails Refusal {
     every assignment in result.assignments { rules.takes_turns(@station, assignment, now) }
   }
 
-  // Rule 6.
+  // Rule 9.
   claim if succeeds {
     rules.match_crowds(result.announcements, old @visits, @visits)
   }
@@ -663,11 +663,11 @@ export fn Desk.advise(edit self, now: Time) -> Advice fails Refusal {
     rules.match_plan(result.announcements, old @visits, result.assignments)
   }
 
-  // Rule 7.
+  // Rule 6.
   claim if succeeds { rules.keep_their_order(old @visits, result.assignments) }
   claim if succeeds { rules.overtake_nobody(old @visits, result.assignments) }
 
-  // Rule 8.
+  // Rule 13.
   claim if succeeds {
     every move in result.staff_moves {
       any at, visit in @visits {
@@ -677,7 +677,7 @@ export fn Desk.advise(edit self, now: Time) -> Advice fails Refusal {
     }
   }
 
-  // Rule 9.
+  // Rule 14.
   claim if succeeds {
     every job in result.unstaffed {
       any at, visit in @visits {
@@ -713,13 +713,13 @@ export fn Desk.advise(edit self, now: Time) -> Advice fails Refusal {
     every move in result.staff_moves { rules.none_is_sooner(@station, @attendants, move, now) }
   }
 
-  // Without this, rules 8 and 9 could be met by understating a walk, or by counting someone as busy
-  // who was never sent.
+  // Without this, rules 13 and 14 could be met by understating a walk, or by counting someone as
+  // busy who was never sent.
   claim if succeeds {
     rules.match_attendants(@station, result.staff_moves, old @attendants, @attendants, now)
   }
 
-  // Rule 10.
+  // Rule 7.
   claim if succeeds {
     rules.hold_none_back(@station, old @visits, result.assignments, @blocks + @in_use)
   }
@@ -739,15 +739,15 @@ export fn Desk.advise(edit self, now: Time) -> Advice fails Refusal {
     }
   }
 
-  // Rule 12.
+  // Rule 9.
   claim if succeeds {
     rules.send_nobody_astray(@station, result.announcements, @visits)
   }
 
-  // Rule 13.
+  // Rule 15.
   claim if succeeds { rules.keep_nobody_waiting(@attendants, @visits, now) }
 
-  // Rule 18.
+  // Rule 12.
   claim if succeeds {
     every at, visit in @visits {
       rules.keeps_informed(@policy, (old @visits)[at], visit, result.assignments[at], now)

@@ -56,7 +56,7 @@ pub spec fn links(walk: Walk, a: Track, b: Track) -> Bool {
   (walk.from == a and walk.to == b) or (walk.from == b and walk.to == a)
 }
 
-// Rules 1, 3, 5 and 15, which are about one service.
+// Rules 1, 3 and 5, which are about one service.
 pub spec fn serves(station: Station, visit: Visit, assignment: Assignment, now: Int) -> Bool {
   is_named(visit, assignment)
     and is_placed(station, visit, assignment)
@@ -249,7 +249,7 @@ pub spec fn have_true_walks(station: Station, visits: [Visit], now: Int) -> Bool
   every visit in visits { allow_for_walks(station, visit.crowd.changes, now) }
 }
 
-// Rules 2 and 14. The trains that are planned to couple or divide are those of one assignment.
+// Rule 2. The trains that are planned to couple or divide are those of one assignment.
 pub spec fn share_no_platform(station: Station, assignments: [Assignment]) -> Bool {
   every i, a in assignments {
     every j, b in assignments {
@@ -267,7 +267,7 @@ pub spec fn is_gone_before(station: Station, first: Assignment, second: Assignme
   }
 }
 
-// Rule 14. A portion only has an exit if each one ahead of it has cleared the platform by then.
+// Rule 2. A portion only has an exit if each one ahead of it has cleared the platform by then.
 pub spec fn leaves_in_turn(station: Station, assignment: Assignment) -> Bool {
   every position in 0..=assignment.rear_portions.size {
     if exit_of(assignment, position) is some(exit) {
@@ -353,7 +353,7 @@ pub spec fn takes_turns(station: Station, assignment: Assignment, now: Int) -> B
     }
 }
 
-// Rule 6. A service's passengers are sent to its planned platform just when a train of it is in, or
+// Rule 9. A service's passengers are sent to its planned platform just when a train of it is in, or
 // the plan has kept to that platform for the settling time and they need to set off. They stay put
 // while it stands at a platform that doesn't suit it.
 pub spec fn waits_to_settle(
@@ -405,7 +405,7 @@ pub spec fn match_crowds(announcements: [Announcement], before: [Visit], after: 
     }
 }
 
-// Rule 12. Passengers are only sent to a platform that suits their train.
+// Rule 9. Passengers are only sent to a platform that suits their train.
 pub spec fn send_nobody_astray(
   station: Station,
   announcements: [Announcement],
@@ -503,7 +503,7 @@ pub spec fn has_notice(
   }
 }
 
-// Rule 18. The desk knows since when each train's passengers have been misinformed, and that's less
+// Rule 12. The desk knows since when each train's passengers have been misinformed, and that's less
 // than three settling times ago if the timetabled departure is within the lookahead.
 pub spec fn keeps_informed(
   policy: Policy,
@@ -624,7 +624,7 @@ pub spec fn carries(visit: Visit, id: TrainId) -> Bool {
   any train in visit.trains { train.id == id }
 }
 
-// Rule 7. A train is given by the position of its service, and its own position in that.
+// Rule 6. A train is given by the position of its service, and its own position in that.
 
 pub spec fn keep_their_order(visits: [Visit], assignments: [Assignment]) -> Bool {
   every i: Size, p: Size, j: Size, q: Size, line: Track {
@@ -703,7 +703,7 @@ pub spec fn entry_of(
   (try assignments.get(at)).entries.get(position - trains_in(try visits.get(at)))
 }
 
-// Rules 8 and 9.
+// Rules 13 and 14.
 
 pub spec fn is_needed(
   station: Station,
@@ -848,7 +848,7 @@ pub spec fn match_attendants(
     }
 }
 
-// Rule 13. Nobody has the job of coupling or dividing trains that are all in and have stood their
+// Rule 15. Nobody has the job of coupling or dividing trains that are all in and have stood their
 // time, or of dividing what's now one portion.
 pub spec fn keep_nobody_waiting(attendants: [Attendant], visits: [Visit], now: Int) -> Bool {
   every visit in visits {
@@ -864,7 +864,7 @@ pub spec fn keep_nobody_waiting(attendants: [Attendant], visits: [Visit], now: I
   }
 }
 
-// Rule 10. The plan only ends when no service could make another movement.
+// Rule 7. The plan only ends when no service could make another movement.
 
 pub spec fn hold_none_back(
   station: Station,

@@ -543,7 +543,7 @@ fn Watched.is_misplaced(self, station: Station) -> Bool {
   @stands_at is some(number) and not @suits(station, station.platforms[number - 1])
 }
 
-// Rules 6 and 12.
+// Rule 9.
 fn Watcher.listen(edit self, at: Int, assignment: Assignment, advice: Advice) {
   edit watched = @services[at]
   is_misplaced = watched.is_misplaced(@station)
@@ -638,7 +638,7 @@ fn Watcher.listen_for_delay(edit self, at: Int, ids: [u32], exit: Movement?, adv
   }
 }
 
-// Rule 18.
+// Rule 12.
 fn Leg.has_been_wrong_since(self, time: Int) -> Bool {
   first = @forecasts.find_last_where(each => each.made_at <= time) else return false
   @forecasts[first..].all(each => not are_close(each.minutes, @told_minutes))
@@ -654,7 +654,7 @@ fn are_close(a: Int?, b: Int?) -> Bool {
   a == b or (a is some(first) and (b == first + 1 or b == first - 1))
 }
 
-// Rule 20, for each change that's announced, and for each that's planned within the lookahead.
+// Rule 10, for each change that's announced, and for each that's planned within the lookahead.
 fn Watcher.check_changes(self, advice: Advice) {
   for at, watched in @services {
     assignment = advice.assignments[at]
@@ -727,7 +727,7 @@ fn Watcher.clears_at(self, movement: Movement) -> Int {
   max(movement.ends + @station.margin_seconds, movement.starts + 1)
 }
 
-// Rules 1, 2, 3, 5, 14 and 15.
+// Rules 1, 2, 3 and 5.
 fn Watcher.check_services(self, assignments: [Assignment]) {
   for at, assignment in assignments {
     watched = @services[at]
@@ -815,7 +815,7 @@ fn Watched.due_at(self, position: Int) -> Int {
   ahead.map(each => Int(each.arrival)).max() else 0
 }
 
-// Rule 7. Ties go by when each train was last added.
+// Rule 6. Ties go by when each train was last added.
 fn Watcher.check_queues(self, assignments: [Assignment]) {
   var queue = List<(Track, (Int, Int), Int?)>()
   for at, watched in @services {
@@ -953,7 +953,7 @@ fn Watcher.job_ends(self, assignments: [Assignment]) -> Map<Job, Int?> {
   ends
 }
 
-// Rules 8, 9 and 13. Each job that nobody has, the most important first, goes to the soonest of the
+// Rules 13 to 15. Each job that nobody has, the most important first, goes to the soonest of the
 // free attendants who would be in time, and is unstaffed if there are none.
 fn Watcher.check_staff(edit self, advice: Advice) {
   ends = @job_ends(advice.assignments)
