@@ -1,9 +1,10 @@
 // What passengers hear when their service is cancelled, and when it's added again to amend it.
 
 import ../reassigner { Desk, default_policy }
-import ../src/fixtures { halt, main_in, service, train }
+import ../src/fixtures { halt, main_in, plain_station, service, train }
 import ../src/station { Track }
 import ../src/visit { Service, Time, TrainId }
+import ./signaller { Signaller, single }
 
 // Takes each train's id and arrival. The service is timetabled at platform 1.
 fn timetabled(trains: [(TrainId, Time)], departure: Time) -> Service {
@@ -150,4 +151,26 @@ test "a change that was never announced doesn't outlast a cancellation" {
   desk.cancel(1)
   desk.add(timetabled([(1, 400), (9, 460)], 600))
   expect desk.said_at(90).is_empty() and desk.said_at(180).size == 1
+}
+
+// At 100, train 1 is amended from platform 1 to platform 2.
+fn play_amended_platform(arrival: Time) -> Signaller {
+  var signaller = Signaller(plain_station([1, 2]), [single(1, (10, arrival, 12, 200))])
+  signaller.play_through(90)
+  signaller.desk.cancel(1)
+  signaller.desk.add(single(1, (10, arrival, 12, 200), platform: 2))
+  signaller.play_through(800)
+  signaller
+}
+
+test "an amended platform is used, and isn't announced" {
+  signaller = play_amended_platform(arrival: 100)
+  expect signaller.entered.get(1) == (2, 100) and signaller.left.get(1) == 200
+  expect signaller.said.is_empty()
+}
+
+test "an amended platform is ignored once there has been news of the service" {
+  signaller = play_amended_platform(arrival: 600)
+  expect signaller.entered.get(1) == (1, 600) and signaller.left.get(1) == 690
+  expect signaller.said == [(90, "Train 1 will leave about 8 minutes late.")]
 }

@@ -4,7 +4,7 @@ import ../reassigner { Desk }
 import ../src/fixtures { plain_station }
 import ../src/policy { Policy }
 import ../src/station { Track }
-import ../src/visit { Service }
+import ../src/visit { Service, Time }
 import ./signaller { Signaller, single }
 
 fn distant() -> Service { single(5, (10, 30_000, 12, 30_200)) }
@@ -52,4 +52,18 @@ test "a train that can't leave isn't held for a distant one, however long the lo
   desk.add(distant())
   [near, far] = desk.advise(0).assignments else panic("two")
   expect near.entries[0].starts == 100 and far.platform is none
+}
+
+test "a train is held for a service that's due in under two hours, and for none that's later" {
+  (arrival, near_enters, far_enters, far_leaves) =
+    each<(Time, Int, Int?, Int?)>((7199, 7445, 7199, 7400), (7200, 100, none, none))
+
+  var desk = Desk.new(plain_station([1]), Policy { lookahead_seconds: 65_535 })
+  desk.block(13, none)
+  desk.add(single(1, (11, 100, 13, 300)))
+  desk.add(single(2, (10, arrival, 12, 7400)))
+  [near, far] = desk.advise(0).assignments else panic("two")
+  expect near.entries[0].starts == near_enters
+  expect far.entries.first()?.starts == far_enters and far.exit?.starts == far_leaves
+  expect (far.platform is none) == (far_enters is none)
 }

@@ -1,4 +1,4 @@
-// Which train goes first, of several that wait for the same way out.
+// Which train goes first, of several that wait for the same tracks.
 
 import ../src/fixtures { dividing, plain_station, portion, service, train }
 import ../src/station { Track }
@@ -51,4 +51,21 @@ test "a coupling counts all its trains, and a portion only itself" {
   signaller.desk.block(12, 1000)
   signaller.play_through(1200)
   expect signaller.left.keys() == [first_out, 6 - first_out, 3, 4]
+}
+
+test "equal crowds leave in the order of the timetable, and then of their platforms' numbers" {
+  platforms = each<List<Track>>([1, 2], [2, 1])
+  (departure, leaves) = each((Time(200), (1045, 1000)), (Time(199), (1000, 1045)))
+  services = [single(1, (10, 0, 12, departure), platform: 2), single(2, (11, 0, 12, 200))]
+  var signaller = Signaller(plain_station(platforms), services)
+  signaller.desk.block(12, 1000)
+  signaller.play_through(1100)
+  expect signaller.left.get(1) == leaves.0 and signaller.left.get(2) == leaves.1
+}
+
+test "of two trains that are alike, the one from the lower-numbered line comes in first" {
+  services = [single(1, (11, 100, 12, 600)), single(2, (10, 100, 12, 600))]
+  var signaller = Signaller(plain_station([1]), services)
+  expect signaller.tick().assignments.map(each => (each.entries[0].starts, each.exit?.starts))
+    == [(645, 735), (100, 600)]
 }

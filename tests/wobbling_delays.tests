@@ -1,6 +1,6 @@
 // What's announced while the estimate of a delay won't settle.
 
-import ../src/fixtures { plain_station }
+import ../src/fixtures { dividing, plain_station, portion }
 import ../src/visit { Time }
 import ./signaller { Signaller, single }
 
@@ -56,4 +56,16 @@ test "nothing is said until the departure is within the lookahead" {
   var signaller = Signaller(plain_station([1]), [single(1, (10, 100, 12, 2400))])
   signaller.wobble([3500, 3680], last: 900)
   expect signaller.said == [(600, "Train 1 will leave about 19 minutes late.")]
+}
+
+test "a rear portion's wobbling delay is announced alone, after three settling times" {
+  var signaller = Signaller(plain_station([1]), [])
+  signaller.desk.add_dividing(dividing([portion(1, 11, 500), portion(2, 12, 600)]))
+  for minute in 0..20 {
+    signaller.desk.revise_departure(2, if minute % 2 == 0 { 1800 } else { 1980 })
+    signaller.play_through(Time(minute * 60 + 50))
+  }
+
+  expect signaller.said == [(270, "Train 2 will leave about 20 minutes late.")]
+  expect signaller.left.get(1) == 500
 }
