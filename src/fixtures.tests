@@ -1,4 +1,4 @@
-// The stations that the tests share. This is the junction:
+// The stations and services that the tests share. This is the junction:
 //
 //   main_in ---+---------- 1 (250 m) ---+--- main_out
 //              +-- 20 -+-- 2 (250 m) ---+
@@ -42,23 +42,6 @@ pub fn junction() -> Station {
   }
 }
 
-// Two platforms, four minutes apart over the bridge. Every line reaches both.
-pub fn halt(second_metres: u16 = 250) -> Station {
-  var routes = List<Route>()
-  for line in [main_in, branch_in, main_out] {
-    for platform in 1..=2 {
-      routes.push(Route { line, platform: Track(platform), via: [], seconds: 30 })
-    }
-  }
-
-  Station {
-    platforms: [Platform { number: 1, metres: 250 }, Platform { number: 2, metres: second_metres }],
-    routes,
-    walks: [Walk { from: 1, to: 2, step_free_seconds: 240, crosses_bridge: true }],
-    margin_seconds: 15,
-  }
-}
-
 // The platforms are listed in this order, and are four minutes apart over the bridge. Lines 10 to
 // 14 reach them all, with no crossings.
 pub fn plain_station(platforms: [Track]) -> Station {
@@ -77,7 +60,18 @@ pub fn plain_station(platforms: [Track]) -> Station {
   station
 }
 
-pub fn train(id: TrainId, from_line: Track, arrival: Time, metres: u16 = 120) -> Train {
+// A plain station whose platforms 1 and 2 have these lengths.
+pub fn station_of_lengths(first: u16, second: u16) -> Station {
+  platforms = [Platform { number: 1, metres: first }, Platform { number: 2, metres: second }]
+  Station { ..plain_station([1, 2]), platforms }
+}
+
+pub fn without_route(take station: Station, line: Track, platform: Track) -> Station {
+  station.routes.retain(route => route.line != line or route.platform != platform)
+  station
+}
+
+pub fn train(id: TrainId, from_line: Track, arrival: Time, metres: u16 = 100) -> Train {
   Train {
     id,
     japanese_name: "{id}号",
@@ -92,6 +86,19 @@ pub fn train(id: TrainId, from_line: Track, arrival: Time, metres: u16 = 120) ->
 
 pub fn service(take trains: List<Train>, platform: Track, departure: Time) -> Service {
   Service { trains, platform, to_line: main_out, departure, dwell_seconds: 60 }
+}
+
+// A service of one train. The times are its line in, its arrival, its line out and its departure.
+pub fn single(
+  id: TrainId,
+  times: (Track, Time, Track, Time),
+  riders: u16 = 100,
+  boarders: u16 = 100,
+  platform: Track = 1,
+) -> Service {
+  (from_line, arrival, to_line, departure) = times
+  crowded = Train { ..train(id, from_line, arrival), riders, boarders }
+  Service { ..service([crowded], platform, departure), to_line }
 }
 
 pub fn portion(id: TrainId, to_line: Track, departure: Time, metres: u16 = 100) -> Portion {

@@ -1,7 +1,9 @@
 // Whether an attendant is sent to a job, at a station whose two platforms are four minutes apart.
 
 import ../reassigner { Desk, default_policy }
-import ../src/fixtures { branch_in, dividing, halt, main_in, main_out, portion, service, train }
+import ../src/fixtures {
+  branch_in, dividing, main_in, main_out, plain_station, portion, service, train,
+}
 import ../src/staff { AttendantId, Job, StaffMove }
 import ../src/station { Track }
 import ../src/visit { DividingService, Time }
@@ -12,7 +14,7 @@ const board = Job { duty: :board, train: 1, platform: 2 }
 
 // Attendants are numbered from 1, in the order of their platforms here.
 fn desk_with_attendants(platforms: [Track]) -> Desk {
-  var desk = Desk.new(halt(), default_policy())
+  var desk = Desk.new(plain_station([1, 2]), default_policy())
   for at, platform in platforms { desk.place_attendant(AttendantId(at + 1), platform) }
   desk
 }
@@ -21,7 +23,7 @@ fn desk_with_attendants(platforms: [Track]) -> Desk {
 // train leaves at 500.
 fn moved_train(attendants: [Track]) -> Desk {
   var desk = desk_with_attendants(attendants)
-  desk.add(service([train(1, main_in, 400, 100)], 1, 500))
+  desk.add(service([train(1, main_in, 400)], 1, 500))
   desk.block(1, none)
   expect desk.staff_at(0) == ([], [])
   desk
@@ -30,7 +32,7 @@ fn moved_train(attendants: [Track]) -> Desk {
 // Two trains couple at platform 1 by 250, and leave at 300. The attendant is on platform 2.
 fn coupling() -> Desk {
   var desk = desk_with_attendants([2])
-  desk.add(service([train(1, main_in, 100, 100), train(2, main_in, 160, 100)], 1, 300))
+  desk.add(service([train(1, main_in, 100), train(2, main_in, 160)], 1, 300))
   desk
 }
 
@@ -125,8 +127,8 @@ const second_coupling = Job { duty: :couple, train: 3, platform: 2 }
 // second coupling was listed as unstaffed.
 fn play_two_couplings(on_duty_at: Time) -> (List<(Time, StaffMove)>, Time?) {
   var desk = desk_with_attendants([])
-  desk.add(service([train(1, main_in, 0, 100), train(2, main_in, 60, 100)], 1, 1200))
-  desk.add(service([train(3, branch_in, 600, 100), train(4, branch_in, 660, 100)], 2, 800))
+  desk.add(service([train(1, main_in, 0), train(2, main_in, 60)], 1, 1200))
+  desk.add(service([train(3, branch_in, 600), train(4, branch_in, 660)], 2, 800))
   var moves = List<(Time, StaffMove)>(), last_unstaffed: Time? = none
   for second in 0..=1200 {
     now = Time(second)
@@ -216,7 +218,7 @@ test "dividing waits for its passengers to be told, and ranks between coupling a
   expect desk.staff_at(90).1 == [Job { ..divide, platform: 2 }, guide, board]
   desk.report_entry(1, 2, 200)
   desk.unblock(1)
-  desk.add(service([train(8, branch_in, 250, 100), train(9, branch_in, 300, 100)], 1, 600))
+  desk.add(service([train(8, branch_in, 250), train(9, branch_in, 300)], 1, 600))
   expect desk.staff_at(200).1.map(job => job.duty) == [:couple, :divide, :guide, :board]
 }
 

@@ -1,18 +1,13 @@
 // What passengers hear when their service is cancelled, and when it's added again to amend it.
 
 import ../reassigner { Desk, default_policy }
-import ../src/fixtures { halt, main_in, plain_station, service, train }
+import ../src/fixtures { plain_station, service, single, train }
 import ../src/station { Track }
 import ../src/visit { Service, Time, TrainId }
-import ./signaller { Signaller, single }
-
-// Takes each train's id and arrival. The service is timetabled at platform 1.
-fn timetabled(trains: [(TrainId, Time)], departure: Time) -> Service {
-  service(trains.map(((id, arrival)) => train(id, main_in, arrival, 100)), 1, departure)
-}
+import ./signaller { Signaller }
 
 fn desk_with(services: [Service]) -> Desk {
-  var desk = Desk.new(halt(), default_policy())
+  var desk = Desk.new(plain_station([1, 2]), default_policy())
   for each in services { desk.add(each) }
   desk
 }
@@ -22,11 +17,14 @@ fn Desk.said_at(edit self, now: Time) -> List<(TrainId, Text)> {
 }
 
 test "a cancellation is announced once it's near, without the trains that were added again" {
-  var desk = desk_with([timetabled([(1, 400), (2, 460)], 600), timetabled([(3, 2900)], 3000)])
+  var desk = desk_with([
+    service([train(1, 10, 400), train(2, 10, 460)], 1, 600),
+    single(3, (10, 2900, 12, 3000)),
+  ])
   expect desk.said_at(0).is_empty()
   desk.cancel(1)
   desk.cancel(3)
-  desk.add(timetabled([(1, 400)], 600))
+  desk.add(single(1, (10, 400, 12, 600)))
   expect desk.said_at(5) == [(2, "Train 2 will not run.")]
   expect desk.said_at(10).is_empty()
   desk.report_entry(1, 1, 400)
@@ -37,31 +35,31 @@ test "a cancellation is announced once it's near, without the trains that were a
 
 test "cancellations come before other news, in the order that they were made" {
   var desk = desk_with([
-    timetabled([(1, 0)], 500),
-    timetabled([(2, 400)], 600),
-    timetabled([(3, 700), (4, 760)], 900),
+    single(1, (10, 0, 12, 500)),
+    single(2, (10, 400, 12, 600)),
+    service([train(3, 10, 700), train(4, 10, 760)], 1, 900),
   ])
 
   desk.report_entry(1, 2, 0)
   desk.cancel(4)
   desk.cancel(2)
-  [pair, single, change] = desk.advise(0).announcements else panic("three")
+  [pair, lone, change] = desk.advise(0).announcements else panic("three")
   expect pair.train == 3 and pair.english == "Train 3 and Train 4 will not run."
   expect pair.japanese == "3号・4号は、運休となります。" and pair.news == :cancelled
-  expect single.train == 2 and change.train == 1
+  expect lone.train == 2 and change.train == 1
 }
 
 test "nothing is said of a cancelled service whose trains were all added again" {
-  var desk = desk_with([timetabled([(1, 400), (2, 460)], 600)])
+  var desk = desk_with([service([train(1, 10, 400), train(2, 10, 460)], 1, 600)])
   desk.cancel(1)
-  desk.add(timetabled([(2, 400)], 600))
-  desk.add(timetabled([(9, 700), (1, 760)], 900))
+  desk.add(single(2, (10, 400, 12, 600)))
+  desk.add(service([train(9, 10, 700), train(1, 10, 760)], 1, 900))
   expect desk.said_at(0).is_empty()
 }
 
 // Its passengers were sent to platform 2 at 90, and are all there at 330.
-fn moved_and_cancelled(trains: [(TrainId, Time)] = [(1, 400)], departure: Time = 500) -> Desk {
-  var desk = desk_with([timetabled(trains, departure)])
+fn moved_and_cancelled(added: Service = single(1, (10, 400, 12, 500))) -> Desk {
+  var desk = desk_with([added])
   desk.block(1, none)
   expect desk.said_at(0).is_empty() and desk.said_at(90).size == 1
   desk.unblock(1)
@@ -78,31 +76,31 @@ fn Desk.quiet_plan_at(edit self, now: Time) -> List<(Track?, Int?, Int?)> {
 
 test "a service that's added again comes to where its passengers were sent" {
   var desk = moved_and_cancelled()
-  desk.add(timetabled([(1, 400)], 500))
+  desk.add(single(1, (10, 400, 12, 500)))
   expect desk.quiet_plan_at(400) == [(2, 400, 500)]
 }
 
 test "an amended service waits for its passengers, however often it's amended" {
   var desk = moved_and_cancelled()
   for _ in 0..each(0, 2) {
-    desk.add(timetabled([(1, 300)], 400))
+    desk.add(single(1, (10, 300, 12, 400)))
     desk.cancel(1)
   }
 
-  desk.add(timetabled([(1, 100)], 200))
+  desk.add(single(1, (10, 100, 12, 200)))
   expect desk.quiet_plan_at(95) == [(2, 100, 330)]
 }
 
 test "trains that are added again one by one each keep the passengers" {
-  var desk = moved_and_cancelled([(1, 400), (2, 460)], 600)
-  desk.add(timetabled([(2, 100)], 300))
-  desk.add(timetabled([(1, 400)], 600))
+  var desk = moved_and_cancelled(service([train(1, 10, 400), train(2, 10, 460)], 1, 600))
+  desk.add(single(2, (10, 100, 12, 300)))
+  desk.add(single(1, (10, 400, 12, 600)))
   expect desk.quiet_plan_at(95) == [(2, 100, 330), (2, 400, 600)]
 }
 
 test "a new partner is refused until the cancellation has been announced" {
   var desk = moved_and_cancelled()
-  pair = timetabled([(1, 400), (9, 460)], 600)
+  pair = service([train(1, 10, 400), train(9, 10, 460)], 1, 600)
   expect desk.add(pair) fails :cancellation_unannounced
   advice = desk.advise(95)
   expect advice.assignments.is_empty()
@@ -114,14 +112,16 @@ test "a new partner is refused until the cancellation has been announced" {
 
 test "a train from another cancelled service counts as a new partner" {
   var desk = moved_and_cancelled()
-  desk.add(timetabled([(2, 460)], 600))
+  desk.add(single(2, (10, 460, 12, 600)))
   desk.cancel(2)
-  expect desk.add(timetabled([(2, 400), (1, 460)], 600)) fails :cancellation_unannounced
+  expect desk.add(
+    service([train(2, 10, 400), train(1, 10, 460)], 1, 600)
+  ) fails :cancellation_unannounced
 }
 
 // Its passengers were told at 90 that it's five minutes late.
 fn late_desk() -> Desk {
-  var desk = desk_with([timetabled([(1, 710)], 500)])
+  var desk = desk_with([single(1, (10, 710, 12, 500))])
   expect desk.said_at(0).is_empty() and desk.said_at(90).size == 1
   desk
 }
@@ -129,10 +129,10 @@ fn late_desk() -> Desk {
 test "an amended service's delay isn't announced again, but its end is" {
   var desk = late_desk()
   desk.cancel(1)
-  desk.add(timetabled([(1, 710)], 500))
+  desk.add(single(1, (10, 710, 12, 500)))
   expect desk.said_at(100).is_empty() and desk.said_at(200).is_empty()
   desk.cancel(1)
-  desk.add(timetabled([(1, 410)], 500))
+  desk.add(single(1, (10, 410, 12, 500)))
   expect desk.said_at(410) == [(1, "Train 1 will now leave on time.")]
 }
 
@@ -141,15 +141,17 @@ test "a delay counts as announced even once the service is back on time" {
   desk.revise_arrival(1, 410)
   expect desk.said_at(410) == [(1, "Train 1 will now leave on time.")]
   desk.cancel(1)
-  expect desk.add(timetabled([(1, 410), (9, 460)], 600)) fails :cancellation_unannounced
+  expect desk.add(
+    service([train(1, 10, 410), train(9, 10, 460)], 1, 600)
+  ) fails :cancellation_unannounced
 }
 
 test "a change that was never announced doesn't outlast a cancellation" {
-  var desk = desk_with([timetabled([(1, 400)], 500)])
+  var desk = desk_with([single(1, (10, 400, 12, 500))])
   desk.block(1, none)
   expect desk.said_at(0).is_empty()
   desk.cancel(1)
-  desk.add(timetabled([(1, 400), (9, 460)], 600))
+  desk.add(service([train(1, 10, 400), train(9, 10, 460)], 1, 600))
   expect desk.said_at(90).is_empty() and desk.said_at(180).size == 1
 }
 

@@ -1,11 +1,11 @@
 // A service that's hours away makes no difference to those that are near.
 
 import ../reassigner { Desk }
-import ../src/fixtures { plain_station }
+import ../src/fixtures { plain_station, single }
 import ../src/policy { Policy }
 import ../src/station { Track }
 import ../src/visit { Service, Time }
-import ./signaller { Signaller, single }
+import ./signaller { Signaller }
 
 fn distant() -> Service { single(5, (10, 30_000, 12, 30_200)) }
 

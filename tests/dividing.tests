@@ -2,7 +2,9 @@
 // minutes apart.
 
 import ../reassigner { Advice, Desk, default_policy }
-import ../src/fixtures { dividing, halt, portion, service, train }
+import ../src/fixtures {
+  dividing, plain_station, portion, service, single, station_of_lengths, train, without_route,
+}
 import ../src/policy { Policy }
 import ../src/station { Station, Track }
 import ../src/visit { DividingService, Portion, Service, Time, Train, TrainId }
@@ -16,26 +18,10 @@ fn trio() -> DividingService {
   dividing([portion(1, 11, 500, 80), portion(2, 12, 600, 80), portion(3, 11, 520, 80)])
 }
 
-fn ordinary(id: TrainId, arrival: Time, to_line: Track, departure: Time) -> Service {
-  Service { ..service([train(id, 10, arrival, 100)], 1, departure), to_line }
-}
-
-fn desk_with(added: DividingService, station: Station = halt()) -> Desk {
+fn desk_with(added: DividingService, station: Station = plain_station([1, 2])) -> Desk {
   var desk = Desk.new(station, default_policy())
   desk.add_dividing(added)
   desk
-}
-
-fn halt_with_lengths(first: u16, second: u16) -> Station {
-  var station = halt(second)
-  station.platforms[0].metres = first
-  station
-}
-
-fn halt_with_no_route(line: Track, platform: Track) -> Station {
-  var station = halt()
-  station.routes.retain(route => route.line != line or route.platform != platform)
-  station
 }
 
 // A service's platform, when its trains come in, and when each of its portions leaves.
@@ -57,7 +43,7 @@ test "it comes in once, and each portion leaves at its own time by its own line"
   expect advice.announcements.is_empty()
   [plan] = advice.assignments else panic("one")
   movements = [plan.entries.first(), plan.exit, plan.rear_portions[0].exit].filter_map(each => each)
-  expect movements.map(each => (each.train, halt().routes[each.route].line))
+  expect movements.map(each => (each.train, plain_station([1, 2]).routes[each.route].line))
     == [(1, 10), (1, 11), (2, 12)]
 }
 
@@ -67,20 +53,20 @@ test "a portion waits for the one ahead to clear the platform" {
 }
 
 test "it's moved from a platform that's too short for all of it, and waits for its passengers" {
-  var desk = desk_with(pair(200, 400, arrival: 100), halt_with_lengths(150, 250))
+  var desk = desk_with(pair(200, 400, arrival: 100), station_of_lengths(150, 250))
   expect desk.advise(0).plans()
     == [Plan { platform: 2, entries: [100], exits: [(1, 330), (2, 400)] }]
 }
 
 test "it's moved from a platform that one portion has no route out of" {
-  var desk = desk_with(pair(), halt_with_no_route(12, 1))
+  var desk = desk_with(pair(), without_route(plain_station([1, 2]), 12, 1))
   expect desk.advise(0).plans()
     == [Plan { platform: 2, entries: [400], exits: [(1, 500), (2, 600)] }]
 }
 
 test "too few portions is only given as the reason if no other applies" {
-  var desk = Desk.new(halt_with_lengths(150, 150), default_policy())
-  desk.add(ordinary(9, 0, 11, 100))
+  var desk = Desk.new(station_of_lengths(150, 150), default_policy())
+  desk.add(single(9, (10, 0, 11, 100)))
   before = copy desk
   alone = dividing([portion(1, 11, 500)])
   expect desk.add_dividing(pair()) fails :no_platform_suits
@@ -97,8 +83,8 @@ test "too few portions is only given as the reason if no other applies" {
 }
 
 test "a portion that can't leave keeps in those behind it, and holds the platform" {
-  var desk = desk_with(trio(), halt(second_metres: 80))
-  desk.add(ordinary(4, 900, 11, 1000))
+  var desk = desk_with(trio(), station_of_lengths(250, 80))
+  desk.add(single(4, (10, 900, 11, 1000)))
   desk.block(12, none)
   expect desk.advise(0).plans() == [
     Plan { platform: 1, entries: [400], exits: [(1, 500), (2, none), (3, none)] },
@@ -110,9 +96,9 @@ test "another train is moved if the last portion will keep it waiting too long" 
   (rear, platform, enters) = each((Time(600), Track(1), 645), (Time(5000), Track(2), 450))
 
   // With no lookahead, it's for the dispatcher alone to see that.
-  var desk = Desk.new(halt(), Policy { lookahead_seconds: each(0, 1800) })
+  var desk = Desk.new(plain_station([1, 2]), Policy { lookahead_seconds: each(0, 1800) })
   desk.add_dividing(pair(rear: rear))
-  desk.add(ordinary(3, 450, 11, 900))
+  desk.add(single(3, (10, 450, 11, 900)))
   plan = desk.advise(0).plans()[1]
   expect plan.platform == platform and plan.entries == [enters]
 }
@@ -120,7 +106,7 @@ test "another train is moved if the last portion will keep it waiting too long" 
 // Platform 1 is blocked until 1,000, which would make train 1 late and not train 2.
 test "each portion's people are weighed by its own lateness" {
   (front, rear, platform) = each((u16(900), u16(0), Track(2)), (u16(0), u16(900), Track(1)))
-  var desk = Desk.new(halt(), Policy { lookahead_seconds: each(0, 1800) })
+  var desk = Desk.new(plain_station([1, 2]), Policy { lookahead_seconds: each(0, 1800) })
   desk.add_dividing(dividing([
     Portion { ..portion(1, 11, 500), riders: 0, boarders: front },
     Portion { ..portion(2, 12, 2000), riders: 0, boarders: rear },
@@ -142,8 +128,8 @@ test "the riders of every portion count while it's held outside" {
 }
 
 // The ways from platform 1 to lines 11 and 12 go over tracks 21 and 22.
-fn halt_with_points() -> Station {
-  var station = halt()
+fn station_with_points() -> Station {
+  var station = plain_station([1, 2])
   for edit route in station.routes {
     if route.platform == 1 and route.line != 10 { route.via = [route.line + 10] }
   }
@@ -152,7 +138,7 @@ fn halt_with_points() -> Station {
 }
 
 test "it crosses the bridge to get every portion out, or as many as it can" {
-  var desk = Desk.new(halt_with_points(), Policy { lookahead_seconds: each(0, 1800) })
+  var desk = Desk.new(station_with_points(), Policy { lookahead_seconds: each(0, 1800) })
   desk.add_dividing(pair())
   desk.block(each(21, 22), none)
   expect desk.advise(0).plans()
@@ -178,13 +164,13 @@ test "any portion's id revises the arrival, and reports the entry" {
 
 test "it's one train on its line, however early its other portions were due" {
   var desk = desk_with(pair())
-  desk.add(ordinary(3, 1000, 11, 1100))
+  desk.add(single(3, (10, 1000, 11, 1100)))
   desk.revise_arrival(each(1, 2), 1500)
   expect desk.advise(0).plans().map(plan => plan.entries) == [[1500], [1000]]
 }
 
 test "uncoupling is refused, as for a train with no partner" {
-  var desk = desk_with(pair(), halt_with_no_route(12, 1))
+  var desk = desk_with(pair(), without_route(plain_station([1, 2]), 12, 1))
   expect desk.uncouple(each(1, 2)) fails :no_partner
   desk.report_entry(1, 2, 400)
   expect desk.uncouple(each(1, 2)) fails :already_in
@@ -200,8 +186,8 @@ test "a departure is revised for the named portion alone" {
 }
 
 test "the platform is held until the last portion has left" {
-  var desk = desk_with(pair(), halt(second_metres: 80))
-  desk.add(ordinary(3, 560, 11, 700))
+  var desk = desk_with(pair(), station_of_lengths(250, 80))
+  desk.add(single(3, (10, 560, 11, 700)))
   desk.report_entry(1, 1, 400)
   desk.report_departure(1, 500)
   advice = desk.advise(550)
@@ -225,7 +211,7 @@ test "a portion that leaves out of turn is believed, and the rest keep their ord
 }
 
 test "a portion can only be reported out by a route of its own" {
-  var desk = desk_with(pair(), halt_with_no_route(12, 1))
+  var desk = desk_with(pair(), without_route(plain_station([1, 2]), 12, 1))
   desk.report_entry(1, 1, 400)
   expect desk.advise(400).plans()[0].exits == [(1, none), (2, none)]
   expect desk.report_departure(2, 500) fails :no_route
@@ -266,7 +252,7 @@ const moved_over_bridge =
     + "The step-free route takes about 4 minutes."
 
 test "a platform change is announced once for all the portions, before their delays" {
-  var desk = desk_with(pair(200, 400, arrival: 100), halt_with_lengths(150, 250))
+  var desk = desk_with(pair(200, 400, arrival: 100), station_of_lengths(150, 250))
   expect desk.said_at(0).is_empty()
     and desk.said_at(90) == [
       (1, "Train 1 and Train 2" + moved_over_bridge),
@@ -277,7 +263,7 @@ test "a platform change is announced once for all the portions, before their del
 }
 
 test "the change is announced once a portion's leaving makes the platform suit the rest" {
-  var desk = desk_with(pair(), each(halt(second_metres: 150), halt()))
+  var desk = desk_with(pair(), each(station_of_lengths(250, 150), plain_station([1, 2])))
   desk.report_entry(1, 2, 400)
   desk.report_departure(1, 450)
   var advised = copy desk
@@ -286,7 +272,7 @@ test "the change is announced once a portion's leaving makes the platform suit t
 }
 
 test "nobody is sent to a platform while it's too short for the remaining portions" {
-  var desk = desk_with(trio(), halt(second_metres: 150))
+  var desk = desk_with(trio(), station_of_lengths(250, 150))
   desk.report_entry(1, 2, 400)
   expect desk.said_at(400).is_empty()
   desk.report_departure(1, 410)
@@ -354,7 +340,7 @@ test "a cancellation goes by the earliest departure of the portions that it name
   var amended = copy desk
   expect desk.said_at(199).is_empty()
   expect desk.said_at(200) == [(1, "Train 1 and Train 2 and Train 3 will not run.")]
-  amended.add(ordinary(2, 1900, 12, 2000))
+  amended.add(single(2, (10, 1900, 12, 2000)))
   expect amended.said_at(1199).is_empty()
   expect amended.said_at(1200) == [(1, "Train 1 and Train 3 will not run.")]
 }
@@ -372,7 +358,7 @@ fn late_and_cancelled() -> Desk {
 
 test "a portion that's added alone takes over its own delay" {
   var desk = late_and_cancelled()
-  desk.add(ordinary(2, 700, 12, 600))
+  desk.add(single(2, (10, 700, 12, 600)))
   desk.revise_departure(2, 1200)
   expect desk.said_at(95) == [(1, "Train 1 will not run.")]
   advice = desk.advise(300)
@@ -387,13 +373,9 @@ test "portions that are added in another order each take over their own delay" {
   expect desk.said_at(300).is_empty()
 }
 
-fn coupled(ids: [TrainId], arrival: Time, departure: Time) -> Service {
-  service(ids.map(id => train(id, 10, arrival, 100)), 1, departure)
-}
-
 test "a coupling that's amended to divide leaves each portion its delay and its passengers" {
-  var desk = Desk.new(halt(), default_policy())
-  desk.add(coupled([1, 2], 400, 600))
+  var desk = Desk.new(plain_station([1, 2]), default_policy())
+  desk.add(service([train(1, 10, 400), train(2, 10, 400)], 1, 600))
   desk.revise_departure(1, 900)
   desk.block(1, none)
   expect desk.said_at(0).is_empty() and desk.said_at(90).size == 2
@@ -413,20 +395,22 @@ test "news of one portion counts for the others, even once it has left or been a
   expect desk.said_at(0).is_empty() and desk.said_at(90).map(said => said.0) == [1]
   if each(true, false) {
     desk.cancel(1)
-    desk.add(ordinary(1, 400, 11, 500))
+    desk.add(single(1, (10, 400, 11, 500)))
   } else {
     desk.report_entry(1, 1, 400)
     desk.report_departure(1, 650)
     desk.cancel(2)
   }
 
-  expect desk.add(coupled([2, 9], 700, 1000)) fails :cancellation_unannounced
+  expect desk.add(
+    service([train(2, 10, 700), train(9, 10, 700)], 1, 1000)
+  ) fails :cancellation_unannounced
 }
 
 // Both come in by 775, and leave at 835, which is 4 minutes late.
 fn late_and_coupled(ids: [TrainId]) -> Desk {
   var desk = late_and_cancelled()
-  desk.add(coupled(ids, 700, 595))
+  desk.add(service(ids.map(id => train(id, 10, 700)), 1, 595))
   desk
 }
 

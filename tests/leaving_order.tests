@@ -1,9 +1,9 @@
 // Which train goes first, of several that wait for the same tracks.
 
-import ../src/fixtures { dividing, plain_station, portion, service, train }
+import ../src/fixtures { dividing, plain_station, portion, service, single, train }
 import ../src/station { Track }
 import ../src/visit { DividingService, Portion, Service, Time }
-import ./signaller { Signaller, single }
+import ./signaller { Signaller }
 
 test "the train with more people leaves first, however the platforms are listed" {
   platforms = each<List<Track>>([1, 2], [2, 1])
@@ -38,7 +38,7 @@ test "a train that's ready isn't passed by forty later ones" {
 
 test "a coupling counts all its trains, and a portion only itself" {
   (riders, first_out) = each((u16(250), u32(1)), (u16(350), u32(5)))
-  coupling = service([train(1, 10, 0, 100), train(2, 10, 0, 100)], 1, 300)
+  coupling = service([train(1, 10, 0), train(2, 10, 0)], 1, 300)
   lone = single(5, (13, 0, 12, 300), riders, platform: 3)
   var signaller = Signaller(plain_station([1, 2, 3]), [coupling, lone])
   portions = [portion(3, 12, 200), Portion { ..portion(4, 12, 200), riders: 900 }]

@@ -1,8 +1,8 @@
 // A crowd isn't moved when holding its train would give every train the same times.
 
-import ../src/fixtures { plain_station }
+import ../src/fixtures { plain_station, single }
 import ../src/visit { Time }
-import ./signaller { Signaller, single }
+import ./signaller { Signaller }
 
 // Train 2 is due a second before the full train 1 leaves by the same line.
 fn crossing_trains(departure: Time = 900) -> Signaller {

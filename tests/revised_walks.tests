@@ -1,18 +1,16 @@
 // A lift fails or is mended, at a station whose two platforms are four minutes apart.
 
 import ../reassigner { Advice, Desk, default_policy }
-import ../src/fixtures { dividing, halt, portion, service, train }
+import ../src/fixtures { dividing, plain_station, portion, single }
 import ../src/staff { Job, StaffMove }
 import ../src/station { Platform, Route, Station, Track, Walk }
 import ../src/visit { DividingService, Service, Time, TrainId }
 
-// Train 1 is due from line 10, is timetabled at platform 1, and leaves by line 11.
-fn local(arrival: Time = 100, departure: Time = 200) -> Service {
-  Service { ..service([train(1, 10, arrival, 100)], 1, departure), to_line: 11 }
-}
-
 // Platform 1 is blocked until further notice.
-fn blocked_desk(added: Service = local(), station: Station = halt()) -> Desk {
+fn blocked_desk(
+  added: Service = single(1, (10, 100, 11, 200)),
+  station: Station = plain_station([1, 2]),
+) -> Desk {
   var desk = Desk.new(station, default_policy())
   desk.add(added)
   desk.block(1, none)
@@ -21,14 +19,8 @@ fn blocked_desk(added: Service = local(), station: Station = halt()) -> Desk {
 
 // Platform 3 is 300 seconds from platform 1, and 240 from platform 2.
 fn three_platforms() -> Station {
-  var station = halt()
-  station.platforms.push(Platform { number: 3, metres: 250 })
-  for line in 10..=11 {
-    station.routes.push(Route { line: Track(line), platform: 3, via: [], seconds: 30 })
-  }
-
-  station.walks.push(Walk { from: 1, to: 3, step_free_seconds: 300, crosses_bridge: true })
-  station.walks.push(Walk { from: 2, to: 3, step_free_seconds: 240, crosses_bridge: true })
+  var station = plain_station([1, 2, 3])
+  station.walks[1].step_free_seconds = 300
   station
 }
 
@@ -78,7 +70,7 @@ test "a longer walk has a train held that would have been moved" {
 }
 
 test "a platform change falls due by the new time" {
-  var desk = blocked_desk(local(1000, 1100))
+  var desk = blocked_desk(single(1, (10, 1000, 11, 1100)))
   desk.revise_walk(1, 2, 400)
   expect desk.advise(0).announcements.is_empty()
   expect desk.advise(299).announcements.is_empty()
@@ -87,14 +79,14 @@ test "a platform change falls due by the new time" {
 }
 
 test "the other walks keep their times, so another platform may now be nearer" {
-  var desk = blocked_desk(local(), three_platforms())
+  var desk = blocked_desk(single(1, (10, 100, 11, 200)), three_platforms())
   desk.revise_walk(1, 2, 400)
   expect desk.advise(0).plan() == Plan { platform: 3, enters: 100, leaves: 390 }
   expect desk.advise(90).english()[0] == change_to(3, minutes: 5)
 }
 
 test "an attendant is only sent if they'd be in time by the revised walk" {
-  var near = Desk.new(halt(), default_policy())
+  var near = Desk.new(plain_station([1, 2]), default_policy())
   near.add_dividing(dividing([portion(1, 11, 500), portion(2, 11, 600)]))
   near.place_attendant(1, 2)
   var far = copy near
@@ -111,8 +103,8 @@ test "an attendant is only sent if they'd be in time by the revised walk" {
 }
 
 test "a revision needs two different platforms, and changes nothing if it's refused" {
-  var desk = Desk.new(halt(), default_policy())
-  desk.add(local())
+  var desk = Desk.new(plain_station([1, 2]), default_policy())
+  desk.add(single(1, (10, 100, 11, 200)))
   expect desk.revise_walk(1, 9, 400) fails :unknown_platform
   expect desk.revise_walk(10, 1, 400) fails :unknown_platform
   expect desk.revise_walk(9, 9, 400) fails :unknown_platform
@@ -129,16 +121,19 @@ test "a walk may take no time, or the longest that there is" {
 }
 
 test "a walk that doesn't cross the bridge still doesn't, however long it takes" {
-  var station = halt()
+  var station = plain_station([1, 2])
   station.walks[0].crosses_bridge = false
-  var desk = blocked_desk(local(), station)
+  var desk = blocked_desk(single(1, (10, 100, 11, 200)), station)
   desk.revise_walk(1, 2, 400)
   _ = desk.advise(0)
   expect desk.advise(90).english()[0] == "Train 1 will now leave from platform 2, not platform 1."
 }
 
 // The passengers are sent from platform 1 to platform 2 at 90, and should all be there at 330.
-fn moved_crowd(added: Service = local(), station: Station = halt()) -> Desk {
+fn moved_crowd(
+  added: Service = single(1, (10, 100, 11, 200)),
+  station: Station = plain_station([1, 2]),
+) -> Desk {
   var desk = blocked_desk(added, station)
   _ = desk.advise(0)
   expect desk.advise(90).english()[0] == change_to(2, minutes: 4)
@@ -156,7 +151,7 @@ test "a train waits for passengers whose lift fails on the way, and only its del
 }
 
 test "a lift that fails once the passengers have arrived doesn't hold their train" {
-  var desk = moved_crowd(local(departure: 400))
+  var desk = moved_crowd(single(1, (10, 100, 11, 400)))
   desk.report_entry(1, 2, 100)
   (last_advice, leaves): (Time, Int) = each((329, 690), (330, 400))
   _ = desk.advise(last_advice)
@@ -174,7 +169,7 @@ test "a lift that's mended doesn't hurry passengers who may be on the ramp" {
 }
 
 test "passengers who are on their way aren't affected by another walk" {
-  var desk = moved_crowd(local(), three_platforms())
+  var desk = moved_crowd(single(1, (10, 100, 11, 200)), three_platforms())
   desk.revise_walk(each(1, 2), 3, 900)
   expect desk.advise(100).plan() == Plan { platform: 2, enters: 100, leaves: 330 }
 }
@@ -183,7 +178,7 @@ test "an amended service waits for passengers whose lift failed while it was can
   var desk = moved_crowd()
   desk.cancel(1)
   desk.revise_walk(1, 2, 400)
-  desk.add(local())
+  desk.add(single(1, (10, 100, 11, 200)))
   expect desk.advise(100).plan() == Plan { platform: 2, enters: 100, leaves: 490 }
 }
 
@@ -199,7 +194,7 @@ test "revising a walk to the time that it already has changes nothing" {
 
 // At 100 an attendant leaves platform 2 to divide a train at platform 1, and should arrive at 340.
 fn walking_attendant() -> Desk {
-  var desk = Desk.new(halt(), default_policy())
+  var desk = Desk.new(plain_station([1, 2]), default_policy())
   desk.add_dividing(dividing([portion(1, 11, 500), portion(2, 11, 600)]))
   desk.place_attendant(1, 2)
   expect desk.advise(100).staff_moves.map(move => move.arrives) == [340]

@@ -1,9 +1,8 @@
 // A signaller for the tests that follow the advice, which they ask for every 10 seconds from 0.
 
 import ../reassigner { Advice, Desk, default_policy }
-import ../src/fixtures { train }
 import ../src/station { Station, Track }
-import ../src/visit { Service, Time, Train, TrainId }
+import ../src/visit { Service, Time, TrainId }
 
 pub data Signaller {
   desk: Desk,
@@ -12,19 +11,6 @@ pub data Signaller {
   // The platform that each train entered and when, and when it left.
   entered: Map<TrainId, (Track, Int)> = Map(),
   left: Map<TrainId, Int> = Map(),
-}
-
-// The times are its line in, its arrival, its line out and its departure.
-pub fn single(
-  id: TrainId,
-  times: (Track, Time, Track, Time),
-  riders: u16 = 100,
-  boarders: u16 = 100,
-  platform: Track = 1,
-) -> Service {
-  (from_line, arrival, to_line, departure) = times
-  trains: List<Train> = [Train { ..train(id, from_line, arrival, 100), riders, boarders }]
-  Service { trains, platform, to_line, departure, dwell_seconds: 60 }
 }
 
 pub fn Signaller.new(station: Station, services: [Service]) -> Signaller {

@@ -1,10 +1,10 @@
 // Who is left waiting until further notice, when somebody has to be.
 
 import random
-import ../src/fixtures { plain_station }
+import ../src/fixtures { plain_station, single, without_route }
 import ../src/station { Route, Station }
 import ../src/visit { Service, Time }
-import ./signaller { Signaller, single }
+import ./signaller { Signaller }
 
 test "the only platform goes to the fuller train, or else to the one that's waiting" {
   (first_riders, second_riders, entries) = each<(u16, u16, (Int?, Int?))>(
@@ -28,9 +28,7 @@ test "the only platform goes to the fuller train, or else to the one that's wait
 
 // Line 13 only reaches platform 1, and line 14 only platform 2.
 fn split_station() -> Station {
-  var station = plain_station([1, 2])
-  station.routes.retain(route => (route.line, route.platform) is not (13, 2) | (14, 1))
-  station
+  without_route(without_route(plain_station([1, 2]), 13, 2), 14, 1)
 }
 
 test "a train that can't leave strands neither a full train nor an empty one, if it needn't" {

@@ -1,7 +1,9 @@
 // What's said and done when a train is signalled into a platform that doesn't suit it.
 
 import ../reassigner { Advice, Desk, default_policy }
-import ../src/fixtures { halt, main_in, main_out, service, train }
+import ../src/fixtures {
+  main_in, main_out, plain_station, service, station_of_lengths, train, without_route,
+}
 import ../src/station { Station }
 import ../src/visit { Train }
 
@@ -24,15 +26,9 @@ fn Advice.changes(self) -> List<(u32, u16, u16)> {
   })
 }
 
-fn halt_with_no_way_out_of_2() -> Station {
-  var station = halt()
-  station.routes.retain(route => route.line != main_out or route.platform != 2)
-  station
-}
-
 test "nobody is sent to a platform that's too short or has no way out" {
-  station = each(halt(second_metres: 80), halt_with_no_way_out_of_2())
-  var desk = desk_with(station, [train(1, main_in, 100, 100)], 220)
+  station = each(station_of_lengths(250, 80), without_route(plain_station([1, 2]), main_out, 2))
+  var desk = desk_with(station, [train(1, main_in, 100)], 220)
   desk.report_entry(1, 2, 100)
   advice = desk.advise(100)
   [stuck] = advice.assignments else panic("one")
@@ -43,8 +39,8 @@ test "nobody is sent to a platform that's too short or has no way out" {
 
 // The first of two trains stands at platform 2, which is too short for both.
 fn half_coupled() -> Desk {
-  trains = [train(1, main_in, 100, 100), train(2, main_in, 900, 100)]
-  var desk = desk_with(halt(second_metres: 150), trains, 300)
+  trains = [train(1, main_in, 100), train(2, main_in, 900)]
+  var desk = desk_with(station_of_lengths(250, 150), trains, 300)
   desk.report_entry(1, 2, 100)
   expect desk.advise(100).is_quiet()
   desk
@@ -67,14 +63,14 @@ test "time at a platform that didn't suit doesn't settle a change for the uncoup
 }
 
 test "a block doesn't make a platform unsuitable" {
-  var desk = desk_with(halt(), [train(1, main_in, 100, 100)], 220)
+  var desk = desk_with(plain_station([1, 2]), [train(1, main_in, 100)], 220)
   desk.report_entry(1, 2, 100)
   desk.block(each(2, main_out), none)
   expect desk.advise(100).changes() == [(1, 1, 2)]
 }
 
 test "nobody guides a crowd to a platform that an amended train has outgrown" {
-  var desk = desk_with(halt(second_metres: 150), [train(1, main_in, 100, 100)], 220)
+  var desk = desk_with(station_of_lengths(250, 150), [train(1, main_in, 100)], 220)
   desk.dismiss_attendant(1)
   desk.block(1, none)
   expect desk.advise(0).is_quiet() and desk.advise(90).changes() == [(1, 1, 2)]

@@ -1,8 +1,8 @@
 // What's announced while the estimate of a delay won't settle.
 
-import ../src/fixtures { dividing, plain_station, portion }
+import ../src/fixtures { dividing, plain_station, portion, single }
 import ../src/visit { Time }
-import ./signaller { Signaller, single }
+import ./signaller { Signaller }
 
 // Revises train 1's arrival every minute until it's in, to each of two times in turn.
 fn Signaller.wobble(edit self, arrivals: [Time], last: Time) {

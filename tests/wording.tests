@@ -1,8 +1,7 @@
 // The words of each kind of announcement.
 
-import ../src/fixtures { plain_station }
-import ../src/visit { Time }
-import ./signaller { Signaller, single }
+import ../src/fixtures { plain_station, single }
+import ./signaller { Signaller }
 
 test "a suspension, its end and a delay each settle, and are announced in both languages" {
   var signaller = Signaller(plain_station([1]), [single(1, (10, 100, 12, 800))])
