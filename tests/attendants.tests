@@ -1,28 +1,23 @@
 // Whether an attendant is sent to a job, at a station whose two platforms are four minutes apart.
 
-import ../reassigner { Desk, default_policy }
+import ../reassigner { Desk }
 import ../src/fixtures {
   branch_in, dividing, main_in, main_out, plain_station, portion, service, train,
 }
 import ../src/staff { AttendantId, Job, StaffMove }
 import ../src/station { Track }
 import ../src/visit { DividingService, Time }
+import ./desks { desk_with }
+import ./signaller { Signaller }
 
 const couple = Job { duty: :couple, train: 1, platform: 1 }
 const guide = Job { duty: :guide, train: 1, platform: 1 }
 const board = Job { duty: :board, train: 1, platform: 2 }
 
-// Attendants are numbered from 1, in the order of their platforms here.
-fn desk_with_attendants(platforms: [Track]) -> Desk {
-  var desk = Desk.new(plain_station([1, 2]), default_policy())
-  for at, platform in platforms { desk.place_attendant(AttendantId(at + 1), platform) }
-  desk
-}
-
 // Advice at 90 will move the crowd from platform 1 to platform 2. They're all there at 330, and the
 // train leaves at 500.
 fn moved_train(attendants: [Track]) -> Desk {
-  var desk = desk_with_attendants(attendants)
+  var desk = desk_with(plain_station([1, 2]), attendants: attendants)
   desk.add(service([train(1, main_in, 400)], 1, 500))
   desk.block(1, none)
   expect desk.staff_at(0) == ([], [])
@@ -31,7 +26,7 @@ fn moved_train(attendants: [Track]) -> Desk {
 
 // Two trains couple at platform 1 by 250, and leave at 300. The attendant is on platform 2.
 fn coupling() -> Desk {
-  var desk = desk_with_attendants([2])
+  var desk = desk_with(plain_station([1, 2]), attendants: [2])
   desk.add(service([train(1, main_in, 100), train(2, main_in, 160)], 1, 300))
   desk
 }
@@ -83,7 +78,7 @@ test "an attendant is only sent to couple trains before that's done" {
 }
 
 test "a coupling whose last train has no planned entry can't be reached too late" {
-  var desk = desk_with_attendants([2])
+  var desk = desk_with(plain_station([1, 2]), attendants: [2])
   trains = [train(1, main_in, 100, 60), train(2, main_in, 160, 60), train(3, branch_in, 220, 60)]
   desk.add(service(trains, 1, 300))
   desk.report_entry(1, 1, 100)
@@ -103,7 +98,7 @@ test "an attendant keeps a job that's brought forward while they walk to it" {
 }
 
 test "an attendant stays with a coupling whose first train changes" {
-  var desk = desk_with_attendants([1])
+  var desk = desk_with(plain_station([1, 2]), attendants: [1])
   desk.add(service([train(4, main_in, 500, 60), train(5, main_in, 560, 60)], 2, 900))
   trains = [train(1, main_in, 280, 60), train(2, main_in, 290, 60), train(3, main_in, 300, 60)]
   desk.add(service(trains, 1, 900))
@@ -126,24 +121,20 @@ const second_coupling = Job { duty: :couple, train: 3, platform: 2 }
 // comes on duty at platform 1. Returns their moves, each with its time, and the last time that the
 // second coupling was listed as unstaffed.
 fn play_two_couplings(on_duty_at: Time) -> (List<(Time, StaffMove)>, Time?) {
-  var desk = desk_with_attendants([])
-  desk.add(service([train(1, main_in, 0), train(2, main_in, 60)], 1, 1200))
-  desk.add(service([train(3, branch_in, 600), train(4, branch_in, 660)], 2, 800))
+  services = [
+    service([train(1, main_in, 0), train(2, main_in, 60)], 1, 1200),
+    service([train(3, branch_in, 600), train(4, branch_in, 660)], 2, 800),
+  ]
+
+  var signaller = Signaller(plain_station([1, 2]), services, tick_seconds: 1)
   var moves = List<(Time, StaffMove)>(), last_unstaffed: Time? = none
-  for second in 0..=1200 {
-    now = Time(second)
-    if now == on_duty_at { desk.place_attendant(1, 1) }
-    advice = desk.advise(now)
+  while signaller.now <= 1200 {
+    now = signaller.now
+    if now == on_duty_at { signaller.desk.place_attendant(1, 1) }
+    advice = signaller.tick()
+    expect advice.assignments.all(each => each.platform is not none)
     for move in advice.staff_moves { moves.push((now, move)) }
     if advice.unstaffed.has(second_coupling) { last_unstaffed = now }
-    for assignment in advice.assignments {
-      platform = assignment.platform else panic("each has a platform")
-      if assignment.entries.first() is some(entry) and entry.starts == now {
-        desk.report_entry(entry.train, platform, now)
-      }
-
-      if assignment.exit?.starts == second { desk.report_departure(assignment.train, now) }
-    }
   }
 
   (moves, last_unstaffed)
@@ -180,9 +171,7 @@ fn three_portions() -> DividingService {
 }
 
 fn dividing_train(attendants: [Track], added: DividingService = two_portions()) -> Desk {
-  var desk = desk_with_attendants(attendants)
-  desk.add_dividing(added)
-  desk
+  desk_with(plain_station([1, 2]), dividing: added, attendants: attendants)
 }
 
 test "an attendant is sent to divide a train once it's near, if they'll be in time" {

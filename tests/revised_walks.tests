@@ -1,18 +1,18 @@
 // A lift fails or is mended, at a station whose two platforms are four minutes apart.
 
-import ../reassigner { Advice, Desk, default_policy }
+import ../reassigner { Advice, Desk }
 import ../src/fixtures { dividing, plain_station, portion, single }
 import ../src/staff { Job, StaffMove }
-import ../src/station { Platform, Route, Station, Track, Walk }
+import ../src/station { Station, Track }
 import ../src/visit { DividingService, Service, Time, TrainId }
+import ./desks { Plan, desk_with, only_plan_in }
 
 // Platform 1 is blocked until further notice.
 fn blocked_desk(
-  added: Service = single(1, (10, 100, 11, 200)),
   station: Station = plain_station([1, 2]),
+  added: Service = single(1, (10, 100, 11, 200)),
 ) -> Desk {
-  var desk = Desk.new(station, default_policy())
-  desk.add(added)
+  var desk = desk_with(station, [added])
   desk.block(1, none)
   desk
 }
@@ -22,13 +22,6 @@ fn three_platforms() -> Station {
   var station = plain_station([1, 2, 3])
   station.walks[1].step_free_seconds = 300
   station
-}
-
-type Plan { platform: Track?, enters: Int?, leaves: Int? }
-
-fn Advice.plan(self) -> Plan {
-  [only] = @assignments else panic("there's one service")
-  Plan { platform: only.platform, enters: only.entries.first()?.starts, leaves: only.exit?.starts }
 }
 
 fn Advice.english(self) -> List<Text> { @announcements.map(each => each.english) }
@@ -43,7 +36,7 @@ test "a train waits for the longer walk, and its platform change gives the new t
   (from, to): (Track, Track) = each((2, 1), (1, 2))
   desk.revise_walk(from, to, 400)
   first = desk.advise(0)
-  expect first.plan() == Plan { platform: 2, enters: 100, leaves: 490 }
+  expect only_plan_in(first) == Plan { platform: 2, entries: [100], exits: [(1, 490)] }
   expect first.announcements.is_empty()
   settled = desk.advise(90)
   expect settled.english() == [change_to(2, minutes: 7), "Train 1 will leave about 4 minutes late."]
@@ -56,39 +49,40 @@ test "a lift that's mended before the change is announced costs nothing" {
   _ = desk.advise(0)
   desk.revise_walk(2, 1, 240)
   advice = desk.advise(90)
-  expect advice.plan().leaves == 330 and advice.english()[0] == change_to(2, minutes: 4)
+  expect only_plan_in(advice).exits == [(1, 330)]
+    and advice.english()[0] == change_to(2, minutes: 4)
 }
 
 test "a longer walk has a train held that would have been moved" {
   var desk = blocked_desk()
   desk.block(1, 500)
-  expect desk.advise(0).plan() == Plan { platform: 2, enters: 100, leaves: 330 }
+  expect only_plan_in(desk.advise(0)) == Plan { platform: 2, entries: [100], exits: [(1, 330)] }
   desk.revise_walk(1, 2, 600)
-  expect desk.advise(30).plan() == Plan { platform: 1, enters: 500, leaves: 590 }
+  expect only_plan_in(desk.advise(30)) == Plan { platform: 1, entries: [500], exits: [(1, 590)] }
   expect desk.advise(90).announcements.is_empty()
   expect desk.advise(120).english() == ["Train 1 will leave about 6 minutes late."]
 }
 
 test "a platform change falls due by the new time" {
-  var desk = blocked_desk(single(1, (10, 1000, 11, 1100)))
+  var desk = blocked_desk(added: single(1, (10, 1000, 11, 1100)))
   desk.revise_walk(1, 2, 400)
   expect desk.advise(0).announcements.is_empty()
   expect desk.advise(299).announcements.is_empty()
   advice = desk.advise(300)
-  expect advice.english() == [change_to(2, minutes: 7)] and advice.plan().leaves == 1100
+  expect advice.english() == [change_to(2, minutes: 7)]
+    and only_plan_in(advice).exits == [(1, 1100)]
 }
 
 test "the other walks keep their times, so another platform may now be nearer" {
-  var desk = blocked_desk(single(1, (10, 100, 11, 200)), three_platforms())
+  var desk = blocked_desk(three_platforms())
   desk.revise_walk(1, 2, 400)
-  expect desk.advise(0).plan() == Plan { platform: 3, enters: 100, leaves: 390 }
+  expect only_plan_in(desk.advise(0)) == Plan { platform: 3, entries: [100], exits: [(1, 390)] }
   expect desk.advise(90).english()[0] == change_to(3, minutes: 5)
 }
 
 test "an attendant is only sent if they'd be in time by the revised walk" {
-  var near = Desk.new(plain_station([1, 2]), default_policy())
+  var near = desk_with(plain_station([1, 2]), attendants: [2])
   near.add_dividing(dividing([portion(1, 11, 500), portion(2, 11, 600)]))
-  near.place_attendant(1, 2)
   var far = copy near
   job = Job { duty: :divide, train: 1, platform: 1 }
 
@@ -103,27 +97,26 @@ test "an attendant is only sent if they'd be in time by the revised walk" {
 }
 
 test "a revision needs two different platforms, and changes nothing if it's refused" {
-  var desk = Desk.new(plain_station([1, 2]), default_policy())
-  desk.add(single(1, (10, 100, 11, 200)))
+  var desk = desk_with(plain_station([1, 2]), [single(1, (10, 100, 11, 200))])
   expect desk.revise_walk(1, 9, 400) fails :unknown_platform
   expect desk.revise_walk(10, 1, 400) fails :unknown_platform
   expect desk.revise_walk(9, 9, 400) fails :unknown_platform
   expect desk.revise_walk(1, 1, 400) fails :same_platform
   desk.block(1, none)
-  expect desk.advise(0).plan() == Plan { platform: 2, enters: 100, leaves: 330 }
+  expect only_plan_in(desk.advise(0)) == Plan { platform: 2, entries: [100], exits: [(1, 330)] }
 }
 
 test "a walk may take no time, or the longest that there is" {
   var desk = blocked_desk()
   (seconds, leaves): (u16, Int) = each((0, 200), (65_535, 65_625))
   desk.revise_walk(1, 2, seconds)
-  expect desk.advise(0).plan().leaves == leaves
+  expect only_plan_in(desk.advise(0)).exits == [(1, leaves)]
 }
 
 test "a walk that doesn't cross the bridge still doesn't, however long it takes" {
   var station = plain_station([1, 2])
   station.walks[0].crosses_bridge = false
-  var desk = blocked_desk(single(1, (10, 100, 11, 200)), station)
+  var desk = blocked_desk(station)
   desk.revise_walk(1, 2, 400)
   _ = desk.advise(0)
   expect desk.advise(90).english()[0] == "Train 1 will now leave from platform 2, not platform 1."
@@ -131,10 +124,10 @@ test "a walk that doesn't cross the bridge still doesn't, however long it takes"
 
 // The passengers are sent from platform 1 to platform 2 at 90, and should all be there at 330.
 fn moved_crowd(
-  added: Service = single(1, (10, 100, 11, 200)),
   station: Station = plain_station([1, 2]),
+  added: Service = single(1, (10, 100, 11, 200)),
 ) -> Desk {
-  var desk = blocked_desk(added, station)
+  var desk = blocked_desk(station, added)
   _ = desk.advise(0)
   expect desk.advise(90).english()[0] == change_to(2, minutes: 4)
   desk
@@ -144,34 +137,34 @@ test "a train waits for passengers whose lift fails on the way, and only its del
   var desk = moved_crowd()
   desk.revise_walk(1, 2, 400)
   advice = desk.advise(100)
-  expect advice.plan().leaves == 490 and advice.announcements.is_empty()
+  expect only_plan_in(advice).exits == [(1, 490)] and advice.announcements.is_empty()
   desk.report_entry(1, 2, 100)
   expect desk.advise(190).english() == ["Train 1 will leave about 4 minutes late."]
   expect desk.advise(489).unstaffed.has(Job { duty: :guide, train: 1, platform: 1 })
 }
 
 test "a lift that fails once the passengers have arrived doesn't hold their train" {
-  var desk = moved_crowd(single(1, (10, 100, 11, 400)))
+  var desk = moved_crowd(added: single(1, (10, 100, 11, 400)))
   desk.report_entry(1, 2, 100)
   (last_advice, leaves): (Time, Int) = each((329, 690), (330, 400))
   _ = desk.advise(last_advice)
   desk.revise_walk(1, 2, 600)
-  expect desk.advise(340).plan().leaves == leaves
+  expect only_plan_in(desk.advise(340)).exits == [(1, leaves)]
 }
 
 test "a lift that's mended doesn't hurry passengers who may be on the ramp" {
   var desk = moved_crowd()
   desk.revise_walk(1, 2, 60)
-  expect desk.advise(95).plan().leaves == 330
+  expect only_plan_in(desk.advise(95)).exits == [(1, 330)]
   desk.revise_walk(1, 2, 400)
   desk.revise_walk(1, 2, 240)
-  expect desk.advise(100).plan().leaves == 490
+  expect only_plan_in(desk.advise(100)).exits == [(1, 490)]
 }
 
 test "passengers who are on their way aren't affected by another walk" {
-  var desk = moved_crowd(single(1, (10, 100, 11, 200)), three_platforms())
+  var desk = moved_crowd(three_platforms())
   desk.revise_walk(each(1, 2), 3, 900)
-  expect desk.advise(100).plan() == Plan { platform: 2, enters: 100, leaves: 330 }
+  expect only_plan_in(desk.advise(100)) == Plan { platform: 2, entries: [100], exits: [(1, 330)] }
 }
 
 test "an amended service waits for passengers whose lift failed while it was cancelled" {
@@ -179,7 +172,7 @@ test "an amended service waits for passengers whose lift failed while it was can
   desk.cancel(1)
   desk.revise_walk(1, 2, 400)
   desk.add(single(1, (10, 100, 11, 200)))
-  expect desk.advise(100).plan() == Plan { platform: 2, enters: 100, leaves: 490 }
+  expect only_plan_in(desk.advise(100)) == Plan { platform: 2, entries: [100], exits: [(1, 490)] }
 }
 
 test "revising a walk to the time that it already has changes nothing" {
@@ -194,9 +187,8 @@ test "revising a walk to the time that it already has changes nothing" {
 
 // At 100 an attendant leaves platform 2 to divide a train at platform 1, and should arrive at 340.
 fn walking_attendant() -> Desk {
-  var desk = Desk.new(plain_station([1, 2]), default_policy())
+  var desk = desk_with(plain_station([1, 2]), attendants: [2])
   desk.add_dividing(dividing([portion(1, 11, 500), portion(2, 11, 600)]))
-  desk.place_attendant(1, 2)
   expect desk.advise(100).staff_moves.map(move => move.arrives) == [340]
   desk
 }

@@ -1,11 +1,13 @@
-// A signaller for the tests that follow the advice, which they ask for every 10 seconds from 0.
+// A signaller for the tests that follow the advice, which they ask for at each tick from 0.
 
-import ../reassigner { Advice, Desk, default_policy }
+import ../reassigner { Advice, Desk }
 import ../src/station { Station, Track }
 import ../src/visit { Service, Time, TrainId }
+import ./desks { desk_with }
 
 pub data Signaller {
   desk: Desk,
+  tick_seconds: Time,
   now: Time = 0,
   said: List<(Time, Text)> = [],
   // The platform that each train entered and when, and when it left.
@@ -13,17 +15,15 @@ pub data Signaller {
   left: Map<TrainId, Int> = Map(),
 }
 
-pub fn Signaller.new(station: Station, services: [Service]) -> Signaller {
-  var desk = Desk.new(station, default_policy())
-  for each in services { desk.add(each) }
-  Signaller { desk }
+pub fn Signaller.new(station: Station, services: [Service], tick_seconds: Time = 10) -> Signaller {
+  Signaller { desk: desk_with(station, services), tick_seconds }
 }
 
 // Asks for advice, and makes the movements that are due before the next.
 pub fn Signaller.tick(edit self) -> Advice {
   advice = @desk.advise(@now)
   for announcement in advice.announcements { @said.push((@now, announcement.english)) }
-  @now += 10
+  @now += @tick_seconds
   for assignment in advice.assignments {
     platform = assignment.platform else continue
     if assignment.entries.first() is some(entry) and entry.starts < @now {

@@ -1,34 +1,18 @@
 // What's said and done when a train is signalled into a platform that doesn't suit it.
 
-import ../reassigner { Advice, Desk, default_policy }
+import ../reassigner { Advice, Desk }
 import ../src/fixtures {
   main_in, main_out, plain_station, service, station_of_lengths, train, without_route,
 }
-import ../src/station { Station }
-import ../src/visit { Train }
-
-// The service is timetabled at platform 1, where there's an attendant.
-fn desk_with(station: Station, trains: List<Train>, departure: u32) -> Desk {
-  var desk = Desk.new(station, default_policy())
-  desk.place_attendant(1, 1)
-  desk.add(service(trains, 1, departure))
-  desk
-}
+import ./desks { changes_in, desk_with }
 
 fn Advice.is_quiet(self) -> Bool {
   @announcements.is_empty() and @staff_moves.is_empty() and @unstaffed.is_empty()
 }
 
-fn Advice.changes(self) -> List<(u32, u16, u16)> {
-  @announcements.filter_map(announcement => {
-    :platform_change(change) = announcement.news else return none
-    (announcement.train, change.from, change.to)
-  })
-}
-
 test "nobody is sent to a platform that's too short or has no way out" {
   station = each(station_of_lengths(250, 80), without_route(plain_station([1, 2]), main_out, 2))
-  var desk = desk_with(station, [train(1, main_in, 100)], 220)
+  var desk = desk_with(station, [service([train(1, main_in, 100)], 1, 220)], attendants: [1])
   desk.report_entry(1, 2, 100)
   advice = desk.advise(100)
   [stuck] = advice.assignments else panic("one")
@@ -40,7 +24,7 @@ test "nobody is sent to a platform that's too short or has no way out" {
 // The first of two trains stands at platform 2, which is too short for both.
 fn half_coupled() -> Desk {
   trains = [train(1, main_in, 100), train(2, main_in, 900)]
-  var desk = desk_with(station_of_lengths(250, 150), trains, 300)
+  var desk = desk_with(station_of_lengths(250, 150), [service(trains, 1, 300)], attendants: [1])
   desk.report_entry(1, 2, 100)
   expect desk.advise(100).is_quiet()
   desk
@@ -50,7 +34,7 @@ test "the change is announced once an uncoupling makes the platform suit" {
   var desk = half_coupled()
   desk.uncouple(2)
   advice = desk.advise(120)
-  expect advice.announcements.size == 1 and advice.changes() == [(1, 1, 2)]
+  expect advice.announcements.size == 1 and changes_in(advice) == [(1, 1, 2)]
   expect advice.assignments[0].exit?.starts == 360 and advice.assignments[1].platform == 1
 }
 
@@ -58,22 +42,27 @@ test "time at a platform that didn't suit doesn't settle a change for the uncoup
   var desk = half_coupled()
   desk.uncouple(2)
   desk.block(1, none)
-  expect desk.advise(400).changes() == [(1, 1, 2)]
-  expect desk.advise(489).changes().is_empty() and desk.advise(490).changes() == [(2, 1, 2)]
+  expect changes_in(desk.advise(400)) == [(1, 1, 2)]
+  expect changes_in(desk.advise(489)).is_empty() and changes_in(desk.advise(490)) == [(2, 1, 2)]
 }
 
 test "a block doesn't make a platform unsuitable" {
-  var desk = desk_with(plain_station([1, 2]), [train(1, main_in, 100)], 220)
+  var desk =
+    desk_with(plain_station([1, 2]), [service([train(1, main_in, 100)], 1, 220)], attendants: [1])
   desk.report_entry(1, 2, 100)
   desk.block(each(2, main_out), none)
-  expect desk.advise(100).changes() == [(1, 1, 2)]
+  expect changes_in(desk.advise(100)) == [(1, 1, 2)]
 }
 
 test "nobody guides a crowd to a platform that an amended train has outgrown" {
-  var desk = desk_with(station_of_lengths(250, 150), [train(1, main_in, 100)], 220)
+  var desk = desk_with(
+    station_of_lengths(250, 150),
+    [service([train(1, main_in, 100)], 1, 220)],
+    attendants: [1],
+  )
   desk.dismiss_attendant(1)
   desk.block(1, none)
-  expect desk.advise(0).is_quiet() and desk.advise(90).changes() == [(1, 1, 2)]
+  expect desk.advise(0).is_quiet() and changes_in(desk.advise(90)) == [(1, 1, 2)]
   desk.cancel(1)
   desk.add(service([train(1, main_in, 100, 200)], 1, 220))
   desk.report_entry(1, 2, 100)
