@@ -3,15 +3,21 @@ import ./fixtures { branch_in, dividing, junction, main_in, main_out, portion, s
 import ./schedule { Schedule }
 import ./visit { DividingService, Portion, Service, Train }
 
-fn plan(
-  services: [Service],
-  closures: [Closure] = [],
-  policy: Policy = Policy {},
-) -> List<Assignment> {
+// Searches and then plans, as `Desk.advise` does.
+fn advised(traffic: Traffic, previous: Progress = Progress {}) -> List<Assignment> {
+  var tactics = search(traffic, previous).tactics
+  traffic.plan(edit tactics).assignments
+}
+
+fn search(traffic: Traffic, previous: Progress = Progress {}) -> Progress {
+  closures = traffic.start.closures
+  continue_search(traffic.station, traffic.policy, traffic.visits, closures, 0, previous)
+}
+
+fn plan(services: [Service], closures: [Closure] = []) -> List<Assignment> {
   station = junction()
   visits = services.map(each => Visit.new(each))
-  tactics = continue_search(station, policy, visits, closures, 0, Progress {}).tactics
-  Traffic.new(station, policy, visits, closures, 0).dispatch(tactics).assignments
+  advised(Traffic.new(station, Policy {}, visits, closures, 0))
 }
 
 test "a quiet train is moved to make room for a busy one that comes after it" {
@@ -129,6 +135,19 @@ fn random_service(edit rng: random.Rng, id: TrainId, arrival: Int) -> Service {
   service([crowded], u16(2 + rng.below(2)), u32(arrival - 100 + rng.below(500)))
 }
 
+// Its portions leave by the main line or the branch, up to five minutes apart.
+fn random_dividing(edit rng: random.Rng, id: TrainId, arrival: Int) -> DividingService {
+  var portions = List<Portion>(), departure = arrival - 100
+  for number in [id, id + 100] {
+    departure += rng.below(300)
+    plain =
+      portion(number, if rng.below(2) == 0 { main_out } else { branch_in }, u32(departure), 60)
+    portions.push(Portion { ..plain, riders: u16(rng.below(500)), boarders: u16(rng.below(500)) })
+  }
+
+  DividingService { ..dividing(portions, u32(arrival)), platform: u16(2 + rng.below(2)) }
+}
+
 // Reports can change anything between two searches, so the last one may have left any tactics.
 test "whatever tactics are left over, near services get the plan that the search judged" {
   set_time_limit(120s)
@@ -146,10 +165,10 @@ test "whatever tactics are left over, near services get the plan that the search
       }
     }
 
-    tactics = continue_search(station, Policy {}, visits, [], 0, previous).tactics
-    judged = try_out(Traffic.new(station, Policy {}, visits[..5], [], 0), tactics).assignments
-    advised = Traffic.new(station, Policy {}, visits, [], 0).dispatch(tactics).assignments
-    expect advised[..5] == judged
+    traffic = Traffic.new(station, Policy {}, visits, [], 0)
+    near = Traffic.new(station, Policy {}, visits[..5], [], 0)
+    judged = try_out(near, search(traffic, previous).tactics).assignments
+    expect advised(traffic, previous)[..5] == judged
   }
 }
 
@@ -195,21 +214,28 @@ test "it usually does if they have to wait for their way out to open" {
   expect_mostly_best([Closure { track: main_out, until: 1200 }], best_of_200: 150)
 }
 
-fn expect_mostly_best(closures: [Closure], best_of_200: Int) {
+// Over 3,000 rounds it found 2,775.
+test "the search usually finds the best plan for three trains when one divides" {
+  set_time_limit(120s)
+  expect_mostly_best([], best_of_200: 170, one_divides: true)
+}
+
+fn expect_mostly_best(closures: [Closure], best_of_200: Int, one_divides: Bool = false) {
   var rng = random.new(1), best_count = 0, found_total: Cost = 0, best_total: Cost = 0
   station = junction()
-  for _ in 0..200 {
+  for round in 0..200 {
     var visits = List<Visit>(), arrival = 300
     for id in 0..3 {
       arrival += 1 + rng.below(150)
-      visits.push(Visit.new(random_service(edit rng, u32(id), arrival)))
+      if one_divides and id == round % 3 {
+        visits.push(Visit.dividing(random_dividing(edit rng, u32(id), arrival)))
+      } else {
+        visits.push(Visit.new(random_service(edit rng, u32(id), arrival)))
+      }
     }
 
     traffic = Traffic.new(station, Policy {}, visits, closures, 0)
-    found = try_out(
-      traffic,
-      continue_search(station, Policy {}, visits, closures, 0, Progress {}).tactics,
-    ).score
+    found = try_out(traffic, search(traffic).tactics).score
     best = best_possible(traffic, traffic.start)
     expect found.departures_stuck == 0 and best <= found
     if found == best { best_count += 1 }
@@ -218,49 +244,6 @@ fn expect_mostly_best(closures: [Closure], best_of_200: Int) {
   }
 
   expect best_count >= best_of_200
-  expect found_total * 100 <= best_total * 101
-}
-
-// Its portions leave by the main line or the branch, up to five minutes apart.
-fn random_dividing(edit rng: random.Rng, id: TrainId, arrival: Int) -> DividingService {
-  var portions = List<Portion>(), departure = arrival - 100
-  for number in [id, id + 100] {
-    departure += rng.below(300)
-    plain =
-      portion(number, if rng.below(2) == 0 { main_out } else { branch_in }, u32(departure), 60)
-    portions.push(Portion { ..plain, riders: u16(rng.below(500)), boarders: u16(rng.below(500)) })
-  }
-
-  DividingService { ..dividing(portions, u32(arrival)), platform: u16(2 + rng.below(2)) }
-}
-
-// Over 3,000 rounds it found 2,775.
-test "the search usually finds the best plan for three trains when one divides" {
-  set_time_limit(120s)
-  var rng = random.new(1), best_count = 0, found_total: Cost = 0, best_total: Cost = 0
-  station = junction()
-  for round in 0..200 {
-    var visits = List<Visit>(), arrival = 300
-    for id in 0..3 {
-      arrival += 1 + rng.below(150)
-      if id == round % 3 {
-        visits.push(Visit.dividing(random_dividing(edit rng, u32(id), arrival)))
-      } else {
-        visits.push(Visit.new(random_service(edit rng, u32(id), arrival)))
-      }
-    }
-
-    traffic = Traffic.new(station, Policy {}, visits, [], 0)
-    tactics = continue_search(station, Policy {}, visits, [], 0, Progress {}).tactics
-    found = try_out(traffic, tactics).score
-    best = best_possible(traffic, traffic.start)
-    expect found.departures_stuck == 0 and best <= found
-    if found == best { best_count += 1 }
-    found_total += found.cost
-    best_total += best.cost
-  }
-
-  expect best_count >= 170
   expect found_total * 100 <= best_total * 101
 }
 
@@ -283,8 +266,7 @@ test "with a way out blocked, the search nearly always gets as many trains out a
     }
 
     traffic = Traffic.new(station, Policy {}, visits, closures, 0)
-    tactics = continue_search(station, Policy {}, visits, closures, 0, Progress {}).tactics
-    found = score_of(traffic, traffic.dispatch(tactics).assignments)
+    found = score_of(traffic, advised(traffic))
     best = best_possible(traffic, traffic.start)
     if found.departures_stuck > best.departures_stuck {
       stranded_count += 1
