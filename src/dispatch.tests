@@ -28,7 +28,7 @@ test "a short wait outside is better than the bridge, and a long one isn't" {
   expect second.platform == platform and second.entries[0].starts == enters
 }
 
-test "a crowd is moved across its own island much sooner" {
+test "a crowd is moved across its own island to save even a short wait" {
   second =
     plan([service([train(1, main_in, 100)], 1, 300), service([train(2, main_in, 200)], 1, 400)])[1]
 

@@ -209,7 +209,7 @@ test "the search nearly always finds the best plan for three trains" {
 }
 
 // The order of exits is fixed by a rule, and isn't always the one that would cost least.
-test "it usually does if they have to wait for their way out to open" {
+test "the search usually finds the best plan for three trains that wait for a way out to open" {
   set_time_limit(120s)
   expect_mostly_best([Closure { track: main_out, until: 1200 }], best_of_200: 150)
 }

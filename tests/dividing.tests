@@ -19,7 +19,7 @@ fn trio() -> DividingService {
   dividing([portion(1, 11, 500, 80), portion(2, 12, 600, 80), portion(3, 11, 520, 80)])
 }
 
-test "it comes in once, and each portion leaves at its own time by its own line" {
+test "a dividing train comes in once, and each portion leaves at its own time by its own line" {
   var desk = desk_with(plain_station([1, 2]), dividing: pair())
   advice = desk.advise(0)
   expect plans_in(advice) == [Plan { platform: 1, entries: [400], exits: [(1, 500), (2, 600)] }]
@@ -35,13 +35,13 @@ test "a portion waits for the one ahead to clear the platform" {
   expect plans_in(desk.advise(0))[0].exits == [(1, 500), (2, 545)]
 }
 
-test "it's moved from a platform that's too short for all of it, and waits for its passengers" {
+test "a dividing train is moved from too short a platform, and waits for its passengers" {
   var desk = desk_with(station_of_lengths(150, 250), dividing: pair(200, 400, arrival: 100))
   expect plans_in(desk.advise(0))
     == [Plan { platform: 2, entries: [100], exits: [(1, 330), (2, 400)] }]
 }
 
-test "it's moved from a platform that one portion has no route out of" {
+test "a dividing train is moved from a platform that one portion has no route out of" {
   var desk = desk_with(without_route(plain_station([1, 2]), 12, 1), dividing: pair())
   expect plans_in(desk.advise(0))
     == [Plan { platform: 2, entries: [400], exits: [(1, 500), (2, 600)] }]
@@ -98,7 +98,7 @@ test "each portion's people are weighed by its own lateness" {
   expect plans_in(desk.advise(0))[0].platform == platform
 }
 
-test "the riders of every portion count while it's held outside" {
+test "the riders of every portion count while a dividing train is held outside" {
   (riders, platform) = each((u16(900), Track(2)), (u16(0), Track(1)))
   var desk = desk_with(plain_station([1, 2]), dividing: dividing([
     Portion { ..portion(1, 11, 2000), riders: 0 },
@@ -119,7 +119,7 @@ fn station_with_points() -> Station {
   station
 }
 
-test "it crosses the bridge to get every portion out, or as many as it can" {
+test "a dividing train changes platform to get every portion out, or as many as it can" {
   var desk = Desk.new(station_with_points(), Policy { lookahead_seconds: each(0, 1800) })
   desk.add_dividing(pair())
   desk.block(each(21, 22), none)
@@ -144,14 +144,14 @@ test "any portion's id revises the arrival, and reports the entry" {
     == [Plan { platform: 1, entries: [], exits: [(1, 690), (2, 735)] }]
 }
 
-test "it's one train on its line, however early its other portions were due" {
+test "a dividing train is one train on its line, however early its other portions were due" {
   var desk = desk_with(plain_station([1, 2]), dividing: pair())
   desk.add(single(3, (10, 1000, 11, 1100)))
   desk.revise_arrival(each(1, 2), 1500)
   expect plans_in(desk.advise(0)).map(plan => plan.entries) == [[1500], [1000]]
 }
 
-test "uncoupling is refused, as for a train with no partner" {
+test "uncoupling a dividing train is refused, as for a train with no partner" {
   var desk = desk_with(without_route(plain_station([1, 2]), 12, 1), dividing: pair())
   expect desk.uncouple(each(1, 2)) fails :no_partner
   desk.report_entry(1, 2, 400)
@@ -240,7 +240,7 @@ test "a platform change is announced once for all the portions, before their del
   expect said_at(edit desk, 95).is_empty()
 }
 
-test "the change is announced once a portion's leaving makes the platform suit the rest" {
+test "a platform change is announced once a portion's leaving makes the platform suit the rest" {
   var desk = desk_with(each(station_of_lengths(250, 150), plain_station([1, 2])), dividing: pair())
   desk.report_entry(1, 2, 400)
   desk.report_departure(1, 450)
@@ -411,14 +411,14 @@ test "a train that was said to be later than its new partner doesn't leave witho
   expect said_at(edit desk, 835).is_empty()
 }
 
-test "nor are its passengers left misinformed for more than three settling times" {
+test "a train that was said to be later than its new partner is corrected in three settling times" {
   var desk = late_and_coupled([1, 2])
   expect said_at(edit desk, 95).is_empty() and said_at(edit desk, 364).is_empty()
   expect said_at(edit desk, 365) == [(1, "Train 1 and Train 2 will leave about 4 minutes late.")]
   expect said_at(edit desk, 700).is_empty()
 }
 
-test "such a train still has its own delay if it's amended again" {
+test "a former portion still has its own delay if its coupling is amended to divide again" {
   var desk = late_and_coupled([1, 2])
   desk.cancel(1)
   desk.add_dividing(pair(arrival: 700))

@@ -36,7 +36,7 @@ test "a train that's ready isn't passed by forty later ones" {
   expect signaller.left.keys() == [1] and signaller.left.get(1) == 900
 }
 
-test "a coupling counts all its trains, and a portion only itself" {
+test "in the order of leaving, a coupling counts all its trains, and a portion only itself" {
   (riders, first_out) = each((u16(250), u32(1)), (u16(350), u32(5)))
   coupling = service([train(1, 10, 0), train(2, 10, 0)], 1, 300)
   lone = single(5, (13, 0, 12, 300), riders, platform: 3)

@@ -24,7 +24,7 @@ test "a train that waits for another to leave is held for its own platform" {
   expect signaller.left.get(1) == 600 and signaller.left.get(2) == departure
 }
 
-test "so is one that can't leave" {
+test "a train that waits for another to leave is held for its own platform even if it can't leave" {
   var signaller = crossing_trains()
   signaller.desk.block(12, none)
   signaller.play_through(1000)

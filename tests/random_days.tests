@@ -1014,18 +1014,18 @@ test "the rules hold through a day of delays, blocks, couplings and mistakes" (s
   play_disrupted_day(seed, default_policy())
 }
 
-test "the rules hold through such a day under any policy" (seed: u32) {
+test "the rules hold through a disrupted day under any policy" (seed: u32) {
   set_time_limit(120s)
   play_disrupted_day(seed, random_policy(seed))
 }
 
-test "the rules hold through such a day when trains divide too" (seed: u32) {
+test "the rules hold through a disrupted day when trains divide" (seed: u32) {
   set_time_limit(120s)
   play_disrupted_day(seed, default_policy(), may_divide: true)
   play_disrupted_day(seed, random_policy(seed), may_divide: true)
 }
 
-test "the rules hold through such a day when lifts fail and are mended too" (seed: u32) {
+test "the rules hold through a disrupted day when lifts fail and are mended" (seed: u32) {
   set_time_limit(120s)
   play_disrupted_day(seed, default_policy(), may_divide: true, may_revise_walks: true)
   play_disrupted_day(seed, random_policy(seed), may_divide: true, may_revise_walks: true)
@@ -1132,7 +1132,7 @@ test "services that are hours away don't change the plan for those that are near
 
 // The others are due within an hour, and may be beyond the lookahead. A day that goes wrong is
 // rare, so this plays many short ones.
-test "nor do they with blocks, couplings and portions, under any policy" {
+test "distant services don't change the near plan with blocks, couplings, portions or any policy" {
   set_time_limit(120s)
   for seed in 0..1500 {
     policy = if seed % 2 == 0 { default_policy() } else { random_policy(u32(seed)) }

@@ -31,7 +31,7 @@ fn change_to(platform: Track, minutes: Int) -> Text {
     + " The step-free route takes about {minutes} minutes."
 }
 
-test "a train waits for the longer walk, and its platform change gives the new time" {
+test "a train waits for a walk that's revised to be longer, and its change gives the new time" {
   var desk = blocked_desk()
   (from, to): (Track, Track) = each((2, 1), (1, 2))
   desk.revise_walk(from, to, 400)
@@ -63,7 +63,7 @@ test "a longer walk has a train held that would have been moved" {
   expect desk.advise(120).english() == ["Train 1 will leave about 6 minutes late."]
 }
 
-test "a platform change falls due by the new time" {
+test "a platform change falls due by a revised walk's new time" {
   var desk = blocked_desk(added: single(1, (10, 1000, 11, 1100)))
   desk.revise_walk(1, 2, 400)
   expect desk.advise(0).announcements.is_empty()
@@ -73,7 +73,7 @@ test "a platform change falls due by the new time" {
     and only_plan_in(advice).exits == [(1, 1100)]
 }
 
-test "the other walks keep their times, so another platform may now be nearer" {
+test "revising one walk leaves the others, so another platform may now be nearer" {
   var desk = blocked_desk(three_platforms())
   desk.revise_walk(1, 2, 400)
   expect only_plan_in(desk.advise(0)) == Plan { platform: 3, entries: [100], exits: [(1, 390)] }

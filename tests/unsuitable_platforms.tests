@@ -30,7 +30,7 @@ fn half_coupled() -> Desk {
   desk
 }
 
-test "the change is announced once an uncoupling makes the platform suit" {
+test "a platform change is announced once an uncoupling makes the platform suit" {
   var desk = half_coupled()
   desk.uncouple(2)
   advice = desk.advise(120)

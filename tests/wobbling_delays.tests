@@ -23,7 +23,7 @@ test "a delay whose estimate wobbles is announced after three settling times" {
   expect signaller.left.get(1) == 1410
 }
 
-test "a suspension doesn't stand for longer than that once the line is open" {
+test "a suspension stands for only three settling times once the line is open" {
   var signaller = Signaller(plain_station([1]), [single(1, (10, 1300, 12, 200))])
   signaller.desk.block(12, none)
   signaller.play_through(110)
@@ -42,7 +42,7 @@ test "an estimate that keeps coming back to what was said isn't announced" {
   expect signaller.said == [(90, "Train 1 will leave about 19 minutes late.")]
 }
 
-test "the count starts again when a service is amended" {
+test "the three settling times for a wobbling delay start again when its service is amended" {
   service = single(1, (10, 1300, 12, 200))
   var signaller = Signaller(plain_station([1]), [service])
   signaller.wobble([1300, 1480], last: 230)
@@ -52,7 +52,7 @@ test "the count starts again when a service is amended" {
   expect signaller.said == [(510, "Train 1 will leave about 19 minutes late.")]
 }
 
-test "nothing is said until the departure is within the lookahead" {
+test "a wobbling delay isn't announced until the departure is within the lookahead" {
   var signaller = Signaller(plain_station([1]), [single(1, (10, 100, 12, 2400))])
   signaller.wobble([3500, 3680], last: 900)
   expect signaller.said == [(600, "Train 1 will leave about 19 minutes late.")]
