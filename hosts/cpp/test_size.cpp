@@ -2,11 +2,13 @@
 // a day, with every train late and more and more of the platforms blocked.
 #include <chrono>
 #include <random>
+#include <string>
 
 #include "expect.hpp"
 #include "reassigner.hpp"
 
 using namespace reassigner;
+using std::to_string;
 
 namespace {
 
@@ -44,15 +46,28 @@ void add_services(Desk &desk, TrainId count) {
   }
 }
 
+// Prints how long some work takes, and returns whatever it does.
+template <class Work>
+auto timed(const std::string &label, Work work) {
+  struct Stopwatch {
+    const std::string &label;
+    std::chrono::steady_clock::time_point began = std::chrono::steady_clock::now();
+    ~Stopwatch() {
+      std::chrono::duration<double> taken = std::chrono::steady_clock::now() - began;
+      std::printf("%s: %.2f s\n", label.c_str(), taken.count());
+    }
+  } stopwatch{label};
+  return work();
+}
+
 void time_advice(Track blocked, Time now) {
   Desk desk(terminus());
   add_services(desk, 3000);
   for (Track p = 0; p < blocked; p++) desk.block(p * 3 % platform_count);
 
-  auto began = std::chrono::steady_clock::now();
-  Advice advice = desk.advise(now);
-  std::chrono::duration<double> taken = std::chrono::steady_clock::now() - began;
-  std::printf("%2d platforms blocked, %3u minutes of trains waiting: %.2f s\n", blocked, now / 60, taken.count());
+  std::string label =
+      to_string(blocked) + " platforms blocked, " + to_string(now / 60) + " minutes of trains waiting";
+  Advice advice = timed(label, [&] { return desk.advise(now); });
   EXPECT(advice.assignments().size == 3000);
   for (const auto &assignment : advice.assignments()) EXPECT(assignment.exit.is_some);
 }
@@ -63,10 +78,8 @@ void time_blocked_ways_out(std::optional<Time> until) {
   add_services(desk, 3000);
   for (Track line = 0; line < 6; line++) desk.block(first_line_out + line, until);
 
-  auto began = std::chrono::steady_clock::now();
-  Advice advice = desk.advise(3600);
-  std::chrono::duration<double> taken = std::chrono::steady_clock::now() - began;
-  std::printf("6 ways out blocked %s: %.2f s\n", until ? "for a time" : "until further notice", taken.count());
+  std::string label = until ? "6 ways out blocked for a time" : "6 ways out blocked until further notice";
+  Advice advice = timed(label, [&] { return desk.advise(3600); });
   int leaving = 0;
   for (const auto &assignment : advice.assignments()) leaving += assignment.exit.is_some;
   EXPECT(leaving == (until ? 3000 : 750));
@@ -88,10 +101,8 @@ void time_dividing(TrainId service_count, TrainId portion_count) {
   }
 
   desk.advise(0);
-  auto began = std::chrono::steady_clock::now();
-  Advice advice = desk.advise(3600);
-  std::chrono::duration<double> taken = std::chrono::steady_clock::now() - began;
-  std::printf("%u services of %u portions: %.2f s\n", service_count, portion_count, taken.count());
+  std::string label = to_string(service_count) + " services of " + to_string(portion_count) + " portions";
+  Advice advice = timed(label, [&] { return desk.advise(3600); });
   EXPECT(advice.assignments().size == service_count);
   for (const auto &assignment : advice.assignments()) {
     EXPECT(rear_portions(assignment).size == portion_count - 1);
@@ -106,12 +117,11 @@ void time_dividing(TrainId service_count, TrainId portion_count) {
 void time_cancellations() {
   Desk desk(terminus());
   add_services(desk, 3000);
-  auto began = std::chrono::steady_clock::now();
-  for (TrainId id = 0; id < 3000; id++) desk.cancel(id);
-  add_services(desk, 1500);
-  Advice advice = desk.advise(66000);
-  std::chrono::duration<double> taken = std::chrono::steady_clock::now() - began;
-  std::printf("all cancelled, and half added again: %.2f s\n", taken.count());
+  Advice advice = timed("all cancelled, and half added again", [&] {
+    for (TrainId id = 0; id < 3000; id++) desk.cancel(id);
+    add_services(desk, 1500);
+    return desk.advise(66000);
+  });
   TrainId next = 1500;
   for (const auto &said : advice.announcements()) {
     EXPECT(said.news.kind == reassigner_News_cancelled && said.train == next++);
@@ -127,9 +137,9 @@ void time_revised_walks() {
   for (AttendantId id = 0; id < 100; id++) desk.place_attendant(id, id % platform_count);
   Advice before = desk.advise(0);
 
-  auto began = std::chrono::steady_clock::now();
-  for (const Walk &walk : terminus().walks) desk.revise_walk(walk.from, walk.to, UINT16_MAX);
-  std::chrono::duration<double> taken = std::chrono::steady_clock::now() - began;
+  timed("every walk revised, with over 1,000 crowds on their way", [&] {
+    for (const Walk &walk : terminus().walks) desk.revise_walk(walk.from, walk.to, UINT16_MAX);
+  });
 
   Advice after = desk.advise(10);
   int moved = 0;
@@ -138,7 +148,6 @@ void time_revised_walks() {
     moved++;
     EXPECT(after.assignments().data[said.train].exit.value.starts >= UINT16_MAX);
   }
-  std::printf("every walk revised, with %d crowds on their way: %.2f s\n", moved, taken.count());
   EXPECT(moved >= 1000);
 }
 
