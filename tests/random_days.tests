@@ -62,7 +62,9 @@ fn Walker.send(edit self, station: Station, from: Track, to: Track, now: Int) {
   @trips.push(Trip { from, to, starts, ends: starts + step_free_seconds(station, from, to) })
 }
 
-fn Walker.meet(edit self, revised: Walk, advised_at: Int) {
+// A trip on the revised walk that wasn't over at the last advice takes the new time if that's
+// longer, and the trips after it are put back.
+fn Walker.allow_for_revision(edit self, revised: Walk, advised_at: Int) {
   var free_at = 0
   for edit trip in @trips {
     if trip.ends <= advised_at { continue }
@@ -344,9 +346,9 @@ fn Watcher.revise_walk(edit self) {
   edit walk = @station.walks.first_where(each => is_between(each, from, to)) else return
   @desk.revise_walk(from, to, seconds)
   walk.step_free_seconds = seconds
-  for edit watched in @services { watched.walker.meet(walk, @advised_at) }
-  for edit watched in @cancelled { watched.walker.meet(walk, @advised_at) }
-  for edit attendant in @attendants { attendant.walker.meet(walk, @advised_at) }
+  for edit watched in @services { watched.walker.allow_for_revision(walk, @advised_at) }
+  for edit watched in @cancelled { watched.walker.allow_for_revision(walk, @advised_at) }
+  for edit attendant in @attendants { attendant.walker.allow_for_revision(walk, @advised_at) }
 }
 
 fn Watcher.disturb_service(edit self, at: Int) {
@@ -458,10 +460,10 @@ fn Watcher.tick(edit self) -> Advice {
   @advised_at = @now
   expect advice.assignments.size == @services.size
   @check_changes(advice)
-  @listen_for_cancellations(advice)
+  @check_cancellation_news(advice)
   for at, assignment in advice.assignments {
-    @listen(at, assignment, advice)
-    @listen_for_delays(at, assignment, advice)
+    @check_platform_news(at, assignment, advice)
+    @check_delay_news(at, assignment, advice)
   }
 
   @check_services(advice.assignments)
@@ -512,7 +514,7 @@ fn is_between(walk: Walk, a: Track, b: Track) -> Bool {
 
 // Those that are near come first. All that's said after them is about the services that are
 // running, in order, with each one's change of platform before its delays.
-fn Watcher.listen_for_cancellations(edit self, advice: Advice) {
+fn Watcher.check_cancellation_news(edit self, advice: Advice) {
   var heard_count = 0
   for watched in replace(edit @cancelled, []) {
     if watched.ids().all(id => watched.leg(id).departure - @now > @policy.lookahead_seconds) {
@@ -543,8 +545,8 @@ fn Watched.is_misplaced(self, station: Station) -> Bool {
   @stands_at is some(number) and not @suits(station, station.platforms[number - 1])
 }
 
-// Rule 9.
-fn Watcher.listen(edit self, at: Int, assignment: Assignment, advice: Advice) {
+// Rule 9. Checks whether a service's change of platform is announced, and records it if so.
+fn Watcher.check_platform_news(edit self, at: Int, assignment: Assignment, advice: Advice) {
   edit watched = @services[at]
   is_misplaced = watched.is_misplaced(@station)
   planned = if is_misplaced { watched.told } else { assignment.platform else watched.told }
@@ -575,17 +577,17 @@ fn is_about(announcement: Announcement, ids: [u32]) -> Bool {
   announcement.english.starts_with("{names} will")
 }
 
-fn Watcher.listen_for_delays(edit self, at: Int, assignment: Assignment, advice: Advice) {
+fn Watcher.check_delay_news(edit self, at: Int, assignment: Assignment, advice: Advice) {
   for index, ids in @services[at].groups() {
-    @listen_for_delay(at, ids, exits(assignment)[index], advice)
+    @check_departure_news(at, ids, exits(assignment)[index], advice)
   }
 }
 
-// A delay may be announced if it has been notable for the settling time, and has stayed within a
-// minute of where it began, apart from growing with the clock. It has to be if it hasn't moved at
-// all in that time, if what was last said of any of the trains has been wrong for three times as
-// long, or if any of them is about to leave sooner than was last said.
-fn Watcher.listen_for_delay(edit self, at: Int, ids: [u32], exit: Movement?, advice: Advice) {
+// Rules 11 and 12. A delay may be announced if it has been notable for the settling time, and has
+// stayed within a minute of where it began, apart from growing with the clock. It has to be if it
+// hasn't moved at all in that time, if what was last said of any of the trains has been wrong for
+// three times as long, or if any of them is about to leave sooner than was last said.
+fn Watcher.check_departure_news(edit self, at: Int, ids: [u32], exit: Movement?, advice: Advice) {
   edit watched = @services[at]
   departure = watched.leg(ids[0]).departure
   minutes = exit.map(each => (each.starts - departure) / 60)
@@ -669,8 +671,10 @@ fn Watcher.check_changes(self, advice: Advice) {
   }
 }
 
+// Whether a service is due within the lookahead, and in less than the two hours of rule 8.
 fn Watcher.is_near(self, watched: Watched) -> Bool {
-  watched.trains[0].arrival <= @now + min(@policy.lookahead_seconds, 3600)
+  due_in = watched.trains[0].arrival - @now
+  due_in <= @policy.lookahead_seconds and due_in < 2 * 3600
 }
 
 // Whether each of a service's movements could start when it does, at its passengers' platform.
@@ -1050,7 +1054,7 @@ test "passengers keep hearing of their delay while the signaller does nothing" (
     watcher.now = now
     advice = watcher.desk.advise(u32(now))
     for at, assignment in advice.assignments {
-      watcher.listen_for_delays(at, assignment, advice)
+      watcher.check_delay_news(at, assignment, advice)
       leg = watcher.services[at].leg(assignment.train)
       expect leg.told_minutes is some(late)
         and now <= leg.departure + late * 60 + 2 * policy.settle_seconds + 300
