@@ -1,101 +1,15 @@
 // Plays random days at random stations, and holds each piece of advice to the rules in NOTES.md.
-// The Watcher keeps its own record of what was reported and announced, and calls none of the
-// library's logic.
 
 import random
-import ../reassigner { Advice, Desk, Refusal, default_policy }
+import ../reassigner { Advice, Desk, default_policy }
 import ../src/announce { Announcement }
 import ../src/policy { Policy }
 import ../src/schedule { Assignment, Movement, RearPortion }
 import ../src/staff { AttendantId, Duty, Job, StaffMove }
 import ../src/station { Platform, Route, Station, Track, Walk }
 import ../src/visit { DividingService, Portion, Service, Train }
-
-// The first `entered` trains of the service stand at `stands_at`. If it divides, its trains are the
-// remaining portions, and count as one on the way in.
-type Watched {
-  trains: List<Train>,
-  divides: Bool,
-  dwell_seconds: u16,
-  // By the id of each train.
-  legs: Map<u32, Leg>,
-  told: Track,
-  // Where the passengers were before the last change that they were told of.
-  told_before: Track? = none,
-  entered: Int = 0,
-  stands_at: Track? = none,
-  stops_at: Int = 0,
-  // A passenger who follows each announcement in turn, and so ends up at `told`.
-  walker: Walker = Walker {},
-  planned: Track,
-  planned_since: Int = 0,
-  has_heard: Bool = false,
-  // The portions that have left.
-  gone: List<Train> = [],
-}
-
-// How one train goes on from the station.
-type Leg {
-  to_line: Track,
-  departure: Int,
-  not_before: Int,
-  // The last delay that was announced, and the one in each piece of advice since.
-  told_minutes: Int? = 0,
-  forecasts: List<Forecast> = [],
-}
-
-// `minutes` is none if the service had no departure. It was notable if it differed from what had
-// been said of the train that was then the first of that departure.
-type Forecast { made_at: Int, minutes: Int?, was_notable: Bool }
-
-type Attendant { id: AttendantId, platform: Track, walker: Walker = Walker {}, job: Job? = none }
-
-// Every walk that someone has been sent on, in order.
-type Walker { trips: List<Trip> = [] }
-
-type Trip { from: Track, to: Track, starts: Int, ends: Int }
-
-fn Walker.arrives(self) -> Int { @trips.last()?.ends else 0 }
-
-fn Walker.send(edit self, station: Station, from: Track, to: Track, now: Int) {
-  starts = max(@arrives(), now)
-  @trips.push(Trip { from, to, starts, ends: starts + step_free_seconds(station, from, to) })
-}
-
-// A trip on the revised walk that wasn't over at the last advice takes the new time if that's
-// longer, and the trips after it are put back.
-fn Walker.allow_for_revision(edit self, revised: Walk, advised_at: Int) {
-  var free_at = 0
-  for edit trip in @trips {
-    if trip.ends <= advised_at { continue }
-    wait = max(0, free_at - trip.starts)
-    (trip.starts, trip.ends) = (trip.starts + wait, trip.ends + wait)
-    if is_between(revised, trip.from, trip.to) {
-      trip.ends = max(trip.ends, trip.starts + revised.step_free_seconds)
-    }
-
-    free_at = trip.ends
-  }
-}
-
-type Watcher {
-  rng: random.Rng,
-  station: Station,
-  policy: Policy,
-  desk: Desk,
-  services: List<Watched> = [],
-  // The cancelled services whose passengers are still waiting, in the order of cancelling.
-  cancelled: List<Watched> = [],
-  blocks: Map<Track, Int?> = Map(),
-  attendants: List<Attendant> = [],
-  // The movements that have been reported.
-  past: List<Movement> = [],
-  now: Int = 0,
-  advised_at: Int = 0,
-  next_id: u32 = 0,
-  // The id of each train that has been added, in order.
-  added: List<u32> = [],
-  may_divide: Bool = false,
+import ./random_days/record {
+  Forecast, Leg, Watched, Watcher, exits, movements, step_free_seconds, watched_of,
 }
 
 // Platforms are 1 to 4, lines 10 to 13 and crossings 20 to 22.
@@ -181,20 +95,6 @@ fn Watcher.amend(edit self) {
   @add_random(ids)
 }
 
-fn Watched.ids(self) -> List<u32> { @trains.map(train => train.id) }
-
-fn Watched.leg(self, id: u32) -> read Leg { @legs.get(id) else panic("each train has a leg") }
-
-// Returns the trains that each have to be signalled in.
-fn Watched.arriving(self) -> [Train] {
-  if @divides { @trains[..1] } else { @trains }
-}
-
-// Returns the ids of the trains that leave together, in leaving order.
-fn Watched.groups(self) -> List<List<u32>> {
-  if @divides { @trains.map(train => List.filled(1, train.id)) } else { [@ids()] }
-}
-
 fn Watcher.random_service(edit self, ids: [u32]) -> Service {
   var trains = List<Train>()
   for id in ids {
@@ -214,21 +114,6 @@ fn Watcher.random_service(edit self, ids: [u32]) -> Service {
   departure = u32(@now + @rng.below(900))
   to_line = Track(12 + @rng.below(2))
   Service { trains, platform, to_line, departure, dwell_seconds: u16(@rng.below(120)) }
-}
-
-fn watched_of(service: Service) -> Watched {
-  departure = service.departure
-  Watched {
-    trains: service.trains,
-    divides: false,
-    dwell_seconds: service.dwell_seconds,
-    legs: Map.of(
-      service.trains,
-      train => (train.id, Leg { to_line: service.to_line, departure, not_before: departure }),
-    ),
-    told: service.platform,
-    planned: service.platform,
-  }
 }
 
 // Half of the services of several trains divide, if any may.
@@ -265,90 +150,30 @@ fn Watcher.add_random(edit self, ids: [u32]) {
   @add(watched, (edit desk) => desk.add_dividing(dividing))
 }
 
-fn Watcher.add(edit self, take watched: Watched, report: fn(edit Desk) fails Refusal) {
-  if not @station.platforms.any(platform => watched.suits(@station, platform)) {
-    expect report(edit @desk) fails :no_platform_suits
-    return
-  }
-
-  ids = watched.ids()
-  for former in @cancelled {
-    shared_count = former.ids().count(id => ids.has(id))
-    if shared_count == 0 or not former.has_heard { continue }
-    if shared_count < ids.size {
-      expect report(edit @desk) fails :cancellation_unannounced
-      return
-    }
-
-    for id, edit leg in watched.legs { leg.told_minutes = former.leg(id).told_minutes }
-    watched = Watched {
-      ..watched,
-      told: former.told,
-      told_before: former.told_before,
-      walker: former.walker,
-      planned: former.told,
-      has_heard: true,
-    }
-  }
-
-  report(edit @desk)
-  @services.push(watched)
-  @added.extend(ids)
-  for edit former in @cancelled { former.trains.retain(train => not ids.has(train.id)) }
-  @cancelled.retain(former => not former.trains.is_empty())
-}
-
 fn Watcher.disturb(edit self) {
   track = @rng.choice(tracks) else return
   until: u32? = if @rng.below(3) == 0 { none } else { u32(@now + @rng.below(600)) }
   match @rng.below(6) {
     0 => @block(track, until)
-    1 | 2 => {
-      @desk.unblock(track) catch :unknown_track { return }
-      _ = @blocks.swap_remove(track)
-    }
+    1 | 2 => @unblock(track)
     else => if not @services.is_empty() { @disturb_service(@rng.below(@services.size)) }
   }
-}
-
-fn Watcher.block(edit self, track: Track, until: u32?) {
-  @desk.block(track, until) catch :unknown_track { return }
-  @blocks[track] = until.map(time => Int(time))
 }
 
 // Puts one of three attendants on duty, corrects where they are, or sends them home.
 fn Watcher.change_shift(edit self) {
   id = AttendantId(@rng.below(3))
-  @attendants.retain(attendant => attendant.id != id)
   if @rng.below(4) == 0 {
-    @desk.dismiss_attendant(id)
+    @dismiss_attendant(id)
   } else {
-    platform = Track(1 + @rng.below(4))
-    @desk.place_attendant(id, platform)
-    @attendants.push(Attendant { id, platform })
+    @place_attendant(id, Track(1 + @rng.below(4)))
   }
 }
 
 // A lift fails or is mended. Now and then the report names a line, or one platform twice.
-fn Watcher.revise_walk(edit self) {
+fn Watcher.disturb_walk(edit self) {
   (from, to) = (tracks[@rng.below(5)], tracks[@rng.below(5)])
-  seconds = random_seconds(edit @rng)
-  before = copy @desk
-  if from > 4 or to > 4 {
-    expect @desk.revise_walk(from, to, seconds) fails :unknown_platform
-  } else if from == to {
-    expect @desk.revise_walk(from, to, seconds) fails :same_platform
-  } else {
-    @desk.revise_walk(to, from, u16(step_free_seconds(@station, from, to)))
-  }
-
-  expect @desk == before
-  edit walk = @station.walks.first_where(each => is_between(each, from, to)) else return
-  @desk.revise_walk(from, to, seconds)
-  walk.step_free_seconds = seconds
-  for edit watched in @services { watched.walker.allow_for_revision(walk, @advised_at) }
-  for edit watched in @cancelled { watched.walker.allow_for_revision(walk, @advised_at) }
-  for edit attendant in @attendants { attendant.walker.allow_for_revision(walk, @advised_at) }
+  @revise_walk(from, to, random_seconds(edit @rng))
 }
 
 fn Watcher.disturb_service(edit self, at: Int) {
@@ -365,92 +190,9 @@ fn Watcher.disturb_service(edit self, at: Int) {
       @leave(at, train.id, @now) catch :no_route {}  // It may be out of turn.
     }
     1 => @uncouple(at, position) catch :already_in | :no_partner {}
-    2 | 4 => {
-      @desk.cancel(train.id)
-      @cancelled.push(@services.remove(at))
-    }
+    2 | 4 => @cancel(at, train.id)
     3 => @enter(at, position, Track(1 + @rng.below(4)), @now) catch _ {}  // A trainee's whim.
-    else => {
-      @desk.revise_arrival(train.id, time)
-      for edit each in @services[at].trains {
-        if each.id == train.id or watched.divides { each.arrival = time }
-      }
-    }
-  }
-}
-
-fn Watcher.revise_departure(edit self, at: Int, revised_id: u32, time: u32) {
-  @desk.revise_departure(revised_id, time)
-  divides = @services[at].divides
-  for id, edit leg in @services[at].legs {
-    if id == revised_id or not divides { leg.not_before = max(time, leg.departure) }
-  }
-}
-
-fn Watcher.uncouple(edit self, at: Int, position: Int) {
-  watched = copy @services[at]
-  train = watched.trains[position]
-  @desk.uncouple(train.id)
-  _ = @services[at].trains.remove(position)
-  @follow_renaming(watched.trains[0].id, at, [:couple])
-  @services.push(Watched { ..watched, trains: [train], entered: 0, stands_at: none, stops_at: 0 })
-}
-
-fn Watcher.enter(edit self, at: Int, position: Int, platform: Track, time: Int) {
-  train = copy @services[at].trains[position]
-  @desk.report_entry(train.id, platform, u32(time))
-  route = @station.routes.find_where(
-    each => each.line == train.from_line and each.platform == platform
-  ) else panic("an entry with no route was accepted")
-
-  ends = time + @station.routes[route].seconds
-  @past.push(Movement { train: train.id, route, starts: time, ends })
-  edit watched = @services[at]
-  former_id = watched.trains[0].id
-  if not watched.divides {
-    _ = watched.trains.remove(position)
-    watched.trains.insert(watched.entered, train)
-  }
-
-  watched.entered += 1
-  watched.stands_at = platform
-  watched.stops_at = max(watched.stops_at, ends)
-  @follow_renaming(former_id, at, Duty.all)
-}
-
-fn Watcher.leave(edit self, at: Int, id: u32, time: Int) {
-  watched = copy @services[at]
-  @desk.report_departure(id, u32(time))
-  route = @station.routes.find_where(
-    each => each.line == watched.leg(id).to_line and each.platform == watched.stands_at
-  ) else panic("a departure with no route was accepted")
-
-  @past.push(Movement {
-    train: id,
-    route,
-    starts: time,
-    ends: time + @station.routes[route].seconds,
-  })
-
-  if watched.groups().size == 1 {
-    _ = @services.remove(at)
-  } else {
-    @services[at].gone.extend(watched.trains.filter(train => train.id == id))
-    @services[at].trains.retain(train => train.id != id)
-    @follow_renaming(watched.trains[0].id, at, Duty.all)
-  }
-}
-
-fn Watcher.follow_renaming(edit self, former_id: u32, at: Int, duties: [Duty]) {
-  for edit attendant in @attendants {
-    job = attendant.job else continue
-    if not duties.has(job.duty) { continue }
-    id = @services[at].trains[0].id
-    if job.train == former_id {
-      attendant.job = Job { ..job, train: id }
-    } else if job.train == id {
-      attendant.job = none  // It was for a service that has been cancelled since.
-    }
+    else => @revise_arrival(at, train.id, time)
   }
 }
 
@@ -479,39 +221,6 @@ fn Watcher.tick(edit self) -> Advice {
   advice
 }
 
-fn Watcher.follow(edit self, due: [Movement]) {
-  for movement in due {
-    at = @services.find_where(each => each.trains.any(train => train.id == movement.train))
-      else panic("the train is watched")
-
-    watched = copy @services[at]
-    if watched.arriving().get(watched.entered) is some(next) {
-      expect next.id == movement.train
-      platform = @station.routes[movement.route].platform
-      @enter(at, watched.entered, platform, movement.starts)
-    } else {
-      expect watched.trains[0].id == movement.train
-      @leave(at, movement.train, movement.starts)
-    }
-  }
-}
-
-fn exits(assignment: Assignment) -> List<Movement?> {
-  [assignment.exit] + assignment.rear_portions.map(portion => portion.exit)
-}
-
-fn movements(assignment: Assignment) -> List<Movement> {
-  assignment.entries + exits(assignment).filter_map(exit => exit)
-}
-
-fn step_free_seconds(station: Station, a: Track, b: Track) -> Int {
-  station.walks.filter(walk => is_between(walk, a, b)).sum(walk => Int(walk.step_free_seconds))
-}
-
-fn is_between(walk: Walk, a: Track, b: Track) -> Bool {
-  [walk.from, walk.to].sorted() == [a, b].sorted()
-}
-
 // Those that are near come first. All that's said after them is about the services that are
 // running, in order, with each one's change of platform before its delays.
 fn Watcher.check_cancellation_news(edit self, advice: Advice) {
@@ -538,11 +247,6 @@ fn Watcher.check_cancellation_news(edit self, advice: Advice) {
   heard =
     advice.announcements[heard_count..].map(each => (each.train, each.news is :platform_change(_)))
   expect heard == subjects.filter(subject => heard.has(subject))
-}
-
-// Whether the service stands at a platform that doesn't suit it.
-fn Watched.is_misplaced(self, station: Station) -> Bool {
-  @stands_at is some(number) and not @suits(station, station.platforms[number - 1])
 }
 
 // Rule 9. Checks whether a service's change of platform is announced, and records it if so.
@@ -812,13 +516,6 @@ fn touches(route: Route, track: Track) -> Bool {
   route.line == track or route.platform == track or route.via.has(track)
 }
 
-// A train that has to follow a partner in from its own line counts as behind it.
-fn Watched.due_at(self, position: Int) -> Int {
-  line = @trains[position].from_line
-  ahead = @trains[@entered..=position].filter(each => each.from_line == line)
-  ahead.map(each => Int(each.arrival)).max() else 0
-}
-
 // Rule 6. Ties go by when each train was last added.
 fn Watcher.check_queues(self, assignments: [Assignment]) {
   var queue = List<(Track, (Int, Int), Int?)>()
@@ -1006,7 +703,7 @@ fn play_disrupted_day(
   for _ in 0..40 {
     if watcher.services.size < 7 { watcher.add_service(may_couple: true) }
     watcher.disturb()
-    while may_revise_walks and watcher.rng.below(2) == 0 { watcher.revise_walk() }
+    while may_revise_walks and watcher.rng.below(2) == 0 { watcher.disturb_walk() }
     while watcher.rng.below(3) > 0 { watcher.amend() }
     if watcher.rng.below(4) == 0 { watcher.change_shift() }
     _ = watcher.tick()
@@ -1203,14 +900,6 @@ fn Watcher.is_at_signal(self, state: [Berthed], at: Int) -> Bool {
   }
 }
 
-fn Watched.suits(self, station: Station, platform: Platform) -> Bool {
-  lines = @trains.map(train => train.from_line) + @ids().map(id => @leg(id).to_line)
-  @trains.sum(train => Int(train.metres)) <= platform.metres
-    and lines.all(
-      line => station.routes.any(route => route.line == line and route.platform == platform.number)
-    )
-}
-
 // Returns whether some plan would get every service out with no coupling called off.
 fn Watcher.could_all_get_through(self) -> Bool {
   var dead_ends = Set<List<Berthed>>()
@@ -1236,8 +925,6 @@ fn Watcher.play_to_the_end(edit self) -> Int {
 
   called_off
 }
-
-fn Watched.is_yet_to_couple(self) -> Bool { @arriving().size > max(1, @entered) }
 
 fn Watcher.block_for_a_time(edit self) {
   track = @rng.choice(tracks) else return
