@@ -6,6 +6,7 @@ import ../src/policy { Policy }
 import ../src/staff { AttendantId }
 import ../src/station { Platform, Route, Station, Track, Walk }
 import ../src/visit { DividingService, Portion, Service, Train }
+import ./random_days/jams { could_all_get_through }
 import ./random_days/news_checks { check_delay_news, check_news }
 import ./random_days/plan_checks { check_changes, check_plan }
 import ./random_days/record { Leg, Watcher, exits, movements, step_free_seconds, watched_of }
@@ -382,56 +383,6 @@ test "distant services don't change the near plan with blocks, couplings, portio
   }
 }
 
-// How many of a service's trains are in, and where. It leaves as soon as they all are.
-type Berthed { count: Int, platform: Track? }
-
-// Tries every order and every platform, with no regard to time.
-fn Watcher.has_way_through(self, state: List<Berthed>, edit dead_ends: Set<List<Berthed>>) -> Bool {
-  if every at, berthed in state { berthed.count == @services[at].trains.size } { return true }
-
-  if dead_ends.has(state) { return false }
-  for at, berthed in state {
-    service = @services[at]
-    if berthed.count == service.trains.size or not @is_at_signal(state, at) { continue }
-    for platform in @station.platforms {
-      is_welcome = match berthed.platform {
-        some(own) => own == platform.number
-        none => state.all(other => other.platform != platform.number)
-      }
-
-      if not is_welcome or not service.suits(@station, platform) { continue }
-      var next = copy state
-      count = berthed.count + 1
-      next[at] = Berthed {
-        count,
-        platform: if count < service.trains.size { platform.number } else { none },
-      }
-
-      if @has_way_through(next, edit dead_ends) { return true }
-    }
-  }
-
-  dead_ends.add(state)
-  false
-}
-
-fn Watcher.is_at_signal(self, state: [Berthed], at: Int) -> Bool {
-  position = state[at].count
-  line = @services[at].trains[position].from_line
-  due_at = @services[at].due_at(position)
-  every index, other in @services {
-    every place in state[index].count..other.trains.size {
-      other.trains[place].from_line != line or (other.due_at(place), index) >= (due_at, at)
-    }
-  }
-}
-
-// Returns whether some plan would get every service out with no coupling called off.
-fn Watcher.could_all_get_through(self) -> Bool {
-  var dead_ends = Set<List<Berthed>>()
-  @has_way_through(@services.map(_ => Berthed { count: 0, platform: none }), edit dead_ends)
-}
-
 // Follows the advice until every service has left, while tracks are blocked for a time. Returns how
 // many couplings had to be called off, which is only done when the advice has no movement left.
 fn Watcher.play_to_the_end(edit self) -> Int {
@@ -467,7 +418,7 @@ fn watcher_with_couplings(seed: u32, policy: Policy) -> Watcher {
 test "every train gets through blocks that lift, if couplings that jam are called off" (seed: u32) {
   set_time_limit(120s)
   var watcher = watcher_with_couplings(seed, random_policy(seed))
-  has_way = watcher.could_all_get_through()
+  has_way = could_all_get_through(watcher)
   expect watcher.play_to_the_end() > 0 or has_way
 }
 
@@ -486,7 +437,7 @@ test "couplings nearly always get through whole if there's any way that they cou
   var possible_count = 0, jammed_count = 0
   for seed in 0..500 {
     var watcher = watcher_with_couplings(u32(seed), default_policy())
-    if not watcher.could_all_get_through() { continue }
+    if not could_all_get_through(watcher) { continue }
     possible_count += 1
     if watcher.play_to_the_end() > 0 { jammed_count += 1 }
   }
