@@ -1,6 +1,5 @@
 // Works out, by trying everything, whether a day's couplings have to jam the station.
 
-import random
 import ../../src/station { Track }
 import ./record { Watcher }
 
@@ -10,11 +9,8 @@ type Berthed { count: Int, platform: Track? }
 // Returns whether some plan would get every service out with no coupling called off.
 pub fn could_all_get_through(watcher: Watcher) -> Bool {
   var dead_ends = Set<List<Berthed>>()
-  has_way_through(
-    watcher,
-    watcher.services.map(_ => Berthed { count: 0, platform: none }),
-    edit dead_ends,
-  )
+  start = watcher.services.map(_ => Berthed { count: 0, platform: none })
+  has_way_through(watcher, start, edit dead_ends)
 }
 
 // Tries every order and every platform, with no regard to time.

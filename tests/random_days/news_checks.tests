@@ -1,6 +1,5 @@
 // Holds the announcements in a piece of advice to the rules, and adds them to the Watcher's record.
 
-import random
 import ../../reassigner { Advice }
 import ../../src/announce { Announcement }
 import ../../src/schedule { Assignment, Movement }
@@ -17,10 +16,10 @@ pub fn check_news(edit watcher: Watcher, advice: Advice) {
 // Those that are near come first. All that's said after them is about the services that are
 // running, in order, with each one's change of platform before its delays.
 fn check_cancellation_news(edit watcher: Watcher, advice: Advice) {
+  horizon = watcher.now + watcher.policy.lookahead_seconds
   var heard_count = 0
   for watched in replace(edit watcher.cancelled, []) {
-    if watched.ids()
-        .all(id => watched.leg(id).departure - watcher.now > watcher.policy.lookahead_seconds) {
+    if watched.ids().all(id => watched.leg(id).departure > horizon) {
       watcher.cancelled.push(watched)
       continue
     }
@@ -112,9 +111,8 @@ fn check_departure_news(
       }
     }
 
-    if ids.any(
-      id => watched.leg(id).has_been_wrong_since(watcher.now - 3 * watcher.policy.settle_seconds)
-    ) {
+    stale_at = watcher.now - 3 * Int(watcher.policy.settle_seconds)
+    if ids.any(id => watched.leg(id).has_been_wrong_since(stale_at)) {
       (may_be_told, has_to_be_told) = (true, true)
     }
   }

@@ -1,6 +1,5 @@
 // Holds the assignments in a piece of advice to the rules, by the Watcher's record.
 
-import random
 import ../../reassigner { Advice }
 import ../../src/schedule { Assignment, Movement, RearPortion }
 import ../../src/station { Route, Track }

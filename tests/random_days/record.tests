@@ -1,7 +1,6 @@
 // The Watcher makes each report to a desk, and keeps its own record of what was reported and
 // announced. Neither it nor the checks that read it call any of the library's logic.
 
-import random
 import ../../reassigner { Desk, Refusal }
 import ../../src/policy { Policy }
 import ../../src/schedule { Assignment, Movement }
@@ -10,7 +9,6 @@ import ../../src/station { Platform, Station, Track, Walk }
 import ../../src/visit { Service, Train }
 
 pub data Watcher {
-  rng: random.Rng,
   station: Station,
   policy: Policy,
   desk: Desk,
@@ -23,10 +21,8 @@ pub data Watcher {
   past: List<Movement> = [],
   now: Int = 0,
   advised_at: Int = 0,
-  next_id: u32 = 0,
   // The id of each train that has been added, in order.
   added: List<u32> = [],
-  may_divide: Bool = false,
 }
 
 // The first `entered` trains of the service stand at `stands_at`. If it divides, its trains are the

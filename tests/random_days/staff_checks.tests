@@ -1,6 +1,5 @@
 // Holds the staff moves in a piece of advice to the rules, and adds them to the Watcher's record.
 
-import random
 import ../../reassigner { Advice }
 import ../../src/schedule { Assignment }
 import ../../src/staff { Duty, Job, StaffMove }
@@ -47,9 +46,8 @@ fn job_ends(watcher: Watcher, assignments: [Assignment]) -> Map<Job, Int?> {
     assignment = assignments[at]
     train = watched.trains[0].id
     leaves = exits(assignment).filter_map(exit => exit?.starts).max()
-    soon_in = watched.entered + assignment.entries.count(
-      entry => entry.starts <= watcher.now + watcher.policy.notice_seconds
-    )
+    soon = watcher.now + watcher.policy.notice_seconds
+    soon_in = watched.entered + assignment.entries.count(entry => entry.starts <= soon)
     var dwell_ends_at: Int? = none
     if watched.entered + assignment.entries.size == watched.arriving().size {
       stops_at = max(watched.stops_at, assignment.entries.last()?.ends else 0)
