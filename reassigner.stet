@@ -765,7 +765,7 @@ export fn Desk.advise(edit self, now: Time) -> Advice fails Refusal {
   closures = @blocks + @in_use
   @progress = continue_search(@station, @policy, @visits, closures, now, @progress)
   traffic = Traffic.new(@station, @policy, @visits, closures, now)
-  assignments = traffic.plan(edit @progress.tactics).assignments
+  assignments = traffic.plan(edit @progress.strategy).assignments
   proof rules.order_stops_overtaking(@visits, assignments)
   proof if rules.is_untroubled(@station, @visits, @blocks) {
     rules.all_get_through(@station, @visits, assignments, closures, now)

@@ -8,6 +8,7 @@ import ./queue { Queue }
 import ./rules
 import ./schedule { Closure, Schedule }
 import ./station { Station, Track }
+import ./strategy { Hold, Strategy, Tactic }
 import ./visit { Berth, LeavingRank, TrainId, Visit }
 
 // All that's worked out once for a moment, however many times it's then played forward.
@@ -74,39 +75,8 @@ spec fn Traffic.is_halted(self, schedule: Schedule, queue: Queue, place: Int) ->
   rules.next_in(visit, assignment) < head.position or not @could_enter(schedule, head.visit)
 }
 
-// What a service does for the sake of others: it takes a certain platform, or stays outside until
-// another service has come in.
-pub data Tactic {
-  platform: Track? = none,
-  gives_way_to: TrainId? = none,
-  // With this, it's a hold. The service lets any movement before this time go first, and then only
-  // takes `platform` if it can get in there. So a hold can't end in a deadlock.
-  held_until: Int? = none,
-}
-
-// By the id of each service that has one.
-pub type Tactics = Map<TrainId, Tactic>
-
-spec fn only_hold(tactics: Tactics) -> Bool {
-  every _, tactic in tactics {
-    tactic.held_until is not none and tactic.gives_way_to is none
-  }
-}
-
-// Returns the tactics that are still followed at a deadlock.
-fn holds_of(tactics: Tactics) -> Tactics {
-  claim only_hold(result)
-
-  var holds: Tactics = Map()
-  for id, tactic in tactics {
-    if tactic.held_until is not none { holds[id] = Tactic { ..tactic, gives_way_to: none } }
-  }
-
-  holds
-}
-
 // What to do when the tactics leave no service in view able to move.
-pub type AtDeadlock = stop | only_hold
+pub type AtDeadlock = stop | drop_tactics
 
 // An entry holds the position of its train's queue.
 type Direction = entry(Size) | exit
@@ -137,17 +107,21 @@ pub fn Traffic.new(
 }
 
 // Dispatches the traffic, and then again with any holds that are needed to mend the plan.
-pub fn Traffic.plan(self, edit tactics: Tactics, at_deadlock: AtDeadlock = :only_hold) -> Schedule {
+pub fn Traffic.plan(
+  self,
+  edit strategy: Strategy,
+  at_deadlock: AtDeadlock = :drop_tactics,
+) -> Schedule {
   claim @is_planned(result, at_deadlock)
 
-  var schedule = @dispatch(tactics, at_deadlock)
+  var schedule = @dispatch(strategy, at_deadlock)
 
   // Mending one fault may show up a later one. The rounds are counted so that they're sure to end.
   for _ in @visits {
     holds = holding.holds_for(self, schedule.assignments)
-    if holds.all((id, hold) => tactics.get(id) == hold) { break }
-    for id, hold in holds { tactics[id] = hold }
-    schedule = @dispatch(tactics, at_deadlock)
+    if holds.all((id, hold) => strategy.only_holds(id, hold)) { break }
+    for id, hold in holds { strategy.set_hold(id, hold) }
+    schedule = @dispatch(strategy, at_deadlock)
   }
 
   schedule
@@ -158,16 +132,20 @@ spec fn Traffic.is_planned(self, schedule: Schedule, at_deadlock: AtDeadlock) ->
     and rules.keep_their_order(@visits, schedule.assignments)
     and schedule.closures == @start.closures
     and schedule.now == @start.now
-    and if at_deadlock is :only_hold and @sees_all(schedule) {
+    and if at_deadlock is :drop_tactics and @sees_all(schedule) {
       rules.hold_none_back(@station, @visits, schedule.assignments, schedule.closures)
     }
 }
 
 // Plans movements until no train can make another.
-pub fn Traffic.dispatch(self, tactics: Tactics, at_deadlock: AtDeadlock = :only_hold) -> Schedule {
+pub fn Traffic.dispatch(
+  self,
+  strategy: Strategy,
+  at_deadlock: AtDeadlock = :drop_tactics,
+) -> Schedule {
   claim @is_planned(result, at_deadlock)
 
-  holds = if at_deadlock is :stop { Map() } else { holds_of(tactics) }
+  fallback = if at_deadlock is :stop { Strategy {} } else { Strategy { holds: strategy.holds } }
   var schedule = copy @start, heads = List.filled(@queues.size, Size(0))
   loop {
     invariant is_sound(@station, @visits, schedule)
@@ -177,11 +155,14 @@ pub fn Traffic.dispatch(self, tactics: Tactics, at_deadlock: AtDeadlock = :only_
     // If a deadlock were only broken once no train at all could move, the services in it would wait
     // for every distant one.
     var next: Step? = none
-    if at_deadlock is :stop or @has_step_in_view(schedule, heads, tactics) {
-      next = @next_step(schedule, heads, tactics)
+    if at_deadlock is :stop or @has_step_in_view(schedule, heads, strategy) {
+      next = @next_step(schedule, heads, strategy)
     }
 
-    if next is none and at_deadlock is :only_hold { next = @next_step(schedule, heads, holds) }
+    if next is none and at_deadlock is :drop_tactics {
+      next = @next_step(schedule, heads, fallback)
+    }
+
     step = next else break
     visit = @visits[step.visit]
     berth = @berths[step.visit][step.berth]
@@ -210,7 +191,7 @@ pub fn Traffic.dispatch(self, tactics: Tactics, at_deadlock: AtDeadlock = :only_
 
   // No head of a queue can come in, so any other train that could is behind one.
   prove every at, visit in @visits {
-    if at_deadlock is :only_hold and @sees_all(schedule) and @could_enter(schedule, at) {
+    if at_deadlock is :drop_tactics and @sees_all(schedule) and @could_enter(schedule, at) {
       rules.is_behind_another(
         @visits,
         schedule.assignments,
@@ -232,7 +213,7 @@ pub fn Traffic.dispatch(self, tactics: Tactics, at_deadlock: AtDeadlock = :only_
   schedule
 }
 
-fn Traffic.has_step_in_view(self, schedule: Schedule, heads: [Size], tactics: Tactics) -> Bool {
+fn Traffic.has_step_in_view(self, schedule: Schedule, heads: [Size], strategy: Strategy) -> Bool {
   for platform in @station.platforms {
     holder = schedule.holder(platform.number) else continue
     if @is_in_view(holder) and @exit_step(schedule, holder) is not none { return true }
@@ -241,7 +222,7 @@ fn Traffic.has_step_in_view(self, schedule: Schedule, heads: [Size], tactics: Ta
   for index, line in @queues {
     head = line.trains.get(heads[index]) else continue
     if schedule.trains_in(head.visit, @visits[head.visit]) < head.position { continue }
-    if @is_in_view(head.visit) and @entry_step(schedule, index, head.visit, tactics) is not none {
+    if @is_in_view(head.visit) and @entry_step(schedule, index, head.visit, strategy) is not none {
       return true
     }
   }
@@ -263,12 +244,12 @@ spec fn Traffic.is_head(self, schedule: Schedule, heads: [Size], index: Size, at
 }
 
 // Returns the movement that can start soonest. `heads` says how far each queue has got.
-fn Traffic.next_step(self, schedule: Schedule, heads: [Size], tactics: Tactics) -> Step? {
+fn Traffic.next_step(self, schedule: Schedule, heads: [Size], strategy: Strategy) -> Step? {
   claim if result is some(step) and step.direction is :entry(index) {
     @is_head(schedule, heads, index, step.visit)
   }
 
-  claim if result is none and only_hold(tactics) and @sees_all(schedule) {
+  claim if result is none and strategy.tactics.is_empty() and @sees_all(schedule) {
     @none_could_leave(schedule) and every index, line in @queues {
       index < heads.size and @is_halted(schedule, line, heads[index])
     }
@@ -296,7 +277,7 @@ fn Traffic.next_step(self, schedule: Schedule, heads: [Size], tactics: Tactics) 
       @is_head(schedule, heads, chosen, step.visit)
     }
 
-    invariant if best is none and only_hold(tactics) and @sees_all(schedule) {
+    invariant if best is none and strategy.tactics.is_empty() and @sees_all(schedule) {
       @none_could_leave(schedule) and every done in 0..index {
         done < heads.size and @is_halted(schedule, @queues[done], heads[done])
       }
@@ -306,7 +287,7 @@ fn Traffic.next_step(self, schedule: Schedule, heads: [Size], tactics: Tactics) 
     if best is some(step) and step.starts <= head.arrival { continue }
     if best is some(step) and not schedule.is_free_before(line.line, step.starts) { continue }
     if schedule.trains_in(head.visit, @visits[head.visit]) < head.position { continue }
-    best = sooner(best, @entry_step(schedule, index, head.visit, tactics))
+    best = sooner(best, @entry_step(schedule, index, head.visit, strategy))
   }
 
   best
@@ -327,6 +308,12 @@ fn sooner(a: Step?, b: Step?) -> Step? {
   if b is some(second) and second.starts < first.starts { b } else { a }
 }
 
+// Returns the position of a platform in a visit's berths, if the visit can use it.
+fn Traffic.find_berth(self, at: Size, platform: Track?) -> Size? {
+  number = try platform
+  @berths[at].find_where(berth => berth.platform == number)
+}
+
 fn Traffic.assigned_berth(self, schedule: Schedule, at: Size) -> Size? {
   claim if result is some(berth) {
     berth < @berths[at].size and schedule.assignments[at].platform == @berths[at][berth].platform
@@ -338,8 +325,7 @@ fn Traffic.assigned_berth(self, schedule: Schedule, at: Size) -> Size? {
     result is not none
   }
 
-  platform = try schedule.assignments[at].platform
-  @berths[at].find_where(berth => berth.platform == platform)
+  @find_berth(at, schedule.assignments[at].platform)
 }
 
 fn Traffic.exit_step(self, schedule: Schedule, at: Size) -> Step? {
@@ -358,36 +344,46 @@ fn Traffic.exit_step(self, schedule: Schedule, at: Size) -> Step? {
 }
 
 // Returns none while the train is waiting for a platform to empty, or for another to come in.
-fn Traffic.entry_step(self, schedule: Schedule, index: Size, at: Size, tactics: Tactics) -> Step? {
+fn Traffic.entry_step(
+  self,
+  schedule: Schedule,
+  index: Size,
+  at: Size,
+  strategy: Strategy,
+) -> Step? {
   claim if result is some(step) { step.direction == :entry(index) and step.visit == at }
-  claim if only_hold(tactics)
+  claim if strategy.tactics.is_empty()
       and @sees_all(schedule)
       and @none_could_leave(schedule)
       and @could_enter(schedule, at) {
     result is not none
   }
 
-  berth = try (@assigned_berth(schedule, at) else @choose_berth(schedule, at, tactics))
+  id = @visits[at].id()
+  hold = strategy.holds.get(id)
+  berth = try (@assigned_berth(schedule, at)
+    else @choose_berth(schedule, at, strategy.tactics.get(id), hold))
   proof if @sees_all(schedule) {
     rules.berth_has_the_ways(@station, schedule.closures, @visits[at], @berths[at][berth])
   }
 
   entry = try schedule.next_entry(@station, at, @visits[at], @berths[at][berth])
-  held_until = tactics.get(@visits[at].id())?.held_until else entry.starts
+  held_until = hold?.until else entry.starts
   Step { direction: :entry(index), visit: at, berth, starts: max(entry.starts, held_until) }
 }
 
-fn Traffic.choose_berth(self, schedule: Schedule, at: Size, tactics: Tactics) -> Size? {
-  tactic = tactics.get(@visits[at].id()) else return @best_berth(schedule, at)
-  if tactic.gives_way_to is some(id) {
+fn Traffic.choose_berth(self, schedule: Schedule, at: Size, tactic: Tactic?, hold: Hold?) -> Size? {
+  if tactic?.gives_way_to is some(id) {
     if schedule.assignments.any(other => other.train == id and other.platform is none) {
       return none
     }
   }
 
-  chosen = @berths[at].find_where(berth => berth.platform == tactic.platform)
-    else return @best_berth(schedule, at)
-  if tactic.held_until is none or @can_get_in(schedule, @berths[at][chosen]) { return chosen }
+  if @find_berth(at, tactic?.platform) is some(chosen) { return chosen }
+  if @find_berth(at, hold?.platform) is some(held) and @can_get_in(schedule, @berths[at][held]) {
+    return held
+  }
+
   @best_berth(schedule, at)
 }
 

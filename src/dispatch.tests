@@ -5,7 +5,7 @@ import ./visit { Service }
 fn plan(services: [Service], closures: [Closure] = []) -> List<Assignment> {
   station = junction()
   visits = services.map(each => Visit.new(each))
-  Traffic.new(station, Policy {}, visits, closures, 0).dispatch(Map()).assignments
+  Traffic.new(station, Policy {}, visits, closures, 0).dispatch(Strategy {}).assignments
 }
 
 test "trains that run to time keep their platforms and their times" {

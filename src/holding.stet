@@ -1,10 +1,11 @@
 // Finds two faults in a plan that holding trains would mend: a crowd that's moved for nothing, and
 // a train that's passed on its way out by one that should leave after it.
 
-import ./dispatch { Tactic, Tactics, Traffic }
+import ./dispatch { Traffic }
 import ./policy { distant_seconds }
 import ./schedule { Assignment }
 import ./station { Station }
+import ./strategy { Hold, Holds }
 import ./visit { Berth, LeavingRank }
 
 // A planned movement on some of a route's tracks. Only an exit has a rank.
@@ -16,7 +17,7 @@ type Crossing { visit: Size, starts: Int, clears_at: Int, rank: LeavingRank? }
 // The dispatcher may have kept a train waiting for a platform or a rival, and then found that it
 // could have come in much earlier. By then it has given out tracks that this train, or one behind
 // it, should have had. With the holds, it takes them all in the order of their times.
-pub fn holds_for(traffic: Traffic, assignments: [Assignment]) -> Tactics {
+pub fn holds_for(traffic: Traffic, assignments: [Assignment]) -> Holds {
   var moved = Set<Size>(), fault_times = List<Int>()
   for at, assignment in assignments {
     entry = assignment.entries.last() else continue
@@ -24,7 +25,7 @@ pub fn holds_for(traffic: Traffic, assignments: [Assignment]) -> Tactics {
     if moved.has(at) or is_passed(traffic, assignments, at) { fault_times.push(entry.starts) }
   }
 
-  var holds: Tactics = Map()
+  var holds: Holds = Map()
   if fault_times.is_empty() { return holds }
   fault_times.sort()
   for at, assignment in assignments {
@@ -35,8 +36,9 @@ pub fn holds_for(traffic: Traffic, assignments: [Assignment]) -> Tactics {
 
     // A distant service's fault mustn't change the plan for a near one.
     if next_fault >= last_moves_at(assignment) + distant_seconds { continue }
-    platform = if moved.has(at) { traffic.visits[at].crowd.platform } else { assignment.platform }
-    holds[assignment.train] = Tactic { platform, held_until: enters_at }
+    planned = assignment.platform else panic("it has an entry")
+    platform = if moved.has(at) { traffic.visits[at].crowd.platform } else { planned }
+    holds[assignment.train] = Hold { platform, until: enters_at }
   }
 
   holds

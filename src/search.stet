@@ -2,10 +2,11 @@
 // tries a change for one service at a time, plays the traffic forward, and keeps what helps. So its
 // answer is a good one, and not always the best.
 
-import ./dispatch { Tactic, Tactics, Traffic }
+import ./dispatch { Traffic }
 import ./policy { Cost, Policy, holding_cost, lateness_cost }
 import ./schedule { Assignment, Closure }
 import ./station { Station }
+import ./strategy { Strategy, Tactic }
 import ./visit { Time, TrainId, Visit }
 
 // One call stops improving once its trials have planned this many departures between them, which
@@ -18,9 +19,9 @@ const rival_limit = 4
 // Every wait with no end is counted until this time, which is later than any that has one.
 const end_of_endless_wait = 1 << 40
 
-// What one search leaves for the next. Starting from its tactics keeps the advice steady.
+// What one search leaves for the next. Starting from its strategy keeps the advice steady.
 pub data Progress {
-  tactics: Tactics = Map(),
+  strategy: Strategy = Strategy {},
   // The service whose turn it was, if the search ran out of effort.
   resume_at: TrainId? = none,
 }
@@ -30,7 +31,7 @@ type Score { departures_stuck: Int = 0, trains_outside: Int = 0, cost: Cost = 0 
 
 Score is Ordered
 
-type Trial { tactics: Tactics, assignments: List<Assignment>, score: Score }
+type Trial { strategy: Strategy, assignments: List<Assignment>, score: Score }
 
 pub fn continue_search(
   station: Station,
@@ -43,8 +44,8 @@ pub fn continue_search(
   horizon = policy.horizon(visits, now)
   near = visits.filter(visit => visit.arrives_by(horizon))
   traffic = Traffic.new(station, policy, near, closures, now)
-  var best = try_out(traffic, tactics_in_view(previous.tactics, near))
-  plain = try_out(traffic, Map())
+  var best = try_out(traffic, strategy_in_view(previous.strategy, near))
+  plain = try_out(traffic, Strategy {})
   if plain.score <= best.score { best = plain }
 
   // The services take turns, the soonest first, until a whole round has brought nothing.
@@ -60,7 +61,7 @@ pub fn continue_search(
   while fruitless_turns < turns.size {
     at = turns[turn]
     if effort >= effort_limit {
-      return Progress { tactics: best.tactics, resume_at: near[at].id() }
+      return Progress { strategy: best.strategy, resume_at: near[at].id() }
     }
 
     before = best.score
@@ -69,16 +70,17 @@ pub fn continue_search(
     turn = (turn + 1) % turns.size
   }
 
-  Progress { tactics: best.tactics }
+  Progress { strategy: best.strategy }
 }
 
 // Giving way to a service that has gone out of view would cost nothing in a trial, but in the full
 // plan it would mean waiting for that service.
-fn tactics_in_view(tactics: Tactics, near: [Visit]) -> Tactics {
+fn strategy_in_view(strategy: Strategy, near: [Visit]) -> Strategy {
   outside = Set.of(near.filter_map(visit => if visit.stand is none { visit.id() } else { none }))
-  var kept = copy tactics
-  kept.retain((id, _) => outside.has(id))
-  for _, edit tactic in kept {
+  var kept = copy strategy
+  kept.tactics.retain((id, _) => outside.has(id))
+  kept.holds.retain((id, _) => outside.has(id))
+  for _, edit tactic in kept.tactics {
     if tactic.gives_way_to is some(rival) and not outside.has(rival) { tactic.gives_way_to = none }
   }
 
@@ -89,23 +91,23 @@ fn tactics_in_view(tactics: Tactics, near: [Visit]) -> Tactics {
 fn improve(traffic: Traffic, at: Size, edit best: Trial) -> Int {
   id = traffic.visits[at].id()
   var trial_count = 0
-  if best.tactics.has(id) {
-    var without = copy best.tactics
-    _ = without.swap_remove(id)
+  if best.strategy.affects(id) {
+    var without = copy best.strategy
+    without.release(id)
     trial = try_out(traffic, without)
     trial_count += 1
     if trial.score <= best.score { best = trial }
   }
 
   for tactic in tactics_to_try(traffic, at, best) {
-    var tactics = copy best.tactics
-    tactics[id] = tactic
-    keep_if_better(traffic, tactics, edit best)
+    var strategy = copy best.strategy
+    strategy.set_tactic(id, tactic)
+    keep_if_better(traffic, strategy, edit best)
     trial_count += 1
   }
 
-  if tactics_to_let_in(traffic, at, best) is some(tactics) {
-    keep_if_better(traffic, tactics, edit best)
+  if strategy_to_let_in(traffic, at, best) is some(strategy) {
+    keep_if_better(traffic, strategy, edit best)
     trial_count += 1
   }
 
@@ -113,26 +115,26 @@ fn improve(traffic: Traffic, at: Size, edit best: Trial) -> Int {
 }
 
 // Most tactics are no help, so they're dropped before any time is spent on mending their plan.
-fn keep_if_better(traffic: Traffic, take tactics: Tactics, edit best: Trial) {
-  if score_of(traffic, traffic.dispatch(tactics, :stop).assignments) >= best.score { return }
-  trial = try_out(traffic, tactics)
+fn keep_if_better(traffic: Traffic, take strategy: Strategy, edit best: Trial) {
+  if score_of(traffic, traffic.dispatch(strategy, :stop).assignments) >= best.score { return }
+  trial = try_out(traffic, strategy)
   if trial.score < best.score { best = trial }
 }
 
 // If a service is left outside, those on other lines that can't leave may all give way to it at
 // once. One that did so alone would only leave its platform to the next of them.
-fn tactics_to_let_in(traffic: Traffic, at: Size, best: Trial) -> Tactics? {
+fn strategy_to_let_in(traffic: Traffic, at: Size, best: Trial) -> Strategy? {
   if best.assignments[at].platform is not none { return none }
   visit = traffic.visits[at]
-  var tactics = copy best.tactics
+  var strategy = copy best.strategy
   for index, other in traffic.visits {
     is_stuck = other.stand is none and best.assignments[index].next_out() is not none
     if is_stuck and other.trains[0].from_line != visit.trains[0].from_line {
-      tactics.get_or_insert(other.id(), Tactic {}).gives_way_to = visit.id()
+      strategy.give_way(other.id(), to: visit.id())
     }
   }
 
-  if tactics == best.tactics { none } else { tactics }
+  if strategy == best.strategy { none } else { strategy }
 }
 
 // A service may take another platform, or give way to one that it might be hindering.
@@ -175,9 +177,9 @@ fn is_hindered_after(visit: Visit, assignment: Assignment, time: Int) -> Bool {
 }
 
 // Tactics that end in a deadlock are judged by it, so that the search prefers ones that work.
-fn try_out(traffic: Traffic, take tactics: Tactics) -> Trial {
-  assignments = traffic.plan(edit tactics, :stop).assignments
-  Trial { score: score_of(traffic, assignments), tactics, assignments }
+fn try_out(traffic: Traffic, take strategy: Strategy) -> Trial {
+  assignments = traffic.plan(edit strategy, :stop).assignments
+  Trial { score: score_of(traffic, assignments), strategy, assignments }
 }
 
 fn score_of(traffic: Traffic, assignments: [Assignment]) -> Score {

@@ -5,8 +5,8 @@ import ./visit { DividingService, Portion, Service, Train }
 
 // Searches and then plans, as `Desk.advise` does.
 fn advised(traffic: Traffic, previous: Progress = Progress {}) -> List<Assignment> {
-  var tactics = search(traffic, previous).tactics
-  traffic.plan(edit tactics).assignments
+  var strategy = search(traffic, previous).strategy
+  traffic.plan(edit strategy).assignments
 }
 
 fn search(traffic: Traffic, previous: Progress = Progress {}) -> Progress {
@@ -159,7 +159,7 @@ test "whatever tactics are left over, near services get the plan that the search
       arrival = (if id < 5 { 100 } else { 20_000 }) + rng.below(300)
       visits.push(Visit.new(random_service(edit rng, u32(id), arrival)))
       if rng.below(3) > 0 { continue }
-      previous.tactics[u32(id)] = Tactic {
+      previous.strategy.tactics[u32(id)] = Tactic {
         platform: u16(1 + rng.below(3)),
         gives_way_to: u32(rng.below(8)),
       }
@@ -167,7 +167,7 @@ test "whatever tactics are left over, near services get the plan that the search
 
     traffic = Traffic.new(station, Policy {}, visits, [], 0)
     near = Traffic.new(station, Policy {}, visits[..5], [], 0)
-    judged = try_out(near, search(traffic, previous).tactics).assignments
+    judged = try_out(near, search(traffic, previous).strategy).assignments
     expect advised(traffic, previous)[..5] == judged
   }
 }
@@ -235,7 +235,7 @@ fn expect_mostly_best(closures: [Closure], best_of_200: Int, one_divides: Bool =
     }
 
     traffic = Traffic.new(station, Policy {}, visits, closures, 0)
-    found = try_out(traffic, search(traffic).tactics).score
+    found = try_out(traffic, search(traffic).strategy).score
     best = best_possible(traffic, traffic.start)
     expect found.departures_stuck == 0 and best <= found
     if found == best { best_count += 1 }
