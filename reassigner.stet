@@ -5,6 +5,7 @@
 
 import ./src/announce { Announcement, announce, announce_cancellations }
 import ./src/dispatch { Traffic }
+import ./src/planning
 import ./src/policy { Policy }
 import ./src/reports
 import ./src/rules
@@ -765,7 +766,9 @@ export fn Desk.advise(edit self, now: Time) -> Advice fails Refusal {
   closures = @blocks + @in_use
   @progress = continue_search(@station, @policy, @visits, closures, now, @progress)
   traffic = Traffic.new(@station, @policy, @visits, closures, now)
-  assignments = traffic.plan(edit @progress.strategy).assignments
+  planned = planning.plan(traffic, @progress.strategy, :drop_tactics)
+  assignments = planned.schedule.assignments
+  @progress.strategy = planned.strategy  // The next search starts from this plan's holds too.
   proof rules.order_stops_overtaking(@visits, assignments)
   proof if rules.is_untroubled(@station, @visits, @blocks) {
     rules.all_get_through(@station, @visits, assignments, closures, now)

@@ -1,8 +1,7 @@
 // Plays the traffic forward as a signaller would: whichever train can move soonest goes next, and
-// each one that arrives takes the platform that's best for its own passengers, unless a tactic
-// says otherwise.
+// each one that arrives takes the platform that's best for its own passengers, unless the strategy
+// says otherwise. planning.stet says how this fits with the search.
 
-import ./holding
 import ./policy { Cost, Policy, holding_cost, lateness_cost }
 import ./queue { Queue }
 import ./rules
@@ -75,7 +74,8 @@ spec fn Traffic.is_halted(self, schedule: Schedule, queue: Queue, place: Int) ->
   rules.next_in(visit, assignment) < head.position or not @could_enter(schedule, head.visit)
 }
 
-// What to do when the tactics leave no service in view able to move.
+// What to do when the tactics leave no service in view able to move. The search stops, to see that
+// they've failed. Advice drops them for one movement, and goes on.
 pub type AtDeadlock = stop | drop_tactics
 
 // An entry holds the position of its train's queue.
@@ -106,28 +106,7 @@ pub fn Traffic.new(
   }
 }
 
-// Dispatches the traffic, and then again with any holds that are needed to mend the plan.
-pub fn Traffic.plan(
-  self,
-  edit strategy: Strategy,
-  at_deadlock: AtDeadlock = :drop_tactics,
-) -> Schedule {
-  claim @is_planned(result, at_deadlock)
-
-  var schedule = @dispatch(strategy, at_deadlock)
-
-  // Mending one fault may show up a later one. The rounds are counted so that they're sure to end.
-  for _ in @visits {
-    holds = holding.holds_for(self, schedule.assignments)
-    if holds.all((id, hold) => strategy.only_holds(id, hold)) { break }
-    for id, hold in holds { strategy.set_hold(id, hold) }
-    schedule = @dispatch(strategy, at_deadlock)
-  }
-
-  schedule
-}
-
-spec fn Traffic.is_planned(self, schedule: Schedule, at_deadlock: AtDeadlock) -> Bool {
+pub spec fn Traffic.is_planned(self, schedule: Schedule, at_deadlock: AtDeadlock) -> Bool {
   is_sound(@station, @visits, schedule)
     and rules.keep_their_order(@visits, schedule.assignments)
     and schedule.closures == @start.closures
@@ -138,11 +117,7 @@ spec fn Traffic.is_planned(self, schedule: Schedule, at_deadlock: AtDeadlock) ->
 }
 
 // Plans movements until no train can make another.
-pub fn Traffic.dispatch(
-  self,
-  strategy: Strategy,
-  at_deadlock: AtDeadlock = :drop_tactics,
-) -> Schedule {
+pub fn Traffic.dispatch(self, strategy: Strategy, at_deadlock: AtDeadlock) -> Schedule {
   claim @is_planned(result, at_deadlock)
 
   fallback = if at_deadlock is :stop { Strategy {} } else { Strategy { holds: strategy.holds } }

@@ -5,7 +5,8 @@ import ./visit { Service }
 fn plan(services: [Service], closures: [Closure] = []) -> List<Assignment> {
   station = junction()
   visits = services.map(each => Visit.new(each))
-  Traffic.new(station, Policy {}, visits, closures, 0).dispatch(Strategy {}).assignments
+  Traffic.new(station, Policy {}, visits, closures, 0)
+    .dispatch(Strategy {}, :drop_tactics).assignments
 }
 
 test "trains that run to time keep their platforms and their times" {

@@ -1,8 +1,9 @@
 // Looks for tactics that cost passengers less, as a whole, than first come, first served. It
 // tries a change for one service at a time, plays the traffic forward, and keeps what helps. So its
-// answer is a good one, and not always the best.
+// answer is a good one, and not always the best. planning.stet says how the layers fit together.
 
 import ./dispatch { Traffic }
+import ./planning
 import ./policy { Cost, Policy, holding_cost, lateness_cost }
 import ./schedule { Assignment, Closure }
 import ./station { Station }
@@ -178,8 +179,9 @@ fn is_hindered_after(visit: Visit, assignment: Assignment, time: Int) -> Bool {
 
 // Tactics that end in a deadlock are judged by it, so that the search prefers ones that work.
 fn try_out(traffic: Traffic, take strategy: Strategy) -> Trial {
-  assignments = traffic.plan(edit strategy, :stop).assignments
-  Trial { score: score_of(traffic, assignments), strategy, assignments }
+  planned = planning.plan(traffic, strategy, :stop)
+  assignments = planned.schedule.assignments
+  Trial { score: score_of(traffic, assignments), strategy: planned.strategy, assignments }
 }
 
 fn score_of(traffic: Traffic, assignments: [Assignment]) -> Score {

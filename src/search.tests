@@ -5,8 +5,7 @@ import ./visit { DividingService, Portion, Service, Train }
 
 // Searches and then plans, as `Desk.advise` does.
 fn advised(traffic: Traffic, previous: Progress = Progress {}) -> List<Assignment> {
-  var strategy = search(traffic, previous).strategy
-  traffic.plan(edit strategy).assignments
+  planning.plan(traffic, search(traffic, previous).strategy, :drop_tactics).schedule.assignments
 }
 
 fn search(traffic: Traffic, previous: Progress = Progress {}) -> Progress {
