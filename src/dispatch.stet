@@ -78,6 +78,8 @@ spec fn Traffic.is_halted(self, schedule: Schedule, queue: Queue, place: Int) ->
 // they've failed. Advice drops them for one movement, and goes on.
 pub type AtDeadlock = stop | drop_tactics
 
+type Scope = all | in_view
+
 // An entry holds the position of its train's queue.
 type Direction = entry(Size) | exit
 
@@ -120,7 +122,8 @@ pub spec fn Traffic.is_planned(self, schedule: Schedule, at_deadlock: AtDeadlock
 pub fn Traffic.dispatch(self, strategy: Strategy, at_deadlock: AtDeadlock) -> Schedule {
   claim @is_planned(result, at_deadlock)
 
-  fallback = if at_deadlock is :stop { Strategy {} } else { Strategy { holds: strategy.holds } }
+  may_drop_tactics = at_deadlock is :drop_tactics and not strategy.tactics.is_empty()
+  without_tactics = Strategy { holds: strategy.holds }
   var schedule = copy @start, heads = List.filled(@queues.size, Size(0))
   loop {
     invariant is_sound(@station, @visits, schedule)
@@ -130,12 +133,12 @@ pub fn Traffic.dispatch(self, strategy: Strategy, at_deadlock: AtDeadlock) -> Sc
     // If a deadlock were only broken once no train at all could move, the services in it would wait
     // for every distant one.
     var next: Step? = none
-    if at_deadlock is :stop or @has_step_in_view(schedule, heads, strategy) {
-      next = @next_step(schedule, heads, strategy)
+    if not may_drop_tactics or @next_step(schedule, heads, strategy, :in_view) is not none {
+      next = @next_step(schedule, heads, strategy, :all)
     }
 
-    if next is none and at_deadlock is :drop_tactics {
-      next = @next_step(schedule, heads, fallback)
+    if next is none and may_drop_tactics {
+      next = @next_step(schedule, heads, without_tactics, :all)
     }
 
     step = next else break
@@ -188,23 +191,6 @@ pub fn Traffic.dispatch(self, strategy: Strategy, at_deadlock: AtDeadlock) -> Sc
   schedule
 }
 
-fn Traffic.has_step_in_view(self, schedule: Schedule, heads: [Size], strategy: Strategy) -> Bool {
-  for platform in @station.platforms {
-    holder = schedule.holder(platform.number) else continue
-    if @is_in_view(holder) and @exit_step(schedule, holder) is not none { return true }
-  }
-
-  for index, line in @queues {
-    head = line.trains.get(heads[index]) else continue
-    if schedule.trains_in(head.visit, @visits[head.visit]) < head.position { continue }
-    if @is_in_view(head.visit) and @entry_step(schedule, index, head.visit, strategy) is not none {
-      return true
-    }
-  }
-
-  false
-}
-
 pub fn Traffic.is_in_view(self, at: Size) -> Bool { @visits[at].arrives_by(@horizon) }
 
 // The step brings in the train that's at the head of a queue.
@@ -218,13 +204,22 @@ spec fn Traffic.is_head(self, schedule: Schedule, heads: [Size], index: Size, at
     and head.position <= rules.trains_in(@visits[at]) + schedule.assignments[at].entries.size
 }
 
-// Returns the movement that can start soonest. `heads` says how far each queue has got.
-fn Traffic.next_step(self, schedule: Schedule, heads: [Size], strategy: Strategy) -> Step? {
+// Returns the movement that can start soonest, of the services in `scope`. `heads` says how far
+// each queue has got.
+fn Traffic.next_step(
+  self,
+  schedule: Schedule,
+  heads: [Size],
+  strategy: Strategy,
+  scope: Scope,
+) -> Step? {
+  spec misses_nothing = scope is :all and strategy.tactics.is_empty() and @sees_all(schedule)
+
   claim if result is some(step) and step.direction is :entry(index) {
     @is_head(schedule, heads, index, step.visit)
   }
 
-  claim if result is none and strategy.tactics.is_empty() and @sees_all(schedule) {
+  claim if result is none and misses_nothing {
     @none_could_leave(schedule) and every index, line in @queues {
       index < heads.size and @is_halted(schedule, line, heads[index])
     }
@@ -233,7 +228,7 @@ fn Traffic.next_step(self, schedule: Schedule, heads: [Size], strategy: Strategy
   var best: Step? = none
   for done, platform in @station.platforms {
     invariant if best is some(step) { step.direction is :exit }
-    invariant if best is none and @sees_all(schedule) {
+    invariant if best is none and misses_nothing {
       every at, assignment in schedule.assignments {
         every earlier in @station.platforms[..done] {
           if assignment.platform == earlier.number { not @could_leave(schedule, at) }
@@ -242,6 +237,7 @@ fn Traffic.next_step(self, schedule: Schedule, heads: [Size], strategy: Strategy
     }
 
     holder = schedule.holder(platform.number) else continue
+    if scope is :in_view and not @is_in_view(holder) { continue }
     exit = @exit_step(schedule, holder) else continue
     if best is some(other) and not @leaves_before(schedule, exit, other) { continue }
     best = exit
@@ -252,7 +248,7 @@ fn Traffic.next_step(self, schedule: Schedule, heads: [Size], strategy: Strategy
       @is_head(schedule, heads, chosen, step.visit)
     }
 
-    invariant if best is none and strategy.tactics.is_empty() and @sees_all(schedule) {
+    invariant if best is none and misses_nothing {
       @none_could_leave(schedule) and every done in 0..index {
         done < heads.size and @is_halted(schedule, @queues[done], heads[done])
       }
@@ -261,6 +257,7 @@ fn Traffic.next_step(self, schedule: Schedule, heads: [Size], strategy: Strategy
     head = line.trains.get(heads[index]) else continue
     if best is some(step) and step.starts <= head.arrival { continue }
     if best is some(step) and not schedule.is_free_before(line.line, step.starts) { continue }
+    if scope is :in_view and not @is_in_view(head.visit) { continue }
     if schedule.trains_in(head.visit, @visits[head.visit]) < head.position { continue }
     best = sooner(best, @entry_step(schedule, index, head.visit, strategy))
   }
