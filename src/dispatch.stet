@@ -5,7 +5,7 @@
 import ./policy { Cost, Policy, holding_cost, lateness_cost }
 import ./queue { Queue }
 import ./rules
-import ./schedule { Closure, Schedule }
+import ./schedule { Assignment, Closure, Schedule }
 import ./station { Station, Track }
 import ./strategy { Hold, Strategy, Tactic }
 import ./visit { Berth, LeavingRank, TrainId, Visit }
@@ -281,9 +281,16 @@ fn sooner(a: Step?, b: Step?) -> Step? {
 }
 
 // Returns the position of a platform in a visit's berths, if the visit can use it.
-fn Traffic.find_berth(self, at: Size, platform: Track?) -> Size? {
+pub fn Traffic.find_berth(self, at: Size, platform: Track?) -> Size? {
   number = try platform
   @berths[at].find_where(berth => berth.platform == number)
+}
+
+// Takes an assignment that has an entry.
+pub fn Traffic.planned_berth(self, at: Size, assignment: Assignment) -> read Berth {
+  @berths[at][
+    @find_berth(at, assignment.platform) else panic("a train only enters one of its berths")
+  ]
 }
 
 fn Traffic.assigned_berth(self, schedule: Schedule, at: Size) -> Size? {

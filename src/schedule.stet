@@ -53,6 +53,11 @@ pub fn Assignment.last_planned_exit(self) -> Movement? {
   if count == 0 { none } else { @exit_at(count - 1) }
 }
 
+// Returns when its last planned movement starts. It has to have an entry.
+pub fn Assignment.last_moves_at(self) -> Int {
+  (@last_planned_exit() else @entries[@entries.size - 1]).starts
+}
+
 // A track that can't be used before `until`, or at all if that's none.
 pub data Closure { track: Track, until: Int? }
 

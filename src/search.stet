@@ -195,9 +195,8 @@ fn score_of(traffic: Traffic, assignments: [Assignment]) -> Score {
       score.cost += holding_cost(visit, train, enters_at)
     }
 
-    if traffic.berths[at].first_where(berth => berth.platform == assignment.platform)
-        is some(berth) {
-      score.cost += traffic.policy.change_cost(visit, berth)
+    if traffic.find_berth(at, assignment.platform) is some(berth) {
+      score.cost += traffic.policy.change_cost(visit, traffic.berths[at][berth])
     }
 
     for position in 0..visit.departures.size {

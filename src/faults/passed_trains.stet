@@ -1,0 +1,50 @@
+// Finds the trains that a plan keeps waiting for one that should leave after them. The dispatcher
+// only ranks the exits that it can see, so this happens to trains that it has yet to bring in.
+
+import ../dispatch { Traffic }
+import ../schedule { Assignment }
+import ./conflicts { conflicts }
+
+// Returns the positions of the services that are passed on their way out.
+pub fn find(traffic: Traffic, assignments: [Assignment]) -> List<Size> {
+  var found = List<Size>()
+  for at, assignment in assignments {
+    if not assignment.entries.is_empty() and is_passed(traffic, assignments, at) { found.push(at) }
+  }
+
+  found
+}
+
+// Whether a service in view could leave in the second that one that ranks after it takes its
+// tracks.
+fn is_passed(traffic: Traffic, assignments: [Assignment], at: Size) -> Bool {
+  if not traffic.is_in_view(at) { return false }
+  visit = traffic.visits[at]
+  entries = assignments[at].entries
+  berth = traffic.planned_berth(at, assignments[at])
+  announced_at = traffic.policy.announces_at(visit, berth, entries[0].starts, traffic.start.now)
+  stops_at = max(visit.stand?.last_stops_at else 0, entries[entries.size - 1].ends)
+  var turn_at = traffic.start.now
+  for position in 0..visit.departures.size {
+    exit = assignments[at].exit_at(position) else break
+    opens_at = traffic.start.clear_at(traffic.station.routes[exit.route]) else panic("it's used")
+    ready_at = visit.ready_to_leave(position, berth, stops_at, announced_at)
+    var could_leave_at = max(max(ready_at, opens_at), turn_at)
+    turn_at = traffic.station.cleared_at(exit.route, exit.starts)
+    if could_leave_at >= exit.starts { continue }
+
+    // Of the movements that start in one second, the exits have their turn first, by rank.
+    var ahead = conflicts(traffic, assignments, exit.route, could_leave_at, exit.starts)
+    ahead.sort_by(each => (each.starts, each.rank is none, each.rank else (0, 0, 0)))
+    rank = visit.leaving_rank(position, berth.platform)
+    for other in ahead {
+      if could_leave_at <= other.starts and other.rank is some(other_rank) and rank < other_rank {
+        return true
+      }
+
+      could_leave_at = max(could_leave_at, other.clears_at)
+    }
+  }
+
+  false
+}
