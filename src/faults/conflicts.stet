@@ -1,7 +1,8 @@
 // The planned movements that are in the way of another.
 
 import ../dispatch { Traffic }
-import ../schedule { Assignment }
+import ../schedule { Assignment, Movement }
+import ../station { Station }
 import ../visit { LeavingRank }
 
 // A planned movement on some of a route's tracks. Only an exit has a rank.
@@ -18,19 +19,27 @@ pub fn conflicts(
   station = traffic.station
   var found = List<Conflict>()
   for at, assignment in assignments {
-    entry_count = assignment.entries.size
-    for index in 0..=entry_count + assignment.rear_portions.size {
-      movement =
-        assignment.entries.get(index) else assignment.exit_at(index - entry_count) else break
-      if movement.starts >= until { break }
-      clears_at = station.cleared_at(movement.route, movement.starts)
-      way = station.routes[movement.route]
-      if clears_at <= from or not way.crosses(station.routes[route]) { continue }
-      rank = Size.of(index - entry_count)
-        .map(position => traffic.visits[at].leaving_rank(position, way.platform))
-      found.push(Conflict { visit: at, starts: movement.starts, clears_at, rank })
+    if assignment.entries.first() is some(first) and first.starts >= until { continue }
+    for entry in assignment.entries {
+      clears_at = blocks_until(station, entry, route, from, until) else continue
+      found.push(Conflict { visit: at, starts: entry.starts, clears_at, rank: none })
+    }
+
+    for position in 0..=assignment.rear_portions.size {
+      exit = assignment.exit_at(position) else break
+      clears_at = blocks_until(station, exit, route, from, until) else continue
+      rank = traffic.visits[at].leaving_rank(position, station.routes[exit.route].platform)
+      found.push(Conflict { visit: at, starts: exit.starts, clears_at, rank })
     }
   }
 
   found
+}
+
+// Returns when a movement clears a route's tracks, if it has any of them between the two times.
+fn blocks_until(station: Station, movement: Movement, route: Size, from: Int, until: Int) -> Int? {
+  if movement.starts >= until { return none }
+  clears_at = station.cleared_at(movement.route, movement.starts)
+  if clears_at <= from { return none }
+  if station.routes[movement.route].crosses(station.routes[route]) { clears_at } else { none }
 }
