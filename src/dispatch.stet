@@ -444,31 +444,28 @@ fn Traffic.estimate(self, schedule: Schedule, visit: Visit, berth: Berth) -> Cos
   }
 
   var free_at = try @vacated_at(schedule, berth.platform)
-  var cost = @policy.change_cost(visit, berth), stops_at = free_at, announced_at = schedule.now
+  var cost = @policy.change_cost(visit, berth), enters_at = free_at, stops_at = free_at
   for position, train in visit.awaited() {
     route = @station.routes[berth.ways_in[position]]
     starts = max(max(free_at, train.arrival), try schedule.clear_at(route))
-    if position == 0 {
-      announced_at = @policy.announces_at(visit, berth, starts, schedule.now)
-    }
-
+    if position == 0 { enters_at = starts }
     cost += holding_cost(visit, train, starts)
     stops_at = starts + route.seconds
     free_at = @station.cleared_at(berth.ways_in[position], starts)
   }
 
-  var ahead_clears_at = schedule.now
+  var ready_at = schedule.ready_at(visit, berth, enters_at, stops_at)
   for position in 0..visit.departures.size {
-    way = berth.way_out_at(position)
-    ready_at = max(ahead_clears_at, visit.ready_to_leave(position, berth, stops_at, announced_at))
-    starts = max(ready_at, try schedule.clear_at(@station.routes[way]))
+    starts = try schedule.earliest_exit(@station, visit, berth, position, ready_at)
     cost += lateness_cost(visit, position, starts)
-    ahead_clears_at = @station.cleared_at(way, starts)
+    ready_at = @station.cleared_at(berth.way_out_at(position), starts)
   }
 
   cost
 }
 
+// Returns when a platform will be empty if no other train moves first, or none if what's there
+// can't leave yet.
 fn Traffic.vacated_at(self, schedule: Schedule, platform: Track) -> Int? {
   claim if @sees_all(schedule) and @none_could_leave(schedule) {
     (result is none) == rules.is_taken(schedule.assignments, platform)
@@ -477,16 +474,12 @@ fn Traffic.vacated_at(self, schedule: Schedule, platform: Track) -> Int? {
   holder = schedule.holder(platform) else return schedule.now
   exit = try @exit_step(schedule, holder)
   berth = @berths[holder][exit.berth]
-  departures = @visits[holder].departures
+  visit = @visits[holder]
   next = schedule.assignments[holder].next_out() else panic("it was just offered an exit")
   var time = @station.cleared_at(berth.way_out_at(next), exit.starts)
-
-  // By then the dwell and any walk are over for the portions behind it too.
-  for position in next + 1..departures.size {
-    way = berth.way_out_at(position)
-    ready_at = max(time, Int(departures[position].earliest()))
-    starts = max(ready_at, try schedule.clear_at(@station.routes[way]))
-    time = @station.cleared_at(way, starts)
+  for position in next + 1..visit.departures.size {
+    starts = try schedule.earliest_exit(@station, visit, berth, position, not_before: time)
+    time = @station.cleared_at(berth.way_out_at(position), starts)
   }
 
   time

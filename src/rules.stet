@@ -769,11 +769,17 @@ pub spec fn ends_at(duty: Duty, visit: Visit, assignment: Assignment) -> Int? {
     :guide => visit.crowd.gathered_at
     :board => exit_of(assignment, next_out(assignment) - 1)?.starts
     :couple | :divide if next_in(visit, assignment) < inbound_count(visit) => none
-    :couple | :divide => max(
-      visit.stand?.last_stops_at else 0,
-      assignment.entries.last()?.ends else 0,
-    ) + visit.dwell_seconds
+    :couple | :divide => last_stops_at(visit, assignment.entries) + visit.dwell_seconds
   }
+}
+
+// When the last of a service's trains stops, of those that are in or make one of these entries.
+pub spec fn last_stops_at(visit: Visit, entries: [Movement]) -> Int {
+  claim if visit.stand is some(stand) { stand.last_stops_at <= result }
+  claim every entry in entries { entry.ends <= result }
+
+  last = entries.last() else return visit.stand?.last_stops_at else 0
+  max(last_stops_at(visit, entries[..entries.size - 1]), last.ends)
 }
 
 pub spec fn is_in_time(arrives: Int, ends: Int?) -> Bool {

@@ -53,6 +53,20 @@ pub fn Assignment.last_planned_exit(self) -> Movement? {
   if count == 0 { none } else { @exit_at(count - 1) }
 }
 
+// Returns when the last of the visit's trains stops, of those that are in or have an entry.
+pub fn Assignment.last_stops_at(self, visit: Visit) -> Int {
+  claim result == rules.last_stops_at(visit, @entries)
+
+  var time = visit.stand?.last_stops_at else 0
+  for at, entry in @entries {
+    invariant time == rules.last_stops_at(visit, @entries[..at])
+
+    time = max(time, entry.ends)
+  }
+
+  time
+}
+
 // Returns when its last planned movement starts. It has to have an entry.
 pub fn Assignment.last_moves_at(self) -> Int {
   (@last_planned_exit() else @entries[@entries.size - 1]).starts
@@ -247,7 +261,9 @@ pub fn Schedule.next_entry(
   position = @assignments[at].entries.size
   if not is_welcome or position >= berth.ways_in.size { return none }
   train = visit.awaited()[position]
-  @movement(station, train.id, berth.ways_in[position], not_before: train.arrival)
+  route = berth.ways_in[position]
+  starts = max(Int(train.arrival), try @clear_at(station.routes[route]))
+  movement_on(station, train.id, route, starts)
 }
 
 // Returns the earliest exit for the visit's next departure, or none if it can't be planned yet.
@@ -282,22 +298,43 @@ pub fn Schedule.next_exit(
   position = try assignment.next_out()
   if assignment.entries.size < berth.ways_in.size { return none }
 
-  var stops_at = visit.stand?.last_stops_at else 0
-  for entry in assignment.entries { stops_at = max(stops_at, entry.ends) }
-  announced_at =
-    @policy.announces_at(visit, berth, assignment.entries.first()?.starts else @now, @now)
-  ready_at = visit.ready_to_leave(position, berth, stops_at, announced_at)
-  @movement(station, visit.trains[position].id, berth.way_out_at(position), ready_at)
+  ready_at = @ready_as_planned(visit, berth, assignment)
+  starts = try @earliest_exit(station, visit, berth, position, not_before: ready_at)
+  movement_on(station, visit.trains[position].id, berth.way_out_at(position), starts)
 }
 
-fn Schedule.movement(
+// This and `ready_at` are the only places that say when a service can leave. Their callers differ
+// in just two ways: whether the entries are planned or supposed, and whether the schedule has the
+// movements so far or, like `Traffic.start`, only the closures.
+//
+// Returns when the departure at `position` could start, or none if its way out is closed for good.
+// `not_before` is when the service is ready, or when the portion ahead has cleared the platform.
+pub fn Schedule.earliest_exit(
   self,
   station: Station,
-  train: TrainId,
-  route: Size,
+  visit: Visit,
+  berth: Berth,
+  position: Size,
   not_before: Int,
-) -> Movement? {
-  starts = max(not_before, try @clear_at(station.routes[route]))
+) -> Int? {
+  clear_at = try @clear_at(station.routes[berth.way_out_at(position)])
+  max(max(not_before, Int(visit.departures[position].earliest())), clear_at)
+}
+
+// Returns when a service has stood for the dwell and its passengers have reached the berth, if its
+// next train is signalled in at `enters_at` and its last stops at `stops_at`.
+pub fn Schedule.ready_at(self, visit: Visit, berth: Berth, enters_at: Int, stops_at: Int) -> Int {
+  announced_at = @policy.announces_at(visit, berth, enters_at, @now)
+  max(stops_at + visit.dwell_seconds, visit.crowd.gathers_at(announced_at, berth.walk_seconds))
+}
+
+// Returns the same for a service's planned entries.
+pub fn Schedule.ready_as_planned(self, visit: Visit, berth: Berth, assignment: Assignment) -> Int {
+  enters_at = assignment.entries.first()?.starts else @now
+  @ready_at(visit, berth, enters_at, assignment.last_stops_at(visit))
+}
+
+fn movement_on(station: Station, train: TrainId, route: Size, starts: Int) -> Movement {
   Movement { train, route, starts, ends: starts + station.routes[route].seconds }
 }
 

@@ -159,8 +159,7 @@ fn formation_duty(visit: Visit, assignment: Assignment, horizon: Int) -> Duty? {
 // Returns when the last train will have stood for the dwell, or none if one has no planned entry.
 fn dwell_ends_at(visit: Visit, assignment: Assignment) -> Int? {
   if assignment.entries.size < visit.awaited().size { return none }
-  stops_at = max(visit.stand?.last_stops_at else 0, assignment.entries.last()?.ends else 0)
-  stops_at + visit.dwell_seconds
+  assignment.last_stops_at(visit) + visit.dwell_seconds
 }
 
 // Gives each new job to the free attendant who can be there soonest, if that's before it ends.

@@ -346,16 +346,3 @@ fn Visit.berth_at(self, station: Station, platform: Track) -> Berth? {
     crosses_bridge: walk.crosses_bridge,
   }
 }
-
-// Returns when a departure could leave a berth, if the service's last train stops there at
-// `stops_at` and any change of platform is announced at `announced_at`.
-pub fn Visit.ready_to_leave(
-  self,
-  position: Size,
-  berth: Berth,
-  stops_at: Int,
-  announced_at: Int,
-) -> Int {
-  gathers_at = @crowd.gathers_at(announced_at, berth.walk_seconds)
-  max(max(Int(@departures[position].earliest()), stops_at + @dwell_seconds), gathers_at)
-}

@@ -56,36 +56,40 @@ fn is_gone_by(station: Station, assignment: Assignment, time: Int) -> Bool {
 // Whether each of a service's movements could start when it does, by another berth's routes.
 fn keeps_times(traffic: Traffic, assignments: [Assignment], at: Size, berth: Berth) -> Bool {
   station = traffic.station
-  var free_at = traffic.start.now, ready_at = traffic.start.now
-  for position, entry in assignments[at].entries {
+  visit = traffic.visits[at]
+  entries = assignments[at].entries
+  var free_at = traffic.start.now, stops_at = traffic.start.now
+  for position, entry in entries {
     route = berth.ways_in[position]
-    if entry.starts < free_at { return false }
-    if not is_clear(traffic, assignments, at, route, entry.starts) { return false }
+    opens_at = traffic.start.clear_at(station.routes[route]) else return false
+    if entry.starts < max(free_at, opens_at) { return false }
+    if meets_another(traffic, assignments, at, route, entry.starts) { return false }
     free_at = station.cleared_at(route, entry.starts)
-    ready_at = entry.starts + station.routes[route].seconds + traffic.visits[at].dwell_seconds
+    stops_at = entry.starts + station.routes[route].seconds
   }
 
-  for position in 0..traffic.visits[at].departures.size {
+  var ready_at = max(free_at, traffic.start.ready_at(visit, berth, entries[0].starts, stops_at))
+  for position in 0..visit.departures.size {
     exit = assignments[at].exit_at(position) else break
     route = berth.way_out_at(position)
-    if exit.starts < max(free_at, ready_at) { return false }
-    if not is_clear(traffic, assignments, at, route, exit.starts) { return false }
-    free_at = station.cleared_at(route, exit.starts)
+    could_leave_at =
+      traffic.start.earliest_exit(station, visit, berth, position, ready_at) else return false
+    if exit.starts < could_leave_at { return false }
+    if meets_another(traffic, assignments, at, route, exit.starts) { return false }
+    ready_at = station.cleared_at(route, exit.starts)
   }
 
   true
 }
 
-// Whether a movement would meet no closure, and no movement of another service.
-fn is_clear(
+// Whether a movement would meet one of another service.
+fn meets_another(
   traffic: Traffic,
   assignments: [Assignment],
   at: Size,
   route: Size,
   starts: Int,
 ) -> Bool {
-  opens_at = traffic.start.clear_at(traffic.station.routes[route]) else return false
   clears_at = traffic.station.cleared_at(route, starts)
-  opens_at <= starts
-    and conflicts(traffic, assignments, route, starts, clears_at).all(each => each.visit == at)
+  conflicts(traffic, assignments, route, starts, clears_at).any(each => each.visit != at)
 }

@@ -20,17 +20,14 @@ pub fn find(traffic: Traffic, assignments: [Assignment]) -> List<Size> {
 fn is_passed(traffic: Traffic, assignments: [Assignment], at: Size) -> Bool {
   if not traffic.is_in_view(at) { return false }
   visit = traffic.visits[at]
-  entries = assignments[at].entries
   berth = traffic.planned_berth(at, assignments[at])
-  announced_at = traffic.policy.announces_at(visit, berth, entries[0].starts, traffic.start.now)
-  stops_at = max(visit.stand?.last_stops_at else 0, entries[entries.size - 1].ends)
-  var turn_at = traffic.start.now
+  var ready_at = traffic.start.ready_as_planned(visit, berth, assignments[at])
   for position in 0..visit.departures.size {
     exit = assignments[at].exit_at(position) else break
-    opens_at = traffic.start.clear_at(traffic.station.routes[exit.route]) else panic("it's used")
-    ready_at = visit.ready_to_leave(position, berth, stops_at, announced_at)
-    var could_leave_at = max(max(ready_at, opens_at), turn_at)
-    turn_at = traffic.station.cleared_at(exit.route, exit.starts)
+    var could_leave_at = traffic.start.earliest_exit(
+      traffic.station, visit, berth, position, ready_at,
+    ) else panic("its way out is used")
+    ready_at = traffic.station.cleared_at(exit.route, exit.starts)
     if could_leave_at >= exit.starts { continue }
 
     // Of the movements that start in one second, the exits have their turn first, by rank.
