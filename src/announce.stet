@@ -6,18 +6,12 @@ import ./reports
 import ./rules
 import ./schedule { Assignment, Movement }
 import ./station { Station }
-import ./visit { Forecast, Proposal, StaleNews, TrainId, Visit }
+import ./visit { Proposal, TrainId, Visit }
 import ./wording
 
 // A delay is in whole minutes, and is 0 when a late service is back on time. One that's suspended
 // can't leave until further notice.
 pub type News = platform_change(Change) | delay(Int) | suspended | cancelled
-
-// Passengers aren't troubled with a smaller difference than this.
-const notable_minutes = 2
-
-// After this many settling times, a rough estimate is better than leaving passengers misinformed.
-const stale_settling_times = 3
 
 // Something for staff to say now. Each is given once.
 pub data Announcement {
@@ -248,64 +242,36 @@ fn settle_delay(
   }
 
   timetabled = visit.departures[position].timetabled
-  announced = visit.delays.last_for(visit.trains[position].id)
   minutes = exit.map(planned => (planned.starts - timetabled) / 60)
+  clocks = visit.departures[position].clocks
+  visit.departures[position].clocks =
+    clocks.advanced(visit.delays, visit.outbound(position), minutes, now)
+  if not has_news(visit, position, exit, minutes, policy, now) { return none }
 
-  // Time in which the delay was too small to announce doesn't count toward its settling.
-  edit forecast = visit.departures[position].forecast
-  is_still_notable = differs(forecast.minutes, announced) and differs(minutes, announced)
-  if not (has_held(forecast, minutes, now) and is_still_notable) {
-    forecast = Forecast { minutes, since: now }
-  }
-
-  is_settled = differs(minutes, announced) and now >= forecast.since + policy.settle_seconds
-  visit.departures[position].stale_news = stale_news(visit, position, minutes, now)
-  is_stale = visit.departures[position].stale_news.any(
-    stale => now >= stale.since + stale_settling_times * Int(policy.settle_seconds)
-  )
-
-  // News of a sooner departure can't wait to settle if the train would be gone by then. Trains that
-  // couple may have been told different things, if they were portions before an amendment.
-  is_leaving = exit is some(planned) and planned.starts <= now + policy.settle_seconds
-  is_urgent = is_leaving
-    and visit.outbound(position)
-      .any(train => is_much_sooner(minutes, visit.delays.last_for(train.id)))
-  is_due = (is_settled or is_stale) and policy.is_near(timetabled, now)
-  if not (is_urgent or is_due) { return none }
-  visit.departures[position].forecast.minutes = minutes
-  visit.departures[position].stale_news = []
+  visit.departures[position].clocks.restart(minutes)
   visit.delays.record(visit.outbound(position).map(train => train.id), minutes)
   if minutes is some(late) { :delay(late) } else { :suspended }
 }
 
-// Returns the trains of a departure whose passengers were last told something unlike `minutes`.
-fn stale_news(visit: Visit, position: Size, minutes: Int?, now: Int) -> List<StaleNews> {
-  earlier = visit.departures[position].stale_news
-  visit.outbound(position).filter_map(train => {
-    if not differs(minutes, visit.delays.last_for(train.id)) { return none }
-    since = earlier.first_where(stale => stale.train == train.id)?.since else now
-    StaleNews { train: train.id, since }
-  })
-}
+// There are three reasons to announce a departure's delay: it's urgent, it has settled, or what was
+// last said has gone stale.
+fn has_news(
+  visit: Visit,
+  position: Size,
+  exit: Movement?,
+  minutes: Int?,
+  policy: Policy,
+  now: Int,
+) -> Bool {
+  trains = visit.outbound(position)
+  departure = visit.departures[position]
 
-// An overdue train's delay grows with the clock, and would never settle if that counted as a
-// change.
-fn has_held(forecast: Forecast, minutes: Int?, now: Int) -> Bool {
-  if minutes is some(late) and forecast.minutes is some(planned) {
-    -notable_minutes < late - planned < notable_minutes + (now - forecast.since) / 60
-  } else {
-    minutes == forecast.minutes
-  }
-}
+  // News of a sooner departure can't wait if the train would be gone before it had settled.
+  is_leaving = exit is some(planned) and planned.starts <= now + policy.settle_seconds
+  if is_leaving and visit.delays.overstate(trains, minutes) { return true }
 
-fn differs(a: Int?, b: Int?) -> Bool {
-  if a is some(first) and b is some(second) {
-    (first - second).abs() >= notable_minutes
-  } else {
-    a != b
-  }
-}
-
-fn is_much_sooner(minutes: Int?, than: Int?) -> Bool {
-  minutes is some(late) and if than is some(other) { other - late >= notable_minutes } else { true }
+  if not policy.is_near(departure.timetabled, now) { return false }
+  is_settled =
+    visit.delays.misstate(trains[0], minutes) and departure.clocks.have_settled(policy, now)
+  is_settled or departure.clocks.are_stale(policy, now)
 }

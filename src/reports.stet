@@ -187,8 +187,7 @@ pub spec fn keeps_reports(before: Visit, after: Visit) -> Bool {
   after.trains == before.trains
     and after.departures.size == before.departures.size
     and (every at, departure in after.departures {
-      Departure { forecast, stale_news, .. } = departure
-      departure == Departure { ..before.departures[at], forecast, stale_news }
+      departure == Departure { ..before.departures[at], clocks: departure.clocks }
     })
     and after.dwell_seconds == before.dwell_seconds
     and after.listing == before.listing

@@ -546,7 +546,7 @@ pub spec fn is_informed(
 }
 
 pub spec fn stale_since(departure: Departure, id: TrainId) -> Int? {
-  departure.stale_news.first_where(stale => stale.train == id)?.since
+  departure.clocks.stale_news.first_where(stale => stale.train == id)?.since
 }
 
 // The delays and suspensions that are announced are just those that the desk remembers.

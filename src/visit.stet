@@ -1,7 +1,7 @@
 // A service as the timetable has it, and what has become of it since.
 
 import ./crowd { Crowd }
-import ./delays { Delays }
+import ./delays { DelayClocks, Delays }
 import ./reports
 import ./rules
 import ./station { Station, Track }
@@ -72,21 +72,12 @@ pub data Stand { platform: Track, train_count: Size, last_stops_at: Int }
 // The platform that the plan has given a service ever since a certain time.
 pub data Proposal { platform: Track, since: Int }
 
-// How late the plan has had a departure since a certain time, in whole minutes. None means until
-// further notice.
-pub data Forecast { minutes: Int? = 0, since: Int = 0 }
-
-// Every piece of advice since a certain time has differed from what was last said of a train.
-pub data StaleNews { train: TrainId, since: Int }
-
 pub data Departure {
   to_line: Track,
   timetabled: Time,
   // As the simulator last revised it.
   revised: Time,
-  forecast: Forecast = Forecast {},
-  // Trains that couple may have been told different things, so each has its own count.
-  stale_news: List<StaleNews> = [],
+  clocks: DelayClocks = DelayClocks {},
 }
 
 pub fn Departure.new(to_line: Track, timetabled: Time) -> Departure {
@@ -185,7 +176,7 @@ pub fn Visit.take_over(edit self, former: Visit) {
   @proposal.platform = former.crowd.platform
   @delays = former.delays
   for position, edit departure in @departures {
-    departure.forecast.minutes = former.delays.last_for(@trains[position].id)
+    departure.clocks.forecast.minutes = former.delays.last_for(@trains[position].id)
   }
 }
 
