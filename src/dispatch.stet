@@ -78,7 +78,8 @@ spec fn Traffic.is_halted(self, schedule: Schedule, queue: Queue, place: Int) ->
 // they've failed. Advice drops them for one movement, and goes on.
 pub type AtDeadlock = stop | drop_tactics
 
-type Scope = all | in_view
+// Which step to look for. Any step of a service in view shows that there's no deadlock.
+type Wanted = soonest | any_in_view
 
 // An entry holds the position of its train's queue.
 type Direction = entry(Size) | exit
@@ -133,12 +134,12 @@ pub fn Traffic.dispatch(self, strategy: Strategy, at_deadlock: AtDeadlock) -> Sc
     // If a deadlock were only broken once no train at all could move, the services in it would wait
     // for every distant one.
     var next: Step? = none
-    if not may_drop_tactics or @next_step(schedule, heads, strategy, :in_view) is not none {
-      next = @next_step(schedule, heads, strategy, :all)
+    if not may_drop_tactics or @next_step(schedule, heads, strategy, :any_in_view) is not none {
+      next = @next_step(schedule, heads, strategy, :soonest)
     }
 
     if next is none and may_drop_tactics {
-      next = @next_step(schedule, heads, without_tactics, :all)
+      next = @next_step(schedule, heads, without_tactics, :soonest)
     }
 
     step = next else break
@@ -204,16 +205,15 @@ spec fn Traffic.is_head(self, schedule: Schedule, heads: [Size], index: Size, at
     and head.position <= rules.trains_in(@visits[at]) + schedule.assignments[at].entries.size
 }
 
-// Returns the movement that can start soonest, of the services in `scope`. `heads` says how far
-// each queue has got.
+// Returns a movement that could be planned next. `heads` says how far each queue has got.
 fn Traffic.next_step(
   self,
   schedule: Schedule,
   heads: [Size],
   strategy: Strategy,
-  scope: Scope,
+  wanted: Wanted,
 ) -> Step? {
-  spec misses_nothing = scope is :all and strategy.tactics.is_empty() and @sees_all(schedule)
+  spec misses_nothing = wanted is :soonest and strategy.tactics.is_empty() and @sees_all(schedule)
 
   claim if result is some(step) and step.direction is :entry(index) {
     @is_head(schedule, heads, index, step.visit)
@@ -237,10 +237,11 @@ fn Traffic.next_step(
     }
 
     holder = schedule.holder(platform.number) else continue
-    if scope is :in_view and not @is_in_view(holder) { continue }
+    if wanted is :any_in_view and not @is_in_view(holder) { continue }
     exit = @exit_step(schedule, holder) else continue
     if best is some(other) and not @leaves_before(schedule, exit, other) { continue }
     best = exit
+    if wanted is :any_in_view { return best }
   }
 
   for index, line in @queues {
@@ -257,9 +258,10 @@ fn Traffic.next_step(
     head = line.trains.get(heads[index]) else continue
     if best is some(step) and step.starts <= head.arrival { continue }
     if best is some(step) and not schedule.is_free_before(line.line, step.starts) { continue }
-    if scope is :in_view and not @is_in_view(head.visit) { continue }
+    if wanted is :any_in_view and not @is_in_view(head.visit) { continue }
     if schedule.trains_in(head.visit, @visits[head.visit]) < head.position { continue }
     best = sooner(best, @entry_step(schedule, index, head.visit, strategy))
+    if wanted is :any_in_view and best is not none { return best }
   }
 
   best
@@ -455,10 +457,11 @@ fn Traffic.estimate(self, schedule: Schedule, visit: Visit, berth: Berth) -> Cos
   }
 
   var ready_at = schedule.ready_at(visit, berth, enters_at, stops_at)
-  for position in 0..visit.departures.size {
-    starts = try schedule.earliest_exit(@station, visit, berth, position, ready_at)
+  for position, departure in visit.departures {
+    way = berth.way_out_at(position)
+    starts = try schedule.earliest_exit(departure, @station.routes[way], ready_at)
     cost += lateness_cost(visit, position, starts)
-    ready_at = @station.cleared_at(berth.way_out_at(position), starts)
+    ready_at = @station.cleared_at(way, starts)
   }
 
   cost
@@ -474,12 +477,13 @@ fn Traffic.vacated_at(self, schedule: Schedule, platform: Track) -> Int? {
   holder = schedule.holder(platform) else return schedule.now
   exit = try @exit_step(schedule, holder)
   berth = @berths[holder][exit.berth]
-  visit = @visits[holder]
+  departures = @visits[holder].departures
   next = schedule.assignments[holder].next_out() else panic("it was just offered an exit")
   var time = @station.cleared_at(berth.way_out_at(next), exit.starts)
-  for position in next + 1..visit.departures.size {
-    starts = try schedule.earliest_exit(@station, visit, berth, position, not_before: time)
-    time = @station.cleared_at(berth.way_out_at(position), starts)
+  for position in next + 1..departures.size {
+    way = berth.way_out_at(position)
+    starts = try schedule.earliest_exit(departures[position], @station.routes[way], time)
+    time = @station.cleared_at(way, starts)
   }
 
   time

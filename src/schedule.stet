@@ -5,7 +5,7 @@
 import ./policy { Policy }
 import ./rules
 import ./station { Route, Station, Track }
-import ./visit { Berth, TrainId, Visit }
+import ./visit { Berth, Departure, TrainId, Visit }
 
 // A train's run over one of the station's routes, which is given by its position.
 pub data Movement { train: TrainId, route: Size, starts: Int, ends: Int }
@@ -299,26 +299,19 @@ pub fn Schedule.next_exit(
   if assignment.entries.size < berth.ways_in.size { return none }
 
   ready_at = @ready_as_planned(visit, berth, assignment)
-  starts = try @earliest_exit(station, visit, berth, position, not_before: ready_at)
-  movement_on(station, visit.trains[position].id, berth.way_out_at(position), starts)
+  route = berth.way_out_at(position)
+  starts = try @earliest_exit(visit.departures[position], station.routes[route], ready_at)
+  movement_on(station, visit.trains[position].id, route, starts)
 }
 
 // This and `ready_at` are the only places that say when a service can leave. Their callers differ
 // in just two ways: whether the entries are planned or supposed, and whether the schedule has the
 // movements so far or, like `Traffic.start`, only the closures.
 //
-// Returns when the departure at `position` could start, or none if its way out is closed for good.
-// `not_before` is when the service is ready, or when the portion ahead has cleared the platform.
-pub fn Schedule.earliest_exit(
-  self,
-  station: Station,
-  visit: Visit,
-  berth: Berth,
-  position: Size,
-  not_before: Int,
-) -> Int? {
-  clear_at = try @clear_at(station.routes[berth.way_out_at(position)])
-  max(max(not_before, Int(visit.departures[position].earliest())), clear_at)
+// Returns when a departure could start by a route, or none if that's closed for good. `not_before`
+// is when the service is ready, or when the portion ahead has cleared the platform.
+pub fn Schedule.earliest_exit(self, departure: Departure, route: Route, not_before: Int) -> Int? {
+  max(max(not_before, Int(departure.earliest())), try @clear_at(route))
 }
 
 // Returns when a service has stood for the dwell and its passengers have reached the berth, if its

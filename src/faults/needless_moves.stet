@@ -69,11 +69,11 @@ fn keeps_times(traffic: Traffic, assignments: [Assignment], at: Size, berth: Ber
   }
 
   var ready_at = max(free_at, traffic.start.ready_at(visit, berth, entries[0].starts, stops_at))
-  for position in 0..visit.departures.size {
+  for position, departure in visit.departures {
     exit = assignments[at].exit_at(position) else break
     route = berth.way_out_at(position)
     could_leave_at =
-      traffic.start.earliest_exit(station, visit, berth, position, ready_at) else return false
+      traffic.start.earliest_exit(departure, station.routes[route], ready_at) else return false
     if exit.starts < could_leave_at { return false }
     if meets_another(traffic, assignments, at, route, exit.starts) { return false }
     ready_at = station.cleared_at(route, exit.starts)

@@ -22,11 +22,11 @@ fn is_passed(traffic: Traffic, assignments: [Assignment], at: Size) -> Bool {
   visit = traffic.visits[at]
   berth = traffic.planned_berth(at, assignments[at])
   var ready_at = traffic.start.ready_as_planned(visit, berth, assignments[at])
-  for position in 0..visit.departures.size {
+  for position, departure in visit.departures {
     exit = assignments[at].exit_at(position) else break
-    var could_leave_at = traffic.start.earliest_exit(
-      traffic.station, visit, berth, position, ready_at,
-    ) else panic("its way out is used")
+    route = traffic.station.routes[exit.route]
+    var could_leave_at =
+      traffic.start.earliest_exit(departure, route, ready_at) else panic("its way out is open")
     ready_at = traffic.station.cleared_at(exit.route, exit.starts)
     if could_leave_at >= exit.starts { continue }
 
