@@ -649,6 +649,19 @@ export fn Desk.advise(edit self, now: Time) -> Advice fails Refusal {
     every assignment in result.assignments { rules.takes_turns(@station, assignment, now) }
   }
 
+  // Rule 6.
+  claim if succeeds { rules.keep_their_order(old @visits, result.assignments) }
+  claim if succeeds { rules.overtake_nobody(old @visits, result.assignments) }
+
+  // Rule 7.
+  claim if succeeds {
+    rules.hold_none_back(@station, old @visits, result.assignments, @blocks + @in_use)
+  }
+
+  claim if succeeds and rules.is_untroubled(@station, old @visits, @blocks) {
+    every assignment in result.assignments { rules.vacates(assignment) }
+  }
+
   // Rule 9.
   claim if succeeds {
     rules.match_crowds(result.announcements, old @visits, @visits)
@@ -661,12 +674,31 @@ export fn Desk.advise(edit self, now: Time) -> Advice fails Refusal {
   }
 
   claim if succeeds {
-    rules.match_plan(result.announcements, old @visits, result.assignments)
+    rules.send_nobody_astray(@station, result.announcements, @visits)
   }
 
-  // Rule 6.
-  claim if succeeds { rules.keep_their_order(old @visits, result.assignments) }
-  claim if succeeds { rules.overtake_nobody(old @visits, result.assignments) }
+  // Rule 11.
+  claim if succeeds {
+    rules.match_delays(result.announcements, old @visits, @visits)
+  }
+
+  claim if succeeds {
+    every at, visit in @visits {
+      rules.leaves_with_notice(@policy, visit, result.assignments[at], now)
+    }
+  }
+
+  // Rule 12.
+  claim if succeeds {
+    every at, visit in @visits {
+      rules.keeps_informed(@policy, (old @visits)[at], visit, result.assignments[at], now)
+    }
+  }
+
+  // Nothing is announced that the same advice doesn't show.
+  claim if succeeds {
+    rules.match_plan(result.announcements, old @visits, result.assignments)
+  }
 
   // Rule 13.
   claim if succeeds {
@@ -720,40 +752,8 @@ export fn Desk.advise(edit self, now: Time) -> Advice fails Refusal {
     rules.match_attendants(@station, result.staff_moves, old @attendants, @attendants, now)
   }
 
-  // Rule 7.
-  claim if succeeds {
-    rules.hold_none_back(@station, old @visits, result.assignments, @blocks + @in_use)
-  }
-
-  claim if succeeds and rules.is_untroubled(@station, old @visits, @blocks) {
-    every assignment in result.assignments { rules.vacates(assignment) }
-  }
-
-  // Rule 11.
-  claim if succeeds {
-    rules.match_delays(result.announcements, old @visits, @visits)
-  }
-
-  claim if succeeds {
-    every at, visit in @visits {
-      rules.leaves_with_notice(@policy, visit, result.assignments[at], now)
-    }
-  }
-
-  // Rule 9.
-  claim if succeeds {
-    rules.send_nobody_astray(@station, result.announcements, @visits)
-  }
-
   // Rule 15.
   claim if succeeds { rules.keep_nobody_waiting(@attendants, @visits, now) }
-
-  // Rule 12.
-  claim if succeeds {
-    every at, visit in @visits {
-      rules.keeps_informed(@policy, (old @visits)[at], visit, result.assignments[at], now)
-    }
-  }
 
   // Each cancellation is announced once, as soon as it's near, and before any other news.
   claim if succeeds {
