@@ -184,8 +184,7 @@ export fn Desk.add(edit self, service: Service) fails Refusal {
       and reports.starts_as(added, fresh, old @cancelled)
   }
 
-  claim if succeeds { reports.leave_out(old @cancelled, @cancelled, fresh) }
-  claim if succeeds { reports.keep_their_turns(old @cancelled, @cancelled, fresh) }
+  claim if succeeds { reports.lose_trains_of(old @cancelled, @cancelled, fresh) }
 
   visit = Visit.new(service, @train_count)
   @check(visit)
@@ -207,8 +206,7 @@ export fn Desk.add_dividing(edit self, service: DividingService) fails Refusal {
       and reports.starts_as(added, fresh, old @cancelled)
   }
 
-  claim if succeeds { reports.leave_out(old @cancelled, @cancelled, fresh) }
-  claim if succeeds { reports.keep_their_turns(old @cancelled, @cancelled, fresh) }
+  claim if succeeds { reports.lose_trains_of(old @cancelled, @cancelled, fresh) }
 
   visit = Visit.dividing(service, @train_count)
   @check(visit)
@@ -256,14 +254,13 @@ fn Desk.admit(edit self, take visit: Visit) {
   claim @visits.last() is some(added)
     and @visits == old @visits + [added]
     and reports.starts_as(added, fresh, old @cancelled)
-  claim reports.leave_out(old @cancelled, @cancelled, fresh)
-  claim reports.keep_their_turns(old @cancelled, @cancelled, fresh)
+  claim reports.lose_trains_of(old @cancelled, @cancelled, fresh)
 
   if @cancelled.first_where(each => each.hands_over_to(visit)) is some(former) {
     visit.take_over(former)
   }
 
-  leave_out(edit @cancelled, visit)
+  withdraw_cancellations(edit @cancelled, visit)
   prove every each in @cancelled {
     every train in each.trains {
       not reports.is_known(@visits, train.id) and not rules.carries(visit, train.id)
@@ -275,17 +272,16 @@ fn Desk.admit(edit self, take visit: Visit) {
 }
 
 // Takes the trains of a service that's being added out of the cancellations.
-fn leave_out(edit cancelled: List<Visit>, added: Visit) {
+fn withdraw_cancellations(edit cancelled: List<Visit>, added: Visit) {
   proved require every visit in cancelled { reports.has_its_departures(visit) }
-  claim reports.leave_out(old cancelled, cancelled, added)
-  claim reports.keep_their_turns(old cancelled, cancelled, added)
+  claim reports.lose_trains_of(old cancelled, cancelled, added)
   claim if reports.are_cancelled_once(old cancelled) { reports.are_cancelled_once(cancelled) }
 
   cancelled.retain(visit => visit.trains.any(train => not added.carries(train.id)))
   spec left = cancelled
   prove if reports.are_cancelled_once(old cancelled) { reports.are_cancelled_once(left) }
 
-  for edit visit in cancelled { visit.leave_out(added) }
+  for edit visit in cancelled { visit.remove_trains_of(added) }
 
   prove every at, visit in left { reports.is_rest_of(visit, cancelled[at], added) }
 }

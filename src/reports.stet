@@ -145,18 +145,8 @@ pub spec fn starts_as(added: Visit, fresh: Visit, cancelled: [Visit]) -> Bool {
 }
 
 // The cancellations lose the trains of a service that's been added, and go if they have no other.
-pub spec fn leave_out(before: [Visit], after: [Visit], added: Visit) -> Bool {
-  (every visit in after {
-    visit.trains.size > 0 and any earlier in before { is_rest_of(earlier, visit, added) }
-  })
-    and every earlier in before {
-      (every train in earlier.trains { added.carries(train.id) })
-        or any visit in after { is_rest_of(earlier, visit, added) }
-    }
-}
-
-// None of those that are left is repeated, or changes its place.
-pub spec fn keep_their_turns(before: [Visit], after: [Visit], added: Visit) -> Bool {
+// Those that are left keep their order.
+pub spec fn lose_trains_of(before: [Visit], after: [Visit], added: Visit) -> Bool {
   left = before.filter(visit => visit.trains.any(train => not added.carries(train.id)))
   after.size == left.size and every at, visit in after { is_rest_of(left[at], visit, added) }
 }

@@ -151,7 +151,7 @@ pub fn Visit.hands_over_to(self, added: Visit) -> Bool {
 }
 
 // Takes out of a cancelled service the trains that have been added again.
-pub fn Visit.leave_out(edit self, added: Visit) {
+pub fn Visit.remove_trains_of(edit self, added: Visit) {
   proved require reports.has_its_departures(self)
   claim reports.is_rest_of(old self, self, added)
 
