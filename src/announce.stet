@@ -1,12 +1,12 @@
 // Decides when passengers are told of a change to the plan.
 
-import ./crowd { Change }
 import ./policy { Policy }
 import ./reports
 import ./rules
 import ./schedule { Assignment, Movement }
 import ./station { Station }
 import ./visit { Proposal, TrainId, Visit }
+import ./walking { Change }
 import ./wording
 
 // A delay is in whole minutes, and is 0 when a late service is back on time. One that's suspended

@@ -3,14 +3,12 @@
 import ./reports
 import ./rules
 import ./station { Station, Track }
-import ./walking
-
-// A platform change that has been announced.
-pub data Change { from: Track, to: Track, announced_at: Int, walk_seconds: u16 }
+import ./walking { Change }
 
 // The fields can only be changed here, so that nothing else can forget an announcement.
 pub type Crowd {
   pub readonly platform: Track,
+  // The platform changes that have been announced.
   pub readonly changes: List<Change> = [],
   // When the slowest passenger reaches `platform`.
   pub readonly gathered_at: Int = 0,

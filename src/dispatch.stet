@@ -8,7 +8,7 @@ import ./rules
 import ./schedule { Assignment, Closure, Schedule }
 import ./station { Station, Track }
 import ./strategy { Hold, Strategy, Tactic }
-import ./visit { Berth, LeavingRank, TrainId, Visit }
+import ./visit { Berth, LeavingRank, Visit }
 
 // All that's worked out once for a moment, however many times it's then played forward.
 pub type Traffic {

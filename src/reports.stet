@@ -1,11 +1,12 @@
 // What the desk's record has to be, and what each report has to do to it. Only claims use these.
 
-import ./crowd { Change, Crowd }
+import ./crowd { Crowd }
 import ./rules
 import ./schedule { Closure }
 import ./staff { Attendant, Duty, Job }
 import ./station { Station, Track, Walk }
 import ./visit { Departure, DividingService, Service, Stand, Time, Train, TrainId, Visit }
+import ./walking { Change }
 
 pub spec fn is_known(visits: [Visit], id: TrainId) -> Bool {
   any visit in visits { rules.carries(visit, id) }

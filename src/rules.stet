@@ -16,10 +16,10 @@ part rules/attendants  // Rules 13 to 15.
 part proofs/rules
 
 import ./announce { Announcement, News }
-import ./crowd { Change }
 import ./policy { Policy }
 import ./reports
 import ./schedule { Assignment, Closure, Movement }
 import ./staff { Attendant, Duty, Job, StaffMove }
 import ./station { Route, Station, Track, Walk }
 import ./visit { Berth, Departure, Train, TrainId, Visit }
+import ./walking { Change }

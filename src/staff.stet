@@ -1,14 +1,13 @@
 // Sends the station's roving attendants where they're needed. They only act on what has been
 // announced, so they never walk to a platform that the plan is still unsure of.
 
-import ./crowd { Change }
 import ./policy { Policy }
 import ./reports
 import ./rules
 import ./schedule { Assignment }
 import ./station { Station, Track }
 import ./visit { TrainId, Visit }
-import ./walking
+import ./walking { Change }
 
 pub type AttendantId = u32
 

@@ -1,10 +1,13 @@
 // How long it takes someone to make the changes of platform that they've been told of. Each walk
 // begins once it's announced and the one before it is over.
 
-import ./crowd { Change }
 import ./reports
 import ./rules
-import ./station { Station }
+import ./station { Station, Track }
+
+// A walk from one platform to another that someone has been told to make: a crowd by a platform
+// change, or an attendant by a staff move. `announced_at` is when they were told.
+pub data Change { from: Track, to: Track, announced_at: Int, walk_seconds: u16 }
 
 // Returns when the last walk is over, or 0 if there's none.
 pub fn ends_at(changes: [Change]) -> Int {
