@@ -14,6 +14,9 @@ compile() {
 compile test_calls -O1
 dist/test_calls
 
+# README.md shows the example in full.
+sed -n '/^```cpp$/,/^```$/p' README.md | sed '1d;$d' | diff - hosts/cpp/example.cpp
+
 compile example -O1
 dist/example > dist/example.txt
 diff - dist/example.txt <<END
