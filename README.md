@@ -176,7 +176,7 @@ to run. The large station has 20 platforms. `sh test/hosts.sh` prints all but th
 | 3,000 late services at the large station, with up to 15 platforms blocked | 0.05 to 0.2 s |
 | The same, with six of its eight ways out blocked | 0.1 to 0.3 s |
 | 3,000 services there that each divide in three | 0.65 to 1.3 s |
-| 300 services there that each divide in fifteen | 2.5 to 4 s |
+| 300 services there that each divide in fifteen | 2.3 to 4 s |
 | 3,000 services there, while a coupling waits for a partner that's most of a day late | 0.2 to 0.4 s |
 
 Keep track numbers low, since numbers near 60,000 made the junction's day over 40 times slower.
@@ -274,7 +274,8 @@ These hold for every call that returns, under any policy. They're claimed of `De
   on the whole. That's 17 times in 20 if one of them divides, and 3 times in 4 if they have to wait
   for their way out to open, with the same 1%.
 - A service that's due two hours or more after the others could have gone changes neither their plan
-  nor what's said of them, unless a coupling is waiting that long for a partner.
+  nor what's said of them, unless a coupling is waiting that long for a partner. That's tested on
+  random days for services that are over five hours away, and in one case at exactly two hours.
 - Nobody is sent to another platform when holding their train for their own would give every train
   the same times.
 - Of the trains that could leave in the same second but need the same track, the one with the most
