@@ -354,6 +354,8 @@ fn Traffic.entry_step(
 }
 
 fn Traffic.choose_berth(self, schedule: Schedule, at: Size, tactic: Tactic?, hold: Hold?) -> Size? {
+  claim if result is some(berth) { berth < @berths[at].size }
+
   if tactic?.gives_way_to is some(id) {
     if schedule.assignments.any(other => other.train == id and other.platform is none) {
       return none
@@ -458,6 +460,12 @@ fn Traffic.estimate(self, schedule: Schedule, visit: Visit, berth: Berth) -> Cos
 
   var ready_at = schedule.ready_at(visit, berth, enters_at, stops_at)
   for position, departure in visit.departures {
+    invariant if is_settled {
+      every done in 0..position {
+        rules.is_open(@station.routes[rules.way_out_of(berth, done)], schedule.closures)
+      }
+    }
+
     way = berth.way_out_at(position)
     starts = try schedule.earliest_exit(departure, @station.routes[way], ready_at)
     cost += lateness_cost(visit, position, starts)
