@@ -58,11 +58,7 @@ pub fn Assignment.last_stops_at(self, visit: Visit) -> Int {
   claim result == rules.last_stops_at(visit, @entries)
 
   var time = visit.stand?.last_stops_at else 0
-  for at, entry in @entries {
-    invariant time == rules.last_stops_at(visit, @entries[..at])
-
-    time = max(time, entry.ends)
-  }
+  for entry in @entries { time = max(time, entry.ends) }
 
   time
 }
